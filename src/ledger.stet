@@ -1,0 +1,149 @@
+// Who holds what. A share can only be moved, so the shares always total exactly one.
+import big { Integer }
+import ./fraction { Fraction }
+import ./linear { Linear, Unknown }
+
+// People are numbered from 0, in the order in which they're first named.
+pub type Person = Int
+
+// One fraction for each person, all over the same denominator.
+type Column { denominator: Integer, numerators: Map<Person, Integer> }
+  claim @denominator.value() > 0
+
+spec fn Column.bottom(self) -> Int { @denominator.value() }
+spec fn Column.total(self) -> Int { @numerators.values().sum(numerator => numerator.value()) }
+
+spec fn Column.top(self, person: Person) -> Int {
+  if @numerators.get(person) is some(numerator) { numerator.value() } else { 0 }
+}
+
+// Says that the person's fraction is what it was, plus `times` the amount.
+spec fn gained(was: Column, now: Column, person: Person, times: Int, amount: Fraction) -> Bool {
+  (now.top(person) * was.bottom() - was.top(person) * now.bottom()) * amount.bottom()
+    == times * amount.top() * was.bottom() * now.bottom()
+}
+
+// 1 for the receiver, -1 for the giver, and 0 for anyone else or for someone who is both.
+spec fn direction(person: Person, giver: Person, receiver: Person) -> Int {
+  (if person == receiver { 1 } else { 0 }) - (if person == giver { 1 } else { 0 })
+}
+
+fn Column.empty() -> Column {
+  Column { denominator: Integer.from_int(1), numerators: Map() }
+}
+
+fn Column.get(self, person: Person) -> Fraction {
+  claim result.equals(@top(person), @bottom())
+
+  numerator = @numerators.get(person) else return Fraction.zero()
+  Fraction.of(numerator, @denominator)
+}
+
+fn Column.expand(edit self, factor: Integer) {
+  proved require factor.value() > 0
+  claim @bottom() == (old self).bottom() * factor.value()
+  claim @total() == (old self).total() * factor.value()
+  claim every person: Person { @top(person) == (old self).top(person) * factor.value() }
+
+  if factor.to_int() == 1 { return }
+  @denominator = @denominator.mul(factor)
+  spec was = @numerators.values()
+  for _, edit numerator in @numerators { numerator = numerator.mul(factor) }
+  spec now = @numerators.values()
+  prove now.size == was.size
+    and every at in 0..now.size { now[at].value() == factor.value() * was[at].value() }
+  proof scaled_total(was, now, factor.value())
+}
+
+fn Column.add(edit self, person: Person, change: Integer) {
+  claim @bottom() == (old self).bottom()
+  claim @total() == (old self).total() + change.value()
+  claim every other: Person {
+    @top(other) == (old self).top(other) + if other == person { change.value() } else { 0 }
+  }
+
+  @numerators[person] = if @numerators.get(person) is some(had) { had.add(change) } else { change }
+}
+
+fn Column.move(edit self, giver: Person, receiver: Person, amount: Fraction) {
+  claim @total() * (old self).bottom() == (old self).total() * @bottom()
+  claim every person: Person {
+    gained(old self, self, person, direction(person, giver, receiver), amount)
+  }
+
+  factor = Fraction.of(@denominator, amount.denominator).denominator
+  @expand(factor)
+  moved = amount.numerator_over(@denominator)
+  @add(giver, moved.neg())
+  @add(receiver, moved)
+  prove every person: Person {
+    gained(old self, self, person, direction(person, giver, receiver), amount)
+  } by {
+    gain_after_expanding(
+      old self,
+      self,
+      person,
+      direction(person, giver, receiver),
+      amount,
+      factor.value(),
+      moved.value(),
+    )
+  }
+}
+
+proof fn scaled_total(was: [Integer], now: [Integer], factor: Int) {
+  require now.size == was.size
+  require every at in 0..now.size { now[at].value() == factor * was[at].value() }
+  claim now.sum(numerator => numerator.value()) == factor * was.sum(numerator => numerator.value())
+}
+
+proof fn gain_after_expanding(
+  was: Column,
+  now: Column,
+  person: Person,
+  times: Int,
+  amount: Fraction,
+  factor: Int,
+  moved: Int,
+) {
+  require now.bottom() == was.bottom() * factor
+  require now.top(person) == was.top(person) * factor + times * moved
+  require amount.equals(moved, now.bottom())
+  claim gained(was, now, person, times, amount)
+}
+
+// A person's share is their fraction in `known`, plus their multiple of each unknown.
+pub type Ledger { known: Column, multiples: Map<Unknown, Column> }
+  // The known parts total one and each unknown cancels out, so the shares total one whatever the
+  // unknowns turn out to be.
+  claim @known.total() == @known.bottom()
+  claim every _, column in @multiples { column.total() == 0 }
+
+pub fn Ledger.new(first_owner: Person) -> Ledger {
+  var known = Column.empty()
+  known.add(first_owner, Integer.from_int(1))
+  Ledger { known, multiples: Map() }
+}
+
+// Moves the whole amount, even if the giver holds less.
+pub fn Ledger.move(edit self, giver: Person, receiver: Person, amount: Linear) {
+  claim every person: Person {
+    gained(old @known, @known, person, direction(person, giver, receiver), amount.constant)
+  }
+
+  @known.move(giver, receiver, amount.constant)
+  for unknown, coefficient in amount.terms {
+    @multiples.get_or_insert(unknown, Column.empty()).move(giver, receiver, coefficient)
+  }
+}
+
+pub fn Ledger.share(self, person: Person) -> Linear {
+  claim result.constant.equals(@known.top(person), @known.bottom())
+
+  var share = Linear.of(@known.get(person))
+  for unknown, column in @multiples {
+    if column.numerators.has(person) { share.add_term(unknown, column.get(person)) }
+  }
+
+  share
+}
