@@ -1,0 +1,23 @@
+// What the documents say, as the notary entered it.
+import time
+import ./fraction { Fraction }
+import ./ledger { Person }
+
+// The property starts here, and the opening entry hands it to the first owners.
+pub const unassigned: Person = 0
+
+// `names` is indexed by Person. The entries are in order of date, and the opening comes first.
+pub data Deeds { names: List<Text>, entries: List<Entry> }
+
+// `source` cites the document, and may be empty.
+pub data Entry { line: Int, date: time.Date, source: Text, act: Act }
+
+pub type Act = transfer(Transfer)
+
+pub data Transfer { giver: Person, verb: Verb, portion: Portion, receiver: Person }
+
+// The verbs all move shares in the same way. `grants` stands for the opening.
+pub type Verb = grants | sells | gives | leaves | conveys
+
+pub data Portion { fraction: Fraction, base: Base }
+pub type Base = whole | share_of(Person)

@@ -1,0 +1,47 @@
+// Splits a file into lines of words, and sets their comments and citations apart.
+import unicode
+
+// Something in the file that can't be understood.
+pub data Mistake { line: Int, message: Text }
+
+// `source` is what the line cites in square brackets.
+pub data Line { number: Int, indent: Str, words: List<Str>, source: Str }
+
+pub fn Line.mistake(self, message: Str) -> Mistake { Mistake { line: @number, message } }
+
+const blanks = ascii_set(" \t")
+const remark_starts = ascii_set("#[")
+
+// Leaves out the lines that are blank, or only a comment.
+pub fn lines(text: Str) -> List<Line> {
+  var found = List<Line>()
+  for index, written in text.trim_prefix("\u{feff}").lines() {
+    line = read_line(index + 1, written)
+    if not line.words.is_empty() {
+      found.push(line)
+    } else if not line.source.is_empty() {
+      fail line.mistake("a citation goes at the end of a dated line")
+    }
+  }
+
+  found
+}
+
+fn read_line(number: Int, text: Str) -> Line {
+  for char in text.chars {
+    if char != '\t' and char.is_unsafe_to_print() {
+      fail Mistake { line: number, message: "the line has a control character" }
+    }
+  }
+
+  end = text.find_in(remark_starts) else text.size
+  indent = text[..text.skip(0, blanks)]
+  line = Line { number, indent, words: unicode.words(text[..end]), source: "" }
+  cited = text[end..].strip_prefix("[") else return line
+  (source, some(after)) = cited.cut(']') else fail line.mistake("the [ has no ]")
+  if not after.is_blank() and not after.trim().starts_with("#") {
+    fail line.mistake("only a comment may follow a citation")
+  }
+
+  Line { ..line, source: source.trim() }
+}

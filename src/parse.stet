@@ -1,0 +1,133 @@
+// Reads the notary's entries. README.md describes how they're written.
+import time
+import unicode
+import ./deeds { Act, Base, Deeds, Entry, Portion, Transfer, Verb, unassigned }
+import ./fraction { Fraction }
+import ./ledger { Person }
+import ./outline { Line, Mistake }
+
+pub fn parse(text: Str) -> Deeds {
+  var parser = Parser {}, entries = List<Entry>()
+  for line in outline.lines(text) { entries.push(parser.entry(line)) }
+
+  // The sort is stable, so the entries of one day stay in the order of the file.
+  entries.sort_by(entry => entry.date)
+  check_opening(entries)
+  Deeds { names: parser.names, entries }
+}
+
+fn check_opening(entries: [Entry]) {
+  opening = entries.first_where(is_opening) else fail Mistake {
+    line: entries.first()?.line else 1,
+    message: "begin with the first owners, as in \"1900-01-31 the whole belongs to Anna\"",
+  }
+
+  if entries[0].line != opening.line {
+    fail Mistake {
+      line: entries[0].line,
+      message: "this comes before the opening on line {opening.line}",
+    }
+  }
+
+  if entries[1..].first_where(is_opening) is some(second) {
+    fail Mistake { line: second.line, message: "there's already an opening on line {opening.line}" }
+  }
+}
+
+fn is_opening(entry: Entry) -> Bool {
+  entry.act is :transfer(transfer) and transfer.verb is :grants
+}
+
+// `people` is keyed by `unicode.name_key`.
+type Parser { names: List<Text> = ["(unassigned)"], people: Map<Text, Person> = Map() }
+
+fn Parser.entry(edit self, line: Line) -> Entry {
+  if not line.indent.is_empty() { fail line.mistake("a dated line isn't indented") }
+  date = time.Date.parse(line.words[0])
+    else fail line.mistake("expected a date such as 1921-06-14, and not \"{line.words[0]}\"")
+
+  Entry { line: line.number, date, source: line.source, act: @act(line, line.words[1..]) }
+}
+
+fn Parser.act(edit self, line: Line, words: [Str]) -> Act {
+  if words is ["the", "whole", "belongs", "to", ..] {
+    portion = Portion { fraction: Fraction.one(), base: :whole }
+    receiver = @person(line, words[4..])
+    return :transfer(Transfer { giver: unassigned, verb: :grants, portion, receiver })
+  }
+
+  for at, word in words {
+    if verb_of(word) is some(verb) {
+      giver = @person(line, words[..at])
+      return :transfer(@transfer(line, giver, verb, words[at + 1..]))
+    }
+  }
+
+  fail line.mistake("expected a name, and then sells, gives, leaves or conveys")
+}
+
+fn verb_of(word: Str) -> Verb? {
+  verb = try Verb.from_name(word)
+  if verb is :grants { none } else { verb }
+}
+
+fn Parser.transfer(edit self, line: Line, giver: Person, verb: Verb, words: [Str]) -> Transfer {
+  to = words.find("to") else fail line.mistake("expected \"to\", and who receives it")
+  portion = @portion(line, giver, words[..to])
+  if portion.base is :share_of(owner) and owner != giver {
+    fail line.mistake("{@names[giver]} can't transfer someone else's share")
+  }
+
+  Transfer { giver, verb, portion, receiver: @person(line, words[to + 1..]) }
+}
+
+// `subject` is the person that "his", "her", "their" or "its" stands for.
+fn Parser.portion(edit self, line: Line, subject: Person, words: [Str]) -> Portion {
+  if words is [written, "of", ..] {
+    return Portion { fraction: fraction_of(line, written), base: @base(line, subject, words[2..]) }
+  }
+
+  Portion { fraction: Fraction.one(), base: @base(line, subject, words) }
+}
+
+fn Parser.base(edit self, line: Line, subject: Person, words: [Str]) -> Base {
+  if words is ["the", "whole"] { return :whole }
+  if words is ["his" | "her" | "their" | "its", "share"] { return :share_of(subject) }
+  phrase = words.join(" ")
+  owner = phrase.strip_suffix("'s share")
+    else phrase.strip_suffix("’s share")
+    else fail line.mistake(
+      "say what it's a fraction of, as in \"1/4 of the whole\" or \"1/4 of her share\""
+    )
+
+  :share_of(@person(line, unicode.words(owner)))
+}
+
+fn fraction_of(line: Line, word: Str) -> Fraction {
+  if word == "all" { return Fraction.one() }
+  Fraction.parse(word) else fail line.mistake("expected a fraction such as 3/8, and not \"{word}\"")
+}
+
+fn Parser.person(edit self, line: Line, words: [Str]) -> Person {
+  name = name_of(line, words)
+  if words.has("and") or name.has(',') or name.has(';') {
+    fail line.mistake("\"{name}\" looks like several people")
+  }
+
+  person = @people.get_or_insert(unicode.name_key(name), @names.size)
+  if person == @names.size { @names.push(name) }
+  person
+}
+
+// A misplaced fraction or keyword would otherwise become part of a name, and go unnoticed.
+fn name_of(line: Line, words: [Str]) -> Text {
+  name = words.join(" ")
+  first = name.char_list().first() else fail line.mistake("a name is missing")
+  if not unicode.is_letter(first)
+      or name.char_list().any(char => char is '/' | '?' | '%' | ':' | '¼'..='¾' | '⅐'..='⅟')
+      or words.any(word => word == "to" or verb_of(word) is not none) {
+    fail line.mistake("\"{name}\" isn't a name")
+  }
+
+  name
+}

@@ -1,0 +1,66 @@
+const opening = "1900-01-01 the whole belongs to Anna\n"
+
+fn refusal(text: Str) -> Text {
+  _ = parse(text) catch mistake { return "{mistake.line}: {mistake.message}" }
+  "accepted"
+}
+
+fn portion_of(written: Str) -> Portion {
+  :transfer(transfer) = parse("{opening}1901-01-01 Anna sells {written} to Bert").entries[1].act
+    else panic("a transfer")
+  transfer.portion
+}
+
+test "a fraction of the whole differs from a fraction of a share" {
+  half = Fraction.one().over(Fraction.whole(2))
+  expect portion_of("1/2 of the whole") == Portion { fraction: half, base: :whole }
+  expect portion_of(each("1/2 of her share", "2/4 of Anna's share", "1/2 of ANNA’s share"))
+    == Portion { fraction: half, base: :share_of(1) }
+  expect portion_of(each("all of her share", "her share"))
+    == Portion { fraction: Fraction.one(), base: :share_of(1) }
+}
+
+test "entries go by date, and those of one day by the file" {
+  text = """
+    1950-01-01 Bert sells his share to Carl
+    1950-01-01 Carl sells his share to Dora
+    1900-01-01 the whole belongs to Anna
+    1920-01-01 Anna sells her share to Bert
+    """
+  expect parse(text).entries.map(entry => entry.line) == [3, 4, 1, 2]
+}
+
+test "comments, citations and the spelling of names" {
+  deeds = parse(
+    "\u{feff}# The meadow\r\n\r\n1900-01-01 the whole belongs to Zoë  Roth [Deed #7] # faded\r\n"
+      + "1901-01-01 ZOE\u{308} ROTH sells her share to Roth & Sons # a firm [sic]"
+  )
+  expect deeds.names == ["(unassigned)", "Zoë Roth", "Roth & Sons"]
+  expect deeds.entries.map(entry => entry.source) == ["Deed #7", ""]
+}
+
+test "a line that can't be understood is refused" {
+  for (line, message) in [
+    ("1901-02-29 Anna sells her share to Bert", "expected a date"),
+    ("1901-01-01", "expected a name, and then"),
+    ("1901-01-01 Anna lends her share to Bert", "expected a name, and then"),
+    ("1901-01-01 Anna sells 1/2 to Bert", "say what it's a fraction of"),
+    ("1901-01-01 Anna sells 1/0 of the whole to Bert", "expected a fraction"),
+    ("1901-01-01 Anna sells her share", "expected \"to\""),
+    ("1901-01-01 sells her share to Bert", "a name is missing"),
+    ("1901-01-01 Anna sells Carl's share to Bert", "Anna can't transfer someone else's"),
+    ("1901-01-01 Anna sells her share to Bert and Carl", "\"Bert and Carl\" looks like several"),
+    ("1901-01-01 Anna sells her share to Bert 1/2", "\"Bert 1/2\" isn't a name"),
+    ("1901-01-01 Anna sells her share to Bert ½", "\"Bert ½\" isn't a name"),
+    ("1901-01-01 Anna sells her share to Bert [Deed", "the [ has no ]"),
+    ("1901-01-01 Anna sells her share [Deed] to Bert", "only a comment may follow"),
+    ("[Deed]", "a citation goes"),
+    ("1901-01-01 Anna sells her share to B\u{1b}ert", "the line has a control character"),
+    ("1899-01-01 Anna sells her share to Bert", "this comes before the opening on line 1"),
+    ("1901-01-01 the whole belongs to Bert", "there's already an opening on line 1"),
+  ] {
+    expect refusal("{opening}{line}").starts_with("2: {message}")
+  }
+
+  expect refusal("").starts_with("1: begin with the first owners")
+}
