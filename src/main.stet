@@ -12,6 +12,7 @@ data Options { file: cli.FileOrDash? }
 
 Options is cli.Cli { file as "FILE" }
 
+const flagged: u8 = 1
 const bad_input: u8 = 2
 const output_lost: u8 = 3
 
@@ -35,5 +36,5 @@ fn main() -> u8 {
     return complain(output_lost, "the report is incomplete: {e.text()}")
   }
 
-  0
+  if written.has_flags { flagged } else { 0 }
 }

@@ -28,6 +28,14 @@ test "the deeds come from a file or from standard input" with scenarios {
   })
 }
 
+test "a flagged deed still gets a report, and exits with 1" with scenarios {
+  with_tool(() => {
+    ran = run_command("", input: "{sales}\n1930-01-01 Bert sells 1/2 of the whole to Carl")
+    expect ran.exit_code == 1 and ran.stderr == ""
+    expect ran.stdout.starts_with("FLAGGED\n  line 4: ") and ran.stdout.contains("OWNERS")
+  })
+}
+
 test "input that can't be used prints no report, and exits with 2" with scenarios {
   with_tool(() => {
     expect run_command("x")

@@ -1,14 +1,39 @@
 // Words the results for the notary.
 import unicode
 import ./deeds { Deeds }
+import ./flags { Flag, Problem }
 import ./history
 import ./owners { Owners }
 
-pub data Report { text: Text }
+pub data Report { text: Text, has_flags: Bool }
 
 pub fn write(deeds: Deeds) -> Report {
-  present = owners.list(history.trace(deeds).ledger, deeds.names)
-  Report { text: owners_section(deeds, present) }
+  traced = history.trace(deeds)
+  found = flags.find(traced)
+  var sections: List<Text> = []
+  if not found.is_empty() { sections.push(flags_section(deeds, found)) }
+  sections.push(owners_section(deeds, owners.list(traced.ledger, deeds.names)))
+  Report { text: sections.join("\n"), has_flags: not found.is_empty() }
+}
+
+fn flags_section(deeds: Deeds, found: [Flag]) -> Text {
+  var text = "FLAGGED\n"
+  for flag in found {
+    text.add("  line {flag.line}: {problem_text(deeds, flag.problem)}\n")
+  }
+
+  text
+}
+
+fn problem_text(deeds: Deeds, problem: Problem) -> Text {
+  match problem {
+    :too_large(giver, held, given) => {
+      excess = given.minus(held)
+      "{deeds.names[giver]} transfers {given.constant} of the whole but holds {held.constant}, which is {excess.constant} too much."
+    }
+    :empty_handed(giver, held) =>
+      "{deeds.names[giver]} holds {held.constant}, and so has nothing to transfer."
+  }
 }
 
 fn owners_section(deeds: Deeds, present: Owners) -> Text {
