@@ -14,10 +14,15 @@ pub data Entry { line: Int, date: time.Date, source: Text, act: Act }
 
 pub type Act = transfer(Transfer)
 
-pub data Transfer { giver: Person, verb: Verb, portion: Portion, receiver: Person }
+pub data Transfer { giver: Person, verb: Verb, portion: Portion, parts: List<Part> }
 
 // The verbs all move shares in the same way. `grants` stands for the opening.
 pub type Verb = grants | sells | gives | leaves | conveys
 
 pub data Portion { fraction: Fraction, base: Base }
 pub type Base = whole | share_of(Person)
+
+// One line of a division. Its fraction is of what's being divided. The parts that have none share
+// the rest equally.
+pub data Part { line: Int, fraction: Fraction?, taker: Taker }
+pub type Taker = person(Person) | branch(label: Text, parts: List<Part>)

@@ -1,6 +1,6 @@
 // Finds the entries that need the notary's attention.
 import ./fraction { Fraction }
-import ./history { History, Step }
+import ./history { Division, History, Step }
 import ./ledger { Person }
 import ./linear { Linear }
 
@@ -9,18 +9,42 @@ pub data Flag { line: Int, problem: Problem }
 pub type Problem =
   | too_large(giver: Person, held: Linear, given: Linear)
   | empty_handed(giver: Person, held: Linear)  // The giver has nothing, or a deficit.
+  | overdivided(total: Fraction)
+  | underdivided(total: Fraction)
+  | no_rest  // A division leaves nothing for those who share its rest.
 
 type Verdict = covered | too_large | empty_handed
 
 pub fn find(history: History) -> List<Flag> {
-  history.steps.filter_map(step => Flag { line: step.line, problem: try transfer_problem(step) })
+  var flags = List<Flag>()
+  for step in history.steps {
+    if transfer_problem(step) is some(problem) { flags.push(Flag { line: step.line, problem }) }
+    for division in step.divisions {
+      if division_problem(division) is some(problem) {
+        flags.push(Flag { line: division.line, problem })
+      }
+    }
+  }
+
+  flags
+}
+
+fn division_problem(division: Division) -> Problem? {
+  total = division.written
+  if total.exceeds(Fraction.one()) { return :overdivided(total) }
+  if total == Fraction.one() {
+    return if division.shares_rest { :no_rest } else { none }
+  }
+
+  if division.shares_rest { none } else { :underdivided(total) }
 }
 
 fn transfer_problem(step: Step) -> Problem? {
   giver = step.transfer.giver
-  match judge(step.held.constant, step.amount.constant) {
+  given = step.given()
+  match judge(step.held.constant, given.constant) {
     :covered => none
-    :too_large => :too_large(giver, step.held, step.amount)
+    :too_large => :too_large(giver, step.held, given)
     :empty_handed => :empty_handed(giver, step.held)
   }
 }

@@ -1,18 +1,31 @@
 // Carries the shares forward through the entries.
 import time
-import ./deeds { Deeds, Entry, Portion, Transfer, unassigned }
-import ./ledger { Ledger }
+import ./deeds { Deeds, Entry, Part, Portion, Transfer, unassigned }
+import ./fraction { Fraction }
+import ./ledger { Ledger, Person }
 import ./linear { Linear }
 
-// A transfer, worked out. `held` is what its giver had just before, and `amount` is what it names,
-// both as fractions of the whole.
+// A transfer, worked out. `held` is what its giver had just before, as a fraction of the whole.
 pub data Step {
   line: Int,
   date: time.Date,
   source: Text,
   transfer: Transfer,
   held: Linear,
-  amount: Linear,
+  gifts: List<Gift> = [],
+  divisions: List<Division> = [],
+}
+
+// What one person receives, as a fraction of the whole.
+pub data Gift { receiver: Person, amount: Linear }
+
+// The list of parts below `line`. `written` is the total of their fractions.
+pub data Division { line: Int, written: Fraction, shares_rest: Bool }
+
+pub fn Step.given(self) -> Linear {
+  var total = Linear.zero()
+  for gift in @gifts { total = total.plus(gift.amount) }
+  total
 }
 
 pub type History { pub readonly ledger: Ledger, pub readonly steps: List<Step> = [] }
@@ -30,16 +43,34 @@ pub fn trace(deeds: Deeds) -> History {
 
 fn History.transfer(edit self, entry: Entry, transfer: Transfer) {
   held = @ledger.share(transfer.giver)
-  amount = @amount(transfer.portion)
-  @ledger.move(transfer.giver, transfer.receiver, amount)
-  @steps.push(Step {
-    line: entry.line,
-    date: entry.date,
-    source: entry.source,
-    transfer,
-    held,
-    amount,
-  })
+  var step = Step { line: entry.line, date: entry.date, source: entry.source, transfer, held }
+  step.divide(entry.line, transfer.parts, @amount(transfer.portion))
+  for gift in step.gifts { @ledger.move(transfer.giver, gift.receiver, gift.amount) }
+  @steps.push(step)
+}
+
+// Each part gets the fraction that's written, even if those don't total one.
+fn Step.divide(edit self, line: Int, parts: [Part], amount: Linear) {
+  var written = Fraction.zero()
+  for part in parts {
+    if part.fraction is some(fraction) { written = written.plus(fraction) }
+  }
+
+  rest = if written.exceeds(Fraction.one()) {
+    Fraction.zero()
+  } else {
+    Fraction.one().minus(written)
+  }
+
+  rest_takers = parts.count(part => part.fraction is none)
+  @divisions.push(Division { line, written, shares_rest: rest_takers > 0 })
+  for part in parts {
+    received = amount.times(part.fraction else rest.over(Fraction.whole(rest_takers)))
+    match part.taker {
+      :person(receiver) => @gifts.push(Gift { receiver, amount: received })
+      :branch(_, inner) => @divide(part.line, inner, received)
+    }
+  }
 }
 
 // Returns the portion as a fraction of the whole.

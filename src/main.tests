@@ -40,8 +40,11 @@ test "input that can't be used prints no report, and exits with 2" with scenario
   with_tool(() => {
     expect run_command("x")
       == CommandResult { exit_code: 2, stderr: "shares: \"x\": no such file or folder\n" }
-    expect run_command("", input: "{sales}\n1930-01-01 Anna sells her share to")
-      == CommandResult { exit_code: 2, stderr: "shares: line 4: a name is missing\n" }
+    expect run_command("", input: "{sales}\n1930-01-01 Anna sells her share to") == CommandResult {
+      exit_code: 2,
+      stderr: "shares: line 4: list who receives it, indented below\n",
+    }
+
     scenarios.write_file("latin", [u8(0xe9)])
     expect run_command("latin")
       == CommandResult { exit_code: 2, stderr: "shares: the deeds aren't saved as UTF-8\n" }

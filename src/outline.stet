@@ -1,4 +1,4 @@
-// Splits a file into lines of words, and sets their comments and citations apart.
+// Splits a file into lines of words, sets comments and citations apart, and follows indentation.
 import unicode
 
 // Something in the file that can't be understood.
@@ -25,6 +25,28 @@ pub fn lines(text: Str) -> List<Line> {
   }
 
   found
+}
+
+// A line, and all those that are indented below it.
+pub data Block { head: Line, below: [Line] }
+
+// Splits lines into the blocks that begin at the first one's indentation.
+pub fn blocks(all: [Line]) -> List<Block> {
+  var found = List<Block>(), start = 0
+  while start < all.size {
+    head = all[start]
+    if head.indent != all[0].indent { fail head.mistake("this isn't lined up with any line above") }
+    after = all[start + 1..]
+    size = after.find_where(line => not is_inside(line, head)) else after.size
+    found.push(Block { head, below: after[..size] })
+    start += 1 + size
+  }
+
+  found
+}
+
+fn is_inside(line: Line, head: Line) -> Bool {
+  line.indent.size > head.indent.size and line.indent.starts_with(head.indent)
 }
 
 fn read_line(number: Int, text: Str) -> Line {

@@ -1,14 +1,15 @@
 // Reads the notary's entries. README.md describes how they're written.
 import time
 import unicode
-import ./deeds { Act, Base, Deeds, Entry, Portion, Transfer, Verb, unassigned }
+import ./deeds { Act, Base, Deeds, Entry, Part, Portion, Taker, Transfer, Verb, unassigned }
 import ./fraction { Fraction }
 import ./ledger { Person }
-import ./outline { Line, Mistake }
+import ./outline { Block, Line, Mistake }
 
 pub fn parse(text: Str) -> Deeds {
   var parser = Parser {}, entries = List<Entry>()
-  for line in outline.lines(text) { entries.push(parser.entry(line)) }
+  lines = outline.lines(text)
+  for block in outline.blocks(lines) { entries.push(parser.entry(block)) }
 
   // The sort is stable, so the entries of one day stay in the order of the file.
   entries.sort_by(entry => entry.date)
@@ -41,25 +42,27 @@ fn is_opening(entry: Entry) -> Bool {
 // `people` is keyed by `unicode.name_key`.
 type Parser { names: List<Text> = ["(unassigned)"], people: Map<Text, Person> = Map() }
 
-fn Parser.entry(edit self, line: Line) -> Entry {
+fn Parser.entry(edit self, block: Block) -> Entry {
+  line = block.head
   if not line.indent.is_empty() { fail line.mistake("a dated line isn't indented") }
   date = time.Date.parse(line.words[0])
     else fail line.mistake("expected a date such as 1921-06-14, and not \"{line.words[0]}\"")
 
-  Entry { line: line.number, date, source: line.source, act: @act(line, line.words[1..]) }
+  Entry { line: line.number, date, source: line.source, act: @act(block, line.words[1..]) }
 }
 
-fn Parser.act(edit self, line: Line, words: [Str]) -> Act {
+fn Parser.act(edit self, block: Block, words: [Str]) -> Act {
+  line = block.head
   if words is ["the", "whole", "belongs", "to", ..] {
     portion = Portion { fraction: Fraction.one(), base: :whole }
-    receiver = @person(line, words[4..])
-    return :transfer(Transfer { giver: unassigned, verb: :grants, portion, receiver })
+    parts = @receivers(block, words[4..])
+    return :transfer(Transfer { giver: unassigned, verb: :grants, portion, parts })
   }
 
   for at, word in words {
     if verb_of(word) is some(verb) {
       giver = @person(line, words[..at])
-      return :transfer(@transfer(line, giver, verb, words[at + 1..]))
+      return :transfer(@transfer(block, giver, verb, words[at + 1..]))
     }
   }
 
@@ -71,14 +74,57 @@ fn verb_of(word: Str) -> Verb? {
   if verb is :grants { none } else { verb }
 }
 
-fn Parser.transfer(edit self, line: Line, giver: Person, verb: Verb, words: [Str]) -> Transfer {
+fn Parser.transfer(edit self, block: Block, giver: Person, verb: Verb, words: [Str]) -> Transfer {
+  line = block.head
   to = words.find("to") else fail line.mistake("expected \"to\", and who receives it")
   portion = @portion(line, giver, words[..to])
   if portion.base is :share_of(owner) and owner != giver {
     fail line.mistake("{@names[giver]} can't transfer someone else's share")
   }
 
-  Transfer { giver, verb, portion, receiver: @person(line, words[to + 1..]) }
+  Transfer { giver, verb, portion, parts: @receivers(block, words[to + 1..]) }
+}
+
+// `words` are those after "to". If there are none, the receivers are listed below.
+fn Parser.receivers(edit self, block: Block, words: [Str]) -> List<Part> {
+  if words.is_empty() { return @division(block) }
+  [Part { line: block.head.number, fraction: none, taker: @taker(block, words) }]
+}
+
+fn Parser.division(edit self, block: Block) -> List<Part> {
+  if block.below.is_empty() {
+    fail block.head.mistake("list who receives it, indented below")
+  }
+
+  var parts = List<Part>()
+  for inner in outline.blocks(block.below) { parts.push(@part(inner)) }
+  parts
+}
+
+fn Parser.part(edit self, block: Block) -> Part {
+  line = block.head
+  if not line.source.is_empty() {
+    fail line.mistake("a citation goes at the end of a dated line")
+  }
+
+  [written, "to", ..] = line.words[..]
+    else return Part { line: line.number, fraction: none, taker: @taker(block, line.words) }
+
+  fraction: Fraction? = if written == "rest" { none } else { fraction_of(line, written) }
+  Part { line: line.number, fraction, taker: @taker(block, line.words[2..]) }
+}
+
+fn Parser.taker(edit self, block: Block, words: [Str]) -> Taker {
+  phrase = words.join(" ")
+  if phrase.strip_suffix(":") is some(label) {
+    return :branch(name_of(block.head, unicode.words(label)), @division(block))
+  }
+
+  if block.below.first() is some(inner) {
+    fail inner.mistake("this is indented below a person. A branch's name ends with a colon")
+  }
+
+  :person(@person(block.head, words))
 }
 
 // `subject` is the person that "his", "her", "their" or "its" stands for.
@@ -111,7 +157,7 @@ fn fraction_of(line: Line, word: Str) -> Fraction {
 fn Parser.person(edit self, line: Line, words: [Str]) -> Person {
   name = name_of(line, words)
   if words.has("and") or name.has(',') or name.has(';') {
-    fail line.mistake("\"{name}\" looks like several people")
+    fail line.mistake("\"{name}\" looks like several people. List each on a line of its own")
   }
 
   person = @people.get_or_insert(unicode.name_key(name), @names.size)

@@ -56,6 +56,8 @@ test "a line that can't be understood is refused" {
     ("1901-01-01 Anna sells her share [Deed] to Bert", "only a comment may follow"),
     ("[Deed]", "a citation goes"),
     ("1901-01-01 Anna sells her share to B\u{1b}ert", "the line has a control character"),
+    ("1901-01-01 Anna sells her share to", "list who receives it"),
+    ("  Bert", "this is indented below a person"),
     ("1899-01-01 Anna sells her share to Bert", "this comes before the opening on line 1"),
     ("1901-01-01 the whole belongs to Bert", "there's already an opening on line 1"),
   ] {
@@ -63,4 +65,20 @@ test "a line that can't be understood is refused" {
   }
 
   expect refusal("").starts_with("1: begin with the first owners")
+}
+
+test "a division that can't be understood is refused" {
+  for (lines, message) in [
+    ("    Bert\n  Carl", "4: this isn't lined up"),
+    ("  Bert\n\tCarl", "4: this isn't lined up"),
+    ("  Bert\n    Carl", "4: this is indented below a person"),
+    ("  Bert's children:\n  Carl", "3: list who receives it"),
+    ("  1/2 Bert", "3: \"1/2 Bert\" isn't a name"),
+    ("  half to Bert", "3: expected a fraction"),
+    ("  half of the rest to Bert's children:\n    Carl", "3: \"half of the rest to"),
+    ("  Bert [Will]", "3: a citation goes"),
+    ("  1902-01-01 Bert sells his share to Carl", "3: \"1902-01-01 Bert"),
+  ] {
+    expect refusal("{opening}1901-01-01 Anna leaves her share to\n{lines}").starts_with(message)
+  }
 }

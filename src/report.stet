@@ -33,6 +33,9 @@ fn problem_text(deeds: Deeds, problem: Problem) -> Text {
     }
     :empty_handed(giver, held) =>
       "{deeds.names[giver]} holds {held.constant}, and so has nothing to transfer."
+    :overdivided(total) => "The parts total {total}, which is more than there is to divide."
+    :underdivided(total) => "The parts total only {total}. The remainder stays with the giver."
+    :no_rest => "The parts leave nothing for those who share the rest."
   }
 }
 

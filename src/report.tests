@@ -54,3 +54,51 @@ test "a deficit that's passed on is flagged again" {
     == "line 4: Anna holds -1/6, and so has nothing to transfer."
   expect section("OWNERS", entries).has("Dora -1/6")
 }
+
+test "each branch is divided as the document directs" {
+  entries = halves + """
+    1910-01-01 Anna leaves her share to
+      1/3 to Bert
+      Carl
+      the children of Dora and Otto:
+        3/4 to Emil
+        rest to Fritz's children:
+          Greta
+          Hans
+          Bert
+    """
+  expect section("FLAGGED", entries) == []
+  expect section("OWNERS", entries) == [
+    "Bert 49/72", "Carl 12/72 = 1/6", "Emil 9/72 = 1/8", "Greta 1/72", "Hans 1/72", "Total 72/72",
+  ]
+}
+
+test "every part is measured against the share before the deed, of which the giver may keep one" {
+  entries =
+    "{halves}1910-01-01 Anna conveys her share to\n  1/3 to Carl\n  1/3 to Anna\n  1/3 to Dora"
+  expect section("OWNERS", entries)
+    == ["Anna 1/6", "Bert 3/6 = 1/2", "Carl 1/6", "Dora 1/6", "Total 6/6"]
+}
+
+test "parts that total more than one are flagged, and not scaled down" {
+  entries = "{halves}1910-01-01 Anna leaves her share to\n  2/3 to Carl\n  2/3 to Dora\n  Emil"
+  expect section("FLAGGED", entries) == [
+    "line 3: Anna transfers 2/3 of the whole but holds 1/2, which is 1/6 too much.",
+    "line 3: The parts total 4/3, which is more than there is to divide.",
+  ]
+  expect section("OWNERS", entries)
+    == ["Anna -1/6", "Bert 3/6 = 1/2", "Carl 2/6 = 1/3", "Dora 2/6 = 1/3", "Total 6/6"]
+}
+
+test "what a division doesn't hand out isn't lost" {
+  entries = "1900-01-01 the whole belongs to\n  1/2 to Anna\n  the Roths:\n    1/2 to Bert"
+  expect section("FLAGGED", entries)
+    == ["line 3: The parts total only 1/2. The remainder stays with the giver."]
+  expect section("OWNERS", entries)
+    == ["(unassigned) 1/4", "Anna 2/4 = 1/2", "Bert 1/4", "Total 4/4"]
+}
+
+test "an heir to a rest of nothing is flagged" {
+  expect section("FLAGGED", "1900-01-01 the whole belongs to\n  all to Anna\n  Bert")
+    == ["line 1: The parts leave nothing for those who share the rest."]
+}
