@@ -12,7 +12,8 @@ pub data Deeds { names: List<Text>, entries: List<Entry> }
 // `source` cites the document, and may be empty.
 pub data Entry { line: Int, date: time.Date, source: Text, act: Act }
 
-pub type Act = transfer(Transfer)
+// A statement moves nothing. It says what someone holds on its date.
+pub type Act = transfer(Transfer) | statement(holder: Person, portion: Portion)
 
 pub data Transfer { giver: Person, verb: Verb, portion: Portion, parts: List<Part> }
 

@@ -12,6 +12,7 @@ pub type Problem =
   | overdivided(total: Fraction)
   | underdivided(total: Fraction)
   | no_rest  // A division leaves nothing for those who share its rest.
+  | misstated(holder: Person, stated: Linear, held: Linear)
 
 type Verdict = covered | too_large | empty_handed
 
@@ -26,7 +27,14 @@ pub fn find(history: History) -> List<Flag> {
     }
   }
 
-  flags
+  for statement in history.statements {
+    if statement.stated != statement.held {
+      problem = Problem.misstated(statement.holder, statement.stated, statement.held)
+      flags.push(Flag { line: statement.line, problem })
+    }
+  }
+
+  flags.sorted_by(flag => flag.line)
 }
 
 fn division_problem(division: Division) -> Problem? {

@@ -28,17 +28,34 @@ pub fn Step.given(self) -> Linear {
   total
 }
 
-pub type History { pub readonly ledger: Ledger, pub readonly steps: List<Step> = [] }
+// What a document says that someone holds, beside what the transfers up to then give them.
+pub data Statement { line: Int, holder: Person, stated: Linear, held: Linear }
+
+pub type History {
+  pub readonly ledger: Ledger,
+  pub readonly steps: List<Step> = [],
+  pub readonly statements: List<Statement> = [],
+}
 
 pub fn trace(deeds: Deeds) -> History {
   var history = History { ledger: Ledger.new(unassigned) }
   for entry in deeds.entries {
     match entry.act {
       :transfer(transfer) => history.transfer(entry, transfer)
+      :statement(holder, portion) => history.state(entry.line, holder, portion)
     }
   }
 
   history
+}
+
+fn History.state(edit self, line: Int, holder: Person, portion: Portion) {
+  @statements.push(Statement {
+    line,
+    holder,
+    stated: @amount(portion),
+    held: @ledger.share(holder),
+  })
 }
 
 fn History.transfer(edit self, entry: Entry, transfer: Transfer) {

@@ -60,13 +60,29 @@ fn Parser.act(edit self, block: Block, words: [Str]) -> Act {
   }
 
   for at, word in words {
+    if word == "holds" {
+      return @statement(block, @person(line, words[..at]), words[at + 1..])
+    }
+
     if verb_of(word) is some(verb) {
       giver = @person(line, words[..at])
       return :transfer(@transfer(block, giver, verb, words[at + 1..]))
     }
   }
 
-  fail line.mistake("expected a name, and then sells, gives, leaves or conveys")
+  fail line.mistake("expected a name, and then sells, gives, leaves, conveys or holds")
+}
+
+fn Parser.statement(edit self, block: Block, holder: Person, words: [Str]) -> Act {
+  if block.below.first() is some(inner) {
+    fail inner.mistake("nothing is indented below a statement")
+  }
+
+  if words is ["nothing"] {
+    return :statement(holder, Portion { fraction: Fraction.zero(), base: :whole })
+  }
+
+  :statement(holder, @portion(block.head, holder, words))
 }
 
 fn verb_of(word: Str) -> Verb? {
@@ -171,7 +187,7 @@ fn name_of(line: Line, words: [Str]) -> Text {
   first = name.char_list().first() else fail line.mistake("a name is missing")
   if not unicode.is_letter(first)
       or name.char_list().any(char => char is '/' | '?' | '%' | ':' | '¼'..='¾' | '⅐'..='⅟')
-      or words.any(word => word == "to" or verb_of(word) is not none) {
+      or words.any(word => word is "to" | "holds" or verb_of(word) is not none) {
     fail line.mistake("\"{name}\" isn't a name")
   }
 

@@ -58,12 +58,15 @@ test "a line that can't be understood is refused" {
     ("1901-01-01 Anna sells her share to B\u{1b}ert", "the line has a control character"),
     ("1901-01-01 Anna sells her share to", "list who receives it"),
     ("  Bert", "this is indented below a person"),
+    ("1901-01-01 Anna holds 1/2", "say what it's a fraction of"),
     ("1899-01-01 Anna sells her share to Bert", "this comes before the opening on line 1"),
     ("1901-01-01 the whole belongs to Bert", "there's already an opening on line 1"),
   ] {
     expect refusal("{opening}{line}").starts_with("2: {message}")
   }
 
+  expect refusal("{opening}1901-01-01 Anna holds the whole\n  Bert")
+    .starts_with("3: nothing is indented")
   expect refusal("").starts_with("1: begin with the first owners")
 }
 

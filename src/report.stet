@@ -36,6 +36,7 @@ fn problem_text(deeds: Deeds, problem: Problem) -> Text {
     :overdivided(total) => "The parts total {total}, which is more than there is to divide."
     :underdivided(total) => "The parts total only {total}. The remainder stays with the giver."
     :no_rest => "The parts leave nothing for those who share the rest."
+    :misstated(holder, stated, held) => "{deeds.names[holder]} is said to hold {stated.constant}, but the transfers give {held.constant}."
   }
 }
 

@@ -102,3 +102,20 @@ test "an heir to a rest of nothing is flagged" {
   expect section("FLAGGED", "1900-01-01 the whole belongs to\n  all to Anna\n  Bert")
     == ["line 1: The parts leave nothing for those who share the rest."]
 }
+
+test "a statement is checked against the shares on its date" {
+  entries = halves + """
+    1905-01-01 Anna holds 1/2 of the whole
+    1910-01-01 Anna sells 1/2 of her share to Carl
+    1911-01-01 Carl holds 1/2 of Bert's share
+    1912-01-01 Dora holds nothing
+    """
+  expect section("FLAGGED", entries) == []
+}
+
+test "a statement that's wrong is flagged, and moves nothing" {
+  entries = "{halves}1905-01-01 Anna holds 1/3 of the whole"
+  expect section("FLAGGED", entries)
+    == ["line 3: Anna is said to hold 1/3, but the transfers give 1/2."]
+  expect section("OWNERS", entries) == ["Anna 1/2", "Bert 1/2", "Total 2/2"]
+}
