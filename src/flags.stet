@@ -4,7 +4,8 @@ import ./history { Division, History, Step }
 import ./ledger { Person }
 import ./linear { Linear }
 
-pub data Flag { line: Int, problem: Problem }
+// `line` is where the problem is, which may be below the dated `entry_line`.
+pub data Flag { entry_line: Int, line: Int, problem: Problem }
 
 pub type Problem =
   | too_large(giver: Person, held: Linear, given: Linear)
@@ -19,10 +20,13 @@ type Verdict = covered | too_large | empty_handed
 pub fn find(history: History) -> List<Flag> {
   var flags = List<Flag>()
   for step in history.steps {
-    if transfer_problem(step) is some(problem) { flags.push(Flag { line: step.line, problem }) }
+    if transfer_problem(step) is some(problem) {
+      flags.push(Flag { entry_line: step.line, line: step.line, problem })
+    }
+
     for division in step.divisions {
       if division_problem(division) is some(problem) {
-        flags.push(Flag { line: division.line, problem })
+        flags.push(Flag { entry_line: step.line, line: division.line, problem })
       }
     }
   }
@@ -30,7 +34,7 @@ pub fn find(history: History) -> List<Flag> {
   for statement in history.statements {
     if statement.stated != statement.held {
       problem = Problem.misstated(statement.holder, statement.stated, statement.held)
-      flags.push(Flag { line: statement.line, problem })
+      flags.push(Flag { entry_line: statement.line, line: statement.line, problem })
     }
   }
 

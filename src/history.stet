@@ -16,8 +16,12 @@ pub data Step {
   divisions: List<Division> = [],
 }
 
-// What one person receives, as a fraction of the whole.
-pub data Gift { receiver: Person, amount: Linear }
+// What one person receives and what they had before, as fractions of the whole. `route` leads from
+// the transfer's portion down to them.
+pub data Gift { receiver: Person, amount: Linear, had: Linear, route: List<Turn> }
+
+// The fraction that one part takes. `branch` is none if the part is a person.
+pub data Turn { fraction: Linear, branch: Text? }
 
 // The list of parts below `line`. `written` is the total of their fractions.
 pub data Division { line: Int, written: Fraction, shares_rest: Bool }
@@ -61,13 +65,20 @@ fn History.state(edit self, line: Int, holder: Person, portion: Portion) {
 fn History.transfer(edit self, entry: Entry, transfer: Transfer) {
   held = @ledger.share(transfer.giver)
   var step = Step { line: entry.line, date: entry.date, source: entry.source, transfer, held }
-  step.divide(entry.line, transfer.parts, @amount(transfer.portion))
+  @divide(edit step, entry.line, transfer.parts, @amount(transfer.portion), [])
   for gift in step.gifts { @ledger.move(transfer.giver, gift.receiver, gift.amount) }
   @steps.push(step)
 }
 
 // Each part gets the fraction that's written, even if those don't total one.
-fn Step.divide(edit self, line: Int, parts: [Part], amount: Linear) {
+fn History.divide(
+  self,
+  edit step: Step,
+  line: Int,
+  parts: [Part],
+  amount: Linear,
+  route: List<Turn>,
+) {
   var written = Fraction.zero()
   for part in parts {
     if part.fraction is some(fraction) { written = written.plus(fraction) }
@@ -80,12 +91,20 @@ fn Step.divide(edit self, line: Int, parts: [Part], amount: Linear) {
   }
 
   rest_takers = parts.count(part => part.fraction is none)
-  @divisions.push(Division { line, written, shares_rest: rest_takers > 0 })
+  step.divisions.push(Division { line, written, shares_rest: rest_takers > 0 })
   for part in parts {
-    received = amount.times(part.fraction else rest.over(Fraction.whole(rest_takers)))
+    fraction = part.fraction else rest.over(Fraction.whole(rest_takers))
+    received = amount.times(fraction)
     match part.taker {
-      :person(receiver) => @gifts.push(Gift { receiver, amount: received })
-      :branch(_, inner) => @divide(part.line, inner, received)
+      :person(receiver) => {
+        turn = Turn { fraction: Linear.of(fraction), branch: none }
+        had = @ledger.share(receiver)
+        step.gifts.push(Gift { receiver, amount: received, had, route: copy route + [turn] })
+      }
+      :branch(label, inner) => {
+        turn = Turn { fraction: Linear.of(fraction), branch: label }
+        @divide(edit step, part.line, inner, received, copy route + [turn])
+      }
     }
   }
 }

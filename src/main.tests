@@ -14,6 +14,20 @@ const sales_report = """
     Carl    3/12  = 1/4
     Total  12/12
 
+  CHAINS OF TITLE
+    Anna holds 2/3
+      1900-01-01  line 1  Anna starts with 1
+      1910-01-01  line 2  Anna sells 1/4 to Carl
+      1920-01-01  line 3  Anna sells 1/12 to Bert: Anna's 3/4 × 1/9
+
+    Bert holds 1/12
+      1900-01-01  line 1  Anna starts with 1
+      1920-01-01  line 3  Anna sells 1/12 to Bert: Anna's 3/4 × 1/9
+
+    Carl holds 1/4
+      1900-01-01  line 1  Anna starts with 1
+      1910-01-01  line 2  Anna sells 1/4 to Carl
+
   """
 
 fn with_tool(scene: fn()) {

@@ -1,60 +1,145 @@
 // Words the results for the notary.
 import unicode
+import ./chain { Link }
 import ./deeds { Deeds }
 import ./flags { Flag, Problem }
-import ./history
+import ./history { Gift, History, Step }
+import ./linear { Linear }
 import ./owners { Owners }
 
 pub data Report { text: Text, has_flags: Bool }
 
-pub fn write(deeds: Deeds) -> Report {
-  traced = history.trace(deeds)
-  found = flags.find(traced)
-  var sections: List<Text> = []
-  if not found.is_empty() { sections.push(flags_section(deeds, found)) }
-  sections.push(owners_section(deeds, owners.list(traced.ledger, deeds.names)))
-  Report { text: sections.join("\n"), has_flags: not found.is_empty() }
+// All that the report tells. `chains` has one for each of the owners' rows.
+type Findings {
+  deeds: read Deeds,
+  history: History,
+  flags: List<Flag>,
+  flagged_lines: Set<Int>,
+  owners: Owners,
+  chains: List<List<Link>>,
 }
 
-fn flags_section(deeds: Deeds, found: [Flag]) -> Text {
+pub fn write(deeds: Deeds) -> Report {
+  findings = examine(deeds)
+  sections = [findings.flags_section(), findings.owners_section(), findings.chains_section()]
+  Report {
+    text: sections.filter(section => not section.is_empty()).join("\n"),
+    has_flags: not findings.flags.is_empty(),
+  }
+}
+
+fn examine(deeds: Deeds) -> Findings {
+  traced = history.trace(deeds)
+  found = flags.find(traced)
+  flagged_lines = Set.of(found.map(flag => flag.entry_line))
+  present = owners.list(traced.ledger, deeds.names)
+  chains = present.rows.map(owner => chain.of_title(owner.person, traced.steps, flagged_lines))
+  Findings { deeds, history: traced, flags: found, flagged_lines, owners: present, chains }
+}
+
+fn Findings.flags_section(self) -> Text {
+  if @flags.is_empty() { return "" }
   var text = "FLAGGED\n"
-  for flag in found {
-    text.add("  line {flag.line}: {problem_text(deeds, flag.problem)}\n")
+  for flag in @flags {
+    text.add("  line {flag.line}: {@problem_text(flag.problem)}\n")
   }
 
   text
 }
 
-fn problem_text(deeds: Deeds, problem: Problem) -> Text {
+fn Findings.problem_text(self, problem: Problem) -> Text {
   match problem {
-    :too_large(giver, held, given) => {
-      excess = given.minus(held)
-      "{deeds.names[giver]} transfers {given.constant} of the whole but holds {held.constant}, which is {excess.constant} too much."
-    }
+    :too_large(giver, held, given) =>
+      "{@deeds.names[giver]} transfers {@show(given)} of the whole but holds {@show(held)}, "
+        + "which is {@show(given.minus(held))} too much."
     :empty_handed(giver, held) =>
-      "{deeds.names[giver]} holds {held.constant}, and so has nothing to transfer."
+      "{@deeds.names[giver]} holds {@show(held)}, and so has nothing to transfer."
     :overdivided(total) => "The parts total {total}, which is more than there is to divide."
     :underdivided(total) => "The parts total only {total}. The remainder stays with the giver."
     :no_rest => "The parts leave nothing for those who share the rest."
-    :misstated(holder, stated, held) => "{deeds.names[holder]} is said to hold {stated.constant}, but the transfers give {held.constant}."
+    :misstated(holder, stated, held) => "{@deeds.names[holder]} is said to hold {@show(stated)}, "
+      + "but the transfers give {@show(held)}."
   }
 }
 
-fn owners_section(deeds: Deeds, present: Owners) -> Text {
+fn Findings.owners_section(self) -> Text {
   var rows = List<List<Text>>()
-  for owner in present.rows {
-    over_common = "{owner.numerator.constant}/{present.denominator}"
-    lowest = "{owner.share.constant}"
+  for at, owner in @owners.rows {
+    over_common = "{@show(owner.numerator)}/{@owners.denominator}"
+    lowest = @show(owner.share)
     rows.push([
-      deeds.names[owner.person],
+      @deeds.names[owner.person],
       over_common,
       if lowest == over_common { "" } else { "= {lowest}" },
+      @cloud(@chains[at]),
     ])
   }
 
-  rows.push(["Total", "{present.total().constant}/{present.denominator}"])
-  last = deeds.entries.last() else panic("there's an opening")
-  "OWNERS ON {last.date}\n{indented(unicode.format_table(rows, [:left, :right]))}"
+  rows.push(["Total", "{@show(@owners.total())}/{@owners.denominator}"])
+  last = @deeds.entries.last() else panic("there's an opening")
+  "OWNERS ON {last.date}\n{indented("  ", unicode.format_table(rows, [:left, :right]))}"
 }
 
-fn indented(text: Str) -> Text { text.lines().map(line => "  {line}\n").join("") }
+// Names the flagged entries in a chain of title.
+fn Findings.cloud(self, links: [Link]) -> Text {
+  var lines = links.map(link => @history.steps[link.step].line)
+  lines.retain(line => @flagged_lines.has(line))
+  lines.dedup()
+  if lines.is_empty() { "" } else { "rests on flagged {line_list(lines)}" }
+}
+
+fn Findings.chains_section(self) -> Text {
+  var text = "CHAINS OF TITLE\n"
+  for at, owner in @owners.rows {
+    if at > 0 { text.add("\n") }
+    text.add("  {@deeds.names[owner.person]} holds {@show(owner.share)}\n")
+    rows = @chains[at].map(link => @link_row(link))
+    text.add(indented("    ", unicode.format_table(rows, [])))
+  }
+
+  text
+}
+
+fn Findings.link_row(self, link: Link) -> List<Text> {
+  step = @history.steps[link.step]
+  gift = step.gifts[link.gift]
+  receiver = @deeds.names[gift.receiver]
+  var text = if step.transfer.verb is :grants {
+    "{receiver} starts with {@show(gift.amount)}"
+  } else {
+    "{@deeds.names[step.transfer.giver]} {step.transfer.verb.name} {@show(gift.amount)} to {receiver}"
+  }
+
+  text.add(@working(step, gift))
+  if not step.source.is_empty() { text.add("  [{step.source}]") }
+  if @flagged_lines.has(step.line) { text.add("  FLAGGED") }
+  ["{step.date}", "line {step.line}", text]
+}
+
+// Shows how a gift's amount comes about, as in ": Anna's 1/2 × 1/3 (Emil's children) × 1/4".
+fn Findings.working(self, step: Step, gift: Gift) -> Text {
+  portion = step.transfer.portion
+  var factors = List<Text>()
+  if portion.base is :share_of(owner) { factors.push("{@deeds.names[owner]}'s {@show(step.held)}") }
+  fraction = Linear.of(portion.fraction)
+  if fraction != Linear.one() { factors.push(@show(fraction)) }
+  for turn in gift.route {
+    if turn.branch is some(label) {
+      factors.push("{@show(turn.fraction)} ({label})")
+    } else if turn.fraction != Linear.one() {
+      factors.push(@show(turn.fraction))
+    }
+  }
+
+  if factors.is_empty() or factors == [@show(gift.amount)] { "" } else { ": {factors.join(" × ")}" }
+}
+
+fn Findings.show(self, value: Linear) -> Text { "{value.constant}" }
+
+fn line_list(lines: [Int]) -> Text {
+  "{if lines.size == 1 { "line" } else { "lines" }} {lines.map(line => "{line}").join(", ")}"
+}
+
+fn indented(indent: Str, text: Str) -> Text {
+  text.lines().map(line => "{indent}{line}\n").join("")
+}

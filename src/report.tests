@@ -13,6 +13,15 @@ fn section(heading: Str, entries: Str) -> List<Text> {
   found
 }
 
+// Returns the links of one owner's chain, without their dates.
+fn chain_of(owner: Str, entries: Str) -> List<Text> {
+  lines = section("CHAINS", entries)
+  start = lines.find_where(line => line.starts_with("{owner} holds")) else panic("an owner")
+  links = lines[start + 1..]
+  size = links.find_where(line => not line[0].is_digit()) else links.size
+  links[..size].map(link => "{link[11..]}")
+}
+
 // Lines 1 and 2. Anna and Bert each hold a half.
 const halves =
   "1900-01-01 the whole belongs to Anna\n1901-01-01 Anna sells 1/2 of the whole to Bert\n"
@@ -27,8 +36,12 @@ test "a larger transfer is flagged, and carried as written" {
   entries = "{halves}1910-01-01 Anna sells {each("2/3 of the whole", "4/3 of her share")} to Carl"
   expect section("FLAGGED", entries)
     == ["line 3: Anna transfers 2/3 of the whole but holds 1/2, which is 1/6 too much."]
-  expect section("OWNERS", entries)
-    == ["Anna -1/6", "Bert 3/6 = 1/2", "Carl 4/6 = 2/3", "Total 6/6"]
+  expect section("OWNERS", entries) == [
+    "Anna -1/6 rests on flagged line 3",
+    "Bert 3/6 = 1/2",
+    "Carl 4/6 = 2/3 rests on flagged line 3",
+    "Total 6/6",
+  ]
 }
 
 test "a later purchase doesn't excuse an earlier sale" {
@@ -52,7 +65,7 @@ test "a deficit that's passed on is flagged again" {
     """
   expect section("FLAGGED", entries)[1]
     == "line 4: Anna holds -1/6, and so has nothing to transfer."
-  expect section("OWNERS", entries).has("Dora -1/6")
+  expect section("OWNERS", entries).has("Dora -1/6 rests on flagged lines 3, 4")
 }
 
 test "each branch is divided as the document directs" {
@@ -86,16 +99,25 @@ test "parts that total more than one are flagged, and not scaled down" {
     "line 3: Anna transfers 2/3 of the whole but holds 1/2, which is 1/6 too much.",
     "line 3: The parts total 4/3, which is more than there is to divide.",
   ]
-  expect section("OWNERS", entries)
-    == ["Anna -1/6", "Bert 3/6 = 1/2", "Carl 2/6 = 1/3", "Dora 2/6 = 1/3", "Total 6/6"]
+  expect section("OWNERS", entries) == [
+    "Anna -1/6 rests on flagged line 3",
+    "Bert 3/6 = 1/2",
+    "Carl 2/6 = 1/3 rests on flagged line 3",
+    "Dora 2/6 = 1/3 rests on flagged line 3",
+    "Total 6/6",
+  ]
 }
 
 test "what a division doesn't hand out isn't lost" {
   entries = "1900-01-01 the whole belongs to\n  1/2 to Anna\n  the Roths:\n    1/2 to Bert"
   expect section("FLAGGED", entries)
     == ["line 3: The parts total only 1/2. The remainder stays with the giver."]
-  expect section("OWNERS", entries)
-    == ["(unassigned) 1/4", "Anna 2/4 = 1/2", "Bert 1/4", "Total 4/4"]
+  expect section("OWNERS", entries) == [
+    "(unassigned) 1/4 rests on flagged line 1",
+    "Anna 2/4 = 1/2 rests on flagged line 1",
+    "Bert 1/4 rests on flagged line 1",
+    "Total 4/4",
+  ]
 }
 
 test "an heir to a rest of nothing is flagged" {
@@ -118,4 +140,48 @@ test "a statement that's wrong is flagged, and moves nothing" {
   expect section("FLAGGED", entries)
     == ["line 3: Anna is said to hold 1/3, but the transfers give 1/2."]
   expect section("OWNERS", entries) == ["Anna 1/2", "Bert 1/2", "Total 2/2"]
+}
+
+test "a chain of title goes back through every source, and shows its arithmetic" {
+  entries = halves + """
+    1910-01-01 Anna leaves her share to [Will of Anna]
+      Carl
+      Dora's children:
+        1/3 to Emil
+        Fritz
+    1920-01-01 Bert sells 1/8 of the whole to Emil
+    1930-01-01 Carl sells his share to Bert
+    """
+  expect chain_of("Emil", entries) == [
+    "line 1 Anna starts with 1",
+    "line 2 Anna sells 1/2 to Bert",
+    "line 3 Anna leaves 1/12 to Emil: Anna's 1/2 × 1/2 (Dora's children) × 1/3 [Will of Anna]",
+    "line 8 Bert sells 1/8 to Emil",
+  ]
+}
+
+test "a chain leaves out a share that was sold before the present one came" {
+  entries = """
+    1900-01-01 the whole belongs to
+      Anna
+      Bert
+    1910-01-01 Anna sells her share to Carl
+    1920-01-01 Bert sells 1/4 of the whole to Anna
+    """
+  expect chain_of("Anna", entries)
+    == ["line 1 Bert starts with 1/2", "line 5 Bert sells 1/4 to Anna"]
+}
+
+test "a flagged deed clouds the titles that come after it, and no others" {
+  entries = halves + """
+    1910-01-01 Anna sells 2/3 of the whole to Carl
+    1920-01-01 Carl leaves his share to Dora
+    """
+  expect section("OWNERS", entries) == [
+    "Anna -1/6 rests on flagged line 3",
+    "Bert 3/6 = 1/2",
+    "Dora 4/6 = 2/3 rests on flagged line 3",
+    "Total 6/6",
+  ]
+  expect chain_of("Dora", entries).has("line 3 Anna sells 2/3 to Carl FLAGGED")
 }
