@@ -20,10 +20,13 @@ pub data Transfer { giver: Person, verb: Verb, portion: Portion, parts: List<Par
 // The verbs all move shares in the same way. `grants` stands for the opening.
 pub type Verb = grants | sells | gives | leaves | conveys
 
-pub data Portion { fraction: Fraction, base: Base }
+// An illegible fraction's name begins with a question mark.
+pub type Written = legible(Fraction) | illegible(name: Text)
+
+pub data Portion { fraction: Written, base: Base }
 pub type Base = whole | share_of(Person)
 
 // One line of a division. Its fraction is of what's being divided. The parts that have none share
 // the rest equally.
-pub data Part { line: Int, fraction: Fraction?, taker: Taker }
+pub data Part { line: Int, fraction: Written?, taker: Taker }
 pub type Taker = person(Person) | branch(label: Text, parts: List<Part>)

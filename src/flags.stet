@@ -9,13 +9,14 @@ pub data Flag { entry_line: Int, line: Int, problem: Problem }
 
 pub type Problem =
   | too_large(giver: Person, held: Linear, given: Linear)
-  | empty_handed(giver: Person, held: Linear)  // The giver has nothing, or a deficit.
+  | doubtful(giver: Person, held: Linear, given: Linear)  // It depends on an unknown.
+  | empty_handed(giver: Person, held: Linear)             // The giver has nothing, or a deficit.
   | overdivided(total: Fraction)
   | underdivided(total: Fraction)
   | no_rest  // A division leaves nothing for those who share its rest.
   | misstated(holder: Person, stated: Linear, held: Linear)
 
-type Verdict = covered | too_large | empty_handed
+type Verdict = covered | too_large | doubtful | empty_handed
 
 pub fn find(history: History) -> List<Flag> {
   var flags = List<Flag>()
@@ -32,7 +33,7 @@ pub fn find(history: History) -> List<Flag> {
   }
 
   for statement in history.statements {
-    if statement.stated != statement.held {
+    if statement.stated.minus(statement.held).known() is some(gap) and not gap.is_zero() {
       problem = Problem.misstated(statement.holder, statement.stated, statement.held)
       flags.push(Flag { entry_line: statement.line, line: statement.line, problem })
     }
@@ -42,8 +43,8 @@ pub fn find(history: History) -> List<Flag> {
 }
 
 fn division_problem(division: Division) -> Problem? {
-  total = division.written
-  if total.exceeds(Fraction.one()) { return :overdivided(total) }
+  if division.is_overdrawn() { return :overdivided(division.legible) }
+  total = try division.total.known()
   if total == Fraction.one() {
     return if division.shares_rest { :no_rest } else { none }
   }
@@ -54,14 +55,24 @@ fn division_problem(division: Division) -> Problem? {
 fn transfer_problem(step: Step) -> Problem? {
   giver = step.transfer.giver
   given = step.given()
-  match judge(step.held.constant, given.constant) {
+  match judge(step.held, given) {
     :covered => none
     :too_large => :too_large(giver, step.held, given)
+    :doubtful => :doubtful(giver, step.held, given)
     :empty_handed => :empty_handed(giver, step.held)
   }
 }
 
-fn judge(held: Fraction, given: Fraction) -> Verdict {
+fn judge(held: Linear, given: Linear) -> Verdict {
+  if held.known() is some(holding) and given.known() is some(amount) {
+    return judge_known(holding, amount)
+  }
+
+  left = held.minus(given).known() else return :doubtful
+  if left.is_negative() { :too_large } else { :covered }
+}
+
+fn judge_known(held: Fraction, given: Fraction) -> Verdict {
   // A transfer is called too large exactly when it is.
   claim (result is :too_large) == (given.top() * held.bottom() > held.top() * given.bottom())
 

@@ -1,17 +1,20 @@
 // Carries the shares forward through the entries.
 import time
-import ./deeds { Deeds, Entry, Part, Portion, Transfer, unassigned }
+import ./deeds { Base, Deeds, Entry, Part, Portion, Transfer, unassigned }
 import ./fraction { Fraction }
 import ./ledger { Ledger, Person }
 import ./linear { Linear }
+import ./puzzle { Factors, Puzzle }
 
-// A transfer, worked out. `held` is what its giver had just before, as a fraction of the whole.
+// A transfer, worked out. `held` is what its giver had just before, as a fraction of the whole,
+// and `fraction` is its portion's.
 pub data Step {
   line: Int,
   date: time.Date,
   source: Text,
   transfer: Transfer,
   held: Linear,
+  fraction: Linear,
   gifts: List<Gift> = [],
   divisions: List<Division> = [],
 }
@@ -23,8 +26,11 @@ pub data Gift { receiver: Person, amount: Linear, had: Linear, route: List<Turn>
 // The fraction that one part takes. `branch` is none if the part is a person.
 pub data Turn { fraction: Linear, branch: Text? }
 
-// The list of parts below `line`. `written` is the total of their fractions.
-pub data Division { line: Int, written: Fraction, shares_rest: Bool }
+// The list of parts below `line`. `total` adds up their fractions, and `legible` just those that
+// can be read.
+pub data Division { line: Int, total: Linear, legible: Fraction, shares_rest: Bool }
+
+pub fn Division.is_overdrawn(self) -> Bool { @legible.exceeds(Fraction.one()) }
 
 pub fn Step.given(self) -> Linear {
   var total = Linear.zero()
@@ -37,6 +43,7 @@ pub data Statement { line: Int, holder: Person, stated: Linear, held: Linear }
 
 pub type History {
   pub readonly ledger: Ledger,
+  pub readonly puzzle: Puzzle = Puzzle.new(),
   pub readonly steps: List<Step> = [],
   pub readonly statements: List<Statement> = [],
 }
@@ -54,67 +61,91 @@ pub fn trace(deeds: Deeds) -> History {
 }
 
 fn History.state(edit self, line: Int, holder: Person, portion: Portion) {
-  @statements.push(Statement {
-    line,
-    holder,
-    stated: @amount(portion),
-    held: @ledger.share(holder),
-  })
+  stated = @amount(line, @puzzle.fraction(line, portion.fraction), portion.base)
+  @statements.push(Statement { line, holder, stated, held: @ledger.share(holder) })
 }
 
 fn History.transfer(edit self, entry: Entry, transfer: Transfer) {
-  held = @ledger.share(transfer.giver)
-  var step = Step { line: entry.line, date: entry.date, source: entry.source, transfer, held }
-  @divide(edit step, entry.line, transfer.parts, @amount(transfer.portion), [])
+  var step = Step {
+    line: entry.line,
+    date: entry.date,
+    source: entry.source,
+    transfer,
+    held: @ledger.share(transfer.giver),
+    fraction: @puzzle.fraction(entry.line, transfer.portion.fraction),
+  }
+
+  amount = @amount(entry.line, step.fraction, transfer.portion.base)
+  @divide(edit step, entry.line, transfer.parts, amount, [])
   for gift in step.gifts { @ledger.move(transfer.giver, gift.receiver, gift.amount) }
   @steps.push(step)
 }
 
-// Each part gets the fraction that's written, even if those don't total one.
+// Returns a portion as a fraction of the whole.
+fn History.amount(edit self, line: Int, fraction: Linear, base: Base) -> Linear {
+  match base {
+    :whole => fraction
+    :share_of(owner) => @puzzle.multiply(line, Factors { fraction, base: @ledger.share(owner) })
+  }
+}
+
 fn History.divide(
-  self,
+  edit self,
   edit step: Step,
   line: Int,
   parts: [Part],
   amount: Linear,
   route: List<Turn>,
 ) {
-  var written = Fraction.zero()
-  for part in parts {
-    if part.fraction is some(fraction) { written = written.plus(fraction) }
-  }
-
-  rest = if written.exceeds(Fraction.one()) {
-    Fraction.zero()
-  } else {
-    Fraction.one().minus(written)
-  }
-
-  rest_takers = parts.count(part => part.fraction is none)
-  step.divisions.push(Division { line, written, shares_rest: rest_takers > 0 })
-  for part in parts {
-    fraction = part.fraction else rest.over(Fraction.whole(rest_takers))
-    received = amount.times(fraction)
+  (division, cuts) = @cut(line, parts, amount)
+  step.divisions.push(division)
+  for at, part in parts {
+    cut = cuts[at]
+    branch: Text? = if part.taker is :branch(label, _) { label } else { none }
+    longer = copy route + [Turn { fraction: cut.fraction, branch }]
     match part.taker {
-      :person(receiver) => {
-        turn = Turn { fraction: Linear.of(fraction), branch: none }
-        had = @ledger.share(receiver)
-        step.gifts.push(Gift { receiver, amount: received, had, route: copy route + [turn] })
-      }
-      :branch(label, inner) => {
-        turn = Turn { fraction: Linear.of(fraction), branch: label }
-        @divide(edit step, part.line, inner, received, copy route + [turn])
-      }
+      :person(receiver) => step.gifts.push(Gift {
+        receiver,
+        amount: cut.amount,
+        had: @ledger.share(receiver),
+        route: longer,
+      })
+      :branch(_, inner) => @divide(edit step, part.line, inner, cut.amount, longer)
     }
   }
 }
 
-// Returns the portion as a fraction of the whole.
-fn History.amount(self, portion: Portion) -> Linear {
-  base = match portion.base {
-    :whole => Linear.one()
-    :share_of(owner) => @ledger.share(owner)
+// What one part takes, as a fraction of what's divided and as a fraction of the whole.
+type Cut { fraction: Linear, amount: Linear }
+
+fn Cut.minus(take self, other: Cut) -> Cut {
+  Cut { fraction: @fraction.minus(other.fraction), amount: @amount.minus(other.amount) }
+}
+
+fn Cut.times(self, factor: Fraction) -> Cut {
+  Cut { fraction: @fraction.times(factor), amount: @amount.times(factor) }
+}
+
+// Each part gets the fraction that's written, even if those don't total one.
+fn History.cut(edit self, line: Int, parts: [Part], amount: Linear) -> (Division, List<Cut>) {
+  var written = List<Cut?>(), rest = Cut { fraction: Linear.one(), amount }
+  for part in parts {
+    cut = @written_cut(part, amount)
+    if cut is some(taken) { rest = rest.minus(taken) }
+    written.push(cut)
   }
 
-  base.times(portion.fraction)
+  total = Linear.one().minus(rest.fraction)
+  rest_takers = parts.count(part => part.fraction is none)
+  division = Division { line, total, legible: total.constant, shares_rest: rest_takers > 0 }
+  if division.is_overdrawn() { rest = rest.times(Fraction.zero()) }
+  (
+    division,
+    written.map(cut => cut else rest.times(Fraction.one().over(Fraction.whole(rest_takers)))),
+  )
+}
+
+fn History.written_cut(edit self, part: Part, amount: Linear) -> Cut? {
+  fraction = @puzzle.fraction(part.line, try part.fraction)
+  Cut { fraction, amount: @puzzle.multiply(part.line, Factors { fraction, base: amount }) }
 }

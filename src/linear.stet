@@ -1,4 +1,4 @@
-// Sums such as 1/2 - ?x/3: a known fraction, plus a multiple of each of some unknowns.
+// Sums such as 1/2 - 1/3 × ?x: a known fraction, plus a multiple of each of some unknowns.
 import ./fraction { Fraction }
 
 // Unknowns are numbered in the order in which the documents bring them in.
@@ -62,7 +62,7 @@ pub fn Linear.describe(self, name: fn(Unknown) -> Text) -> Text {
     }
 
     size = if coefficient.is_negative() { coefficient.negated() } else { coefficient }
-    if size != Fraction.one() { text.add("{size} of ") }
+    if size != Fraction.one() { text.add("{size} × ") }
     text.add(name(unknown))
   }
 

@@ -14,5 +14,5 @@ test "a sum is printed with its unknowns in order" {
   y = Linear.unknown(1)
   expect shown(Linear.zero()) == "0"
   expect shown(y.minus(x)) == "-?0 + ?1"
-  expect shown(Linear.of(ratio("1/2")).minus(x.times(ratio("2/3")))) == "1/2 - 2/3 of ?0"
+  expect shown(Linear.of(ratio("1/2")).minus(x.times(ratio("2/3")))) == "1/2 - 2/3 × ?0"
 }

@@ -1,7 +1,9 @@
 // Reads the notary's entries. README.md describes how they're written.
 import time
 import unicode
-import ./deeds { Act, Base, Deeds, Entry, Part, Portion, Taker, Transfer, Verb, unassigned }
+import ./deeds {
+  Act, Base, Deeds, Entry, Part, Portion, Taker, Transfer, Verb, Written, unassigned,
+}
 import ./fraction { Fraction }
 import ./ledger { Person }
 import ./outline { Block, Line, Mistake }
@@ -54,7 +56,7 @@ fn Parser.entry(edit self, block: Block) -> Entry {
 fn Parser.act(edit self, block: Block, words: [Str]) -> Act {
   line = block.head
   if words is ["the", "whole", "belongs", "to", ..] {
-    portion = Portion { fraction: Fraction.one(), base: :whole }
+    portion = Portion { fraction: :legible(Fraction.one()), base: :whole }
     parts = @receivers(block, words[4..])
     return :transfer(Transfer { giver: unassigned, verb: :grants, portion, parts })
   }
@@ -79,7 +81,7 @@ fn Parser.statement(edit self, block: Block, holder: Person, words: [Str]) -> Ac
   }
 
   if words is ["nothing"] {
-    return :statement(holder, Portion { fraction: Fraction.zero(), base: :whole })
+    return :statement(holder, Portion { fraction: :legible(Fraction.zero()), base: :whole })
   }
 
   :statement(holder, @portion(block.head, holder, words))
@@ -126,7 +128,7 @@ fn Parser.part(edit self, block: Block) -> Part {
   [written, "to", ..] = line.words[..]
     else return Part { line: line.number, fraction: none, taker: @taker(block, line.words) }
 
-  fraction: Fraction? = if written == "rest" { none } else { fraction_of(line, written) }
+  fraction: Written? = if written == "rest" { none } else { fraction_of(line, written) }
   Part { line: line.number, fraction, taker: @taker(block, line.words[2..]) }
 }
 
@@ -149,7 +151,7 @@ fn Parser.portion(edit self, line: Line, subject: Person, words: [Str]) -> Porti
     return Portion { fraction: fraction_of(line, written), base: @base(line, subject, words[2..]) }
   }
 
-  Portion { fraction: Fraction.one(), base: @base(line, subject, words) }
+  Portion { fraction: :legible(Fraction.one()), base: @base(line, subject, words) }
 }
 
 fn Parser.base(edit self, line: Line, subject: Person, words: [Str]) -> Base {
@@ -165,9 +167,21 @@ fn Parser.base(edit self, line: Line, subject: Person, words: [Str]) -> Base {
   :share_of(@person(line, unicode.words(owner)))
 }
 
-fn fraction_of(line: Line, word: Str) -> Fraction {
-  if word == "all" { return Fraction.one() }
-  Fraction.parse(word) else fail line.mistake("expected a fraction such as 3/8, and not \"{word}\"")
+fn fraction_of(line: Line, word: Str) -> Written {
+  if word == "all" { return :legible(Fraction.one()) }
+
+  // A line has only one fraction, so its number will do for a name.
+  if word == "?" { return :illegible("?{line.number}") }
+  if word.strip_prefix("?") is some(name) and is_label(name.char_list()) { return :illegible(word) }
+  fraction = Fraction.parse(word)
+    else fail line.mistake("expected a fraction such as 3/8, ? or ?x, and not \"{word}\"")
+  :legible(fraction)
+}
+
+fn is_label(chars: [Char]) -> Bool {
+  chars.first() is some(first)
+    and unicode.is_letter(first)
+    and chars.all(char => unicode.is_letter(char) or char.is_digit() or char == '_')
 }
 
 fn Parser.person(edit self, line: Line, words: [Str]) -> Person {

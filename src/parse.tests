@@ -12,12 +12,12 @@ fn portion_of(written: Str) -> Portion {
 }
 
 test "a fraction of the whole differs from a fraction of a share" {
-  half = Fraction.one().over(Fraction.whole(2))
+  half = Written.legible(Fraction.one().over(Fraction.whole(2)))
   expect portion_of("1/2 of the whole") == Portion { fraction: half, base: :whole }
   expect portion_of(each("1/2 of her share", "2/4 of Anna's share", "1/2 of ANNA’s share"))
     == Portion { fraction: half, base: :share_of(1) }
   expect portion_of(each("all of her share", "her share"))
-    == Portion { fraction: Fraction.one(), base: :share_of(1) }
+    == Portion { fraction: :legible(Fraction.one()), base: :share_of(1) }
 }
 
 test "entries go by date, and those of one day by the file" {
@@ -59,6 +59,8 @@ test "a line that can't be understood is refused" {
     ("1901-01-01 Anna sells her share to", "list who receives it"),
     ("  Bert", "this is indented below a person"),
     ("1901-01-01 Anna holds 1/2", "say what it's a fraction of"),
+    ("1901-01-01 Anna sells ?/8 of the whole to Bert", "expected a fraction"),
+    ("1901-01-01 Anna sells ?2 of the whole to Bert", "expected a fraction"),
     ("1899-01-01 Anna sells her share to Bert", "this comes before the opening on line 1"),
     ("1901-01-01 the whole belongs to Bert", "there's already an opening on line 1"),
   ] {

@@ -21,7 +21,12 @@ type Findings {
 
 pub fn write(deeds: Deeds) -> Report {
   findings = examine(deeds)
-  sections = [findings.flags_section(), findings.owners_section(), findings.chains_section()]
+  sections = [
+    findings.flags_section(),
+    findings.owners_section(),
+    findings.unknowns_section(),
+    findings.chains_section(),
+  ]
   Report {
     text: sections.filter(section => not section.is_empty()).join("\n"),
     has_flags: not findings.flags.is_empty(),
@@ -52,6 +57,9 @@ fn Findings.problem_text(self, problem: Problem) -> Text {
     :too_large(giver, held, given) =>
       "{@deeds.names[giver]} transfers {@show(given)} of the whole but holds {@show(held)}, "
         + "which is {@show(given.minus(held))} too much."
+    :doubtful(giver, held, given) =>
+      "{@deeds.names[giver]} transfers {@show(given)} of the whole and holds {@show(held)}. "
+        + "Whether that's too much depends on what's illegible."
     :empty_handed(giver, held) =>
       "{@deeds.names[giver]} holds {@show(held)}, and so has nothing to transfer."
     :overdivided(total) => "The parts total {total}, which is more than there is to divide."
@@ -65,7 +73,7 @@ fn Findings.problem_text(self, problem: Problem) -> Text {
 fn Findings.owners_section(self) -> Text {
   var rows = List<List<Text>>()
   for at, owner in @owners.rows {
-    over_common = "{@show(owner.numerator)}/{@owners.denominator}"
+    over_common = "{@factor(owner.numerator)}/{@owners.denominator}"
     lowest = @show(owner.share)
     rows.push([
       @deeds.names[owner.person],
@@ -86,6 +94,22 @@ fn Findings.cloud(self, links: [Link]) -> Text {
   lines.retain(line => @flagged_lines.has(line))
   lines.dedup()
   if lines.is_empty() { "" } else { "rests on flagged {line_list(lines)}" }
+}
+
+fn Findings.unknowns_section(self) -> Text {
+  var rows = List<List<Text>>()
+  for origin in @history.puzzle.origins {
+    meaning = if origin.factors is some(factors) {
+      "stands for {@factor(factors.fraction)} × {@factor(factors.base)}"
+    } else {
+      "is unknown"
+    }
+
+    rows.push(["line {origin.line}", origin.name, meaning])
+  }
+
+  if rows.is_empty() { return "" }
+  "ILLEGIBLE FRACTIONS\n{indented("  ", unicode.format_table(rows, []))}"
 }
 
 fn Findings.chains_section(self) -> Text {
@@ -120,21 +144,35 @@ fn Findings.link_row(self, link: Link) -> List<Text> {
 fn Findings.working(self, step: Step, gift: Gift) -> Text {
   portion = step.transfer.portion
   var factors = List<Text>()
-  if portion.base is :share_of(owner) { factors.push("{@deeds.names[owner]}'s {@show(step.held)}") }
-  fraction = Linear.of(portion.fraction)
-  if fraction != Linear.one() { factors.push(@show(fraction)) }
+  if portion.base is :share_of(owner) {
+    factors.push("{@deeds.names[owner]}'s {@factor(step.held)}")
+  }
+
+  if step.fraction != Linear.one() { factors.push(@factor(step.fraction)) }
   for turn in gift.route {
     if turn.branch is some(label) {
-      factors.push("{@show(turn.fraction)} ({label})")
+      factors.push("{@factor(turn.fraction)} ({label})")
     } else if turn.fraction != Linear.one() {
-      factors.push(@show(turn.fraction))
+      factors.push(@factor(turn.fraction))
     }
   }
 
-  if factors.is_empty() or factors == [@show(gift.amount)] { "" } else { ": {factors.join(" × ")}" }
+  if factors.is_empty() or factors == [@factor(gift.amount)] {
+    ""
+  } else {
+    ": {factors.join(" × ")}"
+  }
 }
 
-fn Findings.show(self, value: Linear) -> Text { "{value.constant}" }
+fn Findings.show(self, value: Linear) -> Text {
+  value.describe(unknown => @history.puzzle.origins[unknown].name)
+}
+
+// Shows a value that's to be multiplied or divided.
+fn Findings.factor(self, value: Linear) -> Text {
+  text = @show(value)
+  if text.has(' ') { "({text})" } else { text }
+}
 
 fn line_list(lines: [Int]) -> Text {
   "{if lines.size == 1 { "line" } else { "lines" }} {lines.map(line => "{line}").join(", ")}"

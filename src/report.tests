@@ -185,3 +185,30 @@ test "a flagged deed clouds the titles that come after it, and no others" {
   ]
   expect chain_of("Dora", entries).has("line 3 Anna sells 2/3 to Carl FLAGGED")
 }
+
+test "an illegible fraction is carried as an unknown, and the shares still total one" {
+  entries = halves + """
+    1910-01-01 Anna sells ? of her share to Carl
+    1920-01-01 Carl leaves his share to
+      ?d to Dora
+      Emil
+    """
+  expect section("OWNERS", entries).map(row => "{row.cut_text(" rests on").0}") == [
+    "Anna (1 - ?3)/2 = 1/2 - 1/2 × ?3",
+    "Bert 1/2",
+    "Dora (2 × amount(5))/2 = amount(5)",
+    "Emil (?3 - 2 × amount(5))/2 = 1/2 × ?3 - amount(5)",
+    "Total 2/2",
+  ]
+  expect section("ILLEGIBLE", entries) == [
+    "line 3 ?3 is unknown",
+    "line 5 ?d is unknown",
+    "line 5 amount(5) stands for ?d × (1/2 × ?3)",
+  ]
+}
+
+test "a transfer that may be too large is flagged" {
+  expect section("FLAGGED", "{halves}1910-01-01 Anna sells ?x of the whole to Carl") == [
+    "line 3: Anna transfers ?x of the whole and holds 1/2. Whether that's too much depends on what's illegible.",
+  ]
+}

@@ -1,0 +1,42 @@
+// The unknowns that illegible fractions bring in, and what the documents say about them.
+import ./deeds { Written }
+import ./linear { Linear, Unknown }
+
+// Where an unknown comes from. Most are illegible fractions. But an illegible fraction of an
+// unknown amount isn't linear, so that product is an unknown of its own, and has `factors`.
+pub data Origin { name: Text, line: Int, factors: Factors? }
+pub data Factors { fraction: Linear, base: Linear }
+
+pub type Puzzle {
+  pub readonly origins: List<Origin> = [],  // Indexed by Unknown.
+  by_name: Map<Text, Unknown> = Map(),
+}
+
+pub fn Puzzle.new() -> Puzzle { Puzzle {} }
+
+// A name that's used again stands for the same fraction.
+pub fn Puzzle.fraction(edit self, line: Int, written: Written) -> Linear {
+  match written {
+    :legible(fraction) => Linear.of(fraction)
+    :illegible(name) => {
+      if @by_name.get(name) is some(unknown) { return Linear.unknown(unknown) }
+      @by_name[name] = @origins.size
+      @add_unknown(Origin { name, line, factors: none })
+    }
+  }
+}
+
+pub fn Puzzle.multiply(edit self, line: Int, factors: Factors) -> Linear {
+  factors.product() else @add_unknown(Origin { name: "amount({line})", line, factors })
+}
+
+fn Puzzle.add_unknown(edit self, take origin: Origin) -> Linear {
+  @origins.push(origin)
+  Linear.unknown(@origins.size - 1)
+}
+
+// Returns none if the product isn't linear.
+pub fn Factors.product(self) -> Linear? {
+  if @fraction.known() is some(fraction) { return @base.times(fraction) }
+  @fraction.times(try @base.known())
+}
