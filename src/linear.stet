@@ -50,6 +50,20 @@ pub fn Linear.times(self, factor: Fraction) -> Linear {
   product
 }
 
+// Puts `value` in the place of `unknown`.
+pub fn Linear.substitute(edit self, unknown: Unknown, value: Linear) {
+  if @terms.swap_remove(unknown) is some(coefficient) { @add_multiple(value, coefficient) }
+}
+
+// Returns what `unknown` has to be for this sum to be zero.
+pub fn Linear.solved_for(self, unknown: Unknown) -> Linear {
+  require @terms.has(unknown)
+
+  var others = @times(Fraction.whole(-1).over(@terms[unknown]))
+  others.terms.swap_remove(unknown)
+  others
+}
+
 // `name` says what an unknown is called.
 pub fn Linear.describe(self, name: fn(Unknown) -> Text) -> Text {
   var text = if @constant.is_zero() and not @terms.is_empty() { "" } else { "{@constant}" }
