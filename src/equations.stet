@@ -14,7 +14,7 @@ pub fn Equations.new() -> Equations { Equations { solved: Map() } }
 
 // Rewrites a value in terms of the free unknowns. If none is left, the equations force it.
 pub fn Equations.derive(self, value: Linear) -> Derived {
-  var derived = Derived { value, lines: Set() }
+  var derived = Derived { value: copy value, lines: Set() }
   for unknown, _ in value.terms {
     if @solved.get(unknown) is some(known) { derived.substitute(unknown, known) }
   }

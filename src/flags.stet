@@ -3,6 +3,7 @@ import ./fraction { Fraction }
 import ./history { Division, History, Step }
 import ./ledger { Person }
 import ./linear { Linear }
+import ./solve { Conflict, Solution }
 
 // `line` is where the problem is, which may be below the dated `entry_line`.
 pub data Flag { entry_line: Int, line: Int, problem: Problem }
@@ -15,10 +16,11 @@ pub type Problem =
   | underdivided(total: Fraction)
   | no_rest  // A division leaves nothing for those who share its rest.
   | misstated(holder: Person, stated: Linear, held: Linear)
+  | conflict(Conflict)
 
 type Verdict = covered | too_large | doubtful | empty_handed
 
-pub fn find(history: History) -> List<Flag> {
+pub fn find(history: History, solution: Solution) -> List<Flag> {
   var flags = List<Flag>()
   for step in history.steps {
     if transfer_problem(step) is some(problem) {
@@ -37,6 +39,11 @@ pub fn find(history: History) -> List<Flag> {
       problem = Problem.misstated(statement.holder, statement.stated, statement.held)
       flags.push(Flag { entry_line: statement.line, line: statement.line, problem })
     }
+  }
+
+  for conflict in solution.conflicts {
+    line = conflict.lines.last() else panic("a conflict has a line")
+    flags.push(Flag { entry_line: line, line, problem: :conflict(conflict) })
   }
 
   flags.sorted_by(flag => flag.line)

@@ -1,6 +1,7 @@
 // Carries the shares forward through the entries.
 import time
 import ./deeds { Base, Deeds, Entry, Part, Portion, Transfer, unassigned }
+import ./equations { Equations }
 import ./fraction { Fraction }
 import ./ledger { Ledger, Person }
 import ./linear { Linear }
@@ -60,9 +61,34 @@ pub fn trace(deeds: Deeds) -> History {
   history
 }
 
+// Returns the history with what's been solved filled in. The steps go through a new ledger, so that
+// the shares that are printed come from one.
+pub fn History.filled_in(take self, equations: Equations) -> History {
+  var filled = History { ledger: Ledger.new(unassigned), puzzle: @puzzle, statements: @statements }
+  for step in take @steps { filled.record(step.filled_in(equations)) }
+  filled
+}
+
+fn Step.filled_in(take self, equations: Equations) -> Step {
+  var step = self
+  step.held = equations.resolve(step.held)
+  step.fraction = equations.resolve(step.fraction)
+  for edit division in step.divisions { division.total = equations.resolve(division.total) }
+  for edit gift in step.gifts {
+    gift.amount = equations.resolve(gift.amount)
+    gift.had = equations.resolve(gift.had)
+    for edit turn in gift.route { turn.fraction = equations.resolve(turn.fraction) }
+  }
+
+  step
+}
+
 fn History.state(edit self, line: Int, holder: Person, portion: Portion) {
   stated = @amount(line, @puzzle.fraction(line, portion.fraction), portion.base)
-  @statements.push(Statement { line, holder, stated, held: @ledger.share(holder) })
+  held = @ledger.share(holder)
+  gap = stated.minus(held)
+  if gap.known() is none { @puzzle.add(:equation(line, gap)) }
+  @statements.push(Statement { line, holder, stated, held })
 }
 
 fn History.transfer(edit self, entry: Entry, transfer: Transfer) {
@@ -77,7 +103,14 @@ fn History.transfer(edit self, entry: Entry, transfer: Transfer) {
 
   amount = @amount(entry.line, step.fraction, transfer.portion.base)
   @divide(edit step, entry.line, transfer.parts, amount, [])
-  for gift in step.gifts { @ledger.move(transfer.giver, gift.receiver, gift.amount) }
+  @record(step)
+}
+
+fn History.record(edit self, take step: Step) {
+  for gift in step.gifts {
+    @ledger.move(step.transfer.giver, gift.receiver, gift.amount)
+  }
+
   @steps.push(step)
 }
 
@@ -138,7 +171,14 @@ fn History.cut(edit self, line: Int, parts: [Part], amount: Linear) -> (Division
   total = Linear.one().minus(rest.fraction)
   rest_takers = parts.count(part => part.fraction is none)
   division = Division { line, total, legible: total.constant, shares_rest: rest_takers > 0 }
-  if division.is_overdrawn() { rest = rest.times(Fraction.zero()) }
+  if division.is_overdrawn() {
+    rest = rest.times(Fraction.zero())
+  } else if total.known() is none {
+    // If nobody takes the rest, the document says that its parts are all that there is.
+    if rest_takers == 0 { @puzzle.add(:equation(line, rest.fraction)) }
+    @puzzle.add(:product(Factors { fraction: rest.fraction, base: amount }, rest.amount))
+  }
+
   (
     division,
     written.map(cut => cut else rest.times(Fraction.one().over(Fraction.whole(rest_takers)))),

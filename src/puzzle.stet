@@ -7,8 +7,12 @@ import ./linear { Linear, Unknown }
 pub data Origin { name: Text, line: Int, factors: Factors? }
 pub data Factors { fraction: Linear, base: Linear }
 
+// A fact with a line is what that line of the documents says, and may be wrong.
+pub type Fact = product(Factors, value: Linear) | equation(line: Int, zero: Linear)
+
 pub type Puzzle {
   pub readonly origins: List<Origin> = [],  // Indexed by Unknown.
+  pub readonly facts: List<Fact> = [],
   by_name: Map<Text, Unknown> = Map(),
 }
 
@@ -27,7 +31,17 @@ pub fn Puzzle.fraction(edit self, line: Int, written: Written) -> Linear {
 }
 
 pub fn Puzzle.multiply(edit self, line: Int, factors: Factors) -> Linear {
-  factors.product() else @add_unknown(Origin { name: "amount({line})", line, factors })
+  if factors.product() is some(product) { return product }
+  product = @add_unknown(Origin { name: "amount({line})", line, factors })
+  @add(:product(factors, product))
+  product
+}
+
+pub fn Puzzle.add(edit self, take fact: Fact) { @facts.push(fact) }
+
+// Returns the lines that say something about an unknown, in order of date.
+pub fn Puzzle.lines(self) -> List<Int> {
+  @facts.filter_map(fact => if fact is :equation(line, _) { line } else { none })
 }
 
 fn Puzzle.add_unknown(edit self, take origin: Origin) -> Linear {

@@ -4,8 +4,9 @@ import ./chain { Link }
 import ./deeds { Deeds }
 import ./flags { Flag, Problem }
 import ./history { Gift, History, Step }
-import ./linear { Linear }
+import ./linear { Linear, Unknown }
 import ./owners { Owners }
+import ./solve { Conflict, Solution }
 
 pub data Report { text: Text, has_flags: Bool }
 
@@ -13,6 +14,7 @@ pub data Report { text: Text, has_flags: Bool }
 type Findings {
   deeds: read Deeds,
   history: History,
+  solution: Solution,
   flags: List<Flag>,
   flagged_lines: Set<Int>,
   owners: Owners,
@@ -34,12 +36,22 @@ pub fn write(deeds: Deeds) -> Report {
 }
 
 fn examine(deeds: Deeds) -> Findings {
-  traced = history.trace(deeds)
-  found = flags.find(traced)
+  unsolved = history.trace(deeds)
+  solution = solve.solve(unsolved.puzzle)
+  traced = unsolved.filled_in(solution.equations)
+  found = flags.find(traced, solution)
   flagged_lines = Set.of(found.map(flag => flag.entry_line))
   present = owners.list(traced.ledger, deeds.names)
   chains = present.rows.map(owner => chain.of_title(owner.person, traced.steps, flagged_lines))
-  Findings { deeds, history: traced, flags: found, flagged_lines, owners: present, chains }
+  Findings {
+    deeds,
+    history: traced,
+    solution,
+    flags: found,
+    flagged_lines,
+    owners: present,
+    chains,
+  }
 }
 
 fn Findings.flags_section(self) -> Text {
@@ -67,6 +79,7 @@ fn Findings.problem_text(self, problem: Problem) -> Text {
     :no_rest => "The parts leave nothing for those who share the rest."
     :misstated(holder, stated, held) => "{@deeds.names[holder]} is said to hold {@show(stated)}, "
       + "but the transfers give {@show(held)}."
+    :conflict(conflict) => "What's said on {line_list(conflict.lines)} can't all be true."
   }
 }
 
@@ -98,18 +111,30 @@ fn Findings.cloud(self, links: [Link]) -> Text {
 
 fn Findings.unknowns_section(self) -> Text {
   var rows = List<List<Text>>()
-  for origin in @history.puzzle.origins {
-    meaning = if origin.factors is some(factors) {
-      "stands for {@factor(factors.fraction)} × {@factor(factors.base)}"
-    } else {
-      "is unknown"
+  for unknown, origin in @history.puzzle.origins {
+    if @meaning(unknown) is some(meaning) {
+      rows.push(["line {origin.line}", origin.name, meaning])
     }
-
-    rows.push(["line {origin.line}", origin.name, meaning])
   }
 
   if rows.is_empty() { return "" }
   "ILLEGIBLE FRACTIONS\n{indented("  ", unicode.format_table(rows, []))}"
+}
+
+// Returns none for a product that no longer appears in any share.
+fn Findings.meaning(self, unknown: Unknown) -> Text? {
+  equations = @solution.equations
+  derived = equations.derive(Linear.unknown(unknown))
+  is_free = derived.value == Linear.unknown(unknown)
+  if @history.puzzle.origins[unknown].factors is some(factors) {
+    if not is_free { return none }
+    return "stands for {@factor(equations.resolve(factors.fraction))} × {@factor(equations.resolve(factors.base))}"
+  }
+
+  if is_free { return "is unknown" }
+  lines = line_list(derived.lines.keys().sorted())
+  if derived.value.known() is some(value) { return "is {value}, forced by {lines}" }
+  "is unknown, but equals {@show(derived.value)} by {lines}"
 }
 
 fn Findings.chains_section(self) -> Text {

@@ -212,3 +212,87 @@ test "a transfer that may be too large is flagged" {
     "line 3: Anna transfers ?x of the whole and holds 1/2. Whether that's too much depends on what's illegible.",
   ]
 }
+
+test "a later statement fills in a fraction, all the way back" {
+  entries = halves + """
+    1910-01-01 Anna sells ? of her share to Carl
+    1920-01-01 Carl leaves his share to
+      Dora
+      Emil
+    1930-01-01 Emil holds 1/12 of the whole
+    """
+  expect section("FLAGGED", entries) == []
+  expect section("ILLEGIBLE", entries) == ["line 3 ?3 is 1/3, forced by line 7"]
+  expect section("OWNERS", entries)
+    == ["Anna 4/12 = 1/3", "Bert 6/12 = 1/2", "Dora 1/12", "Emil 1/12", "Total 12/12"]
+  expect chain_of("Dora", entries)[1] == "line 3 Anna sells 1/6 to Carl: Anna's 1/2 × 1/3"
+}
+
+test "one statement about two fractions fills in neither, and a second fills in both" {
+  entries = halves + """
+    1910-01-01 Anna sells ?x of her share to Carl
+    1911-01-01 Bert sells ?y of his share to Carl
+    1920-01-01 Carl holds 1/4 of the whole
+
+    """
+  expect section("ILLEGIBLE", entries)
+    == ["line 3 ?x is unknown", "line 4 ?y is unknown, but equals 1/2 - ?x by line 5"]
+  expect section("OWNERS", entries).has("Carl 1/4 rests on flagged lines 3, 4")
+  expect section("ILLEGIBLE", "{entries}1930-01-01 Anna holds 2/3 of Bert's share")
+    == ["line 3 ?x is 2/5, forced by lines 5, 6", "line 4 ?y is 1/10, forced by lines 5, 6"]
+}
+
+test "a name that's used twice is one fraction" {
+  entries = halves + """
+    1910-01-01 Anna sells ?x of her share to Carl
+    1911-01-01 Bert sells ?x of his share to Carl
+    1920-01-01 Carl holds 1/4 of the whole
+    """
+  expect section("ILLEGIBLE", entries) == ["line 3 ?x is 1/4, forced by line 5"]
+}
+
+test "the other parts of a division force an illegible one, unless someone takes the rest" {
+  entries = "{halves}1910-01-01 Anna leaves her share to\n  1/4 to Carl\n  ? to Dora"
+  expect section("ILLEGIBLE", entries) == ["line 5 ?5 is 3/4, forced by line 3"]
+  expect section("ILLEGIBLE", "{entries}\n  Emil") == ["line 5 ?5 is unknown"]
+}
+
+test "an unknown fraction of an unknown share is solved only once it's linear" {
+  entries = halves + """
+    1910-01-01 Anna sells ?x of her share to Carl
+    1920-01-01 Carl sells ?y of his share to Dora
+    1930-01-01 Dora holds 1/8 of the whole
+
+    """
+  expect section("ILLEGIBLE", entries) == ["line 3 ?x is unknown", "line 4 ?y is unknown"]
+  expect section("OWNERS", entries).has("Dora 1/8 rests on flagged lines 3, 4")
+  expect section("ILLEGIBLE", "{entries}1940-01-01 Carl holds 1/4 of the whole")
+    == ["line 3 ?x is 3/4, forced by lines 5, 6", "line 4 ?y is 1/3, forced by lines 5, 6"]
+}
+
+test "an unknown share that's divided in unknown parts leaves its giver with nothing" {
+  entries = halves + """
+    1910-01-01 Anna sells ? of her share to Carl
+    1920-01-01 Carl leaves his share to
+      ? to Dora
+      ? to Emil
+    """
+  expect not section("OWNERS", entries).any(row => row.starts_with("Carl"))
+}
+
+test "a fraction that's filled in can show a deed to be too large" {
+  entries =
+    "{halves}1910-01-01 Anna sells ? of the whole to Carl\n1920-01-01 Carl holds 2/3 of the whole"
+  expect section("FLAGGED", entries)
+    == ["line 3: Anna transfers 2/3 of the whole but holds 1/2, which is 1/6 too much."]
+}
+
+test "statements that disagree fill in nothing" {
+  entries = halves + """
+    1910-01-01 Anna sells ?x of her share to Carl
+    1920-01-01 Carl holds 1/4 of the whole
+    1930-01-01 Carl holds 1/5 of the whole
+    """
+  expect section("ILLEGIBLE", entries) == ["line 3 ?x is unknown"]
+  expect section("FLAGGED", entries).has("line 5: What's said on lines 4, 5 can't all be true.")
+}
