@@ -2,7 +2,7 @@
 // result follows from.
 import ./linear { Linear, Unknown }
 
-pub type Contradiction {}
+pub data Contradiction {}
 
 // A value, and the lines that give it.
 pub data Derived { value: Linear, lines: Set<Int> }

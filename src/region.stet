@@ -1,0 +1,98 @@
+// The values that unknowns can take under some linear inequalities, by the simplex method in exact
+// arithmetic.
+import ./equations { Contradiction }
+import ./fraction { Fraction }
+import ./linear { Linear, Unknown }
+
+pub data Range { low: Fraction, high: Fraction }
+
+// Each inequality has a slack, which is the amount that it holds by, and can't be negative. Slacks
+// are numbered downward from -1, to keep them apart from the documents' unknowns. `rows` gives
+// every unknown, and some slacks, in terms of the other slacks. Setting those to zero is always a
+// point of the region, so a slack's row never has a negative constant.
+pub type Region { rows: Map<Unknown, Linear>, slack_count: Int }
+
+pub fn Region.new() -> Region { Region { rows: Map(), slack_count: 0 } }
+
+fn is_slack(unknown: Unknown) -> Bool { unknown < 0 }
+
+// Requires low <= value <= high, where low <= high throughout the region. This is how a new unknown
+// has to come in, one at a time, so that the region stays bounded.
+pub fn Region.confine(edit self, value: Linear, low: Linear, high: Linear) {
+  @restrict(value.minus(low))
+  @restrict(high.minus(value))
+}
+
+// Requires that the value isn't negative. Fails if no point of the region is left.
+pub fn Region.restrict(edit self, value: Linear) {
+  var row = @express(value)
+  @slack_count += 1
+  slack = -@slack_count
+  if row.terms.keys().max() is some(latest) and not is_slack(latest) {
+    @exchange(slack, row, latest)
+    return
+  }
+
+  if row.constant.is_negative() { row = @climb(row) }
+  if row.constant.is_negative() { fail Contradiction {} }
+  if row.known() is none { @rows[slack] = row }
+}
+
+// These don't change the region, but they leave it at another corner.
+pub fn Region.highest(edit self, value: Linear) -> Fraction { @climb(@express(value)).constant }
+
+pub fn Region.lowest(edit self, value: Linear) -> Fraction {
+  @highest(value.times(Fraction.whole(-1))).negated()
+}
+
+pub fn Region.range(edit self, value: Linear) -> Range {
+  Range { low: @lowest(value), high: @highest(value) }
+}
+
+fn Region.express(self, value: Linear) -> Linear {
+  var row = copy value
+  for unknown, _ in value.terms {
+    if @rows.get(unknown) is some(known) { row.substitute(unknown, known) }
+  }
+
+  row
+}
+
+// Moves to a corner where the goal is highest, and returns the goal as it's expressed there. Always
+// choosing the lowest-numbered slack, which is Bland's rule, keeps it from going in circles.
+fn Region.climb(edit self, take start: Linear) -> Linear {
+  var goal = start
+  loop {
+    rising = goal.terms.filter_map((slack, slope) => if slope.is_negative() { none } else { slack })
+    entering = rising.min() else return goal
+    leaving = @first_to_run_out(entering) else panic("the region is bounded")
+    row = @rows.swap_remove(leaving) else panic("the slack has a row")
+    @exchange(leaving, row, entering)
+    goal.substitute(entering, @rows[entering])
+  }
+}
+
+// Returns the slack that first reaches zero as `entering` rises.
+fn Region.first_to_run_out(self, entering: Unknown) -> Unknown? {
+  var first: (Unknown, Fraction)? = none
+  for slack, row in @rows {
+    slope = row.terms.get(entering) else continue
+    if not is_slack(slack) or not slope.is_negative() { continue }
+    room = row.constant.over(slope.negated())
+    if first is some((best, least))
+        and not (least.exceeds(room) or (room == least and slack < best)) {
+      continue
+    }
+
+    first = (slack, room)
+  }
+
+  (try first).0
+}
+
+// Turns `slack = row` into a row for `entering`, and puts that into all the others.
+fn Region.exchange(edit self, slack: Unknown, row: Linear, entering: Unknown) {
+  value = row.minus(Linear.unknown(slack)).solved_for(entering)
+  for _, edit other in @rows { other.substitute(entering, value) }
+  @rows[entering] = value
+}
