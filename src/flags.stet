@@ -3,6 +3,7 @@ import ./fraction { Fraction }
 import ./history { Division, History, Step }
 import ./ledger { Person }
 import ./linear { Linear }
+import ./region { Region }
 import ./solve { Conflict, Solution }
 
 // `line` is where the problem is, which may be below the dated `entry_line`.
@@ -20,10 +21,10 @@ pub type Problem =
 
 type Verdict = covered | too_large | doubtful | empty_handed
 
-pub fn find(history: History, solution: Solution) -> List<Flag> {
+pub fn find(history: History, edit solution: Solution) -> List<Flag> {
   var flags = List<Flag>()
   for step in history.steps {
-    if transfer_problem(step) is some(problem) {
+    if transfer_problem(step, edit solution.region) is some(problem) {
       flags.push(Flag { entry_line: step.line, line: step.line, problem })
     }
 
@@ -59,10 +60,10 @@ fn division_problem(division: Division) -> Problem? {
   if division.shares_rest { none } else { :underdivided(total) }
 }
 
-fn transfer_problem(step: Step) -> Problem? {
+fn transfer_problem(step: Step, edit region: Region) -> Problem? {
   giver = step.transfer.giver
   given = step.given()
-  match judge(step.held, given) {
+  match judge(step.held, given, edit region) {
     :covered => none
     :too_large => :too_large(giver, step.held, given)
     :doubtful => :doubtful(giver, step.held, given)
@@ -70,24 +71,36 @@ fn transfer_problem(step: Step) -> Problem? {
   }
 }
 
-fn judge(held: Linear, given: Linear) -> Verdict {
+fn judge(held: Linear, given: Linear, edit region: Region) -> Verdict {
   if held.known() is some(holding) and given.known() is some(amount) {
     return judge_known(holding, amount)
   }
 
-  left = held.minus(given).known() else return :doubtful
-  if left.is_negative() { :too_large } else { :covered }
+  zero = Fraction.zero()
+  if not region.highest(held).exceeds(zero) and not region.highest(given).exceeds(zero) {
+    return :empty_handed
+  }
+
+  left = held.minus(given)
+  if not region.lowest(left).is_negative() { return :covered }
+  if region.highest(left).is_negative() { :too_large } else { :doubtful }
 }
 
 fn judge_known(held: Fraction, given: Fraction) -> Verdict {
-  // A transfer is called too large exactly when it is.
-  claim (result is :too_large) == (given.top() * held.bottom() > held.top() * given.bottom())
+  spec is_larger = given.top() * held.bottom() > held.top() * given.bottom()
+
+  // A transfer passes exactly when its giver holds something, and at least that much.
+  claim (result is :covered) == (held.top() > 0 and not is_larger)
+  claim (result is :too_large) == (given.top() > 0 and is_larger)
 
   // One that passes never leaves its giver with less than nothing.
   claim if result is :covered {
     held.top() * given.bottom() - given.top() * held.bottom() >= 0
   }
 
-  if given.exceeds(held) { return :too_large }
-  if held.exceeds(Fraction.zero()) { :covered } else { :empty_handed }
+  if not held.exceeds(Fraction.zero()) and not given.exceeds(Fraction.zero()) {
+    return :empty_handed
+  }
+
+  if given.exceeds(held) { :too_large } else { :covered }
 }

@@ -175,7 +175,9 @@ fn History.cut(edit self, line: Int, parts: [Part], amount: Linear) -> (Division
     rest = rest.times(Fraction.zero())
   } else if total.known() is none {
     // If nobody takes the rest, the document says that its parts are all that there is.
-    if rest_takers == 0 { @puzzle.add(:equation(line, rest.fraction)) }
+    @puzzle.add(
+      if rest_takers == 0 { :equation(line, rest.fraction) } else { :limit(line, rest.fraction) }
+    )
     @puzzle.add(:product(Factors { fraction: rest.fraction, base: amount }, rest.amount))
   }
 

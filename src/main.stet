@@ -4,6 +4,7 @@
 import cli
 import io
 import system
+import ./findings
 import ./parse
 import ./report
 
@@ -31,10 +32,10 @@ fn main() -> u8 {
     return complain(bad_input, "line {mistake.line}: {mistake.message}")
   }
 
-  written = report.write(deeds)
-  io.with_stdout(add => add(written.text)) catch e {
+  found = findings.examine(deeds)
+  io.with_stdout(add => add(report.write(found))) catch e {
     return complain(output_lost, "the report is incomplete: {e.text()}")
   }
 
-  if written.has_flags { flagged } else { 0 }
+  if found.flags.is_empty() { 0 } else { flagged }
 }

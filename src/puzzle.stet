@@ -7,8 +7,13 @@ import ./linear { Linear, Unknown }
 pub data Origin { name: Text, line: Int, factors: Factors? }
 pub data Factors { fraction: Linear, base: Linear }
 
-// A fact with a line is what that line of the documents says, and may be wrong.
-pub type Fact = product(Factors, value: Linear) | equation(line: Int, zero: Linear)
+// A fact with a line is what that line of the documents says, and may be wrong. Each unknown first
+// appears in its own `fraction` or `product`.
+pub type Fact =
+  | fraction(Linear)  // It's from 0 to 1.
+  | product(Factors, value: Linear)
+  | equation(line: Int, zero: Linear)
+  | limit(line: Int, not_negative: Linear)
 
 pub type Puzzle {
   pub readonly origins: List<Origin> = [],  // Indexed by Unknown.
@@ -25,7 +30,9 @@ pub fn Puzzle.fraction(edit self, line: Int, written: Written) -> Linear {
     :illegible(name) => {
       if @by_name.get(name) is some(unknown) { return Linear.unknown(unknown) }
       @by_name[name] = @origins.size
-      @add_unknown(Origin { name, line, factors: none })
+      fraction = @add_unknown(Origin { name, line, factors: none })
+      @add(:fraction(fraction))
+      fraction
     }
   }
 }
@@ -41,7 +48,7 @@ pub fn Puzzle.add(edit self, take fact: Fact) { @facts.push(fact) }
 
 // Returns the lines that say something about an unknown, in order of date.
 pub fn Puzzle.lines(self) -> List<Int> {
-  @facts.filter_map(fact => if fact is :equation(line, _) { line } else { none })
+  @facts.filter_map(fact => if fact is :equation(line, _) | :limit(line, _) { line } else { none })
 }
 
 fn Puzzle.add_unknown(edit self, take origin: Origin) -> Linear {

@@ -16,14 +16,9 @@ pub fn Region.new() -> Region { Region { rows: Map(), slack_count: 0 } }
 
 fn is_slack(unknown: Unknown) -> Bool { unknown < 0 }
 
-// Requires low <= value <= high, where low <= high throughout the region. This is how a new unknown
-// has to come in, one at a time, so that the region stays bounded.
-pub fn Region.confine(edit self, value: Linear, low: Linear, high: Linear) {
-  @restrict(value.minus(low))
-  @restrict(high.minus(value))
-}
-
-// Requires that the value isn't negative. Fails if no point of the region is left.
+// Requires that the value isn't negative, and fails if no point of the region is left. The region
+// has to stay bounded, so bring in one unknown at a time, by a lower and then an upper bound that
+// are in order throughout the region.
 pub fn Region.restrict(edit self, value: Linear) {
   var row = @express(value)
   @slack_count += 1

@@ -36,10 +36,7 @@ fn values_at_corners(edges: [Plane], goal: Plane) -> List<Fraction> {
 
 test "a range runs from the lowest corner to the highest" (cuts: List<(Plane, Plane)>) {
   var region = Region.new(), edges = copy square
-  for unknown in 0..2 {
-    region.confine(Linear.unknown(unknown), Linear.zero(), Linear.one())
-  }
-
+  for edge in square { region.restrict(edge.linear()) }
   for (cut, goal) in cuts {
     values = values_at_corners(copy edges + [cut], goal)
     if values.is_empty() {

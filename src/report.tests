@@ -2,7 +2,7 @@ import ./parse
 
 // Returns the lines under one of the report's headings, with each run of spaces made one.
 fn section(heading: Str, entries: Str) -> List<Text> {
-  lines = write(parse.parse(entries)).text.lines().map(line => "{line}")
+  lines = write(findings.examine(parse.parse(entries))).lines().map(line => "{line}")
   start = lines.find_where(line => line.starts_with(heading)) else return []
   var found = List<Text>()
   for line in lines[start + 1..] {
@@ -193,16 +193,16 @@ test "an illegible fraction is carried as an unknown, and the shares still total
       ?d to Dora
       Emil
     """
-  expect section("OWNERS", entries).map(row => "{row.cut_text(" rests on").0}") == [
-    "Anna (1 - ?3)/2 = 1/2 - 1/2 × ?3",
+  expect section("OWNERS", entries) == [
+    "Anna (1 - ?3)/2 between 0 and 1/2",
     "Bert 1/2",
-    "Dora (2 × amount(5))/2 = amount(5)",
-    "Emil (?3 - 2 × amount(5))/2 = 1/2 × ?3 - amount(5)",
+    "Dora (2 × amount(5))/2 between 0 and 1/2",
+    "Emil (?3 - 2 × amount(5))/2 between 0 and 1/2",
     "Total 2/2",
   ]
   expect section("ILLEGIBLE", entries) == [
-    "line 3 ?3 is unknown",
-    "line 5 ?d is unknown",
+    "line 3 ?3 is unknown, between 0 and 1",
+    "line 5 ?d is unknown, between 0 and 1",
     "line 5 amount(5) stands for ?d × (1/2 × ?3)",
   ]
 }
@@ -235,9 +235,11 @@ test "one statement about two fractions fills in neither, and a second fills in 
     1920-01-01 Carl holds 1/4 of the whole
 
     """
-  expect section("ILLEGIBLE", entries)
-    == ["line 3 ?x is unknown", "line 4 ?y is unknown, but equals 1/2 - ?x by line 5"]
-  expect section("OWNERS", entries).has("Carl 1/4 rests on flagged lines 3, 4")
+  expect section("ILLEGIBLE", entries) == [
+    "line 3 ?x is unknown, between 0 and 1/2",
+    "line 4 ?y is unknown, between 0 and 1/2, and equals 1/2 - ?x by line 5",
+  ]
+  expect section("OWNERS", entries).has("Carl 1/4")
   expect section("ILLEGIBLE", "{entries}1930-01-01 Anna holds 2/3 of Bert's share")
     == ["line 3 ?x is 2/5, forced by lines 5, 6", "line 4 ?y is 1/10, forced by lines 5, 6"]
 }
@@ -254,7 +256,7 @@ test "a name that's used twice is one fraction" {
 test "the other parts of a division force an illegible one, unless someone takes the rest" {
   entries = "{halves}1910-01-01 Anna leaves her share to\n  1/4 to Carl\n  ? to Dora"
   expect section("ILLEGIBLE", entries) == ["line 5 ?5 is 3/4, forced by line 3"]
-  expect section("ILLEGIBLE", "{entries}\n  Emil") == ["line 5 ?5 is unknown"]
+  expect section("ILLEGIBLE", "{entries}\n  Emil") == ["line 5 ?5 is unknown, between 0 and 3/4"]
 }
 
 test "an unknown fraction of an unknown share is solved only once it's linear" {
@@ -264,8 +266,9 @@ test "an unknown fraction of an unknown share is solved only once it's linear" {
     1930-01-01 Dora holds 1/8 of the whole
 
     """
-  expect section("ILLEGIBLE", entries) == ["line 3 ?x is unknown", "line 4 ?y is unknown"]
-  expect section("OWNERS", entries).has("Dora 1/8 rests on flagged lines 3, 4")
+  expect section("ILLEGIBLE", entries)
+    == ["line 3 ?x is unknown, between 1/4 and 1", "line 4 ?y is unknown, between 0 and 1"]
+  expect section("OWNERS", entries).has("Dora 1/8")
   expect section("ILLEGIBLE", "{entries}1940-01-01 Carl holds 1/4 of the whole")
     == ["line 3 ?x is 3/4, forced by lines 5, 6", "line 4 ?y is 1/3, forced by lines 5, 6"]
 }
@@ -293,6 +296,36 @@ test "statements that disagree fill in nothing" {
     1920-01-01 Carl holds 1/4 of the whole
     1930-01-01 Carl holds 1/5 of the whole
     """
-  expect section("ILLEGIBLE", entries) == ["line 3 ?x is unknown"]
+  expect section("ILLEGIBLE", entries) == ["line 3 ?x is unknown, between 0 and 1"]
   expect section("FLAGGED", entries).has("line 5: What's said on lines 4, 5 can't all be true.")
+}
+
+test "a transfer is judged by every value that the unknowns can take" {
+  entries = halves + """
+    1910-01-01 Anna sells ? of her share to Carl
+    1911-01-01 Anna sells ? of her share to Dora
+    1912-01-01 Anna sells ? of her share to Emil
+
+    """
+  expect section("FLAGGED", "{entries}1920-01-01 Anna sells 1/2 of her share to Bert") == []
+  expect section("FLAGGED", "{entries}1920-01-01 Anna sells 1/2 of the whole to Bert")[0]
+    .ends_with("depends on what's illegible.")
+  expect section("FLAGGED", "{entries}1920-01-01 Anna sells 2/3 of the whole to Bert")[0]
+    .ends_with("too much.")
+}
+
+test "a fraction is forced when only one value keeps the others from being negative" {
+  entries = halves + """
+    1910-01-01 Anna sells ?x of her share to Carl
+    1911-01-01 Bert sells ?y of his share to Carl
+    1920-01-01 Carl holds the whole
+    """
+  expect section("ILLEGIBLE", entries)
+    == ["line 3 ?x is 1, forced by line 5", "line 4 ?y is 1, forced by line 5"]
+}
+
+test "a value that no fraction can have isn't filled in" {
+  entries = "{halves}1910-01-01 Anna sells ?x of her share to Carl\n1920-01-01 {each("Anna", "Carl")} holds 2/3 of the whole"
+  expect section("ILLEGIBLE", entries) == ["line 3 ?x is unknown, between 0 and 1"]
+  expect section("FLAGGED", entries)[0].starts_with("line 4: ")
 }

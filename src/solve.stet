@@ -1,31 +1,93 @@
 // Works out what the documents force the unknowns to be.
-import ./equations { Contradiction, Equations }
+import ./equations { Contradiction, Derived, Equations }
 import ./linear { Linear }
 import ./puzzle { Factors, Puzzle }
+import ./region { Region }
 
 // `lines` can't all be true.
 pub data Conflict { lines: List<Int> }
 
-pub data Solution { equations: Equations, conflicts: List<Conflict> = [] }
+// The region is over the unknowns that the equations leave free. It has every point that fits the
+// documents. While a product is unsolved, it may have some that don't.
+pub data Solution { equations: Equations, region: Region, conflicts: List<Conflict> = [] }
 
 pub fn solve(puzzle: Puzzle) -> Solution {
   lines = puzzle.lines()
-  equations = settle(puzzle, Set.of(lines)) catch Contradiction {} {
-    return Solution { equations: Equations.new(), conflicts: [Conflict { lines }] }
+  settle(puzzle, Set.of(lines)) catch Contradiction {} {
+    bare = settle(puzzle, Set()) catch Contradiction {} { panic("only a line can be wrong") }
+    Solution { ..bare, conflicts: [Conflict { lines }] }
   }
-
-  Solution { equations }
 }
 
 // Uses what these lines say, and no others.
-fn settle(puzzle: Puzzle, lines: Set<Int>) -> Equations {
+fn settle(puzzle: Puzzle, lines: Set<Int>) -> Solution {
   var equations = Equations.new()
   for fact in puzzle.facts {
     if fact is :equation(line, zero) and lines.has(line) { equations.add(zero, Set.of([line])) }
   }
 
-  unfold_products(puzzle, edit equations)
-  equations
+  loop {
+    unfold_products(puzzle, edit equations)
+    var bounds = bound(puzzle, lines, equations)
+
+    // A limit with no room to spare is an equation. So x + y = 0 forces both to be 0.
+    var tight = List<Linear>(), reasons = Set<Int>()
+    for limit in bounds.limits {
+      if limit.value.known() is none and bounds.region.highest(limit.value).is_zero() {
+        tight.push(limit.value)
+        reasons.add_all(limit.lines)
+      }
+    }
+
+    if tight.is_empty() { return Solution { equations, region: bounds.region } }
+    for zero in tight { equations.add(zero, reasons) }
+  }
+}
+
+// The region is where none of the limits is negative.
+type Bounds { region: Region = Region.new(), limits: List<Derived> = [] }
+
+fn Bounds.restrict(edit self, take limit: Derived) {
+  @region.restrict(limit.value)
+  @limits.push(limit)
+}
+
+fn bound(puzzle: Puzzle, lines: Set<Int>, equations: Equations) -> Bounds {
+  var bounds = Bounds {}
+  for fact in puzzle.facts {
+    match fact {
+      :fraction(fraction) => {
+        bounds.restrict(equations.derive(fraction))
+        bounds.restrict(equations.derive(Linear.one().minus(fraction)))
+      }
+      :product(factors, value) => bounds.enclose_product(equations, factors, value)
+      :limit(line, not_negative) => if lines.has(line) {
+        var limit = equations.derive(not_negative)
+        limit.lines.add(line)
+        bounds.restrict(limit)
+      }
+      :equation(_, _) => {}
+    }
+  }
+
+  bounds
+}
+
+// Keeps an unsolved product between two linear bounds. With the fraction f from `low` to `high` and
+// the base b no less than `least`, neither (f - low) × (b - least) nor (high - f) × (b - least) is
+// negative, and both are linear in f, b and their product. For a base that's never negative, this
+// says at least that a fraction of it is from nothing to all of it.
+fn Bounds.enclose_product(edit self, equations: Equations, factors: Factors, product: Linear) {
+  fraction = equations.resolve(factors.fraction)
+  base = equations.resolve(factors.base)
+  if fraction.known() is not none or base.known() is not none { return }
+
+  range = @region.range(fraction)
+  least = @region.lowest(base)
+  spare = factors.base.minus(Linear.of(least))
+  fraction_of_spare = product.minus(factors.fraction.times(least))
+  @restrict(equations.derive(fraction_of_spare.minus(spare.times(range.low))))
+  @restrict(equations.derive(spare.times(range.high).minus(fraction_of_spare)))
 }
 
 // Once a factor is known, its product is a linear equation too, which may give another's factor.
