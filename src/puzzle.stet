@@ -1,4 +1,5 @@
 // The unknowns that illegible fractions bring in, and what the documents say about them.
+import graph
 import ./deeds { Written }
 import ./linear { Linear, Unknown }
 
@@ -49,6 +50,31 @@ pub fn Puzzle.add(edit self, take fact: Fact) { @facts.push(fact) }
 // Returns the lines that say something about an unknown, in order of date.
 pub fn Puzzle.lines(self) -> List<Int> {
   @facts.filter_map(fact => if fact is :equation(line, _) | :limit(line, _) { line } else { none })
+}
+
+// Returns these lines, and all that share an unknown with one, directly or through other lines.
+pub fn Puzzle.lines_related_to(self, lines: [Int]) -> Set<Int> {
+  var groups = graph.UnionFind.new(), mentioned = Set<Unknown>(), an_unknown = Map<Int, Unknown>()
+  for fact in @facts {
+    (:equation(line, value) | :limit(line, value)) = fact else continue
+    for unknown, _ in value.terms {
+      _ = groups.union(an_unknown.get_or_insert(line, unknown), unknown)
+      mentioned.add(unknown)
+    }
+  }
+
+  // A line that mentions a product is about its factors too, which are always earlier unknowns.
+  for product, origin in reverse @origins {
+    factors = origin.factors else continue
+    if not mentioned.has(product) { continue }
+    for unknown in factors.fraction.terms.keys() + factors.base.terms.keys() {
+      _ = groups.union(product, unknown)
+      mentioned.add(unknown)
+    }
+  }
+
+  wanted = Set.of(lines.map(line => groups.find(an_unknown[line])))
+  Set.of(@lines().filter(line => wanted.has(groups.find(an_unknown[line]))))
 }
 
 fn Puzzle.add_unknown(edit self, take origin: Origin) -> Linear {

@@ -6,6 +6,7 @@ import ./flags { Problem }
 import ./history { Gift, Step }
 import ./linear { Linear, Unknown }
 import ./region { Range }
+import ./solve { Conflict }
 
 pub fn write(found: Findings) -> Text {
   sections = [
@@ -41,8 +42,22 @@ fn problem_text(found: Findings, problem: Problem) -> Text {
     :misstated(holder, stated, held) =>
       "{found.deeds.names[holder]} is said to hold {show(found, stated)}, "
         + "but the transfers give {show(found, held)}."
-    :conflict(conflict) => "What's said on {line_list(conflict.lines)} can't all be true."
+    :conflict(conflict) => conflict_text(found, conflict)
   }
+}
+
+fn conflict_text(found: Findings, conflict: Conflict) -> Text {
+  var text = if conflict.lines.size == 1 {
+    "This fits no values of the illegible fractions."
+  } else {
+    "This contradicts {line_list(conflict.lines[..conflict.lines.size - 1])}."
+  }
+
+  for (unknown, value) in conflict.impossible {
+    text.add(" {found.history.puzzle.origins[unknown].name} would have to be {value}.")
+  }
+
+  text + " Nothing is filled in from {line_list(conflict.set_aside)}."
 }
 
 fn owners_section(found: Findings) -> Text {

@@ -297,7 +297,8 @@ test "statements that disagree fill in nothing" {
     1930-01-01 Carl holds 1/5 of the whole
     """
   expect section("ILLEGIBLE", entries) == ["line 3 ?x is unknown, between 0 and 1"]
-  expect section("FLAGGED", entries).has("line 5: What's said on lines 4, 5 can't all be true.")
+  expect section("FLAGGED", entries)
+    == ["line 5: This contradicts line 4. Nothing is filled in from lines 4, 5."]
 }
 
 test "a transfer is judged by every value that the unknowns can take" {
@@ -325,7 +326,38 @@ test "a fraction is forced when only one value keeps the others from being negat
 }
 
 test "a value that no fraction can have isn't filled in" {
-  entries = "{halves}1910-01-01 Anna sells ?x of her share to Carl\n1920-01-01 {each("Anna", "Carl")} holds 2/3 of the whole"
+  (holder, value) = each(("Anna", "-1/3"), ("Carl", "4/3"))
+  entries = "{halves}1910-01-01 Anna sells ?x of her share to Carl\n1920-01-01 {holder} holds 2/3 of the whole"
   expect section("ILLEGIBLE", entries) == ["line 3 ?x is unknown, between 0 and 1"]
-  expect section("FLAGGED", entries)[0].starts_with("line 4: ")
+  expect section("FLAGGED", entries) == [
+    "line 4: This fits no values of the illegible fractions. ?x would have to be {value}. Nothing is filled in from line 4.",
+  ]
+}
+
+test "a conflict isn't settled by a majority, and doesn't stop an unrelated fraction" {
+  entries = halves + """
+    1910-01-01 Anna sells ?x of her share to Carl
+    1911-01-01 Bert sells ?y of his share to Dora
+    1920-01-01 Carl holds 1/4 of the whole
+    1921-01-01 Dora holds 1/8 of the whole
+    1922-01-01 Anna holds 1/4 of the whole
+    1930-01-01 Carl holds 1/5 of the whole
+    1940-01-01 Carl holds 1/4 of the whole
+    """
+  expect section("ILLEGIBLE", entries)
+    == ["line 3 ?x is unknown, between 0 and 1", "line 4 ?y is 1/4, forced by line 6"]
+  expect section("FLAGGED", entries)
+    == ["line 8: This contradicts line 5. Nothing is filled in from lines 5, 7, 8, 9."]
+}
+
+test "a conflict is found through a product" {
+  entries = halves + """
+    1910-01-01 Anna sells ?x of her share to Carl
+    1911-01-01 Anna holds 1/4 of the whole
+    1920-01-01 Carl sells ?y of his share to Dora
+    1930-01-01 Dora holds 1/3 of the whole
+    """
+  expect section("FLAGGED", entries) == [
+    "line 6: This contradicts line 4. ?y would have to be 4/3. Nothing is filled in from lines 4, 6.",
+  ]
 }

@@ -1,33 +1,90 @@
 // Works out what the documents force the unknowns to be.
 import ./equations { Contradiction, Derived, Equations }
-import ./linear { Linear }
+import ./fraction { Fraction }
+import ./linear { Linear, Unknown }
 import ./puzzle { Factors, Puzzle }
 import ./region { Region }
 
-// `lines` can't all be true.
-pub data Conflict { lines: List<Int> }
+// `lines` can't all be true. `impossible` has any fractions that they'd put outside 0 to 1, and
+// `set_aside` all the lines that went unused because of it.
+pub data Conflict { lines: List<Int>, impossible: List<(Unknown, Fraction)>, set_aside: List<Int> }
 
 // The region is over the unknowns that the equations leave free. It has every point that fits the
 // documents. While a product is unsolved, it may have some that don't.
 pub data Solution { equations: Equations, region: Region, conflicts: List<Conflict> = [] }
 
+// There's no telling which line of a conflict is wrong, and the others about the same unknowns
+// would only take sides. So none of them is used.
 pub fn solve(puzzle: Puzzle) -> Solution {
-  lines = puzzle.lines()
-  settle(puzzle, Set.of(lines)) catch Contradiction {} {
-    bare = settle(puzzle, Set()) catch Contradiction {} { panic("only a line can be wrong") }
-    Solution { ..bare, conflicts: [Conflict { lines }] }
+  var lines = puzzle.lines(), conflicts = List<Conflict>()
+  loop {
+    if attempt(puzzle, lines) is some(solution) { return Solution { ..solution, conflicts } }
+    culprits = find_culprits(puzzle, lines)
+    related = puzzle.lines_related_to(culprits)
+    conflicts.push(Conflict {
+      lines: culprits,
+      impossible: impossible_fractions(puzzle, culprits),
+      set_aside: lines.filter(line => related.has(line)),
+    })
+
+    lines.retain(line => not related.has(line))
   }
 }
 
-// Uses what these lines say, and no others.
-fn settle(puzzle: Puzzle, lines: Set<Int>) -> Solution {
+fn attempt(puzzle: Puzzle, lines: [Int]) -> Solution? {
+  settle(puzzle, Set.of(lines)) catch Contradiction {} { none }
+}
+
+// Narrows lines that contradict each other to a few that still do, and keeps them in order.
+fn find_culprits(puzzle: Puzzle, lines: [Int]) -> List<Int> {
+  var culprits = List<Int>(), suspects = lines.size
+  while attempt(puzzle, culprits) is not none {
+    // The culprits so far contradict the first `suspects` lines, but not the first `cleared`.
+    var cleared = 0
+    while suspects - cleared > 1 {
+      middle = (cleared + suspects) / 2
+      if attempt(puzzle, copy lines[..middle] + copy culprits) is none {
+        suspects = middle
+      } else {
+        cleared = middle
+      }
+    }
+
+    suspects = cleared
+    culprits.insert(0, lines[cleared])
+  }
+
+  if culprits.is_empty() { panic("only a line can be wrong") }
+  culprits
+}
+
+fn impossible_fractions(puzzle: Puzzle, lines: [Int]) -> List<(Unknown, Fraction)> {
+  // Equations that contradict each other give no values at all.
+  equations = equate(puzzle, Set.of(lines)) catch Contradiction {} { return [] }
+  var found = List<(Unknown, Fraction)>()
+  for unknown, origin in puzzle.origins {
+    value = equations.resolve(Linear.unknown(unknown)).known() else continue
+    is_outside = value.is_negative() or value.exceeds(Fraction.one())
+    if is_outside and origin.factors is none { found.push((unknown, value)) }
+  }
+
+  found
+}
+
+fn equate(puzzle: Puzzle, lines: Set<Int>) -> Equations {
   var equations = Equations.new()
   for fact in puzzle.facts {
     if fact is :equation(line, zero) and lines.has(line) { equations.add(zero, Set.of([line])) }
   }
 
+  unfold_products(puzzle, edit equations)
+  equations
+}
+
+// Uses what these lines say, and no others.
+fn settle(puzzle: Puzzle, lines: Set<Int>) -> Solution {
+  var equations = equate(puzzle, lines)
   loop {
-    unfold_products(puzzle, edit equations)
     var bounds = bound(puzzle, lines, equations)
 
     // A limit with no room to spare is an equation. So x + y = 0 forces both to be 0.
@@ -41,6 +98,7 @@ fn settle(puzzle: Puzzle, lines: Set<Int>) -> Solution {
 
     if tight.is_empty() { return Solution { equations, region: bounds.region } }
     for zero in tight { equations.add(zero, reasons) }
+    unfold_products(puzzle, edit equations)
   }
 }
 
