@@ -1,0 +1,210 @@
+// Makes up a true history, works it out with plain integers, and writes it down with some fractions
+// blotted out. The program sees only the text.
+import big { Integer }
+import ./fraction { Fraction }
+import ./parse
+import ./report
+
+const names: List<Text> = ["Anna", "Bert", "Carl", "Dora"]
+
+// Each event divides by at most 12 three times, so nine of them never leave a remainder.
+const most_events = 9
+const whole: i128 = i128(12.pow(14)) * 12.pow(14)
+
+type Who = Int where 0 <= it < 4
+type Count = Int where 0 <= it <= 12
+data Twelfths { count: Count, is_blotted: Bool }
+data Source { giver: Who, size: Twelfths, is_of_share: Bool }
+
+type Event =
+  | sale(Source, buyer: Who)
+  | will(Source, heir: Who, part: Twelfths, branch: (Who, Who))  // The branch shares the rest.
+  | split(Source, heirs: (Who, Who), part: Twelfths, is_other_blotted: Bool)
+  | survey(Who)
+
+type Events = List<Event> where it.size <= most_events
+
+type Model {
+  lines: List<Text> = ["1900-01-01 the whole belongs to", "  Anna", "  Bert", "  Carl"],
+  shares: List<i128> = [whole / 3, whole / 3, whole / 3, 0],
+  blotted: Map<Text, Int> = Map(),  // The true number of twelfths, by name.
+  too_large: Set<Int> = Set(),      // Lines.
+  blots: Bool,
+}
+
+fn Model.write(edit self, size: Twelfths) -> Text {
+  if not (size.is_blotted and @blots) { return "{size.count}/12" }
+  name = "?x{@blotted.size}"
+  @blotted[name] = size.count
+  name
+}
+
+// Writes a transfer's first line, and takes its amount from the giver.
+fn Model.take_from(edit self, source: Source, receiver: Str) -> i128 {
+  size = @write(source.size)
+  base = if source.is_of_share { "her share" } else { "the whole" }
+  @lines.push("1900-01-01 {names[source.giver]} conveys {size} of {base} to {receiver}")
+  amount = (if source.is_of_share { @shares[source.giver] } else { whole }) / 12 * source.size.count
+  if amount > @shares[source.giver] { @too_large.add(@lines.size) }
+  @shares[source.giver] -= amount
+  amount
+}
+
+fn Model.give_part(edit self, amount: i128, heir: Who, part: Twelfths) {
+  size = @write(part)
+  @lines.push("  {size} to {names[heir]}")
+  @shares[heir] += amount / 12 * part.count
+}
+
+fn Model.happen(edit self, event: Event) {
+  match event {
+    :sale(source, buyer) => {
+      amount = @take_from(source, names[buyer])
+      @shares[buyer] += amount
+    }
+    :will(source, heir, part, (first, second)) => {
+      amount = @take_from(source, "")
+      @give_part(amount, heir, part)
+      @lines.push("  the family:")
+      for member in [first, second] {
+        @lines.push("    {names[member]}")
+        @shares[member] += amount / 12 * (12 - part.count) / 2
+      }
+    }
+    :split(source, (first, second), part, is_blotted) => {
+      amount = @take_from(source, "")
+      @give_part(amount, first, part)
+      @give_part(amount, second, Twelfths { count: 12 - part.count, is_blotted })
+    }
+    :survey(who) => if @shares[who] >= 0 {
+      @lines.push("1900-01-01 {names[who]} holds {@shares[who]}/{whole} of the whole")
+    }
+  }
+}
+
+fn model_of(events: [Event], blots: Bool) -> Model {
+  var model = Model { blots }
+  for event in events { model.happen(event) }
+  model
+}
+
+fn Model.examined(self) -> Findings { examine(parse.parse(@lines.join("\n"))) }
+
+fn exact(top: i128, bottom: i128) -> Fraction {
+  Fraction.of(Integer.from_i128(top), Integer.from_i128(bottom))
+}
+
+fn evaluate(sum: Linear, values: [Fraction]) -> Fraction {
+  var total = sum.constant
+  for unknown, multiple in sum.terms { total = total.plus(multiple.times(values[unknown])) }
+  total
+}
+
+// Returns what each unknown really is.
+fn Model.truth(self, found: Findings) -> List<Fraction> {
+  var values = List<Fraction>()
+  for origin in found.history.puzzle.origins {
+    values.push(
+      if origin.factors is some(factors) {
+        evaluate(factors.fraction, values).times(evaluate(factors.base, values))
+      } else {
+        exact(@blotted[origin.name], 12)
+      }
+    )
+  }
+
+  values
+}
+
+fn is_within(value: Fraction, range: Range) -> Bool {
+  not range.low.exceeds(value) and not value.exceeds(range.high)
+}
+
+test "the printed shares are the model's, over the least common denominator" (events: Events) {
+  model = model_of(events, blots: false)
+  var unit = whole
+  for share in model.shares {
+    var other = share.abs()
+    while other != 0 { (unit, other) = (other, unit % other) }
+  }
+
+  var expected = List<Text>()
+  for who, share in model.shares {
+    if share != 0 { expected.push("{names[who]} {share / unit}/{whole / unit}") }
+  }
+
+  expected.push("Total {whole / unit}/{whole / unit}")
+  text = report.write(model.examined())
+  rows = (text.cut_text("OWNERS ON 1900-01-01\n").1 else "").cut_text("\n\n").0.lines()
+  expect rows.map(row => row.words().list()[..2].join(" ")) == expected
+}
+
+// If the documents allowed two values, either might be the truth. So a value that's always the
+// truth is forced.
+test "nothing that's said of a blotted history is false" (events: Events) {
+  model = model_of(events, blots: true)
+  found = model.examined()
+  truth = model.truth(found)
+  for unknown, outcome in found.unknowns {
+    expect evaluate(outcome.derived.value, truth) == truth[unknown]
+    expect is_within(truth[unknown], outcome.range)
+    expect (outcome.derived.value.known() is not none) == (outcome.range.low == outcome.range.high)
+  }
+
+  var unlisted = copy model.shares
+  for at, owner in found.owners.rows {
+    who = names.find(found.deeds.names[owner.person]) else panic("one of the four")
+    expect evaluate(owner.share, truth) == exact(model.shares[who], whole)
+    expect is_within(exact(model.shares[who], whole), found.titles[at].range)
+    unlisted[who] = 0
+  }
+
+  expect unlisted == [0, 0, 0, 0]
+  expect found.owners.total().known()?.numerator == found.owners.denominator
+  for flag in found.flags {
+    expect flag.problem is not (:conflict(_) | :misstated(_, _, _))
+    if flag.problem is :too_large(_, _, _) { expect model.too_large.has(flag.line) }
+  }
+}
+
+test "every transfer that's really too large is flagged" (events: Events, blots: Bool) {
+  model = model_of(events, blots)
+  flags = model.examined().flags
+  for line in model.too_large {
+    expect flags.any(
+      flag => flag.line == line
+        and flag.problem is :too_large(_, _, _) | :doubtful(_, _, _) | :empty_handed(_, _)
+    )
+  }
+}
+
+test "blotted sales are all filled in, if each buyer is surveyed" (sales: List<(Source, Who)>) {
+  var model = Model { blots: true }
+  for (source, buyer) in sales.first_items(most_events) {
+    // A sale to oneself or of an empty share leaves no trace, and no survey shows a deficit.
+    if source.giver == buyer or model.shares[source.giver] <= 0 or model.shares[buyer] < 0 {
+      continue
+    }
+
+    model.happen(:sale(source, buyer))
+    model.happen(:survey(buyer))
+  }
+
+  expect model.examined().unknowns.all(outcome => outcome.derived.value.known() is not none)
+}
+
+test "false statements never break the total" (events: Events, lies: List<(u8, Who, Count)>) {
+  var model = Model { blots: true }
+  for at, event in events {
+    model.happen(event)
+    for (after, who, count) in lies.first_items(4) {
+      if after % events.size == at {
+        model.lines.push("1900-01-01 {names[who]} holds {count}/12 of the whole")
+      }
+    }
+  }
+
+  found = model.examined()
+  expect found.owners.total().known()?.numerator == found.owners.denominator
+  expect report.write(found).contains("Total")
+}
