@@ -76,13 +76,9 @@ fn judge(held: Linear, given: Linear, edit region: Region) -> Verdict {
     return judge_known(holding, amount)
   }
 
-  zero = Fraction.zero()
-  if not region.highest(held).exceeds(zero) and not region.highest(given).exceeds(zero) {
-    return :empty_handed
-  }
-
+  if not region.can_be_positive(held) and not region.can_be_positive(given) { return :empty_handed }
   left = held.minus(given)
-  if not region.lowest(left).is_negative() { return :covered }
+  if not region.can_be_negative(left) { return :covered }
   if region.highest(left).is_negative() { :too_large } else { :doubtful }
 }
 
@@ -98,9 +94,7 @@ fn judge_known(held: Fraction, given: Fraction) -> Verdict {
     held.top() * given.bottom() - given.top() * held.bottom() >= 0
   }
 
-  if not held.exceeds(Fraction.zero()) and not given.exceeds(Fraction.zero()) {
-    return :empty_handed
-  }
+  if not held.is_positive() and not given.is_positive() { return :empty_handed }
 
   if given.exceeds(held) { :too_large } else { :covered }
 }

@@ -89,6 +89,12 @@ pub fn Fraction.is_negative(self) -> Bool {
   @numerator.compare(Integer.from_int(0)) < 0
 }
 
+pub fn Fraction.is_positive(self) -> Bool {
+  claim result == (@top() > 0)
+
+  @numerator.compare(Integer.from_int(0)) > 0
+}
+
 pub fn Fraction.exceeds(self, other: Fraction) -> Bool {
   claim result == (@top() * other.bottom() > other.top() * @bottom())
 

@@ -28,13 +28,24 @@ pub fn Region.restrict(edit self, value: Linear) {
     return
   }
 
-  if row.constant.is_negative() { row = @climb(row) }
+  if row.constant.is_negative() { row = @climb(row, stops_if_positive: true) }
   if row.constant.is_negative() { fail Contradiction {} }
   if row.known() is none { @rows[slack] = row }
 }
 
 // These don't change the region, but they leave it at another corner.
-pub fn Region.highest(edit self, value: Linear) -> Fraction { @climb(@express(value)).constant }
+pub fn Region.highest(edit self, value: Linear) -> Fraction {
+  @climb(@express(value), stops_if_positive: false).constant
+}
+
+// These two only go as far as they need to, which is often no way at all.
+pub fn Region.can_be_positive(edit self, value: Linear) -> Bool {
+  @climb(@express(value), stops_if_positive: true).constant.is_positive()
+}
+
+pub fn Region.can_be_negative(edit self, value: Linear) -> Bool {
+  @can_be_positive(value.times(Fraction.whole(-1)))
+}
 
 pub fn Region.lowest(edit self, value: Linear) -> Fraction {
   @highest(value.times(Fraction.whole(-1))).negated()
@@ -53,18 +64,32 @@ fn Region.express(self, value: Linear) -> Linear {
   row
 }
 
-// Moves to a corner where the goal is highest, and returns the goal as it's expressed there. Always
-// choosing the lowest-numbered slack, which is Bland's rule, keeps it from going in circles.
-fn Region.climb(edit self, take start: Linear) -> Linear {
-  var goal = start
+// Moves to a corner where the goal is highest, and returns the goal as it's expressed there. It
+// takes the steepest way up. But while that gains nothing it takes the oldest slack, which is
+// Bland's rule, and can't go in circles. The newest would do too, but can be a hundred times
+// slower.
+fn Region.climb(edit self, take start: Linear, stops_if_positive: Bool) -> Linear {
+  var goal = start, is_stalled = false
   loop {
-    rising = goal.terms.filter_map((slack, slope) => if slope.is_negative() { none } else { slack })
-    entering = rising.min() else return goal
+    if stops_if_positive and goal.constant.is_positive() { return goal }
+    entering = way_up(goal, is_stalled) else return goal
     leaving = @first_to_run_out(entering) else panic("the region is bounded")
     row = @rows.swap_remove(leaving) else panic("the slack has a row")
+    is_stalled = row.constant.is_zero()
     @exchange(leaving, row, entering)
     goal.substitute(entering, @rows[entering])
   }
+}
+
+fn way_up(goal: Linear, is_stalled: Bool) -> Unknown? {
+  rising = goal.terms.filter_map((slack, slope) => if slope.is_positive() { slack } else { none })
+  var chosen = try rising.max()
+  if is_stalled { return chosen }
+  for slack in rising {
+    if goal.terms[slack].exceeds(goal.terms[chosen]) { chosen = slack }
+  }
+
+  chosen
 }
 
 // Returns the slack that first reaches zero as `entering` rises.
@@ -75,7 +100,7 @@ fn Region.first_to_run_out(self, entering: Unknown) -> Unknown? {
     if not is_slack(slack) or not slope.is_negative() { continue }
     room = row.constant.over(slope.negated())
     if first is some((best, least))
-        and not (least.exceeds(room) or (room == least and slack < best)) {
+        and not (least.exceeds(room) or (room == least and slack > best)) {
       continue
     }
 

@@ -46,6 +46,8 @@ test "a range runs from the lowest corner to the highest" (cuts: List<(Plane, Pl
 
     edges.push(cut)
     region.restrict(cut.linear())
+    expect region.can_be_positive(goal.linear()) == values.any(value => value.is_positive())
+    expect region.can_be_negative(goal.linear()) == values.any(value => value.is_negative())
     range = region.range(goal.linear())
     expect values.has(range.low) and values.has(range.high)
     expect not values.any(value => range.low.exceeds(value) or value.exceeds(range.high))

@@ -90,7 +90,7 @@ fn settle(puzzle: Puzzle, lines: Set<Int>) -> Solution {
     // A limit with no room to spare is an equation. So x + y = 0 forces both to be 0.
     var tight = List<Linear>(), reasons = Set<Int>()
     for limit in bounds.limits {
-      if limit.value.known() is none and bounds.region.highest(limit.value).is_zero() {
+      if limit.value.known() is none and not bounds.region.can_be_positive(limit.value) {
         tight.push(limit.value)
         reasons.add_all(limit.lines)
       }
@@ -140,12 +140,19 @@ fn Bounds.enclose_product(edit self, equations: Equations, factors: Factors, pro
   base = equations.resolve(factors.base)
   if fraction.known() is not none or base.known() is not none { return }
 
-  range = @region.range(fraction)
-  least = @region.lowest(base)
+  low = @floor(fraction)
+  high = Fraction.one().minus(@floor(Linear.one().minus(fraction)))
+  least = @floor(base)
   spare = factors.base.minus(Linear.of(least))
   fraction_of_spare = product.minus(factors.fraction.times(least))
-  @restrict(equations.derive(fraction_of_spare.minus(spare.times(range.low))))
-  @restrict(equations.derive(spare.times(range.high).minus(fraction_of_spare)))
+  @restrict(equations.derive(fraction_of_spare.minus(spare.times(low))))
+  @restrict(equations.derive(spare.times(high).minus(fraction_of_spare)))
+}
+
+// Returns the lowest that the value can be, or 0 if that's lower. A tighter bound would gain
+// little, and its long numbers would spread to every row.
+fn Bounds.floor(edit self, value: Linear) -> Fraction {
+  if @region.can_be_negative(value) { @region.lowest(value) } else { Fraction.zero() }
 }
 
 // Once a factor is known, its product is a linear equation too, which may give another's factor.
