@@ -1,10 +1,12 @@
 // Words the results for the notary.
 import unicode
 import ./chain { Link }
-import ./findings { Findings }
+import ./findings { Findings, Title }
 import ./flags { Problem }
 import ./history { Gift, Step }
+import ./ledger { Person }
 import ./linear { Linear, Unknown }
+import ./owners { Owner }
 import ./region { Range }
 import ./solve { Conflict }
 
@@ -30,10 +32,13 @@ fn flags_section(found: Findings) -> Text {
 
 fn problem_text(found: Findings, problem: Problem) -> Text {
   match problem {
-    :too_large(giver, held, given) => "{found.deeds.names[giver]} transfers {show(found, given)} of the whole but holds {show(found, held)}, "
-      + "which is {show(found, given.minus(held))} too much."
-    :doubtful(giver, held, given) => "{found.deeds.names[giver]} transfers {show(found, given)} of the whole and holds {show(found, held)}. "
-      + "Whether that's too much depends on what's illegible."
+    :too_large(giver, held, given) => {
+      excess = show(found, given.minus(held))
+      "{transfers(found, giver, given)} but holds {show(found, held)}, which is {excess} too much."
+    }
+    :doubtful(giver, held, given) =>
+      "{transfers(found, giver, given)} and holds {show(found, held)}. "
+        + "Whether that's too much depends on what's illegible."
     :empty_handed(giver, held) =>
       "{found.deeds.names[giver]} holds {show(found, held)}, and so has nothing to transfer."
     :overdivided(total) => "The parts total {total}, which is more than there is to divide."
@@ -44,6 +49,10 @@ fn problem_text(found: Findings, problem: Problem) -> Text {
         + "but the transfers give {show(found, held)}."
     :conflict(conflict) => conflict_text(found, conflict)
   }
+}
+
+fn transfers(found: Findings, giver: Person, given: Linear) -> Text {
+  "{found.deeds.names[giver]} transfers {show(found, given)} of the whole"
 }
 
 fn conflict_text(found: Findings, conflict: Conflict) -> Text {
@@ -62,36 +71,36 @@ fn conflict_text(found: Findings, conflict: Conflict) -> Text {
 
 fn owners_section(found: Findings) -> Text {
   var rows = List<List<Text>>()
-  for at, owner in found.owners.rows {
-    over_common = "{factor(found, owner.numerator)}/{found.owners.denominator}"
-    lowest = show(found, owner.share)
-    remark = if owner.share.known() is none {
-      range_text(found.titles[at].range)
-    } else if lowest == over_common {
-      ""
-    } else {
-      "= {lowest}"
-    }
-
-    rows.push([
-      found.deeds.names[owner.person],
-      over_common,
-      remark,
-      cloud(found, found.titles[at].chain),
-    ])
-  }
-
+  for at, owner in found.owners.rows { rows.push(owner_row(found, owner, found.titles[at])) }
   rows.push(["Total", "{show(found, found.owners.total())}/{found.owners.denominator}"])
   last = found.deeds.entries.last() else panic("there's an opening")
   "OWNERS ON {last.date}\n{indented("  ", unicode.format_table(rows, [:left, :right]))}"
 }
 
+// An unresolved share is spelled out in the last column, since a long one would stretch the table.
+fn owner_row(found: Findings, owner: Owner, title: Title) -> List<Text> {
+  denominator = found.owners.denominator
+  over_common = "{factor(found, owner.numerator)}/{denominator}"
+  lowest = show(found, owner.share)
+  is_known = owner.share.known() is not none
+  var remarks = List<Text>()
+  if not is_known {
+    remarks.push("= {over_common}, {range_text(title.range)}")
+  } else if lowest != over_common {
+    remarks.push("= {lowest}")
+  }
+
+  if cloud(found, title.chain) is some(remark) { remarks.push(remark) }
+  column = if is_known { over_common } else { "?/{denominator}" }
+  [found.deeds.names[owner.person], column, remarks.join("  ")]
+}
+
 // Names the flagged entries in a chain of title.
-fn cloud(found: Findings, links: [Link]) -> Text {
+fn cloud(found: Findings, links: [Link]) -> Text? {
   var lines = links.map(link => found.history.steps[link.step].line)
   lines.retain(line => found.flagged_lines.has(line))
   lines.dedup()
-  if lines.is_empty() { "" } else { "rests on flagged {line_list(lines)}" }
+  if lines.is_empty() { none } else { "rests on flagged {line_list(lines)}" }
 }
 
 fn unknowns_section(found: Findings) -> Text {
@@ -113,7 +122,8 @@ fn meaning(found: Findings, unknown: Unknown) -> Text? {
   is_free = derived.value == Linear.unknown(unknown)
   if found.history.puzzle.origins[unknown].factors is some(factors) {
     if not is_free { return none }
-    return "stands for {factor(found, found.equations.resolve(factors.fraction))} × {factor(found, found.equations.resolve(factors.base))}"
+    fraction = factor(found, found.equations.resolve(factors.fraction))
+    return "stands for {fraction} × {factor(found, found.equations.resolve(factors.base))}"
   }
 
   if is_free { return "is unknown, {range_text(outcome.range)}" }
@@ -138,10 +148,11 @@ fn link_row(found: Findings, link: Link) -> List<Text> {
   step = found.history.steps[link.step]
   gift = step.gifts[link.gift]
   receiver = found.deeds.names[gift.receiver]
+  amount = show(found, gift.amount)
   var text = if step.transfer.verb is :grants {
-    "{receiver} starts with {show(found, gift.amount)}"
+    "{receiver} starts with {amount}"
   } else {
-    "{found.deeds.names[step.transfer.giver]} {step.transfer.verb.name} {show(found, gift.amount)} to {receiver}"
+    "{found.deeds.names[step.transfer.giver]} {step.transfer.verb.name} {amount} to {receiver}"
   }
 
   text.add(working(found, step, gift))

@@ -194,10 +194,10 @@ test "an illegible fraction is carried as an unknown, and the shares still total
       Emil
     """
   expect section("OWNERS", entries) == [
-    "Anna (1 - ?3)/2 between 0 and 1/2",
+    "Anna ?/2 = (1 - ?3)/2, between 0 and 1/2",
     "Bert 1/2",
-    "Dora (2 × amount(5))/2 between 0 and 1/2",
-    "Emil (?3 - 2 × amount(5))/2 between 0 and 1/2",
+    "Dora ?/2 = (2 × amount(5))/2, between 0 and 1/2",
+    "Emil ?/2 = (?3 - 2 × amount(5))/2, between 0 and 1/2",
     "Total 2/2",
   ]
   expect section("ILLEGIBLE", entries) == [
