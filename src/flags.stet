@@ -21,9 +21,25 @@ pub type Problem =
 
 type Verdict = covered | too_large | doubtful | empty_handed
 
+// Says that both amounts are known, and that more is given than is held.
+spec fn is_plainly_larger(given: Linear, held: Linear) -> Bool {
+  given.terms.is_empty()
+    and held.terms.is_empty()
+    and given.constant.top() * held.constant.bottom()
+      > held.constant.top() * given.constant.bottom()
+}
+
 pub fn find(history: History, edit solution: Solution) -> List<Flag> {
+  claim every step in history.steps {
+    if is_plainly_larger(step.given(), step.held) { result.any(flag => flag.line == step.line) }
+  }
+
   var flags = List<Flag>()
-  for step in history.steps {
+  for at, step in history.steps {
+    invariant every done in history.steps[..at] {
+      if is_plainly_larger(done.given(), done.held) { flags.any(flag => flag.line == done.line) }
+    }
+
     if transfer_problem(step, edit solution.region) is some(problem) {
       flags.push(Flag { entry_line: step.line, line: step.line, problem })
     }
@@ -61,6 +77,8 @@ fn division_problem(division: Division) -> Problem? {
 }
 
 fn transfer_problem(step: Step, edit region: Region) -> Problem? {
+  claim if is_plainly_larger(step.given(), step.held) { result is not none }
+
   giver = step.transfer.giver
   given = step.given()
   match judge(step.held, given, edit region) {

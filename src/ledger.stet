@@ -125,16 +125,67 @@ pub fn Ledger.new(first_owner: Person) -> Ledger {
   Ledger { known, multiples: Map() }
 }
 
+// Says that `amount` has gone from the giver to the receiver in a column that may be new.
+spec fn has_moved(
+  was: Column?,
+  now: Column?,
+  giver: Person,
+  receiver: Person,
+  amount: Fraction,
+) -> Bool {
+  now is some(after) and every person: Person {
+    if was is some(before) {
+      gained(before, after, person, direction(person, giver, receiver), amount)
+    } else {
+      after.top(person) * amount.bottom()
+        == direction(person, giver, receiver) * amount.top() * after.bottom()
+    }
+  }
+}
+
 // Moves the whole amount, even if the giver holds less.
 pub fn Ledger.move(edit self, giver: Person, receiver: Person, amount: Linear) {
   claim every person: Person {
     gained(old @known, @known, person, direction(person, giver, receiver), amount.constant)
   }
 
+  claim every unknown, coefficient in amount.terms {
+    has_moved((old @multiples).get(unknown), @multiples.get(unknown), giver, receiver, coefficient)
+  }
+
+  claim every unknown: Unknown {
+    amount.terms.has(unknown) or identical(@multiples.get(unknown), (old @multiples).get(unknown))
+  }
+
   @known.move(giver, receiver, amount.constant)
   for unknown, coefficient in amount.terms {
-    @multiples.get_or_insert(unknown, Column.empty()).move(giver, receiver, coefficient)
+    invariant every other: Unknown {
+      if amount.terms.get(other) is some(moved) and not _rest.has(other) {
+        has_moved((old @multiples).get(other), @multiples.get(other), giver, receiver, moved)
+      } else {
+        identical(@multiples.get(other), (old @multiples).get(other))
+      }
+    }
+
+    @move_multiple(unknown, giver, receiver, coefficient)
   }
+}
+
+fn Ledger.move_multiple(
+  edit self,
+  unknown: Unknown,
+  giver: Person,
+  receiver: Person,
+  amount: Fraction,
+) {
+  claim has_moved((old @multiples).get(unknown), @multiples.get(unknown), giver, receiver, amount)
+  claim every other: Unknown {
+    other == unknown or identical(@multiples.get(other), (old @multiples).get(other))
+  }
+
+  claim identical(@known, old @known)
+
+  @multiples.get_or_insert(unknown, Column.empty()).move(giver, receiver, amount)
 }
 
 pub fn Ledger.share(self, person: Person) -> Linear {
