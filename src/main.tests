@@ -1,4 +1,5 @@
 // These tests run the real main on a simulated machine.
+import tasks
 import server/scenarios { CommandResult, run_command, start_command }
 
 const sales = """
@@ -29,6 +30,9 @@ const sales_report = """
       1910-01-01  line 2  Anna sells 1/4 to Carl
 
   """
+
+const meadow: [u8] = embed "../examples/meadow.deeds"
+const meadow_report: [u8] = embed "../examples/meadow.report"
 
 fn with_tool(scene: fn()) {
   scenarios.run(main, autostart: false, files: [("sales", sales)], scene)
@@ -70,5 +74,43 @@ test "a reader that goes away ends the tool with 141" with scenarios {
     process = start_command("sales")
     process.close_output()
     expect process.wait_for_exit(1m) == 141
+  })
+}
+
+test "the example in README.md" with scenarios {
+  with_tool(() => {
+    scenarios.write_file("meadow", meadow)
+    expect run_command("meadow")
+      == CommandResult { exit_code: 1, stdout: meadow_report.utf8_lossy() }
+  })
+}
+
+// Most bytes only spoil a line, so these are the ones that may change its meaning.
+table Damage     | text: Str {
+  erased         | ""
+  space          | " "
+  line_break     | "\n"
+  indented_break | "\n  "
+  zero           | "0"
+  nine           | "9"
+  illegible      | "?"
+  colon          | ":"
+  comment        | "#"
+  bracket        | "["
+  accent         | "é"
+}
+
+test "a damaged file is refused or reported on, without a crash or a hang" (
+  damages: List<(u16, Damage)>,
+) {
+  var input = copy meadow
+  for (position, damage) in damages.first_items(3) {
+    at = Int(position) % input.size
+    input = concat([input[..at], damage.text, input[at + 1..]])
+  }
+
+  _ = tasks.isolated(limits: tasks.Limits { cpu: :total(5s), memory: 1 << 28 }, () => {
+    deeds = parse.parse(input.utf8_lossy()) catch _ { return 0 }
+    report.write(findings.examine(deeds)).size
   })
 }

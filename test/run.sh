@@ -25,6 +25,10 @@ END
 expect_exit 0 "$PROGRAM" deeds
 expect_text out 'Anna   3/4'
 
+echo '1920-01-01 Carl sells 1/3 of the whole to Dora' >> deeds
+expect_exit 1 "$PROGRAM" < deeds
+expect_text out 'line 3: Carl transfers 1/3 of the whole but holds 1/4, which is 1/12 too much.'
+
 expect_exit 2 "$PROGRAM" missing
 expect_text err 'no such file or folder'
 

@@ -1,0 +1,75 @@
+#!/usr/bin/env python3
+"""Runs the built program on long, made-up histories, and checks it by Python's own fractions."""
+import os
+import random
+import re
+import subprocess
+from fractions import Fraction
+
+
+def make_up(deed_count, most_owners, blot_rate, survey_rate):
+    """Returns the lines of a history, its final shares, and each blotted fraction by its name."""
+    rng = random.Random(deed_count)
+    lines = ["1900-01-01 the whole belongs to Owner0"]
+    shares = {"Owner0": Fraction(1)}
+    blotted = {}
+
+    def written(fraction):
+        if rng.random() >= blot_rate:
+            return fraction
+        blotted[f"?{len(lines) + 1}"] = fraction
+        return "?"
+
+    def give(amount):
+        is_new = len(shares) < most_owners
+        receiver = f"Owner{len(lines)}" if is_new else rng.choice(list(shares))
+        shares[receiver] = shares.get(receiver, 0) + amount
+        return receiver
+
+    for _ in range(deed_count):
+        giver = rng.choice(list(shares))
+        held = shares[giver]
+        part = Fraction(1, rng.randint(2, 7))
+        if rng.random() < 0.5:
+            shares[giver] -= held * part
+            lines.append(f"1900-01-01 {giver} sells {written(part)} of her share to {give(held * part)}")
+        else:
+            del shares[giver]
+            lines.append(f"1900-01-01 {giver} leaves her share to")
+            lines.append(f"  {written(part)} to {give(held * part)}")
+            lines.append("  the children:")
+            children = rng.randint(1, 4)
+            for _ in range(children):
+                lines.append(f"    {give(held * (1 - part) / children)}")
+        if rng.random() < survey_rate:
+            holder = rng.choice(list(shares))
+            lines.append(f"1900-01-01 {holder} holds {shares[holder]} of the whole")
+    return lines, shares, blotted
+
+
+def check(**sizes):
+    lines, shares, blotted = make_up(**sizes)
+    ran = subprocess.run([os.environ["PROGRAM"]], input="\n".join(lines).encode(), capture_output=True)
+    assert ran.returncode == 0, (sizes, ran.stderr, ran.stdout[:1000])
+    report = ran.stdout.decode()
+
+    rows = report.split("\n\n")[0].splitlines()[1:]
+    printed = {row.split()[0]: row for row in rows}
+    shares["Total"] = 1
+    assert printed.keys() == shares.keys(), sizes
+    assert len({row.split()[1].split("/")[1] for row in rows}) == 1, "one denominator"
+    for name, row in printed.items():
+        if bounds := re.search(r"between (\S+) and (\S+)$", row):
+            assert Fraction(bounds[1]) <= shares[name] <= Fraction(bounds[2]), row
+        else:
+            assert Fraction(row.split()[1]) == shares[name], row
+
+    forced = re.findall(r"(\?\d+) +is (\S+), forced", report)
+    assert forced or not blotted, "something is filled in"
+    for name, value in forced:
+        assert Fraction(value) == blotted[name], name
+
+
+check(deed_count=200, most_owners=40, blot_rate=0.1, survey_rate=0.3)
+check(deed_count=200, most_owners=40, blot_rate=0.15, survey_rate=0.1)
+check(deed_count=3000, most_owners=1000, blot_rate=0, survey_rate=0.1)
