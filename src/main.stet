@@ -8,7 +8,15 @@ import ./findings
 import ./parse
 import ./report
 
-// Follows the undivided shares in a property through its deeds.
+// Follows the undivided shares in a property through its deeds, which are written like this:
+//
+// 1898-03-01 the whole belongs to Anna  [Land register]
+// 1921-06-14 Anna sells 1/8 of the whole to Bert
+// 1934-09-02 Anna sells ? of her share to Carl
+// 1961-05-30 Carl holds 1/4 of the whole
+//
+// README.md shows how to divide a share among heirs and family branches.
+// Exits with 1 if anything is flagged, and with 2 if the deeds can't be read.
 data Options { file: cli.FileOrDash? }
 
 Options is cli.Cli { file as "FILE" }

@@ -34,3 +34,8 @@ expect_text err 'no such file or folder'
 
 expect_exit 0 "$PROGRAM" --help
 expect_text out usage
+
+# The example in the help works as it's printed.
+grep '^[0-9]' out > example
+expect_exit 0 "$PROGRAM" example
+expect_text out 'is 2/7, forced by line 4'
