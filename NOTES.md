@@ -16,3 +16,29 @@
 3. A transfer larger than its giver's holding is flagged, and never silently reduced.
 4. An illegible fraction is filled in only when the documents force a single value.
 5. A line that can't be understood stops the run. It's never skipped or guessed at.
+
+## Other rules that a user would notice
+- Names that differ only in case, spacing or how an accent was typed are one person, shown as first
+  written. Namesakes need telling apart, as in `John Roth (1850)`.
+- A name begins with a letter. One with a fraction or a keyword in it is refused, and so is a person's
+  with `and`, a comma or a semicolon, since that's likely to be several people. Write `&` for a firm.
+- Only the first line that can't be understood is reported.
+- Nobody can transfer a fraction of someone else's share.
+- Each entry sees the shares that the one before it left, even on the same day. So two sales of
+  `1/3 of her share` sell 1/3 and then 2/9 of it. To sell two equal thirds, use one list.
+- A transfer by someone who holds nothing is flagged, even if it's of `her share`. That's how a
+  misspelled giver shows up.
+- A transfer that's too large for only some values of the unknowns is flagged as undecided. No
+  fraction is ever filled in by assuming that a deed was good.
+- Parts that total more than one are flagged and given as written, and those who share the rest get
+  nothing. Parts that total less, with nobody to take the rest, are flagged, and the remainder stays
+  with the giver, or for the opening with "(unassigned)". A rest of nothing is flagged too.
+- A list with an illegible part is taken to add up: to exactly one, or to at most one if someone takes
+  the rest. So the other parts may force it.
+- A statement that disagrees with known shares is flagged, and changes nothing.
+- When lines contradict each other about an unknown, every line that shares an unknown with them,
+  directly or through other lines, goes unused. Unrelated fractions are still filled in.
+- Owners are listed by name. Someone whose share is zero isn't listed, and has no chain.
+- A chain of title has what the owner received and gave, and how each earlier giver came by it. It
+  leaves out a predecessor's transfers to others unless they're flagged, and a share that someone
+  had wholly parted with before. An owner with a flagged transfer in the chain "rests on" that line.
