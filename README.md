@@ -92,8 +92,9 @@ Proved, for all inputs:
   the receiver and changes nobody else's share, even if the giver held less.
 - If a transfer's amount and its giver's holding are both known, and the amount is larger, the
   transfer gets a flag.
-- Adding, subtracting, multiplying, dividing and comparing fractions is exact. That reducing one
-  leaves no remainder is checked on every call.
+- Adding, subtracting, multiplying and dividing fractions is exact, and so is telling which of two
+  is larger. That reducing one leaves no remainder is checked on every call. That it ends in lowest
+  terms, which telling equal fractions relies on, is only tested.
 
 Only tested: reading the deeds, working out each amount and each branch's part, reading the shares
 out of the ledger and printing them, the chains of title, solving and bounding the unknowns, and
