@@ -4,6 +4,10 @@
 - **What follows a transfer that's too large?** The spec says that it's flagged and never silently
   reduced. Here it's carried exactly as written: the receivers get all that the deed names, and the
   giver is left with a negative share, so the total stays one. Who really loses is for the notary.
+- **How large is a deed whose list doesn't total one?** Here it's flagged if either the amount that
+  it names or the amount that its list hands out is more than the giver held. So a sale of 3/4 by
+  someone who holds 1/2 is too large even if its list hands out only 2/3 of that. Only what the list
+  hands out is moved.
 - **Does a deficit pass on?** Here it does. Someone who is at -1/6 and leaves all of their share
   leaves -1/6, and that transfer is flagged too.
 - **What if the documents contradict each other about an illegible fraction?** Then they force no

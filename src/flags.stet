@@ -19,7 +19,8 @@ pub type Problem =
   | misstated(holder: Person, stated: Linear, held: Linear)
   | conflict(Conflict)
 
-type Verdict = covered | too_large | doubtful | empty_handed
+// From the mildest to the gravest.
+type Verdict = covered | doubtful | empty_handed | too_large
 
 // Says that both amounts are known, and that more is given than is held.
 spec fn is_plainly_larger(given: Linear, held: Linear) -> Bool {
@@ -80,13 +81,34 @@ fn transfer_problem(step: Step, edit region: Region) -> Problem? {
   claim if is_plainly_larger(step.given(), step.held) { result is not none }
 
   giver = step.transfer.giver
-  given = step.given()
-  match judge(step.held, given, edit region) {
+  (verdict, amount) = judge_both(step.held, step.named, step.given(), edit region)
+  match verdict {
     :covered => none
-    :too_large => :too_large(giver, step.held, given)
-    :doubtful => :doubtful(giver, step.held, given)
+    :too_large => :too_large(giver, step.held, amount)
+    :doubtful => :doubtful(giver, step.held, amount)
     :empty_handed => :empty_handed(giver, step.held)
   }
+}
+
+// A list that doesn't total one hands out more or less than its deed names, and neither amount may
+// hide the other. Returns the graver verdict and its amount, or in a tie the larger amount.
+fn judge_both(
+  held: Linear,
+  named: Linear,
+  given: Linear,
+  edit region: Region,
+) -> (Verdict, Linear) {
+  on_given = judge(held, given, edit region)
+  surplus = given.minus(named)
+  if surplus.is_zero() { return (on_given, given) }
+  on_named = judge(held, named, edit region)
+  tells_given = if on_given == on_named {
+    region.can_be_positive(surplus)
+  } else {
+    Int(on_given) > Int(on_named)
+  }
+
+  if tells_given { (on_given, given) } else { (on_named, named) }
 }
 
 fn judge(held: Linear, given: Linear, edit region: Region) -> Verdict {

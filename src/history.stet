@@ -7,8 +7,8 @@ import ./ledger { Ledger, Person }
 import ./linear { Linear }
 import ./puzzle { Factors, Puzzle }
 
-// A transfer, worked out. `held` is what its giver had just before, as a fraction of the whole,
-// and `fraction` is its portion's.
+// A transfer, worked out. `held` is what its giver had just before and `named` is what the deed
+// says it transfers, both as fractions of the whole. `fraction` is its portion's.
 pub data Step {
   line: Int,
   date: time.Date,
@@ -16,6 +16,7 @@ pub data Step {
   transfer: Transfer,
   held: Linear,
   fraction: Linear,
+  named: Linear,
   gifts: List<Gift> = [],
   divisions: List<Division> = [],
 }
@@ -33,6 +34,7 @@ pub data Division { line: Int, total: Linear, legible: Fraction, shares_rest: Bo
 
 pub fn Division.is_overdrawn(self) -> Bool { @legible.exceeds(Fraction.one()) }
 
+// This differs from `named` if a list totals more or less than one.
 pub fn Step.given(self) -> Linear {
   var total = Linear.zero()
   for gift in @gifts { total = total.plus(gift.amount) }
@@ -73,6 +75,7 @@ fn Step.filled_in(take self, equations: Equations) -> Step {
   var step = self
   step.held = equations.resolve(step.held)
   step.fraction = equations.resolve(step.fraction)
+  step.named = equations.resolve(step.named)
   for edit division in step.divisions { division.total = equations.resolve(division.total) }
   for edit gift in step.gifts {
     gift.amount = equations.resolve(gift.amount)
@@ -92,17 +95,19 @@ fn History.state(edit self, line: Int, holder: Person, portion: Portion) {
 }
 
 fn History.transfer(edit self, entry: Entry, transfer: Transfer) {
+  fraction = @puzzle.fraction(entry.line, transfer.portion.fraction)
+  named = @amount(entry.line, fraction, transfer.portion.base)
   var step = Step {
     line: entry.line,
     date: entry.date,
     source: entry.source,
     transfer,
     held: @ledger.share(transfer.giver),
-    fraction: @puzzle.fraction(entry.line, transfer.portion.fraction),
+    fraction,
+    named,
   }
 
-  amount = @amount(entry.line, step.fraction, transfer.portion.base)
-  @divide(edit step, entry.line, transfer.parts, amount, [])
+  @divide(edit step, entry.line, transfer.parts, named, [])
   @record(step)
 }
 

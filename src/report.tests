@@ -108,6 +108,31 @@ test "parts that total more than one are flagged, and not scaled down" {
   ]
 }
 
+test "a list that falls short doesn't hide the size of its deed" {
+  parts = "  1/3 to Carl\n  1/3 to Dora"
+  short = "line 3: The parts total only 2/3. The remainder stays with the giver."
+  entries = "{halves}1910-01-01 Anna sells 3/4 of the whole to\n{parts}"
+  expect section("FLAGGED", entries)
+    == ["line 3: Anna transfers 3/4 of the whole but holds 1/2, which is 1/4 too much.", short]
+  expect section("OWNERS", entries) == [
+    "Bert 2/4 = 1/2",
+    "Carl 1/4 rests on flagged line 3",
+    "Dora 1/4 rests on flagged line 3",
+    "Total 4/4",
+  ]
+  expect section("FLAGGED", "{halves}1910-01-01 Anna sells the whole to\n{parts}")
+    == ["line 3: Anna transfers 1 of the whole but holds 1/2, which is 1/2 too much.", short]
+  expect section("FLAGGED", "{halves}1910-01-01 Anna sells her share to\n{parts}") == [short]
+  expect section("FLAGGED", "{halves}1910-01-01 Anna sells ?x of the whole to\n  1/2 to Carl")[0]
+    .starts_with("line 3: Anna transfers ?x of the whole and holds 1/2. Whether")
+}
+
+test "a list that runs over is flagged at its full size, even if the deed alone is too large" {
+  entries = "{halves}1910-01-01 Anna sells 3/4 of the whole to\n  2/3 to Carl\n  2/3 to Dora"
+  expect section("FLAGGED", entries)[0]
+    == "line 3: Anna transfers 1 of the whole but holds 1/2, which is 1/2 too much."
+}
+
 test "what a division doesn't hand out isn't lost" {
   entries = "1900-01-01 the whole belongs to\n  1/2 to Anna\n  the Roths:\n    1/2 to Bert"
   expect section("FLAGGED", entries)
