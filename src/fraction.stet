@@ -1,5 +1,6 @@
 // Exact fractions of any size. A century of divisions soon outgrows 64 bits.
 import big { Integer }
+import ./ratio { Ratio }
 
 // A fraction is kept in lowest terms, so `==` compares values.
 pub type Fraction { pub readonly numerator: Integer, pub readonly denominator: Integer }
@@ -8,6 +9,14 @@ pub type Fraction { pub readonly numerator: Integer, pub readonly denominator: I
 pub spec fn Fraction.top(self) -> Int { @numerator.value() }
 pub spec fn Fraction.bottom(self) -> Int { @denominator.value() }
 
+pub spec fn Fraction.value(self) -> Ratio {
+  opaque
+
+  claim (result.top > 0) == (@top() > 0) and (result.top < 0) == (@top() < 0)
+
+  Ratio.of(@top(), @bottom())
+}
+
 // Says that the fraction has the value top / bottom.
 pub spec fn Fraction.equals(self, top: Int, bottom: Int) -> Bool {
   @top() * bottom == top * @bottom()
@@ -15,6 +24,7 @@ pub spec fn Fraction.equals(self, top: Int, bottom: Int) -> Bool {
 
 pub fn Fraction.whole(number: Int) -> Fraction {
   claim result.top() == number and result.bottom() == 1
+  claim result.value() == Ratio.whole(number) by { ratio.of_parts(Ratio.whole(number)) }
 
   Fraction { numerator: Integer.from_int(number), denominator: Integer.from_int(1) }
 }
@@ -25,6 +35,11 @@ pub fn Fraction.one() -> Fraction { Fraction.whole(1) }
 pub fn Fraction.of(numerator: Integer, denominator: Integer) -> Fraction {
   require not denominator.is_zero()
   claim result.equals(numerator.value(), denominator.value())
+  claim if denominator.value() > 0 {
+    result.value() == Ratio.of(numerator.value(), denominator.value())
+  } by {
+    ratio.of_equal(result.top(), result.bottom(), numerator.value(), denominator.value())
+  }
 
   common = numerator.magnitude.gcd(denominator.magnitude).to_integer()
   divisor = if denominator.negative { common.neg() } else { common }
@@ -49,6 +64,9 @@ fn parse_digits(digits: Str) -> Integer? {
 
 pub fn Fraction.plus(self, other: Fraction) -> Fraction {
   claim result.equals(@top() * other.bottom() + other.top() * @bottom(), @bottom() * other.bottom())
+  claim result.value() == @value().plus(other.value()) by {
+    ratio.of_sum(@top(), @bottom(), other.top(), other.bottom())
+  }
 
   Fraction.of(
     @numerator.mul(other.denominator).add(other.numerator.mul(@denominator)),
@@ -58,12 +76,16 @@ pub fn Fraction.plus(self, other: Fraction) -> Fraction {
 
 pub fn Fraction.minus(self, other: Fraction) -> Fraction {
   claim result.equals(@top() * other.bottom() - other.top() * @bottom(), @bottom() * other.bottom())
+  claim result.value() == @value().minus(other.value())
 
   @plus(other.negated())
 }
 
 pub fn Fraction.times(self, other: Fraction) -> Fraction {
   claim result.equals(@top() * other.top(), @bottom() * other.bottom())
+  claim result.value() == @value().times(other.value()) by {
+    ratio.of_product(@top(), @bottom(), other.top(), other.bottom())
+  }
 
   Fraction.of(@numerator.mul(other.numerator), @denominator.mul(other.denominator))
 }
@@ -71,17 +93,27 @@ pub fn Fraction.times(self, other: Fraction) -> Fraction {
 pub fn Fraction.over(self, other: Fraction) -> Fraction {
   require not other.is_zero()
   claim result.equals(@top() * other.bottom(), @bottom() * other.top())
+  claim result.value().times(other.value()) == @value() by {
+    ratio.of_product(result.top(), result.bottom(), other.top(), other.bottom())
+    ratio.of_equal(result.top() * other.top(), result.bottom() * other.bottom(), @top(), @bottom())
+  }
 
   Fraction.of(@numerator.mul(other.denominator), @denominator.mul(other.numerator))
 }
 
 pub fn Fraction.negated(self) -> Fraction {
   claim result.top() == -@top() and result.bottom() == @bottom()
+  claim result.value() == @value().negated() by { ratio.of_negated(@top(), @bottom()) }
 
   Fraction { numerator: @numerator.neg(), denominator: @denominator }
 }
 
-pub fn Fraction.is_zero(self) -> Bool { @numerator.is_zero() }
+pub fn Fraction.is_zero(self) -> Bool {
+  claim result == (@top() == 0)
+  claim result == (@value() == Ratio.zero()) by { ratio.zero_is_unique(@value()) }
+
+  @numerator.is_zero()
+}
 
 pub fn Fraction.is_negative(self) -> Bool {
   claim result == (@top() < 0)
@@ -97,6 +129,9 @@ pub fn Fraction.is_positive(self) -> Bool {
 
 pub fn Fraction.exceeds(self, other: Fraction) -> Bool {
   claim result == (@top() * other.bottom() > other.top() * @bottom())
+  claim result == @value().exceeds(other.value()) by {
+    ratio.of_difference(@top(), @bottom(), other.top(), other.bottom())
+  }
 
   @numerator.mul(other.denominator).compare(other.numerator.mul(@denominator)) > 0
 }
