@@ -133,6 +133,12 @@ pub fn Linear.substitute(edit self, unknown: Unknown, value: Linear) {
     if world.value(unknown) == value.at(world) { @at(world) == (old self).at(world) }
   }
 
+  claim every other: Unknown {
+    if @terms.has(other) {
+      value.terms.has(other) or (other != unknown and (old @terms).has(other))
+    }
+  }
+
   coefficient = @terms.swap_remove(unknown) else return
   proof term_removed(self, old self, unknown)
   @add_multiple(value, coefficient)
@@ -141,7 +147,10 @@ pub fn Linear.substitute(edit self, unknown: Unknown, value: Linear) {
 // Returns what `unknown` has to be for this sum to be zero.
 pub fn Linear.solved_for(self, unknown: Unknown) -> Linear {
   require @terms.has(unknown)
-  claim not result.terms.has(unknown)
+  claim every other: Unknown {
+    result.terms.has(other) == (other != unknown and @terms.has(other))
+  }
+
   claim every world: World {
     (@at(world) == Ratio.zero()) == (world.value(unknown) == result.at(world))
   }

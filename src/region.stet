@@ -1,18 +1,45 @@
 // The values that unknowns can take under some linear inequalities, by the simplex method in exact
 // arithmetic.
+part proofs/region
+
 import ./equations { Contradiction }
 import ./fraction { Fraction }
-import ./linear { Linear, Unknown }
+import ./linear { Linear, Unknown, World }
+import ./ratio { Ratio }
 
 pub data Range { low: Fraction, high: Fraction }
+
+pub spec fn Range.has(self, value: Ratio) -> Bool {
+  not @low.value().exceeds(value) and not value.exceeds(@high.value())
+}
 
 // Each inequality has a slack, which is the amount that it holds by, and can't be negative. Slacks
 // are numbered downward from -1, to keep them apart from the documents' unknowns. `rows` gives
 // every unknown, and some slacks, in terms of the other slacks. Setting those to zero is always a
 // point of the region, so a slack's row never has a negative constant.
-pub type Region { rows: Map<Unknown, Linear>, slack_count: Int }
+pub type Region {
+  rows: Map<Unknown, Linear>,
+  slack_count: Int,
+  pub readonly limits: ProofOnly<List<Linear>>,  // What `restrict` has been given.
+}
+  claim @slack_count == @limits.size
+  claim every limit in @limits { has_no_slack(limit) }
+  claim every world: World {
+    if has_slacks(world, @limits) { hold_in(@rows, world) }
+  }
 
-pub fn Region.new() -> Region { Region { rows: Map(), slack_count: 0 } }
+// Says that these values of the unknowns meet all the inequalities.
+pub spec fn Region.has(self, world: World) -> Bool { meets(world, @limits) }
+
+pub spec fn meets(world: World, limits: [Linear]) -> Bool {
+  every limit in limits { limit.at(world).top >= 0 }
+}
+
+pub fn Region.new() -> Region {
+  claim result.limits.is_empty()
+
+  Region { rows: Map(), slack_count: 0, limits: proof_only([]) }
+}
 
 fn is_slack(unknown: Unknown) -> Bool { unknown < 0 }
 
@@ -20,8 +47,19 @@ fn is_slack(unknown: Unknown) -> Bool { unknown < 0 }
 // has to stay bounded, so bring in one unknown at a time, by a lower and then an upper bound that
 // are in order throughout the region.
 pub fn Region.restrict(edit self, value: Linear) {
+  claim identical(@limits, old @limits + [value])
+  claim every world: World {
+    @has(world) == ((old self).has(world) and value.at(world).top >= 0)
+  }
+
+  claim if fails {
+    every world: World { not @has(world) }
+  }
+
   var row = @express(value)
   @slack_count += 1
+  @limits = proof_only(@limits + [value])
+  proof one_more(old @limits, value)
   slack = -@slack_count
   if row.terms.keys().max() is some(latest) and not is_slack(latest) {
     @exchange(slack, row, latest)
@@ -29,35 +67,75 @@ pub fn Region.restrict(edit self, value: Linear) {
   }
 
   if row.constant.is_negative() { row = @climb(row, stops_if_positive: true) }
-  if row.constant.is_negative() { fail Contradiction {} }
+  if row.constant.is_negative() {
+    proof is_at_most(@limits, value, row)
+    fail Contradiction {}
+  }
+
   if row.known() is none { @rows[slack] = row }
 }
 
 // These don't change the region, but they leave it at another corner.
 pub fn Region.highest(edit self, value: Linear) -> Fraction {
-  @climb(@express(value), stops_if_positive: false).constant
+  claim identical(@limits, old @limits)
+  claim every world: World {
+    if @has(world) { not value.at(world).exceeds(result.value()) }
+  }
+
+  top = @climb(@express(value), stops_if_positive: false)
+  proof is_at_most(@limits, value, top)
+  top.constant
 }
 
 // These two only go as far as they need to, which is often no way at all.
 pub fn Region.can_be_positive(edit self, value: Linear) -> Bool {
-  @climb(@express(value), stops_if_positive: true).constant.is_positive()
+  claim identical(@limits, old @limits)
+  claim every world: World {
+    if @has(world) and value.at(world).top > 0 { result }
+  }
+
+  top = @climb(@express(value), stops_if_positive: true)
+  proof if top.constant.top() <= 0 { is_at_most(@limits, value, top) }
+  top.constant.is_positive()
 }
 
 pub fn Region.can_be_negative(edit self, value: Linear) -> Bool {
+  claim identical(@limits, old @limits)
+  claim every world: World {
+    if @has(world) and value.at(world).top < 0 { result }
+  }
+
   @can_be_positive(value.times(Fraction.whole(-1)))
 }
 
 pub fn Region.lowest(edit self, value: Linear) -> Fraction {
-  @highest(value.times(Fraction.whole(-1))).negated()
+  claim identical(@limits, old @limits)
+  claim every world: World {
+    if @has(world) { not result.value().exceeds(value.at(world)) }
+  }
+
+  opposite = @highest(value.times(Fraction.whole(-1)))
+  opposite.negated()
 }
 
 pub fn Region.range(edit self, value: Linear) -> Range {
+  claim identical(@limits, old @limits)
+  claim every world: World {
+    if @has(world) { result.has(value.at(world)) }
+  }
+
   Range { low: @lowest(value), high: @highest(value) }
 }
 
 fn Region.express(self, value: Linear) -> Linear {
+  claim has_no_slack(value)
+  claim is_same(result, value, @limits)
+
   var row = copy value
   for unknown, _ in value.terms {
+    invariant is_same(row, value, @limits)
+
+    if is_slack(unknown) { panic("slacks stay inside the region") }
     if @rows.get(unknown) is some(known) { row.substitute(unknown, known) }
   }
 
@@ -69,10 +147,25 @@ fn Region.express(self, value: Linear) -> Linear {
 // Bland's rule, and can't go in circles. The newest would do too, but can be a hundred times
 // slower.
 fn Region.climb(edit self, take start: Linear, stops_if_positive: Bool) -> Linear {
+  claim identical(@limits, old @limits)
+  claim is_same(result, start, @limits)
+  claim is_summit(result, @slack_count) or (stops_if_positive and result.constant.top() > 0)
+
   var goal = start, is_stalled = false
   loop {
+    invariant identical(@limits, old @limits)
+    invariant is_same(goal, old start, @limits)
+
     if stops_if_positive and goal.constant.is_positive() { return goal }
-    entering = way_up(goal, is_stalled) else return goal
+    entering = way_up(goal, is_stalled) else {
+      // An unknown that was never brought in could take the goal anywhere.
+      if goal.terms.any((slack, _) => not (-@slack_count <= slack < 0)) {
+        panic("the region is bounded")
+      }
+
+      return goal
+    }
+
     leaving = @first_to_run_out(entering) else panic("the region is bounded")
     row = @rows.swap_remove(leaving) else panic("the slack has a row")
     is_stalled = row.constant.is_zero()
@@ -82,6 +175,10 @@ fn Region.climb(edit self, take start: Linear, stops_if_positive: Bool) -> Linea
 }
 
 fn way_up(goal: Linear, is_stalled: Bool) -> Unknown? {
+  claim if result is none {
+    every _, slope in goal.terms { slope.top() <= 0 }
+  }
+
   rising = goal.terms.filter_map((slack, slope) => if slope.is_positive() { slack } else { none })
   var chosen = try rising.max()
   if is_stalled { return chosen }
@@ -112,7 +209,27 @@ fn Region.first_to_run_out(self, entering: Unknown) -> Unknown? {
 
 // Turns `slack = row` into a row for `entering`, and puts that into all the others.
 fn Region.exchange(edit self, slack: Unknown, row: Linear, entering: Unknown) {
+  proved require every world: World {
+    if has_slacks(world, @limits) { world.value(slack) == row.at(world) }
+  }
+
+  claim identical(@limits, old @limits)
+  claim @rows.has(entering)
+
   value = row.minus(Linear.unknown(slack)).solved_for(entering)
-  for _, edit other in @rows { other.substitute(entering, value) }
+  prove every world: World {
+    if has_slacks(world, @limits) { world.value(entering) == value.at(world) }
+  } by {
+    ratio.cancels(row.at(world))
+  }
+
+  for _, edit other in @rows {
+    invariant every world: World {
+      if has_slacks(world, @limits) { hold_in(@rows, world) }
+    }
+
+    other.substitute(entering, value)
+  }
+
   @rows[entering] = value
 }

@@ -156,3 +156,44 @@ proof fn known_value(sum: Linear, world: World) {
   unfold sum.at(world)
   if sum.terms.is_empty() { no_terms(sum, world, past_unknowns) }
 }
+
+proof fn terms_agree(sum: Linear, one: World, other: World, end: Int) {
+  require every unknown, _ in sum.terms { one.value(unknown) == other.value(unknown) }
+  decreases max(end - first_unknown, 0)
+  claim sum.terms_at(one, end) == sum.terms_at(other, end)
+
+  unfold sum.terms_at(one, end)
+  unfold sum.terms_at(other, end)
+  if end > first_unknown { terms_agree(sum, one, other, end - 1) }
+}
+
+// A sum depends only on the unknowns that it has.
+pub proof fn agrees(sum: Linear, one: World, other: World) {
+  require every unknown, _ in sum.terms { one.value(unknown) == other.value(unknown) }
+  claim sum.at(one) == sum.at(other)
+
+  unfold sum.at(one)
+  unfold sum.at(other)
+  terms_agree(sum, one, other, past_unknowns)
+}
+
+proof fn terms_fall(sum: Linear, world: World, end: Int) {
+  require every unknown, slope in sum.terms { slope.top() <= 0 and world.value(unknown).top >= 0 }
+  decreases max(end - first_unknown, 0)
+  claim sum.terms_at(world, end).top <= 0
+
+  unfold sum.terms_at(world, end)
+  if end > first_unknown { terms_fall(sum, world, end - 1) }
+}
+
+// A sum with no positive term is at most its constant.
+pub proof fn falls(sum: Linear, world: World) {
+  require every unknown, slope in sum.terms { slope.top() <= 0 and world.value(unknown).top >= 0 }
+  claim not sum.at(world).exceeds(sum.constant.value())
+  claim if sum.constant.top() <= 0 { sum.at(world).top <= 0 }
+  claim if sum.constant.top() < 0 { sum.at(world).top < 0 }
+
+  unfold sum.at(world)
+  terms_fall(sum, world, past_unknowns)
+  ratio.difference(sum.terms_at(world, past_unknowns), sum.constant.value())
+}
