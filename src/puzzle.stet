@@ -1,7 +1,8 @@
 // The unknowns that illegible fractions bring in, and what the documents say about them.
 import graph
 import ./deeds { Written }
-import ./linear { Linear, Unknown }
+import ./linear { Linear, Unknown, World }
+import ./ratio { Ratio }
 
 // Where an unknown comes from. Most are illegible fractions. But an illegible fraction of an
 // unknown amount isn't linear, so that product is an unknown of its own, and has `factors`.
@@ -16,10 +17,32 @@ pub type Fact =
   | equation(line: Int, zero: Linear)
   | limit(line: Int, not_negative: Linear)
 
+pub spec fn Factors.at(self, world: World) -> Ratio { @base.at(world).times(@fraction.at(world)) }
+
+pub spec fn Fact.is_true(self, world: World) -> Bool {
+  match self {
+    :fraction(fraction) => fraction.at(world).is_proper()
+    :product(factors, value) => value.at(world) == factors.at(world)
+    :equation(_, zero) => zero.at(world) == Ratio.zero()
+    :limit(_, not_negative) => not_negative.at(world).top >= 0
+  }
+}
+
+pub spec fn Fact.line(self) -> Int? {
+  if self is :equation(line, _) | :limit(line, _) { line } else { none }
+}
+
 pub type Puzzle {
   pub readonly origins: List<Origin> = [],  // Indexed by Unknown.
   pub readonly facts: List<Fact> = [],
   by_name: Map<Text, Unknown> = Map(),
+}
+
+// Says that the facts are true of these values, but for those of lines other than `lines`.
+pub spec fn Puzzle.fits(self, world: World, lines: [Int]) -> Bool {
+  every fact in @facts {
+    fact.is_true(world) or (fact.line() is some(line) and not lines.has(line))
+  }
 }
 
 pub fn Puzzle.new() -> Puzzle { Puzzle {} }

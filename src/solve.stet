@@ -1,8 +1,11 @@
 // Works out what the documents force the unknowns to be.
+part proofs/solve
+
 import ./equations { Contradiction, Derived, Equations }
 import ./fraction { Fraction }
-import ./linear { Linear, Unknown }
+import ./linear { Linear, Unknown, World }
 import ./puzzle { Factors, Puzzle }
+import ./ratio { Ratio }
 import ./region { Region }
 
 // `lines` can't all be true. `impossible` has any fractions that they'd put outside 0 to 1, and
@@ -13,11 +16,40 @@ pub data Conflict { lines: List<Int>, impossible: List<(Unknown, Fraction)>, set
 // documents. While a product is unsolved, it may have some that don't.
 pub data Solution { equations: Equations, region: Region, conflicts: List<Conflict> = [] }
 
+pub spec fn Solution.has(self, world: World) -> Bool {
+  @equations.hold_in(world) and @region.has(world)
+}
+
+pub spec fn is_set_aside(line: Int, conflicts: [Conflict]) -> Bool {
+  any conflict in conflicts { conflict.set_aside.has(line) }
+}
+
+// Says that the facts are true of these values, but for those of the lines that were set aside.
+pub spec fn is_answer(world: World, puzzle: Puzzle, conflicts: [Conflict]) -> Bool {
+  every fact in puzzle.facts {
+    fact.is_true(world) or (fact.line() is some(line) and is_set_aside(line, conflicts))
+  }
+}
+
+pub spec fn contradict(lines: [Int], puzzle: Puzzle) -> Bool {
+  every world: World { not puzzle.fits(world, lines) }
+}
+
 // There's no telling which line of a conflict is wrong, and the others about the same unknowns
 // would only take sides. So none of them is used.
 pub fn solve(puzzle: Puzzle) -> Solution {
+  // No answer is ruled out. So an unknown that has one value here has that value in every answer.
+  claim every world: World {
+    if is_answer(world, puzzle, result.conflicts) { result.has(world) }
+  }
+
+  claim every conflict in result.conflicts { contradict(conflict.lines, puzzle) }
+
   var lines = puzzle.lines(), conflicts = List<Conflict>()
   loop {
+    invariant every line in lines { not is_set_aside(line, conflicts) }
+    invariant every conflict in conflicts { contradict(conflict.lines, puzzle) }
+
     if attempt(puzzle, lines) is some(solution) { return Solution { ..solution, conflicts } }
     culprits = find_culprits(puzzle, lines)
     related = puzzle.lines_related_to(culprits)
@@ -32,11 +64,17 @@ pub fn solve(puzzle: Puzzle) -> Solution {
 }
 
 fn attempt(puzzle: Puzzle, lines: [Int]) -> Solution? {
+  claim every world: World {
+    if puzzle.fits(world, lines) { result is some(solution) and solution.has(world) }
+  }
+
   settle(puzzle, Set.of(lines)) catch Contradiction {} { none }
 }
 
 // Narrows lines that contradict each other to a few that still do, and keeps them in order.
 fn find_culprits(puzzle: Puzzle, lines: [Int]) -> List<Int> {
+  claim contradict(result, puzzle)
+
   var culprits = List<Int>(), suspects = lines.size
   while attempt(puzzle, culprits) is not none {
     // The culprits so far contradict the first `suspects` lines, but not the first `cleared`.
@@ -72,8 +110,16 @@ fn impossible_fractions(puzzle: Puzzle, lines: [Int]) -> List<(Unknown, Fraction
 }
 
 fn equate(puzzle: Puzzle, lines: Set<Int>) -> Equations {
+  claim every world: World {
+    if fits(puzzle, world, lines) { succeeds and result.hold_in(world) }
+  }
+
   var equations = Equations.new()
   for fact in puzzle.facts {
+    invariant every world: World {
+      if fits(puzzle, world, lines) { equations.hold_in(world) }
+    }
+
     if fact is :equation(line, zero) and lines.has(line) { equations.add(zero, Set.of([line])) }
   }
 
@@ -83,13 +129,27 @@ fn equate(puzzle: Puzzle, lines: Set<Int>) -> Equations {
 
 // Uses what these lines say, and no others.
 fn settle(puzzle: Puzzle, lines: Set<Int>) -> Solution {
+  claim every world: World {
+    if fits(puzzle, world, lines) { succeeds and result.has(world) }
+  }
+
   var equations = equate(puzzle, lines)
   loop {
+    invariant every world: World {
+      if fits(puzzle, world, lines) { equations.hold_in(world) }
+    }
+
     var bounds = bound(puzzle, lines, equations)
 
     // A limit with no room to spare is an equation. So x + y = 0 forces both to be 0.
     var tight = List<Linear>(), reasons = Set<Int>()
     for limit in bounds.limits {
+      invariant every world: World {
+        if fits(puzzle, world, lines) {
+          bounds.region.has(world) and every zero in tight { zero.at(world).top == 0 }
+        }
+      }
+
       if limit.value.known() is none and not bounds.region.can_be_positive(limit.value) {
         tight.push(limit.value)
         reasons.add_all(limit.lines)
@@ -97,7 +157,14 @@ fn settle(puzzle: Puzzle, lines: Set<Int>) -> Solution {
     }
 
     if tight.is_empty() { return Solution { equations, region: bounds.region } }
-    for zero in tight { equations.add(zero, reasons) }
+    for zero in tight {
+      invariant every world: World {
+        if fits(puzzle, world, lines) { equations.hold_in(world) }
+      }
+
+      equations.add(zero, reasons)
+    }
+
     unfold_products(puzzle, edit equations)
   }
 }
@@ -105,14 +172,30 @@ fn settle(puzzle: Puzzle, lines: Set<Int>) -> Solution {
 // The region is where none of the limits is negative.
 type Bounds { region: Region = Region.new(), limits: List<Derived> = [] }
 
+spec fn Bounds.has(self, world: World) -> Bool {
+  @region.has(world) and every limit in @limits { limit.value.at(world).top >= 0 }
+}
+
 fn Bounds.restrict(edit self, take limit: Derived) {
+  claim every world: World {
+    if (old self).has(world) and limit.value.at(world).top >= 0 { succeeds and @has(world) }
+  }
+
   @region.restrict(limit.value)
   @limits.push(limit)
 }
 
 fn bound(puzzle: Puzzle, lines: Set<Int>, equations: Equations) -> Bounds {
+  claim every world: World {
+    if fits(puzzle, world, lines) and equations.hold_in(world) { succeeds and result.has(world) }
+  }
+
   var bounds = Bounds {}
   for fact in puzzle.facts {
+    invariant every world: World {
+      if fits(puzzle, world, lines) and equations.hold_in(world) { bounds.has(world) }
+    }
+
     match fact {
       :fraction(fraction) => {
         bounds.restrict(equations.derive(fraction))
@@ -136,31 +219,76 @@ fn bound(puzzle: Puzzle, lines: Set<Int>, equations: Equations) -> Bounds {
 // negative, and both are linear in f, b and their product. For a base that's never negative, this
 // says at least that a fraction of it is from nothing to all of it.
 fn Bounds.enclose_product(edit self, equations: Equations, factors: Factors, product: Linear) {
+  claim every world: World {
+    if (old self).has(world)
+        and equations.hold_in(world)
+        and product.at(world) == factors.at(world) {
+      succeeds and @has(world)
+    }
+  }
+
   fraction = equations.resolve(factors.fraction)
   base = equations.resolve(factors.base)
   if fraction.known() is not none or base.known() is not none { return }
 
   low = @floor(fraction)
-  high = Fraction.one().minus(@floor(Linear.one().minus(fraction)))
+  slack = @floor(Linear.one().minus(fraction))
+  high = Fraction.one().minus(slack)
   least = @floor(base)
   spare = factors.base.minus(Linear.of(least))
   fraction_of_spare = product.minus(factors.fraction.times(least))
-  @restrict(equations.derive(fraction_of_spare.minus(spare.times(low))))
-  @restrict(equations.derive(spare.times(high).minus(fraction_of_spare)))
+  above_low = fraction_of_spare.minus(spare.times(low))
+  below_high = spare.times(high).minus(fraction_of_spare)
+  prove every world: World {
+    if (old self).has(world)
+        and equations.hold_in(world)
+        and product.at(world) == factors.at(world) {
+      above_low.at(world).top >= 0 and below_high.at(world).top >= 0
+    }
+  } by {
+    product_is_enclosed(
+      fraction.at(world),
+      base.at(world),
+      low.value(),
+      slack.value(),
+      least.value(),
+    )
+  }
+
+  @restrict(equations.derive(above_low))
+  @restrict(equations.derive(below_high))
 }
 
 // Returns the lowest that the value can be, or 0 if that's lower. A tighter bound would gain
 // little, and its long numbers would spread to every row.
 fn Bounds.floor(edit self, value: Linear) -> Fraction {
+  claim every world: World {
+    if (old self).has(world) { @has(world) and not result.value().exceeds(value.at(world)) }
+  }
+
   if @region.can_be_negative(value) { @region.lowest(value) } else { Fraction.zero() }
 }
 
 // Once a factor is known, its product is a linear equation too, which may give another's factor.
 fn unfold_products(puzzle: Puzzle, edit equations: Equations) {
+  claim every world: World {
+    if multiplies(puzzle, world) and (old equations).hold_in(world) {
+      succeeds and equations.hold_in(world)
+    }
+  }
+
   var unfolded = Set<Int>()
   loop {
+    invariant every world: World {
+      if multiplies(puzzle, world) and (old equations).hold_in(world) { equations.hold_in(world) }
+    }
+
     before = unfolded.size
     for at, fact in puzzle.facts {
+      invariant every world: World {
+        if multiplies(puzzle, world) and (old equations).hold_in(world) { equations.hold_in(world) }
+      }
+
       :product(factors, value) = fact else continue
       if not unfolded.has(at) and unfold(factors, value, edit equations) { unfolded.add(at) }
     }
@@ -171,7 +299,15 @@ fn unfold_products(puzzle: Puzzle, edit equations: Equations) {
 
 // Returns false if both factors are still unknown.
 fn unfold(factors: Factors, value: Linear, edit equations: Equations) -> Bool {
+  claim every world: World {
+    if value.at(world) == factors.at(world) and (old equations).hold_in(world) {
+      succeeds and equations.hold_in(world)
+    }
+  }
+
   for (one, other) in [(factors.fraction, factors.base), (factors.base, factors.fraction)] {
+    invariant identical(equations, old equations)
+
     derived = equations.derive(one)
     known = derived.value.known() else continue
     equations.add(value.minus(other.times(known)), derived.lines)

@@ -225,3 +225,30 @@ pub proof fn difference(a: Ratio, b: Ratio) {
   sum_regroups(a, b, b.negated())
   distributes(a, b.negated(), Ratio.whole(-1))
 }
+
+proof fn difference_basics(a: Ratio, b: Ratio) {
+  about a.minus(b)
+  claim (a.minus(b).top == 0) == (a == b)
+  claim if a == b { a.minus(b) == Ratio.zero() }
+  claim (a.minus(b).top > 0) == (b.minus(a).top < 0)
+  claim (a.minus(b).top < 0) == (b.minus(a).top > 0)
+
+  difference(a, b)
+  cancels(a)
+}
+
+pub proof fn difference_distributes(a: Ratio, b: Ratio, c: Ratio) {
+  claim a.minus(b).times(c) == a.times(c).minus(b.times(c))
+
+  distributes(a, b.negated(), c)
+  product_regroups(Ratio.whole(-1), b, c)
+}
+
+pub proof fn differences_commute(a: Ratio, b: Ratio, c: Ratio) {
+  claim a.minus(b).minus(c) == a.minus(c).minus(b)
+  claim a.minus(b).minus(c) == a.minus(b.plus(c))
+
+  sum_regroups(a, b.negated(), c.negated())
+  sum_regroups(a, c.negated(), b.negated())
+  distributes(b, c, Ratio.whole(-1))
+}
