@@ -61,7 +61,7 @@ pub fn find(history: History, edit solution: Solution) -> List<Flag> {
 
   for conflict in solution.conflicts {
     line = conflict.lines.last() else panic("a conflict has a line")
-    flags.push(Flag { entry_line: line, line, problem: :conflict(conflict) })
+    flags.push(Flag { entry_line: history.entry_line(line), line, problem: :conflict(conflict) })
   }
 
   flags.sorted_by(flag => flag.line)

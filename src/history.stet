@@ -63,6 +63,11 @@ pub fn trace(deeds: Deeds) -> History {
   history
 }
 
+// Returns the dated line of the entry that has a statement or a list on this line.
+pub fn History.entry_line(self, line: Int) -> Int {
+  @steps.first_where(step => step.divisions.any(division => division.line == line))?.line else line
+}
+
 // Returns the history with what's been solved filled in. The steps go through a new ledger, so that
 // the shares that are printed come from one.
 pub fn History.filled_in(take self, equations: Equations) -> History {

@@ -386,3 +386,18 @@ test "a conflict is found through a product" {
     "line 6: This contradicts line 4. ?y would have to be 4/3. Nothing is filled in from lines 4, 6.",
   ]
 }
+
+test "a conflict in a branch clouds the titles that come from its deed" {
+  entries = halves + """
+    1910-01-01 Anna sells ?x of her share to Carl
+    1911-01-01 Carl holds 1/8 of the whole
+    1920-01-01 Bert leaves his share to
+      Dora
+      Emil's children:
+        ?x to Fritz
+        1/2 to Greta
+    """
+  expect section("FLAGGED", entries)
+    .has("line 7: This contradicts line 4. Nothing is filled in from lines 4, 7.")
+  expect section("OWNERS", entries).has("Greta 1/8 rests on flagged line 5")
+}

@@ -1,0 +1,237 @@
+// Makes up a property's documents, and plays them out plainly for any values of their illegible
+// fractions. It's written from README.md and NOTES.md, and shares only fractions with the program,
+// which sees just the text.
+import random
+import ./findings { Findings }
+import ./fraction { Fraction }
+import ./parse
+
+pub const names: List<Text> = ["(unassigned)", "Anna", "Bert", "Carl", "Dora", "Emil"]
+pub const labels: List<Text> = ["?x", "?y", "?z"]
+
+// Each entry gets this many lines of the file, so that its own are known before it's written.
+const lines_per_entry = 50
+
+pub type Length = Int where 0 <= it <= 8
+
+// People and labels go by their positions in `names` and `labels`.
+pub type Number = legible(Fraction) | illegible(Int)
+pub data Heir { line: Int, fraction: Number?, person: Int, branch: List<Heir> }
+
+// With no heirs, it's a statement of what `person` holds.
+pub data Paper { line: Int, person: Int, fraction: Number, share_of: Int?, heirs: List<Heir> }
+
+// The papers are in order of date. `truth` has the values that the labels were drawn with.
+pub data Story { lines: List<Text>, papers: List<Paper>, truth: List<Fraction> }
+
+pub fn Story.examined(self) -> Findings { findings.examine(parse.parse(@lines.join("\n"))) }
+pub fn dated_line(line: Int) -> Int { line - (line - 1) % lines_per_entry }
+pub fn ratio(top: Int, bottom: Int) -> Fraction { Fraction.whole(top).over(Fraction.whole(bottom)) }
+
+pub data Handed { receiver: Int, amount: Fraction }
+pub data Split { line: Int, total: Fraction, legible: Fraction, shares_rest: Bool }
+
+// `before` has everyone's share just before it.
+pub data Deed {
+  line: Int,
+  giver: Int,
+  before: List<Fraction>,
+  named: Fraction,
+  gifts: List<Handed> = [],
+  splits: List<Split> = [],
+}
+
+pub fn Deed.held(self) -> Fraction { @before[@giver] }
+pub fn Deed.given(self) -> Fraction { total(@gifts.map(gift => gift.amount)) }
+
+pub fn Deed.size(self) -> Fraction {
+  if @given().exceeds(@named) { @given() } else { @named }
+}
+
+// A line is false if it's a statement that's wrong, or has a list with an illegible part that
+// doesn't add up.
+pub data Played { shares: List<Fraction>, deeds: List<Deed> = [], false_lines: List<Int> = [] }
+
+pub fn Story.play(self, values: [Fraction]) -> Played {
+  var played = Played { shares: List.filled(names.size, Fraction.zero()) }
+  played.shares[0] = Fraction.one()
+  for paper in @papers {
+    base = if paper.share_of is some(owner) { played.shares[owner] } else { Fraction.one() }
+    named = base.times(value_of(paper.fraction, values))
+    if paper.heirs.is_empty() {
+      if named != played.shares[paper.person] { played.false_lines.push(paper.line) }
+      continue
+    }
+
+    var deed = Deed { line: paper.line, giver: paper.person, before: played.shares, named }
+    deed.divide(paper.line, paper.heirs, named, values, edit played.false_lines)
+    for gift in deed.gifts {
+      played.shares[deed.giver] = played.shares[deed.giver].minus(gift.amount)
+      played.shares[gift.receiver] = played.shares[gift.receiver].plus(gift.amount)
+    }
+
+    played.deeds.push(deed)
+  }
+
+  played
+}
+
+fn Deed.divide(
+  edit self,
+  line: Int,
+  heirs: [Heir],
+  amount: Fraction,
+  values: [Fraction],
+  edit false_lines: List<Int>,
+) {
+  written = heirs.filter_map(heir => heir.fraction)
+  sum = total(written.map(number => value_of(number, values)))
+  legible = total(written.filter_map(number => if number is :legible(part) { part } else { none }))
+  rest_takers = heirs.size - written.size
+  @splits.push(Split { line, total: sum, legible, shares_rest: rest_takers > 0 })
+  is_overdrawn = legible.exceeds(Fraction.one())
+  adds_up = if rest_takers > 0 { not sum.exceeds(Fraction.one()) } else { sum == Fraction.one() }
+  if written.any(number => number is :illegible(_)) and not is_overdrawn and not adds_up {
+    false_lines.push(line)
+  }
+
+  rest = if is_overdrawn { Fraction.zero() } else { Fraction.one().minus(sum) }
+  for heir in heirs {
+    part = if heir.fraction is some(number) {
+      value_of(number, values)
+    } else {
+      rest.over(Fraction.whole(rest_takers))
+    }
+
+    if heir.branch.is_empty() {
+      @gifts.push(Handed { receiver: heir.person, amount: amount.times(part) })
+    } else {
+      @divide(heir.line, heir.branch, amount.times(part), values, edit false_lines)
+    }
+  }
+}
+
+fn value_of(number: Number, values: [Fraction]) -> Fraction {
+  match number {
+    :legible(fraction) => fraction
+    :illegible(label) => values[label]
+  }
+}
+
+fn total(fractions: [Fraction]) -> Fraction {
+  var sum = Fraction.zero()
+  for fraction in fractions { sum = sum.plus(fraction) }
+  sum
+}
+
+// Draws an opening and `length` more entries, which are out of order in the file and often share a
+// date. A label may be used many times. Most lists add up and most statements are true, but not
+// all.
+pub fn story(seed: u64, length: Length, label_count: Int) -> Story {
+  var rng = random.new(seed)
+  truth = labels.map(_ => ratio(rng.below(5), 4))
+  var years: List<Int> = [1900]
+  for _ in 0..length { years.insert(rng.below(years.size + 1), 1901 + rng.below(5)) }
+
+  lines = List.filled(years.size * lines_per_entry, Text(""))
+  var author = Author { rng, label_count, story: Story { lines, papers: [], truth } }
+  for year in 1900..=1905 {
+    for position, each_year in years {
+      if each_year == year { author.write_entry(position * lines_per_entry + 1, year) }
+    }
+  }
+
+  author.story
+}
+
+type Author { rng: random.Rng, label_count: Int, story: Story, line: Int = 0 }
+
+fn Author.one_in(edit self, times: Int) -> Bool { @rng.below(times) == 0 }
+fn Author.anyone(edit self) -> Int { 1 + @rng.below(names.size - 1) }
+
+fn Author.write(edit self, text: Str) {
+  @line += 1
+  @story.lines[@line - 1] = text
+}
+
+fn Author.number(edit self, most_sixths: Int) -> Number {
+  if @label_count > 0 and @one_in(3) { return :illegible(@rng.below(@label_count)) }
+  :legible(ratio(@rng.below(most_sixths + 1), 6))
+}
+
+fn spelled(number: Number) -> Text {
+  match number {
+    :legible(fraction) => "{fraction}"
+    :illegible(label) => labels[label]
+  }
+}
+
+fn Author.write_entry(edit self, line: Int, year: Int) {
+  @line = line - 1
+  shares = @story.play(@story.truth).shares
+  var person = @anyone()
+  for _ in 0..3 {
+    if not shares[person].is_positive() { person = @anyone() }
+  }
+
+  var paper = Paper { line, person, fraction: :legible(Fraction.one()), share_of: none, heirs: [] }
+  if year == 1900 {
+    paper.person = 0
+    @write("1900-01-01 the whole belongs to")
+    paper.heirs = @write_heirs(depth: 1)
+  } else if @rng.below(5) < 3 {
+    if not @one_in(4) { paper.share_of = person }
+    if not @one_in(4) { paper.fraction = @number(most_sixths: 7) }
+    @write("{year}-01-01 {names[person]} conveys {portion(paper)} to")
+    paper.heirs = @write_heirs(depth: 1)
+  } else {
+    other = @anyone()
+    if shares[other].is_positive() and @one_in(2) { paper.share_of = other }
+    part = if paper.share_of is none { shares[person] } else { shares[person].over(shares[other]) }
+    is_lie = part.is_negative() or @one_in(6)
+    paper.fraction = if is_lie { @number(most_sixths: 6) } else { :legible(part) }
+    @write("{year}-01-01 {names[person]} holds {portion(paper)}")
+  }
+
+  @story.papers.push(paper)
+}
+
+fn portion(paper: Paper) -> Text {
+  base = if paper.share_of is some(owner) { "{names[owner]}'s share" } else { "the whole" }
+  "{spelled(paper.fraction)} of {base}"
+}
+
+fn Author.write_heirs(edit self, depth: Int) -> List<Heir> {
+  var heirs = List<Heir>(), left = Fraction.one()
+  count = 1 + @rng.below(3)
+  for at in 0..count {
+    var fraction: Number? = if @one_in(2) { none } else { @number(most_sixths: 4) }
+    if at == count - 1 and fraction is not none and not left.is_negative() and not @one_in(4) {
+      fraction = :legible(left)
+    }
+
+    if fraction is some(number) { left = left.minus(value_of(number, @story.truth)) }
+    person = @anyone()
+    is_branch = depth < 3 and @one_in(5)
+    start = if fraction is some(number) { "{spelled(number)} to " } else { "" }
+    @write(
+      "{"  ".repeat(depth)}{start}{names[person]}{if is_branch { "'s children:" } else { "" }}"
+    )
+    line = @line
+    branch = if is_branch { @write_heirs(depth + 1) } else { List<Heir>() }
+    heirs.push(Heir { line, fraction, person, branch })
+  }
+
+  heirs
+}
+
+// Returns the values of the labels, if the program filled in all that are used.
+pub fn filled_in(found: Findings) -> List<Fraction>? {
+  var values = List.filled(labels.size, Fraction.zero())
+  for unknown, origin in found.history.puzzle.origins {
+    value = try found.unknowns[unknown].derived.value.known()
+    if labels.find(origin.name) is some(label) { values[label] = value }
+  }
+
+  values
+}
