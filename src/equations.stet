@@ -115,6 +115,10 @@ pub fn Equations.add(edit self, zero: Linear, lines: Set<Int>) {
   }
 }
 
+pub fn Derived.citing(take self, lines: Set<Int>) -> Derived {
+  Derived { value: @value, lines: @lines.union(lines) }
+}
+
 fn Derived.substitute(edit self, unknown: Unknown, known: Derived) {
   @value.substitute(unknown, known.value)
   @lines.add_all(known.lines)

@@ -118,6 +118,15 @@ pub fn Region.lowest(edit self, value: Linear) -> Fraction {
   opposite.negated()
 }
 
+// Returns inequalities that are enough to keep the value from going any lower than it does, by
+// their positions in the order that they were added.
+pub fn Region.supports(edit self, value: Linear) -> List<Int> {
+  claim identical(@limits, old @limits)
+
+  top = @climb(@express(value.times(Fraction.whole(-1))), stops_if_positive: false)
+  top.terms.keys().map(slack => -slack - 1)
+}
+
 pub fn Region.range(edit self, value: Linear) -> Range {
   claim identical(@limits, old @limits)
   claim every world: World {

@@ -401,3 +401,16 @@ test "a conflict in a branch clouds the titles that come from its deed" {
     .has("line 7: This contradicts line 4. Nothing is filled in from lines 4, 7.")
   expect section("OWNERS", entries).has("Greta 1/8 rests on flagged line 5")
 }
+
+// Without line 3, ?x could be 3/4, and then any ?y would fit line 8.
+test "a value cites the list that bounds a fraction of it" {
+  entries = halves + """
+    1910-01-01 Anna conveys ?y of the whole to
+      1/2 to Anna
+      ?x to the Roths:
+        1/3 to Carl
+      Dora
+    1920-01-01 Anna holds 1/2 of the whole
+    """
+  expect section("ILLEGIBLE", entries)[0] == "line 3 ?y is 0, forced by lines 3, 8"
+}

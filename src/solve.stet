@@ -203,9 +203,7 @@ fn bound(puzzle: Puzzle, lines: Set<Int>, equations: Equations) -> Bounds {
       }
       :product(factors, value) => bounds.enclose_product(equations, factors, value)
       :limit(line, not_negative) => if lines.has(line) {
-        var limit = equations.derive(not_negative)
-        limit.lines.add(line)
-        bounds.restrict(limit)
+        bounds.restrict(equations.derive(not_negative).citing(Set.of([line])))
       }
       :equation(_, _) => {}
     }
@@ -227,14 +225,14 @@ fn Bounds.enclose_product(edit self, equations: Equations, factors: Factors, pro
     }
   }
 
-  fraction = equations.resolve(factors.fraction)
-  base = equations.resolve(factors.base)
+  Derived { value: fraction, lines: fraction_lines } = equations.derive(factors.fraction)
+  Derived { value: base, lines: base_lines } = equations.derive(factors.base)
   if fraction.known() is not none or base.known() is not none { return }
 
-  low = @floor(fraction)
-  slack = @floor(Linear.one().minus(fraction))
+  (low, low_lines) = @floor(fraction)
+  (slack, high_lines) = @floor(Linear.one().minus(fraction))
   high = Fraction.one().minus(slack)
-  least = @floor(base)
+  (least, least_lines) = @floor(base)
   spare = factors.base.minus(Linear.of(least))
   fraction_of_spare = product.minus(factors.fraction.times(least))
   above_low = fraction_of_spare.minus(spare.times(low))
@@ -255,18 +253,24 @@ fn Bounds.enclose_product(edit self, equations: Equations, factors: Factors, pro
     )
   }
 
-  @restrict(equations.derive(above_low))
-  @restrict(equations.derive(below_high))
+  lines = fraction_lines.union(base_lines).union(least_lines)
+  @restrict(equations.derive(above_low).citing(low_lines.union(lines)))
+  @restrict(equations.derive(below_high).citing(high_lines.union(lines)))
 }
 
-// Returns the lowest that the value can be, or 0 if that's lower. A tighter bound would gain
-// little, and its long numbers would spread to every row.
-fn Bounds.floor(edit self, value: Linear) -> Fraction {
+// Returns the lowest that the value can be, or 0 if that's lower, and the lines that say so. A
+// tighter bound would gain little, and its long numbers would spread to every row.
+fn Bounds.floor(edit self, value: Linear) -> (Fraction, Set<Int>) {
   claim every world: World {
-    if (old self).has(world) { @has(world) and not result.value().exceeds(value.at(world)) }
+    if (old self).has(world) {
+      @has(world) and not result.0.value().exceeds(value.at(world))
+    }
   }
 
-  if @region.can_be_negative(value) { @region.lowest(value) } else { Fraction.zero() }
+  floor = if @region.can_be_negative(value) { @region.lowest(value) } else { Fraction.zero() }
+  var lines = Set<Int>()
+  for at in @region.supports(value) { lines.add_all(@limits[at].lines) }
+  (floor, lines)
 }
 
 // Once a factor is known, its product is a linear equation too, which may give another's factor.

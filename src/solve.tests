@@ -1,0 +1,133 @@
+// Tries every reading of a story's illegible fractions in quarters, and checks that what the
+// program says holds for all the readings that fit the documents. A value that's filled in when a
+// second one would fit fails here, as does a line that's blamed when it could be true.
+import ./findings { Findings }
+import ./flags { Flag }
+import ./region { Range }
+import ./stories { Deed, Length, Played, labels, names, ratio }
+
+fn readings(label_count: Int) -> List<List<Fraction>> {
+  var all: List<List<Fraction>> = [[]]
+  for _ in 0..label_count {
+    all = all.flat_map(start => List.filled_by(5, count => copy start + [ratio(count, 4)]))
+  }
+
+  all
+}
+
+fn evaluate(sum: Linear, values: [Fraction]) -> Fraction {
+  var total = sum.constant
+  for unknown, multiple in sum.terms { total = total.plus(multiple.times(values[unknown])) }
+  total
+}
+
+// Returns what each unknown is in a reading.
+fn unknowns_in(reading: [Fraction], found: Findings) -> List<Fraction> {
+  var values = List<Fraction>()
+  for origin in found.history.puzzle.origins {
+    values.push(
+      if origin.factors is some(factors) {
+        evaluate(factors.fraction, values).times(evaluate(factors.base, values))
+      } else {
+        reading[labels.find(origin.name) else panic("a label")]
+      }
+    )
+  }
+
+  values
+}
+
+fn is_within(value: Fraction, range: Range) -> Bool {
+  not range.low.exceeds(value) and not value.exceeds(range.high)
+}
+
+fn check_blame(found: Findings, played: Played) {
+  for flag in found.flags {
+    if flag.problem is :misstated(_, _, _) { expect played.false_lines.has(flag.line) }
+    if flag.problem is :conflict(conflict) {
+      expect conflict.lines.any(line => played.false_lines.has(line))
+      expect conflict.lines.all(line => conflict.set_aside.has(line))
+    }
+  }
+}
+
+// The lines that the report gives for a value are enough to force it.
+fn check_citations(found: Findings, played: Played, values: [Fraction]) {
+  for unknown, outcome in found.unknowns {
+    if not outcome.derived.lines.any(line => played.false_lines.has(line)) {
+      expect evaluate(outcome.derived.value, values) == values[unknown]
+    }
+  }
+}
+
+fn is_excused(line: Int, flags: [Flag]) -> Bool {
+  flags.any(flag => match flag.problem {
+    :misstated(_, _, _) => flag.line == line
+    :conflict(conflict) => conflict.set_aside.has(line)
+    else => false
+  })
+}
+
+fn check_shares(found: Findings, played: Played, values: [Fraction]) {
+  for unknown, outcome in found.unknowns {
+    expect evaluate(outcome.derived.value, values) == values[unknown]
+    expect is_within(values[unknown], outcome.range)
+  }
+
+  var listed = List.filled(names.size, Fraction.zero())
+  for at, owner in found.owners.rows {
+    who = names.find(found.deeds.names[owner.person]) else panic("a name")
+    listed[who] = evaluate(owner.share, values)
+    expect is_within(listed[who], found.titles[at].range)
+  }
+
+  expect listed == played.shares
+}
+
+fn check_transfer(found: Findings, deed: Deed, values: [Fraction]) {
+  var is_flagged = false
+  for flag in found.flags.filter(each => each.line == deed.line) {
+    (:too_large(giver, held, _) | :doubtful(giver, held, _) | :empty_handed(giver, held)) =
+      flag.problem else continue
+    is_flagged = true
+    expect found.deeds.names[giver] == names[deed.giver] and evaluate(held, values) == deed.held()
+    if flag.problem is :too_large(_, _, given) {
+      expect [deed.named, deed.given()].has(evaluate(given, values))
+      expect evaluate(given, values).exceeds(deed.held())
+    }
+  }
+
+  if deed.size().exceeds(deed.held()) { expect is_flagged }
+}
+
+test "what's said is true of every reading that fits the documents" (seed: u64, length: Length) {
+  set_time_limit(120s)
+  label_count = each(1..=3)
+  story = stories.story(seed, length, label_count)
+  found = story.examined()
+  for reading in readings(label_count) {
+    played = story.play(reading)
+    values = unknowns_in(reading, found)
+    check_blame(found, played)
+    check_citations(found, played, values)
+    if played.false_lines.all(line => is_excused(line, found.flags)) {
+      check_shares(found, played, values)
+      for deed in played.deeds { check_transfer(found, deed, values) }
+    }
+  }
+}
+
+// This keeps a change to the stories from leaving the other tests with nothing to check.
+test "the stories have fractions that are forced and open, and lines that conflict" {
+  var forced = 0, open = 0, products = 0, conflicts = 0, misstated = 0
+  for seed in 0..100 {
+    found = stories.story(u64(seed), 6, label_count: 2).examined()
+    forced += found.unknowns.count(outcome => outcome.derived.value.known() is not none)
+    open += found.unknowns.count(outcome => outcome.derived.value.known() is none)
+    products += found.history.puzzle.origins.count(origin => origin.factors is not none)
+    conflicts += found.flags.count(flag => flag.problem is :conflict(_))
+    misstated += found.flags.count(flag => flag.problem is :misstated(_, _, _))
+  }
+
+  expect [forced, open, products, conflicts, misstated].all(count => count >= 5)
+}
