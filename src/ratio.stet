@@ -44,3 +44,12 @@ pub spec fn Ratio.exceeds(self, other: Ratio) -> Bool { @minus(other).top > 0 }
 
 // Says that it's from 0 to 1.
 pub spec fn Ratio.is_proper(self) -> Bool { @top >= 0 and Ratio.one().minus(self).top >= 0 }
+
+pub spec fn sum(values: [Ratio]) -> Ratio {
+  opaque
+
+  claim if values.is_empty() { result == Ratio.zero() }
+
+  last = values.last() else return Ratio.zero()
+  sum(values[..values.size - 1]).plus(last)
+}

@@ -252,3 +252,45 @@ pub proof fn differences_commute(a: Ratio, b: Ratio, c: Ratio) {
   sum_regroups(a, c.negated(), b.negated())
   distributes(b, c, Ratio.whole(-1))
 }
+
+pub proof fn sum_grows(values: [Ratio], value: Ratio) {
+  claim sum(values + [value]) == sum(values).plus(value)
+
+  unfold sum(values + [value])
+}
+
+proof fn sum_without_one(values: [Ratio], at: Int) {
+  require 0 <= at < values.size
+  decreases values.size
+  claim sum(values) == sum(values.without(at)).plus(values[at])
+
+  last = values.size - 1
+  unfold sum(values)
+  if at == last {
+    prove values.without(at) == values[..last]
+  } else {
+    sum_without_one(values[..last], at)
+    others = values[..last].without(at)
+    prove values.without(at) == others + [values[last]]
+    sum_grows(others, values[last])
+    sum_regroups(sum(others), values[at], values[last])
+    sum_regroups(sum(others), values[last], values[at])
+  }
+}
+
+pub proof fn sum_in_any_order(a: [Ratio], b: [Ratio]) {
+  require is_permutation(a, b)
+  decreases a.size
+  claim sum(a) == sum(b)
+
+  permutation_size(a, b)
+  if a.last() is some(last) {
+    prove b.has(last)
+    if b.find(last) is some(at) {
+      sum_without_one(a, a.size - 1)
+      sum_without_one(b, at)
+      prove is_permutation(a.without(a.size - 1), b.without(at))
+      sum_in_any_order(a.without(a.size - 1), b.without(at))
+    }
+  }
+}
