@@ -1,0 +1,181 @@
+// What the deeds mean, for claims to be written in. It has no unknowns to solve and no ledger:
+// given a value for each illegible fraction, it just works out the shares. None of this is
+// compiled.
+part proofs/meaning
+
+import ./deeds { Entry, Part, Portion, Written, unassigned }
+import ./ledger { Person }
+import ./ratio { Ratio }
+
+// One way to read the illegible fractions, by their names.
+pub spec data Reading { fractions: SpecMap<Text, Ratio> }
+
+pub spec fn Reading.illegible(self, name: Text) -> Ratio { @fractions.get(name) else Ratio.zero() }
+
+pub spec fn Reading.is_proper(self) -> Bool {
+  every _, value in @fractions { value.is_proper() }
+}
+
+pub spec fn Reading.value(self, written: Written) -> Ratio {
+  match written {
+    :legible(fraction) => fraction.value()
+    :illegible(name) => @illegible(name)
+  }
+}
+
+pub spec fn written_fraction(part: Part, reading: Reading) -> Ratio {
+  if part.fraction is some(written) { reading.value(written) } else { Ratio.zero() }
+}
+
+pub spec fn legible_fraction(part: Part) -> Ratio {
+  if part.fraction is some(:legible(fraction)) { fraction.value() } else { Ratio.zero() }
+}
+
+pub spec fn written_total(parts: [Part], reading: Reading) -> Ratio {
+  ratio.sum(parts.map(part => written_fraction(part, reading)))
+}
+
+pub spec fn legible_total(parts: [Part]) -> Ratio {
+  ratio.sum(parts.map(part => legible_fraction(part)))
+}
+
+pub spec fn is_overdrawn(parts: [Part]) -> Bool { legible_total(parts).exceeds(Ratio.one()) }
+pub spec fn rest_takers(parts: [Part]) -> Int { parts.count(part => part.fraction is none) }
+
+// What each part with no fraction takes.
+pub spec fn rest_each(parts: [Part], reading: Reading) -> Ratio {
+  if is_overdrawn(parts) or rest_takers(parts) <= 0 { return Ratio.zero() }
+  Ratio.one().minus(written_total(parts, reading)).times(Ratio.of(1, rest_takers(parts)))
+}
+
+pub spec fn fraction_of(part: Part, parts: [Part], reading: Reading) -> Ratio {
+  if part.fraction is some(written) { reading.value(written) } else { rest_each(parts, reading) }
+}
+
+// The amount if it goes to `who`, which is none to count everyone.
+pub spec fn share_for(who: Person?, receiver: Person, amount: Ratio) -> Ratio {
+  if who is none or who == receiver { amount } else { Ratio.zero() }
+}
+
+// What `who` receives by the first `count` parts and their branches, when `amount` is divided.
+pub spec fn received(
+  who: Person?,
+  amount: Ratio,
+  parts: [Part],
+  count: Int,
+  reading: Reading,
+) -> Ratio {
+  opaque
+
+  if count <= 0 or count > parts.size { return Ratio.zero() }
+  part = parts[count - 1]
+  cut = amount.times(fraction_of(part, parts, reading))
+  received(who, amount, parts, count - 1, reading).plus(match part.taker {
+    :person(receiver) => share_for(who, receiver, cut)
+    :branch(_, inner) => received(who, cut, inner, inner.size, reading)
+  })
+}
+
+// A portion as a fraction of the whole, after the first `count` entries.
+pub spec fn named(portion: Portion, entries: [Entry], count: Int, reading: Reading) -> Ratio {
+  decreases (max(count, 0), 1)
+
+  match portion.base {
+    :whole => reading.value(portion.fraction)
+    :share_of(owner) =>
+      holding(owner, entries, count, reading).times(reading.value(portion.fraction))
+  }
+}
+
+// The person's share after the first `count` entries.
+pub spec fn holding(person: Person, entries: [Entry], count: Int, reading: Reading) -> Ratio {
+  opaque
+
+  decreases (max(count, 0), 0)
+
+  if count <= 0 or count > entries.size {
+    return if person == unassigned { Ratio.one() } else { Ratio.zero() }
+  }
+
+  had = holding(person, entries, count - 1, reading)
+  :transfer(transfer) = entries[count - 1].act else return had
+  amount = named(transfer.portion, entries, count - 1, reading)
+  gained = received(person, amount, transfer.parts, transfer.parts.size, reading)
+  given = received(none, amount, transfer.parts, transfer.parts.size, reading)
+  had.plus(gained.minus(share_for(person, transfer.giver, given)))
+}
+
+// Says that this entry names or hands out more than its giver holds.
+pub spec fn is_too_large(entries: [Entry], at: Int, reading: Reading) -> Bool {
+  entry = entries.get(at) else return false
+  :transfer(transfer) = entry.act else return false
+  held = holding(transfer.giver, entries, at, reading)
+  amount = named(transfer.portion, entries, at, reading)
+  amount.exceeds(held)
+    or received(none, amount, transfer.parts, transfer.parts.size, reading).exceeds(held)
+}
+
+pub spec fn has_illegible(parts: [Part]) -> Bool {
+  any part in parts { part.fraction is some(:illegible(_)) }
+}
+
+// A list with an illegible part is taken to add up, unless its legible parts already don't.
+pub spec fn is_misread(parts: [Part], reading: Reading) -> Bool {
+  rest = Ratio.one().minus(written_total(parts, reading))
+  has_illegible(parts)
+    and not is_overdrawn(parts)
+    and if rest_takers(parts) > 0 { rest.top < 0 } else { rest.top != 0 }
+}
+
+// Says that one of the first `count` parts is or has a branch on `line` whose list is misread.
+pub spec fn has_misread_branch(line: Int, parts: [Part], count: Int, reading: Reading) -> Bool {
+  opaque
+
+  if count <= 0 or count > parts.size { return false }
+  if has_misread_branch(line, parts, count - 1, reading) { return true }
+  part = parts[count - 1]
+  :branch(_, inner) = part.taker else return false
+  (part.line == line and is_misread(inner, reading))
+    or has_misread_branch(line, inner, inner.size, reading)
+}
+
+// Says that the reading makes a line of the first `count` entries false.
+pub spec fn is_false(line: Int, entries: [Entry], count: Int, reading: Reading) -> Bool {
+  opaque
+
+  if count <= 0 or count > entries.size { return false }
+  if is_false(line, entries, count - 1, reading) { return true }
+  entry = entries[count - 1]
+  match entry.act {
+    :statement(holder, portion) => entry.line == line
+      and named(portion, entries, count - 1, reading)
+        != holding(holder, entries, count - 1, reading)
+    :transfer(transfer) => (entry.line == line and is_misread(transfer.parts, reading))
+      or has_misread_branch(line, transfer.parts, transfer.parts.size, reading)
+  }
+}
+
+pub spec fn totals_one(parts: [Part], reading: Reading) -> Bool {
+  if rest_takers(parts) > 0 {
+    not is_overdrawn(parts)
+  } else {
+    written_total(parts, reading) == Ratio.one()
+  }
+}
+
+// Says that every list in the branches of the first `count` parts totals one.
+pub spec fn branches_total_one(parts: [Part], count: Int, reading: Reading) -> Bool {
+  if count <= 0 or count > parts.size { return true }
+  if not branches_total_one(parts, count - 1, reading) { return false }
+  :branch(_, inner) = parts[count - 1].taker else return true
+  totals_one(inner, reading) and branches_total_one(inner, inner.size, reading)
+}
+
+// If each list totals one, then the gifts add up to just what's divided, however they branch.
+pub proof fn gifts_add_up(amount: Ratio, parts: [Part], reading: Reading) {
+  require totals_one(parts, reading), branches_total_one(parts, parts.size, reading)
+  claim received(none, amount, parts, parts.size, reading) == amount
+
+  first_gifts_add_up(amount, parts, parts.size, reading)
+  all_is_taken(parts, reading)
+}
