@@ -93,6 +93,10 @@ pub fn Fraction.times(self, other: Fraction) -> Fraction {
 pub fn Fraction.over(self, other: Fraction) -> Fraction {
   require not other.is_zero()
   claim result.equals(@top() * other.bottom(), @bottom() * other.top())
+  claim if other.top() > 0 {
+    result.value() == Ratio.of(@top() * other.bottom(), @bottom() * other.top())
+  }
+
   claim result.value().times(other.value()) == @value() by {
     ratio.of_product(result.top(), result.bottom(), other.top(), other.bottom())
     ratio.of_equal(result.top() * other.top(), result.bottom() * other.bottom(), @top(), @bottom())

@@ -1,11 +1,15 @@
 // Carries the shares forward through the entries.
+part proofs/history
+
 import time
 import ./deeds { Base, Deeds, Entry, Part, Portion, Transfer, unassigned }
 import ./equations { Equations }
 import ./fraction { Fraction }
 import ./ledger { Ledger, Person }
-import ./linear { Linear }
-import ./puzzle { Factors, Puzzle }
+import ./linear { Linear, Unknown, World }
+import ./meaning
+import ./puzzle { Factors, Guess, Puzzle }
+import ./ratio { Ratio }
 
 // A transfer, worked out. `held` is what its giver had just before and `named` is what the deed
 // says it transfers, both as fractions of the whole. `fraction` is its portion's.
@@ -34,10 +38,47 @@ pub data Division { line: Int, total: Linear, legible: Fraction, shares_rest: Bo
 
 pub fn Division.is_overdrawn(self) -> Bool { @legible.exceeds(Fraction.one()) }
 
+// What these gifts give to `who`, which is none to count everyone.
+pub spec fn received(who: Person?, gifts: [Gift], world: World) -> Ratio {
+  opaque
+
+  claim if gifts.is_empty() { result == Ratio.zero() }
+
+  last = gifts.last() else return Ratio.zero()
+  received(who, gifts[..gifts.size - 1], world)
+    .plus(meaning.share_for(who, last.receiver, last.amount.at(world)))
+}
+
+// Says that the step has the giver's true share, the amount that the deed names, and the gifts that
+// its lists direct.
+pub spec fn Step.works_out(self, entries: [Entry], at: Int, guess: Guess) -> Bool {
+  opaque
+
+  entry = entries.get(at) else return false
+  :transfer(transfer) = entry.act else return false
+  amount = meaning.named(transfer.portion, entries, at, guess.reading)
+  @line == entry.line
+    and @transfer.giver == transfer.giver
+    and @held.at(guess.world) == meaning.holding(transfer.giver, entries, at, guess.reading)
+    and @named.at(guess.world) == amount
+    and every who: Person? {
+      received(who, @gifts, guess.world)
+        == meaning.received(who, amount, transfer.parts, transfer.parts.size, guess.reading)
+    }
+}
+
 // This differs from `named` if a list totals more or less than one.
 pub fn Step.given(self) -> Linear {
+  claim every world: World { result.at(world) == received(none, @gifts, world) }
+
   var total = Linear.zero()
-  for gift in @gifts { total = total.plus(gift.amount) }
+  for at, gift in @gifts {
+    invariant every world: World { total.at(world) == received(none, @gifts[..at], world) }
+
+    total = total.plus(gift.amount)
+    proof one_more_gift(@gifts[..at], gift, @gifts[..at + 1])
+  }
+
   total
 }
 
@@ -50,13 +91,98 @@ pub type History {
   pub readonly steps: List<Step> = [],
   pub readonly statements: List<Statement> = [],
 }
+  claim @ledger.totals_one()
+  // Every gift of every step has been moved, and nothing else has.
+  claim every person: Person {
+    every world: World {
+      @ledger.holding(person, world) == after(@steps, person, world)
+    }
+  }
+
+// The person's share after these steps.
+spec fn after(steps: [Step], person: Person, world: World) -> Ratio {
+  opaque
+
+  claim if steps.is_empty() {
+    result == if person == unassigned { Ratio.one() } else { Ratio.zero() }
+  }
+
+  last = steps.last() else return if person == unassigned { Ratio.one() } else { Ratio.zero() }
+  after(steps[..steps.size - 1], person, world)
+    .plus(change(person, last.transfer.giver, last.gifts, world))
+}
+
+spec fn change(person: Person, giver: Person, gifts: [Gift], world: World) -> Ratio {
+  received(person, gifts, world)
+    .minus(meaning.share_for(person, giver, received(none, gifts, world)))
+}
+
+// Says that the ledger has the true shares after the first `count` entries, and that each transfer
+// among those has its step.
+pub spec fn History.follows(self, entries: [Entry], count: Int, guess: Guess) -> Bool {
+  has_shares(@ledger, entries, count, guess) and has_steps(@steps, entries, count, guess)
+}
+
+pub spec fn has_shares(ledger: Ledger, entries: [Entry], count: Int, guess: Guess) -> Bool {
+  every person: Person {
+    ledger.holding(person, guess.world) == meaning.holding(person, entries, count, guess.reading)
+  }
+}
+
+pub spec fn has_steps(steps: [Step], entries: [Entry], count: Int, guess: Guess) -> Bool {
+  steps.size == transfer_count(entries, count) and every at, entry in entries {
+    if at < count and entry.act is :transfer(_) {
+      steps.get(transfer_count(entries, at)) is some(step) and step.works_out(entries, at, guess)
+    }
+  }
+}
+
+pub spec fn transfer_count(entries: [Entry], count: Int) -> Int {
+  if count <= 0 or count > entries.size { return 0 }
+  transfer_count(entries, count - 1) + if entries[count - 1].act is :transfer(_) { 1 } else { 0 }
+}
+
+// Says that the puzzle has no fact that the first `count` entries don't state.
+pub spec fn is_faithful(puzzle: Puzzle, entries: [Entry], count: Int, guess: Guess) -> Bool {
+  every line: Int {
+    if puzzle.denies(line, guess.world) { meaning.is_false(line, entries, count, guess.reading) }
+  }
+}
 
 pub fn trace(deeds: Deeds) -> History {
+  claim every guess: Guess {
+    if result.puzzle.admits(guess) {
+      result.follows(deeds.entries, deeds.entries.size, guess)
+        and is_faithful(result.puzzle, deeds.entries, deeds.entries.size, guess)
+    }
+  }
+
   var history = History { ledger: Ledger.new(unassigned) }
-  for entry in deeds.entries {
+  for at, entry in deeds.entries {
+    invariant every guess: Guess {
+      if history.puzzle.admits(guess) {
+        history.follows(deeds.entries, at, guess)
+          and is_faithful(history.puzzle, deeds.entries, at, guess)
+      }
+    }
+
+    spec was = history
     match entry.act {
       :transfer(transfer) => history.transfer(entry, transfer)
       :statement(holder, portion) => history.state(entry.line, holder, portion)
+    }
+
+    prove every guess: Guess {
+      if history.puzzle.admits(guess) {
+        history.follows(deeds.entries, at + 1, guess)
+          and is_faithful(history.puzzle, deeds.entries, at + 1, guess)
+      }
+    } by {
+      if entry.act is :transfer(transfer) {
+        follows_transfer(was, history, deeds.entries, at, transfer, guess)
+      } else if entry.act is :statement(holder, portion) {
+        follows_statement(was, history, deeds.entries, at, holder, portion, guess)
+      }
     }
   }
 
@@ -71,27 +197,92 @@ pub fn History.entry_line(self, line: Int) -> Int {
 // Returns the history with what's been solved filled in. The steps go through a new ledger, so that
 // the shares that are printed come from one.
 pub fn History.filled_in(take self, equations: Equations) -> History {
+  claim identical(result.puzzle, @puzzle)
+  claim every world: World {
+    if equations.hold_in(world) { are_alike(result.steps, @steps, world) }
+  }
+
+  spec was = self
   var filled = History { ledger: Ledger.new(unassigned), puzzle: @puzzle, statements: @statements }
-  for step in take @steps { filled.record(step.filled_in(equations)) }
+  for at, step in take @steps {
+    invariant identical(filled.puzzle, was.puzzle)
+    invariant every world: World {
+      if equations.hold_in(world) { are_alike(filled.steps, was.steps[..at], world) }
+    }
+
+    filled.record(step.filled_in(equations))
+  }
+
   filled
 }
 
+// Says that the steps have the same givers and amounts, for these values of the unknowns.
+pub spec fn are_alike(steps: [Step], others: [Step], world: World) -> Bool {
+  steps.size == others.size and every at, step in steps { step.is_like(others[at], world) }
+}
+
+pub spec fn Step.is_like(self, other: Step, world: World) -> Bool {
+  opaque
+
+  @line == other.line
+    and @transfer.giver == other.transfer.giver
+    and @held.at(world) == other.held.at(world)
+    and @named.at(world) == other.named.at(world)
+    and every who: Person? {
+      received(who, @gifts, world) == received(who, other.gifts, world)
+    }
+}
+
+// So filling in changes no share, and no step.
+pub proof fn still_follows(filled: History, was: History, entries: [Entry], guess: Guess) {
+  require are_alike(filled.steps, was.steps, guess.world), was.follows(entries, entries.size, guess)
+  claim filled.follows(entries, entries.size, guess)
+
+  prove every person: Person {
+    after(filled.steps, person, guess.world) == after(was.steps, person, guess.world)
+  } by {
+    end_alike(filled.steps, was.steps, person, guess.world)
+  }
+}
+
 fn Step.filled_in(take self, equations: Equations) -> Step {
+  claim every world: World {
+    if equations.hold_in(world) { result.is_like(self, world) }
+  }
+
+  spec was = self
   var step = self
   step.held = equations.resolve(step.held)
   step.fraction = equations.resolve(step.fraction)
   step.named = equations.resolve(step.named)
   for edit division in step.divisions { division.total = equations.resolve(division.total) }
-  for edit gift in step.gifts {
-    gift.amount = equations.resolve(gift.amount)
-    gift.had = equations.resolve(gift.had)
-    for edit turn in gift.route { turn.fraction = equations.resolve(turn.fraction) }
+  for edit gift in step.gifts { gift.fill_in(equations) }
+  prove every world: World {
+    if equations.hold_in(world) { step.is_like(was, world) }
+  } by {
+    gifts_are_alike(step.gifts, was.gifts, world)
   }
 
   step
 }
 
+fn Gift.fill_in(edit self, equations: Equations) {
+  claim @receiver == old @receiver
+  claim every world: World {
+    if equations.hold_in(world) { @amount.at(world) == (old @amount).at(world) }
+  }
+
+  @amount = equations.resolve(@amount)
+  @had = equations.resolve(@had)
+  for edit turn in @route { turn.fraction = equations.resolve(turn.fraction) }
+}
+
 fn History.state(edit self, line: Int, holder: Person, portion: Portion) {
+  claim @puzzle.extends(old @puzzle)
+  claim every guess: Guess {
+    if @puzzle.admits(guess) { is_statement(old self, self, line, holder, portion, guess) }
+  }
+
   stated = @amount(line, @puzzle.fraction(line, portion.fraction), portion.base)
   held = @ledger.share(holder)
   gap = stated.minus(held)
@@ -100,6 +291,11 @@ fn History.state(edit self, line: Int, holder: Person, portion: Portion) {
 }
 
 fn History.transfer(edit self, entry: Entry, transfer: Transfer) {
+  claim @puzzle.extends(old @puzzle)
+  claim every guess: Guess {
+    if @puzzle.admits(guess) { is_transfer(old self, self, entry.line, transfer, guess) }
+  }
+
   fraction = @puzzle.fraction(entry.line, transfer.portion.fraction)
   named = @amount(entry.line, fraction, transfer.portion.base)
   var step = Step {
@@ -117,15 +313,30 @@ fn History.transfer(edit self, entry: Entry, transfer: Transfer) {
 }
 
 fn History.record(edit self, take step: Step) {
-  for gift in step.gifts {
+  claim identical(@steps, old @steps + [step]) and identical(@puzzle, old @puzzle)
+
+  for at, gift in step.gifts {
+    invariant @ledger.totals_one()
+    invariant has_given(old @ledger, @ledger, step.transfer.giver, step.gifts[..at])
+
+    spec was = @ledger
     @ledger.move(step.transfer.giver, gift.receiver, gift.amount)
+    proof gives_one_more(old @ledger, was, @ledger, step.transfer.giver, step.gifts, at)
   }
 
+  proof one_more_step(@steps, step)
   @steps.push(step)
 }
 
 // Returns a portion as a fraction of the whole.
 fn History.amount(edit self, line: Int, fraction: Linear, base: Base) -> Linear {
+  claim @only_puzzles(old self) and @puzzle.says_no_more(old @puzzle)
+  claim every guess: Guess {
+    if @puzzle.admits(guess) {
+      result.at(guess.world) == base_at(base, @ledger, guess.world).times(fraction.at(guess.world))
+    }
+  }
+
   match base {
     :whole => fraction
     :share_of(owner) => @puzzle.multiply(line, Factors { fraction, base: @ledger.share(owner) })
@@ -140,9 +351,28 @@ fn History.divide(
   amount: Linear,
   route: List<Turn>,
 ) {
+  claim @only_puzzles(old self) and step.has_head_of(old step)
+  claim every guess: Guess {
+    if @puzzle.admits(guess) {
+      has_gifts(step.gifts, old step.gifts, amount.at(guess.world), parts, parts.size, guess)
+        and says_lists(@puzzle, old @puzzle, line, parts, parts.size, guess)
+    }
+  }
+
   (division, cuts) = @cut(line, parts, amount)
+  spec after_cut = @puzzle
   step.divisions.push(division)
   for at, part in parts {
+    invariant @only_puzzles(old self) and @puzzle.extends(after_cut) and step.has_head_of(old step)
+    invariant every guess: Guess {
+      if @puzzle.admits(guess) {
+        has_gifts(step.gifts, old step.gifts, amount.at(guess.world), parts, at, guess)
+          and says_lists(@puzzle, old @puzzle, line, parts, at, guess)
+      }
+    }
+
+    spec gifts = step.gifts
+    spec before = @puzzle
     cut = cuts[at]
     branch: Text? = if part.taker is :branch(label, _) { label } else { none }
     longer = copy route + [Turn { fraction: cut.fraction, branch }]
@@ -154,6 +384,22 @@ fn History.divide(
         route: longer,
       })
       :branch(_, inner) => @divide(edit step, part.line, inner, cut.amount, longer)
+    }
+
+    prove every guess: Guess {
+      if @puzzle.admits(guess) {
+        has_gifts(step.gifts, old step.gifts, amount.at(guess.world), parts, at + 1, guess)
+      }
+    } by {
+      prove before.admits(guess) and after_cut.admits(guess)
+      if part.taker is :person(_) { one_more_gift(gifts, step.gifts[gifts.size], step.gifts) }
+      one_more_part(old step.gifts, gifts, step.gifts, amount.at(guess.world), parts, at, guess)
+    }
+
+    prove every guess: Guess {
+      if @puzzle.admits(guess) { says_lists(@puzzle, old @puzzle, line, parts, at + 1, guess) }
+    } by {
+      one_more_list(old @puzzle, before, @puzzle, line, parts, at, guess)
     }
   }
 }
@@ -171,19 +417,28 @@ fn Cut.times(self, factor: Fraction) -> Cut {
 
 // Each part gets the fraction that's written, even if those don't total one.
 fn History.cut(edit self, line: Int, parts: [Part], amount: Linear) -> (Division, List<Cut>) {
-  var written = List<Cut?>(), rest = Cut { fraction: Linear.one(), amount }
-  for part in parts {
-    cut = @written_cut(part, amount)
-    if cut is some(taken) { rest = rest.minus(taken) }
-    written.push(cut)
+  claim @only_puzzles(old self) and result.1.size == parts.size
+  claim every guess: Guess {
+    if @puzzle.admits(guess) {
+      says_lists(@puzzle, old @puzzle, line, parts, 0, guess) and every at, part in parts {
+        result.1[at].is_part(meaning.fraction_of(part, parts, guess.reading), amount, guess.world)
+      }
+    }
   }
 
+  (written, left) = @written_cuts(parts, amount)
+  var rest = left
   total = Linear.one().minus(rest.fraction)
+  proof ratio.twice_subtracted(Ratio.one(), meaning.legible_total(parts))
   rest_takers = parts.count(part => part.fraction is none)
   division = Division { line, total, legible: total.constant, shares_rest: rest_takers > 0 }
   if division.is_overdrawn() {
     rest = rest.times(Fraction.zero())
   } else if total.known() is none {
+    prove meaning.has_illegible(parts) and not meaning.is_overdrawn(parts) by {
+      if total.terms.keys().first() is some(unknown) { prove total.terms.has(unknown) }
+    }
+
     // If nobody takes the rest, the document says that its parts are all that there is.
     @puzzle.add(
       if rest_takers == 0 { :equation(line, rest.fraction) } else { :limit(line, rest.fraction) }
@@ -191,10 +446,60 @@ fn History.cut(edit self, line: Int, parts: [Part], amount: Linear) -> (Division
     @puzzle.add(:product(Factors { fraction: rest.fraction, base: amount }, rest.amount))
   }
 
-  (
-    division,
-    written.map(cut => cut else rest.times(Fraction.one().over(Fraction.whole(rest_takers)))),
+  each = rest.times(
+    if rest_takers == 0 {
+      Fraction.zero()
+    } else {
+      Fraction.one().over(Fraction.whole(rest_takers))
+    }
   )
+  prove every guess: Guess {
+    if @puzzle.admits(guess) {
+      each.is_part(meaning.rest_each(parts, guess.reading), amount, guess.world)
+    }
+  } by {
+    if rest_takers > 0 {
+      ratio.product_regroups(
+        amount.at(guess.world),
+        rest.fraction.at(guess.world),
+        Ratio.of(1, rest_takers),
+      )
+    }
+  }
+
+  (division, written.map(cut => cut else each))
+}
+
+// Returns the cuts of the parts that have a fraction, and what those leave.
+fn History.written_cuts(edit self, parts: [Part], amount: Linear) -> (List<Cut?>, Cut) {
+  claim @only_puzzles(old self) and @puzzle.says_no_more(old @puzzle)
+  claim leaves(result.0, result.1, parts)
+  claim every guess: Guess {
+    if @puzzle.admits(guess) { are_written(result.0, result.1, parts, amount, guess) }
+  }
+
+  var written = List<Cut?>(), rest = Cut { fraction: Linear.one(), amount }
+  for at, part in parts {
+    invariant @only_puzzles(old self) and @puzzle.says_no_more(old @puzzle)
+    invariant leaves(written, rest, parts[..at])
+    invariant every guess: Guess {
+      if @puzzle.admits(guess) { are_written(written, rest, parts[..at], amount, guess) }
+    }
+
+    cut = @written_cut(part, amount)
+    if cut is some(taken) { rest = rest.minus(taken) }
+    written.push(cut)
+    proof legible_rest_shrinks(parts, at)
+    prove every guess: Guess {
+      if @puzzle.admits(guess) {
+        rest.is_part(rest_of(parts[..at + 1], guess), amount, guess.world)
+      }
+    } by {
+      rest_shrinks(parts, at, amount.at(guess.world), guess)
+    }
+  }
+
+  (written, rest)
 }
 
 fn History.written_cut(edit self, part: Part, amount: Linear) -> Cut? {

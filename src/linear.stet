@@ -110,6 +110,9 @@ pub fn Linear.plus(take self, other: Linear) -> Linear {
 pub fn Linear.minus(take self, other: Linear) -> Linear {
   claim every world: World { result.at(world) == @at(world).minus(other.at(world)) }
   claim result.constant.value() == @constant.value().minus(other.constant.value())
+  claim every unknown: Unknown {
+    if result.terms.has(unknown) { @terms.has(unknown) or other.terms.has(unknown) }
+  }
 
   var difference = self
   difference.add_multiple(other, Fraction.whole(-1))

@@ -1,7 +1,10 @@
 // The unknowns that illegible fractions bring in, and what the documents say about them.
+part proofs/puzzle
+
 import graph
 import ./deeds { Written }
 import ./linear { Linear, Unknown, World }
+import ./meaning { Reading }
 import ./ratio { Ratio }
 
 // Where an unknown comes from. Most are illegible fractions. But an illegible fraction of an
@@ -32,10 +35,72 @@ pub spec fn Fact.line(self) -> Int? {
   if self is :equation(line, _) | :limit(line, _) { line } else { none }
 }
 
+// A reading of the illegible fractions, and values for the unknowns that stand for them.
+pub spec data Guess { reading: Reading, world: World }
+
+// Says that each unknown has the value of what it stands for.
+spec fn stands_for(origins: [Origin], guess: Guess) -> Bool {
+  guess.reading.is_proper()
+    and every unknown, origin in origins { guess.world.value(unknown) == value_of(origin, guess) }
+}
+
+spec fn value_of(origin: Origin, guess: Guess) -> Ratio {
+  if origin.factors is some(factors) {
+    factors.at(guess.world)
+  } else {
+    guess.reading.illegible(origin.name)
+  }
+}
+
 pub type Puzzle {
   pub readonly origins: List<Origin> = [],  // Indexed by Unknown.
   pub readonly facts: List<Fact> = [],
   by_name: Map<Text, Unknown> = Map(),
+}
+  claim every name, unknown in @by_name {
+    @origins.get(unknown) is some(origin) and origin.name == name and origin.factors is none
+  }
+  claim are_in_order(@origins)
+  // A fact with no line is true however the fractions are read.
+  claim every guess: Guess {
+    if stands_for(@origins, guess) {
+      every fact in @facts { fact.line() is not none or fact.is_true(guess.world) }
+    }
+  }
+
+pub spec fn Puzzle.admits(self, guess: Guess) -> Bool { stands_for(@origins, guess) }
+
+// Returns the reading, with the values that it gives to the unknowns.
+pub spec fn Puzzle.guess(self, reading: Reading) -> Guess {
+  opaque
+
+  claim identical(result.reading, reading)
+  claim if reading.is_proper() { @admits(result) }
+
+  proof world_stands_for(@origins, reading)
+
+  Guess { reading, world: world_of(@origins, reading) }
+}
+
+// Says that a fact of this line is false in the world.
+pub spec fn Puzzle.denies(self, line: Int, world: World) -> Bool {
+  any fact in @facts { fact.line() == line and not fact.is_true(world) }
+}
+
+// Says that the earlier puzzle's unknowns still stand for the same things.
+pub spec fn Puzzle.extends(self, earlier: Puzzle) -> Bool {
+  every guess: Guess {
+    if @admits(guess) { earlier.admits(guess) }
+  }
+}
+
+// Says that no line says more than it did in the earlier puzzle.
+pub spec fn Puzzle.says_no_more(self, earlier: Puzzle) -> Bool {
+  every line: Int {
+    every world: World {
+      if @denies(line, world) { earlier.denies(line, world) }
+    }
+  }
 }
 
 // Says that the facts are true of these values, but for those of lines other than `lines`.
@@ -45,16 +110,30 @@ pub spec fn Puzzle.fits(self, world: World, lines: [Int]) -> Bool {
   }
 }
 
-pub fn Puzzle.new() -> Puzzle { Puzzle {} }
+pub fn Puzzle.new() -> Puzzle {
+  claim result.facts.is_empty()
+
+  Puzzle {}
+}
 
 // A name that's used again stands for the same fraction.
 pub fn Puzzle.fraction(edit self, line: Int, written: Written) -> Linear {
+  claim @extends(old self) and @says_no_more(old self)
+  claim every guess: Guess {
+    if @admits(guess) { result.at(guess.world) == guess.reading.value(written) }
+  }
+
+  claim match written {
+    :legible(fraction) => result.terms.is_empty() and result.constant == fraction
+    :illegible(_) => result.constant.value() == Ratio.zero()
+  }
+
   match written {
     :legible(fraction) => Linear.of(fraction)
     :illegible(name) => {
       if @by_name.get(name) is some(unknown) { return Linear.unknown(unknown) }
-      @by_name[name] = @origins.size
       fraction = @add_unknown(Origin { name, line, factors: none })
+      @by_name[name] = @origins.size - 1
       @add(:fraction(fraction))
       fraction
     }
@@ -62,13 +141,32 @@ pub fn Puzzle.fraction(edit self, line: Int, written: Written) -> Linear {
 }
 
 pub fn Puzzle.multiply(edit self, line: Int, factors: Factors) -> Linear {
+  claim @extends(old self) and @says_no_more(old self)
+  claim every guess: Guess {
+    if @admits(guess) { result.at(guess.world) == factors.at(guess.world) }
+  }
+
   if factors.product() is some(product) { return product }
   product = @add_unknown(Origin { name: "amount({line})", line, factors })
   @add(:product(factors, product))
   product
 }
 
-pub fn Puzzle.add(edit self, take fact: Fact) { @facts.push(fact) }
+pub fn Puzzle.add(edit self, take fact: Fact) {
+  proved require every guess: Guess {
+    if @admits(guess) { fact.line() is not none or fact.is_true(guess.world) }
+  }
+
+  claim identical(@origins, old @origins)
+  claim every line: Int {
+    every world: World {
+      @denies(line, world)
+        == ((old self).denies(line, world) or (fact.line() == line and not fact.is_true(world)))
+    }
+  }
+
+  @facts.push(fact)
+}
 
 // Returns the lines that say something about an unknown, in order of date.
 pub fn Puzzle.lines(self) -> List<Int> {
@@ -101,12 +199,34 @@ pub fn Puzzle.lines_related_to(self, lines: [Int]) -> Set<Int> {
 }
 
 fn Puzzle.add_unknown(edit self, take origin: Origin) -> Linear {
+  claim identical(@origins, old @origins + [origin]) and identical(@facts, old @facts)
+  claim @extends(old self)
+  claim result.constant.value() == Ratio.zero()
+  claim every guess: Guess {
+    if @admits(guess) { result.at(guess.world) == value_of(origin, guess) }
+  }
+
+  if not origin.is_before(@origins.size) { panic("a product comes after its factors") }
+  proof one_more(@origins, origin)
   @origins.push(origin)
   Linear.unknown(@origins.size - 1)
 }
 
+// Says that any factors have only unknowns that are below `end`.
+fn Origin.is_before(self, end: Int) -> Bool {
+  claim result == is_before(self, end)
+
+  factors = @factors else return true
+  factors.fraction.terms.all((unknown, _) => unknown < end)
+    and factors.base.terms.all((unknown, _) => unknown < end)
+}
+
 // Returns none if the product isn't linear.
 pub fn Factors.product(self) -> Linear? {
+  claim if result is some(product) {
+    every world: World { product.at(world) == @at(world) }
+  }
+
   if @fraction.known() is some(fraction) { return @base.times(fraction) }
   @fraction.times(try @base.known())
 }

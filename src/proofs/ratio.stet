@@ -294,3 +294,10 @@ pub proof fn sum_in_any_order(a: [Ratio], b: [Ratio]) {
     }
   }
 }
+
+pub proof fn twice_subtracted(a: Ratio, b: Ratio) {
+  claim a.minus(a.minus(b)) == b
+
+  difference(a, b)
+  difference(b, a)
+}

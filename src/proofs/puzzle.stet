@@ -1,0 +1,57 @@
+// Why every reading gives the unknowns values: a product's factors come before it.
+part of puzzle
+
+spec fn is_before(origin: Origin, end: Int) -> Bool {
+  factors = origin.factors else return true
+  (every unknown, _ in factors.fraction.terms { unknown < end })
+    and every unknown, _ in factors.base.terms { unknown < end }
+}
+
+spec fn are_in_order(origins: [Origin]) -> Bool {
+  every unknown, origin in origins { is_before(origin, unknown) }
+}
+
+spec fn world_of(origins: [Origin], reading: Reading) -> World {
+  opaque
+
+  require origins.size <= Int.max_value()
+
+  last = origins.last() else return World { values: SpecMap<Unknown, Ratio>() }
+  world = world_of(origins[..origins.size - 1], reading)
+  World {
+    values: world.values.with_entry(origins.size - 1, value_of(last, Guess { reading, world })),
+  }
+}
+
+proof fn world_stands_for(origins: [Origin], reading: Reading) {
+  require origins.size <= Int.max_value(), are_in_order(origins)
+  decreases origins.size
+
+  spec world = world_of(origins, reading)
+  claim every unknown, origin in origins {
+    world.value(unknown) == value_of(origin, Guess { reading, world })
+  } by {
+    last = origins.size - 1
+    earlier = world_of(origins[..last], reading)
+    unfold world_of(origins, reading)
+    world_stands_for(origins[..last], reading)
+    prove unknown == last or identical(origins[..last][unknown], origin)
+    if origin.factors is some(factors) {
+      linear.agrees(factors.fraction, world, earlier)
+      linear.agrees(factors.base, world, earlier)
+    }
+  }
+}
+
+proof fn one_more(origins: [Origin], origin: Origin) {
+  claim every guess: Guess {
+    if stands_for(origins + [origin], guess) {
+      stands_for(origins, guess) and guess.world.value(origins.size) == value_of(origin, guess)
+    }
+  } by {
+    prove identical((origins + [origin])[origins.size], origin)
+    prove every at, each in origins { guess.world.value(at) == value_of(each, guess) } by {
+      prove identical((origins + [origin])[at], each)
+    }
+  }
+}
