@@ -1,8 +1,9 @@
 // Finds the entries that need the notary's attention.
 import ./fraction { Fraction }
-import ./history { Division, History, Step }
+import ./history { Division, History, Step, received }
 import ./ledger { Person }
-import ./linear { Linear }
+import ./linear { Linear, World }
+import ./ratio
 import ./region { Region }
 import ./solve { Conflict, Solution }
 
@@ -30,21 +31,126 @@ spec fn is_plainly_larger(given: Linear, held: Linear) -> Bool {
       > held.constant.top() * given.constant.bottom()
 }
 
+// Says that the deed names more than its giver held, or that its gifts come to more.
+pub spec fn is_too_large(step: Step, world: World) -> Bool {
+  held = step.held.at(world)
+  step.named.at(world).exceeds(held) or received(none, step.gifts, world).exceeds(held)
+}
+
+spec fn is_size_of(amount: Linear, step: Step) -> Bool {
+  identical(amount, step.named)
+    or every world: World { amount.at(world) == received(none, step.gifts, world) }
+}
+
+// Says that it's a problem with the step's size, and has its giver and its amounts.
+pub spec fn Problem.is_about(self, step: Step) -> Bool {
+  opaque
+
+  match self {
+    :too_large(giver, held, amount) | :doubtful(giver, held, amount) =>
+      giver == step.transfer.giver and identical(held, step.held) and is_size_of(amount, step)
+    :empty_handed(giver, held) => giver == step.transfer.giver and identical(held, step.held)
+    else => false
+  }
+}
+
+pub spec fn is_flagged(step: Step, flags: [Flag]) -> Bool {
+  any flag in flags {
+    flag.line == step.line and flag.entry_line == step.line and flag.problem.is_about(step)
+  }
+}
+
+// Says that the problem isn't a false alarm about a transfer or a conflict.
+pub spec fn Problem.is_founded(self, region: Region, conflicts: [Conflict]) -> Bool {
+  match self {
+    :too_large(_, held, amount) => every world: World {
+      if region.has(world) { amount.at(world).exceeds(held.at(world)) }
+    }
+    :conflict(conflict) => any found in conflicts { identical(found, conflict) }
+    else => true
+  }
+}
+
 pub fn find(history: History, edit solution: Solution) -> List<Flag> {
+  spec was = old solution
   claim every step in history.steps {
-    if is_plainly_larger(step.given(), step.held) { result.any(flag => flag.line == step.line) }
+    if is_plainly_larger(step.given(), step.held) or is_plainly_larger(step.named, step.held) {
+      is_flagged(step, result)
+    }
+  }
+
+  claim every step in history.steps {
+    every world: World {
+      if was.region.has(world) and is_too_large(step, world) { is_flagged(step, result) }
+    }
+  }
+
+  claim every flag in result { flag.problem.is_founded(was.region, was.conflicts) }
+  claim identical(solution.region.limits, was.region.limits)
+  claim identical(solution.equations, was.equations)
+
+  var flags = transfer_flags(history.steps, edit solution.region)
+  spec first = flags
+  flags.append(other_flags(history, solution.conflicts))
+  sorted = flags.sorted_by(flag => flag.line)
+  prove every flag in first {
+    any kept in sorted { identical(kept, flag) }
+  }
+
+  sorted
+}
+
+fn transfer_flags(steps: [Step], edit region: Region) -> List<Flag> {
+  claim every step in steps {
+    if is_plainly_larger(step.given(), step.held) or is_plainly_larger(step.named, step.held) {
+      is_flagged(step, result)
+    }
+  }
+
+  claim every step in steps {
+    every world: World {
+      if (old region).has(world) and is_too_large(step, world) { is_flagged(step, result) }
+    }
+  }
+
+  claim every flag in result { flag.problem.is_founded(old region, []) }
+  claim identical(region.limits, old region.limits)
+
+  var flags = List<Flag>()
+  for at, step in steps {
+    invariant identical(region.limits, old region.limits)
+    invariant every done in steps[..at] {
+      if is_plainly_larger(done.given(), done.held) or is_plainly_larger(done.named, done.held) {
+        is_flagged(done, flags)
+      }
+    }
+
+    invariant every done in steps[..at] {
+      every world: World {
+        if (old region).has(world) and is_too_large(done, world) { is_flagged(done, flags) }
+      }
+    }
+
+    invariant every flag in flags { flag.problem.is_founded(old region, []) }
+
+    if transfer_problem(step, edit region) is some(problem) {
+      flags.push(Flag { entry_line: step.line, line: step.line, problem })
+    }
+  }
+
+  flags
+}
+
+fn other_flags(history: History, conflicts: [Conflict]) -> List<Flag> {
+  claim every flag in result {
+    flag.problem is not :too_large(_, _, _)
+      and if flag.problem is :conflict(conflict) {
+        any found in conflicts { identical(found, conflict) }
+      }
   }
 
   var flags = List<Flag>()
-  for at, step in history.steps {
-    invariant every done in history.steps[..at] {
-      if is_plainly_larger(done.given(), done.held) { flags.any(flag => flag.line == done.line) }
-    }
-
-    if transfer_problem(step, edit solution.region) is some(problem) {
-      flags.push(Flag { entry_line: step.line, line: step.line, problem })
-    }
-
+  for step in history.steps {
     for division in step.divisions {
       if division_problem(division) is some(problem) {
         flags.push(Flag { entry_line: step.line, line: division.line, problem })
@@ -59,12 +165,12 @@ pub fn find(history: History, edit solution: Solution) -> List<Flag> {
     }
   }
 
-  for conflict in solution.conflicts {
+  for conflict in conflicts {
     line = conflict.lines.last() else panic("a conflict has a line")
     flags.push(Flag { entry_line: history.entry_line(line), line, problem: :conflict(conflict) })
   }
 
-  flags.sorted_by(flag => flag.line)
+  flags
 }
 
 fn division_problem(division: Division) -> Problem? {
@@ -79,6 +185,13 @@ fn division_problem(division: Division) -> Problem? {
 
 fn transfer_problem(step: Step, edit region: Region) -> Problem? {
   claim if is_plainly_larger(step.given(), step.held) { result is not none }
+  claim if is_plainly_larger(step.named, step.held) { result is not none }
+  claim every world: World {
+    if region.has(world) and is_too_large(step, world) { result is not none }
+  }
+
+  claim if result is some(problem) { problem.is_about(step) and problem.is_founded(region, []) }
+  claim identical(region.limits, old region.limits)
 
   giver = step.transfer.giver
   (verdict, amount) = judge_both(step.held, step.named, step.given(), edit region)
@@ -98,12 +211,31 @@ fn judge_both(
   given: Linear,
   edit region: Region,
 ) -> (Verdict, Linear) {
+  claim if is_plainly_larger(given, held) or is_plainly_larger(named, held) {
+    result.0 is not :covered
+  }
+
+  claim identical(result.1, named) or identical(result.1, given)
+  claim every world: World {
+    if region.has(world) {
+      result.0.is_right(held, result.1, world)
+        and if result.0 is :covered {
+          result.0.is_right(held, named, world) and result.0.is_right(held, given, world)
+        }
+    }
+  }
+
+  claim identical(region.limits, old region.limits)
+
   on_given = judge(held, given, edit region)
-  surplus = given.minus(named)
-  if surplus.is_zero() { return (on_given, given) }
+  if given == named {
+    proof linear.equal_everywhere(given, named)
+    return (on_given, given)
+  }
+
   on_named = judge(held, named, edit region)
   tells_given = if on_given == on_named {
-    region.can_be_positive(surplus)
+    region.can_be_positive(given.minus(named))
   } else {
     Int(on_given) > Int(on_named)
   }
@@ -111,7 +243,23 @@ fn judge_both(
   if tells_given { (on_given, given) } else { (on_named, named) }
 }
 
+spec fn Verdict.is_right(self, held: Linear, given: Linear, world: World) -> Bool {
+  match self {
+    :covered => not given.at(world).exceeds(held.at(world))
+    :too_large => given.at(world).exceeds(held.at(world))
+    :empty_handed => held.at(world).top <= 0
+    :doubtful => true
+  }
+}
+
 fn judge(held: Linear, given: Linear, edit region: Region) -> Verdict {
+  claim if is_plainly_larger(given, held) { result is not :covered }
+  claim every world: World {
+    if region.has(world) { result.is_right(held, given, world) }
+  }
+
+  claim identical(region.limits, old region.limits)
+
   if held.known() is some(holding) and given.known() is some(amount) {
     return judge_known(holding, amount)
   }
@@ -119,7 +267,14 @@ fn judge(held: Linear, given: Linear, edit region: Region) -> Verdict {
   if not region.can_be_positive(held) and not region.can_be_positive(given) { return :empty_handed }
   left = held.minus(given)
   if not region.can_be_negative(left) { return :covered }
-  if region.highest(left).is_negative() { :too_large } else { :doubtful }
+  most_left = region.highest(left)
+  prove every world: World {
+    if region.has(world) and most_left.top() < 0 { left.at(world).top < 0 }
+  } by {
+    ratio.difference(left.at(world), most_left.value())
+  }
+
+  if most_left.is_negative() { :too_large } else { :doubtful }
 }
 
 fn judge_known(held: Fraction, given: Fraction) -> Verdict {
@@ -128,6 +283,11 @@ fn judge_known(held: Fraction, given: Fraction) -> Verdict {
   // A transfer passes exactly when its giver holds something, and at least that much.
   claim (result is :covered) == (held.top() > 0 and not is_larger)
   claim (result is :too_large) == (given.top() > 0 and is_larger)
+  claim if result is :covered | :too_large {
+    (result is :too_large) == given.value().exceeds(held.value())
+  }
+
+  claim if result is :empty_handed { held.top() <= 0 }
 
   // One that passes never leaves its giver with less than nothing.
   claim if result is :covered {

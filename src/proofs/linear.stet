@@ -197,3 +197,10 @@ pub proof fn falls(sum: Linear, world: World) {
   terms_fall(sum, world, past_unknowns)
   ratio.difference(sum.terms_at(world, past_unknowns), sum.constant.value())
 }
+
+pub proof fn equal_everywhere(sum: Linear, other: Linear) {
+  require sum == other
+  claim every world: World { sum.at(world) == other.at(world) }
+
+  combines(sum, other, other, Ratio.zero())
+}
