@@ -1,13 +1,18 @@
 // Puts together all that the report tells.
+part proofs/findings
+
 import ./chain { Link }
-import ./deeds { Deeds }
+import ./deeds { Deeds, Entry }
 import ./equations { Derived, Equations }
 import ./flags { Flag }
 import ./history { History }
-import ./linear { Linear }
+import ./linear { Linear, World }
+import ./meaning { Reading }
 import ./owners { Owners }
-import ./region { Range }
-import ./solve
+import ./puzzle { Guess }
+import ./ratio { Ratio }
+import ./region { Range, Region }
+import ./solve { Solution }
 
 pub data Findings {
   deeds: Deeds,
@@ -23,25 +28,107 @@ pub data Findings {
 pub data Title { range: Range, chain: List<Link> }
 pub data Outcome { derived: Derived, range: Range }
 
+// Says that the reading makes no line false, but for those that went unused: one that a flagged
+// conflict set aside, or one that says nothing about an unknown.
+pub spec fn Findings.allow(self, reading: Reading) -> Bool {
+  reading.is_proper() and every fact in @history.puzzle.facts {
+    if fact.line() is some(line)
+        and meaning.is_false(line, @deeds.entries, @deeds.entries.size, reading) {
+      any flag in @flags {
+        flag.problem is :conflict(conflict) and conflict.set_aside.has(line)
+      }
+    }
+  }
+}
+
+// What's found of each illegible fraction is true of the reading.
+spec fn Findings.fractions_match(self, guess: Guess) -> Bool {
+  @unknowns.size == @history.puzzle.origins.size
+    and every unknown, origin in @history.puzzle.origins {
+      if origin.factors is none {
+        outcome = @unknowns[unknown]
+        value = guess.reading.illegible(origin.name)
+        outcome.derived.value.at(guess.world) == value and outcome.range.has(value)
+      }
+    }
+}
+
+// Each owner has the share that the deeds give them, and nobody else has any.
+spec fn Findings.shares_match(self, guess: Guess) -> Bool {
+  entries = @deeds.entries
+  @titles.size == @owners.rows.size
+    and (every at, row in @owners.rows {
+      share = meaning.holding(row.person, entries, entries.size, guess.reading)
+      row.share.at(guess.world) == share and @titles[at].range.has(share)
+    })
+    and every person in 0..@deeds.names.size {
+      owners.lists(@owners.rows, person)
+        or meaning.holding(person, entries, entries.size, guess.reading) == Ratio.zero()
+    }
+}
+
+// Each deed that's too large has a flag on its line, with its giver's share and its own size.
+spec fn Findings.flags_match(self, guess: Guess) -> Bool {
+  entries = @deeds.entries
+  every at in 0..entries.size {
+    if meaning.is_too_large(entries, at, guess.reading) {
+      @history.steps.get(history.transfer_count(entries, at)) is some(step)
+        and step.works_out(entries, at, guess)
+        and flags.is_flagged(step, @flags)
+    }
+  }
+}
+
 pub fn examine(take deeds: Deeds) -> Findings {
+  claim identical(result.deeds, deeds)
+  claim result.owners.total_one() and result.owners.are_over_denominator()
+
+  // A fraction is filled in only if it has that value in every reading that the documents allow.
+  claim every reading: Reading {
+    every unknown, origin in result.history.puzzle.origins {
+      if result.allow(reading)
+          and origin.factors is none
+          and result.unknowns.get(unknown) is some(outcome)
+          and outcome.derived.value.terms.is_empty() {
+        reading.illegible(origin.name) == outcome.derived.value.constant.value()
+      }
+    }
+  } by {
+    prove result.fractions_match(result.history.puzzle.guess(reading))
+  }
+
+  claim every reading: Reading {
+    guess = result.history.puzzle.guess(reading)
+    if result.allow(reading) {
+      result.fractions_match(guess)
+        and result.shares_match(guess)
+        and result.flags_match(guess)
+        and result.history.follows(deeds.entries, deeds.entries.size, guess)
+    }
+  }
+
+  // No line is blamed for a conflict unless the lines of that conflict can't all be true.
+  claim every reading: Reading {
+    every flag in result.flags {
+      if reading.is_proper() and flag.problem is :conflict(conflict) {
+        any line in conflict.lines {
+          meaning.is_false(line, deeds.entries, deeds.entries.size, reading)
+        }
+      }
+    }
+  }
+
   unsolved = history.trace(deeds)
   var solution = solve.solve(unsolved.puzzle)
+  spec traced = unsolved
+  spec solved = solution
   filled = unsolved.filled_in(solution.equations)
   found = flags.find(filled, edit solution)
   flagged_lines = Set.of(found.map(flag => flag.entry_line))
   present = owners.list(filled.ledger, deeds.names)
-  titles = present.rows.map(owner => Title {
-    range: solution.region.range(owner.share),
-    chain: chain.of_title(owner.person, filled.steps, flagged_lines),
-  })
-
-  var unknowns = List<Outcome>()
-  for unknown in 0..filled.puzzle.origins.size {
-    derived = solution.equations.derive(Linear.unknown(unknown))
-    unknowns.push(Outcome { range: solution.region.range(derived.value), derived })
-  }
-
-  Findings {
+  titles = find_titles(present, filled, flagged_lines, edit solution.region)
+  unknowns = outcomes(filled.puzzle.origins.size, edit solution)
+  findings = Findings {
     deeds,
     history: filled,
     equations: solution.equations,
@@ -51,4 +138,49 @@ pub fn examine(take deeds: Deeds) -> Findings {
     titles,
     unknowns,
   }
+
+  proof all_match(findings, traced, solved)
+  proof conflicts_are_real(findings, solved)
+  findings
+}
+
+fn find_titles(
+  present: Owners,
+  past: History,
+  flagged_lines: Set<Int>,
+  edit region: Region,
+) -> List<Title> {
+  claim have_ranges(result, present, old region)
+  claim identical(region.limits, old region.limits)
+
+  var titles = List<Title>()
+  for at, owner in present.rows {
+    invariant identical(region.limits, old region.limits), titles.size == at
+    invariant every done, title in titles {
+      is_range_of(title.range, present.rows[done].share, old region)
+    }
+
+    titles.push(Title {
+      range: region.range(owner.share),
+      chain: chain.of_title(owner.person, past.steps, flagged_lines),
+    })
+  }
+
+  titles
+}
+
+fn outcomes(count: Size, edit solution: Solution) -> List<Outcome> {
+  claim result.size == count and are_outcomes(result, old solution)
+
+  var unknowns = List<Outcome>()
+  for unknown in 0..count {
+    invariant identical(solution.region.limits, old solution.region.limits)
+    invariant identical(solution.equations, old solution.equations)
+    invariant unknowns.size == unknown and are_outcomes(unknowns, old solution)
+
+    derived = solution.equations.derive(Linear.unknown(unknown))
+    unknowns.push(Outcome { range: solution.region.range(derived.value), derived })
+  }
+
+  unknowns
 }
