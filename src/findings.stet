@@ -79,9 +79,19 @@ spec fn Findings.flags_match(self, guess: Guess) -> Bool {
   }
 }
 
+spec fn have_chains(titles: [Title], present: Owners, past: History, flagged: Set<Int>) -> Bool {
+  every at, title in titles {
+    present.rows.get(at) is some(row)
+      and chain.is_unbroken(title.chain, 0, row.person, past.steps, flagged)
+  }
+}
+
 pub fn examine(take deeds: Deeds) -> Findings {
   claim identical(result.deeds, deeds)
   claim result.owners.total_one() and result.owners.are_over_denominator()
+
+  claim have_chains(result.titles, result.owners, result.history, result.flagged_lines)
+  claim every flag in result.flags { result.flagged_lines.has(flag.entry_line) }
 
   // A fraction is filled in only if it has that value in every reading that the documents allow.
   claim every reading: Reading {
@@ -151,11 +161,13 @@ fn find_titles(
   edit region: Region,
 ) -> List<Title> {
   claim have_ranges(result, present, old region)
+  claim have_chains(result, present, past, flagged_lines)
   claim identical(region.limits, old region.limits)
 
   var titles = List<Title>()
   for at, owner in present.rows {
     invariant identical(region.limits, old region.limits), titles.size == at
+    invariant have_chains(titles, present, past, flagged_lines)
     invariant every done, title in titles {
       is_range_of(title.range, present.rows[done].share, old region)
     }
