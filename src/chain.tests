@@ -1,9 +1,7 @@
 // The program finds a chain backward from its owner. This model hands titles forward from the
 // opening, as people do with the papers.
-import ./findings { Findings }
 import ./fraction { Fraction }
-import ./report
-import ./stories { Deed, Length, Played, Story, names }
+import ./stories { Deed, Length, Played, Story, names, section }
 
 // Returns the positions of the deeds and gifts in the owner's chain.
 fn plain_chain(owner: Int, deeds: [Deed], flagged: Set<Int>) -> List<(Int, Int)> {
@@ -24,15 +22,6 @@ fn plain_chain(owner: Int, deeds: [Deed], flagged: Set<Int>) -> List<(Int, Int)>
   }
 
   titles[owner].keys().sorted()
-}
-
-// Returns the lines under one of the report's headings, with each run of spaces made one.
-fn section(heading: Str, found: Findings) -> List<Text> {
-  text = report.write(found)
-  rest = text.cut_text(heading).1 else panic("the report has the heading")
-  lines = rest.lines()[1..].filter(line => not line.is_empty())
-  size = lines.find_where(line => not line.starts_with(" ")) else lines.size
-  lines[..size].map(line => line.words().list().join(" "))
 }
 
 fn owners_by_name(played: Played) -> List<Int> {

@@ -63,3 +63,18 @@ test "flags are in order of line, and each marks the entry that it's in" (
   expect lines.is_sorted()
   expect found.flagged_lines == Set.of(lines.map(line => stories.dated_line(line)))
 }
+
+test "every flag is printed, with a transfer's own amounts" (seed: u64, length: Length) {
+  found = stories.story(seed, length, label_count: each(0, 3)).examined()
+  rows = stories.section("FLAGGED", found)
+  expect rows.size == found.flags.size
+  for at, flag in found.flags {
+    expect rows[at].starts_with("line {flag.line}: ")
+    :too_large(giver, held, given) = flag.problem else continue
+    if held.known() is some(holding) and given.known() is some(amount) {
+      expect rows[at]
+        == "line {flag.line}: {found.deeds.names[giver]} transfers {amount} of the whole "
+          + "but holds {holding}, which is {amount.minus(holding)} too much."
+    }
+  }
+}

@@ -138,11 +138,12 @@ fn Parser.taker(edit self, block: Block, words: [Str]) -> Taker {
     return :branch(name_of(block.head, unicode.words(label)), @division(block))
   }
 
+  person = @person(block.head, words)
   if block.below.first() is some(inner) {
     fail inner.mistake("this is indented below a person. A branch's name ends with a colon")
   }
 
-  :person(@person(block.head, words))
+  :person(person)
 }
 
 // `subject` is the person that "his", "her", "their" or "its" stands for.

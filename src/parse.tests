@@ -1,3 +1,5 @@
+import ./stories { Length }
+
 const opening = "1900-01-01 the whole belongs to Anna\n"
 
 fn refusal(text: Str) -> Text {
@@ -78,6 +80,7 @@ test "a division that can't be understood is refused" {
     ("  Bert\n\tCarl", "4: this isn't lined up"),
     ("  Bert\n    Carl", "4: this is indented below a person"),
     ("  Bert's children:\n  Carl", "3: list who receives it"),
+    ("  Bert's children: 1/2\n    Carl", "3: \"Bert's children: 1/2\" isn't a name"),
     ("  1/2 Bert", "3: \"1/2 Bert\" isn't a name"),
     ("  half to Bert", "3: expected a fraction"),
     ("  half of the rest to Bert's children:\n    Carl", "3: \"half of the rest to"),
@@ -86,4 +89,12 @@ test "a division that can't be understood is refused" {
   ] {
     expect refusal("{opening}1901-01-01 Anna leaves her share to\n{lines}").starts_with(message)
   }
+}
+
+test "a spoiled line stops the run, wherever it is" (seed: u64, length: Length, choice: u16) {
+  var lines = stories.story(seed, length, label_count: 3).lines
+  written = List.filled_by(lines.size, at => at).filter(at => not lines[at].is_empty())
+  at = written[Int(choice) % written.size]
+  lines[at].add(each(" 1/2", " ?", " to Bert to"))
+  expect refusal(lines.join("\n")).starts_with("{at + 1}: ")
 }

@@ -131,3 +131,22 @@ test "the stories have fractions that are forced and open, and lines that confli
 
   expect [forced, open, products, conflicts, misstated].all(count => count >= 5)
 }
+
+test "the report prints a value for just the fractions that are forced" (
+  seed: u64,
+  length: Length,
+) {
+  found = stories.story(seed, length, label_count: 3).examined()
+  rows = stories.section("ILLEGIBLE FRACTIONS", found)
+  for unknown, origin in found.history.puzzle.origins {
+    if origin.factors is not none { continue }
+    outcome = found.unknowns[unknown]
+    said = if outcome.derived.value.known() is some(value) {
+      "{value}, forced by line"
+    } else {
+      "unknown, between {outcome.range.low} and {outcome.range.high}"
+    }
+
+    expect rows.count(row => row.starts_with("line {origin.line} {origin.name} is {said}")) == 1
+  }
+}

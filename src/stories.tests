@@ -5,6 +5,7 @@ import random
 import ./findings { Findings }
 import ./fraction { Fraction }
 import ./parse
+import ./report
 
 pub const names: List<Text> = ["(unassigned)", "Anna", "Bert", "Carl", "Dora", "Emil"]
 pub const labels: List<Text> = ["?x", "?y", "?z"]
@@ -234,4 +235,14 @@ pub fn filled_in(found: Findings) -> List<Fraction>? {
   }
 
   values
+}
+
+// Returns the lines under one of the report's headings, with each run of spaces made one.
+pub fn section(heading: Str, found: Findings) -> List<Text> {
+  text = report.write(found)
+  all = text.lines().filter(line => not line.is_empty())
+  start = all.find_where(line => line.starts_with(heading)) else return []
+  lines = all[start + 1..]
+  size = lines.find_where(line => not line.starts_with(" ")) else lines.size
+  lines[..size].map(line => line.words().list().join(" "))
 }
