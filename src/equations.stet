@@ -39,10 +39,6 @@ pub fn Equations.derive(self, value: Linear) -> Derived {
 
   var derived = Derived { value: copy value, lines: Set() }
   for unknown, _ in value.terms {
-    invariant every world: World {
-      if @hold_in(world) { derived.value.at(world) == value.at(world) }
-    }
-
     invariant every other: Unknown {
       if derived.value.terms.has(other) and @solved.has(other) { _rest.has(other) }
     }

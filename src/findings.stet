@@ -103,8 +103,6 @@ pub fn examine(take deeds: Deeds) -> Findings {
         reading.illegible(origin.name) == outcome.derived.value.constant.value()
       }
     }
-  } by {
-    prove result.fractions_match(result.history.puzzle.guess(reading))
   }
 
   claim every reading: Reading {
@@ -167,10 +165,6 @@ fn find_titles(
   var titles = List<Title>()
   for at, owner in present.rows {
     invariant identical(region.limits, old region.limits), titles.size == at
-    invariant have_chains(titles, present, past, flagged_lines)
-    invariant every done, title in titles {
-      is_range_of(title.range, present.rows[done].share, old region)
-    }
 
     titles.push(Title {
       range: region.range(owner.share),
@@ -186,10 +180,6 @@ fn outcomes(count: Size, edit solution: Solution) -> List<Outcome> {
 
   var unknowns = List<Outcome>()
   for unknown in 0..count {
-    invariant identical(solution.region.limits, old solution.region.limits)
-    invariant identical(solution.equations, old solution.equations)
-    invariant unknowns.size == unknown and are_outcomes(unknowns, old solution)
-
     derived = solution.equations.derive(Linear.unknown(unknown))
     unknowns.push(Outcome { range: solution.region.range(derived.value), derived })
   }

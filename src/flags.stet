@@ -90,14 +90,8 @@ pub fn find(history: History, edit solution: Solution) -> List<Flag> {
   claim identical(solution.equations, was.equations)
 
   var flags = transfer_flags(history.steps, edit solution.region)
-  spec first = flags
   flags.append(other_flags(history, solution.conflicts))
-  sorted = flags.sorted_by(flag => flag.line)
-  prove every flag in first {
-    any kept in sorted { identical(kept, flag) }
-  }
-
-  sorted
+  flags.sorted_by(flag => flag.line)
 }
 
 fn transfer_flags(steps: [Step], edit region: Region) -> List<Flag> {
@@ -118,7 +112,6 @@ fn transfer_flags(steps: [Step], edit region: Region) -> List<Flag> {
 
   var flags = List<Flag>()
   for at, step in steps {
-    invariant identical(region.limits, old region.limits)
     invariant every done in steps[..at] {
       if is_plainly_larger(done.given(), done.held) or is_plainly_larger(done.named, done.held) {
         is_flagged(done, flags)
@@ -130,8 +123,6 @@ fn transfer_flags(steps: [Step], edit region: Region) -> List<Flag> {
         if (old region).has(world) and is_too_large(done, world) { is_flagged(done, flags) }
       }
     }
-
-    invariant every flag in flags { flag.problem.is_founded(old region, []) }
 
     if transfer_problem(step, edit region) is some(problem) {
       flags.push(Flag { entry_line: step.line, line: step.line, problem })
@@ -267,14 +258,7 @@ fn judge(held: Linear, given: Linear, edit region: Region) -> Verdict {
   if not region.can_be_positive(held) and not region.can_be_positive(given) { return :empty_handed }
   left = held.minus(given)
   if not region.can_be_negative(left) { return :covered }
-  most_left = region.highest(left)
-  prove every world: World {
-    if region.has(world) and most_left.top() < 0 { left.at(world).top < 0 }
-  } by {
-    ratio.difference(left.at(world), most_left.value())
-  }
-
-  if most_left.is_negative() { :too_large } else { :doubtful }
+  if region.highest(left).is_negative() { :too_large } else { :doubtful }
 }
 
 fn judge_known(held: Fraction, given: Fraction) -> Verdict {

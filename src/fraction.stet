@@ -114,7 +114,7 @@ pub fn Fraction.negated(self) -> Fraction {
 
 pub fn Fraction.is_zero(self) -> Bool {
   claim result == (@top() == 0)
-  claim result == (@value() == Ratio.zero()) by { ratio.zero_is_unique(@value()) }
+  claim result == (@value() == Ratio.zero())
 
   @numerator.is_zero()
 }

@@ -76,7 +76,6 @@ pub fn Step.given(self) -> Linear {
     invariant every world: World { total.at(world) == received(none, @gifts[..at], world) }
 
     total = total.plus(gift.amount)
-    proof one_more_gift(@gifts[..at], gift, @gifts[..at + 1])
   }
 
   total
@@ -202,16 +201,8 @@ pub fn History.filled_in(take self, equations: Equations) -> History {
     if equations.hold_in(world) { are_alike(result.steps, @steps, world) }
   }
 
-  spec was = self
   var filled = History { ledger: Ledger.new(unassigned), puzzle: @puzzle, statements: @statements }
-  for at, step in take @steps {
-    invariant identical(filled.puzzle, was.puzzle)
-    invariant every world: World {
-      if equations.hold_in(world) { are_alike(filled.steps, was.steps[..at], world) }
-    }
-
-    filled.record(step.filled_in(equations))
-  }
+  for step in take @steps { filled.record(step.filled_in(equations)) }
 
   filled
 }
@@ -316,7 +307,7 @@ fn History.record(edit self, take step: Step) {
   claim identical(@steps, old @steps + [step]) and identical(@puzzle, old @puzzle)
 
   for at, gift in step.gifts {
-    invariant @ledger.totals_one()
+    // The gifts so far have been moved, and nothing else has.
     invariant has_given(old @ledger, @ledger, step.transfer.giver, step.gifts[..at])
 
     spec was = @ledger

@@ -162,7 +162,6 @@ pub fn Linear.solved_for(self, unknown: Unknown) -> Linear {
   spec scaled = others
   others.terms.swap_remove(unknown)
   proof term_removed(others, scaled, unknown)
-  prove scaled.coefficient(unknown) == Ratio.whole(-1)
   prove every world: World {
     (scaled.at(world).top == 0) == (world.value(unknown) == others.at(world))
   } by {

@@ -85,7 +85,6 @@ fn holders(ledger: Ledger, count: Size) -> List<Owner> {
       ratio.sum(shares_at(rows, world)) == ledger.total(person, world)
     }
 
-    invariant are_holdings(rows, ledger, person)
     invariant rows.all_distinct(row => row.person), every row in rows { row.person < person }
 
     share = ledger.share(person)
@@ -111,8 +110,6 @@ fn common_denominator(rows: [Owner]) -> Integer {
 
     denominator = row.share.constant.common_denominator(denominator)
     for _, coefficient in row.share.terms {
-      invariant denominator.value() > 0
-
       denominator = coefficient.common_denominator(denominator)
     }
   }

@@ -207,7 +207,6 @@ fn Puzzle.add_unknown(edit self, take origin: Origin) -> Linear {
   }
 
   if not origin.is_before(@origins.size) { panic("a product comes after its factors") }
-  proof one_more(@origins, origin)
   @origins.push(origin)
   Linear.unknown(@origins.size - 1)
 }

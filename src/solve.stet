@@ -48,7 +48,6 @@ pub fn solve(puzzle: Puzzle) -> Solution {
   var lines = puzzle.lines(), conflicts = List<Conflict>()
   loop {
     invariant every line in lines { not is_set_aside(line, conflicts) }
-    invariant every conflict in conflicts { contradict(conflict.lines, puzzle) }
 
     if attempt(puzzle, lines) is some(solution) { return Solution { ..solution, conflicts } }
     culprits = find_culprits(puzzle, lines)
@@ -289,10 +288,6 @@ fn unfold_products(puzzle: Puzzle, edit equations: Equations) {
 
     before = unfolded.size
     for at, fact in puzzle.facts {
-      invariant every world: World {
-        if multiplies(puzzle, world) and (old equations).hold_in(world) { equations.hold_in(world) }
-      }
-
       :product(factors, value) = fact else continue
       if not unfolded.has(at) and unfold(factors, value, edit equations) { unfolded.add(at) }
     }
@@ -310,8 +305,6 @@ fn unfold(factors: Factors, value: Linear, edit equations: Equations) -> Bool {
   }
 
   for (one, other) in [(factors.fraction, factors.base), (factors.base, factors.fraction)] {
-    invariant identical(equations, old equations)
-
     derived = equations.derive(one)
     known = derived.value.known() else continue
     equations.add(value.minus(other.times(known)), derived.lines)

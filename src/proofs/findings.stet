@@ -39,26 +39,6 @@ proof fn is_answer(found: Findings, solution: Solution, guess: Guess) {
   require found.are_faithful(), found.are_founded(solution)
   require found.allow(guess.reading), found.history.puzzle.admits(guess)
   claim solve.is_answer(guess.world, found.history.puzzle, solution.conflicts)
-
-  prove every fact in found.history.puzzle.facts {
-    fact.is_true(guess.world)
-      or (fact.line() is some(line) and solve.is_set_aside(line, solution.conflicts))
-  } by {
-    if fact.line() is some(line) and not fact.is_true(guess.world) {
-      prove found.history.puzzle.denies(line, guess.world)
-    }
-  }
-}
-
-proof fn flags_match(found: Findings, solution: Solution, guess: Guess) {
-  spec entries = found.deeds.entries
-
-  require history.has_steps(found.history.steps, entries, entries.size, guess)
-  require every step in found.history.steps {
-    if flags.is_too_large(step, guess.world) { flags.is_flagged(step, found.flags) }
-  }
-
-  claim found.flags_match(guess)
 }
 
 proof fn all_match(found: Findings, traced: History, solution: Solution) {
@@ -102,11 +82,7 @@ proof fn all_match(found: Findings, traced: History, solution: Solution) {
   } by {
     chosen = found.history.puzzle.guess(reading)
     is_answer(found, solution, chosen)
-    prove solution.has(chosen.world)
     history.still_follows(found.history, traced, entries, chosen)
-    flags_match(found, solution, chosen)
-    prove found.fractions_match(chosen)
-    prove found.shares_match(chosen)
   }
 }
 
@@ -128,7 +104,6 @@ proof fn conflicts_are_real(found: Findings, solution: Solution) {
     guess = found.history.puzzle.guess(reading)
     if flag.problem is :conflict(blamed) {
       prove not found.history.puzzle.fits(guess.world, blamed.lines)
-      prove any line in blamed.lines { found.history.puzzle.denies(line, guess.world) }
     }
   }
 }

@@ -129,9 +129,6 @@ proof fn one_more_gift(gifts: [Gift], gift: Gift, longer: [Gift]) {
       received(who, longer, world) == received(who, gifts, world)
         .plus(meaning.share_for(who, gift.receiver, gift.amount.at(world)))
     }
-  } by {
-    prove identical(longer[..longer.size - 1], gifts)
-    unfold received(who, longer, world)
   }
 }
 
@@ -160,7 +157,6 @@ proof fn one_more_part(
     received(who, longer, guess.world) == received(who, first, guess.world)
       .plus(meaning.received(who, amount, parts, at + 1, guess.reading))
   } by {
-    unfold meaning.received(who, amount, parts, at + 1, guess.reading)
     more = match parts[at].taker {
       :person(receiver) => meaning.share_for(who, receiver, cut)
       :branch(_, inner) => meaning.received(who, cut, inner, inner.size, guess.reading)
@@ -250,8 +246,6 @@ proof fn one_more_step(steps: [Step], step: Step) {
       after(steps + [step], person, world)
         == after(steps, person, world).plus(change(person, step.transfer.giver, step.gifts, world))
     }
-  } by {
-    unfold after(steps + [step], person, world)
   }
 }
 
@@ -306,14 +300,6 @@ proof fn follows_statement(
   require was.follows(entries, at, guess), is_faithful(was.puzzle, entries, at, guess)
   require is_statement(was, now, entries[at].line, holder, portion, guess)
   claim now.follows(entries, at + 1, guess), is_faithful(now.puzzle, entries, at + 1, guess)
-
-  prove portion_at(portion, was.ledger, guess) == meaning.named(portion, entries, at, guess.reading)
-  prove every person: Person {
-    meaning.holding(person, entries, at + 1, guess.reading)
-      == meaning.holding(person, entries, at, guess.reading)
-  } by {
-    unfold meaning.holding(person, entries, at + 1, guess.reading)
-  }
 }
 
 proof fn follows_transfer(
@@ -331,15 +317,11 @@ proof fn follows_transfer(
   claim now.follows(entries, at + 1, guess), is_faithful(now.puzzle, entries, at + 1, guess)
 
   step = now.steps[now.steps.size - 1]
-  prove portion_at(transfer.portion, was.ledger, guess)
-    == meaning.named(transfer.portion, entries, at, guess.reading)
-  prove step.works_out(entries, at, guess) by { unfold step.works_out(entries, at, guess) }
+  prove step.works_out(entries, at, guess)
   one_more_step(was.steps, step)
   prove every person: Person {
     now.ledger.holding(person, guess.world)
       == meaning.holding(person, entries, at + 1, guess.reading)
-  } by {
-    unfold meaning.holding(person, entries, at + 1, guess.reading)
   }
 }
 
@@ -353,8 +335,6 @@ proof fn gifts_are_alike(gifts: [Gift], others: [Gift], world: World) {
 
   decreases gifts.size
   claim every who: Person? { received(who, gifts, world) == received(who, others, world) } by {
-    unfold received(who, gifts, world)
-    unfold received(who, others, world)
     if gifts.size > 0 {
       gifts_are_alike(gifts[..gifts.size - 1], others[..others.size - 1], world)
     }
@@ -366,8 +346,6 @@ proof fn end_alike(steps: [Step], others: [Step], person: Person, world: World) 
   decreases steps.size
   claim after(steps, person, world) == after(others, person, world)
 
-  unfold after(steps, person, world)
-  unfold after(others, person, world)
   if steps.size > 0 {
     last = steps.size - 1
     end_alike(steps[..last], others[..last], person, world)

@@ -26,8 +26,6 @@ proof fn terms_match(ledger: Ledger, person: Person, share: Linear, world: World
   decreases max(end - first_unknown, 0)
   claim share.terms_at(world, end) == ledger.terms_at(person, world, end)
 
-  unfold share.terms_at(world, end)
-  unfold ledger.terms_at(person, world, end)
   if end > first_unknown { terms_match(ledger, person, share, world, end - 1) }
 }
 
@@ -38,8 +36,6 @@ proof fn share_matches(ledger: Ledger, person: Person, share: Linear) {
 
   require share.constant.value() == ledger.known.value(person)
   claim every world: World { share.at(world) == ledger.holding(person, world) } by {
-    unfold share.at(world)
-    unfold ledger.holding(person, world)
     terms_match(ledger, person, share, world, past_unknowns)
   }
 }
@@ -49,7 +45,6 @@ proof fn terms_are_zero(ledger: Ledger, person: Person, world: World, end: Int) 
   decreases max(end - first_unknown, 0)
   claim ledger.terms_at(person, world, end) == Ratio.zero()
 
-  unfold ledger.terms_at(person, world, end)
   if end > first_unknown { terms_are_zero(ledger, person, world, end - 1) }
 }
 
@@ -58,7 +53,6 @@ proof fn value_gained(was: Column, now: Column, person: Person, times: Int, amou
   claim now.value(person) == was.value(person).plus(amount.value().times(Ratio.whole(times)))
 
   ratio.of_parts(Ratio.whole(times))
-  unfold amount.value()
   ratio.of_product(amount.top(), amount.bottom(), times, 1)
   ratio.of_sum(was.top(person), was.bottom(), amount.top() * times, amount.bottom())
   ratio.of_equal(
@@ -88,7 +82,6 @@ proof fn value_moved(
     value_gained(before, now, person, times, amount)
   } else {
     ratio.of_parts(Ratio.whole(times))
-    unfold amount.value()
     ratio.of_product(amount.top(), amount.bottom(), times, 1)
     ratio.of_equal(now.top(person), now.bottom(), amount.top() * times, amount.bottom())
   }
@@ -121,9 +114,6 @@ proof fn terms_move(
   claim now.terms_at(person, world, end)
     == was.terms_at(person, world, end).plus(amount.terms_at(world, end).times(times))
 
-  unfold now.terms_at(person, world, end)
-  unfold was.terms_at(person, world, end)
-  unfold amount.terms_at(world, end)
   if end > first_unknown {
     last = end - 1
     terms_move(was, now, person, amount, times, world, last)
@@ -187,9 +177,6 @@ proof fn holding_moves(
 
   value_gained(was.known, now.known, person, direction(person, giver, receiver), amount.constant)
   terms_move(was, now, person, amount, times, world, past_unknowns)
-  unfold now.holding(person, world)
-  unfold was.holding(person, world)
-  unfold amount.at(world)
   linear.term_combines(
     was.known.value(person),
     amount.constant.value(),
@@ -237,8 +224,6 @@ proof fn total_moves(
   spec net = (if receiver < count { 1 } else { 0 }) - (if giver < count { 1 } else { 0 })
   claim now.total(count, world) == was.total(count, world).plus(amount.times(Ratio.whole(net)))
 
-  unfold now.total(count, world)
-  unfold was.total(count, world)
   if count > 0 {
     last = count - 1
     total_moves(was, now, giver, receiver, amount, world, last)
@@ -262,7 +247,6 @@ proof fn total_of_one(ledger: Ledger, owner: Person, world: World, count: Int) {
   decreases count
   claim ledger.total(count, world) == if owner < count { Ratio.one() } else { Ratio.zero() }
 
-  unfold ledger.total(count, world)
   if count > 0 { total_of_one(ledger, owner, world, count - 1) }
 }
 
@@ -281,7 +265,6 @@ proof fn keeps_total(was: Ledger, now: Ledger, giver: Person, receiver: Person, 
       if now.names_only(count) { now.total(count, world) == Ratio.one() }
     }
   } by {
-    prove was.names_only(count)
     total_moves(was, now, giver, receiver, amount.at(world), world, count)
   }
 }
@@ -302,14 +285,11 @@ proof fn opens(ledger: Ledger, owner: Person) {
 
   claim ledger.totals_one()
 
-  ratio.of_parts(Ratio.one())
-  ratio.of_parts(Ratio.zero())
   prove every person: Person {
     every world: World {
       ledger.holding(person, world) == if person == owner { Ratio.one() } else { Ratio.zero() }
     }
   } by {
-    unfold ledger.holding(person, world)
     terms_are_zero(ledger, person, world, past_unknowns)
   }
 

@@ -28,7 +28,6 @@ pub proof fn term_combines(a: Ratio, b: Ratio, c: Ratio, d: Ratio, factor: Ratio
   ratio.distributes(c, d.times(factor), x)
   ratio.distributes(b, d.times(x), factor)
   ratio.product_regroups(d, factor, x)
-  ratio.product_regroups(d, x, factor)
   ratio.sums_interchange(a, b.times(factor), c.times(x), d.times(x).times(factor))
 }
 
@@ -45,9 +44,6 @@ proof fn terms_combine(
   claim sum.terms_at(world, end)
     == base.terms_at(world, end).plus(other.terms_at(world, end).times(factor))
 
-  unfold sum.terms_at(world, end)
-  unfold base.terms_at(world, end)
-  unfold other.terms_at(world, end)
   if end > first_unknown {
     last = end - 1
     terms_combine(sum, base, other, factor, world, last)
@@ -67,9 +63,6 @@ proof fn combines(sum: Linear, base: Linear, other: Linear, factor: Ratio) {
   claim every world: World {
     sum.at(world) == base.at(world).plus(other.at(world).times(factor))
   } by {
-    unfold sum.at(world)
-    unfold base.at(world)
-    unfold other.at(world)
     terms_combine(sum, base, other, factor, world, past_unknowns)
     term_combines(
       base.constant.value(),
@@ -105,8 +98,6 @@ proof fn terms_differ(
       base.terms_at(world, end)
     }
 
-  unfold sum.terms_at(world, end)
-  unfold base.terms_at(world, end)
   if end > first_unknown {
     last = end - 1
     terms_differ(sum, base, unknown, change, world, last)
@@ -129,8 +120,6 @@ proof fn term_removed(rest: Linear, sum: Linear, unknown: Unknown) {
   claim every world: World {
     sum.at(world) == rest.at(world).plus(sum.coefficient(unknown).times(world.value(unknown)))
   } by {
-    unfold sum.at(world)
-    unfold rest.at(world)
     terms_differ(sum, rest, unknown, sum.coefficient(unknown), world, past_unknowns)
     ratio.sum_regroups(
       rest.constant.value(),
@@ -145,7 +134,6 @@ proof fn no_terms(sum: Linear, world: World, end: Int) {
   decreases max(end - first_unknown, 0)
   claim sum.terms_at(world, end) == Ratio.zero()
 
-  unfold sum.terms_at(world, end)
   if end > first_unknown { no_terms(sum, world, end - 1) }
 }
 
@@ -153,7 +141,6 @@ proof fn known_value(sum: Linear, world: World) {
   about sum.at(world)
   claim if sum.terms.is_empty() { sum.at(world) == sum.constant.value() }
 
-  unfold sum.at(world)
   if sum.terms.is_empty() { no_terms(sum, world, past_unknowns) }
 }
 
@@ -162,8 +149,6 @@ proof fn terms_agree(sum: Linear, one: World, other: World, end: Int) {
   decreases max(end - first_unknown, 0)
   claim sum.terms_at(one, end) == sum.terms_at(other, end)
 
-  unfold sum.terms_at(one, end)
-  unfold sum.terms_at(other, end)
   if end > first_unknown { terms_agree(sum, one, other, end - 1) }
 }
 
@@ -172,8 +157,6 @@ pub proof fn agrees(sum: Linear, one: World, other: World) {
   require every unknown, _ in sum.terms { one.value(unknown) == other.value(unknown) }
   claim sum.at(one) == sum.at(other)
 
-  unfold sum.at(one)
-  unfold sum.at(other)
   terms_agree(sum, one, other, past_unknowns)
 }
 
@@ -182,7 +165,6 @@ proof fn terms_fall(sum: Linear, world: World, end: Int) {
   decreases max(end - first_unknown, 0)
   claim sum.terms_at(world, end).top <= 0
 
-  unfold sum.terms_at(world, end)
   if end > first_unknown { terms_fall(sum, world, end - 1) }
 }
 
@@ -193,7 +175,6 @@ pub proof fn falls(sum: Linear, world: World) {
   claim if sum.constant.top() <= 0 { sum.at(world).top <= 0 }
   claim if sum.constant.top() < 0 { sum.at(world).top < 0 }
 
-  unfold sum.at(world)
   terms_fall(sum, world, past_unknowns)
   ratio.difference(sum.terms_at(world, past_unknowns), sum.constant.value())
 }

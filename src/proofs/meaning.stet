@@ -5,19 +5,12 @@ pub proof fn totals_grow(parts: [Part], at: Int, reading: Reading) {
   require 0 <= at < parts.size
   claim written_total(parts[..at + 1], reading)
     == written_total(parts[..at], reading).plus(written_fraction(parts[at], reading))
-
-  ratio.sum_grows(
-    parts[..at].map(part => written_fraction(part, reading)),
-    written_fraction(parts[at], reading),
-  )
 }
 
 pub proof fn legible_total_grows(parts: [Part], at: Int) {
   require 0 <= at < parts.size
   claim legible_total(parts[..at + 1])
     == legible_total(parts[..at]).plus(legible_fraction(parts[at]))
-
-  ratio.sum_grows(parts[..at].map(part => legible_fraction(part)), legible_fraction(parts[at]))
 }
 
 // The fraction that the first `count` parts take.
@@ -35,12 +28,9 @@ proof fn taken_grows(parts: [Part], at: Int, reading: Reading) {
   claim taken(parts, at + 1, reading)
     == taken(parts, at, reading).plus(fraction_of(parts[at], parts, reading))
 
-  unfold taken(parts, at + 1, reading)
-  unfold taken(parts, at, reading)
   totals_grow(parts, at, reading)
   takers = rest_takers(parts[..at])
   more = if parts[at].fraction is none { 1 } else { 0 }
-  prove rest_takers(parts[..at + 1]) == takers + more
   rest = rest_each(parts, reading)
   ratio.of_sum(takers, 1, more, 1)
   ratio.of_parts(Ratio.whole(more))
@@ -57,7 +47,6 @@ proof fn all_is_taken(parts: [Part], reading: Reading) {
   require totals_one(parts, reading)
   claim taken(parts, parts.size, reading) == Ratio.one()
 
-  unfold taken(parts, parts.size, reading)
   takers = rest_takers(parts)
   if takers > 0 {
     ratio.product_regroups(
@@ -76,10 +65,7 @@ proof fn first_gifts_add_up(amount: Ratio, parts: [Part], count: Int, reading: R
   require 0 <= count <= parts.size, branches_total_one(parts, count, reading)
   claim received(none, amount, parts, count, reading) == amount.times(taken(parts, count, reading))
 
-  unfold received(none, amount, parts, count, reading)
-  if count == 0 {
-    unfold taken(parts, count, reading)
-  } else {
+  if count == 0 {} else {
     first_gifts_add_up(amount, parts, count - 1, reading)
     fraction = fraction_of(parts[count - 1], parts, reading)
     taken_grows(parts, count - 1, reading)

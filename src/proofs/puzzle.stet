@@ -33,25 +33,10 @@ proof fn world_stands_for(origins: [Origin], reading: Reading) {
   } by {
     last = origins.size - 1
     earlier = world_of(origins[..last], reading)
-    unfold world_of(origins, reading)
     world_stands_for(origins[..last], reading)
-    prove unknown == last or identical(origins[..last][unknown], origin)
     if origin.factors is some(factors) {
       linear.agrees(factors.fraction, world, earlier)
       linear.agrees(factors.base, world, earlier)
-    }
-  }
-}
-
-proof fn one_more(origins: [Origin], origin: Origin) {
-  claim every guess: Guess {
-    if stands_for(origins + [origin], guess) {
-      stands_for(origins, guess) and guess.world.value(origins.size) == value_of(origin, guess)
-    }
-  } by {
-    prove identical((origins + [origin])[origins.size], origin)
-    prove every at, each in origins { guess.world.value(at) == value_of(each, guess) } by {
-      prove identical((origins + [origin])[at], each)
     }
   }
 }

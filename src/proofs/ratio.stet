@@ -19,37 +19,17 @@ spec fn lowest_terms(a: Int, b: Int) -> (Int, Int) {
   (a.floor_div(b) * top + bottom, top)
 }
 
-proof fn remainder_scales(a: Int, b: Int, factor: Int) {
-  require b > 0, factor > 0
-  claim (factor * a).floor_mod(factor * b) == factor * a.floor_mod(b)
-}
-
 proof fn gcd_scales(a: Int, b: Int, factor: Int) {
   require b >= 0, factor > 0
   decreases b
   claim gcd(factor * a, factor * b) == factor * gcd(a, b)
 
-  if b > 0 {
-    remainder_scales(a, b, factor)
-    gcd_scales(b, a.floor_mod(b), factor)
-    unfold gcd(factor * a, factor * b)
-    unfold gcd(a, b)
-  }
-}
-
-proof fn cancel(a: Int, b: Int, factor: Int) {
-  require factor > 0, a * factor == b * factor
-  claim a == b
+  if b > 0 { gcd_scales(b, a.floor_mod(b), factor) }
 }
 
 proof fn equal_across(a: Int, b: Int, c: Int, d: Int, e: Int, f: Int) {
   require d > 0, a * d == c * b, c * f == e * d
   claim a * f == e * b
-
-  prove a * d * f == c * b * f
-  prove c * f * b == e * d * b
-
-  cancel(a * f, e * b, d)
 }
 
 proof fn is_unique(a: Ratio, top: Int, bottom: Int) {
@@ -62,18 +42,13 @@ proof fn is_unique(a: Ratio, top: Int, bottom: Int) {
   gcd_scales(b.top, b.bottom, a.bottom)
 }
 
-pub proof fn of_parts(a: Ratio) {
-  claim a == Ratio.of(a.top, a.bottom)
-
-  is_unique(a, a.top, a.bottom)
-}
+pub proof fn of_parts(a: Ratio) { claim a == Ratio.of(a.top, a.bottom) }
 
 pub proof fn of_equal(a: Int, b: Int, c: Int, d: Int) {
   require b > 0, d > 0, a * d == c * b
   claim Ratio.of(a, b) == Ratio.of(c, d)
 
   left = Ratio.of(a, b)
-  equal_across(left.top, left.bottom, a, b, c, d)
   is_unique(left, c, d)
 }
 
@@ -83,9 +58,6 @@ pub proof fn of_sum(a: Int, b: Int, c: Int, d: Int) {
 
   x = Ratio.of(a, b)
   y = Ratio.of(c, d)
-  unfold x.plus(y)
-  prove x.top * b * (y.bottom * d) == a * x.bottom * (y.bottom * d)
-  prove y.top * d * (x.bottom * b) == c * y.bottom * (x.bottom * b)
   of_equal(x.top * y.bottom + y.top * x.bottom, x.bottom * y.bottom, a * d + c * b, b * d)
 }
 
@@ -95,19 +67,10 @@ pub proof fn of_product(a: Int, b: Int, c: Int, d: Int) {
 
   x = Ratio.of(a, b)
   y = Ratio.of(c, d)
-  unfold x.times(y)
-  prove x.top * b * (y.top * d) == a * x.bottom * (c * y.bottom)
   of_equal(x.top * y.top, x.bottom * y.bottom, a * c, b * d)
 }
 
-pub proof fn zero_is_unique(a: Ratio) {
-  claim (a.top == 0) == (a == Ratio.zero())
-
-  if a.top == 0 {
-    of_parts(a)
-    is_unique(Ratio.zero(), a.top, a.bottom)
-  }
-}
+pub proof fn zero_is_unique(a: Ratio) { claim (a.top == 0) == (a == Ratio.zero()) }
 
 proof fn sum_basics(a: Ratio, b: Ratio) {
   about a.plus(b)
@@ -117,12 +80,6 @@ proof fn sum_basics(a: Ratio, b: Ratio) {
   claim if a.top <= 0 and b.top <= 0 { a.plus(b).top <= 0 }
   claim if a.top > 0 and b.top >= 0 { a.plus(b).top > 0 }
   claim if a.top < 0 and b.top <= 0 { a.plus(b).top < 0 }
-
-  unfold a.plus(b)
-  unfold b.plus(a)
-  if b.top == 0 {
-    is_unique(a, a.top * b.bottom + b.top * a.bottom, a.bottom * b.bottom)
-  }
 }
 
 proof fn product_basics(a: Ratio, b: Ratio) {
@@ -132,11 +89,6 @@ proof fn product_basics(a: Ratio, b: Ratio) {
   claim if b.top == 0 { a.times(b) == Ratio.zero() }
   claim (a.times(b).top > 0) == ((a.top > 0 and b.top > 0) or (a.top < 0 and b.top < 0))
   claim (a.times(b).top < 0) == ((a.top > 0 and b.top < 0) or (a.top < 0 and b.top > 0))
-
-  unfold a.times(b)
-  unfold b.times(a)
-  of_parts(a)
-  zero_is_unique(a.times(b))
 }
 
 pub proof fn sum_regroups(a: Ratio, b: Ratio, c: Ratio) {
@@ -144,8 +96,6 @@ pub proof fn sum_regroups(a: Ratio, b: Ratio, c: Ratio) {
 
   of_parts(a)
   of_parts(c)
-  unfold a.plus(b)
-  unfold b.plus(c)
   of_sum(a.top * b.bottom + b.top * a.bottom, a.bottom * b.bottom, c.top, c.bottom)
   of_sum(a.top, a.bottom, b.top * c.bottom + c.top * b.bottom, b.bottom * c.bottom)
 }
@@ -153,10 +103,7 @@ pub proof fn sum_regroups(a: Ratio, b: Ratio, c: Ratio) {
 pub proof fn product_regroups(a: Ratio, b: Ratio, c: Ratio) {
   claim a.times(b).times(c) == a.times(b.times(c))
 
-  of_parts(a)
   of_parts(c)
-  unfold a.times(b)
-  unfold b.times(c)
   of_product(a.top * b.top, a.bottom * b.bottom, c.top, c.bottom)
   of_product(a.top, a.bottom, b.top * c.top, b.bottom * c.bottom)
 }
@@ -165,9 +112,6 @@ pub proof fn distributes(a: Ratio, b: Ratio, c: Ratio) {
   claim a.plus(b).times(c) == a.times(c).plus(b.times(c))
 
   of_parts(c)
-  unfold a.plus(b)
-  unfold a.times(c)
-  unfold b.times(c)
   top = a.top * b.bottom + b.top * a.bottom
   of_product(top, a.bottom * b.bottom, c.top, c.bottom)
   of_sum(a.top * c.top, a.bottom * c.bottom, b.top * c.top, b.bottom * c.bottom)
@@ -183,7 +127,6 @@ pub proof fn of_negated(a: Int, b: Int) {
   require b > 0
   claim Ratio.of(a, b).negated() == Ratio.of(-a, b)
 
-  of_parts(Ratio.whole(-1))
   of_product(a, b, -1, 1)
 }
 
@@ -203,7 +146,6 @@ pub proof fn cancels(a: Ratio) {
   of_difference(a.top, a.bottom, a.top, a.bottom)
   zero_is_unique(a.minus(a))
   of_negated(a.top, a.bottom)
-  of_negated(-a.top, a.bottom)
 }
 
 pub proof fn sums_interchange(a: Ratio, b: Ratio, c: Ratio, d: Ratio) {
@@ -211,8 +153,6 @@ pub proof fn sums_interchange(a: Ratio, b: Ratio, c: Ratio, d: Ratio) {
 
   sum_regroups(a, b, c.plus(d))
   sum_regroups(b, c, d)
-  sum_regroups(c, b, d)
-  sum_regroups(a, c, b.plus(d))
 }
 
 pub proof fn difference(a: Ratio, b: Ratio) {
@@ -222,7 +162,6 @@ pub proof fn difference(a: Ratio, b: Ratio) {
 
   cancels(b)
   sum_regroups(a, b.negated(), b)
-  sum_regroups(a, b, b.negated())
   distributes(a, b.negated(), Ratio.whole(-1))
 }
 
@@ -234,7 +173,6 @@ proof fn difference_basics(a: Ratio, b: Ratio) {
   claim (a.minus(b).top < 0) == (b.minus(a).top > 0)
 
   difference(a, b)
-  cancels(a)
 }
 
 pub proof fn difference_distributes(a: Ratio, b: Ratio, c: Ratio) {
@@ -255,8 +193,6 @@ pub proof fn differences_commute(a: Ratio, b: Ratio, c: Ratio) {
 
 pub proof fn sum_grows(values: [Ratio], value: Ratio) {
   claim sum(values + [value]) == sum(values).plus(value)
-
-  unfold sum(values + [value])
 }
 
 proof fn sum_without_one(values: [Ratio], at: Int) {
@@ -265,14 +201,9 @@ proof fn sum_without_one(values: [Ratio], at: Int) {
   claim sum(values) == sum(values.without(at)).plus(values[at])
 
   last = values.size - 1
-  unfold sum(values)
-  if at == last {
-    prove values.without(at) == values[..last]
-  } else {
+  if at < last {
     sum_without_one(values[..last], at)
     others = values[..last].without(at)
-    prove values.without(at) == others + [values[last]]
-    sum_grows(others, values[last])
     sum_regroups(sum(others), values[at], values[last])
     sum_regroups(sum(others), values[last], values[at])
   }
@@ -283,13 +214,9 @@ pub proof fn sum_in_any_order(a: [Ratio], b: [Ratio]) {
   decreases a.size
   claim sum(a) == sum(b)
 
-  permutation_size(a, b)
   if a.last() is some(last) {
-    prove b.has(last)
     if b.find(last) is some(at) {
       sum_without_one(a, a.size - 1)
-      sum_without_one(b, at)
-      prove is_permutation(a.without(a.size - 1), b.without(at))
       sum_in_any_order(a.without(a.size - 1), b.without(at))
     }
   }

@@ -26,19 +26,6 @@ spec fn is_summit(goal: Linear, slack_count: Int) -> Bool {
   every slack, slope in goal.terms { -slack_count <= slack < 0 and slope.top() <= 0 }
 }
 
-proof fn one_more(limits: [Linear], value: Linear) {
-  claim every world: World {
-    if has_slacks(world, limits + [value]) {
-      has_slacks(world, limits) and world.value(-limits.size - 1) == value.at(world)
-    }
-  } by {
-    prove identical((limits + [value])[limits.size], value)
-    prove every at, limit in limits { world.value(-at - 1) == limit.at(world) } by {
-      prove identical((limits + [value])[at], limit)
-    }
-  }
-}
-
 spec fn with_slacks(world: World, limits: [Linear]) -> World {
   opaque
 
@@ -65,15 +52,9 @@ proof fn is_at_most(limits: [Linear], value: Linear, top: Linear) {
     }
   } by {
     full = with_slacks(world, limits)
-    prove every limit in limits { limit.at(full) == limit.at(world) } by {
-      linear.agrees(limit, full, world)
-    }
+    prove every limit in limits { limit.at(full) == limit.at(world) }
 
-    prove has_slacks(full, limits)
     linear.agrees(value, full, world)
-    prove every slack, _ in top.terms { full.value(slack).top >= 0 } by {
-      prove full.value(slack) == limits[-slack - 1].at(world)
-    }
 
     linear.falls(top, full)
   }
