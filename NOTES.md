@@ -17,7 +17,8 @@
 1. All shares, including unresolved ones, always total exactly one.
 2. Shares are exact. What a transfer takes from its giver is what its receivers get, with nothing
    rounded, and nobody else's share moves.
-3. A transfer larger than its giver's holding is flagged, and never silently reduced.
+3. A transfer that names or hands out more than its giver holds is flagged, and never silently
+   reduced.
 4. An illegible fraction is filled in only when the documents force a single value.
 5. A line that can't be understood stops the run. It's never skipped or guessed at.
 
@@ -37,11 +38,15 @@
 - Parts that total more than one are flagged and given as written, and those who share the rest get
   nothing. Parts that total less, with nobody to take the rest, are flagged, and the remainder stays
   with the giver, or for the opening with "(unassigned)". A rest of nothing is flagged too.
+- If a deed's named and handed-out amounts differ, its flag gives the one that's more surely too
+  large, or else the larger.
 - A list with an illegible part is taken to add up: to exactly one, or to at most one if someone takes
   the rest. So the other parts may force it.
 - A statement that disagrees with known shares is flagged, and changes nothing.
 - When lines contradict each other about an unknown, every line that shares an unknown with them,
   directly or through other lines, goes unused. Unrelated fractions are still filled in.
+- A conflict is flagged on the last of its lines. If that's a branch's, the whole deed counts as
+  flagged.
 - Owners are listed by name. Someone whose share is zero isn't listed, and has no chain.
 - A chain of title has what the owner received and gave, and how each earlier giver came by it. It
   leaves out a predecessor's transfers to others unless they're flagged, and a share that someone

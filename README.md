@@ -86,21 +86,47 @@ than it need be, and a fraction that only nonlinear equations would force stays 
 
 ## What's proved, and what's only tested
 
-Proved, for all inputs:
-- The ledger that the shares come from always totals exactly one, whatever the unknowns are.
-- Moving an amount in that ledger takes exactly that much from the giver, adds exactly that much to
-  the receiver and changes nobody else's share, even if the giver held less.
-- If a transfer's amount and its giver's holding are both known, and the amount is larger, the
-  transfer gets a flag.
-- Adding, subtracting, multiplying and dividing fractions is exact, and so is telling which of two
-  is larger. That reducing one leaves no remainder is checked on every call. That it ends in lowest
-  terms, which telling equal fractions relies on, is only tested.
+The proofs begin with the entries as they were parsed, and end with the findings that the report is
+printed from. They compare those with src/meaning.stet, which works out the shares plainly from a
+*reading*: a value from 0 to 1 for each illegible fraction. The documents *allow* a reading if it
+makes every line about an unknown true, apart from lines that a flagged conflict set aside. The main
+claims are on `examine`, in src/findings.stet.
 
-Only tested: reading the deeds, working out each amount and each branch's part, reading the shares
-out of the ledger and printing them, the chains of title, solving and bounding the unknowns, and
-judging a transfer that depends on one. Besides examples, the tests make up true histories, blot
-out some fractions, and check that every value that's filled in is the true one, that every range
-holds the truth, and that every transfer that's really too large is flagged.
+Proved, for all deeds:
+- The listed owners' shares total exactly one, whatever the unknowns are, and so do the ledger's.
+- A fraction that's filled in has that value in every allowed reading, and every range holds the
+  value that each of them gives.
+- In every allowed reading, each listed owner has the share that the deeds give them, and nobody
+  else has any. So each gift of each branch is moved in full, before and after filling in, even if
+  its giver held less. If a deed's lists each total one, its gifts add up to just what it names.
+- If, in any allowed reading, a deed names or hands out more than its giver holds, its line gets a
+  flag about that giver and that holding. So it does whenever both amounts are known. An amount
+  that's called too much is more than the holding, for every value that's left to the unknowns.
+- The lines of a conflict can't all be true, in any reading.
+- A chain of title has no gap: it has the owner's gifts and receipts, each earlier giver's receipts,
+  and their flagged transfers, back to where each is recorded as having held nothing. That this
+  record is right, and that a chain is in order and has nothing more, is only tested.
+- Adding, subtracting, multiplying, dividing and comparing fractions is exact.
+
+The proofs are about runs that finish, and don't rule out a crash or a very long run. Nor do they
+say that some reading is allowed: a contradiction that only nonlinear equations show goes unnoticed.
+
+Checked on every call: that reducing a fraction leaves no remainder, that everyone in the ledger has
+a name, that a product comes after its factors, and that the search for a range ends at a bound.
+
+Only tested:
+- Reading the deeds, putting them in order of date, and refusing a line that can't be understood.
+- Printing the report, with "rests on flagged", and the exit codes.
+- That a fraction which linear equations force does get filled in, that the lines cited for it are
+  enough, and that ranges are tight.
+- That a conflict sets aside the lines related to it, and no others.
+- The flags on lists and on statements, and that a sound transfer gets no flag.
+- That fractions end in lowest terms, and that the common denominator is the least one.
+
+Besides examples, the tests make up histories with nested lists that may not total one, repeated
+illegible names, statements about others' shares, lies, and dates out of order. A plain model plays
+each one out, and is compared with the flags, owners and chains. It also tries every reading in
+quarters, and checks what's filled in, cited and blamed against each.
 
 ## Size
 
