@@ -98,3 +98,9 @@ test "a spoiled line stops the run, wherever it is" (seed: u64, length: Length, 
   lines[at].add(each(" 1/2", " ?", " to Bert to"))
   expect refusal(lines.join("\n")).starts_with("{at + 1}: ")
 }
+
+test "a no-break space doesn't move an heir out of her branch" {
+  lines = "  Bert\n  the Roths:\n    Carl\n  \u{a0}\u{a0}Dora"
+  expect refusal("{opening}1901-01-01 Anna leaves her share to\n{lines}")
+    .starts_with("6: this isn't lined up")
+}
