@@ -104,3 +104,21 @@ test "a no-break space doesn't move an heir out of her branch" {
   expect refusal("{opening}1901-01-01 Anna leaves her share to\n{lines}")
     .starts_with("6: this isn't lined up")
 }
+
+test "another kind of space never changes which list a line is in" (
+  seed: u64,
+  length: Length,
+  choice: u16,
+) {
+  var lines = stories.story(seed, length, label_count: 0).lines
+  plain = parse(lines.join("\n"))
+  space = each("\t", "\u{a0}", "\u{2003}", "\u{202f}", "\u{3000}")
+  expect parse(lines.join("\n").replace(" ", space)) == plain
+
+  indented = List.filled_by(lines.size, at => at).filter(at => lines[at].starts_with(" "))
+  at = indented[Int(choice) % indented.size]
+  kept = each(0..lines[at].skip(0, " "))
+  lines[at] = lines[at][..kept] + lines[at][kept..].replace(" ", space)
+  mixed = parse(lines.join("\n")) catch _ { return }
+  expect mixed == plain
+}
