@@ -27,6 +27,7 @@
   written. Namesakes need telling apart, as in `John Roth (1850)`.
 - A name begins with a letter. One with a fraction or a keyword in it is refused, and so is a person's
   with `and`, a comma or a semicolon, since that's likely to be several people. Write `&` for a firm.
+- Any kind of space indents a line, but the lines of one list have to be indented with the same ones.
 - Only the first line that can't be understood is reported.
 - Nobody can transfer a fraction of someone else's share.
 - Each entry sees the shares that the one before it left, even on the same day. So two sales of

@@ -9,7 +9,6 @@ pub data Line { number: Int, indent: Str, words: List<Str>, source: Str }
 
 pub fn Line.mistake(self, message: Str) -> Mistake { Mistake { line: @number, message } }
 
-const blanks = ascii_set(" \t")
 const remark_starts = ascii_set("#[")
 
 // Leaves out the lines that are blank, or only a comment.
@@ -57,7 +56,7 @@ fn read_line(number: Int, text: Str) -> Line {
   }
 
   end = text.find_in(remark_starts) else text.size
-  indent = text[..text.skip(0, blanks)]
+  (indent, _) = unicode.split_prefix_where(text, char => char.is_space())
   line = Line { number, indent, words: unicode.words(text[..end]), source: "" }
   cited = text[end..].strip_prefix("[") else return line
   (source, some(after)) = cited.cut(']') else fail line.mistake("the [ has no ]")
