@@ -122,3 +122,10 @@ test "another kind of space never changes which list a line is in" (
   mixed = parse(lines.join("\n")) catch _ { return }
   expect mixed == plain
 }
+
+test "a statement doesn't measure its holder by the holder's own share" {
+  sale = "1901-01-01 Anna sells ? of her share to Carl\n"
+  portion = each("1/2 of her share", "her share", "? of his share", "1/2 of CARL's share")
+  expect refusal("{opening}{sale}1902-01-01 Carl holds {portion}")
+    .starts_with("3: this compares Carl's share with itself")
+}
