@@ -54,6 +54,16 @@ fn Parser.entry(edit self, block: Block) -> Entry {
 }
 
 fn Parser.act(edit self, block: Block, words: [Str]) -> Act {
+  // A transfer is never of someone else's share. A statement is never of the holder's own, since
+  // that could only say nothing, or force the share to be zero.
+  claim if succeeds {
+    match result {
+      :transfer(transfer) =>
+        transfer.portion.base is :whole or transfer.portion.base == :share_of(transfer.giver)
+      :statement(holder, portion) => portion.base != :share_of(holder)
+    }
+  }
+
   line = block.head
   if words is ["the", "whole", "belongs", "to", ..] {
     portion = Portion { fraction: :legible(Fraction.one()), base: :whole }
