@@ -72,7 +72,7 @@ in the order of the file. Date an inheritance by the death, and not by the will.
 - **A portion** always says what it's a fraction of: `1/4 of the whole`, or `1/4 of her share` (or
   `his`, `their`, `its` or `Anna's`), which is the share just before that entry. `the whole` and
   `her share` alone mean all of it. A statement may name someone else's share, as in
-  `Carl holds 1/2 of Dora's share`.
+  `Carl holds 1/2 of Dora's share`, but not the holder's own, so it never says `her share`.
 - **The receivers** are one name, or a list indented below. In a list, `1/3 to Dora` takes a third
   of what's being divided. Those with no fraction, or with `rest to`, share the rest equally. A
   name that ends with a colon is a family branch, and its own list is indented below it.

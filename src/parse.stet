@@ -94,7 +94,14 @@ fn Parser.statement(edit self, block: Block, holder: Person, words: [Str]) -> Ac
     return :statement(holder, Portion { fraction: :legible(Fraction.zero()), base: :whole })
   }
 
-  :statement(holder, @portion(block.head, holder, words))
+  portion = @portion(block.head, holder, words)
+  if portion.base == :share_of(holder) {
+    fail block.head.mistake(
+      "this compares {@names[holder]}'s share with itself. Name whose share is meant"
+    )
+  }
+
+  :statement(holder, portion)
 }
 
 fn verb_of(word: Str) -> Verb? {

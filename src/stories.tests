@@ -187,7 +187,7 @@ fn Author.write_entry(edit self, line: Int, year: Int) {
     paper.heirs = @write_heirs(depth: 1)
   } else {
     other = @anyone()
-    if shares[other].is_positive() and @one_in(2) { paper.share_of = other }
+    if other != person and shares[other].is_positive() and @one_in(2) { paper.share_of = other }
     part = if paper.share_of is none { shares[person] } else { shares[person].over(shares[other]) }
     is_lie = part.is_negative() or @one_in(6)
     paper.fraction = if is_lie { @number(most_sixths: 6) } else { :legible(part) }
