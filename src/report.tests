@@ -414,3 +414,20 @@ test "a value cites the list that bounds a fraction of it" {
     """
   expect section("ILLEGIBLE", entries)[0] == "line 3 ?y is 0, forced by lines 3, 8"
 }
+
+test "heirs who take the same illegible part of an unknown share get the same amount" {
+  entries = halves + """
+    1910-01-01 Anna sells ?x of her share to Carl
+    1920-01-01 Carl leaves his share to
+      ?y to Dora
+      ?y to Emil
+      Fritz
+    1930-01-01 Dora holds 1/8 of the whole
+
+    """
+  expect section("OWNERS", entries).has("Emil 1/8")
+  expect section("ILLEGIBLE", "{entries}1931-01-01 Fritz holds 1/8 of the whole")
+    == ["line 3 ?x is 3/4, forced by lines 8, 9", "line 5 ?y is 1/3, forced by lines 8, 9"]
+  expect section("FLAGGED", "{entries}1931-01-01 Emil holds 1/5 of the whole")
+    == ["line 9: This contradicts line 8. Nothing is filled in from lines 8, 9."]
+}
