@@ -3,6 +3,8 @@
 // second one would fit fails here, as does a line that's blamed when it could be true.
 import ./findings { Findings }
 import ./flags { Flag }
+import ./history
+import ./parse
 import ./region { Range }
 import ./stories { Deed, Length, Played, labels, names, ratio }
 
@@ -148,5 +150,19 @@ test "the report prints a value for just the fractions that are forced" (
     }
 
     expect rows.count(row => row.starts_with("line {origin.line} {origin.name} is {said}")) == 1
+  }
+}
+
+// Otherwise a statement about one of them would say nothing about the other.
+test "gifts that a deed words alike are carried as the same amount" (seed: u64, length: Length) {
+  story = stories.story(seed, length, label_count: each(1..=3))
+  for step in history.trace(parse.parse(story.lines.join("\n"))).steps {
+    for gift in step.gifts {
+      for other in step.gifts {
+        if gift.route.map(turn => turn.fraction) == other.route.map(turn => turn.fraction) {
+          expect gift.amount == other.amount
+        }
+      }
+    }
   }
 }
