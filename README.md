@@ -81,8 +81,9 @@ in the order of the file. Date an inheritance by the death, and not by the will.
 - **A citation** in square brackets may end a dated line. `#` begins a comment.
 
 An illegible fraction of a share that's itself unknown isn't linear. The report calls that amount
-`amount(LINE)`, and solves it further once either factor is known. Until then a range may be wider
-than it need be, and a fraction that only nonlinear equations would force stays unknown.
+`amount(LINE)`, by the first line that has those two factors, and solves it further once either is
+known. Until then a range may be wider than it need be, and a fraction that only nonlinear equations
+would force stays unknown.
 
 ## What's proved, and what's only tested
 

@@ -140,6 +140,7 @@ pub fn Puzzle.fraction(edit self, line: Int, written: Written) -> Linear {
   }
 }
 
+// The same factors give the same unknown, so what's said of one such amount holds for them all.
 pub fn Puzzle.multiply(edit self, line: Int, factors: Factors) -> Linear {
   claim @extends(old self) and @says_no_more(old self)
   claim every guess: Guess {
@@ -147,6 +148,14 @@ pub fn Puzzle.multiply(edit self, line: Int, factors: Factors) -> Linear {
   }
 
   if factors.product() is some(product) { return product }
+  for unknown, origin in @origins {
+    if origin.factors is some(earlier) and earlier == factors {
+      proof linear.equal_everywhere(earlier.fraction, factors.fraction)
+      proof linear.equal_everywhere(earlier.base, factors.base)
+      return Linear.unknown(unknown)
+    }
+  }
+
   product = @add_unknown(Origin { name: "amount({line})", line, factors })
   @add(:product(factors, product))
   product

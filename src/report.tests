@@ -429,5 +429,5 @@ test "heirs who take the same illegible part of an unknown share get the same am
   expect section("ILLEGIBLE", "{entries}1931-01-01 Fritz holds 1/8 of the whole")
     == ["line 3 ?x is 3/4, forced by lines 8, 9", "line 5 ?y is 1/3, forced by lines 8, 9"]
   expect section("FLAGGED", "{entries}1931-01-01 Emil holds 1/5 of the whole")
-    == ["line 9: This contradicts line 8. Nothing is filled in from lines 8, 9."]
+    == ["line 9: This contradicts line 8. Nothing is filled in from lines 4, 8, 9."]
 }
