@@ -431,3 +431,14 @@ test "heirs who take the same illegible part of an unknown share get the same am
   expect section("FLAGGED", "{entries}1931-01-01 Emil holds 1/5 of the whole")
     == ["line 9: This contradicts line 8. Nothing is filled in from lines 4, 8, 9."]
 }
+
+test "a later line that rules out a deficit clears a sale from that share" {
+  entries = halves + """
+    1910-01-01 Anna sells ?x of the whole to Carl
+    1911-01-01 Anna sells ?y of her share to Dora
+    1912-01-01 Bert sells ?z of the whole to Carl
+    1920-01-01 Carl holds 1/4 of the whole
+    """
+  expect section("FLAGGED", entries) == []
+  expect section("OWNERS", entries).has("Dora ?/4 = (4 × amount(4))/4, between 0 and 1/2")
+}
