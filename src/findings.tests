@@ -208,3 +208,33 @@ test "false statements never break the total" (events: Events, lies: List<(u8, W
   expect found.owners.total().known()?.numerator == found.owners.denominator
   expect report.write(found).contains("Total")
 }
+
+// Sales of illegible fractions, and then true statements. A statement may be illegible too.
+test "a sale from a share that can't be negative is never in doubt" (
+  sales: List<(Who, Who, Count, Bool)>,
+  surveys: List<(Who, Bool)>,
+) {
+  var model = Model { blots: true }
+  for (giver, buyer, count, is_of_share) in sales.first_items(5) {
+    size = Twelfths { count: if is_of_share { count } else { count / 3 }, is_blotted: true }
+    model.happen(:sale(Source { giver, size, is_of_share }, buyer))
+  }
+
+  for (who, is_blotted) in surveys.first_items(3) {
+    if not is_blotted {
+      model.happen(:survey(who))
+    } else if 0 <= model.shares[who] <= whole {
+      model.lines.push("1900-01-01 {names[who]} holds ? of the whole")
+    }
+  }
+
+  found = model.examined()
+  var region = solve.solve(found.history.puzzle).region
+  for step in found.history.steps {
+    if step.transfer.portion.base is :share_of(_) and not region.can_be_negative(step.held) {
+      expect not found.flags.any(
+        flag => flag.line == step.line and flag.problem is :doubtful(_, _, _)
+      )
+    }
+  }
+}
