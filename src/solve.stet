@@ -189,8 +189,8 @@ fn bound(puzzle: Puzzle, lines: Set<Int>, equations: Equations) -> Bounds {
     if fits(puzzle, world, lines) and equations.hold_in(world) { succeeds and result.has(world) }
   }
 
-  var bounds = Bounds {}
-  for fact in puzzle.facts {
+  var bounds = Bounds {}, loose = Set<Int>()
+  for at, fact in puzzle.facts {
     invariant every world: World {
       if fits(puzzle, world, lines) and equations.hold_in(world) { bounds.has(world) }
     }
@@ -200,7 +200,10 @@ fn bound(puzzle: Puzzle, lines: Set<Int>, equations: Equations) -> Bounds {
         bounds.restrict(equations.derive(fraction))
         bounds.restrict(equations.derive(Linear.one().minus(fraction)))
       }
-      :product(factors, value) => bounds.enclose_product(equations, factors, value)
+      :product(factors, value) => {
+        is_loose = bounds.enclose_product(equations, factors, value)
+        if is_loose { loose.add(at) }
+      }
       :limit(line, not_negative) => if lines.has(line) {
         bounds.restrict(equations.derive(not_negative).citing(Set.of([line])))
       }
@@ -208,14 +211,46 @@ fn bound(puzzle: Puzzle, lines: Set<Int>, equations: Equations) -> Bounds {
     }
   }
 
+  bounds.tighten(puzzle, equations, loose)
   bounds
+}
+
+// `loose` has the positions of the products whose base could be negative, by the facts before them.
+// A later fact may rule that out, and then the product is enclosed again, which may do so for
+// another.
+fn Bounds.tighten(edit self, puzzle: Puzzle, equations: Equations, loose: Set<Int>) {
+  claim every world: World {
+    if (old self).has(world) and equations.hold_in(world) and multiplies(puzzle, world) {
+      succeeds and @has(world)
+    }
+  }
+
+  var waiting = copy loose
+  while not waiting.is_empty() {
+    before = waiting.size
+    for at, fact in puzzle.facts {
+      :product(factors, value) = fact else continue
+      if waiting.has(at) and not @region.can_be_negative(equations.resolve(factors.base)) {
+        _ = @enclose_product(equations, factors, value)
+        waiting.swap_remove(at)
+      }
+    }
+
+    if waiting.size == before { return }
+  }
 }
 
 // Keeps an unsolved product between two linear bounds. With the fraction f from `low` to `high` and
 // the base b no less than `least`, neither (f - low) × (b - least) nor (high - f) × (b - least) is
 // negative, and both are linear in f, b and their product. For a base that's never negative, this
-// says at least that a fraction of it is from nothing to all of it.
-fn Bounds.enclose_product(edit self, equations: Equations, factors: Factors, product: Linear) {
+// says at least that a fraction of it is from nothing to all of it. Returns true if the bounds are
+// looser than that, since the base can be negative.
+fn Bounds.enclose_product(
+  edit self,
+  equations: Equations,
+  factors: Factors,
+  product: Linear,
+) -> Bool {
   claim every world: World {
     if (old self).has(world)
         and equations.hold_in(world)
@@ -226,7 +261,7 @@ fn Bounds.enclose_product(edit self, equations: Equations, factors: Factors, pro
 
   Derived { value: fraction, lines: fraction_lines } = equations.derive(factors.fraction)
   Derived { value: base, lines: base_lines } = equations.derive(factors.base)
-  if fraction.known() is not none or base.known() is not none { return }
+  if fraction.known() is not none or base.known() is not none { return false }
 
   (low, low_lines) = @floor(fraction)
   (slack, high_lines) = @floor(Linear.one().minus(fraction))
@@ -255,6 +290,7 @@ fn Bounds.enclose_product(edit self, equations: Equations, factors: Factors, pro
   lines = fraction_lines.union(base_lines).union(least_lines)
   @restrict(equations.derive(above_low).citing(low_lines.union(lines)))
   @restrict(equations.derive(below_high).citing(high_lines.union(lines)))
+  least.is_negative()
 }
 
 // Returns the lowest that the value can be, or 0 if that's lower, and the lines that say so. A
