@@ -442,3 +442,12 @@ test "a later line that rules out a deficit clears a sale from that share" {
   expect section("FLAGGED", entries) == []
   expect section("OWNERS", entries).has("Dora ?/4 = (4 × amount(4))/4, between 0 and 1/2")
 }
+
+test "a list that runs over is flagged with the total of all its parts" {
+  entries =
+    "{halves}1910-01-01 Anna leaves her share to\n  2/3 to Carl\n  2/3 to Dora\n  ?x to Emil\n"
+  expect section("FLAGGED", entries)
+    .has("line 3: The parts total 4/3 + ?x, which is more than there is to divide.")
+  expect section("FLAGGED", "{entries}1920-01-01 Emil holds 1/8 of the whole")
+    .has("line 3: The parts total 19/12, which is more than there is to divide.")
+}
