@@ -13,7 +13,7 @@ fn plain_flags(played: Played) -> List<Text> {
 
     for split in deed.splits {
       if split.legible.exceeds(Fraction.one()) {
-        flags.push("{split.line} over {split.legible}")
+        flags.push("{split.line} over {split.total}")
       } else if split.total == Fraction.one() {
         if split.shares_rest { flags.push("{split.line} no rest") }
       } else if not split.shares_rest {

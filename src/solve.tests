@@ -102,6 +102,21 @@ fn check_transfer(found: Findings, deed: Deed, values: [Fraction]) {
   if deed.size().exceeds(deed.held()) { expect is_flagged }
 }
 
+// The total that's printed for a list is that of all its parts.
+fn check_totals(found: Findings, deed: Deed, values: [Fraction]) {
+  for flag in found.flags.filter(each => each.entry_line == deed.line) {
+    total = match flag.problem {
+      :overdivided(total) => Linear.of(total)
+      :underdivided(total) => Linear.of(total)
+      else => continue
+    }
+
+    expect deed.splits.any(
+      split => split.line == flag.line and split.total == evaluate(total, values)
+    )
+  }
+}
+
 test "what's said is true of every reading that fits the documents" (seed: u64, length: Length) {
   set_time_limit(120s)
   label_count = each(1..=3)
@@ -114,7 +129,10 @@ test "what's said is true of every reading that fits the documents" (seed: u64, 
     check_citations(found, played, values)
     if played.false_lines.all(line => is_excused(line, found.flags)) {
       check_shares(found, played, values)
-      for deed in played.deeds { check_transfer(found, deed, values) }
+      for deed in played.deeds {
+        check_transfer(found, deed, values)
+        check_totals(found, deed, values)
+      }
     }
   }
 }
