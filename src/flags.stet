@@ -14,7 +14,7 @@ pub type Problem =
   | too_large(giver: Person, held: Linear, given: Linear)
   | doubtful(giver: Person, held: Linear, given: Linear)  // It depends on an unknown.
   | empty_handed(giver: Person, held: Linear)             // The giver has nothing, or a deficit.
-  | overdivided(total: Fraction)
+  | overdivided(total: Linear)
   | underdivided(total: Fraction)
   | no_rest  // A division leaves nothing for those who share its rest.
   | misstated(holder: Person, stated: Linear, held: Linear)
@@ -165,7 +165,7 @@ fn other_flags(history: History, conflicts: [Conflict]) -> List<Flag> {
 }
 
 fn division_problem(division: Division) -> Problem? {
-  if division.is_overdrawn() { return :overdivided(division.legible) }
+  if division.is_overdrawn() { return :overdivided(division.total) }
   total = try division.total.known()
   if total == Fraction.one() {
     return if division.shares_rest { :no_rest } else { none }

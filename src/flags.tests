@@ -32,7 +32,7 @@ fn described(flag: Flag, people: [Text]) -> Text {
     :too_large(giver, held, given) => "{people[giver]} with {shown(held)} transfers {shown(given)}"
     :empty_handed(giver, held) => "{people[giver]} with {shown(held)} has nothing"
     :doubtful(_, _, _) => "doubtful"
-    :overdivided(total) => "over {total}"
+    :overdivided(total) => "over {shown(total)}"
     :underdivided(total) => "under {total}"
     :no_rest => "no rest"
     :misstated(_, _, _) => "misstated"

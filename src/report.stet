@@ -41,7 +41,8 @@ fn problem_text(found: Findings, problem: Problem) -> Text {
         + "Whether that's too much depends on what's illegible."
     :empty_handed(giver, held) =>
       "{found.deeds.names[giver]} holds {show(found, held)}, and so has nothing to transfer."
-    :overdivided(total) => "The parts total {total}, which is more than there is to divide."
+    :overdivided(total) =>
+      "The parts total {show(found, total)}, which is more than there is to divide."
     :underdivided(total) => "The parts total only {total}. The remainder stays with the giver."
     :no_rest => "The parts leave nothing for those who share the rest."
     :misstated(holder, stated, held) =>

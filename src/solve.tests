@@ -106,7 +106,7 @@ fn check_transfer(found: Findings, deed: Deed, values: [Fraction]) {
 fn check_totals(found: Findings, deed: Deed, values: [Fraction]) {
   for flag in found.flags.filter(each => each.entry_line == deed.line) {
     total = match flag.problem {
-      :overdivided(total) => Linear.of(total)
+      :overdivided(total) => total
       :underdivided(total) => Linear.of(total)
       else => continue
     }
