@@ -451,3 +451,20 @@ test "a list that runs over is flagged with the total of all its parts" {
   expect section("FLAGGED", "{entries}1920-01-01 Emil holds 1/8 of the whole")
     .has("line 3: The parts total 19/12, which is more than there is to divide.")
 }
+
+test "a value doesn't cite a line about other people's fractions" {
+  entries = halves + """
+    1910-01-01 Anna sells ?a of her share to Carl
+    1911-01-01 Anna sells ?b of the whole to Carl
+    1912-01-01 Carl holds nothing
+    1920-01-01 Bert sells ?c of his share to Dora
+    1921-01-01 Bert sells ?d of the whole to Dora
+    1922-01-01 Dora holds nothing
+    """
+  expect section("ILLEGIBLE", entries) == [
+    "line 3 ?a is 0, forced by line 5",
+    "line 4 ?b is 0, forced by line 5",
+    "line 6 ?c is 0, forced by line 8",
+    "line 7 ?d is 0, forced by line 8",
+  ]
+}
