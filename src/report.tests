@@ -468,3 +468,24 @@ test "a value doesn't cite a line about other people's fractions" {
     "line 7 ?d is 0, forced by line 8",
   ]
 }
+
+type Quarters = Int where 0 <= it <= 4
+
+// In each family, two people sell to a third, whose share is then stated.
+test "families that never deal with each other never cite each other's lines" (
+  totals: List<Quarters>,
+) {
+  var opening = "1900-01-01 the whole belongs to\n  Rest\n", entries = ""
+  for at, total in totals.first_items(4) {
+    opening.add("  1/10 to Anna{at}\n  1/10 to Bert{at}\n")
+    entries.add("1910-01-01 Anna{at} sells ? of her share to Carl{at}\n")
+    entries.add("1910-01-01 Bert{at} sells ? of his share to Carl{at}\n")
+    entries.add("1920-01-01 Carl{at} holds {total}/20 of the whole\n")
+  }
+
+  for at, row in section("ILLEGIBLE", opening + entries) {
+    statement = opening.lines().size + 3 * (at / 2 + 1)
+    if row.contains(" by ") { expect row.ends_with(" by line {statement}") }
+    expect row.contains("forced") == (totals[at / 2] is 0 | 4)
+  }
+}
