@@ -141,17 +141,17 @@ fn settle(puzzle: Puzzle, lines: Set<Int>) -> Solution {
     var bounds = bound(puzzle, lines, equations)
 
     // A limit with no room to spare is an equation. So x + y = 0 forces both to be 0.
-    var tight = List<Linear>(), reasons = Set<Int>()
+    var tight = List<Derived>()
     for limit in bounds.limits {
       invariant every world: World {
         if fits(puzzle, world, lines) {
-          bounds.region.has(world) and every zero in tight { zero.at(world).top == 0 }
+          bounds.region.has(world) and every zero in tight { zero.value.at(world).top == 0 }
         }
       }
 
       if limit.value.known() is none and not bounds.region.can_be_positive(limit.value) {
-        tight.push(limit.value)
-        reasons.add_all(limit.lines)
+        ceiling = bounds.region.supports(limit.value.times(Fraction.whole(-1)))
+        tight.push(limit.citing(bounds.lines_of(ceiling)))
       }
     }
 
@@ -161,7 +161,7 @@ fn settle(puzzle: Puzzle, lines: Set<Int>) -> Solution {
         if fits(puzzle, world, lines) { equations.hold_in(world) }
       }
 
-      equations.add(zero, reasons)
+      equations.add(zero.value, zero.lines)
     }
 
     unfold_products(puzzle, edit equations)
@@ -303,9 +303,15 @@ fn Bounds.floor(edit self, value: Linear) -> (Fraction, Set<Int>) {
   }
 
   floor = if @region.can_be_negative(value) { @region.lowest(value) } else { Fraction.zero() }
+  supports = @region.supports(value)
+  (floor, @lines_of(supports))
+}
+
+// Returns the lines that the limits at these positions follow from.
+fn Bounds.lines_of(self, positions: [Int]) -> Set<Int> {
   var lines = Set<Int>()
-  for at in @region.supports(value) { lines.add_all(@limits[at].lines) }
-  (floor, lines)
+  for at in positions { lines.add_all(@limits[at].lines) }
+  lines
 }
 
 // Once a factor is known, its product is a linear equation too, which may give another's factor.
