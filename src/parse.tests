@@ -129,3 +129,9 @@ test "a statement doesn't measure its holder by the holder's own share" {
   expect refusal("{opening}{sale}1902-01-01 Carl holds {portion}")
     .starts_with("3: this compares Carl's share with itself")
 }
+
+test "an heir's line isn't taken for a name when it has a share or two people in it" {
+  heir = each("Carl 0.25", "Carl 1\u{2044}4", "rest Carl", "Carl AND Dora")
+  expect refusal("{opening}1901-01-01 Anna leaves her share to\n  Bert\n  {heir}")
+    .starts_with("4: \"{heir}\"")
+}
