@@ -135,3 +135,62 @@ test "an heir's line isn't taken for a name when it has a share or two people in
   expect refusal("{opening}1901-01-01 Anna leaves her share to\n  Bert\n  {heir}")
     .starts_with("4: \"{heir}\"")
 }
+
+// The places where a person's name can stand. The first two also do for a branch's.
+fn lines_with(name: Str) -> List<Text> {
+  [
+    "1901-01-01 Anna leaves her share to\n  {name}",
+    "1901-01-01 Anna sells her share to {name}",
+    "1901-01-01 {name} sells her share to Bert",
+    "1901-01-01 {name} holds nothing",
+    "1901-01-01 Anna holds 1/2 of {name}'s share",
+  ].map(line => "{opening}{line}")
+}
+
+test "a fraction in a name is refused, however it's typed and wherever the name is" {
+  fraction = each(
+    "1/4",
+    "1\u{2044}4",
+    "1\u{2215}4",
+    "１\u{ff0f}４",
+    "¹\u{2044}₄",
+    "¼",
+    "⅛",
+    "↉",
+    "0.25",
+    ".25",
+    "0,25",
+    "25%",
+    "25％",
+    "?",
+    "？",
+  )
+  name = each("Carl {fraction}", "Carl ({fraction})", "Carl {fraction} Roth")
+  for text in lines_with(name) { expect refusal(text).ends_with("\"{name}\" isn't a name") }
+  for text in lines_with("{name}:\n    Dora")[..2] {
+    expect refusal(text).ends_with("\"{name}\" isn't a name")
+  }
+}
+
+test "several people or a part's keyword are refused, wherever one person is named" {
+  name = each(
+    "Carl and Dora",
+    "Carl And Dora",
+    "CARL AND DORA",
+    "Carl, Dora",
+    "Carl，Dora",
+    "Carl；Dora",
+    "rest",
+    "the rest",
+    "Carl rest",
+    "all Carl",
+  )
+  for text in lines_with(name) { expect refusal(text).contains("\"{name}\"") }
+}
+
+test "a name may have dates, initials and a surname that looks like a keyword" {
+  name =
+    each("John Roth (1850)", "J. Roth (b. 01.03.1850)", "Mary Sells", "Jan van der Rest", "Sandy")
+  for text in lines_with(name) { expect parse(text).names.has(name) }
+  expect refusal("{opening}1901-01-01 Anna leaves her share to all the rest:\n  Bert") == "accepted"
+}
