@@ -25,8 +25,10 @@
 ## Other rules that a user would notice
 - Names that differ only in case, spacing or how an accent was typed are one person, shown as first
   written. Namesakes need telling apart, as in `John Roth (1850)`.
-- A name begins with a letter. One with a fraction or a keyword in it is refused, and so is a person's
-  with `and`, a comma or a semicolon, since that's likely to be several people. Write `&` for a firm.
+- A name begins with a letter. One with a fraction, a number such as 0.25 or a keyword in it is
+  refused. Keywords are in lower case, so `Mary Sells` is a name, and a branch's may have `all` or
+  `rest`. A person's name with `and` in any case, a comma or a semicolon is refused, since that's
+  likely to be several people. Write `&` for a firm.
 - Any kind of space indents a line, but the lines of one list have to be indented with the same ones.
 - Only the first line that can't be understood is reported.
 - Nobody can transfer a fraction of someone else's share.

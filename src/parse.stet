@@ -204,10 +204,11 @@ fn is_label(chars: [Char]) -> Bool {
 
 fn Parser.person(edit self, line: Line, words: [Str]) -> Person {
   name = name_of(line, words)
-  if words.has("and") or name.has(',') or name.has(';') {
+  if words.any(word => unicode.equals_no_case(word, "and")) or has_sign(name, ",;") {
     fail line.mistake("\"{name}\" looks like several people. List each on a line of its own")
   }
 
+  if words.has("rest") or words.has("all") { fail line.mistake("\"{name}\" isn't a name") }
   person = @people.get_or_insert(unicode.name_key(name), @names.size)
   if person == @names.size { @names.push(name) }
   person
@@ -218,10 +219,22 @@ fn name_of(line: Line, words: [Str]) -> Text {
   name = words.join(" ")
   first = name.char_list().first() else fail line.mistake("a name is missing")
   if not unicode.is_letter(first)
-      or name.char_list().any(char => char is '/' | '?' | '%' | ':' | '¼'..='¾' | '⅐'..='⅟')
+      or has_sign(name, "/\u{2044}\u{2215}?%:")
+      or words.any(is_decimal)
       or words.any(word => word is "to" | "holds" or verb_of(word) is not none) {
     fail line.mistake("\"{name}\" isn't a name")
   }
 
   name
+}
+
+// A wide comma counts as a comma, and ½ as having the fraction slash, U+2044.
+fn has_sign(name: Str, signs: Str) -> Bool {
+  plain = unicode.nfkc(name).char_list()
+  signs.char_list().any(sign => plain.has(sign))
+}
+
+// Says that it's a share such as 0.25 or (0,25). A date such as 01.03.1850 isn't one.
+fn is_decimal(word: Str) -> Bool {
+  word.trim_prefix("(").trim_prefix("0").bytes is ['.' | ',', '0'..='9', ..]
 }
