@@ -489,3 +489,13 @@ test "families that never deal with each other never cite each other's lines" (
     expect row.contains("forced") == (totals[at / 2] is 0 | 4)
   }
 }
+
+test "a soft hyphen doesn't make two people of one" {
+  entries = halves + """
+    1910-01-01 Anna sells ?x of her share to Mar\u{ad}garete
+    1911-01-01 Bert sells ?y of his share to Margarete
+    1920-01-01 Margarete holds 1/4 of the whole
+    """
+  expect section("ILLEGIBLE", entries)[1].starts_with("line 4 ?y is unknown")
+  expect section("OWNERS", entries).filter(row => row.starts_with("Mar")) == ["Mar\u{ad}garete 1/4"]
+}
