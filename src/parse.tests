@@ -194,3 +194,13 @@ test "a name may have dates, initials and a surname that looks like a keyword" {
   for text in lines_with(name) { expect parse(text).names.has(name) }
   expect refusal("{opening}1901-01-01 Anna leaves her share to all the rest:\n  Bert") == "accepted"
 }
+
+test "names that look the same are one person" {
+  name = "Anna O'Neil"
+  at = each(1..=name.size)
+  unseen = each("\u{ad}", "\u{200b}", "\u{200c}", "\u{200d}", "\u{2060}", "\u{feff}", "\u{fe0f}")
+  pasted = "{name[..at]}{unseen}{name[at..]}".replace("'", each("'", "’"))
+  for text in lines_with(pasted) {
+    expect parse("{text}\n1902-01-01 {name} holds nothing").names == parse(text).names
+  }
+}
