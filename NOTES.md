@@ -23,8 +23,9 @@
 5. A line that can't be understood stops the run. It's never skipped or guessed at.
 
 ## Other rules that a user would notice
-- Names that differ only in case, spacing or how an accent was typed are one person, shown as first
-  written. Namesakes need telling apart, as in `John Roth (1850)`.
+- Names that differ only in case, spacing, invisible characters, or how an accent or an apostrophe
+  was typed are one person, shown as first written. So are `Weiß` and `Weiss`. Namesakes need
+  telling apart, as in `John Roth (1850)`.
 - A name begins with a letter. One with a fraction, a number such as 0.25 or a keyword in it is
   refused. Keywords are in lower case, so `Mary Sells` is a name, and a branch's may have `all` or
   `rest`. A person's name with `and` in any case, a comma or a semicolon is refused, since that's

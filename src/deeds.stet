@@ -1,5 +1,6 @@
 // What the documents say, as the notary entered it.
 import time
+import unicode
 import ./fraction { Fraction }
 import ./ledger { Person }
 
@@ -30,3 +31,14 @@ pub type Base = whole | share_of(Person)
 // the rest equally.
 pub data Part { line: Int, fraction: Written?, taker: Taker }
 pub type Taker = person(Person) | branch(label: Text, parts: List<Part>)
+
+// Names with the same key are one person. It leaves out what a reader can't see, such as a soft
+// hyphen, and has one kind of apostrophe.
+pub fn name_key(name: Str) -> Text {
+  var seen = ""
+  for char in name.chars {
+    if not unicode.is_default_ignorable(char) { seen.push_char(char) }
+  }
+
+  unicode.name_key(unicode.words(seen).join(" ").replace("’", "'"))
+}

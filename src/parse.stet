@@ -41,7 +41,7 @@ fn is_opening(entry: Entry) -> Bool {
   entry.act is :transfer(transfer) and transfer.verb is :grants
 }
 
-// `people` is keyed by `unicode.name_key`.
+// `people` is keyed by `deeds.name_key`.
 type Parser { names: List<Text> = ["(unassigned)"], people: Map<Text, Person> = Map() }
 
 fn Parser.entry(edit self, block: Block) -> Entry {
@@ -209,7 +209,7 @@ fn Parser.person(edit self, line: Line, words: [Str]) -> Person {
   }
 
   if words.has("rest") or words.has("all") { fail line.mistake("\"{name}\" isn't a name") }
-  person = @people.get_or_insert(unicode.name_key(name), @names.size)
+  person = @people.get_or_insert(deeds.name_key(name), @names.size)
   if person == @names.size { @names.push(name) }
   person
 }
