@@ -499,3 +499,30 @@ test "a soft hyphen doesn't make two people of one" {
   expect section("ILLEGIBLE", entries)[1].starts_with("line 4 ?y is unknown")
   expect section("OWNERS", entries).filter(row => row.starts_with("Mar")) == ["Mar\u{ad}garete 1/4"]
 }
+
+test "a conflict about a fraction of a fraction sets aside the lines about each factor" {
+  entries = halves + """
+    1910-01-01 Anna sells ?x of her share to Carl
+    1911-01-01 Carl sells ?y of his share to Dora
+    1912-01-01 Dora sells ?z of her share to Emil
+    1920-01-01 Anna holds 1/4 of the whole
+    1930-01-01 Emil holds 1/8 of the whole
+    1940-01-01 Emil holds 1/9 of the whole
+    """
+  expect section("FLAGGED", entries)
+    == ["line 8: This contradicts line 7. Nothing is filled in from lines 6, 7, 8."]
+}
+
+// Line 9 keeps Bert from a deficit. That bounds Fritz's share, and so by line 7 what Anna sold.
+test "a deficit that's ruled out for one giver may be ruled out for an earlier one" {
+  entries = halves + """
+    1910-01-01 Anna sells ?x of the whole to Carl
+    1911-01-01 Anna sells ?y of her share to Dora
+    1912-01-01 Bert sells ?z of the whole to Emil
+    1913-01-01 Bert sells ?w of his share to Fritz
+    1914-01-01 Carl holds Fritz's share
+    1915-01-01 Fritz sells ?v of the whole to Emil
+    1916-01-01 Emil holds 1/4 of the whole
+    """
+  expect section("FLAGGED", entries).map(flag => flag.cut(':').0) == ["line 8"]
+}
