@@ -1,6 +1,17 @@
 # Notes
 
 ## Open questions about the spec
+- **Should a statement count if it names someone whom no deed does?** Here that person holds 0. So
+  a misspelling, as in `Carl holds 1/2 of Ana's share`, says that Carl holds nothing. If his share
+  is known, that's flagged. If it isn't, it may force a fraction to 0, with no flag. Such a line
+  could be flagged and left unused instead.
+- **May an illegible fraction be taken to be a sensible one?** Here it's from 0 to 1, and a list
+  that has one is taken to add up, though a legible deed may break both rules. So `1/4 to Carl` and
+  `? to Dora` force 3/4. More strictly, only a statement would force a value.
+- **Should the report say which statements it couldn't check in full?** The spec asks only for
+  linear equations, and here it doesn't. If Anna sells `?x` of the whole property to Carl, and he
+  sells `?x` of his share, he can't be left with 1/2. But a statement that he is goes unflagged, and
+  he's listed with 1/2.
 - **What follows a transfer that's too large?** The spec says that it's flagged and never silently
   reduced. Here it's carried exactly as written: the receivers get all that the deed names, and the
   giver is left with a negative share, so the total stays one. Who really loses is for the notary.
@@ -38,7 +49,7 @@
 - A transfer by someone who holds nothing is flagged, even if it's of `her share`. That's how a
   misspelled giver shows up.
 - A transfer that's too large for only some values of the unknowns is flagged as undecided. No
-  fraction is ever filled in by assuming that a deed was good.
+  fraction is ever filled in by assuming that a giver held enough for a fraction of the whole.
 - Parts that total more than one are flagged and given as written, and those who share the rest get
   nothing. Parts that total less, with nobody to take the rest, are flagged, and the remainder stays
   with the giver, or for the opening with "(unassigned)". A rest of nothing is flagged too.

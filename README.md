@@ -87,7 +87,7 @@ would force stays unknown.
 
 ## What's proved, and what's only tested
 
-The proofs begin with the entries as they were parsed, and end with the findings that the report is
+Most proofs begin with the entries as they were parsed, and end with the findings that the report is
 printed from. They compare those with src/meaning.stet, which works out the shares plainly from a
 *reading*: a value from 0 to 1 for each illegible fraction. The documents *allow* a reading if it
 makes every line about an unknown true, apart from lines that a flagged conflict set aside. The main
@@ -107,6 +107,7 @@ Proved, for all deeds:
 - A chain of title has no gap: it has the owner's gifts and receipts, each earlier giver's receipts,
   and their flagged transfers, back to where each is recorded as having held nothing. That this
   record is right, and that a chain is in order and has nothing more, is only tested.
+- A transfer that's read is never of someone else's share, nor a statement of the holder's own.
 - Adding, subtracting, multiplying, dividing and comparing fractions is exact.
 
 The proofs are about runs that finish, and don't rule out a crash or a very long run. Nor do they
@@ -120,8 +121,10 @@ Only tested:
 - Printing the report, with "rests on flagged", and the exit codes.
 - That a fraction which linear equations force does get filled in, that the lines cited for it are
   enough, and that ranges are tight.
-- That a conflict sets aside the lines related to it, and no others.
+- That a statement about an unknown is used at all, and that a conflict sets aside the lines related
+  to it, and no others.
 - The flags on lists and on statements, and that a sound transfer gets no flag.
+- That a deed which is surely too large is called that, and not just undecided.
 - That fractions end in lowest terms, and that the common denominator is the least one.
 
 Besides examples, the tests make up histories with nested lists that may not total one, repeated
@@ -134,3 +137,6 @@ quarters, and checks what's filled in, cited and blamed against each.
 Numbers have no size limit. Two thousand legible deeds among a thousand owners take about 0.1 s.
 What takes time is many unsolved fractions of each other's shares: among forty owners, 40 of those
 took 0.4 s, 63 took 17 s, and about 80 didn't finish in 100 s.
+
+Each owner's chain is printed in full, so the report grows faster than the deeds do. Among forty
+owners who keep dealing with each other, 200 deeds gave about 1 MB, and 1,000 gave 20 MB.
