@@ -163,9 +163,7 @@ fn find_titles(
   claim identical(region.limits, old region.limits)
 
   var titles = List<Title>()
-  for at, owner in present.rows {
-    invariant identical(region.limits, old region.limits), titles.size == at
-
+  for owner in present.rows {
     titles.push(Title {
       range: region.range(owner.share),
       chain: chain.of_title(owner.person, past.steps, flagged_lines),

@@ -318,7 +318,6 @@ proof fn follows_transfer(
 
   step = now.steps[now.steps.size - 1]
   prove step.works_out(entries, at, guess)
-  one_more_step(was.steps, step)
   prove every person: Person {
     now.ledger.holding(person, guess.world)
       == meaning.holding(person, entries, at + 1, guess.reading)

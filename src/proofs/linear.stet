@@ -157,6 +157,7 @@ pub proof fn agrees(sum: Linear, one: World, other: World) {
   require every unknown, _ in sum.terms { one.value(unknown) == other.value(unknown) }
   claim sum.at(one) == sum.at(other)
 
+  // The two sums agree term by term.
   terms_agree(sum, one, other, past_unknowns)
 }
 

@@ -94,7 +94,6 @@ proof fn product_basics(a: Ratio, b: Ratio) {
 pub proof fn sum_regroups(a: Ratio, b: Ratio, c: Ratio) {
   claim a.plus(b).plus(c) == a.plus(b.plus(c))
 
-  of_parts(a)
   of_parts(c)
   of_sum(a.top * b.bottom + b.top * a.bottom, a.bottom * b.bottom, c.top, c.bottom)
   of_sum(a.top, a.bottom, b.top * c.bottom + c.top * b.bottom, b.bottom * c.bottom)
@@ -143,7 +142,6 @@ pub proof fn cancels(a: Ratio) {
   claim a.negated().negated() == a
 
   of_parts(a)
-  of_difference(a.top, a.bottom, a.top, a.bottom)
   zero_is_unique(a.minus(a))
   of_negated(a.top, a.bottom)
 }
@@ -205,7 +203,6 @@ proof fn sum_without_one(values: [Ratio], at: Int) {
     sum_without_one(values[..last], at)
     others = values[..last].without(at)
     sum_regroups(sum(others), values[at], values[last])
-    sum_regroups(sum(others), values[last], values[at])
   }
 }
 
