@@ -85,6 +85,92 @@ test "the example in README.md" with scenarios {
   })
 }
 
+test "a misspelled name in a statement doesn't wipe out an owner" with scenarios {
+  deeds = """
+    1900-01-01 the whole belongs to
+      Anna
+      Bert
+    1910-01-01 Bert sells ?x of his share to Carl
+    1920-01-01 Carl holds 1/2 of Ana's share
+    """
+  stdout = """
+    FLAGGED
+      line 5: No deed names Ana, so this statement isn't used.
+
+    OWNERS ON 1920-01-01
+      Anna   1/2
+      Bert   ?/2  = (1 - ?x)/2, between 0 and 1/2
+      Carl   ?/2  = ?x/2, between 0 and 1/2
+      Total  2/2
+
+    ILLEGIBLE FRACTIONS
+      line 4  ?x  is unknown, between 0 and 1
+
+    CHAINS OF TITLE
+      Anna holds 1/2
+        1900-01-01  line 1  Anna starts with 1/2
+
+      Bert holds 1/2 - 1/2 × ?x
+        1900-01-01  line 1  Bert starts with 1/2
+        1910-01-01  line 4  Bert sells 1/2 × ?x to Carl: Bert's 1/2 × ?x
+
+      Carl holds 1/2 × ?x
+        1900-01-01  line 1  Bert starts with 1/2
+        1910-01-01  line 4  Bert sells 1/2 × ?x to Carl: Bert's 1/2 × ?x
+
+    """
+  with_tool(() => {
+    expect run_command("", input: deeds) == CommandResult { exit_code: 1, stdout }
+  })
+}
+
+test "a statement is flagged by its first name that no deed has, of any date" with scenarios {
+  deeds = """
+    1900-01-01 the whole belongs to
+      Anna
+      Bert
+    1910-01-01 Bert sells ?x of his share to Carl
+    1920-01-01 Karl holds 1/4 of the whole
+    1921-01-01 Ana holds nothing
+    1922-01-01 Berth holds 1/2 of Ana's share
+    1923-01-01 Dora holds nothing
+    1924-01-01 Carl holds 1/8 of the whole
+    1930-01-01 Carl gives his share to Dora
+    """
+  stdout = """
+    FLAGGED
+      line 5: No deed names Karl, so this statement isn't used.
+      line 6: No deed names Ana, so this statement isn't used.
+      line 7: No deed names Berth, so this statement isn't used.
+
+    OWNERS ON 1930-01-01
+      Anna   4/8  = 1/2
+      Bert   3/8
+      Dora   1/8
+      Total  8/8
+
+    ILLEGIBLE FRACTIONS
+      line 4  ?x  is 1/4, forced by line 9
+
+    CHAINS OF TITLE
+      Anna holds 1/2
+        1900-01-01  line 1  Anna starts with 1/2
+
+      Bert holds 3/8
+        1900-01-01  line 1  Bert starts with 1/2
+        1910-01-01  line 4  Bert sells 1/8 to Carl: Bert's 1/2 × 1/4
+
+      Dora holds 1/8
+        1900-01-01  line 1   Bert starts with 1/2
+        1910-01-01  line 4   Bert sells 1/8 to Carl: Bert's 1/2 × 1/4
+        1930-01-01  line 10  Carl gives 1/8 to Dora: Carl's 1/8
+
+    """
+  with_tool(() => {
+    expect run_command("", input: deeds) == CommandResult { exit_code: 1, stdout }
+  })
+}
+
 // Most bytes only spoil a line, so these are the ones that may change its meaning.
 table Damage     | text: Str {
   erased         | ""
