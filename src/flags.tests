@@ -1,8 +1,9 @@
-import ./stories { Length, Played, names }
+import ./stories { Length, Played, Story, labels, names, section }
 
 // The flags that NOTES.md asks for, when every fraction is known.
 fn plain_flags(played: Played) -> List<Text> {
   var flags = played.false_lines.map(line => "{line} misstated")
+  for (line, person) in played.strangers { flags.push("{line} names {names[person]}") }
   for deed in played.deeds {
     who = "{deed.line} {names[deed.giver]} with {deed.held()}"
     if deed.size().is_positive() and deed.size().exceeds(deed.held()) {
@@ -66,7 +67,7 @@ test "flags are in order of line, and each marks the entry that it's in" (
 
 test "every flag is printed, with a transfer's own amounts" (seed: u64, length: Length) {
   found = stories.story(seed, length, label_count: each(0, 3)).examined()
-  rows = stories.section("FLAGGED", found)
+  rows = section("FLAGGED", found)
   expect rows.size == found.flags.size
   for at, flag in found.flags {
     expect rows[at].starts_with("line {flag.line}: ")
@@ -77,4 +78,47 @@ test "every flag is printed, with a transfer's own amounts" (seed: u64, length: 
           + "but holds {holding}, which is {amount.minus(holding)} too much."
     }
   }
+}
+
+// Returns what's said of each illegible fraction, without the line that first has it.
+fn fractions_said(story: Story) -> List<Text> {
+  section("ILLEGIBLE", story.examined()).map(row => row.words().list()[2..].join(" ")).sorted()
+}
+
+// The statement comes at any date, so it may be the first to have a fraction that a deed has too.
+test "a statement that names a stranger changes nothing but its own flag" (
+  seed: u64,
+  length: Length,
+  choice: u16,
+) {
+  set_time_limit(120s)
+  story = stories.story(seed, length, label_count: 3)
+  who = 1 + Int(choice) % 5
+  person = names[who]
+  label = labels[Int(choice) / 5 % 3]
+  year = 1901 + Int(choice) / 15 % 5
+  line = (1 + Int(choice) / 75 % (length + 1)) * stories.lines_per_entry
+  (statement, stranger) = each(
+    ("Karl holds nothing", "Karl"),
+    ("Karl holds {label} of the whole", "Karl"),
+    ("Karl holds {label} of {person}'s share", "Karl"),
+    ("Karl holds 1/2 of Ana's share", "Karl"),
+    ("{person}'s children holds 1/2 of the whole", "{person}'s children"),
+    ("{person} holds {label} of Ana's share", if story.is_stranger(who) { person } else { "Ana" }),
+  )
+
+  var added = copy story
+  added.lines[line - 1] = "{year}-01-01 {statement}"
+  (before, after) = (story.examined(), added.examined())
+  flags = section("FLAGGED", before)
+    + ["line {line}: No deed names {stranger}, so this statement isn't used."]
+  expect section("FLAGGED", after).sorted() == flags.sorted()
+  for heading in ["OWNERS", "CHAINS"] { expect section(heading, after) == section(heading, before) }
+
+  var fractions = fractions_said(story)
+  if statement.contains(label) and not story.lines.any(text => text.contains(label)) {
+    fractions.push("{label} is unknown, between 0 and 1")
+  }
+
+  expect fractions_said(added) == fractions.sorted()
 }

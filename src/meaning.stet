@@ -139,7 +139,31 @@ pub spec fn has_misread_branch(line: Int, parts: [Part], count: Int, reading: Re
     or has_misread_branch(line, inner, inner.size, reading)
 }
 
-// Says that the reading makes a line of the first `count` entries false.
+// Says that one of the first `count` parts goes to the person, or has a branch with one that does.
+pub spec fn is_receiver(person: Person, parts: [Part], count: Int) -> Bool {
+  if count <= 0 or count > parts.size { return false }
+  is_receiver(person, parts, count - 1) or match parts[count - 1].taker {
+    :person(receiver) => receiver == person
+    :branch(_, inner) => is_receiver(person, inner, inner.size)
+  }
+}
+
+// Says that the person gives or receives in some deed, of any date.
+pub spec fn is_party(person: Person, entries: [Entry]) -> Bool {
+  any entry in entries {
+    entry.act is :transfer(transfer)
+      and (transfer.giver == person or is_receiver(person, transfer.parts, transfer.parts.size))
+  }
+}
+
+// The first person in a statement whom no deed names.
+pub spec fn stranger(holder: Person, portion: Portion, entries: [Entry]) -> Person? {
+  if not is_party(holder, entries) { return holder }
+  if portion.base is :share_of(owner) and not is_party(owner, entries) { owner } else { none }
+}
+
+// Says that the reading makes a line of the first `count` entries false. A statement that names a
+// stranger says nothing, so it rules out no reading.
 pub spec fn is_false(line: Int, entries: [Entry], count: Int, reading: Reading) -> Bool {
   opaque
 
@@ -148,6 +172,7 @@ pub spec fn is_false(line: Int, entries: [Entry], count: Int, reading: Reading) 
   entry = entries[count - 1]
   match entry.act {
     :statement(holder, portion) => entry.line == line
+      and stranger(holder, portion, entries) is none
       and named(portion, entries, count - 1, reading)
         != holding(holder, entries, count - 1, reading)
     :transfer(transfer) => (entry.line == line and is_misread(transfer.parts, reading))

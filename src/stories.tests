@@ -10,8 +10,9 @@ import ./report
 pub const names: List<Text> = ["(unassigned)", "Anna", "Bert", "Carl", "Dora", "Emil"]
 pub const labels: List<Text> = ["?x", "?y", "?z"]
 
-// Each entry gets this many lines of the file, so that its own are known before it's written.
-const lines_per_entry = 50
+// Each entry gets this many lines of the file, so that its own are known before it's written. The
+// last of them is always blank.
+pub const lines_per_entry = 50
 
 pub type Length = Int where 0 <= it <= 8
 
@@ -50,8 +51,29 @@ pub fn Deed.size(self) -> Fraction {
 }
 
 // A line is false if it's a statement that's wrong, or has a list with an illegible part that
-// doesn't add up.
-pub data Played { shares: List<Fraction>, deeds: List<Deed> = [], false_lines: List<Int> = [] }
+// doesn't add up. `strangers` has each statement that names someone whom no deed does, by its line
+// and the first such person.
+pub data Played {
+  shares: List<Fraction>,
+  deeds: List<Deed> = [],
+  false_lines: List<Int> = [],
+  strangers: List<(Int, Int)> = [],
+}
+
+fn has_heir(heirs: [Heir], person: Int) -> Bool {
+  heirs.any(heir => if heir.branch.is_empty() {
+    heir.person == person
+  } else {
+    has_heir(heir.branch, person)
+  })
+}
+
+pub fn Story.is_stranger(self, person: Int) -> Bool {
+  not @papers.any(
+    paper => not paper.heirs.is_empty()
+      and (paper.person == person or has_heir(paper.heirs, person))
+  )
+}
 
 pub fn Story.play(self, values: [Fraction]) -> Played {
   var played = Played { shares: List.filled(names.size, Fraction.zero()) }
@@ -60,7 +82,13 @@ pub fn Story.play(self, values: [Fraction]) -> Played {
     base = if paper.share_of is some(owner) { played.shares[owner] } else { Fraction.one() }
     named = base.times(value_of(paper.fraction, values))
     if paper.heirs.is_empty() {
-      if named != played.shares[paper.person] { played.false_lines.push(paper.line) }
+      people = [paper.person, paper.share_of else paper.person]
+      if people.first_where(person => @is_stranger(person)) is some(stranger) {
+        played.strangers.push((paper.line, stranger))
+      } else if named != played.shares[paper.person] {
+        played.false_lines.push(paper.line)
+      }
+
       continue
     }
 
