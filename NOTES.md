@@ -1,10 +1,6 @@
 # Notes
 
 ## Open questions about the spec
-- **Should a statement count if it names someone whom no deed does?** Here that person holds 0. So
-  a misspelling, as in `Carl holds 1/2 of Ana's share`, says that Carl holds nothing. If his share
-  is known, that's flagged. If it isn't, it may force a fraction to 0, with no flag. Such a line
-  could be flagged and left unused instead.
 - **May an illegible fraction be taken to be a sensible one?** Here it's from 0 to 1, and a list
   that has one is taken to add up, though a legible deed may break both rules. So `1/4 to Carl` and
   `? to Dora` force 3/4. More strictly, only a statement would force a value.
@@ -32,6 +28,7 @@
    reduced.
 4. An illegible fraction is filled in only when the documents force a single value.
 5. A line that can't be understood stops the run. It's never skipped or guessed at.
+6. A statement that names someone whom no deed names changes no share, fraction or range.
 
 ## Other rules that a user would notice
 - Names that differ only in case, spacing, invisible characters, or how an accent or an apostrophe
@@ -58,6 +55,8 @@
 - A list with an illegible part is taken to add up: to exactly one, or to at most one if someone takes
   the rest. So the other parts may force it.
 - A statement that disagrees with known shares is flagged, and changes nothing.
+- A statement that names someone whom no deed does gets just that flag, with the first such name on
+  its line. A fraction that only such statements have is listed as unknown, between 0 and 1.
 - When lines contradict each other about an unknown, every line that shares an unknown with them,
   directly or through other lines, goes unused. Unrelated fractions are still filled in.
 - A conflict is flagged on the last of its lines. If that's a branch's, the whole deed counts as

@@ -80,6 +80,10 @@ in the order of the file. Date an inheritance by the death, and not by the will.
   such as `?x` if the same fraction appears twice. It's taken to be from 0 to 1.
 - **A citation** in square brackets may end a dated line. `#` begins a comment.
 
+A statement is flagged and not used, even if it says `holds nothing`, when it names someone who is
+neither a giver nor a receiver in any deed, of any date. The opening counts as a deed, and a
+branch's name isn't a person.
+
 An illegible fraction of a share that's itself unknown isn't linear. The report calls that amount
 `amount(LINE)`, by the first line that has those two factors, and solves it further once either is
 known. Until then a range may be wider than it need be, and a fraction that only nonlinear equations
@@ -90,13 +94,16 @@ would force stays unknown.
 Most proofs begin with the entries as they were parsed, and end with the findings that the report is
 printed from. They compare those with src/meaning.stet, which works out the shares plainly from a
 *reading*: a value from 0 to 1 for each illegible fraction. The documents *allow* a reading if it
-makes every line about an unknown true, apart from lines that a flagged conflict set aside. The main
-claims are on `examine`, in src/findings.stet.
+makes every line about an unknown true, apart from lines that a flagged conflict set aside and
+statements that name someone whom no deed does. The main claims are on `examine`, in
+src/findings.stet.
 
 Proved, for all deeds:
 - The listed owners' shares total exactly one, whatever the unknowns are, and so do the ledger's.
 - A fraction that's filled in has that value in every allowed reading, and every range holds the
   value that each of them gives.
+- So a statement that names someone whom no deed does rules out no value of a fraction or a share.
+  That the rest of the report is just as it would be without that line is only tested.
 - In every allowed reading, each listed owner has the share that the deeds give them, and nobody
   else has any. So each gift of each branch is moved in full, before and after filling in, even if
   its giver held less. If a deed's lists each total one, its gifts add up to just what it names.

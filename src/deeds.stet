@@ -3,6 +3,7 @@ import time
 import unicode
 import ./fraction { Fraction }
 import ./ledger { Person }
+import ./meaning
 
 // The property starts here, and the opening entry hands it to the first owners.
 pub const unassigned: Person = 0
@@ -31,6 +32,42 @@ pub type Base = whole | share_of(Person)
 // the rest equally.
 pub data Part { line: Int, fraction: Written?, taker: Taker }
 pub type Taker = person(Person) | branch(label: Text, parts: List<Part>)
+
+// Returns everyone who gives or receives in some deed.
+pub fn Deeds.parties(self) -> Set<Person> {
+  claim every person: Person { result.has(person) == meaning.is_party(person, @entries) }
+
+  var parties = Set<Person>()
+  for at, entry in @entries {
+    invariant every person: Person {
+      parties.has(person) == meaning.is_party(person, @entries[..at])
+    }
+
+    :transfer(transfer) = entry.act else continue
+    parties.add(transfer.giver)
+    add_receivers(edit parties, transfer.parts)
+  }
+
+  parties
+}
+
+fn add_receivers(edit people: Set<Person>, parts: [Part]) {
+  claim every person: Person {
+    people.has(person)
+      == ((old people).has(person) or meaning.is_receiver(person, parts, parts.size))
+  }
+
+  for at, part in parts {
+    invariant every person: Person {
+      people.has(person) == ((old people).has(person) or meaning.is_receiver(person, parts, at))
+    }
+
+    match part.taker {
+      :person(receiver) => people.add(receiver)
+      :branch(_, inner) => add_receivers(edit people, inner)
+    }
+  }
+}
 
 // Names with the same key are one person. It leaves out what a reader can't see, such as a soft
 // hyphen, and has one kind of apostrophe.

@@ -18,6 +18,7 @@ pub type Problem =
   | underdivided(total: Fraction)
   | no_rest  // A division leaves nothing for those who share its rest.
   | misstated(holder: Person, stated: Linear, held: Linear)
+  | stranger(Person)  // A statement names someone whom no deed does.
   | conflict(Conflict)
 
 // From the mildest to the gravest.
@@ -154,6 +155,11 @@ fn other_flags(history: History, conflicts: [Conflict]) -> List<Flag> {
       problem = Problem.misstated(statement.holder, statement.stated, statement.held)
       flags.push(Flag { entry_line: statement.line, line: statement.line, problem })
     }
+  }
+
+  for unused in history.unused {
+    problem = Problem.stranger(unused.stranger)
+    flags.push(Flag { entry_line: unused.line, line: unused.line, problem })
   }
 
   for conflict in conflicts {

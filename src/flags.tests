@@ -37,6 +37,7 @@ fn described(flag: Flag, people: [Text]) -> Text {
     :underdivided(total) => "under {total}"
     :no_rest => "no rest"
     :misstated(_, _, _) => "misstated"
+    :stranger(person) => "names {people[person]}"
     :conflict(_) => "conflict"
   }
 

@@ -2,7 +2,7 @@
 part proofs/history
 
 import time
-import ./deeds { Base, Deeds, Entry, Part, Portion, Transfer, unassigned }
+import ./deeds { Base, Deeds, Entry, Part, Portion, Transfer, Written, unassigned }
 import ./equations { Equations }
 import ./fraction { Fraction }
 import ./ledger { Ledger, Person }
@@ -84,11 +84,15 @@ pub fn Step.given(self) -> Linear {
 // What a document says that someone holds, beside what the transfers up to then give them.
 pub data Statement { line: Int, holder: Person, stated: Linear, held: Linear }
 
+// A statement that isn't used, since no deed names `stranger`.
+pub data Unused { line: Int, stranger: Person }
+
 pub type History {
   pub readonly ledger: Ledger,
   pub readonly puzzle: Puzzle = Puzzle.new(),
   pub readonly steps: List<Step> = [],
   pub readonly statements: List<Statement> = [],
+  pub readonly unused: List<Unused> = [],
 }
   claim @ledger.totals_one()
   // Every gift of every step has been moved, and nothing else has.
@@ -156,6 +160,7 @@ pub fn trace(deeds: Deeds) -> History {
     }
   }
 
+  parties = deeds.parties()
   var history = History { ledger: Ledger.new(unassigned) }
   for at, entry in deeds.entries {
     invariant every guess: Guess {
@@ -168,7 +173,11 @@ pub fn trace(deeds: Deeds) -> History {
     spec was = history
     match entry.act {
       :transfer(transfer) => history.transfer(entry, transfer)
-      :statement(holder, portion) => history.state(entry.line, holder, portion)
+      :statement(holder, portion) => if find_stranger(holder, portion, parties) is some(stranger) {
+        history.leave_unused(Unused { line: entry.line, stranger }, portion.fraction)
+      } else {
+        history.state(entry.line, holder, portion)
+      }
     }
 
     prove every guess: Guess {
@@ -188,6 +197,12 @@ pub fn trace(deeds: Deeds) -> History {
   history
 }
 
+// Returns the first person in a statement who isn't one of the parties.
+fn find_stranger(holder: Person, portion: Portion, parties: Set<Person>) -> Person? {
+  if not parties.has(holder) { return holder }
+  if portion.base is :share_of(owner) and not parties.has(owner) { owner } else { none }
+}
+
 // Returns the dated line of the entry that has a statement or a list on this line.
 pub fn History.entry_line(self, line: Int) -> Int {
   @steps.first_where(step => step.divisions.any(division => division.line == line))?.line else line
@@ -201,7 +216,13 @@ pub fn History.filled_in(take self, equations: Equations) -> History {
     if equations.hold_in(world) { are_alike(result.steps, @steps, world) }
   }
 
-  var filled = History { ledger: Ledger.new(unassigned), puzzle: @puzzle, statements: @statements }
+  var filled = History {
+    ledger: Ledger.new(unassigned),
+    puzzle: @puzzle,
+    statements: @statements,
+    unused: @unused,
+  }
+
   for step in take @steps { filled.record(step.filled_in(equations)) }
 
   filled
@@ -279,6 +300,12 @@ fn History.state(edit self, line: Int, holder: Person, portion: Portion) {
   gap = stated.minus(held)
   if gap.known() is none { @puzzle.add(:equation(line, gap)) }
   @statements.push(Statement { line, holder, stated, held })
+}
+
+// Its fraction is listed, but brings in no unknown, since even their order can change a range.
+fn History.leave_unused(edit self, statement: Unused, fraction: Written) {
+  if fraction is :illegible(name) { @puzzle.mention(statement.line, name) }
+  @unused.push(statement)
 }
 
 fn History.transfer(edit self, entry: Entry, transfer: Transfer) {

@@ -9,7 +9,7 @@ import ./ratio { Ratio }
 
 // Where an unknown comes from. Most are illegible fractions. But an illegible fraction of an
 // unknown amount isn't linear, so that product is an unknown of its own, and has `factors`.
-pub data Origin { name: Text, line: Int, factors: Factors? }
+pub data Origin { name: Text, factors: Factors? }
 pub data Factors { fraction: Linear, base: Linear }
 
 // A fact with a line is what that line of the documents says, and may be wrong. Each unknown first
@@ -55,6 +55,9 @@ spec fn value_of(origin: Origin, guess: Guess) -> Ratio {
 pub type Puzzle {
   pub readonly origins: List<Origin> = [],  // Indexed by Unknown.
   pub readonly facts: List<Fact> = [],
+  // The first line that has each name, in order of date. A name that only unused statements have
+  // is here too, though it has no unknown.
+  pub readonly first_lines: Map<Text, Int> = Map(),
   by_name: Map<Text, Unknown> = Map(),
 }
   claim every name, unknown in @by_name {
@@ -132,7 +135,7 @@ pub fn Puzzle.fraction(edit self, line: Int, written: Written) -> Linear {
     :legible(fraction) => Linear.of(fraction)
     :illegible(name) => {
       if @by_name.get(name) is some(unknown) { return Linear.unknown(unknown) }
-      fraction = @add_unknown(Origin { name, line, factors: none })
+      fraction = @add_unknown(line, Origin { name, factors: none })
       @by_name[name] = @origins.size - 1
       @add(:fraction(fraction))
       fraction
@@ -156,7 +159,7 @@ pub fn Puzzle.multiply(edit self, line: Int, factors: Factors) -> Linear {
     }
   }
 
-  product = @add_unknown(Origin { name: "amount({line})", line, factors })
+  product = @add_unknown(line, Origin { name: "amount({line})", factors })
   @add(:product(factors, product))
   product
 }
@@ -175,6 +178,10 @@ pub fn Puzzle.add(edit self, take fact: Fact) {
   }
 
   @facts.push(fact)
+}
+
+pub fn Puzzle.mention(edit self, line: Int, name: Str) {
+  if not @first_lines.has(name) { @first_lines[name] = line }
 }
 
 // Returns the lines that say something about an unknown, in order of date.
@@ -207,7 +214,7 @@ pub fn Puzzle.lines_related_to(self, lines: [Int]) -> Set<Int> {
   Set.of(@lines().filter(line => wanted.has(groups.find(an_unknown[line]))))
 }
 
-fn Puzzle.add_unknown(edit self, take origin: Origin) -> Linear {
+fn Puzzle.add_unknown(edit self, line: Int, take origin: Origin) -> Linear {
   claim identical(@origins, old @origins + [origin]) and identical(@facts, old @facts)
   claim @extends(old self)
   claim result.constant.value() == Ratio.zero()
@@ -216,6 +223,7 @@ fn Puzzle.add_unknown(edit self, take origin: Origin) -> Linear {
   }
 
   if not origin.is_before(@origins.size) { panic("a product comes after its factors") }
+  @mention(line, origin.name)
   @origins.push(origin)
   Linear.unknown(@origins.size - 1)
 }

@@ -5,7 +5,7 @@ import ./findings { Findings, Title }
 import ./flags { Problem }
 import ./history { Gift, Step }
 import ./ledger { Person }
-import ./linear { Linear, Unknown }
+import ./linear { Linear }
 import ./owners { Owner }
 import ./region { Range }
 import ./solve { Conflict }
@@ -48,6 +48,7 @@ fn problem_text(found: Findings, problem: Problem) -> Text {
     :misstated(holder, stated, held) =>
       "{found.deeds.names[holder]} is said to hold {show(found, stated)}, "
         + "but the transfers give {show(found, held)}."
+    :stranger(person) => "No deed names {found.deeds.names[person]}, so this statement isn't used."
     :conflict(conflict) => conflict_text(found, conflict)
   }
 }
@@ -106,10 +107,8 @@ fn cloud(found: Findings, links: [Link]) -> Text? {
 
 fn unknowns_section(found: Findings) -> Text {
   var rows = List<List<Text>>()
-  for unknown, origin in found.history.puzzle.origins {
-    if meaning(found, unknown) is some(text) {
-      rows.push(["line {origin.line}", origin.name, text])
-    }
+  for name, line in found.history.puzzle.first_lines {
+    if meaning(found, name) is some(text) { rows.push(["line {line}", name, text]) }
   }
 
   if rows.is_empty() { return "" }
@@ -117,7 +116,10 @@ fn unknowns_section(found: Findings) -> Text {
 }
 
 // Returns none for a product that no longer appears in any share.
-fn meaning(found: Findings, unknown: Unknown) -> Text? {
+fn meaning(found: Findings, name: Str) -> Text? {
+  // A fraction has no unknown if only unused statements have it.
+  unknown = found.history.puzzle.origins.find_where(origin => origin.name == name)
+    else return "is unknown, between 0 and 1"
   outcome = found.unknowns[unknown]
   derived = outcome.derived
   is_free = derived.value == Linear.unknown(unknown)

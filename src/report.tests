@@ -156,6 +156,7 @@ test "a statement is checked against the shares on its date" {
     1910-01-01 Anna sells 1/2 of her share to Carl
     1911-01-01 Carl holds 1/2 of Bert's share
     1912-01-01 Dora holds nothing
+    1920-01-01 Carl leaves his share to Dora
     """
   expect section("FLAGGED", entries) == []
 }
@@ -525,4 +526,25 @@ test "a deficit that's ruled out for one giver may be ruled out for an earlier o
     1916-01-01 Emil holds 1/4 of the whole
     """
   expect section("FLAGGED", entries).map(flag => flag.cut(':').0) == ["line 8"]
+}
+
+// If ?y were brought in before ?x, Dora's range would be from -1/4 to 3/4.
+test "an unused statement's fraction is listed by its line, and narrows no range" {
+  entries = halves + """
+    1905-01-01 Karl holds ?y of Ana's share
+    1910-01-01 Anna sells ?x of the whole to Carl
+    1911-01-01 Karl holds ? of Anna's share
+    1911-01-01 Anna sells ?w of her share to Dora
+    1912-01-01 Bert sells ?y of his share to Emil
+    1920-01-01 Emil holds 2/3 of Carl's share
+    """
+  without = entries.lines().map(line => if line.contains("Karl") { "" } else { line }).join("\n")
+  expect section("OWNERS", entries) == section("OWNERS", without)
+  expect section("ILLEGIBLE", entries) == [
+    "line 3 ?y is unknown, between 0 and 1, and equals 4/3 × ?x by line 8",
+    "line 4 ?x is unknown, between 0 and 3/4",
+    "line 5 ?5 is unknown, between 0 and 1",
+    "line 6 ?w is unknown, between 0 and 1",
+    "line 6 amount(6) stands for ?w × (1/2 - ?x)",
+  ]
 }

@@ -167,7 +167,8 @@ test "the report prints a value for just the fractions that are forced" (
       "unknown, between {outcome.range.low} and {outcome.range.high}"
     }
 
-    expect rows.count(row => row.starts_with("line {origin.line} {origin.name} is {said}")) == 1
+    line = found.history.puzzle.first_lines[origin.name]
+    expect rows.count(row => row.starts_with("line {line} {origin.name} is {said}")) == 1
   }
 }
 

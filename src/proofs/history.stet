@@ -299,6 +299,7 @@ proof fn follows_statement(
   require entries[at].act is :statement(who, what) and who == holder and identical(what, portion)
   require was.follows(entries, at, guess), is_faithful(was.puzzle, entries, at, guess)
   require is_statement(was, now, entries[at].line, holder, portion, guess)
+  require meaning.stranger(holder, portion, entries) is none or now.puzzle.says_no_more(was.puzzle)
   claim now.follows(entries, at + 1, guess), is_faithful(now.puzzle, entries, at + 1, guess)
 }
 
