@@ -1,9 +1,11 @@
 // Makes up a true history, works it out with plain integers, and writes it down with some fractions
 // blotted out. The program sees only the text.
 import big { Integer }
+import random
 import ./fraction { Fraction }
 import ./parse
 import ./report
+import ./stories
 
 const names: List<Text> = ["Anna", "Bert", "Carl", "Dora"]
 
@@ -237,4 +239,64 @@ test "a sale from a share that can't be negative is never in doubt" (
       )
     }
   }
+}
+
+// A sale, and then a true statement of someone's share.
+data Round { source: Source, buyer: Who, surveyed: Who }
+
+// Returns the share that each round states. The sale at `padded` moves one more than it should.
+fn stated_shares(rounds: [Round], fractions: [Fraction], padded: Int?) -> List<Fraction> {
+  var shares = Model { blots: true }.shares.map(share => exact(share, whole))
+  var stated = List<Fraction>()
+  for at, round in rounds {
+    giver = round.source.giver
+    var amount = fractions[at]
+    if round.source.is_of_share { amount = amount.times(shares[giver]) }
+    if padded == at { amount = amount.plus(Fraction.one()) }
+    shares[giver] = shares[giver].minus(amount)
+    shares[round.buyer] = shares[round.buyer].plus(amount)
+    stated.push(shares[round.surveyed])
+  }
+
+  stated
+}
+
+// A statement depends on an amount if its holder's share changes when that amount does.
+test "just the statements that depend on an unsolved product are flagged as unchecked" (
+  seed: u64,
+  length: stories.Length,
+) {
+  var rng = random.new(seed), model = Model { blots: true }
+  var rounds = List<Round>(), lines = List<Int?>()
+  for _ in 0..length {
+    size = Twelfths { count: Count(3 * rng.below(5)), is_blotted: rng.below(4) > 0 }
+    source = Source { giver: Who(rng.below(4)), size, is_of_share: rng.below(4) > 0 }
+    round = Round { source, buyer: Who(rng.below(4)), surveyed: Who(rng.below(4)) }
+    model.happen(:sale(source, round.buyer))
+    sale_line = model.lines.size
+    if rng.below(2) == 0 { model.happen(:survey(round.surveyed)) }
+    lines.push(if model.lines.size > sale_line { model.lines.size } else { none })
+    rounds.push(round)
+  }
+
+  found = model.examined()
+  sales = found.history.steps[1..]
+
+  // A fraction that's still unknown gets a value that can't cancel another by chance.
+  fractions = List.filled_by(length, at => sales[at].fraction.known() else exact(1, 101 + 2 * at))
+  plain = stated_shares(rounds, fractions, padded: none)
+  var expected = Set<Int>()
+  for at, sale in sales {
+    if rounds[at].source.is_of_share
+        and sale.fraction.known() is none
+        and sale.held.known() is none {
+      for stated_at, share in stated_shares(rounds, fractions, padded: at) {
+        if share != plain[stated_at] and lines[stated_at] is some(line) { expected.add(line) }
+      }
+    }
+  }
+
+  rows = stories.section("FLAGGED", found).filter(row => row.contains("checked in full"))
+  expect rows.filter_map(row => row.cut(':').0.trim_prefix("line ").to_int())
+    == expected.keys().sorted()
 }

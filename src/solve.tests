@@ -185,3 +185,35 @@ test "gifts that a deed words alike are carried as the same amount" (seed: u64, 
     }
   }
 }
+
+// Returns a reading that's within all the bounds that were found. Each fraction in turn is put this
+// far through the range that's left to it.
+fn reading_at(position: Fraction, found: Findings) -> List<Fraction> {
+  var solution = solve(found.history.puzzle)
+  var reading = List.filled(labels.size, Fraction.zero())
+  for unknown, origin in found.history.puzzle.origins {
+    label = labels.find(origin.name) else continue
+    fraction = solution.equations.resolve(Linear.unknown(unknown))
+    range = solution.region.range(fraction)
+    value = range.low.plus(range.high.minus(range.low).times(position))
+    expect is_within(value, Range { low: Fraction.zero(), high: Fraction.one() })
+    solution.region.restrict(fraction.minus(Linear.of(value)))
+    solution.region.restrict(Linear.of(value).minus(fraction))
+    reading[label] = value
+  }
+
+  reading
+}
+
+// The program only proposes the reading, and the plain model judges it. So if nothing is flagged,
+// there are values that make every statement true.
+test "some reading makes all the lines true that aren't flagged or set aside" (seed: u64) {
+  set_time_limit(120s)
+  story = stories.story(seed, length: each(4, 8), label_count: each(1..=3))
+  found = story.examined()
+  for thirds in 0..=3 {
+    for line in story.play(reading_at(ratio(thirds, 3), found)).false_lines {
+      expect is_excused(line, found.flags) or found.flags.any(flag => flag.line == line)
+    }
+  }
+}
