@@ -4,10 +4,6 @@
 - **May an illegible fraction be taken to be a sensible one?** Here it's from 0 to 1, and a list
   that has one is taken to add up, though a legible deed may break both rules. So `1/4 to Carl` and
   `? to Dora` force 3/4. More strictly, only a statement would force a value.
-- **Should the report say which statements it couldn't check in full?** The spec asks only for
-  linear equations, and here it doesn't. If Anna sells `?x` of the whole property to Carl, and he
-  sells `?x` of his share, he can't be left with 1/2. But a statement that he is goes unflagged, and
-  he's listed with 1/2.
 - **What follows a transfer that's too large?** The spec says that it's flagged and never silently
   reduced. Here it's carried exactly as written: the receivers get all that the deed names, and the
   giver is left with a negative share, so the total stays one. Who really loses is for the notary.
@@ -29,6 +25,7 @@
 4. An illegible fraction is filled in only when the documents force a single value.
 5. A line that can't be understood stops the run. It's never skipped or guessed at.
 6. A statement that names someone whom no deed names changes no share, fraction or range.
+7. If no values of the illegible fractions make all the statements true, the run never exits with 0.
 
 ## Other rules that a user would notice
 - Names that differ only in case, spacing, invisible characters, or how an accent or an apostrophe
@@ -57,6 +54,11 @@
 - A statement that disagrees with known shares is flagged, and changes nothing.
 - A statement that names someone whom no deed does gets just that flag, with the first such name on
   its line. A fraction that only such statements have is listed as unknown, between 0 and 1.
+- A statement that's flagged for another reason, or that a conflict set aside, isn't also flagged as
+  not checked in full.
+- What a statement depends on is judged with the forced fractions filled in. An amount that drops
+  out of it doesn't count, as when it was handed back, or wholly divided among heirs. One whose value
+  only another statement gives still does.
 - When lines contradict each other about an unknown, every line that shares an unknown with them,
   directly or through other lines, goes unused. Unrelated fractions are still filled in.
 - A conflict is flagged on the last of its lines. If that's a branch's, the whole deed counts as

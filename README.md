@@ -87,7 +87,9 @@ branch's name isn't a person.
 An illegible fraction of a share that's itself unknown isn't linear. The report calls that amount
 `amount(LINE)`, by the first line that has those two factors, and solves it further once either is
 known. Until then a range may be wider than it need be, and a fraction that only nonlinear equations
-would force stays unknown.
+would force stays unknown. A statement whose truth depends on such an amount, directly or through
+others, is flagged as not checked in full if both factors stay unknown. It's still used, and may well
+be true.
 
 ## What's proved, and what's only tested
 
@@ -118,7 +120,7 @@ Proved, for all deeds:
 - Adding, subtracting, multiplying, dividing and comparing fractions is exact.
 
 The proofs are about runs that finish, and don't rule out a crash or a very long run. Nor do they
-say that some reading is allowed: a contradiction that only nonlinear equations show goes unnoticed.
+say that some reading is allowed.
 
 Checked on every call: that reducing a fraction leaves no remainder, that everyone in the ledger has
 a name, that a product comes after its factors, and that the search for a range ends at a bound.
@@ -128,6 +130,8 @@ Only tested:
 - Printing the report, with "rests on flagged", and the exit codes.
 - That a fraction which linear equations force does get filled in, that the lines cited for it are
   enough, and that ranges are tight.
+- That some reading makes every statement true that isn't flagged or set aside, and so all of them if
+  the run exits with 0.
 - That a statement about an unknown is used at all, and that a conflict sets aside the lines related
   to it, and no others.
 - The flags on lists and on statements, and that a sound transfer gets no flag.

@@ -1,11 +1,13 @@
 // Finds the entries that need the notary's attention.
+import ./equations { Equations }
 import ./fraction { Fraction }
-import ./history { Division, History, Step, received }
+import ./history { Division, History, Statement, Step, received }
 import ./ledger { Person }
 import ./linear { Linear, World }
 import ./ratio
 import ./region { Region }
 import ./solve { Conflict, Solution }
+import ./unsolved { Unsolved }
 
 // `line` is where the problem is, which may be below the dated `entry_line`.
 pub data Flag { entry_line: Int, line: Int, problem: Problem }
@@ -19,6 +21,7 @@ pub type Problem =
   | no_rest  // A division leaves nothing for those who share its rest.
   | misstated(holder: Person, stated: Linear, held: Linear)
   | stranger(Person)  // A statement names someone whom no deed does.
+  | unchecked         // A statement depends on an illegible fraction of an unknown share.
   | conflict(Conflict)
 
 // From the mildest to the gravest.
@@ -91,7 +94,7 @@ pub fn find(history: History, edit solution: Solution) -> List<Flag> {
   claim identical(solution.equations, was.equations)
 
   var flags = transfer_flags(history.steps, edit solution.region)
-  flags.append(other_flags(history, solution.conflicts))
+  flags.append(other_flags(history, solution.equations, solution.conflicts))
   flags.sorted_by(flag => flag.line)
 }
 
@@ -133,7 +136,7 @@ fn transfer_flags(steps: [Step], edit region: Region) -> List<Flag> {
   flags
 }
 
-fn other_flags(history: History, conflicts: [Conflict]) -> List<Flag> {
+fn other_flags(history: History, forced: Equations, conflicts: [Conflict]) -> List<Flag> {
   claim every flag in result {
     flag.problem is not :too_large(_, _, _)
       and if flag.problem is :conflict(conflict) {
@@ -150,9 +153,9 @@ fn other_flags(history: History, conflicts: [Conflict]) -> List<Flag> {
     }
   }
 
+  unsolved = Unsolved(history.puzzle, forced)
   for statement in history.statements {
-    if statement.stated.minus(statement.held).known() is some(gap) and not gap.is_zero() {
-      problem = Problem.misstated(statement.holder, statement.stated, statement.held)
+    if statement_problem(statement, unsolved, conflicts) is some(problem) {
       flags.push(Flag { entry_line: statement.line, line: statement.line, problem })
     }
   }
@@ -168,6 +171,16 @@ fn other_flags(history: History, conflicts: [Conflict]) -> List<Flag> {
   }
 
   flags
+}
+
+fn statement_problem(statement: Statement, unsolved: Unsolved, conflicts: [Conflict]) -> Problem? {
+  gap = statement.stated.minus(statement.held)
+  if gap.known() is some(difference) and not difference.is_zero() {
+    return :misstated(statement.holder, statement.stated, statement.held)
+  }
+
+  is_set_aside = conflicts.any(conflict => conflict.set_aside.has(statement.line))
+  if not is_set_aside and unsolved.affects(gap) { :unchecked } else { none }
 }
 
 fn division_problem(division: Division) -> Problem? {

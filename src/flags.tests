@@ -38,6 +38,7 @@ fn described(flag: Flag, people: [Text]) -> Text {
     :no_rest => "no rest"
     :misstated(_, _, _) => "misstated"
     :stranger(person) => "names {people[person]}"
+    :unchecked => "unchecked"
     :conflict(_) => "conflict"
   }
 

@@ -49,6 +49,8 @@ fn problem_text(found: Findings, problem: Problem) -> Text {
       "{found.deeds.names[holder]} is said to hold {show(found, stated)}, "
         + "but the transfers give {show(found, held)}."
     :stranger(person) => "No deed names {found.deeds.names[person]}, so this statement isn't used."
+    :unchecked => "This couldn't be checked in full, "
+      + "since it depends on an illegible fraction of an unknown share."
     :conflict(conflict) => conflict_text(found, conflict)
   }
 }

@@ -525,7 +525,9 @@ test "a deficit that's ruled out for one giver may be ruled out for an earlier o
     1915-01-01 Fritz sells ?v of the whole to Emil
     1916-01-01 Emil holds 1/4 of the whole
     """
-  expect section("FLAGGED", entries).map(flag => flag.cut(':').0) == ["line 8"]
+  flags = section("FLAGGED", entries)
+  expect flags.map(flag => flag.cut(':').0) == ["line 7", "line 8"]
+  expect flags[0] == "line 7: {unchecked}"
 }
 
 // If ?y were brought in before ?x, Dora's range would be from -1/4 to 3/4.
@@ -546,5 +548,69 @@ test "an unused statement's fraction is listed by its line, and narrows no range
     "line 5 ?5 is unknown, between 0 and 1",
     "line 6 ?w is unknown, between 0 and 1",
     "line 6 amount(6) stands for ?w × (1/2 - ?x)",
+  ]
+}
+
+const unchecked =
+  "This couldn't be checked in full, since it depends on an illegible fraction of an unknown share."
+
+// Lines 1 to 4. Dora holds an illegible fraction of an unknown share.
+const resold = halves + """
+  1910-01-01 Anna sells ?x of her share to Carl
+  1911-01-01 Carl sells ?y of his share to Dora
+
+  """
+
+test "a statement may depend on an unsolved product through an amount that's solved" {
+  entries = resold + """
+    1912-01-01 Dora holds 1/8 of the whole
+    1913-01-01 Dora sells ?z of her share to Emil
+    1914-01-01 Emil holds {each("1/16 of the whole", "?w of the whole")}
+    """
+  expect section("FLAGGED", entries) == ["line 5: {unchecked}", "line 7: {unchecked}"]
+}
+
+// With ?z filled in as 1/3, line 7 is true whatever Dora had.
+test "what a statement depends on is judged once the forced fractions are filled in" {
+  entries = resold + """
+    1912-01-01 Dora holds 1/8 of the whole
+    1913-01-01 Dora sells ?z of her share to Emil
+    1914-01-01 Emil holds 1/2 of Dora's share
+    """
+  expect section("FLAGGED", entries) == ["line 5: {unchecked}"]
+}
+
+test "a statement's own fraction may be of an unknown share" {
+  entries = halves + """
+    1910-01-01 Anna sells ?x of her share to Carl
+    1911-01-01 Anna holds ?y of Carl's share
+    """
+  expect section("FLAGGED", entries) == ["line 4: {unchecked}"]
+
+  // Only ?x = 1 and ?y = 1 give Bert his half, so nothing is left unknown.
+  expect section("FLAGGED", entries.replace("Anna holds", "Bert holds")) == []
+}
+
+test "a statement is checked in full if the unsolved product drops out of it" {
+  entries = each(
+    "1912-01-01 Dora gives her share to Carl\n1913-01-01 Carl holds Anna's share",
+    "1912-01-01 Dora gives ? of her share to\n  ? to Emil\n1913-01-01 Anna holds ? of the whole",
+    "1912-01-01 Dora leaves her share to\n  ? to Emil\n1913-01-01 Dora holds nothing",
+    "1912-01-01 Dora leaves her share to\n  ? to Emil\n  ? to Fritz\n1913-01-01 Dora holds nothing",
+    "1912-01-01 Dora leaves her share to\n  all to Emil\n  ? to Fritz\n1913-01-01 Fritz holds nothing",
+  )
+  expect section("FLAGGED", "{resold}{entries}") == []
+}
+
+test "a statement that's set aside or names a stranger isn't flagged as unchecked too" {
+  entries = resold + """
+    1912-01-01 Dora holds 1/8 of the whole
+    1913-01-01 Dora holds 1/9 of the whole
+    1914-01-01 Carl holds 1/9 of the whole
+    1915-01-01 Karl holds 1/2 of Dora's share
+    """
+  expect section("FLAGGED", entries) == [
+    "line 6: This contradicts line 5. Nothing is filled in from lines 5, 6, 7.",
+    "line 8: No deed names Karl, so this statement isn't used.",
   ]
 }

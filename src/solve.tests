@@ -213,7 +213,8 @@ test "some reading makes all the lines true that aren't flagged or set aside" (s
   found = story.examined()
   for thirds in 0..=3 {
     for line in story.play(reading_at(ratio(thirds, 3), found)).false_lines {
-      expect is_excused(line, found.flags) or found.flags.any(flag => flag.line == line)
+      expect is_excused(line, found.flags)
+        or found.flags.any(flag => flag.line == line and flag.problem is :unchecked)
     }
   }
 }

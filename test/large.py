@@ -6,6 +6,8 @@ import re
 import subprocess
 from fractions import Fraction
 
+UNCHECKED = "This couldn't be checked in full, since it depends on an illegible fraction of an unknown share."
+
 
 def make_up(deed_count, most_owners, blot_rate, survey_rate):
     """Returns the lines of a history, its final shares, and each blotted fraction by its name."""
@@ -47,11 +49,15 @@ def make_up(deed_count, most_owners, blot_rate, survey_rate):
     return lines, shares, blotted
 
 
-def check(**sizes):
+def check(unchecked=(), **sizes):
+    """`unchecked` has the lines of the statements that depend on an unsolved product."""
     lines, shares, blotted = make_up(**sizes)
     ran = subprocess.run([os.environ["PROGRAM"]], input="\n".join(lines).encode(), capture_output=True)
-    assert ran.returncode == 0, (sizes, ran.stderr, ran.stdout[:1000])
+    assert ran.returncode == (1 if unchecked else 0), (sizes, ran.stderr, ran.stdout[:1000])
     report = ran.stdout.decode()
+    if unchecked:
+        flags, report = report.split("\n\n", 1)
+        assert flags.splitlines() == ["FLAGGED"] + [f"  line {line}: {UNCHECKED}" for line in unchecked], flags
 
     rows = report.split("\n\n")[0].splitlines()[1:]
     printed = {row.split()[0]: row for row in rows}
@@ -71,5 +77,6 @@ def check(**sizes):
 
 
 check(deed_count=200, most_owners=40, blot_rate=0.1, survey_rate=0.3)
-check(deed_count=200, most_owners=40, blot_rate=0.15, survey_rate=0.1)
+check(deed_count=200, most_owners=40, blot_rate=0.15, survey_rate=0.1,
+      unchecked=[118, 202, 243, 263, 374, 387, 417, 472, 482, 505, 513, 537, 595, 629, 645])
 check(deed_count=3000, most_owners=1000, blot_rate=0, survey_rate=0.1)
