@@ -324,6 +324,45 @@ test "a statement is checked in full once a later one solves its product" with s
   })
 }
 
+test "the words of a deed don't become an owner" with scenarios {
+  (deed, line) = each(
+    ("leaves her share to\n  HALF TO Dora\n  Emil\n  Fritz", 3),
+    ("sells 1/2 of her share to Carl for 300 marks", 2),
+  )
+  with_tool(() => {
+    ran = run_command("", input: "1900-01-01 the whole belongs to Anna\n1910-01-01 Anna {deed}\n")
+    expect ran.exit_code == 2
+      and ran.stdout == ""
+      and ran.stderr.starts_with("shares: line {line}: ")
+  })
+}
+
+test "a name may end in To, or have a for with no price after it" with scenarios {
+  deeds = """
+    1900-01-01 the whole belongs to Johnnie To
+    1910-01-01 Johnnie To sells 1/4 of his share to Society for the Blind  [Deed 7, for 300 marks]
+    """
+  stdout = """
+    OWNERS ON 1910-01-01
+      Johnnie To             3/4
+      Society for the Blind  1/4
+      Total                  4/4
+
+    CHAINS OF TITLE
+      Johnnie To holds 3/4
+        1900-01-01  line 1  Johnnie To starts with 1
+        1910-01-01  line 2  Johnnie To sells 1/4 to Society for the Blind: Johnnie To's 1 × 1/4  [Deed 7, for 300 marks]
+
+      Society for the Blind holds 1/4
+        1900-01-01  line 1  Johnnie To starts with 1
+        1910-01-01  line 2  Johnnie To sells 1/4 to Society for the Blind: Johnnie To's 1 × 1/4  [Deed 7, for 300 marks]
+
+    """
+  with_tool(() => {
+    expect run_command("", input: deeds) == CommandResult { stdout }
+  })
+}
+
 // Most bytes only spoil a line, so these are the ones that may change its meaning.
 table Damage     | text: Str {
   erased         | ""
