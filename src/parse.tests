@@ -204,3 +204,48 @@ test "names that look the same are one person" {
     expect parse("{text}\n1902-01-01 {name} holds nothing").names == parse(text).names
   }
 }
+
+// Returns the line that's refused in each place where a person's or a branch's name can stand.
+fn refused_lines(name: Str) -> List<Int?> {
+  texts = lines_with(name) + copy lines_with("{name}:\n    Dora")[..2]
+  texts.map(text => refusal(text).cut(':').0.to_int())
+}
+
+const refused_everywhere: List<Int?> = [3, 2, 2, 2, 2, 3, 2]
+
+// A lower-case "to" is a keyword, which no name has anywhere.
+table Word    | text: Str  | kind: Kind {
+  surname     | "Roth"     | :plain
+  longer_to   | "Tom"      | :plain
+  accented_to | "Tô"       | :plain
+  longer_for  | "Ford"     | :plain
+  upper_to    | "TO"       | :to
+  title_to    | "To"       | :to
+  mixed_to    | "tO"       | :to
+  split_to    | "T\u{ad}o" | :to
+  lower_for   | "for"      | :for_word
+  upper_for   | "FOR"      | :for_word
+  aside_for   | "(For"     | :for_word
+  number      | "300"      | :digits
+  money       | "DM300"    | :digits
+  year        | "(1850)"   | :digits
+  wide_number | "３００"   | :digits
+}
+
+type Kind = plain | to | for_word | digits
+
+test "a name is refused just if it has an inner to, or a price, wherever it stands" {
+  words = [Word.surname, each(Word.all), each(Word.all)] + each(List<Word>(), [Word.surname])
+  kinds = words.map(word => word.kind.name).join(" ")
+  name = words.map(word => word.text).join(" ")
+  if kinds.contains(" to ") or kinds.contains("for_word digits") {
+    expect refused_lines(name) == refused_everywhere
+  } else {
+    expect refused_lines(name).all(line => line is none)
+  }
+}
+
+test "a name may begin with To, but not with a price" {
+  expect refused_lines("To Kwa Wan").all(line => line is none)
+  expect refused_lines("For 300 marks") == refused_everywhere
+}
