@@ -35,6 +35,7 @@
   refused. Keywords are in lower case, so `Mary Sells` is a name, and a branch's may have `all` or
   `rest`. A person's name with `and` in any case, a comma or a semicolon is refused, since that's
   likely to be several people. Write `&` for a firm.
+- The rule against a price in a name counts a digit of any script, and `(for 300 marks)` too.
 - Any kind of space indents a line, but the lines of one list have to be indented with the same ones.
 - Only the first line that can't be understood is reported.
 - Nobody can transfer a fraction of someone else's share.

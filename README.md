@@ -78,7 +78,12 @@ in the order of the file. Date an inheritance by the death, and not by the will.
   name that ends with a colon is a family branch, and its own list is indented below it.
 - **An illegible fraction** is `?`, which the report calls by its line, as in `?18`. Give it a name
   such as `?x` if the same fraction appears twice. It's taken to be from 0 to 1.
-- **A citation** in square brackets may end a dated line. `#` begins a comment.
+- **A citation** in square brackets may end a dated line. A price goes there, as in
+  `[Deed 7, for 300 marks]`. `#` begins a comment.
+- **A name**, of a person or a branch, is refused if it has `to` between two other words, or `for`
+  directly before a word with a digit, in any case of letters. `Johnnie To` and
+  `Society for the Blind` are names. No rule can tell every name from a slip: `Carl for ten marks`
+  becomes an owner, so read the list of owners.
 
 A statement is flagged and not used, even if it says `holds nothing`, when it names someone who is
 neither a giver nor a receiver in any deed, of any date. The opening counts as a deed, and a

@@ -214,7 +214,7 @@ fn Parser.person(edit self, line: Line, words: [Str]) -> Person {
   person
 }
 
-// A misplaced fraction or keyword would otherwise become part of a name, and go unnoticed.
+// A misplaced fraction, keyword or price would otherwise become part of a name, and go unnoticed.
 fn name_of(line: Line, words: [Str]) -> Text {
   name = words.join(" ")
   first = name.char_list().first() else fail line.mistake("a name is missing")
@@ -223,6 +223,16 @@ fn name_of(line: Line, words: [Str]) -> Text {
       or words.any(is_decimal)
       or words.any(word => word is "to" | "holds" or verb_of(word) is not none) {
     fail line.mistake("\"{name}\" isn't a name")
+  }
+
+  key = deeds.name_key(name)
+  seen = unicode.words(key)
+  for at, word in seen {
+    next = seen.get(at + 1) else break
+    if word == "to" and at > 0 { fail line.mistake("\"{name}\" isn't a name") }
+    if word.trim_prefix("(") == "for" and next.char_list().any(char => unicode.is_digit(char)) {
+      fail line.mistake("\"{name}\" isn't a name. A price goes in the citation")
+    }
   }
 
   name
