@@ -1,20 +1,7 @@
 # Notes
 
 ## Open questions about the spec
-- **May an illegible fraction be taken to be a sensible one?** Here it's from 0 to 1, and a list
-  that has one is taken to add up, though a legible deed may break both rules. So `1/4 to Carl` and
-  `? to Dora` force 3/4. More strictly, only a statement would force a value.
-- **What follows a transfer that's too large?** The spec says that it's flagged and never silently
-  reduced. Here it's carried exactly as written: the receivers get all that the deed names, and the
-  giver is left with a negative share, so the total stays one. Who really loses is for the notary.
-- **How large is a deed whose list doesn't total one?** Here it's flagged if either the amount that
-  it names or the amount that its list hands out is more than the giver held. So a sale of 3/4 by
-  someone who holds 1/2 is too large even if its list hands out only 2/3 of that. Only what the list
-  hands out is moved.
-- **Does a deficit pass on?** Here it does. Someone who is at -1/6 and leaves all of their share
-  leaves -1/6, and that transfer is flagged too.
-- **What if the documents contradict each other about an illegible fraction?** Then they force no
-  single value. Here no document wins: the fraction stays unknown, and the lines are flagged.
+None.
 
 ## Rules that must always hold
 1. All shares, including unresolved ones, always total exactly one.
@@ -32,15 +19,19 @@
   was typed are one person, shown as first written. So are `Weiß` and `Weiss`. Namesakes need
   telling apart, as in `John Roth (1850)`.
 - A name begins with a letter. One with a fraction, a number such as 0.25 or a keyword in it is
-  refused. Keywords are in lower case, so `Mary Sells` is a name, and a branch's may have `all` or
-  `rest`. A person's name with `and` in any case, a comma or a semicolon is refused, since that's
-  likely to be several people. Write `&` for a firm.
+  refused. Keywords are in lower case, apart from README.md's rule on `to` and `for`. So `Mary Sells`
+  is a name, and a branch's may have `all` or `rest`. A person's name with `and` in any case, a comma
+  or a semicolon is refused, since that's likely to be several people. Write `&` for a firm.
 - The rule against a price in a name counts a digit of any script, and `(for 300 marks)` too.
 - Any kind of space indents a line, but the lines of one list have to be indented with the same ones.
 - Only the first line that can't be understood is reported.
 - Nobody can transfer a fraction of someone else's share.
 - Each entry sees the shares that the one before it left, even on the same day. So two sales of
   `1/3 of her share` sell 1/3 and then 2/9 of it. To sell two equal thirds, use one list.
+- A transfer that's too large is carried exactly as written. The receivers get all that the deed
+  names, and the giver is left with a negative share. Who really loses is for the notary.
+- A deficit passes on. Someone who is at -1/6 and leaves all of their share leaves -1/6, and that
+  transfer is flagged too.
 - A transfer by someone who holds nothing is flagged, even if it's of `her share`. That's how a
   misspelled giver shows up.
 - A transfer that's too large for only some values of the unknowns is flagged as undecided. No
@@ -48,10 +39,11 @@
 - Parts that total more than one are flagged and given as written, and those who share the rest get
   nothing. Parts that total less, with nobody to take the rest, are flagged, and the remainder stays
   with the giver, or for the opening with "(unassigned)". A rest of nothing is flagged too.
-- If a deed's named and handed-out amounts differ, its flag gives the one that's more surely too
-  large, or else the larger.
-- A list with an illegible part is taken to add up: to exactly one, or to at most one if someone takes
-  the rest. So the other parts may force it.
+- A deed is judged both by what it names and by what its list hands out, and only the latter is
+  moved. So a sale of 3/4 by someone who holds 1/2 is too large even if its list hands out only 2/3
+  of that. Its flag gives the amount that's more surely too large, or else the larger.
+- An illegible fraction is from 0 to 1, and its list is taken to add up: to exactly one, or to at most
+  one if someone takes the rest. So `1/4 to Carl` and `? to Dora` force 3/4.
 - A statement that disagrees with known shares is flagged, and changes nothing.
 - A statement that names someone whom no deed does gets just that flag, with the first such name on
   its line. A fraction that only such statements have is listed as unknown, between 0 and 1.
@@ -59,9 +51,10 @@
   not checked in full.
 - What a statement depends on is judged with the forced fractions filled in. An amount that drops
   out of it doesn't count, as when it was handed back, or wholly divided among heirs. One whose value
-  only another statement gives still does.
-- When lines contradict each other about an unknown, every line that shares an unknown with them,
-  directly or through other lines, goes unused. Unrelated fractions are still filled in.
+  only another statement gives still does, as do two that would cancel only by nonlinear reasoning.
+- Where documents contradict each other about an unknown, none wins. The conflict is flagged, and
+  every line that shares an unknown with them, directly or through other lines, goes unused.
+  Unrelated fractions are still filled in.
 - A conflict is flagged on the last of its lines. If that's a branch's, the whole deed counts as
   flagged.
 - Owners are listed by name. Someone whose share is zero isn't listed, and has no chain.
