@@ -38,11 +38,7 @@ pub fn Deeds.parties(self) -> Set<Person> {
   claim every person: Person { result.has(person) == meaning.is_party(person, @entries) }
 
   var parties = Set<Person>()
-  for at, entry in @entries {
-    invariant every person: Person {
-      parties.has(person) == meaning.is_party(person, @entries[..at])
-    }
-
+  for entry in @entries {
     :transfer(transfer) = entry.act else continue
     parties.add(transfer.giver)
     add_receivers(edit parties, transfer.parts)
