@@ -110,7 +110,7 @@ Proved, for all deeds:
 - A fraction that's filled in has that value in every allowed reading, and every range holds the
   value that each of them gives.
 - So a statement that names someone whom no deed does rules out no value of a fraction or a share.
-  That the rest of the report is just as it would be without that line is only tested.
+  That the shares and ranges are printed just as they would be without that line is only tested.
 - In every allowed reading, each listed owner has the share that the deeds give them, and nobody
   else has any. So each gift of each branch is moved in full, before and after filling in, even if
   its giver held less. If a deed's lists each total one, its gifts add up to just what it names.
