@@ -1,18 +1,24 @@
 # Notes
 
 ## Open questions about the spec
-None.
+- A void transfer has no flag about its lists, yet they're still taken to add up. What if that
+  contradicts other lines? For now the conflict is flagged as any other is, on the last of its lines,
+  even if that's the void deed's. It sets lines aside, so hiding it could break rule 7.
 
 ## Rules that must always hold
-1. All shares, including unresolved ones, always total exactly one.
+1. All shares, including unresolved ones, always total exactly one, whatever is ruled.
 2. Shares are exact. What a transfer takes from its giver is what its receivers get, with nothing
    rounded, and nobody else's share moves.
 3. A transfer that names or hands out more than its giver holds is flagged, and never silently
-   reduced.
+   reduced. It's judged as now ruled, so a void one isn't, and a cut one is by its new portion.
 4. An illegible fraction is filled in only when the documents force a single value.
 5. A line that can't be understood stops the run. It's never skipped or guessed at.
 6. A statement that names someone whom no deed names changes no share, fraction or range.
-7. If no values of the illegible fractions make all the statements true, the run never exits with 0.
+7. If no values of the illegible fractions make all the statements true that aren't void, the run
+   never exits with 0.
+8. Every transfer is carried as written, unless a ruling in force, listed in the report, voids or
+   cuts it.
+9. A ruling on a transfer never changes what an earlier statement says about an illegible fraction.
 
 ## Other rules that a user would notice
 - Names that differ only in case, spacing, invisible characters, or how an accent or an apostrophe
@@ -24,7 +30,11 @@ None.
   or a semicolon is refused, since that's likely to be several people. Write `&` for a firm.
 - The rule against a price in a name counts a digit of any script, and `(for 300 marks)` too.
 - Any kind of space indents a line, but the lines of one list have to be indented with the same ones.
-- Only the first line that can't be understood is reported.
+- Only the first line that can't be understood is reported. Whether a ruling is allowed is checked
+  once all the lines have been read, and the first in the file that isn't is reported.
+- Spaces just inside a citation's brackets aren't part of it. A ruling on `[]` is refused, so an
+  entry needs a citation to be ruled on.
+- `ruling`, `voids` and `cuts` aren't keywords in a name.
 - Nobody can transfer a fraction of someone else's share.
 - Each entry sees the shares that the one before it left, even on the same day. So two sales of
   `1/3 of her share` sell 1/3 and then 2/9 of it. To sell two equal thirds, use one list.
@@ -46,7 +56,8 @@ None.
   one if someone takes the rest. So `1/4 to Carl` and `? to Dora` force 3/4.
 - A statement that disagrees with known shares is flagged, and changes nothing.
 - A statement that names someone whom no deed does gets just that flag, with the first such name on
-  its line. A fraction that only such statements have is listed as unknown, between 0 and 1.
+  its line, unless it's void. A fraction that only such statements have is listed as unknown,
+  between 0 and 1.
 - A statement that's flagged for another reason, or that a conflict set aside, isn't also flagged as
   not checked in full.
 - What a statement depends on is judged with the forced fractions filled in. An amount that drops
@@ -57,6 +68,10 @@ None.
   Unrelated fractions are still filled in.
 - A conflict is flagged on the last of its lines. If that's a branch's, the whole deed counts as
   flagged.
+- The illegible fractions of a void or cut transfer are still listed, and can still be filled in.
+- A cut is compared with the deed as it's written, and not with an earlier cut. It's surely more only
+  if it's more for every value that's left to the unknowns. So 1/2 of a share that may be nothing
+  isn't surely more than 1/4 of it.
 - Owners are listed by name. Someone whose share is zero isn't listed, and has no chain.
 - A chain of title has what the owner received and gave, and how each earlier giver came by it. It
   leaves out a predecessor's transfers to others unless they're flagged, and a share that someone
