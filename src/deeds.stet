@@ -15,7 +15,10 @@ pub data Deeds { names: List<Text>, entries: List<Entry> }
 pub data Entry { line: Int, date: time.Date, source: Text, act: Act }
 
 // A statement moves nothing. It says what someone holds on its date.
-pub type Act = transfer(Transfer) | statement(holder: Person, portion: Portion)
+pub type Act = transfer(Transfer) | statement(holder: Person, portion: Portion) | ruling(Ruling)
+
+// `citation` is the source of just one entry, which takes effect before the ruling.
+pub data Ruling { citation: Text }
 
 pub data Transfer { giver: Person, verb: Verb, portion: Portion, parts: List<Part> }
 

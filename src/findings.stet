@@ -12,10 +12,12 @@ import ./owners { Owners }
 import ./puzzle { Guess }
 import ./ratio { Ratio }
 import ./region { Range, Region }
+import ./rulings
 import ./solve { Solution }
 
 pub data Findings {
   deeds: Deeds,
+  in_force: Map<Text, Int>,  // The positions of those rulings, by the citation that each rules on.
   history: History,
   equations: Equations,
   flags: List<Flag>,
@@ -136,8 +138,10 @@ pub fn examine(take deeds: Deeds) -> Findings {
   present = owners.list(filled.ledger, deeds.names)
   titles = find_titles(present, filled, flagged_lines, edit solution.region)
   unknowns = outcomes(filled.puzzle.origins.size, edit solution)
+  in_force = rulings.in_force(deeds.entries)
   findings = Findings {
     deeds,
+    in_force,
     history: filled,
     equations: solution.equations,
     flags: found,

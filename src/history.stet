@@ -10,6 +10,7 @@ import ./linear { Linear, Unknown, World }
 import ./meaning
 import ./puzzle { Factors, Guess, Puzzle }
 import ./ratio { Ratio }
+import ./rulings
 
 // A transfer, worked out. `held` is what its giver had just before and `named` is what the deed
 // says it transfers, both as fractions of the whole. `fraction` is its portion's.
@@ -161,6 +162,7 @@ pub fn trace(deeds: Deeds) -> History {
   }
 
   parties = deeds.parties()
+  in_force = rulings.in_force(deeds.entries)
   var history = History { ledger: Ledger.new(unassigned) }
   for at, entry in deeds.entries {
     invariant every guess: Guess {
@@ -173,11 +175,15 @@ pub fn trace(deeds: Deeds) -> History {
     spec was = history
     match entry.act {
       :transfer(transfer) => history.transfer(entry, transfer)
-      :statement(holder, portion) => if find_stranger(holder, portion, parties) is some(stranger) {
-        history.leave_unused(Unused { line: entry.line, stranger }, portion.fraction)
+      :statement(holder, portion) => if in_force.has(entry.source) {
+        history.mention(entry.line, portion.fraction)
+      } else if find_stranger(holder, portion, parties) is some(stranger) {
+        history.mention(entry.line, portion.fraction)
+        history.unused.push(Unused { line: entry.line, stranger })
       } else {
         history.state(entry.line, holder, portion)
       }
+      :ruling(_) => {}
     }
 
     prove every guess: Guess {
@@ -302,10 +308,10 @@ fn History.state(edit self, line: Int, holder: Person, portion: Portion) {
   @statements.push(Statement { line, holder, stated, held })
 }
 
-// Its fraction is listed, but brings in no unknown, since even their order can change a range.
-fn History.leave_unused(edit self, statement: Unused, fraction: Written) {
-  if fraction is :illegible(name) { @puzzle.mention(statement.line, name) }
-  @unused.push(statement)
+// The fraction of a statement that isn't used is listed, but brings in no unknown, since even their
+// order can change a range.
+fn History.mention(edit self, line: Int, fraction: Written) {
+  if fraction is :illegible(name) { @puzzle.mention(line, name) }
 }
 
 fn History.transfer(edit self, entry: Entry, transfer: Transfer) {

@@ -392,3 +392,42 @@ test "a damaged file is refused or reported on, without a crash or a hang" (
     report.write(findings.examine(deeds)).size
   })
 }
+
+test "a void statement solves nothing, and its own fraction stays unknown" with scenarios {
+  deeds = """
+    1900-01-01 the whole belongs to Anna
+    1910-01-01 Anna sells ?x of the whole to Carl  [Deed 1]
+    1920-01-01 Carl holds 1/4 of the whole  [Tax roll]
+    1930-01-01 Carl holds 1/3 of the whole  [Survey]
+    1935-01-01 Karl holds ?y of the whole  [Letter #2]
+    1940-01-01 ruling voids [Tax roll]  [Finding 1]
+    1940-01-01 ruling voids [Letter #2]  [Finding 1]
+    """
+  stdout = """
+    RULINGS
+      1940-01-01  line 6  voids line 3  [Finding 1]
+      1940-01-01  line 7  voids line 5  [Finding 1]
+
+    OWNERS ON 1940-01-01
+      Anna   2/3
+      Carl   1/3
+      Total  3/3
+
+    ILLEGIBLE FRACTIONS
+      line 2  ?x  is 1/3, forced by line 4
+      line 5  ?y  is unknown, between 0 and 1
+
+    CHAINS OF TITLE
+      Anna holds 2/3
+        1900-01-01  line 1  Anna starts with 1
+        1910-01-01  line 2  Anna sells 1/3 to Carl  [Deed 1]
+
+      Carl holds 1/3
+        1900-01-01  line 1  Anna starts with 1
+        1910-01-01  line 2  Anna sells 1/3 to Carl  [Deed 1]
+
+    """
+  with_tool(() => {
+    expect run_command("", input: deeds) == CommandResult { stdout }
+  })
+}

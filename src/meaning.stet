@@ -177,6 +177,7 @@ pub spec fn is_false(line: Int, entries: [Entry], count: Int, reading: Reading) 
         != holding(holder, entries, count - 1, reading)
     :transfer(transfer) => (entry.line == line and is_misread(transfer.parts, reading))
       or has_misread_branch(line, transfer.parts, transfer.parts.size, reading)
+    :ruling(_) => false
   }
 }
 

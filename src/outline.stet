@@ -4,8 +4,9 @@ import unicode
 // Something in the file that can't be understood.
 pub data Mistake { line: Int, message: Text }
 
-// `source` is what the line cites in square brackets.
-pub data Line { number: Int, indent: Str, words: List<Str>, source: Str }
+// `source` is what the line cites in square brackets at its end. Only a ruling has `ruled_on`,
+// which is in the brackets after its verb.
+pub data Line { number: Int, indent: Str, words: List<Str>, source: Str, ruled_on: Str? = none }
 
 pub fn Line.mistake(self, message: Str) -> Mistake { Mistake { line: @number, message } }
 
@@ -55,14 +56,35 @@ fn read_line(number: Int, text: Str) -> Line {
     }
   }
 
-  end = text.find_in(remark_starts) else text.size
   (indent, _) = unicode.split_prefix_where(text, char => char.is_space())
-  line = Line { number, indent, words: unicode.words(text[..end]), source: "" }
-  cited = text[end..].strip_prefix("[") else return line
-  (source, some(after)) = cited.cut(']') else fail line.mistake("the [ has no ]")
-  if not after.is_blank() and not after.trim().starts_with("#") {
+  first = read_phrase(number, text)
+  line = Line { number, indent, words: first.words, source: "" }
+  if indent.is_empty() and first.words[..] is [_, "ruling", "voids"] {
+    rest = read_phrase(number, first.after)
+    words = first.words + rest.words
+    return Line { ..line, words, source: rest.last_citation(line), ruled_on: first.citation }
+  }
+
+  Line { ..line, source: first.last_citation(line) }
+}
+
+// The words up to a comment or a citation. `after` is what follows the citation.
+type Phrase { words: List<Str>, citation: Str? = none, after: Str = "" }
+
+fn read_phrase(number: Int, text: Str) -> Phrase {
+  end = text.find_in(remark_starts) else text.size
+  words = unicode.words(text[..end])
+  cited = text[end..].strip_prefix("[") else return Phrase { words }
+  (citation, some(after)) = cited.cut(']')
+    else fail Mistake { line: number, message: "the [ has no ]" }
+
+  Phrase { words, citation: citation.trim(), after }
+}
+
+fn Phrase.last_citation(self, line: Line) -> Str {
+  if not @after.is_blank() and not @after.trim().starts_with("#") {
     fail line.mistake("only a comment may follow a citation")
   }
 
-  Line { ..line, source: source.trim() }
+  @citation else ""
 }

@@ -2,7 +2,7 @@
 import time
 import unicode
 import ./deeds {
-  Act, Base, Deeds, Entry, Part, Portion, Taker, Transfer, Verb, Written, unassigned,
+  Act, Base, Deeds, Entry, Part, Portion, Ruling, Taker, Transfer, Verb, Written, unassigned,
 }
 import ./fraction { Fraction }
 import ./ledger { Person }
@@ -16,6 +16,7 @@ pub fn parse(text: Str) -> Deeds {
   // The sort is stable, so the entries of one day stay in the order of the file.
   entries.sort_by(entry => entry.date)
   check_opening(entries)
+  check_rulings(entries)
   Deeds { names: parser.names, entries }
 }
 
@@ -41,6 +42,34 @@ fn is_opening(entry: Entry) -> Bool {
   entry.act is :transfer(transfer) and transfer.verb is :grants
 }
 
+// Goes in the order of the file, so that the first line that's wrong is the one reported.
+fn check_rulings(entries: [Entry]) {
+  var cited = Map<Text, List<Int>>(), rulings = List<(Int, Ruling)>()
+  for at, entry in entries {
+    if not entry.source.is_empty() { cited.get_or_insert(entry.source, []).push(at) }
+    if entry.act is :ruling(ruling) { rulings.push((at, ruling)) }
+  }
+
+  for (at, ruling) in rulings.sorted_by(((at, _)) => entries[at].line) {
+    line = entries[at].line
+    targets = cited.get(ruling.citation)
+      else fail Mistake { line, message: "no entry has the citation [{ruling.citation}]" }
+    [target] = targets[..]
+      else fail Mistake { line, message: "several entries have the citation [{ruling.citation}]" }
+    if target >= at {
+      fail Mistake { line, message: "[{ruling.citation}] doesn't take effect before this ruling" }
+    }
+
+    if is_opening(entries[target]) {
+      fail Mistake { line, message: "the opening can't be ruled on" }
+    }
+
+    if entries[target].act is :transfer(_) {
+      fail Mistake { line, message: "a transfer can't be ruled on" }
+    }
+  }
+}
+
 // `people` is keyed by `deeds.name_key`.
 type Parser { names: List<Text> = ["(unassigned)"], people: Map<Text, Person> = Map() }
 
@@ -61,10 +90,12 @@ fn Parser.act(edit self, block: Block, words: [Str]) -> Act {
       :transfer(transfer) =>
         transfer.portion.base is :whole or transfer.portion.base == :share_of(transfer.giver)
       :statement(holder, portion) => portion.base != :share_of(holder)
+      :ruling(_) => true
     }
   }
 
   line = block.head
+  if line.ruled_on is some(citation) { return :ruling(ruling(block, citation, words)) }
   if words is ["the", "whole", "belongs", "to", ..] {
     portion = Portion { fraction: :legible(Fraction.one()), base: :whole }
     parts = @receivers(block, words[4..])
@@ -82,7 +113,16 @@ fn Parser.act(edit self, block: Block, words: [Str]) -> Act {
     }
   }
 
+  if words is ["ruling", ..] { fail line.mistake(ruling_hint) }
   fail line.mistake("expected a name, and then sells, gives, leaves, conveys or holds")
+}
+
+const ruling_hint = "expected a ruling such as \"ruling voids [Deed 7]\""
+
+fn ruling(block: Block, citation: Str, words: [Str]) -> Ruling {
+  if words is not ["ruling", "voids"] { fail block.head.mistake(ruling_hint) }
+  if block.below.first() is some(inner) { fail inner.mistake("nothing is indented below a ruling") }
+  Ruling { citation }
 }
 
 fn Parser.statement(edit self, block: Block, holder: Person, words: [Str]) -> Act {

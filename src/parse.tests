@@ -249,3 +249,49 @@ test "a name may begin with To, but not with a price" {
   expect refused_lines("To Kwa Wan").all(line => line is none)
   expect refused_lines("For 300 marks") == refused_everywhere
 }
+
+// Lines 1 to 3.
+const cited = """
+  1900-01-01 the whole belongs to Anna  [Register]
+  1910-01-01 Anna sells 1/4 of the whole to Bert  [Deed #1]
+  1920-01-01 Bert holds 1/4 of the whole  [Tax roll]
+
+  """
+
+test "a ruling has the citation that it rules on, and may have its own" {
+  (ending, source) = each(("", ""), ("[Order #2] # [sic]", "Order #2"), ("  # see [Order]", ""))
+  entry = parse("{cited}1920-01-01 ruling voids [ Tax roll ]{ending}").entries[3]
+  expect entry.act == :ruling(Ruling { citation: "Tax roll" }) and entry.source == source
+}
+
+test "a ruling that can't be understood or isn't allowed is refused" {
+  for (lines, message) in [
+    ("1930-01-01 ruling voids [Tax]", "4: no entry has the citation [Tax]"),
+    ("1930-01-01 ruling voids [tax roll]", "4: no entry has"),
+    ("1930-01-01 ruling voids [Tax  roll]", "4: no entry has"),
+    ("1930-01-01 ruling voids []", "4: no entry has"),
+    ("1930-01-01 ruling voids [Tax roll] [Tax roll]", "4: several entries have"),
+    ("1930-01-01 ruling voids [Tax roll]\n1940-01-01 Bert holds nothing [Tax roll]", "4: several"),
+    ("1930-01-01 ruling voids [Register]", "4: the opening can't be ruled on"),
+    ("1919-12-31 ruling voids [Tax roll]", "4: [Tax roll] doesn't take effect before"),
+    ("1930-01-01 ruling voids [Order] [Order]", "4: [Order] doesn't take effect before"),
+    ("1930-01-01 ruling voids [Roll]\n1930-01-01 Bert holds nothing [Roll]", "4: [Roll] doesn't"),
+    ("1940-01-01 ruling voids [A]\n1930-01-01 ruling voids [B]", "4: no entry has"),
+    ("1899-01-01 ruling voids [Tax roll]", "4: this comes before the opening"),
+    ("1930-01-01 ruling voids", "4: expected a ruling"),
+    ("1930-01-01 ruling voids Tax roll", "4: expected a ruling"),
+    ("1930-01-01 ruling upholds [Tax roll]", "4: expected a ruling"),
+    ("1930-01-01 ruling voids [Tax roll] in part", "4: expected a ruling"),
+    ("1930-01-01 ruling voids [Tax roll] [Order", "4: the [ has no ]"),
+    ("1930-01-01 ruling voids [Tax roll] [Order] [Appeal]", "4: only a comment may follow"),
+    ("1930-01-01 ruling voids [Tax roll]\n  Carl", "5: nothing is indented below a ruling"),
+    ("1930-01-01 Anna leaves her share to\n  A ruling voids [Tax roll]", "5: a citation goes"),
+  ] {
+    expect refusal("{cited}{lines}").starts_with(message)
+  }
+}
+
+test "the words of a ruling aren't keywords in a name" {
+  name = each("ruling", "ruling voids", "ruling cuts")
+  expect parse("{opening}1901-01-01 {name} sells her share to Bert [Deed]").names.has(name)
+}

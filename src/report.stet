@@ -13,6 +13,7 @@ import ./solve { Conflict }
 pub fn write(found: Findings) -> Text {
   sections = [
     flags_section(found),
+    rulings_section(found),
     owners_section(found),
     unknowns_section(found),
     chains_section(found),
@@ -71,6 +72,21 @@ fn conflict_text(found: Findings, conflict: Conflict) -> Text {
   }
 
   text + " Nothing is filled in from {line_list(conflict.set_aside)}."
+}
+
+fn rulings_section(found: Findings) -> Text {
+  if found.in_force.is_empty() { return "" }
+  cited_lines = Map.of(found.deeds.entries, entry => (entry.source, entry.line))
+  var rows = List<List<Text>>()
+  for at, entry in found.deeds.entries {
+    :ruling(ruling) = entry.act else continue
+    var text = "voids line {cited_lines[ruling.citation]}"
+    if not entry.source.is_empty() { text.add("  [{entry.source}]") }
+    if found.in_force.get(ruling.citation) != at { text.add("  NOT IN FORCE") }
+    rows.push(["{entry.date}", "line {entry.line}", text])
+  }
+
+  "RULINGS\n{indented("  ", unicode.format_table(rows, []))}"
 }
 
 fn owners_section(found: Findings) -> Text {
