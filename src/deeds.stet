@@ -18,7 +18,7 @@ pub data Entry { line: Int, date: time.Date, source: Text, act: Act }
 pub type Act = transfer(Transfer) | statement(holder: Person, portion: Portion) | ruling(Ruling)
 
 // `citation` is the source of just one entry, which takes effect before the ruling.
-pub data Ruling { citation: Text }
+pub data Ruling { line: Int, citation: Text }
 
 pub data Transfer { giver: Person, verb: Verb, portion: Portion, parts: List<Part> }
 

@@ -12,12 +12,12 @@ import ./owners { Owners }
 import ./puzzle { Guess }
 import ./ratio { Ratio }
 import ./region { Range, Region }
-import ./rulings
+import ./rulings { InForce }
 import ./solve { Solution }
 
 pub data Findings {
   deeds: Deeds,
-  in_force: Map<Text, Int>,  // The positions of those rulings, by the citation that each rules on.
+  in_force: InForce,
   history: History,
   equations: Equations,
   flags: List<Flag>,

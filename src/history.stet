@@ -8,7 +8,7 @@ import ./fraction { Fraction }
 import ./ledger { Ledger, Person }
 import ./linear { Linear, Unknown, World }
 import ./meaning
-import ./puzzle { Factors, Guess, Puzzle }
+import ./puzzle { Fact, Factors, Guess, Puzzle }
 import ./ratio { Ratio }
 import ./rulings
 
@@ -163,7 +163,8 @@ pub fn trace(deeds: Deeds) -> History {
 
   parties = deeds.parties()
   in_force = rulings.in_force(deeds.entries)
-  var history = History { ledger: Ledger.new(unassigned) }
+  last_ruling = deeds.entries.find_last_where(entry => entry.act is :ruling(_)) else 0
+  var history = History.new(), past = Past.new()
   for at, entry in deeds.entries {
     invariant every guess: Guess {
       if history.puzzle.admits(guess) {
@@ -174,16 +175,26 @@ pub fn trace(deeds: Deeds) -> History {
 
     spec was = history
     match entry.act {
-      :transfer(transfer) => history.transfer(entry, transfer)
+      :transfer(written) => if rulings.carried(entry, in_force) is some(transfer) {
+        history.transfer(entry, transfer)
+      } else {
+        _ = history.puzzle.fraction(entry.line, written.portion.fraction)
+        history.add_up_lists(entry.line, written.parts)
+      }
       :statement(holder, portion) => if in_force.has(entry.source) {
         history.mention(entry.line, portion.fraction)
       } else if find_stranger(holder, portion, parties) is some(stranger) {
         history.mention(entry.line, portion.fraction)
         history.unused.push(Unused { line: entry.line, stranger })
+      } else if at > last_ruling {
+        statement = state(edit history.puzzle, history.ledger, entry.line, holder, portion)
+        history.statements.push(statement)
       } else {
-        history.state(entry.line, holder, portion)
+        past.catch_up(deeds.entries, at, edit history.puzzle)
+        statement = state(edit history.puzzle, past.history.ledger, entry.line, holder, portion)
+        history.statements.push(statement)
       }
-      :ruling(_) => {}
+      :ruling(_) => past = Past.new()
     }
 
     prove every guess: Guess {
@@ -203,13 +214,37 @@ pub fn trace(deeds: Deeds) -> History {
   history
 }
 
+fn History.new() -> History { History { ledger: Ledger.new(unassigned) } }
+
+// The register as it stood before some later ruling, for the statements of that time. It has the
+// first `count` entries, and is only worked out as far as a statement needs it.
+type Past { history: History, count: Int }
+
+fn Past.new() -> Past { Past { history: History.new(), count: 0 } }
+
+// Carries the shares up to the entry at `end`, with just the rulings before that. It borrows the
+// present history's puzzle, since an illegible fraction has one value throughout.
+fn Past.catch_up(edit self, entries: [Entry], end: Int, edit puzzle: Puzzle) {
+  in_force = rulings.in_force(entries[..end])
+  swap(edit puzzle, edit @history.puzzle)
+  for at in @count..end {
+    if rulings.carried(entries[at], in_force) is some(transfer) {
+      @history.transfer(entries[at], transfer)
+    }
+  }
+
+  swap(edit puzzle, edit @history.puzzle)
+  @count = end
+}
+
 // Returns the first person in a statement who isn't one of the parties.
 fn find_stranger(holder: Person, portion: Portion, parties: Set<Person>) -> Person? {
   if not parties.has(holder) { return holder }
   if portion.base is :share_of(owner) and not parties.has(owner) { owner } else { none }
 }
 
-// Returns the dated line of the entry that has a statement or a list on this line.
+// Returns the dated line of the entry that has a statement or a list on this line. A void transfer
+// has no step, and is in no chain, so each of its lists stands for itself.
 pub fn History.entry_line(self, line: Int) -> Int {
   @steps.first_where(step => step.divisions.any(division => division.line == line))?.line else line
 }
@@ -295,17 +330,27 @@ fn Gift.fill_in(edit self, equations: Equations) {
   for edit turn in @route { turn.fraction = equations.resolve(turn.fraction) }
 }
 
-fn History.state(edit self, line: Int, holder: Person, portion: Portion) {
-  claim @puzzle.extends(old @puzzle)
+// `ledger` has the shares that the statement is checked against.
+fn state(
+  edit puzzle: Puzzle,
+  ledger: Ledger,
+  line: Int,
+  holder: Person,
+  portion: Portion,
+) -> Statement {
+  claim puzzle.extends(old puzzle)
   claim every guess: Guess {
-    if @puzzle.admits(guess) { is_statement(old self, self, line, holder, portion, guess) }
+    if puzzle.admits(guess) {
+      is_statement(old puzzle, puzzle, ledger, line, holder, portion, guess)
+    }
   }
 
-  stated = @amount(line, @puzzle.fraction(line, portion.fraction), portion.base)
-  held = @ledger.share(holder)
+  fraction = puzzle.fraction(line, portion.fraction)
+  stated = amount_of(edit puzzle, ledger, line, fraction, portion.base)
+  held = ledger.share(holder)
   gap = stated.minus(held)
-  if gap.known() is none { @puzzle.add(:equation(line, gap)) }
-  @statements.push(Statement { line, holder, stated, held })
+  if gap.known() is none { puzzle.add(:equation(line, gap)) }
+  Statement { line, holder, stated, held }
 }
 
 // The fraction of a statement that isn't used is listed, but brings in no unknown, since even their
@@ -321,7 +366,7 @@ fn History.transfer(edit self, entry: Entry, transfer: Transfer) {
   }
 
   fraction = @puzzle.fraction(entry.line, transfer.portion.fraction)
-  named = @amount(entry.line, fraction, transfer.portion.base)
+  named = amount_of(edit @puzzle, @ledger, entry.line, fraction, transfer.portion.base)
   var step = Step {
     line: entry.line,
     date: entry.date,
@@ -353,17 +398,31 @@ fn History.record(edit self, take step: Step) {
 }
 
 // Returns a portion as a fraction of the whole.
-fn History.amount(edit self, line: Int, fraction: Linear, base: Base) -> Linear {
-  claim @only_puzzles(old self) and @puzzle.says_no_more(old @puzzle)
+fn amount_of(
+  edit puzzle: Puzzle,
+  ledger: Ledger,
+  line: Int,
+  fraction: Linear,
+  base: Base,
+) -> Linear {
+  claim puzzle.extends(old puzzle) and puzzle.says_no_more(old puzzle)
   claim every guess: Guess {
-    if @puzzle.admits(guess) {
-      result.at(guess.world) == base_at(base, @ledger, guess.world).times(fraction.at(guess.world))
+    if puzzle.admits(guess) {
+      result.at(guess.world) == base_at(base, ledger, guess.world).times(fraction.at(guess.world))
     }
   }
 
   match base {
     :whole => fraction
-    :share_of(owner) => @puzzle.multiply(line, Factors { fraction, base: @ledger.share(owner) })
+    :share_of(owner) => puzzle.multiply(line, Factors { fraction, base: ledger.share(owner) })
+  }
+}
+
+// A void transfer divides nothing, but its lists are still taken to add up.
+fn History.add_up_lists(edit self, line: Int, parts: [Part]) {
+  _ = @cut(line, parts, Linear.zero())
+  for part in parts {
+    if part.taker is :branch(_, inner) { @add_up_lists(part.line, inner) }
   }
 }
 
@@ -464,10 +523,18 @@ fn History.cut(edit self, line: Int, parts: [Part], amount: Linear) -> (Division
     }
 
     // If nobody takes the rest, the document says that its parts are all that there is.
-    @puzzle.add(
-      if rest_takers == 0 { :equation(line, rest.fraction) } else { :limit(line, rest.fraction) }
-    )
-    @puzzle.add(:product(Factors { fraction: rest.fraction, base: amount }, rest.amount))
+    adds_up: Fact = if rest_takers == 0 {
+      :equation(line, rest.fraction)
+    } else {
+      :limit(line, rest.fraction)
+    }
+
+    product = Fact.product(Factors { fraction: rest.fraction, base: amount }, rest.amount)
+
+    // A list is divided again for the statements before a ruling, perhaps with another amount.
+    is_new = not @puzzle.facts.has(adds_up)
+    if is_new { @puzzle.add(adds_up) }
+    if is_new or not @puzzle.facts.has(product) { @puzzle.add(product) }
   }
 
   each = rest.times(

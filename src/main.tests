@@ -431,3 +431,108 @@ test "a void statement solves nothing, and its own fraction stays unknown" with 
     expect run_command("", input: deeds) == CommandResult { stdout }
   })
 }
+
+test "later transfers are judged afresh once a deed is void" with scenarios {
+  deeds = """
+    1900-01-01 the whole belongs to
+      Anna
+      Bert
+    1910-01-01 Anna sells 1/4 of the whole to Carl  [Deed 1]
+    1920-01-01 Carl sells 1/8 of the whole to Dora  [Deed 2]
+    1925-01-01 Bert leaves his share to  [Will]
+      2/3 to Emil
+      2/3 to Fritz
+    1931-01-01 ruling voids [Will]
+    1930-01-01 ruling voids [Deed 1]  [Order 7]
+    1940-01-01 Emil holds nothing
+    1940-01-01 Anna holds 1/4 of the whole
+    """
+  stdout = """
+    FLAGGED
+      line 5: Carl transfers 1/8 of the whole but holds 0, which is 1/8 too much.
+      line 12: Anna is said to hold 1/4, but the transfers give 1/2.
+
+    RULINGS
+      1930-01-01  line 10  voids line 4  [Order 7]
+      1931-01-01  line 9   voids line 6
+
+    OWNERS ON 1940-01-01
+      Anna    4/8  = 1/2
+      Bert    4/8  = 1/2
+      Carl   -1/8  rests on flagged line 5
+      Dora    1/8  rests on flagged line 5
+      Total   8/8
+
+    CHAINS OF TITLE
+      Anna holds 1/2
+        1900-01-01  line 1  Anna starts with 1/2
+
+      Bert holds 1/2
+        1900-01-01  line 1  Bert starts with 1/2
+
+      Carl holds -1/8
+        1920-01-01  line 5  Carl sells 1/8 to Dora  [Deed 2]  FLAGGED
+
+      Dora holds 1/8
+        1920-01-01  line 5  Carl sells 1/8 to Dora  [Deed 2]  FLAGGED
+
+    """
+  with_tool(() => {
+    expect run_command("", input: deeds) == CommandResult { exit_code: 1, stdout }
+  })
+}
+
+test "a statement solves a fraction by the shares as they stood then" with scenarios {
+  deeds = """
+    1898-03-01 the whole belongs to
+      Anna
+      Bert
+    1921-06-14 Anna sells 1/8 of the whole to Carl  [Deed 311]
+    1934-09-02 Bert sells ?x of his share to Carl  [Deed 502]
+    1961-05-30 Carl holds 7/24 of the whole  [Tax roll]
+    1961-05-30 ruling voids [Deed 311]  [Order 3]
+    1961-05-30 Anna holds 1/2 of the whole
+    """
+  stdout = """
+    RULINGS
+      1961-05-30  line 7  voids line 4  [Order 3]
+
+    OWNERS ON 1961-05-30
+      Anna   3/6  = 1/2
+      Bert   2/6  = 1/3
+      Carl   1/6
+      Total  6/6
+
+    ILLEGIBLE FRACTIONS
+      line 5  ?x  is 1/3, forced by line 6
+
+    CHAINS OF TITLE
+      Anna holds 1/2
+        1898-03-01  line 1  Anna starts with 1/2
+
+      Bert holds 1/3
+        1898-03-01  line 1  Bert starts with 1/2
+        1934-09-02  line 5  Bert sells 1/6 to Carl: Bert's 1/2 × 1/3  [Deed 502]
+
+      Carl holds 1/6
+        1898-03-01  line 1  Bert starts with 1/2
+        1934-09-02  line 5  Bert sells 1/6 to Carl: Bert's 1/2 × 1/3  [Deed 502]
+
+    """
+  with_tool(() => {
+    expect run_command("", input: deeds) == CommandResult { stdout }
+  })
+}
+
+test "a ruling on a citation that two entries have is refused" with scenarios {
+  deeds = """
+    1900-01-01 the whole belongs to Anna
+    1910-01-01 Anna sells 1/4 of the whole to Bert  [Deed 1]
+    1911-01-01 Anna sells 1/4 of the whole to Carl  [Deed 1]
+    1920-01-01 ruling voids [Deed 1]  [Order 1]
+    """
+  stderr = "shares: line 4: several entries have the citation [Deed 1]\n"
+  with_tool(() => {
+    expect run_command("", input: deeds) == CommandResult { exit_code: 2, stderr }
+  })
+}

@@ -50,8 +50,8 @@ fn check_rulings(entries: [Entry]) {
     if entry.act is :ruling(ruling) { rulings.push((at, ruling)) }
   }
 
-  for (at, ruling) in rulings.sorted_by(((at, _)) => entries[at].line) {
-    line = entries[at].line
+  for (at, ruling) in rulings.sorted_by(((_, ruling)) => ruling.line) {
+    line = ruling.line
     targets = cited.get(ruling.citation)
       else fail Mistake { line, message: "no entry has the citation [{ruling.citation}]" }
     [target] = targets[..]
@@ -62,10 +62,6 @@ fn check_rulings(entries: [Entry]) {
 
     if is_opening(entries[target]) {
       fail Mistake { line, message: "the opening can't be ruled on" }
-    }
-
-    if entries[target].act is :transfer(_) {
-      fail Mistake { line, message: "a transfer can't be ruled on" }
     }
   }
 }
@@ -122,7 +118,7 @@ const ruling_hint = "expected a ruling such as \"ruling voids [Deed 7]\""
 fn ruling(block: Block, citation: Str, words: [Str]) -> Ruling {
   if words is not ["ruling", "voids"] { fail block.head.mistake(ruling_hint) }
   if block.below.first() is some(inner) { fail inner.mistake("nothing is indented below a ruling") }
-  Ruling { citation }
+  Ruling { line: block.head.number, citation }
 }
 
 fn Parser.statement(edit self, block: Block, holder: Person, words: [Str]) -> Act {

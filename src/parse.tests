@@ -261,7 +261,7 @@ const cited = """
 test "a ruling has the citation that it rules on, and may have its own" {
   (ending, source) = each(("", ""), ("[Order #2] # [sic]", "Order #2"), ("  # see [Order]", ""))
   entry = parse("{cited}1920-01-01 ruling voids [ Tax roll ]{ending}").entries[3]
-  expect entry.act == :ruling(Ruling { citation: "Tax roll" }) and entry.source == source
+  expect entry.act == :ruling(Ruling { line: 4, citation: "Tax roll" }) and entry.source == source
 }
 
 test "a ruling that can't be understood or isn't allowed is refused" {

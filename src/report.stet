@@ -78,11 +78,11 @@ fn rulings_section(found: Findings) -> Text {
   if found.in_force.is_empty() { return "" }
   cited_lines = Map.of(found.deeds.entries, entry => (entry.source, entry.line))
   var rows = List<List<Text>>()
-  for at, entry in found.deeds.entries {
+  for entry in found.deeds.entries {
     :ruling(ruling) = entry.act else continue
     var text = "voids line {cited_lines[ruling.citation]}"
     if not entry.source.is_empty() { text.add("  [{entry.source}]") }
-    if found.in_force.get(ruling.citation) != at { text.add("  NOT IN FORCE") }
+    if found.in_force.get(ruling.citation) != ruling { text.add("  NOT IN FORCE") }
     rows.push(["{entry.date}", "line {entry.line}", text])
   }
 

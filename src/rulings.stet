@@ -1,15 +1,23 @@
-// Works out which rulings are in force.
-import ./deeds { Entry }
+// Works out which rulings are in force, and what they leave of a transfer.
+import ./deeds { Entry, Ruling, Transfer }
 
-// Returns the position of each ruling that's in force, by the citation that it rules on.
-pub fn in_force(entries: [Entry]) -> Map<Text, Int> {
-  var found = Map<Text, Int>()
-  for at, entry in reverse entries {
+// The rulings in force, by the citation that each rules on.
+pub type InForce = Map<Text, Ruling>
+
+pub fn in_force(entries: [Entry]) -> InForce {
+  var found = InForce()
+  for entry in reverse entries {
     :ruling(ruling) = entry.act else continue
     if not found.has(entry.source) and not found.has(ruling.citation) {
-      found[ruling.citation] = at
+      found[ruling.citation] = ruling
     }
   }
 
   found
+}
+
+// Returns the transfer that's carried for this entry, which is none if it's void.
+pub fn carried(entry: Entry, standing: InForce) -> Transfer? {
+  :transfer(transfer) = entry.act else return none
+  if standing.has(entry.source) { none } else { transfer }
 }

@@ -46,10 +46,55 @@ test "a ruling is in force unless a later one in force voids it or rules on the 
     text.add("\n1920-01-01 ruling voids [{targets[at]}] [{at}]")
   }
 
-  standing = in_force(parse.parse(text).entries).values()
+  standing = in_force(parse.parse(text).entries).values().map(ruling => ruling.line - 1)
   for at, target in targets {
     is_overruled =
       standing.any(later => later > at and (targets[later] == at or targets[later] == target))
     expect standing.has(at) != is_overruled
   }
+}
+
+test "a void transfer's people are still named, and its lists still add up" {
+  text = halves + """
+    1910-01-01 Anna sells ?x of the whole to  [Deed 2]
+      1/4 to Carl
+      ?y to the Kellers:
+        1/3 to Hans
+        1/3 to Ida
+    1920-01-01 ruling voids [Deed 2]
+    1930-01-01 Ida holds nothing
+    """
+  expect section("FLAGGED", text) == []
+  expect section("OWNERS", text) == ["Anna 1/2", "Bert 1/2", "Total 2/2"]
+  expect section("ILLEGIBLE", text)
+    == ["line 3 ?x is unknown, between 0 and 1", "line 5 ?y is 3/4, forced by line 3"]
+}
+
+test "a conflict with a void transfer's list is still flagged, and names each line once" {
+  text = halves + """
+    1905-01-01 Bert holds ?x of the whole
+    1910-01-01 Anna leaves her share to  [Will]
+      1/4 to Carl
+      ?x to Dora
+    1915-01-01 Bert holds 1/2 of the whole
+    1920-01-01 ruling voids [Will]
+    """
+  expect section("FLAGGED", text)
+    == ["line 4: This contradicts line 3. Nothing is filled in from lines 3, 4."]
+}
+
+test "a statement that was wrong on its date isn't put right by a later ruling" {
+  text = "{halves}1910-01-01 Bert holds nothing\n1910-01-01 ruling voids [Deed 1]"
+  expect section("FLAGGED", text) == ["line 3: Bert is said to hold 0, but the transfers give 1/2."]
+}
+
+test "a statement still forces the fraction of a deed that's voided later" {
+  text = halves + """
+    1910-01-01 Bert sells ?x of his share to Carl  [Deed 2]
+    1920-01-01 Carl holds 1/8 of the whole
+    1930-01-01 ruling voids [Deed 2]
+    1940-01-01 Anna sells ?x of her share to Dora
+    """
+  expect section("ILLEGIBLE", text) == ["line 3 ?x is 1/4, forced by line 4"]
+  expect section("OWNERS", text) == ["Anna 3/8", "Bert 4/8 = 1/2", "Dora 1/8", "Total 8/8"]
 }
