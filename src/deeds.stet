@@ -17,8 +17,9 @@ pub data Entry { line: Int, date: time.Date, source: Text, act: Act }
 // A statement moves nothing. It says what someone holds on its date.
 pub type Act = transfer(Transfer) | statement(holder: Person, portion: Portion) | ruling(Ruling)
 
-// `citation` is the source of just one entry, which takes effect before the ruling.
-pub data Ruling { line: Int, citation: Text }
+// `citation` is the source of just one entry, which takes effect before the ruling. A ruling
+// with no `cut` voids that entry.
+pub data Ruling { line: Int, citation: Text, cut: Portion? }
 
 pub data Transfer { giver: Person, verb: Verb, portion: Portion, parts: List<Part> }
 

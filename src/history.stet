@@ -10,7 +10,7 @@ import ./linear { Linear, Unknown, World }
 import ./meaning
 import ./puzzle { Fact, Factors, Guess, Puzzle }
 import ./ratio { Ratio }
-import ./rulings
+import ./rulings { InForce }
 
 // A transfer, worked out. `held` is what its giver had just before and `named` is what the deed
 // says it transfers, both as fractions of the whole. `fraction` is its portion's.
@@ -22,9 +22,13 @@ pub data Step {
   held: Linear,
   fraction: Linear,
   named: Linear,
+  cut_by: CutBy?,
   gifts: List<Gift> = [],
   divisions: List<Division> = [],
 }
+
+// The ruling on `line` has given a step its portion. `written` is what the deed itself names.
+pub data CutBy { line: Int, written: Linear }
 
 // What one person receives and what they had before, as fractions of the whole. `route` leads from
 // the transfer's portion down to them.
@@ -176,7 +180,8 @@ pub fn trace(deeds: Deeds) -> History {
     spec was = history
     match entry.act {
       :transfer(written) => if rulings.carried(entry, in_force) is some(transfer) {
-        history.transfer(entry, transfer)
+        cut_by = history.cut_by(entry, written.portion, in_force)
+        history.transfer(entry, transfer, cut_by)
       } else {
         _ = history.puzzle.fraction(entry.line, written.portion.fraction)
         history.add_up_lists(entry.line, written.parts)
@@ -229,7 +234,7 @@ fn Past.catch_up(edit self, entries: [Entry], end: Int, edit puzzle: Puzzle) {
   swap(edit puzzle, edit @history.puzzle)
   for at in @count..end {
     if rulings.carried(entries[at], in_force) is some(transfer) {
-      @history.transfer(entries[at], transfer)
+      @history.transfer(entries[at], transfer, cut_by: none)
     }
   }
 
@@ -308,6 +313,7 @@ fn Step.filled_in(take self, equations: Equations) -> Step {
   step.held = equations.resolve(step.held)
   step.fraction = equations.resolve(step.fraction)
   step.named = equations.resolve(step.named)
+  if edit step.cut_by is some(cut_by) { cut_by.written = equations.resolve(cut_by.written) }
   for edit division in step.divisions { division.total = equations.resolve(division.total) }
   for edit gift in step.gifts { gift.fill_in(equations) }
   prove every world: World {
@@ -359,7 +365,14 @@ fn History.mention(edit self, line: Int, fraction: Written) {
   if fraction is :illegible(name) { @puzzle.mention(line, name) }
 }
 
-fn History.transfer(edit self, entry: Entry, transfer: Transfer) {
+// Returns none unless the entry, which isn't void, has been ruled on.
+fn History.cut_by(edit self, entry: Entry, written: Portion, in_force: InForce) -> CutBy? {
+  line = (try in_force.get(entry.source)).line
+  fraction = @puzzle.fraction(entry.line, written.fraction)
+  CutBy { line, written: amount_of(edit @puzzle, @ledger, entry.line, fraction, written.base) }
+}
+
+fn History.transfer(edit self, entry: Entry, transfer: Transfer, take cut_by: CutBy?) {
   claim @puzzle.extends(old @puzzle)
   claim every guess: Guess {
     if @puzzle.admits(guess) { is_transfer(old self, self, entry.line, transfer, guess) }
@@ -375,6 +388,7 @@ fn History.transfer(edit self, entry: Entry, transfer: Transfer) {
     held: @ledger.share(transfer.giver),
     fraction,
     named,
+    cut_by,
   }
 
   @divide(edit step, entry.line, transfer.parts, named, [])

@@ -536,3 +536,109 @@ test "a ruling on a citation that two entries have is refused" with scenarios {
     expect run_command("", input: deeds) == CommandResult { exit_code: 2, stderr }
   })
 }
+
+test "a cut settles a file, and is carried with the same lists" with scenarios {
+  deeds = """
+    1900-01-01 the whole belongs to
+      Anna
+      Bert
+    1910-01-01 Anna sells 3/4 of the whole to  [Deed 311]
+      1/3 to Carl
+      the Kellers:
+        Hans
+        Ida
+    1920-01-01 Carl holds 1/4 of the whole  [Tax roll 1920]
+    1930-01-01 ruling cuts [Deed 311] to her share  [Order 12]
+    1940-01-01 Carl holds 1/6 of the whole  [Tax roll 1940]
+    """
+  stdout = """
+    RULINGS
+      1930-01-01  line 10  cuts line 4 from 3/4 to 1/2  [Order 12]
+
+    OWNERS ON 1940-01-01
+      Bert   3/6  = 1/2
+      Carl   1/6
+      Hans   1/6
+      Ida    1/6
+      Total  6/6
+
+    CHAINS OF TITLE
+      Bert holds 1/2
+        1900-01-01  line 1  Bert starts with 1/2
+
+      Carl holds 1/6
+        1900-01-01  line 1  Anna starts with 1/2
+        1910-01-01  line 4  Anna sells 1/6 to Carl: Anna's 1/2 × 1/3  [Deed 311]  CUT by line 10
+
+      Hans holds 1/6
+        1900-01-01  line 1  Anna starts with 1/2
+        1910-01-01  line 4  Anna sells 1/6 to Hans: Anna's 1/2 × 2/3 (the Kellers) × 1/2  [Deed 311]  CUT by line 10
+
+      Ida holds 1/6
+        1900-01-01  line 1  Anna starts with 1/2
+        1910-01-01  line 4  Anna sells 1/6 to Ida: Anna's 1/2 × 2/3 (the Kellers) × 1/2  [Deed 311]  CUT by line 10
+
+    """
+  with_tool(() => {
+    expect run_command("", input: deeds) == CommandResult { stdout }
+  })
+}
+
+test "a cut comes back into force when the ruling after it is voided" with scenarios {
+  deeds = """
+    1900-01-01 the whole belongs to
+      Anna
+      Bert
+    1910-01-01 Anna sells 2/3 of the whole to Carl  [Deed 1]
+    1920-01-01 ruling cuts [Deed 1] to 1/4 of the whole  [Order 1]
+    1921-01-01 Carl holds 1/4 of the whole
+    1922-01-01 ruling cuts [Deed 1] to 2/3 of her share  [Order 2]
+    1923-01-01 ruling voids [Deed 1]  [Appeal]
+    1924-01-01 Carl holds nothing
+    1925-01-01 ruling voids [Appeal]  [High Court]
+    1926-01-01 Carl holds 1/3 of the whole
+    """
+  stdout = """
+    RULINGS
+      1920-01-01  line 5   cuts line 4  [Order 1]  NOT IN FORCE
+      1922-01-01  line 7   cuts line 4 from 2/3 to 1/3  [Order 2]
+      1923-01-01  line 8   voids line 4  [Appeal]  NOT IN FORCE
+      1925-01-01  line 10  voids line 8  [High Court]
+
+    OWNERS ON 1926-01-01
+      Anna   1/6
+      Bert   3/6  = 1/2
+      Carl   2/6  = 1/3
+      Total  6/6
+
+    CHAINS OF TITLE
+      Anna holds 1/6
+        1900-01-01  line 1  Anna starts with 1/2
+        1910-01-01  line 4  Anna sells 1/3 to Carl: Anna's 1/2 × 2/3  [Deed 1]  CUT by line 7
+
+      Bert holds 1/2
+        1900-01-01  line 1  Bert starts with 1/2
+
+      Carl holds 1/3
+        1900-01-01  line 1  Anna starts with 1/2
+        1910-01-01  line 4  Anna sells 1/3 to Carl: Anna's 1/2 × 2/3  [Deed 1]  CUT by line 7
+
+    """
+  with_tool(() => {
+    expect run_command("", input: deeds) == CommandResult { stdout }
+  })
+}
+
+test "a ruling that comes before its deed is refused" with scenarios {
+  deeds = """
+    1900-01-01 the whole belongs to Anna
+    1910-01-01 Anna sells 1/4 of the whole to Bert  [Deed 1]
+    1920-01-01 ruling voids [Deed 1]
+    1930-01-01 Anna sells 1/4 of the whole to Carl  [Deed 2]
+    1925-01-01 ruling cuts [Deed 2] to 1/8 of the whole
+    """
+  stderr = "shares: line 5: [Deed 2] doesn't take effect before this ruling\n"
+  with_tool(() => {
+    expect run_command("", input: deeds) == CommandResult { exit_code: 2, stderr }
+  })
+}

@@ -59,7 +59,7 @@ fn read_line(number: Int, text: Str) -> Line {
   (indent, _) = unicode.split_prefix_where(text, char => char.is_space())
   first = read_phrase(number, text)
   line = Line { number, indent, words: first.words, source: "" }
-  if indent.is_empty() and first.words[..] is [_, "ruling", "voids"] {
+  if indent.is_empty() and first.words[..] is [_, "ruling", "voids" | "cuts"] {
     rest = read_phrase(number, first.after)
     words = first.words + rest.words
     return Line { ..line, words, source: rest.last_citation(line), ruled_on: first.citation }

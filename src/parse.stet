@@ -16,7 +16,7 @@ pub fn parse(text: Str) -> Deeds {
   // The sort is stable, so the entries of one day stay in the order of the file.
   entries.sort_by(entry => entry.date)
   check_opening(entries)
-  check_rulings(entries)
+  link_rulings(edit entries, parser.names)
   Deeds { names: parser.names, entries }
 }
 
@@ -42,8 +42,9 @@ fn is_opening(entry: Entry) -> Bool {
   entry.act is :transfer(transfer) and transfer.verb is :grants
 }
 
-// Goes in the order of the file, so that the first line that's wrong is the one reported.
-fn check_rulings(entries: [Entry]) {
+// Checks each ruling against the entry that it rules on, and says whose share a cut is of. It goes
+// in the order of the file, so that the first line that's wrong is the one reported.
+fn link_rulings(edit entries: List<Entry>, names: [Text]) {
   var cited = Map<Text, List<Int>>(), rulings = List<(Int, Ruling)>()
   for at, entry in entries {
     if not entry.source.is_empty() { cited.get_or_insert(entry.source, []).push(at) }
@@ -51,20 +52,44 @@ fn check_rulings(entries: [Entry]) {
   }
 
   for (at, ruling) in rulings.sorted_by(((_, ruling)) => ruling.line) {
-    line = ruling.line
     targets = cited.get(ruling.citation)
-      else fail Mistake { line, message: "no entry has the citation [{ruling.citation}]" }
-    [target] = targets[..]
-      else fail Mistake { line, message: "several entries have the citation [{ruling.citation}]" }
+      else fail refused(ruling, "no entry has the citation [{ruling.citation}]")
+    [target] =
+      targets[..] else fail refused(ruling, "several entries have the citation [{ruling.citation}]")
     if target >= at {
-      fail Mistake { line, message: "[{ruling.citation}] doesn't take effect before this ruling" }
+      fail refused(ruling, "[{ruling.citation}] doesn't take effect before this ruling")
     }
 
-    if is_opening(entries[target]) {
-      fail Mistake { line, message: "the opening can't be ruled on" }
-    }
+    if is_opening(entries[target]) { fail refused(ruling, "the opening can't be ruled on") }
+    portion = ruling.cut else continue
+    :transfer(transfer) =
+      entries[target].act else fail refused(ruling, "only a transfer can be cut")
+    cut = cut_portion(ruling, portion, transfer.giver, names)
+    entries[at].act = :ruling(Ruling { ..ruling, cut })
   }
 }
+
+// Until a cut's giver is known, "her share" is read as this person's. No name stands for them.
+const unknown_giver = unassigned
+
+fn cut_portion(ruling: Ruling, portion: Portion, giver: Person, names: [Text]) -> Portion {
+  claim if succeeds {
+    result.fraction is :legible(_) and (result.base is :whole or result.base == :share_of(giver))
+  }
+
+  if portion.fraction is :illegible(_) {
+    fail refused(ruling, "a transfer can't be cut to an illegible fraction")
+  }
+
+  :share_of(owner) = portion.base else return portion
+  if owner != unknown_giver and owner != giver {
+    fail refused(ruling, "{names[giver]}'s transfer can't be cut to someone else's share")
+  }
+
+  Portion { ..portion, base: :share_of(giver) }
+}
+
+fn refused(ruling: Ruling, message: Str) -> Mistake { Mistake { line: ruling.line, message } }
 
 // `people` is keyed by `deeds.name_key`.
 type Parser { names: List<Text> = ["(unassigned)"], people: Map<Text, Person> = Map() }
@@ -91,7 +116,7 @@ fn Parser.act(edit self, block: Block, words: [Str]) -> Act {
   }
 
   line = block.head
-  if line.ruled_on is some(citation) { return :ruling(ruling(block, citation, words)) }
+  if line.ruled_on is some(citation) { return :ruling(@ruling(block, citation, words)) }
   if words is ["the", "whole", "belongs", "to", ..] {
     portion = Portion { fraction: :legible(Fraction.one()), base: :whole }
     parts = @receivers(block, words[4..])
@@ -113,12 +138,19 @@ fn Parser.act(edit self, block: Block, words: [Str]) -> Act {
   fail line.mistake("expected a name, and then sells, gives, leaves, conveys or holds")
 }
 
-const ruling_hint = "expected a ruling such as \"ruling voids [Deed 7]\""
+const ruling_hint =
+  "expected \"ruling voids [Deed 7]\" or \"ruling cuts [Deed 7] to 1/4 of the whole\", or the like"
 
-fn ruling(block: Block, citation: Str, words: [Str]) -> Ruling {
-  if words is not ["ruling", "voids"] { fail block.head.mistake(ruling_hint) }
+fn Parser.ruling(edit self, block: Block, citation: Str, words: [Str]) -> Ruling {
+  line = block.head
+  cut: Portion? = match words {
+    ["ruling", "voids"] => none
+    ["ruling", "cuts", "to", ..] => @portion(line, unknown_giver, words[3..])
+    else => fail line.mistake(ruling_hint)
+  }
+
   if block.below.first() is some(inner) { fail inner.mistake("nothing is indented below a ruling") }
-  Ruling { line: block.head.number, citation }
+  Ruling { line: line.number, citation, cut }
 }
 
 fn Parser.statement(edit self, block: Block, holder: Person, words: [Str]) -> Act {

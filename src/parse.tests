@@ -261,7 +261,15 @@ const cited = """
 test "a ruling has the citation that it rules on, and may have its own" {
   (ending, source) = each(("", ""), ("[Order #2] # [sic]", "Order #2"), ("  # see [Order]", ""))
   entry = parse("{cited}1920-01-01 ruling voids [ Tax roll ]{ending}").entries[3]
-  expect entry.act == :ruling(Ruling { line: 4, citation: "Tax roll" }) and entry.source == source
+  expect entry.act == :ruling(Ruling { line: 4, citation: "Tax roll", cut: none })
+    and entry.source == source
+}
+
+test "a cut gives a portion as its giver would write it, wherever it is in the file" {
+  written = each("her share", "all of his share", "1/2 of ANNA’s share", "0 of the whole")
+  ruling = parse("{cited}1930-01-01 ruling cuts [Deed #1] to {written} [Order]").entries[3].act
+  expect ruling == :ruling(Ruling { line: 4, citation: "Deed #1", cut: portion_of(written) })
+  expect refusal("1930-01-01 ruling cuts [Deed #1] to {written}\n{cited}") == "accepted"
 }
 
 test "a ruling that can't be understood or isn't allowed is refused" {
@@ -278,13 +286,28 @@ test "a ruling that can't be understood or isn't allowed is refused" {
     ("1930-01-01 ruling voids [Roll]\n1930-01-01 Bert holds nothing [Roll]", "4: [Roll] doesn't"),
     ("1940-01-01 ruling voids [A]\n1930-01-01 ruling voids [B]", "4: no entry has"),
     ("1899-01-01 ruling voids [Tax roll]", "4: this comes before the opening"),
-    ("1930-01-01 ruling voids", "4: expected a ruling"),
-    ("1930-01-01 ruling voids Tax roll", "4: expected a ruling"),
-    ("1930-01-01 ruling upholds [Tax roll]", "4: expected a ruling"),
-    ("1930-01-01 ruling voids [Tax roll] in part", "4: expected a ruling"),
+    ("1930-01-01 ruling voids", "4: expected \"ruling voids"),
+    ("1930-01-01 ruling voids Tax roll", "4: expected \"ruling voids"),
+    ("1930-01-01 ruling upholds [Tax roll]", "4: expected \"ruling voids"),
+    ("1930-01-01 ruling voids [Tax roll] in part", "4: expected \"ruling voids"),
     ("1930-01-01 ruling voids [Tax roll] [Order", "4: the [ has no ]"),
     ("1930-01-01 ruling voids [Tax roll] [Order] [Appeal]", "4: only a comment may follow"),
     ("1930-01-01 ruling voids [Tax roll]\n  Carl", "5: nothing is indented below a ruling"),
+    ("1930-01-01 ruling cuts [Register] to her share", "4: the opening can't be ruled on"),
+    ("1930-01-01 ruling cuts [Tax roll] to his share", "4: only a transfer can be cut"),
+    (
+      "1930-01-01 ruling voids [Tax roll] [A]\n1930-01-01 ruling cuts [A] to the whole",
+      "5: only a",
+    ),
+    ("1930-01-01 ruling cuts [Deed #1] to ? of the whole", "4: a transfer can't be cut to an"),
+    ("1930-01-01 ruling cuts [Deed #1] to ?x of her share", "4: a transfer can't be cut to an"),
+    ("1930-01-01 ruling cuts [Deed #1] to Bert's share", "4: Anna's transfer can't be cut to"),
+    ("1930-01-01 ruling cuts [Deed #1] to 1/2 of Ana's share", "4: Anna's transfer can't be"),
+    ("1930-01-01 ruling cuts [Deed #1] to 1/8", "4: say what it's a fraction of"),
+    ("1930-01-01 ruling cuts [Deed #1] to [Order]", "4: say what it's a fraction of"),
+    ("1930-01-01 ruling cuts [Deed #1] to her share to Carl", "4: say what it's a fraction of"),
+    ("1930-01-01 ruling cuts [Deed #1]", "4: expected \"ruling voids"),
+    ("1930-01-01 ruling cuts to her share [Deed #1]", "4: expected \"ruling voids"),
     ("1930-01-01 Anna leaves her share to\n  A ruling voids [Tax roll]", "5: a citation goes"),
   ] {
     expect refusal("{cited}{lines}").starts_with(message)

@@ -77,10 +77,18 @@ fn conflict_text(found: Findings, conflict: Conflict) -> Text {
 fn rulings_section(found: Findings) -> Text {
   if found.in_force.is_empty() { return "" }
   cited_lines = Map.of(found.deeds.entries, entry => (entry.source, entry.line))
+  var amounts = Map<Int, Text>()  // By the line of each cut that's in force.
+  for step in found.history.steps {
+    cut_by = step.cut_by else continue
+    amounts[cut_by.line] = " from {show(found, cut_by.written)} to {show(found, step.named)}"
+  }
+
   var rows = List<List<Text>>()
   for entry in found.deeds.entries {
     :ruling(ruling) = entry.act else continue
-    var text = "voids line {cited_lines[ruling.citation]}"
+    verb = if ruling.cut is none { "voids" } else { "cuts" }
+    var text = "{verb} line {cited_lines[ruling.citation]}"
+    if amounts.get(ruling.line) is some(from_to) { text.add(from_to) }
     if not entry.source.is_empty() { text.add("  [{entry.source}]") }
     if found.in_force.get(ruling.citation) != ruling { text.add("  NOT IN FORCE") }
     rows.push(["{entry.date}", "line {entry.line}", text])
@@ -178,6 +186,7 @@ fn link_row(found: Findings, link: Link) -> List<Text> {
 
   text.add(working(found, step, gift))
   if not step.source.is_empty() { text.add("  [{step.source}]") }
+  if step.cut_by is some(cut_by) { text.add("  CUT by line {cut_by.line}") }
   if found.flagged_lines.has(step.line) { text.add("  FLAGGED") }
   ["{step.date}", "line {step.line}", text]
 }

@@ -19,5 +19,6 @@ pub fn in_force(entries: [Entry]) -> InForce {
 // Returns the transfer that's carried for this entry, which is none if it's void.
 pub fn carried(entry: Entry, standing: InForce) -> Transfer? {
   :transfer(transfer) = entry.act else return none
-  if standing.has(entry.source) { none } else { transfer }
+  ruling = standing.get(entry.source) else return transfer
+  Transfer { ..transfer, portion: try ruling.cut }
 }

@@ -98,3 +98,28 @@ test "a statement still forces the fraction of a deed that's voided later" {
   expect section("ILLEGIBLE", text) == ["line 3 ?x is 1/4, forced by line 4"]
   expect section("OWNERS", text) == ["Anna 3/8", "Bert 4/8 = 1/2", "Dora 1/8", "Total 8/8"]
 }
+
+test "a cut's amounts are on the shares as now ruled, with the forced fractions filled in" {
+  text = halves + """
+    1910-01-01 Anna sells ?x of her share to Carl  [Deed 2]
+    1915-01-01 Carl holds 1/4 of the whole
+    1920-01-01 ruling cuts [Deed 2] to 1/3 of her share
+    1930-01-01 ruling cuts [Deed 1] to 1/4 of the whole
+    """
+  expect section("FLAGGED", text) == []
+  expect section("RULINGS", text) == [
+    "1920-01-01 line 5 cuts line 3 from 3/8 to 1/4",
+    "1930-01-01 line 6 cuts line 2 from 1/2 to 1/4",
+  ]
+}
+
+test "a cut transfer that's still too large is flagged by its new portion" {
+  text = halves + """
+    1910-01-01 Anna sells the whole to Carl  [Deed 2]
+    1920-01-01 ruling cuts [Deed 2] to 2/3 of the whole
+    """
+  expect section("FLAGGED", text)
+    == ["line 3: Anna transfers 2/3 of the whole but holds 1/2, which is 1/6 too much."]
+  expect section("CHAINS", text).last()
+    == "1910-01-01 line 3 Anna sells 2/3 to Carl [Deed 2] CUT by line 4 FLAGGED"
+}
