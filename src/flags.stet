@@ -23,6 +23,7 @@ pub type Problem =
   | stranger(Person)  // A statement names someone whom no deed does.
   | unchecked         // A statement depends on an illegible fraction of an unknown share.
   | conflict(Conflict)
+  | enlarged(ruling_line: Int)  // A cut gives more than its deed names.
 
 // From the mildest to the gravest.
 type Verdict = covered | doubtful | empty_handed | too_large
@@ -95,6 +96,7 @@ pub fn find(history: History, edit solution: Solution) -> List<Flag> {
 
   var flags = transfer_flags(history.steps, edit solution.region)
   flags.append(other_flags(history, solution.equations, solution.conflicts))
+  flags.append(cut_flags(history.steps, edit solution.region))
   flags.sorted_by(flag => flag.line)
 }
 
@@ -168,6 +170,18 @@ fn other_flags(history: History, forced: Equations, conflicts: [Conflict]) -> Li
   for conflict in conflicts {
     line = conflict.lines.last() else panic("a conflict has a line")
     flags.push(Flag { entry_line: history.entry_line(line), line, problem: :conflict(conflict) })
+  }
+
+  flags
+}
+
+fn cut_flags(steps: [Step], edit region: Region) -> List<Flag> {
+  var flags = List<Flag>()
+  for step in steps {
+    cut_by = step.cut_by else continue
+    if region.lowest(step.named.minus(cut_by.written)).is_positive() {
+      flags.push(Flag { entry_line: step.line, line: step.line, problem: :enlarged(cut_by.line) })
+    }
   }
 
   flags

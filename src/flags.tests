@@ -40,6 +40,7 @@ fn described(flag: Flag, people: [Text]) -> Text {
     :stranger(person) => "names {people[person]}"
     :unchecked => "unchecked"
     :conflict(_) => "conflict"
+    :enlarged(line) => "enlarged by {line}"
   }
 
   "{flag.line} {problem}"

@@ -642,3 +642,54 @@ test "a ruling that comes before its deed is refused" with scenarios {
     expect run_command("", input: deeds) == CommandResult { exit_code: 2, stderr }
   })
 }
+
+test "a cut that gives more than its deed is carried, and flagged" with scenarios {
+  deeds = """
+    1900-01-01 the whole belongs to
+      Anna
+      Bert
+    1910-01-01 Anna sells 1/4 of the whole to Carl  [Deed 1]
+    1915-01-01 Bert sells ?y of the whole to Dora  [Deed 2]
+    1920-01-01 ruling cuts [Deed 1] to 3/4 of her share  [Order 1]
+    1920-01-01 ruling cuts [Deed 2] to 1/8 of the whole  [Order 2]
+    """
+  stdout = """
+    FLAGGED
+      line 4: The ruling on line 6 gives more than this deed names.
+
+    RULINGS
+      1920-01-01  line 6  cuts line 4 from 1/4 to 3/8  [Order 1]
+      1920-01-01  line 7  cuts line 5 from ?y to 1/8  [Order 2]
+
+    OWNERS ON 1920-01-01
+      Anna   1/8  rests on flagged line 4
+      Bert   3/8
+      Carl   3/8  rests on flagged line 4
+      Dora   1/8
+      Total  8/8
+
+    ILLEGIBLE FRACTIONS
+      line 5  ?y  is unknown, between 0 and 1
+
+    CHAINS OF TITLE
+      Anna holds 1/8
+        1900-01-01  line 1  Anna starts with 1/2
+        1910-01-01  line 4  Anna sells 3/8 to Carl: Anna's 1/2 × 3/4  [Deed 1]  CUT by line 6  FLAGGED
+
+      Bert holds 3/8
+        1900-01-01  line 1  Bert starts with 1/2
+        1915-01-01  line 5  Bert sells 1/8 to Dora  [Deed 2]  CUT by line 7
+
+      Carl holds 3/8
+        1900-01-01  line 1  Anna starts with 1/2
+        1910-01-01  line 4  Anna sells 3/8 to Carl: Anna's 1/2 × 3/4  [Deed 1]  CUT by line 6  FLAGGED
+
+      Dora holds 1/8
+        1900-01-01  line 1  Bert starts with 1/2
+        1915-01-01  line 5  Bert sells 1/8 to Dora  [Deed 2]  CUT by line 7
+
+    """
+  with_tool(() => {
+    expect run_command("", input: deeds) == CommandResult { exit_code: 1, stdout }
+  })
+}

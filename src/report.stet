@@ -53,6 +53,7 @@ fn problem_text(found: Findings, problem: Problem) -> Text {
     :unchecked => "This couldn't be checked in full, "
       + "since it depends on an illegible fraction of an unknown share."
     :conflict(conflict) => conflict_text(found, conflict)
+    :enlarged(line) => "The ruling on line {line} gives more than this deed names."
   }
 }
 

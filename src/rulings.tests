@@ -123,3 +123,37 @@ test "a cut transfer that's still too large is flagged by its new portion" {
   expect section("CHAINS", text).last()
     == "1910-01-01 line 3 Anna sells 2/3 to Carl [Deed 2] CUT by line 4 FLAGGED"
 }
+
+test "the flag on a cut that gives more comes after the others on its line" {
+  text = halves + """
+    1905-01-01 Bert holds ?x of the whole
+    1910-01-01 Anna sells 1/4 of the whole to  [Deed 2]
+      ?x to Carl
+    1920-01-01 ruling cuts [Deed 2] to 3/4 of the whole
+    """
+  flags = section("FLAGGED", text)
+  expect flags.size == 3 and flags.all(flag => flag.starts_with("line 4: "))
+  expect flags[2] == "line 4: The ruling on line 6 gives more than this deed names."
+}
+
+test "a cut is flagged only if it gives more whatever the unknowns are" {
+  for (written, cut, is_flagged) in [
+    ("1/4 of the whole", "1/2 of her share", false),
+    ("?y of her share", "her share", false),
+    ("?y of the whole", "1/2 of the whole", false),
+    ("1/2 of her share", "1/4 of the whole", false),
+    ("1/3 of her share", "1/4 of the whole", true),
+    ("1/4 of her share", "1/2 of her share", true),
+    ("1/8 of the whole", "3/4 of her share", true),
+  ] {
+    // Anna keeps from 1/4 to 1/2.
+    text = halves + """
+      1905-01-01 Anna sells 1/2 of her share to
+        ?x to Dora
+        Anna
+      1910-01-01 Anna sells {written} to Carl  [Deed 2]
+      1920-01-01 ruling cuts [Deed 2] to {cut}
+      """
+    expect section("FLAGGED", text).any(flag => flag.contains("gives more")) == is_flagged
+  }
+}
