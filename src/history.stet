@@ -98,6 +98,8 @@ pub type History {
   pub readonly steps: List<Step> = [],
   pub readonly statements: List<Statement> = [],
   pub readonly unused: List<Unused> = [],
+  // The products that were brought in for the shares as they stood before some ruling, in order.
+  pub readonly past_products: List<Unknown> = [],
 }
   claim @ledger.totals_one()
   // Every gift of every step has been moved, and nothing else has.
@@ -195,7 +197,7 @@ pub fn trace(deeds: Deeds) -> History {
         statement = state(edit history.puzzle, history.ledger, entry.line, holder, portion)
         history.statements.push(statement)
       } else {
-        past.catch_up(deeds.entries, at, edit history.puzzle)
+        history.past_products.append(past.catch_up(deeds.entries, at, edit history.puzzle))
         statement = state(edit history.puzzle, past.history.ledger, entry.line, holder, portion)
         history.statements.push(statement)
       }
@@ -228,8 +230,10 @@ type Past { history: History, count: Int }
 fn Past.new() -> Past { Past { history: History.new(), count: 0 } }
 
 // Carries the shares up to the entry at `end`, with just the rulings before that. It borrows the
-// present history's puzzle, since an illegible fraction has one value throughout.
-fn Past.catch_up(edit self, entries: [Entry], end: Int, edit puzzle: Puzzle) {
+// present history's puzzle, since an illegible fraction has one value throughout. Returns the
+// products that it brings in.
+fn Past.catch_up(edit self, entries: [Entry], end: Int, edit puzzle: Puzzle) -> List<Unknown> {
+  first_new = puzzle.origins.size
   in_force = rulings.in_force(entries[..end])
   swap(edit puzzle, edit @history.puzzle)
   for at in @count..end {
@@ -240,6 +244,7 @@ fn Past.catch_up(edit self, entries: [Entry], end: Int, edit puzzle: Puzzle) {
 
   swap(edit puzzle, edit @history.puzzle)
   @count = end
+  List.filled_by(puzzle.origins.size - first_new, at => first_new + at)
 }
 
 // Returns the first person in a statement who isn't one of the parties.
@@ -267,6 +272,7 @@ pub fn History.filled_in(take self, equations: Equations) -> History {
     puzzle: @puzzle,
     statements: @statements,
     unused: @unused,
+    past_products: @past_products,
   }
 
   for step in take @steps { filled.record(step.filled_in(equations)) }

@@ -159,9 +159,20 @@ pub fn Puzzle.multiply(edit self, line: Int, factors: Factors) -> Linear {
     }
   }
 
-  product = @add_unknown(line, Origin { name: "amount({line})", factors })
+  product = @add_unknown(line, Origin { name: @product_name(line), factors })
   @add(:product(factors, product))
   product
+}
+
+// A line has several products if rulings changed the share that its fraction is of.
+fn Puzzle.product_name(self, line: Int) -> Text {
+  var name = "amount({line})", count = 1
+  while @first_lines.has(name) {
+    count += 1
+    name = "amount({line}.{count})"
+  }
+
+  name
 }
 
 pub fn Puzzle.add(edit self, take fact: Fact) {

@@ -11,13 +11,14 @@ import ./region { Range }
 import ./solve { Conflict }
 
 pub fn write(found: Findings) -> Text {
-  sections = [
+  var sections: List<Text> = [
     flags_section(found),
     rulings_section(found),
     owners_section(found),
-    unknowns_section(found),
     chains_section(found),
   ]
+  unknowns = unknowns_section(found, sections)
+  sections.insert(sections.size - 1, unknowns)
   sections.filter(section => not section.is_empty()).join("\n")
 }
 
@@ -132,10 +133,19 @@ fn cloud(found: Findings, links: [Link]) -> Text? {
   if lines.is_empty() { none } else { "rests on flagged {line_list(lines)}" }
 }
 
-fn unknowns_section(found: Findings) -> Text {
+fn unknowns_section(found: Findings, other_sections: [Text]) -> Text {
   var rows = List<List<Text>>()
   for name, line in found.history.puzzle.first_lines {
     if meaning(found, name) is some(text) { rows.push(["line {line}", name, text]) }
+  }
+
+  // A product of the shares before a ruling is only explained if the report uses it. A product's
+  // row can only use earlier ones.
+  for unknown in reverse found.history.past_products {
+    name = found.history.puzzle.origins[unknown].name
+    is_used = rows.any(row => row[2].contains(name))
+      or other_sections.any(section => section.contains(name))
+    if not is_used { rows.retain(row => row[1] != name) }
   }
 
   if rows.is_empty() { return "" }

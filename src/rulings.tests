@@ -157,3 +157,48 @@ test "a cut is flagged only if it gives more whatever the unknowns are" {
     expect section("FLAGGED", text).any(flag => flag.contains("gives more")) == is_flagged
   }
 }
+
+// Lines 1 to 4. What line 4 moves is a product, which has another base if Deed 1 is void.
+const products = halves + """
+  1910-01-01 Anna sells ?x of her share to Carl
+  1920-01-01 Carl sells ?y of his share to Dora  [Deed 3]
+
+  """
+
+test "an earlier statement solves a product by the share that it was of then" {
+  text = products + """
+    1925-01-01 Dora holds 1/8 of the whole
+    1926-01-01 Anna holds 1/2 of Bert's share
+    1930-01-01 ruling voids [Deed 1]
+    """
+  expect section("FLAGGED", text) == []
+  expect section("ILLEGIBLE", text)
+    == ["line 3 ?x is 1/2, forced by line 6", "line 4 ?y is 1/2, forced by lines 5, 6"]
+  expect section("OWNERS", text) == ["Anna 2/4 = 1/2", "Carl 1/4", "Dora 1/4", "Total 4/4"]
+}
+
+test "a line's amounts before and after a ruling have different names" {
+  text = products + """
+    1925-01-01 Bert holds 1/2 of the whole
+    1926-01-01 Anna sells ?z of the whole to Dora
+    1927-01-01 Dora holds 1/4 of the whole
+    1930-01-01 ruling voids [Deed 1]
+    """
+  expect section("ILLEGIBLE", text)[2..] == [
+    "line 4 amount(4) stands for ?y × ?x",
+    "line 4 amount(4.2) stands for ?y × (1/2 × ?x)",
+    "line 6 ?z is unknown, between 0 and 1/4, and equals 1/4 - amount(4.2) by line 7",
+  ]
+}
+
+test "an amount that a ruling has done away with isn't listed" {
+  text = "{products}1925-01-01 Bert holds 1/2 of the whole\n1930-01-01 ruling voids [Deed 3]"
+  expect section("ILLEGIBLE", text)
+    == ["line 3 ?x is unknown, between 0 and 1", "line 4 ?y is unknown, between 0 and 1"]
+}
+
+test "the amount that a cut deed names is listed, if it's a product" {
+  text = "{products}1930-01-01 ruling cuts [Deed 3] to 1/2 of his share"
+  expect section("RULINGS", text) == ["1930-01-01 line 5 cuts line 4 from amount(4) to 1/4 × ?x"]
+  expect section("ILLEGIBLE", text).last() == "line 4 amount(4) stands for ?y × (1/2 × ?x)"
+}
