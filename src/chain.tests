@@ -37,19 +37,23 @@ fn link_text(story: Story, deed: Deed, gift_at: Int, is_flagged: Bool) -> Text {
     "{names[deed.giver]} conveys {gift.amount} to {names[gift.receiver]}"
   }
 
-  "{story.lines[deed.line - 1][..10]} line {deed.line} {act}{if is_flagged { " FLAGGED" } else { "" }}"
+  var marks = story.citation(deed.line)
+  if deed.cut is some((line, _)) { marks.add(" CUT by line {line}") }
+  if is_flagged { marks.add(" FLAGGED") }
+  "{story.lines[deed.line - 1][..10]} line {deed.line} {act}{marks}"
 }
 
 // Takes the arithmetic out of a printed link, after checking that it gives the link's amount.
 fn without_working(row: Str) -> Text {
   (act, some(rest)) = row.cut(':') else return row
   var product = Fraction.one()
-  for word in rest.words() {
+  end = rest.bytes.find_bytes(" [") else rest.bytes.find_bytes(" FLAGGED") else rest.size
+  for word in rest[..end].words() {
     if number(word) is some(factor) { product = product.times(factor) }
   }
 
   expect act.words().filter_map(word => number(word)).last() == product
-  "{act}{if rest.ends_with("FLAGGED") { " FLAGGED" } else { "" }}"
+  "{act}{rest[end..]}"
 }
 
 fn number(word: Str) -> Fraction? {
@@ -64,7 +68,7 @@ test "the printed chains are the plain model's, and their arithmetic holds" (
   seed: u64,
   length: Length,
 ) {
-  story = stories.story(seed, length, label_count: each(0..=1))
+  story = stories.story(seed, length, label_count: each(0..=1), has_rulings: each(false, true))
   found = story.examined()
   played = story.play(stories.filled_in(found) else return)
   var expected = List<Text>()
@@ -83,7 +87,7 @@ test "each owner is printed with their share, and the flagged deeds that it rest
   seed: u64,
   length: Length,
 ) {
-  story = stories.story(seed, length, label_count: each(0..=1))
+  story = stories.story(seed, length, label_count: each(0..=1), has_rulings: each(false, true))
   found = story.examined()
   played = story.play(stories.filled_in(found) else return)
   rows = section("OWNERS ON", found)
@@ -106,7 +110,7 @@ test "each owner is printed with their share, and the flagged deeds that it rest
 
 // While a share is unknown it may not have been zero, so a chain can have more than the model's.
 test "an unsolved fraction drops no link from a chain" (seed: u64, length: Length) {
-  story = stories.story(seed, length, label_count: 3)
+  story = stories.story(seed, length, label_count: 3, has_rulings: each(false, true))
   found = story.examined()
   played = story.play(story.truth)
   if not played.false_lines.is_empty() { return }

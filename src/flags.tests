@@ -12,6 +12,10 @@ fn plain_flags(played: Played) -> List<Text> {
       flags.push("{who} has nothing")
     }
 
+    if deed.cut is some((line, written)) and deed.named.exceeds(written) {
+      flags.push("{deed.line} enlarged by {line}")
+    }
+
     for split in deed.splits {
       if split.legible.exceeds(Fraction.one()) {
         flags.push("{split.line} over {split.total}")
@@ -51,7 +55,7 @@ test "once every fraction is known, the flags are just the plain model's" (
   seed: u64,
   length: Length,
 ) {
-  story = stories.story(seed, length, label_count: each(0..=2))
+  story = stories.story(seed, length, label_count: each(0..=2), has_rulings: each(false, true))
   found = story.examined()
   values = stories.filled_in(found) else return
   expect found.flags.map(flag => described(flag, found.deeds.names)).sorted()

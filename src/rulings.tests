@@ -1,6 +1,6 @@
 import ./findings
 import ./parse
-import ./stories
+import ./stories { Length }
 
 // Returns the lines under one of the report's headings, with each run of spaces made one.
 fn section(heading: Str, text: Str) -> List<Text> {
@@ -201,4 +201,42 @@ test "the amount that a cut deed names is listed, if it's a product" {
   text = "{products}1930-01-01 ruling cuts [Deed 3] to 1/2 of his share"
   expect section("RULINGS", text) == ["1930-01-01 line 5 cuts line 4 from amount(4) to 1/4 × ?x"]
   expect section("ILLEGIBLE", text).last() == "line 4 amount(4) stands for ?y × (1/2 × ?x)"
+}
+
+test "the printed rulings are the plain model's" (seed: u64, length: Length) {
+  story = stories.story(seed, length, label_count: each(0..=1), has_rulings: true)
+  found = story.examined()
+  played = story.play(stories.filled_in(found) else return)
+  var expected = List<Text>()
+  for at, paper in story.papers {
+    order = paper.order else continue
+    var row = "{story.lines[paper.line - 1][..10]} line {paper.line} "
+    row.add("{if order.cuts { "cuts" } else { "voids" }} line {order.on}")
+    for deed in played.deeds {
+      if deed.cut is some((line, written)) and line == paper.line {
+        row.add(" from {written} to {deed.named}")
+      }
+    }
+
+    row.add(story.citation(paper.line))
+    if not stories.is_in_force(at, story.papers) { row.add(" NOT IN FORCE") }
+    expected.push(row)
+  }
+
+  expect stories.section("RULINGS", found) == expected
+}
+
+// This keeps a change to the stories from leaving the other tests with nothing to check.
+test "the stories have cuts, appeals and products of the shares before a ruling" {
+  var cuts = 0, enlarged = 0, overruled = 0, past_products = 0
+  for seed in 0..100 {
+    story = stories.story(u64(seed), 6, label_count: 2, has_rulings: true)
+    found = story.examined()
+    cuts += found.history.steps.count(step => step.cut_by is not none)
+    enlarged += found.flags.count(flag => flag.problem is :enlarged(_))
+    overruled += stories.section("RULINGS", found).count(row => row.ends_with("NOT IN FORCE"))
+    past_products += found.history.past_products.size
+  }
+
+  expect [cuts, enlarged, overruled, past_products].all(count => count >= 5)
 }

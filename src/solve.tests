@@ -6,7 +6,7 @@ import ./flags { Flag }
 import ./history
 import ./parse
 import ./region { Range }
-import ./stories { Deed, Length, Played, labels, names, ratio }
+import ./stories { Deed, Length, Played, Story, labels, names, ratio }
 
 fn readings(label_count: Int) -> List<List<Fraction>> {
   var all: List<List<Fraction>> = [[]]
@@ -117,10 +117,27 @@ fn check_totals(found: Findings, deed: Deed, values: [Fraction]) {
   }
 }
 
+// A cut that's said to give more does so.
+fn check_cut(found: Findings, deed: Deed) {
+  for flag in found.flags.filter(each => each.line == deed.line) {
+    :enlarged(ruling_line) = flag.problem else continue
+    expect deed.cut is some((line, written)) and line == ruling_line and deed.named.exceeds(written)
+  }
+}
+
 test "what's said is true of every reading that fits the documents" (seed: u64, length: Length) {
   set_time_limit(120s)
   label_count = each(1..=3)
-  story = stories.story(seed, length, label_count)
+  check_readings(stories.story(seed, length, label_count), label_count)
+}
+
+test "what's said is true of every reading, whatever is ruled" (seed: u64, length: Length) {
+  set_time_limit(120s)
+  label_count = each(1..=2)
+  check_readings(stories.story(seed, length, label_count, has_rulings: true), label_count)
+}
+
+fn check_readings(story: Story, label_count: Int) {
   found = story.examined()
   for reading in readings(label_count) {
     played = story.play(reading)
@@ -132,6 +149,7 @@ test "what's said is true of every reading that fits the documents" (seed: u64, 
       for deed in played.deeds {
         check_transfer(found, deed, values)
         check_totals(found, deed, values)
+        check_cut(found, deed)
       }
     }
   }
@@ -209,7 +227,12 @@ fn reading_at(position: Fraction, found: Findings) -> List<Fraction> {
 // there are values that make every statement true.
 test "some reading makes all the lines true that aren't flagged or set aside" (seed: u64) {
   set_time_limit(120s)
-  story = stories.story(seed, length: each(4, 8), label_count: each(1..=3))
+  story = stories.story(
+    seed,
+    length: each(4, 8),
+    label_count: each(1..=3),
+    has_rulings: each(false, true),
+  )
   found = story.examined()
   for thirds in 0..=3 {
     for line in story.play(reading_at(ratio(thirds, 3), found)).false_lines {

@@ -20,8 +20,36 @@ pub type Length = Int where 0 <= it <= 8
 pub type Number = legible(Fraction) | illegible(Int)
 pub data Heir { line: Int, fraction: Number?, person: Int, branch: List<Heir> }
 
-// With no heirs, it's a statement of what `person` holds.
-pub data Paper { line: Int, person: Int, fraction: Number, share_of: Int?, heirs: List<Heir> }
+// With no heirs, it's a statement of what `person` holds, unless it's a ruling.
+pub data Paper {
+  line: Int,
+  person: Int,
+  fraction: Number,
+  share_of: Int?,
+  heirs: List<Heir>,
+  order: Order? = none,
+}
+
+// A ruling on the paper at line `on`. A cut is to the ruling's own `fraction` and `share_of`.
+pub data Order { on: Int, cuts: Bool }
+
+pub fn is_in_force(at: Int, papers: [Paper]) -> Bool {
+  order = papers[at].order else return false
+  for later in at + 1..papers.size {
+    on = papers[later].order?.on else continue
+    if (on == papers[at].line or on == order.on) and is_in_force(later, papers) { return false }
+  }
+
+  true
+}
+
+fn ruling_on(line: Int, papers: [Paper]) -> Paper? {
+  for at, paper in papers {
+    if paper.order?.on == line and is_in_force(at, papers) { return paper }
+  }
+
+  none
+}
 
 // The papers are in order of date. `truth` has the values that the labels were drawn with.
 pub data Story { lines: List<Text>, papers: List<Paper>, truth: List<Fraction> }
@@ -33,12 +61,14 @@ pub fn ratio(top: Int, bottom: Int) -> Fraction { Fraction.whole(top).over(Fract
 pub data Handed { receiver: Int, amount: Fraction }
 pub data Split { line: Int, total: Fraction, legible: Fraction, shares_rest: Bool }
 
-// `before` has everyone's share just before it.
+// `before` has everyone's share just before it. `cut` has the line of the ruling that cut it, and
+// what it names as it's written.
 pub data Deed {
   line: Int,
   giver: Int,
   before: List<Fraction>,
   named: Fraction,
+  cut: (Int, Fraction)? = none,
   gifts: List<Handed> = [],
   splits: List<Split> = [],
 }
@@ -78,22 +108,35 @@ pub fn Story.is_stranger(self, person: Int) -> Bool {
 pub fn Story.play(self, values: [Fraction]) -> Played {
   var played = Played { shares: List.filled(names.size, Fraction.zero()) }
   played.shares[0] = Fraction.one()
-  for paper in @papers {
-    base = if paper.share_of is some(owner) { played.shares[owner] } else { Fraction.one() }
-    named = base.times(value_of(paper.fraction, values))
+  for at, paper in @papers {
+    ruling = ruling_on(paper.line, @papers)
     if paper.heirs.is_empty() {
+      if paper.order is not none or ruling is not none { continue }
+      then = if @papers[at..].any(later => later.order is not none) {
+        Story { lines: [], papers: copy @papers[..at], truth: [] }.play(values).shares
+      } else {
+        played.shares
+      }
+
       people = [paper.person, paper.share_of else paper.person]
       if people.first_where(person => @is_stranger(person)) is some(stranger) {
         played.strangers.push((paper.line, stranger))
-      } else if named != played.shares[paper.person] {
+      } else if paper.amount(then, values) != then[paper.person] {
         played.false_lines.push(paper.line)
       }
 
       continue
     }
 
+    named = paper.amount(played.shares, values)
     var deed = Deed { line: paper.line, giver: paper.person, before: played.shares, named }
-    deed.divide(paper.line, paper.heirs, named, values, edit played.false_lines)
+    if ruling is some(cut) and cut.order?.cuts == true {
+      deed.cut = (cut.line, named)
+      deed.named = cut.amount(played.shares, values)
+    }
+
+    deed.divide(paper.line, paper.heirs, deed.named, values, edit played.false_lines)
+    if ruling is not none and deed.cut is none { continue }
     for gift in deed.gifts {
       played.shares[deed.giver] = played.shares[deed.giver].minus(gift.amount)
       played.shares[gift.receiver] = played.shares[gift.receiver].plus(gift.amount)
@@ -103,6 +146,11 @@ pub fn Story.play(self, values: [Fraction]) -> Played {
   }
 
   played
+}
+
+fn Paper.amount(self, shares: [Fraction], values: [Fraction]) -> Fraction {
+  base = if @share_of is some(owner) { shares[owner] } else { Fraction.one() }
+  base.times(value_of(@fraction, values))
 }
 
 fn Deed.divide(
@@ -155,15 +203,17 @@ fn total(fractions: [Fraction]) -> Fraction {
 
 // Draws an opening and `length` more entries, which are out of order in the file and often share a
 // date. A label may be used many times. Most lists add up and most statements are true, but not
-// all.
-pub fn story(seed: u64, length: Length, label_count: Int) -> Story {
+// all. With rulings there are four more entries, and about a third of all are rulings.
+pub fn story(seed: u64, length: Length, label_count: Int, has_rulings: Bool = false) -> Story {
   var rng = random.new(seed)
   truth = labels.map(_ => ratio(rng.below(5), 4))
   var years: List<Int> = [1900]
-  for _ in 0..length { years.insert(rng.below(years.size + 1), 1901 + rng.below(5)) }
+  for _ in 0..length + if has_rulings { 4 } else { 0 } {
+    years.insert(rng.below(years.size + 1), 1901 + rng.below(5))
+  }
 
   lines = List.filled(years.size * lines_per_entry, Text(""))
-  var author = Author { rng, label_count, story: Story { lines, papers: [], truth } }
+  var author = Author { rng, label_count, has_rulings, story: Story { lines, papers: [], truth } }
   for year in 1900..=1905 {
     for position, each_year in years {
       if each_year == year { author.write_entry(position * lines_per_entry + 1, year) }
@@ -173,7 +223,7 @@ pub fn story(seed: u64, length: Length, label_count: Int) -> Story {
   author.story
 }
 
-type Author { rng: random.Rng, label_count: Int, story: Story, line: Int = 0 }
+type Author { rng: random.Rng, label_count: Int, has_rulings: Bool, story: Story, line: Int = 0 }
 
 fn Author.one_in(edit self, times: Int) -> Bool { @rng.below(times) == 0 }
 fn Author.anyone(edit self) -> Int { 1 + @rng.below(names.size - 1) }
@@ -208,6 +258,8 @@ fn Author.write_entry(edit self, line: Int, year: Int) {
     paper.person = 0
     @write("1900-01-01 the whole belongs to")
     paper.heirs = @write_heirs(depth: 1)
+  } else if @has_rulings and @story.papers.size > 1 and @one_in(3) {
+    paper = @write_ruling(line, year)
   } else if @rng.below(5) < 3 {
     if not @one_in(4) { paper.share_of = person }
     if not @one_in(4) { paper.fraction = @number(most_sixths: 7) }
@@ -223,6 +275,28 @@ fn Author.write_entry(edit self, line: Int, year: Int) {
   }
 
   @story.papers.push(paper)
+}
+
+// The paper that's ruled on gets its line as its citation.
+fn Author.write_ruling(edit self, line: Int, year: Int) -> Paper {
+  target = copy @story.papers[1 + @rng.below(@story.papers.size - 1)]
+  order = Order { on: target.line, cuts: not target.heirs.is_empty() and @one_in(2) }
+  paper = Paper {
+    line,
+    person: target.person,
+    fraction: :legible(ratio(@rng.below(7), 6)),
+    share_of: if @one_in(4) { none } else { target.person },
+    heirs: [],
+    order,
+  }
+
+  if not @story.lines[order.on - 1].ends_with(" [{order.on}]") {
+    @story.lines[order.on - 1].add(" [{order.on}]")
+  }
+
+  act = if order.cuts { "cuts [{order.on}] to {portion(paper)}" } else { "voids [{order.on}]" }
+  @write("{year}-01-01 ruling {act}")
+  paper
 }
 
 fn portion(paper: Paper) -> Text {
@@ -273,4 +347,9 @@ pub fn section(heading: Str, found: Findings) -> List<Text> {
   lines = all[start + 1..]
   size = lines.find_where(line => not line.starts_with(" ")) else lines.size
   lines[..size].map(line => line.words().list().join(" "))
+}
+
+// Returns the citation of the paper on this line, as it ends a row of the report.
+pub fn Story.citation(self, line: Int) -> Text {
+  if @papers.any(paper => paper.order?.on == line) { " [{line}]" } else { "" }
 }
