@@ -72,9 +72,8 @@
 - A cut is compared with the deed as it's written, and not with an earlier cut. It's surely more only
   if it's more for every value that's left to the unknowns. So 1/2 of a share that may be nothing
   isn't surely more than 1/4 of it.
-- If rulings give one line several amounts that aren't linear, the first is `amount(6)`, which is the
-  present one if there is one, and the others are `amount(6.2)` and so on. One from before a ruling is
-  listed only if the report uses it.
+- `amount(6)` is on the shares as now ruled. One that only an earlier statement saw is called by the
+  next ruling, as in `amount(6 before line 9)`. It's listed last, and only if the report uses it.
 - Owners are listed by name. Someone whose share is zero isn't listed, and has no chain.
 - A chain of title has what the owner received and gave, and how each earlier giver came by it. It
   leaves out a predecessor's transfers to others unless they're flagged, and a share that someone

@@ -2,7 +2,7 @@
 part proofs/history
 
 import time
-import ./deeds { Base, Deeds, Entry, Part, Portion, Transfer, Written, unassigned }
+import ./deeds { Base, Deeds, Entry, Part, Portion, Ruling, Transfer, Written, unassigned }
 import ./equations { Equations }
 import ./fraction { Fraction }
 import ./ledger { Ledger, Person }
@@ -98,8 +98,6 @@ pub type History {
   pub readonly steps: List<Step> = [],
   pub readonly statements: List<Statement> = [],
   pub readonly unused: List<Unused> = [],
-  // The products that were brought in for the shares as they stood before some ruling, in order.
-  pub readonly past_products: List<Unknown> = [],
 }
   claim @ledger.totals_one()
   // Every gift of every step has been moved, and nothing else has.
@@ -159,6 +157,9 @@ pub spec fn is_faithful(puzzle: Puzzle, entries: [Entry], count: Int, guess: Gue
   }
 }
 
+// A statement is checked against the shares as they stood then. So the entries are carried once for
+// each run of statements that a ruling follows, and then as now ruled, all with the same unknowns.
+// The oldest run goes first, because the order of the facts can change a range.
 pub fn trace(deeds: Deeds) -> History {
   claim every guess: Guess {
     if result.puzzle.admits(guess) {
@@ -167,84 +168,70 @@ pub fn trace(deeds: Deeds) -> History {
     }
   }
 
-  parties = deeds.parties()
-  in_force = rulings.in_force(deeds.entries)
-  last_ruling = deeds.entries.find_last_where(entry => entry.act is :ruling(_)) else 0
-  var history = History.new(), past = Past.new()
-  for at, entry in deeds.entries {
-    invariant every guess: Guess {
-      if history.puzzle.admits(guess) {
-        history.follows(deeds.entries, at, guess)
-          and is_faithful(history.puzzle, deeds.entries, at, guess)
-      }
+  entries = deeds.entries
+  file = File { entries, parties: deeds.parties(), in_force: rulings.in_force(entries) }
+
+  // The run begins at `from`, and its last used statement so far is just before `end`.
+  var history = History.new(Puzzle.new(), []), from = 0, end = 0
+  for at, entry in entries {
+    if file.uses(entry) { end = at + 1 }
+    if entry.act is not :ruling(_) { continue }
+    if end > from {
+      history.carry(file, from, end)
+      history = history.restarted(entry.line)
     }
 
-    spec was = history
-    match entry.act {
-      :transfer(written) => if rulings.carried(entry, in_force) is some(transfer) {
-        cut_by = history.cut_by(entry, written.portion, in_force)
-        history.transfer(entry, transfer, cut_by)
-      } else {
-        _ = history.puzzle.fraction(entry.line, written.portion.fraction)
-        history.add_up_lists(entry.line, written.parts)
-      }
-      :statement(holder, portion) => if in_force.has(entry.source) {
-        history.mention(entry.line, portion.fraction)
-      } else if find_stranger(holder, portion, parties) is some(stranger) {
-        history.mention(entry.line, portion.fraction)
-        history.unused.push(Unused { line: entry.line, stranger })
-      } else if at > last_ruling {
-        statement = state(edit history.puzzle, history.ledger, entry.line, holder, portion)
-        history.statements.push(statement)
-      } else {
-        history.past_products.append(past.catch_up(deeds.entries, at, edit history.puzzle))
-        statement = state(edit history.puzzle, past.history.ledger, entry.line, holder, portion)
-        history.statements.push(statement)
-      }
-      :ruling(_) => past = Past.new()
-    }
-
-    prove every guess: Guess {
-      if history.puzzle.admits(guess) {
-        history.follows(deeds.entries, at + 1, guess)
-          and is_faithful(history.puzzle, deeds.entries, at + 1, guess)
-      }
-    } by {
-      if entry.act is :transfer(transfer) {
-        follows_transfer(was, history, deeds.entries, at, transfer, guess)
-      } else if entry.act is :statement(holder, portion) {
-        follows_statement(was, history, deeds.entries, at, holder, portion, guess)
-      }
-    }
+    from = at + 1
   }
 
+  history.carry(file, from, entries.size)
   history
 }
 
-fn History.new() -> History { History { ledger: Ledger.new(unassigned) } }
+// The entries, and what it takes all of them to tell.
+type File { entries: [Entry], parties: Set<Person>, in_force: InForce }
 
-// The register as it stood before some later ruling, for the statements of that time. It has the
-// first `count` entries, and is only worked out as far as a statement needs it.
-type Past { history: History, count: Int }
+// Says that it's a statement that isn't void, and names no stranger.
+fn File.uses(self, entry: Entry) -> Bool {
+  entry.act is :statement(holder, portion)
+    and not @in_force.has(entry.source)
+    and find_stranger(holder, portion, @parties) is none
+}
 
-fn Past.new() -> Past { Past { history: History.new(), count: 0 } }
+fn History.new(take puzzle: Puzzle, take statements: List<Statement>) -> History {
+  History { ledger: Ledger.new(unassigned), puzzle, statements }
+}
 
-// Carries the shares up to the entry at `end`, with just the rulings before that. It borrows the
-// present history's puzzle, since an illegible fraction has one value throughout. Returns the
-// products that it brings in.
-fn Past.catch_up(edit self, entries: [Entry], end: Int, edit puzzle: Puzzle) -> List<Unknown> {
-  first_new = puzzle.origins.size
-  in_force = rulings.in_force(entries[..end])
-  swap(edit puzzle, edit @history.puzzle)
-  for at in @count..end {
-    if rulings.carried(entries[at], in_force) is some(transfer) {
-      @history.transfer(entries[at], transfer, cut_by: none)
+// Goes back to before the opening, for the ruling on this line, but keeps what's been stated.
+fn History.restarted(take self, ruling_line: Int) -> History {
+  var puzzle = take @puzzle
+  puzzle.restart(ruling_line)
+  History.new(puzzle, take @statements)
+}
+
+// Carries the first `end` entries, with just the rulings among them. The statements before `from`
+// have been checked already.
+fn History.carry(edit self, file: File, from: Int, end: Int) {
+  in_force = rulings.in_force(file.entries[..end])
+  for at, entry in file.entries[..end] {
+    match entry.act {
+      :transfer(written) => if in_force.get(entry.source) is some(ruling) {
+        @transfer_as_ruled(entry, written, ruling)
+      } else {
+        @transfer(entry, written, cut_by: none)
+      }
+      :statement(holder, portion) => if at >= from and file.uses(entry) {
+        @state(entry.line, holder, portion)
+      } else {
+        @mention(entry.line, portion.fraction)
+        if not file.in_force.has(entry.source)
+            and find_stranger(holder, portion, file.parties) is some(stranger) {
+          @unused.push(Unused { line: entry.line, stranger })
+        }
+      }
+      :ruling(_) => {}
     }
   }
-
-  swap(edit puzzle, edit @history.puzzle)
-  @count = end
-  List.filled_by(puzzle.origins.size - first_new, at => first_new + at)
 }
 
 // Returns the first person in a statement who isn't one of the parties.
@@ -272,7 +259,6 @@ pub fn History.filled_in(take self, equations: Equations) -> History {
     puzzle: @puzzle,
     statements: @statements,
     unused: @unused,
-    past_products: @past_products,
   }
 
   for step in take @steps { filled.record(step.filled_in(equations)) }
@@ -342,27 +328,17 @@ fn Gift.fill_in(edit self, equations: Equations) {
   for edit turn in @route { turn.fraction = equations.resolve(turn.fraction) }
 }
 
-// `ledger` has the shares that the statement is checked against.
-fn state(
-  edit puzzle: Puzzle,
-  ledger: Ledger,
-  line: Int,
-  holder: Person,
-  portion: Portion,
-) -> Statement {
-  claim puzzle.extends(old puzzle)
+fn History.state(edit self, line: Int, holder: Person, portion: Portion) {
+  claim @puzzle.extends(old @puzzle)
   claim every guess: Guess {
-    if puzzle.admits(guess) {
-      is_statement(old puzzle, puzzle, ledger, line, holder, portion, guess)
-    }
+    if @puzzle.admits(guess) { is_statement(old self, self, line, holder, portion, guess) }
   }
 
-  fraction = puzzle.fraction(line, portion.fraction)
-  stated = amount_of(edit puzzle, ledger, line, fraction, portion.base)
-  held = ledger.share(holder)
+  stated = @amount(line, @puzzle.fraction(line, portion.fraction), portion.base)
+  held = @ledger.share(holder)
   gap = stated.minus(held)
-  if gap.known() is none { puzzle.add(:equation(line, gap)) }
-  Statement { line, holder, stated, held }
+  if gap.known() is none { @puzzle.add(:equation(line, gap)) }
+  @statements.push(Statement { line, holder, stated, held })
 }
 
 // The fraction of a statement that isn't used is listed, but brings in no unknown, since even their
@@ -371,11 +347,19 @@ fn History.mention(edit self, line: Int, fraction: Written) {
   if fraction is :illegible(name) { @puzzle.mention(line, name) }
 }
 
-// Returns none unless the entry, which isn't void, has been ruled on.
-fn History.cut_by(edit self, entry: Entry, written: Portion, in_force: InForce) -> CutBy? {
-  line = (try in_force.get(entry.source)).line
-  fraction = @puzzle.fraction(entry.line, written.fraction)
-  CutBy { line, written: amount_of(edit @puzzle, @ledger, entry.line, fraction, written.base) }
+// `ruling` is the one that's in force on this transfer.
+fn History.transfer_as_ruled(edit self, entry: Entry, written: Transfer, ruling: Ruling) {
+  fraction = @puzzle.fraction(entry.line, written.portion.fraction)
+  if ruling.cut is some(portion) {
+    cut_by = CutBy {
+      line: ruling.line,
+      written: @amount(entry.line, fraction, written.portion.base),
+    }
+
+    @transfer(entry, Transfer { ..written, portion }, cut_by)
+  } else {
+    @add_up_lists(entry.line, written.parts)
+  }
 }
 
 fn History.transfer(edit self, entry: Entry, transfer: Transfer, take cut_by: CutBy?) {
@@ -385,7 +369,7 @@ fn History.transfer(edit self, entry: Entry, transfer: Transfer, take cut_by: Cu
   }
 
   fraction = @puzzle.fraction(entry.line, transfer.portion.fraction)
-  named = amount_of(edit @puzzle, @ledger, entry.line, fraction, transfer.portion.base)
+  named = @amount(entry.line, fraction, transfer.portion.base)
   var step = Step {
     line: entry.line,
     date: entry.date,
@@ -418,23 +402,17 @@ fn History.record(edit self, take step: Step) {
 }
 
 // Returns a portion as a fraction of the whole.
-fn amount_of(
-  edit puzzle: Puzzle,
-  ledger: Ledger,
-  line: Int,
-  fraction: Linear,
-  base: Base,
-) -> Linear {
-  claim puzzle.extends(old puzzle) and puzzle.says_no_more(old puzzle)
+fn History.amount(edit self, line: Int, fraction: Linear, base: Base) -> Linear {
+  claim @only_puzzles(old self) and @puzzle.says_no_more(old @puzzle)
   claim every guess: Guess {
-    if puzzle.admits(guess) {
-      result.at(guess.world) == base_at(base, ledger, guess.world).times(fraction.at(guess.world))
+    if @puzzle.admits(guess) {
+      result.at(guess.world) == base_at(base, @ledger, guess.world).times(fraction.at(guess.world))
     }
   }
 
   match base {
     :whole => fraction
-    :share_of(owner) => puzzle.multiply(line, Factors { fraction, base: ledger.share(owner) })
+    :share_of(owner) => @puzzle.multiply(line, Factors { fraction, base: @ledger.share(owner) })
   }
 }
 
@@ -551,7 +529,7 @@ fn History.cut(edit self, line: Int, parts: [Part], amount: Linear) -> (Division
 
     product = Fact.product(Factors { fraction: rest.fraction, base: amount }, rest.amount)
 
-    // A list is divided again for the statements before a ruling, perhaps with another amount.
+    // A list is divided again after a ruling, perhaps with another amount.
     is_new = not @puzzle.facts.has(adds_up)
     if is_new { @puzzle.add(adds_up) }
     if is_new or not @puzzle.facts.has(product) { @puzzle.add(product) }

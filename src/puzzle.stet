@@ -9,7 +9,7 @@ import ./ratio { Ratio }
 
 // Where an unknown comes from. Most are illegible fractions. But an illegible fraction of an
 // unknown amount isn't linear, so that product is an unknown of its own, and has `factors`.
-pub data Origin { name: Text, factors: Factors? }
+pub data Origin { line: Int, name: Text, factors: Factors? }
 pub data Factors { fraction: Linear, base: Linear }
 
 // A fact with a line is what that line of the documents says, and may be wrong. Each unknown first
@@ -56,7 +56,7 @@ pub type Puzzle {
   pub readonly origins: List<Origin> = [],  // Indexed by Unknown.
   pub readonly facts: List<Fact> = [],
   // The first line that has each name, in order of date. A name that only unused statements have
-  // is here too, though it has no unknown.
+  // is here too, though it has no unknown. A product from before a ruling isn't.
   pub readonly first_lines: Map<Text, Int> = Map(),
   by_name: Map<Text, Unknown> = Map(),
 }
@@ -134,8 +134,9 @@ pub fn Puzzle.fraction(edit self, line: Int, written: Written) -> Linear {
   match written {
     :legible(fraction) => Linear.of(fraction)
     :illegible(name) => {
+      @mention(line, name)
       if @by_name.get(name) is some(unknown) { return Linear.unknown(unknown) }
-      fraction = @add_unknown(line, Origin { name, factors: none })
+      fraction = @add_unknown(Origin { line, name, factors: none })
       @by_name[name] = @origins.size - 1
       @add(:fraction(fraction))
       fraction
@@ -151,28 +152,51 @@ pub fn Puzzle.multiply(edit self, line: Int, factors: Factors) -> Linear {
   }
 
   if factors.product() is some(product) { return product }
-  for unknown, origin in @origins {
-    if origin.factors is some(earlier) and earlier == factors {
-      proof linear.equal_everywhere(earlier.fraction, factors.fraction)
-      proof linear.equal_everywhere(earlier.base, factors.base)
-      return Linear.unknown(unknown)
+  name = "amount({line})"
+  if @find_product(factors) is some(unknown) {
+    if not @first_lines.has(@origins[unknown].name) {
+      @mention(line, name)
+      @origins[unknown].line = line
+      @origins[unknown].name = name
     }
+
+    return Linear.unknown(unknown)
   }
 
-  product = @add_unknown(line, Origin { name: @product_name(line), factors })
+  @mention(line, name)
+  product = @add_unknown(Origin { line, name, factors })
   @add(:product(factors, product))
   product
 }
 
-// A line has several products if rulings changed the share that its fraction is of.
-fn Puzzle.product_name(self, line: Int) -> Text {
-  var name = "amount({line})", count = 1
-  while @first_lines.has(name) {
-    count += 1
-    name = "amount({line}.{count})"
+fn Puzzle.find_product(self, factors: Factors) -> Unknown? {
+  claim if result is some(unknown) {
+    @origins.get(unknown) is some(origin)
+      and origin.factors is some(found)
+      and every world: World { found.at(world) == factors.at(world) }
   }
 
-  name
+  for unknown, origin in @origins {
+    if origin.factors is some(earlier) and earlier == factors {
+      proof linear.equal_everywhere(earlier.fraction, factors.fraction)
+      proof linear.equal_everywhere(earlier.base, factors.base)
+      return unknown
+    }
+  }
+
+  none
+}
+
+// Gets ready for the entries to be carried again, after the ruling on this line. The unknowns and
+// facts stay, but a product only gets its plain name back if it comes up again.
+pub fn Puzzle.restart(edit self, ruling_line: Int) {
+  for edit origin in @origins {
+    if origin.factors is not none and @first_lines.has(origin.name) {
+      origin.name = "amount({origin.line} before line {ruling_line})"
+    }
+  }
+
+  @first_lines = Map()
 }
 
 pub fn Puzzle.add(edit self, take fact: Fact) {
@@ -225,7 +249,7 @@ pub fn Puzzle.lines_related_to(self, lines: [Int]) -> Set<Int> {
   Set.of(@lines().filter(line => wanted.has(groups.find(an_unknown[line]))))
 }
 
-fn Puzzle.add_unknown(edit self, line: Int, take origin: Origin) -> Linear {
+fn Puzzle.add_unknown(edit self, take origin: Origin) -> Linear {
   claim identical(@origins, old @origins + [origin]) and identical(@facts, old @facts)
   claim @extends(old self)
   claim result.constant.value() == Ratio.zero()
@@ -234,7 +258,6 @@ fn Puzzle.add_unknown(edit self, line: Int, take origin: Origin) -> Linear {
   }
 
   if not origin.is_before(@origins.size) { panic("a product comes after its factors") }
-  @mention(line, origin.name)
   @origins.push(origin)
   Linear.unknown(@origins.size - 1)
 }

@@ -139,13 +139,17 @@ fn unknowns_section(found: Findings, other_sections: [Text]) -> Text {
     if meaning(found, name) is some(text) { rows.push(["line {line}", name, text]) }
   }
 
-  // A product of the shares before a ruling is only explained if the report uses it. A product's
-  // row can only use earlier ones.
-  for unknown in reverse found.history.past_products {
-    name = found.history.puzzle.origins[unknown].name
-    is_used = rows.any(row => row[2].contains(name))
-      or other_sections.any(section => section.contains(name))
-    if not is_used { rows.retain(row => row[1] != name) }
+  // A product from before a ruling is only explained if the report uses it. The row for one can
+  // only use earlier ones.
+  puzzle = found.history.puzzle
+  present_count = rows.size
+  for origin in reverse puzzle.origins {
+    if puzzle.first_lines.has(origin.name) { continue }
+    text = meaning(found, origin.name) else continue
+    if rows.any(row => row[2].contains(origin.name))
+        or other_sections.any(section => section.contains(origin.name)) {
+      rows.insert(present_count, ["line {origin.line}", origin.name, text])
+    }
   }
 
   if rows.is_empty() { return "" }

@@ -1,5 +1,5 @@
-// Works out which rulings are in force, and what they leave of a transfer.
-import ./deeds { Entry, Ruling, Transfer }
+// Works out which rulings are in force.
+import ./deeds { Entry, Ruling }
 
 // The rulings in force, by the citation that each rules on.
 pub type InForce = Map<Text, Ruling>
@@ -14,11 +14,4 @@ pub fn in_force(entries: [Entry]) -> InForce {
   }
 
   found
-}
-
-// Returns the transfer that's carried for this entry, which is none if it's void.
-pub fn carried(entry: Entry, standing: InForce) -> Transfer? {
-  :transfer(transfer) = entry.act else return none
-  ruling = standing.get(entry.source) else return transfer
-  Transfer { ..transfer, portion: try ruling.cut }
 }

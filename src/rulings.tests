@@ -1,6 +1,6 @@
-import ./findings
+import ./findings { Findings }
 import ./parse
-import ./stories { Length }
+import ./stories { Length, labels }
 
 // Returns the lines under one of the report's headings, with each run of spaces made one.
 fn section(heading: Str, text: Str) -> List<Text> {
@@ -186,9 +186,18 @@ test "a line's amounts before and after a ruling have different names" {
     """
   expect section("ILLEGIBLE", text)[2..] == [
     "line 4 amount(4) stands for ?y × ?x",
-    "line 4 amount(4.2) stands for ?y × (1/2 × ?x)",
-    "line 6 ?z is unknown, between 0 and 1/4, and equals 1/4 - amount(4.2) by line 7",
+    "line 6 ?z is unknown, between 0 and 1/4, and equals 1/4 - amount(4 before line 8) by line 7",
+    "line 4 amount(4 before line 8) stands for ?y × (1/2 × ?x)",
   ]
+}
+
+test "an amount that no ruling changes keeps its name" {
+  text = products + """
+    1925-01-01 Bert sells 1/4 of the whole to Emil  [Deed 4]
+    1926-01-01 Bert holds 1/4 of the whole
+    """
+  expect section("ILLEGIBLE", "{text}\n1930-01-01 ruling voids [Deed 4]")
+    == section("ILLEGIBLE", text)
 }
 
 test "an amount that a ruling has done away with isn't listed" {
@@ -235,8 +244,58 @@ test "the stories have cuts, appeals and products of the shares before a ruling"
     cuts += found.history.steps.count(step => step.cut_by is not none)
     enlarged += found.flags.count(flag => flag.problem is :enlarged(_))
     overruled += stories.section("RULINGS", found).count(row => row.ends_with("NOT IN FORCE"))
-    past_products += found.history.past_products.size
+    past_products += found.history.puzzle.origins.count(origin => origin.name.contains("before"))
   }
 
   expect [cuts, enlarged, overruled, past_products].all(count => count >= 5)
+}
+
+// Returns each illegible fraction's range, and the lines cited if it's forced.
+fn fractions_said(found: Findings) -> List<Text> {
+  rows = stories.section("ILLEGIBLE", found).filter(row => labels.has(row.words().list()[2]))
+  rows.map(row => "{row.cut_text(", and equals").0}")
+}
+
+fn statement_flags(found: Findings) -> List<Text> {
+  found.flags.filter_map(flag => match flag.problem {
+    :misstated(_, _, _) => "{flag.line} misstated"
+    :stranger(_) => "{flag.line} stranger"
+    :unchecked => "{flag.line} unchecked"
+    :conflict(conflict) => "{conflict.lines} set aside {conflict.set_aside}"
+    else => none
+  })
+}
+
+test "a ruling on a transfer changes nothing that the earlier statements say" (
+  seed: u64,
+  length: Length,
+  choice: u8,
+) {
+  set_time_limit(120s)
+  var story = stories.story(seed, length, label_count: each(1, 3), has_rulings: each(false, true))
+  transfers = story.papers[1..].filter(paper => not paper.heirs.is_empty())
+  if transfers.is_empty() { return }
+  line = transfers[Int(choice) % transfers.size].line
+  if story.citation(line).is_empty() { story.lines[line - 1].add(" [{line}]") }
+  before = story.examined()
+  act = each("voids [{line}]", "cuts [{line}] to 1/3 of her share", "cuts [{line}] to the whole")
+  story.lines.push("1950-01-01 ruling {act}")
+  after = story.examined()
+  expect fractions_said(after) == fractions_said(before)
+  expect statement_flags(after) == statement_flags(before)
+}
+
+// Anna's share may be negative, so the bounds on her product depend on what comes before it.
+test "a ruling doesn't even change how wide an earlier statement leaves a range" {
+  text = halves + """
+    1905-01-01 Anna sells ?x of the whole to Emil
+    1910-01-01 Anna sells ?y of her share to Carl  [Deed 3]
+    1920-01-01 Bert leaves his share to
+      1/4 to Dora
+      ?x to Fritz
+      Hans
+    1930-01-01 Carl holds 1/8 of the whole
+    """
+  expect section("ILLEGIBLE", "{text}\n1940-01-01 ruling voids [Deed 3]")
+    == section("ILLEGIBLE", text)
 }

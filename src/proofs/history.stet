@@ -252,19 +252,18 @@ proof fn one_more_step(steps: [Step], step: Step) {
 // Following the entries.
 
 spec fn is_statement(
-  was: Puzzle,
-  now: Puzzle,
-  ledger: Ledger,
+  was: History,
+  now: History,
   head: Int,
   holder: Person,
   portion: Portion,
   guess: Guess,
 ) -> Bool {
-  every line: Int {
-    if now.denies(line, guess.world) {
-      was.denies(line, guess.world)
+  identical(now.ledger, was.ledger) and identical(now.steps, was.steps) and every line: Int {
+    if now.puzzle.denies(line, guess.world) {
+      was.puzzle.denies(line, guess.world)
         or (line == head
-          and portion_at(portion, ledger, guess) != ledger.holding(holder, guess.world))
+          and portion_at(portion, was.ledger, guess) != was.ledger.holding(holder, guess.world))
     }
   }
 }
@@ -299,7 +298,7 @@ proof fn follows_statement(
   require 0 <= at < entries.size
   require entries[at].act is :statement(who, what) and who == holder and identical(what, portion)
   require was.follows(entries, at, guess), is_faithful(was.puzzle, entries, at, guess)
-  require is_statement(was.puzzle, now.puzzle, was.ledger, entries[at].line, holder, portion, guess)
+  require is_statement(was, now, entries[at].line, holder, portion, guess)
   require meaning.stranger(holder, portion, entries) is none or now.puzzle.says_no_more(was.puzzle)
   claim now.follows(entries, at + 1, guess), is_faithful(now.puzzle, entries, at + 1, guess)
 }
