@@ -43,6 +43,9 @@ pub spec fn Findings.allow(self, reading: Reading) -> Bool {
   }
 }
 
+// The entries as now ruled.
+spec fn Findings.ruled(self) -> [Entry] { meaning.as_ruled(@deeds.entries, @deeds.entries.size) }
+
 // What's found of each illegible fraction is true of the reading.
 spec fn Findings.fractions_match(self, guess: Guess) -> Bool {
   @unknowns.size == @history.puzzle.origins.size
@@ -57,7 +60,7 @@ spec fn Findings.fractions_match(self, guess: Guess) -> Bool {
 
 // Each owner has the share that the deeds give them, and nobody else has any.
 spec fn Findings.shares_match(self, guess: Guess) -> Bool {
-  entries = @deeds.entries
+  entries = @ruled()
   @titles.size == @owners.rows.size
     and (every at, row in @owners.rows {
       share = meaning.holding(row.person, entries, entries.size, guess.reading)
@@ -71,7 +74,7 @@ spec fn Findings.shares_match(self, guess: Guess) -> Bool {
 
 // Each deed that's too large has a flag on its line, with its giver's share and its own size.
 spec fn Findings.flags_match(self, guess: Guess) -> Bool {
-  entries = @deeds.entries
+  entries = @ruled()
   every at in 0..entries.size {
     if meaning.is_too_large(entries, at, guess.reading) {
       @history.steps.get(history.transfer_count(entries, at)) is some(step)
@@ -90,6 +93,7 @@ spec fn have_chains(titles: [Title], present: Owners, past: History, flagged: Se
 
 pub fn examine(take deeds: Deeds) -> Findings {
   claim identical(result.deeds, deeds)
+  claim rulings.are_in_force(result.in_force, deeds.entries, 0, deeds.entries.size)
   claim result.owners.total_one() and result.owners.are_over_denominator()
 
   claim have_chains(result.titles, result.owners, result.history, result.flagged_lines)
@@ -113,7 +117,7 @@ pub fn examine(take deeds: Deeds) -> Findings {
       result.fractions_match(guess)
         and result.shares_match(guess)
         and result.flags_match(guess)
-        and result.history.follows(deeds.entries, deeds.entries.size, guess)
+        and result.history.follows(result.ruled(), deeds.entries.size, guess)
     }
   }
 
@@ -138,7 +142,7 @@ pub fn examine(take deeds: Deeds) -> Findings {
   present = owners.list(filled.ledger, deeds.names)
   titles = find_titles(present, filled, flagged_lines, edit solution.region)
   unknowns = outcomes(filled.puzzle.origins.size, edit solution)
-  in_force = rulings.in_force(deeds.entries)
+  in_force = rulings.in_force(deeds.entries, deeds.entries.size)
   findings = Findings {
     deeds,
     in_force,

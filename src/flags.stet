@@ -176,6 +176,9 @@ fn other_flags(history: History, forced: Equations, conflicts: [Conflict]) -> Li
 }
 
 fn cut_flags(steps: [Step], edit region: Region) -> List<Flag> {
+  claim every flag in result { flag.problem is :enlarged(_) }
+  claim identical(region.limits, old region.limits)
+
   var flags = List<Flag>()
   for step in steps {
     cut_by = step.cut_by else continue

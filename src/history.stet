@@ -150,10 +150,12 @@ pub spec fn transfer_count(entries: [Entry], count: Int) -> Int {
   transfer_count(entries, count - 1) + if entries[count - 1].act is :transfer(_) { 1 } else { 0 }
 }
 
-// Says that the puzzle has no fact that the first `count` entries don't state.
-pub spec fn is_faithful(puzzle: Puzzle, entries: [Entry], count: Int, guess: Guess) -> Bool {
+// Says that the puzzle has no fact that the entries don't state.
+pub spec fn is_faithful(puzzle: Puzzle, entries: [Entry], guess: Guess) -> Bool {
   every line: Int {
-    if puzzle.denies(line, guess.world) { meaning.is_false(line, entries, count, guess.reading) }
+    if puzzle.denies(line, guess.world) {
+      meaning.is_false(line, entries, entries.size, guess.reading)
+    }
   }
 }
 
@@ -163,17 +165,27 @@ pub spec fn is_faithful(puzzle: Puzzle, entries: [Entry], count: Int, guess: Gue
 pub fn trace(deeds: Deeds) -> History {
   claim every guess: Guess {
     if result.puzzle.admits(guess) {
-      result.follows(deeds.entries, deeds.entries.size, guess)
-        and is_faithful(result.puzzle, deeds.entries, deeds.entries.size, guess)
+      result.follows(meaning.as_ruled(deeds.entries, deeds.entries.size), deeds.entries.size, guess)
+        and is_faithful(result.puzzle, deeds.entries, guess)
     }
   }
 
   entries = deeds.entries
-  file = File { entries, parties: deeds.parties(), in_force: rulings.in_force(entries) }
+  file = File {
+    entries,
+    parties: deeds.parties(),
+    in_force: rulings.in_force(entries, entries.size),
+  }
 
   // The run begins at `from`, and its last used statement so far is just before `end`.
   var history = History.new(Puzzle.new(), []), from = 0, end = 0
   for at, entry in entries {
+    invariant history.steps.is_empty(), 0 <= from <= at, end <= at
+    invariant meaning.has_no_ruling(entries, from, at)
+    invariant every guess: Guess {
+      if history.puzzle.admits(guess) { is_faithful(history.puzzle, entries, guess) }
+    }
+
     if file.uses(entry) { end = at + 1 }
     if entry.act is not :ruling(_) { continue }
     if end > from {
@@ -190,6 +202,8 @@ pub fn trace(deeds: Deeds) -> History {
 
 // The entries, and what it takes all of them to tell.
 type File { entries: [Entry], parties: Set<Person>, in_force: InForce }
+  claim every person: Person { @parties.has(person) == meaning.is_party(person, @entries) }
+  claim rulings.are_in_force(@in_force, @entries, 0, @entries.size)
 
 // Says that it's a statement that isn't void, and names no stranger.
 fn File.uses(self, entry: Entry) -> Bool {
@@ -212,8 +226,29 @@ fn History.restarted(take self, ruling_line: Int) -> History {
 // Carries the first `end` entries, with just the rulings among them. The statements before `from`
 // have been checked already.
 fn History.carry(edit self, file: File, from: Int, end: Int) {
-  in_force = rulings.in_force(file.entries[..end])
-  for at, entry in file.entries[..end] {
+  spec ruled = meaning.as_ruled(file.entries, end)
+
+  proved require @steps.is_empty(), meaning.has_no_ruling(file.entries, from, end)
+  proved require every guess: Guess {
+    if @puzzle.admits(guess) { is_faithful(@puzzle, file.entries, guess) }
+  }
+
+  claim every guess: Guess {
+    if @puzzle.admits(guess) {
+      @follows(ruled, end, guess) and is_faithful(@puzzle, file.entries, guess)
+    }
+  }
+
+  in_force = rulings.in_force(file.entries, end)
+  for at in 0..end {
+    invariant every guess: Guess {
+      if @puzzle.admits(guess) {
+        @follows(ruled, at, guess) and is_faithful(@puzzle, file.entries, guess)
+      }
+    }
+
+    spec was = self
+    entry = file.entries[at]
     match entry.act {
       :transfer(written) => if in_force.get(entry.source) is some(ruling) {
         @transfer_as_ruled(entry, written, ruling)
@@ -230,6 +265,27 @@ fn History.carry(edit self, file: File, from: Int, end: Int) {
         }
       }
       :ruling(_) => {}
+    }
+
+    prove every guess: Guess {
+      if @puzzle.admits(guess) { @follows(ruled, at + 1, guess) }
+    } by {
+      if ruled[at].act is :transfer(transfer) {
+        follows_transfer(was, self, ruled, at, transfer, guess)
+      } else {
+        follows_other(was, self, ruled, at, guess)
+      }
+    }
+
+    prove every guess: Guess {
+      if @puzzle.admits(guess) { is_faithful(@puzzle, file.entries, guess) }
+    } by {
+      if entry.act is :transfer(written) {
+        lists_are_faithful(was.puzzle, @puzzle, file.entries, at, written, guess)
+      } else if entry.act is :statement(holder, portion) and at >= from and file.uses(entry) {
+        meaning.ruled_alike(file.entries, at, end)
+        statement_is_faithful(was, self, file.entries, at, holder, portion, guess)
+      }
     }
   }
 }
@@ -349,6 +405,18 @@ fn History.mention(edit self, line: Int, fraction: Written) {
 
 // `ruling` is the one that's in force on this transfer.
 fn History.transfer_as_ruled(edit self, entry: Entry, written: Transfer, ruling: Ruling) {
+  claim @puzzle.extends(old @puzzle)
+  claim every guess: Guess {
+    if @puzzle.admits(guess) {
+      says_lists(@puzzle, old @puzzle, entry.line, written.parts, written.parts.size, guess)
+        and if ruling.cut is some(portion) {
+          is_transfer(old self, self, entry.line, Transfer { ..written, portion }, guess)
+        } else {
+          @only_puzzles(old self)
+        }
+    }
+  }
+
   fraction = @puzzle.fraction(entry.line, written.portion.fraction)
   if ruling.cut is some(portion) {
     cut_by = CutBy {
@@ -418,9 +486,27 @@ fn History.amount(edit self, line: Int, fraction: Linear, base: Base) -> Linear 
 
 // A void transfer divides nothing, but its lists are still taken to add up.
 fn History.add_up_lists(edit self, line: Int, parts: [Part]) {
+  claim @only_puzzles(old self)
+  claim every guess: Guess {
+    if @puzzle.admits(guess) {
+      says_lists(@puzzle, old @puzzle, line, parts, parts.size, guess)
+    }
+  }
+
   _ = @cut(line, parts, Linear.zero())
-  for part in parts {
+  for at, part in parts {
+    invariant @only_puzzles(old self)
+    invariant every guess: Guess {
+      if @puzzle.admits(guess) { says_lists(@puzzle, old @puzzle, line, parts, at, guess) }
+    }
+
+    spec before = @puzzle
     if part.taker is :branch(_, inner) { @add_up_lists(part.line, inner) }
+    prove every guess: Guess {
+      if @puzzle.admits(guess) { says_lists(@puzzle, old @puzzle, line, parts, at + 1, guess) }
+    } by {
+      one_more_list(old @puzzle, before, @puzzle, line, parts, at, guess)
+    }
   }
 }
 

@@ -3,7 +3,7 @@
 // compiled.
 part proofs/meaning
 
-import ./deeds { Entry, Part, Portion, Written, unassigned }
+import ./deeds { Entry, Part, Portion, Ruling, Transfer, Written, unassigned }
 import ./ledger { Person }
 import ./ratio { Ratio }
 
@@ -74,6 +74,40 @@ pub spec fn received(
     :person(receiver) => share_for(who, receiver, cut)
     :branch(_, inner) => received(who, cut, inner, inner.size, reading)
   })
+}
+
+// The ruling that's in force on the entry with this citation, among the entries from `from` up to
+// `end`. A later one on the same entry comes first, and one that's itself ruled on doesn't count.
+pub spec fn ruling_on(citation: Text, entries: [Entry], from: Int, end: Int) -> Ruling? {
+  opaque
+
+  decreases max(end - from, 0)
+
+  if not 0 <= from < end <= entries.size { return none }
+  if ruling_on(citation, entries, from + 1, end) is some(later) { return later }
+  :ruling(ruling) = entries[from].act else return none
+  is_void = ruling_on(entries[from].source, entries, from + 1, end) is not none
+  if ruling.citation == citation and not is_void { ruling } else { none }
+}
+
+// A transfer is as it's written, unless a ruling cuts it or takes its place.
+pub spec fn under(ruling: Ruling?, entry: Entry) -> Entry {
+  :transfer(transfer) = entry.act else return entry
+  found = ruling else return entry
+  portion = found.cut else return Entry { ..entry, act: :ruling(found) }
+  Entry { ..entry, act: :transfer(Transfer { ..transfer, portion }) }
+}
+
+// The entries, as the rulings among the first `count` leave them.
+pub spec fn as_ruled(entries: [Entry], count: Int) -> [Entry] {
+  opaque
+
+  claim result.size == entries.size
+  claim every at, entry in entries {
+    identical(result[at], under(ruling_on(entry.source, entries, 0, count), entry))
+  }
+
+  entries.map(entry => under(ruling_on(entry.source, entries, 0, count), entry))
 }
 
 // A portion as a fraction of the whole, after the first `count` entries.
@@ -162,19 +196,21 @@ pub spec fn stranger(holder: Person, portion: Portion, entries: [Entry]) -> Pers
   if portion.base is :share_of(owner) and not is_party(owner, entries) { owner } else { none }
 }
 
-// Says that the reading makes a line of the first `count` entries false. A statement that names a
-// stranger says nothing, so it rules out no reading.
+// Says that the reading makes a line of the first `count` entries false. A statement is about the
+// shares with just the rulings before it. One that's void or names a stranger says nothing, so it
+// rules out no reading. A transfer's lists count even if it's void.
 pub spec fn is_false(line: Int, entries: [Entry], count: Int, reading: Reading) -> Bool {
   opaque
 
   if count <= 0 or count > entries.size { return false }
   if is_false(line, entries, count - 1, reading) { return true }
   entry = entries[count - 1]
+  then = as_ruled(entries, count - 1)
   match entry.act {
     :statement(holder, portion) => entry.line == line
       and stranger(holder, portion, entries) is none
-      and named(portion, entries, count - 1, reading)
-        != holding(holder, entries, count - 1, reading)
+      and ruling_on(entry.source, entries, 0, entries.size) is none
+      and named(portion, then, count - 1, reading) != holding(holder, then, count - 1, reading)
     :transfer(transfer) => (entry.line == line and is_misread(transfer.parts, reading))
       or has_misread_branch(line, transfer.parts, transfer.parts.size, reading)
     :ruling(_) => false

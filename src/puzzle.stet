@@ -190,6 +190,8 @@ fn Puzzle.find_product(self, factors: Factors) -> Unknown? {
 // Gets ready for the entries to be carried again, after the ruling on this line. The unknowns and
 // facts stay, but a product only gets its plain name back if it comes up again.
 pub fn Puzzle.restart(edit self, ruling_line: Int) {
+  claim @extends(old self) and identical(@facts, old @facts)
+
   for edit origin in @origins {
     if origin.factors is not none and @first_lines.has(origin.name) {
       origin.name = "amount({origin.line} before line {ruling_line})"

@@ -1,14 +1,27 @@
 // Works out which rulings are in force.
 import ./deeds { Entry, Ruling }
+import ./meaning
 
 // The rulings in force, by the citation that each rules on.
 pub type InForce = Map<Text, Ruling>
 
-pub fn in_force(entries: [Entry]) -> InForce {
+pub spec fn are_in_force(found: InForce, entries: [Entry], from: Int, end: Int) -> Bool {
+  every citation: Text {
+    identical(found.get(citation), meaning.ruling_on(citation, entries, from, end))
+  }
+}
+
+// Takes just the rulings among the first `count` entries, as if there were no later ones.
+pub fn in_force(entries: [Entry], count: Int) -> InForce {
+  require 0 <= count <= entries.size
+  claim are_in_force(result, entries, 0, count)
+
   var found = InForce()
-  for entry in reverse entries {
-    :ruling(ruling) = entry.act else continue
-    if not found.has(entry.source) and not found.has(ruling.citation) {
+  for at in reverse 0..count {
+    invariant are_in_force(found, entries, at, count)
+
+    :ruling(ruling) = entries[at].act else continue
+    if not found.has(entries[at].source) and not found.has(ruling.citation) {
       found[ruling.citation] = ruling
     }
   }

@@ -46,7 +46,8 @@ test "a ruling is in force unless a later one in force voids it or rules on the 
     text.add("\n1920-01-01 ruling voids [{targets[at]}] [{at}]")
   }
 
-  standing = in_force(parse.parse(text).entries).values().map(ruling => ruling.line - 1)
+  entries = parse.parse(text).entries
+  standing = in_force(entries, entries.size).values().map(ruling => ruling.line - 1)
   for at, target in targets {
     is_overruled =
       standing.any(later => later > at and (targets[later] == at or targets[later] == target))

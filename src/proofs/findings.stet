@@ -25,9 +25,7 @@ spec fn are_outcomes(unknowns: [Outcome], solution: Solution) -> Bool {
 
 spec fn Findings.are_faithful(self) -> Bool {
   every guess: Guess {
-    if @history.puzzle.admits(guess) {
-      history.is_faithful(@history.puzzle, @deeds.entries, @deeds.entries.size, guess)
-    }
+    if @history.puzzle.admits(guess) { history.is_faithful(@history.puzzle, @deeds.entries, guess) }
   }
 }
 
@@ -42,7 +40,7 @@ proof fn is_answer(found: Findings, solution: Solution, guess: Guess) {
 }
 
 proof fn all_match(found: Findings, traced: History, solution: Solution) {
-  spec entries = found.deeds.entries
+  spec entries = found.ruled()
 
   require identical(found.history.puzzle, traced.puzzle),
     found.are_faithful(),

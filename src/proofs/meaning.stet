@@ -76,3 +76,38 @@ proof fn first_gifts_add_up(amount: Ratio, parts: [Part], count: Int, reading: R
     }
   }
 }
+
+// Rulings.
+
+pub spec fn has_no_ruling(entries: [Entry], from: Int, end: Int) -> Bool {
+  every at, entry in entries {
+    if from <= at < end { entry.act is not :ruling(_) }
+  }
+}
+
+proof fn same_ruling(entries: [Entry], from: Int, count: Int, end: Int) {
+  require 0 <= from, 0 <= count <= end <= entries.size, has_no_ruling(entries, count, end)
+  decreases max(end - from, 0)
+  claim every citation: Text {
+    identical(ruling_on(citation, entries, from, count), ruling_on(citation, entries, from, end))
+  }
+
+  if from < end { same_ruling(entries, from + 1, count, end) }
+}
+
+pub proof fn ruled_alike(entries: [Entry], count: Int, end: Int) {
+  require 0 <= count <= end <= entries.size, has_no_ruling(entries, count, end)
+  claim identical(as_ruled(entries, count), as_ruled(entries, end))
+
+  same_ruling(entries, 0, count, end)
+}
+
+pub proof fn stays_false(entries: [Entry], count: Int, reading: Reading) {
+  require 0 <= count <= entries.size
+  decreases entries.size - count
+  claim every line: Int {
+    if is_false(line, entries, count, reading) { is_false(line, entries, entries.size, reading) }
+  }
+
+  if count < entries.size { stays_false(entries, count + 1, reading) }
+}
