@@ -241,3 +241,39 @@ pub proof fn gifts_add_up(amount: Ratio, parts: [Part], reading: Reading) {
   first_gifts_add_up(amount, parts, parts.size, reading)
   all_is_taken(parts, reading)
 }
+
+// No transfer is changed or dropped, except by a ruling of the file that cites it and is in force.
+// A cut changes only its portion.
+pub proof fn carried_as_written(entries: [Entry], at: Int, written: Transfer) {
+  require 0 <= at < entries.size
+  require entries[at].act is :transfer(transfer) and identical(transfer, written)
+
+  spec carried = as_ruled(entries, entries.size)[at]
+  spec in_force = ruling_on(entries[at].source, entries, 0, entries.size)
+  claim identical(carried, entries[at])
+    or (in_force is some(ruling)
+      and ruling.citation == entries[at].source
+      and any entry in entries { entry.act is :ruling(listed) and identical(listed, ruling) })
+
+  claim if carried.act is :transfer(cut) {
+    cut.giver == written.giver and identical(cut.parts, written.parts)
+  }
+
+  is_listed(entries[at].source, entries, 0)
+}
+
+// One more ruling on a transfer makes no line true or false that wasn't, however the illegible
+// fractions are read.
+pub proof fn statements_stand(entries: [Entry], added: Entry, line: Int, reading: Reading) {
+  require is_on_transfer(added, entries)
+  claim is_false(line, entries + [added], entries.size + 1, reading)
+    == is_false(line, entries, entries.size, reading)
+
+  lines_stand(entries, entries + [added], line, entries.size, reading)
+}
+
+// Says that it's a ruling, and that only transfers have the citation that it rules on.
+pub spec fn is_on_transfer(added: Entry, entries: [Entry]) -> Bool {
+  added.act is :ruling(ruling)
+    and every entry in entries { entry.source != ruling.citation or entry.act is :transfer(_) }
+}

@@ -111,3 +111,88 @@ pub proof fn stays_false(entries: [Entry], count: Int, reading: Reading) {
 
   if count < entries.size { stays_false(entries, count + 1, reading) }
 }
+
+proof fn is_listed(citation: Text, entries: [Entry], from: Int) {
+  require 0 <= from
+  decreases max(entries.size - from, 0)
+  claim if ruling_on(citation, entries, from, entries.size) is some(ruling) {
+    ruling.citation == citation
+      and any entry in entries { entry.act is :ruling(listed) and identical(listed, ruling) }
+  }
+
+  if from < entries.size { is_listed(citation, entries, from + 1) }
+}
+
+// Says that the first `count` entries of both are the same.
+spec fn begin_alike(entries: [Entry], others: [Entry], count: Int) -> Bool {
+  0 <= count <= entries.size
+    and count <= others.size
+    and every at in 0..count { identical(entries[at], others[at]) }
+}
+
+proof fn later_rulings_are_ignored(entries: [Entry], others: [Entry], from: Int, count: Int) {
+  require begin_alike(entries, others, count), 0 <= from
+  decreases max(count - from, 0)
+  claim every citation: Text {
+    identical(ruling_on(citation, entries, from, count), ruling_on(citation, others, from, count))
+  }
+
+  if from < count { later_rulings_are_ignored(entries, others, from + 1, count) }
+}
+
+proof fn later_entries_are_ignored(
+  entries: [Entry],
+  others: [Entry],
+  count: Int,
+  reading: Reading,
+) {
+  require begin_alike(entries, others, count)
+  decreases count
+  claim every person: Person {
+    holding(person, entries, count, reading) == holding(person, others, count, reading)
+  }
+
+  if count > 0 {
+    later_entries_are_ignored(entries, others, count - 1, reading)
+  }
+}
+
+spec fn adds_ruling_on_transfer(entries: [Entry], longer: [Entry]) -> Bool {
+  longer.size == entries.size + 1
+    and begin_alike(entries, longer, entries.size)
+    and is_on_transfer(longer[entries.size], entries)
+}
+
+proof fn other_rulings_stand(entries: [Entry], longer: [Entry], citation: Text, from: Int) {
+  require adds_ruling_on_transfer(entries, longer), 0 <= from <= entries.size
+  require longer[entries.size].act is :ruling(added) and added.citation != citation
+  decreases entries.size - from
+  claim identical(
+    ruling_on(citation, longer, from, longer.size),
+    ruling_on(citation, entries, from, entries.size),
+  )
+
+  if from < entries.size {
+    other_rulings_stand(entries, longer, citation, from + 1)
+    if entries[from].act is :ruling(_) {
+      other_rulings_stand(entries, longer, entries[from].source, from + 1)
+    }
+  }
+}
+
+proof fn lines_stand(entries: [Entry], longer: [Entry], line: Int, count: Int, reading: Reading) {
+  require adds_ruling_on_transfer(entries, longer), 0 <= count <= entries.size
+  decreases count
+  claim is_false(line, longer, count, reading) == is_false(line, entries, count, reading)
+
+  if count > 0 {
+    at = count - 1
+    lines_stand(entries, longer, line, at, reading)
+    if entries[at].act is :statement(_, _) {
+      prove every person: Person { is_party(person, longer) == is_party(person, entries) }
+      other_rulings_stand(entries, longer, entries[at].source, 0)
+      later_rulings_are_ignored(entries, longer, 0, at)
+      later_entries_are_ignored(as_ruled(entries, at), as_ruled(longer, at), at, reading)
+    }
+  }
+}
