@@ -495,7 +495,6 @@ fn History.add_up_lists(edit self, line: Int, parts: [Part]) {
 
   _ = @cut(line, parts, Linear.zero())
   for at, part in parts {
-    invariant @only_puzzles(old self)
     invariant every guess: Guess {
       if @puzzle.admits(guess) { says_lists(@puzzle, old @puzzle, line, parts, at, guess) }
     }

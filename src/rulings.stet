@@ -18,8 +18,6 @@ pub fn in_force(entries: [Entry], count: Int) -> InForce {
 
   var found = InForce()
   for at in reverse 0..count {
-    invariant are_in_force(found, entries, at, count)
-
     :ruling(ruling) = entries[at].act else continue
     if not found.has(entries[at].source) and not found.has(ruling.citation) {
       found[ruling.citation] = ruling

@@ -189,7 +189,6 @@ proof fn lines_stand(entries: [Entry], longer: [Entry], line: Int, count: Int, r
     at = count - 1
     lines_stand(entries, longer, line, at, reading)
     if entries[at].act is :statement(_, _) {
-      prove every person: Person { is_party(person, longer) == is_party(person, entries) }
       other_rulings_stand(entries, longer, entries[at].source, 0)
       later_rulings_are_ignored(entries, longer, 0, at)
       later_entries_are_ignored(as_ruled(entries, at), as_ruled(longer, at), at, reading)
