@@ -76,7 +76,44 @@ def check(unchecked=(), **sizes):
         assert Fraction(value) == blotted[name], name
 
 
+def check_rulings(deed_count, owner_count, ruling_every):
+    """Each ruling is followed by a statement that's true of the register as it stood then."""
+    rng = random.Random(deed_count)
+    owners = [f"Owner{number}" for number in range(owner_count)]
+    lines = ["1900-01-01 the whole belongs to"] + [f"  {owner}" for owner in owners]
+    sales, parts = [], []
+
+    def shares():
+        held = dict.fromkeys(owners, Fraction(1, owner_count))
+        for (giver, buyer), part in zip(sales, parts):
+            amount = held[giver] * part
+            held[giver] -= amount
+            held[buyer] += amount
+        return held
+
+    for number in range(deed_count):
+        giver, buyer = rng.sample(owners, 2)
+        sales.append((giver, buyer))
+        parts.append(Fraction(1, rng.randint(2, 7)))
+        lines.append(f"1900-01-01 {giver} sells {parts[-1]} of her share to {buyer} [Deed {number}]")
+        if (number + 1) % ruling_every == 0:
+            deed = rng.randrange(number)
+            parts[deed] = rng.choice([0, Fraction(1, 8)])
+            act = f"cuts [Deed {deed}] to 1/8 of her share" if parts[deed] else f"voids [Deed {deed}]"
+            holder = sales[deed][1]
+            lines.append(f"1900-01-01 ruling {act}")
+            lines.append(f"1900-01-01 {holder} holds {shares()[holder]} of the whole")
+
+    ran = subprocess.run([os.environ["PROGRAM"]], input="\n".join(lines).encode(), capture_output=True)
+    assert ran.returncode == 0, (ran.stderr, ran.stdout[:1000])
+    rulings, rows, _ = ran.stdout.decode().split("\n\n", 2)
+    assert len(rulings.splitlines()) == 1 + deed_count // ruling_every
+    printed = {row.split()[0]: Fraction(row.split()[1]) for row in rows.splitlines()[1:]}
+    assert printed == shares() | {"Total": 1}
+
+
 check(deed_count=200, most_owners=40, blot_rate=0.1, survey_rate=0.3)
 check(deed_count=200, most_owners=40, blot_rate=0.15, survey_rate=0.1,
       unchecked=[118, 202, 243, 263, 374, 387, 417, 472, 482, 505, 513, 537, 595, 629, 645])
 check(deed_count=3000, most_owners=1000, blot_rate=0, survey_rate=0.1)
+check_rulings(deed_count=2000, owner_count=1000, ruling_every=10)
