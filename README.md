@@ -2,7 +2,8 @@
 
 Follows the undivided shares in a property through its sales and inheritances. It prints the
 present owners over a common denominator, each with a chain of title, flags any deed that gives
-away more than its signer held, and fills in the illegible fractions that the documents force.
+away more than its signer held, and fills in the illegible fractions that the documents force. A
+court's rulings can void a deed or cut it down, and the deed stays on record.
 
     stet build                       # writes tmp/main
     tmp/main examples/meadow.deeds   # with no file, it reads standard input
@@ -68,6 +69,7 @@ in the order of the file. Date an inheritance by the death, and not by the will.
 | `the whole belongs to RECEIVERS` | The opening. There's exactly one, and it's the earliest entry. |
 | `NAME sells PORTION to RECEIVERS` | A transfer. `gives`, `leaves` and `conveys` work the same way. |
 | `NAME holds PORTION`, `NAME holds nothing` | A statement. It moves nothing, but it's checked, and it may solve an unknown. |
+| `ruling voids [CITATION]`, `ruling cuts [CITATION] to PORTION` | A ruling on the entry with that citation. See below. |
 
 - **A portion** always says what it's a fraction of: `1/4 of the whole`, or `1/4 of her share` (or
   `his`, `their`, `its` or `Anna's`), which is the share just before that entry. `the whole` and
@@ -96,27 +98,80 @@ would force stays unknown. A statement whose truth depends on such an amount, di
 others, is flagged as not checked in full if both factors stay unknown. It's still used, and may well
 be true.
 
+## Rulings
+
+The meadow is flagged, because Fritz sold more than he held. Say that a court voids that sale, and
+on appeal it's only cut down to what he had. The notary leaves the deed as it is, and adds:
+
+```
+1990-05-02 ruling voids [Deed 977]  [Order 12]
+1991-02-11 ruling cuts [Deed 977] to his share  [Appeal 3]
+```
+
+That's examples/settled.deeds, which exits with 0, since a ruling isn't itself a flag. Its report
+begins like this, and examples/settled.report has all of it.
+
+```
+RULINGS
+  1990-05-02  line 20  voids line 17  [Order 12]  NOT IN FORCE
+  1991-02-11  line 21  cuts line 17 from 1/6 to 1/8  [Appeal 3]
+
+OWNERS ON 1991-02-11
+  Bert Roth     8/24  = 1/3
+  Carl Weiss    7/24
+  Dora Roth     ?/24  = (3 - 3 × ?18)/24, between 0 and 1/8
+  Greta Roth    ?/24  = (3 + 3 × ?18)/24, between 1/8 and 1/4
+  Hans Keller   3/24  = 1/8
+  Total        24/24
+```
+
+The first brackets give the whole citation of the entry ruled on, letter for letter. The second are
+the ruling's own, and optional. Just one entry may have that citation, and it has to take effect
+before the ruling, and not be the opening. Only a transfer can be cut, to a legible portion of the
+whole or of its giver's share, as the giver would write it. Any other ruling is refused.
+
+A ruling may void another, on appeal. Going back from the last to take effect, each is *in force*
+unless one in force voids it or rules on the same entry. It then acts from the date of that entry,
+and all later transfers are worked out and judged afresh.
+
+- **A void transfer** moves nothing, is in no chain, and has no flag about its size or its lists. Its
+  people still count as named by a deed, and its lists are still taken to add up.
+- **A void statement** is never used or flagged.
+- **A cut transfer** is carried as if written with the new portion, and marked `CUT by line 21` in a
+  chain. The report's two amounts are what the deed names and what the new portion comes to, on the
+  shares as now ruled. If the second is surely more, it's carried all the same, and flagged.
+- **A statement** records the register as it stood then. It's checked, and solves fractions, with
+  only the rulings that take effect before it. Only its own voiding reaches back to it. An illegible
+  fraction has one value throughout.
+
 ## What's proved, and what's only tested
 
 Most proofs begin with the entries as they were parsed, and end with the findings that the report is
 printed from. They compare those with src/meaning.stet, which works out the shares plainly from a
 *reading*: a value from 0 to 1 for each illegible fraction. The documents *allow* a reading if it
-makes every line about an unknown true, apart from lines that a flagged conflict set aside and
-statements that name someone whom no deed does. The main claims are on `examine`, in
-src/findings.stet.
+makes every line about an unknown true, apart from lines that a flagged conflict set aside, and
+statements that are void or name someone whom no deed does. Below, a deed is as the rulings in force
+leave it, and a statement is true or false by the rulings before it. The main claims are on
+`examine`, in src/findings.stet.
 
 Proved, for all deeds:
-- The listed owners' shares total exactly one, whatever the unknowns are, and so do the ledger's.
+- The listed owners' shares total exactly one, whatever the unknowns are and whatever is ruled, and
+  so do the ledger's.
 - A fraction that's filled in has that value in every allowed reading, and every range holds the
   value that each of them gives.
-- So a statement that names someone whom no deed does rules out no value of a fraction or a share.
-  That the shares and ranges are printed just as they would be without that line is only tested.
+- So a statement that's void, or names someone whom no deed does, rules out no value of a fraction or
+  a share. That the shares and ranges are printed just as they would be without a stranger's line is
+  only tested.
 - In every allowed reading, each listed owner has the share that the deeds give them, and nobody
   else has any. So each gift of each branch is moved in full, before and after filling in, even if
   its giver held less. If a deed's lists each total one, its gifts add up to just what it names.
 - If, in any allowed reading, a deed names or hands out more than its giver holds, its line gets a
   flag about that giver and that holding. So it does whenever both amounts are known. An amount
   that's called too much is more than the holding, for every value that's left to the unknowns.
+- A transfer is carried as written, unless a ruling of the file that cites it is in force. A cut
+  changes neither its giver nor its lists. That the report lists that ruling is only tested.
+- Adding a last ruling on a transfer makes no statement true or false that wasn't, in any reading.
+  That the report then gives the same values and ranges for the fractions is only tested.
 - The lines of a conflict can't all be true, in any reading.
 - A chain of title has no gap: it has the owner's gifts and receipts, each earlier giver's receipts,
   and their flagged transfers, back to where each is recorded as having held nothing. That this
@@ -131,28 +186,35 @@ Checked on every call: that reducing a fraction leaves no remainder, that everyo
 a name, that a product comes after its factors, and that the search for a range ends at a bound.
 
 Only tested:
-- Reading the deeds, putting them in order of date, and refusing a line that can't be understood.
+- Reading the deeds, putting them in order of date, and refusing a line that can't be understood or
+  a ruling that isn't allowed.
 - Printing the report, with "rests on flagged", and the exit codes.
 - That a fraction which linear equations force does get filled in, that the lines cited for it are
   enough, and that ranges are tight.
-- That some reading makes every statement true that isn't flagged or set aside, and so all of them if
-  the run exits with 0.
+- That some reading makes every statement true that isn't void, flagged or set aside, and so all but
+  the void ones if the run exits with 0.
 - That a statement about an unknown is used at all, and that a conflict sets aside the lines related
   to it, and no others.
-- The flags on lists and on statements, and that a sound transfer gets no flag.
+- The flags on lists, on statements and on a cut that gives more, and that a sound transfer gets no
+  flag.
+- That a void transfer's lists are used to fill in fractions, and the amount that a cut deed is said
+  to name.
 - That a deed which is surely too large is called that, and not just undecided.
 - That fractions end in lowest terms, and that the common denominator is the least one.
 
 Besides examples, the tests make up histories with nested lists that may not total one, repeated
-illegible names, statements about others' shares, lies, and dates out of order. A plain model plays
-each one out, and is compared with the flags, owners and chains. It also tries every reading in
-quarters, and checks what's filled in, cited and blamed against each.
+illegible names, statements about others' shares, lies, rulings, and dates out of order. A plain
+model plays each one out, and is compared with the flags, rulings, owners and chains. It also tries
+every reading in quarters, and checks what's filled in, cited and blamed against each.
 
 ## Size
 
 Numbers have no size limit. Two thousand legible deeds among a thousand owners take about 0.1 s.
 What takes time is many unsolved fractions of each other's shares: among forty owners, 40 of those
 took 0.4 s, 63 took 17 s, and about 80 didn't finish in 100 s.
+
+The shares are worked out again for each ruling that follows a statement. Among 3,000 deeds, 100
+rulings added about 0.6 s. Each time may bring in more unsolved fractions of unknown shares.
 
 Each owner's chain is printed in full, so the report grows faster than the deeds do. Among forty
 owners who keep dealing with each other, 200 deeds gave about 1 MB, and 1,000 gave 20 MB.

@@ -15,8 +15,8 @@ import ./report
 // 1934-09-02 Anna sells ? of her share to Carl
 // 1961-05-30 Carl holds 1/4 of the whole
 //
-// README.md shows how to divide a share among heirs and family branches.
-// Exits with 1 if anything is flagged, and with 2 if the deeds can't be read.
+// README.md shows how to divide a share among heirs and family branches, and how to record a
+// ruling. Exits with 1 if anything is flagged, and with 2 if the deeds can't be read.
 data Options { file: cli.FileOrDash? }
 
 Options is cli.Cli { file as "FILE" }

@@ -33,6 +33,8 @@ const sales_report = """
 
 const meadow: [u8] = embed "../examples/meadow.deeds"
 const meadow_report: [u8] = embed "../examples/meadow.report"
+const settled: [u8] = embed "../examples/settled.deeds"
+const settled_report: [u8] = embed "../examples/settled.report"
 
 fn with_tool(scene: fn()) {
   scenarios.run(main, autostart: false, files: [("sales", sales)], scene)
@@ -82,6 +84,13 @@ test "the example in README.md" with scenarios {
     scenarios.write_file("meadow", meadow)
     expect run_command("meadow")
       == CommandResult { exit_code: 1, stdout: meadow_report.utf8_lossy() }
+  })
+}
+
+test "the example in README.md that rulings settle" with scenarios {
+  with_tool(() => {
+    scenarios.write_file("settled", settled)
+    expect run_command("settled") == CommandResult { stdout: settled_report.utf8_lossy() }
   })
 }
 
@@ -381,7 +390,7 @@ table Damage     | text: Str {
 test "a damaged file is refused or reported on, without a crash or a hang" (
   damages: List<(u16, Damage)>,
 ) {
-  var input = copy meadow
+  var input = copy each(meadow, settled)
   for (position, damage) in damages.first_items(3) {
     at = Int(position) % input.size
     input = concat([input[..at], damage.text, input[at + 1..]])
