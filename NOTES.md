@@ -71,7 +71,7 @@
 - The illegible fractions of a void or cut transfer are still listed, and can still be filled in.
 - A cut is compared with the deed as it's written, and not with an earlier cut. It's surely more only
   if it's more for every value that's left to the unknowns. So 1/2 of a share that may be nothing
-  isn't surely more than 1/4 of it.
+  isn't surely more than 1/4 of it. Nor is a cut flagged if only nonlinear reasoning shows it's more.
 - `amount(6)` is on the shares as now ruled. One that only an earlier statement saw is called by the
   next ruling, as in `amount(6 before line 9)`. It's listed last, and only if the report uses it.
 - Owners are listed by name. Someone whose share is zero isn't listed, and has no chain.
