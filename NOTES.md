@@ -1,24 +1,28 @@
 # Notes
 
 ## Open questions about the spec
-- A void transfer has no flag about its lists, yet they're still taken to add up. What if that
-  contradicts other lines? For now the conflict is flagged as any other is, on the last of its lines,
-  even if that's the void deed's. It sets lines aside, so hiding it could break rule 7.
+- With `--on`, later transfers haven't happened yet, but the ticket doesn't say that of later
+  statements. For now they count as they do without it: each is checked against the register as it
+  stood on its own date, fills in fractions, and is flagged if it's wrong. A later deed's lists are
+  taken to add up too, as a void one's are, and any conflict is flagged. So an early day's report can
+  exit with 1 for a later line. Leaving those flags out would break rule 7.
 
 ## Rules that must always hold
-1. All shares, including unresolved ones, always total exactly one, whatever is ruled.
+1. All shares, including unresolved ones, always total exactly one, on any day, whatever is ruled.
 2. Shares are exact. What a transfer takes from its giver is what its receivers get, with nothing
    rounded, and nobody else's share moves.
 3. A transfer that names or hands out more than its giver holds is flagged, and never silently
-   reduced. It's judged as now ruled, so a void one isn't, and a cut one is by its new portion.
+   reduced. It's judged as ruled on the report's day, so a void or later one isn't, and a cut one
+   is by its new portion.
 4. An illegible fraction is filled in only when the documents force a single value.
 5. A line that can't be understood stops the run. It's never skipped or guessed at.
 6. A statement that names someone whom no deed names changes no share, fraction or range.
 7. If no values of the illegible fractions make all the statements true that aren't void, the run
    never exits with 0.
-8. Every transfer is carried as written, unless a ruling in force, listed in the report, voids or
-   cuts it.
+8. Every transfer up to the report's day is carried as written, unless a ruling in force on that
+   day, listed in the report, voids or cuts it.
 9. A ruling on a transfer never changes what an earlier statement says about an illegible fraction.
+10. No transfer dated after the day asked for moves any share in that day's report.
 
 ## Other rules that a user would notice
 - Names that differ only in case, spacing, invisible characters, or how an accent or an apostrophe
@@ -66,14 +70,20 @@
 - Where documents contradict each other about an unknown, none wins. The conflict is flagged, and
   every line that shares an unknown with them, directly or through other lines, goes unused.
   Unrelated fractions are still filled in.
-- A conflict is flagged on the last of its lines. If that's a branch's, the whole deed counts as
-  flagged.
+- A conflict is flagged on the last of its lines, even if that's a void deed's, or is after the day
+  asked for. If it's a branch's, the whole deed counts as flagged.
 - The illegible fractions of a void or cut transfer are still listed, and can still be filled in.
 - A cut is compared with the deed as it's written, and not with an earlier cut. It's surely more only
   if it's more for every value that's left to the unknowns. So 1/2 of a share that may be nothing
   isn't surely more than 1/4 of it. Nor is a cut flagged if only nonlinear reasoning shows it's more.
-- `amount(6)` is on the shares as now ruled. One that only an earlier statement saw is called by the
-  next ruling, as in `amount(6 before line 9)`. It's listed last, and only if the report uses it.
+- `amount(6)` is on the shares as ruled on the report's day. One that only a statement saw, under
+  other rulings, is called by the next ruling, as in `amount(6 before line 9)`, or with none by the
+  last, as in `amount(6 after line 9)`. It's listed last, and only if the report uses it.
+- With `--on`, a later ruling that bears on a statement, directly or by appeal, counts and is listed.
+- With `--on`, a fraction or amount that only later entries have is used by the report if it's printed
+  in a flag, a share, a chain or another fraction's row. It's then listed after the day's own.
+- A day that isn't a real date is refused before the file is read. One that's before the opening is
+  refused only if the file isn't.
 - Owners are listed by name. Someone whose share is zero isn't listed, and has no chain.
 - A chain of title has what the owner received and gave, and how each earlier giver came by it. It
   leaves out a predecessor's transfers to others unless they're flagged, and a share that someone
