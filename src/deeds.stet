@@ -37,6 +37,12 @@ pub type Base = whole | share_of(Person)
 pub data Part { line: Int, fraction: Written?, taker: Taker }
 pub type Taker = person(Person) | branch(label: Text, parts: List<Part>)
 
+// Returns how many entries have taken effect by the end of the day. With no day, all of them have.
+pub fn Deeds.count_through(self, day: time.Date?) -> Size {
+  last = day else return @entries.size
+  @entries.find_where(entry => entry.date > last) else @entries.size
+}
+
 // Returns everyone who gives or receives in some deed.
 pub fn Deeds.parties(self) -> Set<Person> {
   claim every person: Person { result.has(person) == meaning.is_party(person, @entries) }

@@ -1,6 +1,7 @@
 // Puts together all that the report tells.
 part proofs/findings
 
+import time
 import ./chain { Link }
 import ./deeds { Deeds, Entry }
 import ./equations { Derived, Equations }
@@ -17,6 +18,8 @@ import ./solve { Solution }
 
 pub data Findings {
   deeds: Deeds,
+  day: time.Date?,  // The day asked for, if any.
+  count: Size,      // How many entries have taken effect by then.
   in_force: InForce,
   history: History,
   equations: Equations,
@@ -43,8 +46,8 @@ pub spec fn Findings.allow(self, reading: Reading) -> Bool {
   }
 }
 
-// The entries as now ruled.
-spec fn Findings.ruled(self) -> [Entry] { meaning.as_ruled(@deeds.entries, @deeds.entries.size) }
+// The entries as ruled on the day.
+spec fn Findings.ruled(self) -> [Entry] { meaning.as_ruled(@deeds.entries, @count) }
 
 // What's found of each illegible fraction is true of the reading.
 spec fn Findings.fractions_match(self, guess: Guess) -> Bool {
@@ -63,19 +66,20 @@ spec fn Findings.shares_match(self, guess: Guess) -> Bool {
   entries = @ruled()
   @titles.size == @owners.rows.size
     and (every at, row in @owners.rows {
-      share = meaning.holding(row.person, entries, entries.size, guess.reading)
+      share = meaning.holding(row.person, entries, @count, guess.reading)
       row.share.at(guess.world) == share and @titles[at].range.has(share)
     })
     and every person in 0..@deeds.names.size {
       owners.lists(@owners.rows, person)
-        or meaning.holding(person, entries, entries.size, guess.reading) == Ratio.zero()
+        or meaning.holding(person, entries, @count, guess.reading) == Ratio.zero()
     }
 }
 
-// Each deed that's too large has a flag on its line, with its giver's share and its own size.
+// Each deed so far that's too large has a flag on its line, with its giver's share and its own
+// size.
 spec fn Findings.flags_match(self, guess: Guess) -> Bool {
   entries = @ruled()
-  every at in 0..entries.size {
+  every at in 0..@count {
     if meaning.is_too_large(entries, at, guess.reading) {
       @history.steps.get(history.transfer_count(entries, at)) is some(step)
         and step.works_out(entries, at, guess)
@@ -91,8 +95,10 @@ spec fn have_chains(titles: [Title], present: Owners, past: History, flagged: Se
   }
 }
 
-pub fn examine(take deeds: Deeds) -> Findings {
-  claim identical(result.deeds, deeds)
+// Finds the owners at the end of the day, or with no day after the last entry.
+pub fn examine(take deeds: Deeds, day: time.Date? = none) -> Findings {
+  claim identical(result.deeds, deeds) and result.day == day
+  claim result.count <= deeds.entries.size and if day is none { result.count == deeds.entries.size }
   claim rulings.are_in_force(result.in_force, deeds.entries, 0, deeds.entries.size)
   claim result.owners.total_one() and result.owners.are_over_denominator()
 
@@ -117,7 +123,7 @@ pub fn examine(take deeds: Deeds) -> Findings {
       result.fractions_match(guess)
         and result.shares_match(guess)
         and result.flags_match(guess)
-        and result.history.follows(result.ruled(), deeds.entries.size, guess)
+        and result.history.follows(result.ruled(), result.count, guess)
     }
   }
 
@@ -132,7 +138,8 @@ pub fn examine(take deeds: Deeds) -> Findings {
     }
   }
 
-  unsolved = history.trace(deeds)
+  count = deeds.count_through(day)
+  unsolved = history.trace(deeds, count)
   var solution = solve.solve(unsolved.puzzle)
   spec traced = unsolved
   spec solved = solution
@@ -145,6 +152,8 @@ pub fn examine(take deeds: Deeds) -> Findings {
   in_force = rulings.in_force(deeds.entries, deeds.entries.size)
   findings = Findings {
     deeds,
+    day,
+    count,
     in_force,
     history: filled,
     equations: solution.equations,

@@ -159,13 +159,17 @@ pub spec fn is_faithful(puzzle: Puzzle, entries: [Entry], guess: Guess) -> Bool 
   }
 }
 
+// Returns the shares after the first `count` entries, and what the whole file says of the unknowns.
+//
 // A statement is checked against the shares as they stood then. So the entries are carried once for
-// each run of statements that a ruling follows, and then as now ruled, all with the same unknowns.
-// The oldest run goes first, because the order of the facts can change a range.
-pub fn trace(deeds: Deeds) -> History {
+// each run of statements that a ruling follows or that goes past `count`, and then up to `count`,
+// all with the same unknowns. The oldest run goes first, because the order of the facts can change
+// a range.
+pub fn trace(deeds: Deeds, count: Int) -> History {
+  require 0 <= count <= deeds.entries.size
   claim every guess: Guess {
     if result.puzzle.admits(guess) {
-      result.follows(meaning.as_ruled(deeds.entries, deeds.entries.size), deeds.entries.size, guess)
+      result.follows(meaning.as_ruled(deeds.entries, count), count, guess)
         and is_faithful(result.puzzle, deeds.entries, guess)
     }
   }
@@ -190,13 +194,23 @@ pub fn trace(deeds: Deeds) -> History {
     if entry.act is not :ruling(_) { continue }
     if end > from {
       history.carry(file, from, end)
-      history = history.restarted(entry.line)
+      history = history.restarted(" before line {entry.line}")
     }
 
     from = at + 1
   }
 
-  history.carry(file, from, entries.size)
+  if end > max(from, count) {
+    history.carry(file, from, end)
+
+    // Only a later ruling can give a line another amount than it had on the day.
+    history =
+      history.restarted(if from > count { " after line {entries[from - 1].line}" } else { "" })
+    from = end
+  }
+
+  history.carry(file, from, count)
+  history.look_ahead(file, count)
   history
 }
 
@@ -216,10 +230,11 @@ fn History.new(take puzzle: Puzzle, take statements: List<Statement>) -> History
   History { ledger: Ledger.new(unassigned), puzzle, statements }
 }
 
-// Goes back to before the opening, for the ruling on this line, but keeps what's been stated.
-fn History.restarted(take self, ruling_line: Int) -> History {
+// Goes back to before the opening, but keeps what's been stated. `suffix` marks the products so
+// far.
+fn History.restarted(take self, suffix: Str) -> History {
   var puzzle = take @puzzle
-  puzzle.restart(ruling_line)
+  puzzle.restart(suffix)
   History.new(puzzle, take @statements)
 }
 
@@ -258,11 +273,7 @@ fn History.carry(edit self, file: File, from: Int, end: Int) {
       :statement(holder, portion) => if at >= from and file.uses(entry) {
         @state(entry.line, holder, portion)
       } else {
-        @mention(entry.line, portion.fraction)
-        if not file.in_force.has(entry.source)
-            and find_stranger(holder, portion, file.parties) is some(stranger) {
-          @unused.push(Unused { line: entry.line, stranger })
-        }
+        @pass_over(file, entry, holder, portion)
       }
       :ruling(_) => {}
     }
@@ -290,14 +301,30 @@ fn History.carry(edit self, file: File, from: Int, end: Int) {
   }
 }
 
+// Takes in the entries from `from` on, and moves nothing. Their lists are still taken to add up,
+// and their statements have been checked already.
+fn History.look_ahead(edit self, file: File, from: Int) {
+  for at in from..file.entries.size {
+    entry = file.entries[at]
+    match entry.act {
+      :transfer(written) => {
+        _ = @puzzle.fraction(entry.line, written.portion.fraction)
+        @add_up_lists(entry.line, written.parts)
+      }
+      :statement(holder, portion) => @pass_over(file, entry, holder, portion)
+      :ruling(_) => {}
+    }
+  }
+}
+
 // Returns the first person in a statement who isn't one of the parties.
 fn find_stranger(holder: Person, portion: Portion, parties: Set<Person>) -> Person? {
   if not parties.has(holder) { return holder }
   if portion.base is :share_of(owner) and not parties.has(owner) { owner } else { none }
 }
 
-// Returns the dated line of the entry that has a statement or a list on this line. A void transfer
-// has no step, and is in no chain, so each of its lists stands for itself.
+// Returns the dated line of the entry that has a statement or a list on this line. A void or later
+// transfer has no step, and is in no chain, so each of its lists stands for itself.
 pub fn History.entry_line(self, line: Int) -> Int {
   @steps.first_where(step => step.divisions.any(division => division.line == line))?.line else line
 }
@@ -340,9 +367,15 @@ pub spec fn Step.is_like(self, other: Step, world: World) -> Bool {
 }
 
 // So filling in changes no share, and no step.
-pub proof fn still_follows(filled: History, was: History, entries: [Entry], guess: Guess) {
-  require are_alike(filled.steps, was.steps, guess.world), was.follows(entries, entries.size, guess)
-  claim filled.follows(entries, entries.size, guess)
+pub proof fn still_follows(
+  filled: History,
+  was: History,
+  entries: [Entry],
+  count: Int,
+  guess: Guess,
+) {
+  require are_alike(filled.steps, was.steps, guess.world), was.follows(entries, count, guess)
+  claim filled.follows(entries, count, guess)
 
   prove every person: Person {
     after(filled.steps, person, guess.world) == after(was.steps, person, guess.world)
@@ -397,10 +430,14 @@ fn History.state(edit self, line: Int, holder: Person, portion: Portion) {
   @statements.push(Statement { line, holder, stated, held })
 }
 
-// The fraction of a statement that isn't used is listed, but brings in no unknown, since even their
-// order can change a range.
-fn History.mention(edit self, line: Int, fraction: Written) {
-  if fraction is :illegible(name) { @puzzle.mention(line, name) }
+// For a statement that isn't used, or has been checked already. Its fraction is listed, but brings
+// in no unknown, since even their order can change a range.
+fn History.pass_over(edit self, file: File, entry: Entry, holder: Person, portion: Portion) {
+  if portion.fraction is :illegible(name) { @puzzle.mention(entry.line, name) }
+  if not file.in_force.has(entry.source)
+      and find_stranger(holder, portion, file.parties) is some(stranger) {
+    @unused.push(Unused { line: entry.line, stranger })
+  }
 }
 
 // `ruling` is the one that's in force on this transfer.
@@ -484,7 +521,7 @@ fn History.amount(edit self, line: Int, fraction: Linear, base: Base) -> Linear 
   }
 }
 
-// A void transfer divides nothing, but its lists are still taken to add up.
+// A void or later transfer divides nothing, but its lists are still taken to add up.
 fn History.add_up_lists(edit self, line: Int, parts: [Part]) {
   claim @only_puzzles(old self)
   claim every guess: Guess {

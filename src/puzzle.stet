@@ -56,7 +56,7 @@ pub type Puzzle {
   pub readonly origins: List<Origin> = [],  // Indexed by Unknown.
   pub readonly facts: List<Fact> = [],
   // The first line that has each name, in order of date. A name that only unused statements have
-  // is here too, though it has no unknown. A product from before a ruling isn't.
+  // is here too, though it has no unknown. A product that only an earlier carrying saw isn't.
   pub readonly first_lines: Map<Text, Int> = Map(),
   by_name: Map<Text, Unknown> = Map(),
 }
@@ -187,14 +187,14 @@ fn Puzzle.find_product(self, factors: Factors) -> Unknown? {
   none
 }
 
-// Gets ready for the entries to be carried again, after the ruling on this line. The unknowns and
-// facts stay, but a product only gets its plain name back if it comes up again.
-pub fn Puzzle.restart(edit self, ruling_line: Int) {
+// Gets ready for the entries to be carried again. The unknowns and facts stay, but each product
+// gets `suffix` in its name, and only loses it if it comes up again.
+pub fn Puzzle.restart(edit self, suffix: Str) {
   claim @extends(old self) and identical(@facts, old @facts)
 
   for edit origin in @origins {
     if origin.factors is not none and @first_lines.has(origin.name) {
-      origin.name = "amount({origin.line} before line {ruling_line})"
+      origin.name = "amount({origin.line}{suffix})"
     }
   }
 

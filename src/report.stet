@@ -104,7 +104,8 @@ fn owners_section(found: Findings) -> Text {
   for at, owner in found.owners.rows { rows.push(owner_row(found, owner, found.titles[at])) }
   rows.push(["Total", "{show(found, found.owners.total())}/{found.owners.denominator}"])
   last = found.deeds.entries.last() else panic("there's an opening")
-  "OWNERS ON {last.date}\n{indented("  ", unicode.format_table(rows, [:left, :right]))}"
+  day = found.day else last.date
+  "OWNERS ON {day}\n{indented("  ", unicode.format_table(rows, [:left, :right]))}"
 }
 
 // An unresolved share is spelled out in the last column, since a long one would stretch the table.

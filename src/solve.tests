@@ -193,7 +193,8 @@ test "the report prints a value for just the fractions that are forced" (
 // Otherwise a statement about one of them would say nothing about the other.
 test "gifts that a deed words alike are carried as the same amount" (seed: u64, length: Length) {
   story = stories.story(seed, length, label_count: each(1..=3))
-  for step in history.trace(parse.parse(story.lines.join("\n"))).steps {
+  deeds = parse.parse(story.lines.join("\n"))
+  for step in history.trace(deeds, deeds.entries.size).steps {
     for gift in step.gifts {
       for other in step.gifts {
         if gift.route.map(turn => turn.fraction) == other.route.map(turn => turn.fraction) {

@@ -42,11 +42,12 @@ proof fn is_answer(found: Findings, solution: Solution, guess: Guess) {
 proof fn all_match(found: Findings, traced: History, solution: Solution) {
   spec entries = found.ruled()
 
+  require found.count <= entries.size
   require identical(found.history.puzzle, traced.puzzle),
     found.are_faithful(),
     found.are_founded(solution)
   require every guess: Guess {
-    if traced.puzzle.admits(guess) { traced.follows(entries, entries.size, guess) }
+    if traced.puzzle.admits(guess) { traced.follows(entries, found.count, guess) }
   }
 
   require every world: World {
@@ -75,12 +76,12 @@ proof fn all_match(found: Findings, traced: History, solution: Solution) {
       found.fractions_match(guess)
         and found.shares_match(guess)
         and found.flags_match(guess)
-        and found.history.follows(entries, entries.size, guess)
+        and found.history.follows(entries, found.count, guess)
     }
   } by {
     chosen = found.history.puzzle.guess(reading)
     is_answer(found, solution, chosen)
-    history.still_follows(found.history, traced, entries, chosen)
+    history.still_follows(found.history, traced, entries, found.count, chosen)
   }
 }
 

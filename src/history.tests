@@ -1,0 +1,104 @@
+// Reports on a given day.
+import ./findings
+import ./parse
+import ./stories
+
+// Returns the lines under one of the day's headings, with each run of spaces made one.
+fn section(heading: Str, day: Str, text: Str) -> List<Text> {
+  date = time.Date.parse(day) else panic("a date")
+  stories.section(heading, findings.examine(parse.parse(text), date))
+}
+
+// Lines 1 and 2. Anna and Bert each hold a half.
+const halves = """
+  1900-01-01 the whole belongs to Anna
+  1901-01-01 Anna sells 1/2 of the whole to Bert  [Deed 1]
+
+  """
+
+test "a day's own transfers count, and the heading has the day asked for" {
+  for (day, rows) in [("1900-01-01", 2), ("1900-12-31", 2), ("1901-01-01", 3), ("9999-12-31", 3)] {
+    expect section("OWNERS ON {day}", day, halves).size == rows
+  }
+}
+
+test "a later transfer moves nothing, and has no flag about its size or its lists" {
+  text = halves + """
+    1920-01-01 Anna sells the whole to
+      1/7 to Carl
+    1930-01-01 Dora leaves her share to
+      2/3 to Emil
+      2/3 to Fritz
+    """
+  expect section("FLAGGED", "1930-01-01", text).size == 4
+  for heading in ["FLAGGED", "OWNERS", "CHAINS"] {
+    expect section(heading, "1919-12-31", text) == section(heading, "1919-12-31", halves)
+  }
+}
+
+// Lines 1 to 3.
+const blotted = "{halves}1910-01-01 Anna sells ?x of her share to Carl  [Deed 2]\n"
+
+test "a later statement fills in a fraction, by the register as it stood on its own date" {
+  text = blotted + """
+    1920-01-01 Carl sells 1/2 of his share to Dora
+    1930-01-01 ruling voids [Deed 1]
+    1940-01-01 Dora holds 1/6 of the whole
+    """
+  expect section("FLAGGED", "1915-01-01", text) == []
+  expect section("ILLEGIBLE", "1915-01-01", text) == ["line 3 ?x is 1/3, forced by line 6"]
+  expect section("OWNERS", "1915-01-01", text)
+    == ["Anna 2/6 = 1/3", "Bert 3/6 = 1/2", "Carl 1/6", "Total 6/6"]
+}
+
+test "a later deed's people count as named, and its lists still add up" {
+  text = blotted + """
+    1912-01-01 Dora holds nothing
+    1920-01-01 Bert leaves his share to
+      3/4 to Dora
+      ?x to Emil
+    """
+  expect section("FLAGGED", "1915-01-01", text) == []
+  expect section("ILLEGIBLE", "1915-01-01", text) == ["line 3 ?x is 1/4, forced by line 5"]
+}
+
+test "a statement is flagged once, whatever the day" {
+  text = blotted + """
+    1920-01-01 Bert holds 1/3 of the whole
+    1921-01-01 Karl holds nothing
+    1930-01-01 ruling voids [Deed 1]
+    1940-01-01 Bert holds 1/2 of the whole
+    """
+  day = each("1905-01-01", "1920-01-01", "1925-01-01", "1935-01-01", "1940-01-01")
+  expect section("FLAGGED", day, text) == [
+    "line 4: Bert is said to hold 1/3, but the transfers give 1/2.",
+    "line 5: No deed names Karl, so this statement isn't used.",
+    "line 7: Bert is said to hold 1/2, but the transfers give 0.",
+  ]
+}
+
+test "a conflict with a later deed's list is flagged, and nothing is filled in from it" {
+  text = blotted + """
+    1912-01-01 Carl holds 1/4 of the whole
+    1920-01-01 Bert leaves his share to
+      3/4 to Dora
+      ?x to Emil
+    """
+  expect section("FLAGGED", "1915-01-01", text)
+    == ["line 5: This contradicts line 4. Nothing is filled in from lines 4, 5."]
+  expect section("ILLEGIBLE", "1915-01-01", text) == ["line 3 ?x is unknown, between 0 and 1"]
+}
+
+test "a line's amount on the day is told apart from what a later ruling makes it" {
+  text = blotted + """
+    1920-01-01 Carl sells ?y of his share to Dora
+    1926-01-01 Anna sells ?z of the whole to Dora
+    1930-01-01 ruling voids [Deed 1]
+    1940-01-01 Dora holds 1/4 of the whole
+    """
+  expect section("ILLEGIBLE", "1926-01-01", text)[2..] == [
+    "line 4 amount(4) stands for ?y × (1/2 × ?x)",
+    "line 5 ?z is unknown, between 0 and 1/4, and equals 1/4 - amount(4 after line 6) by line 7",
+    "line 4 amount(4 after line 6) stands for ?y × ?x",
+  ]
+}
