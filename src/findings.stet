@@ -18,9 +18,10 @@ import ./solve { Solution }
 
 pub data Findings {
   deeds: Deeds,
-  day: time.Date?,  // The day asked for, if any.
-  count: Size,      // How many entries have taken effect by then.
-  in_force: InForce,
+  day: time.Date?,    // The day asked for, if any.
+  count: Size,        // How many entries have taken effect by then.
+  in_force: InForce,  // After the last entry.
+  in_force_on_day: InForce,
   history: History,
   equations: Equations,
   flags: List<Flag>,
@@ -100,6 +101,7 @@ pub fn examine(take deeds: Deeds, day: time.Date? = none) -> Findings {
   claim identical(result.deeds, deeds) and result.day == day
   claim result.count <= deeds.entries.size and if day is none { result.count == deeds.entries.size }
   claim rulings.are_in_force(result.in_force, deeds.entries, 0, deeds.entries.size)
+  claim rulings.are_in_force(result.in_force_on_day, deeds.entries, 0, result.count)
   claim result.owners.total_one() and result.owners.are_over_denominator()
 
   claim have_chains(result.titles, result.owners, result.history, result.flagged_lines)
@@ -150,11 +152,13 @@ pub fn examine(take deeds: Deeds, day: time.Date? = none) -> Findings {
   titles = find_titles(present, filled, flagged_lines, edit solution.region)
   unknowns = outcomes(filled.puzzle.origins.size, edit solution)
   in_force = rulings.in_force(deeds.entries, deeds.entries.size)
+  in_force_on_day = rulings.in_force(deeds.entries, count)
   findings = Findings {
     deeds,
     day,
     count,
     in_force,
+    in_force_on_day,
     history: filled,
     equations: solution.equations,
     flags: found,

@@ -102,3 +102,46 @@ test "a line's amount on the day is told apart from what a later ruling makes it
     "line 4 amount(4 after line 6) stands for ?y × ?x",
   ]
 }
+
+test "a ruling on a deed is in force until the day that it's overturned" {
+  text = halves + """
+    1910-01-01 ruling voids [Deed 1]  [Order]
+    1920-01-01 ruling voids [Order]  [Appeal]
+    1930-01-01 ruling voids [Appeal]
+    """
+  order = "1910-01-01 line 3 voids line 2 [Order]"
+  appeal = "1920-01-01 line 4 voids line 3 [Appeal]"
+  expect section("RULINGS", "1909-12-31", text) == []
+  expect section("OWNERS", "1909-12-31", text) == ["Anna 1/2", "Bert 1/2", "Total 2/2"]
+  expect section("RULINGS", "1919-12-31", text) == [order]
+  expect section("OWNERS", "1919-12-31", text) == ["Anna 1/1 = 1", "Total 1/1"]
+  expect section("RULINGS", "1920-01-01", text) == ["{order} NOT IN FORCE", appeal]
+  expect section("OWNERS", "1920-01-01", text) == ["Anna 1/2", "Bert 1/2", "Total 2/2"]
+}
+
+test "a cut is carried, marked and flagged only from its own day" {
+  text = "{halves}1910-01-01 ruling cuts [Deed 1] to 3/4 of the whole"
+  expect section("FLAGGED", "1909-12-31", text) == []
+  expect section("CHAINS", "1909-12-31", text) == section("CHAINS", "1909-12-31", halves)
+  expect section("RULINGS", "1910-01-01", text) == ["1910-01-01 line 3 cuts line 2 from 1/2 to 3/4"]
+  expect section("FLAGGED", "1910-01-01", text).size == 1
+}
+
+test "a later ruling that bears on a statement counts, and is listed" {
+  text = blotted + """
+    1912-01-01 Carl holds 1/4 of the whole  [Roll]
+    1920-01-01 Carl holds 1/8 of the whole  [Survey]
+    1930-01-01 ruling voids [Roll]
+    1931-01-01 ruling voids [Survey]  [Order]
+    1932-01-01 ruling voids [Deed 2]
+    1933-01-01 ruling voids [Order]
+    """
+  day = each("1915-01-01", "1931-01-01")
+  expect section("FLAGGED", day, text) == []
+  expect section("ILLEGIBLE", day, text) == ["line 3 ?x is 1/4, forced by line 5"]
+  expect section("RULINGS", day, text) == [
+    "1930-01-01 line 6 voids line 4",
+    "1931-01-01 line 7 voids line 5 [Order] NOT IN FORCE",
+    "1933-01-01 line 9 voids line 7",
+  ]
+}

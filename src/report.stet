@@ -8,6 +8,7 @@ import ./ledger { Person }
 import ./linear { Linear }
 import ./owners { Owner }
 import ./region { Range }
+import ./rulings
 import ./solve { Conflict }
 
 pub fn write(found: Findings) -> Text {
@@ -76,6 +77,8 @@ fn conflict_text(found: Findings, conflict: Conflict) -> Text {
   text + " Nothing is filled in from {line_list(conflict.set_aside)}."
 }
 
+// A ruling that bears on a transfer counts from its own date. One that bears on a statement counts
+// whatever the day, as the statement does.
 fn rulings_section(found: Findings) -> Text {
   if found.in_force.is_empty() { return "" }
   cited_lines = Map.of(found.deeds.entries, entry => (entry.source, entry.line))
@@ -85,17 +88,22 @@ fn rulings_section(found: Findings) -> Text {
     amounts[cut_by.line] = " from {show(found, cut_by.written)} to {show(found, step.named)}"
   }
 
+  on_transfers = rulings.transfer_citations(found.deeds.entries)
   var rows = List<List<Text>>()
-  for entry in found.deeds.entries {
+  for at, entry in found.deeds.entries {
     :ruling(ruling) = entry.act else continue
+    is_on_transfer = on_transfers.has(ruling.citation)
+    if is_on_transfer and at >= found.count { continue }
+    in_force = if is_on_transfer { found.in_force_on_day } else { found.in_force }
     verb = if ruling.cut is none { "voids" } else { "cuts" }
     var text = "{verb} line {cited_lines[ruling.citation]}"
     if amounts.get(ruling.line) is some(from_to) { text.add(from_to) }
     if not entry.source.is_empty() { text.add("  [{entry.source}]") }
-    if found.in_force.get(ruling.citation) != ruling { text.add("  NOT IN FORCE") }
+    if in_force.get(ruling.citation) != ruling { text.add("  NOT IN FORCE") }
     rows.push(["{entry.date}", "line {entry.line}", text])
   }
 
+  if rows.is_empty() { return "" }
   "RULINGS\n{indented("  ", unicode.format_table(rows, []))}"
 }
 

@@ -26,3 +26,16 @@ pub fn in_force(entries: [Entry], count: Int) -> InForce {
 
   found
 }
+
+// Returns the citations that a ruling bears on a transfer by: a transfer's own, and those of the
+// rulings that bear on one. Any other ruling bears on a statement.
+pub fn transfer_citations(entries: [Entry]) -> Set<Text> {
+  var found = Set<Text>()
+  for entry in entries {
+    if entry.act is :transfer(_) or (entry.act is :ruling(ruling) and found.has(ruling.citation)) {
+      found.add(entry.source)
+    }
+  }
+
+  found
+}
