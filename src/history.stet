@@ -98,6 +98,8 @@ pub type History {
   pub readonly steps: List<Step> = [],
   pub readonly statements: List<Statement> = [],
   pub readonly unused: List<Unused> = [],
+  // The illegible fractions that only the entries after the day have.
+  pub readonly later_names: Set<Text> = Set(),
 }
   claim @ledger.totals_one()
   // Every gift of every step has been moved, and nothing else has.
@@ -304,6 +306,7 @@ fn History.carry(edit self, file: File, from: Int, end: Int) {
 // Takes in the entries from `from` on, and moves nothing. Their lists are still taken to add up,
 // and their statements have been checked already.
 fn History.look_ahead(edit self, file: File, from: Int) {
+  name_count = @puzzle.first_lines.size
   for at in from..file.entries.size {
     entry = file.entries[at]
     match entry.act {
@@ -315,6 +318,8 @@ fn History.look_ahead(edit self, file: File, from: Int) {
       :ruling(_) => {}
     }
   }
+
+  @later_names = Set.of(@puzzle.first_lines.keys()[name_count..])
 }
 
 // Returns the first person in a statement who isn't one of the parties.
@@ -342,6 +347,7 @@ pub fn History.filled_in(take self, equations: Equations) -> History {
     puzzle: @puzzle,
     statements: @statements,
     unused: @unused,
+    later_names: @later_names,
   }
 
   for step in take @steps { filled.record(step.filled_in(equations)) }

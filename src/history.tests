@@ -145,3 +145,57 @@ test "a later ruling that bears on a statement counts, and is listed" {
     "1933-01-01 line 9 voids line 7",
   ]
 }
+
+test "a fraction that only later entries have isn't listed, whatever looks like its name" {
+  text = halves + """
+    1910-01-01 Anna sells ?xy of her share to Carl  [Deed ?x or ?5]
+    1920-01-01 Bert sells ?x of his share to Dora
+    1921-01-01 Dora sells ? of her share to
+      ? to Emil
+      Fritz
+    1922-01-01 Bert holds ?z of the whole
+    """
+  expect section("ILLEGIBLE", "1915-01-01", text) == ["line 3 ?xy is unknown, between 0 and 1"]
+  expect section("ILLEGIBLE", "1905-01-01", text) == []
+}
+
+test "a later fraction is listed if a flag uses it" {
+  text = blotted + """
+    1920-01-01 Bert sells ?y of his share to Dora
+    1921-01-01 Bert sells ?z of the whole to Emil
+    1930-01-01 Dora holds 3/4 of the whole
+    """
+  expect section("FLAGGED", "1915-01-01", text)[0].contains("?y would have to be 3/2.")
+  expect section("ILLEGIBLE", "1915-01-01", text)
+    == ["line 3 ?x is unknown, between 0 and 1", "line 4 ?y is unknown, between 0 and 1"]
+}
+
+test "a later fraction is listed if the row of one of the day's uses it" {
+  text = halves + """
+    1910-01-01 Karl holds ?x of the whole
+    1920-01-01 Bert leaves his share to
+      ?y to Dora
+      ?x to Emil
+    """
+  expect section("ILLEGIBLE", "1915-01-01", text) == [
+    "line 3 ?x is unknown, between 0 and 1, and equals 1 - ?y by line 4",
+    "line 5 ?y is unknown, between 0 and 1",
+  ]
+}
+
+test "a later amount that a flag uses is listed, and so are its factors" {
+  text = blotted + """
+    1920-01-01 Carl sells ?y of his share to Dora
+    1921-01-01 Dora sells 1/4 of the whole to Emil
+    1922-01-01 Dora sells her share to Fritz
+    1923-01-01 Emil sells 1/4 of the whole to Hans
+    1924-01-01 Fritz sells 1/2 of his share to Hans
+    1930-01-01 Hans holds 1/1 of Fritz's share
+    """
+  expect section("FLAGGED", "1915-01-01", text)[0].contains("amount(4)")
+  expect section("ILLEGIBLE", "1915-01-01", text) == [
+    "line 3 ?x is unknown, between 0 and 1",
+    "line 4 ?y is unknown, between 0 and 1",
+    "line 4 amount(4) stands for ?y × (1/2 × ?x)",
+  ]
+}

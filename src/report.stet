@@ -1,6 +1,7 @@
 // Words the results for the notary.
 import unicode
 import ./chain { Link }
+import ./deeds
 import ./findings { Findings, Title }
 import ./flags { Problem }
 import ./history { Gift, Step }
@@ -143,26 +144,53 @@ fn cloud(found: Findings, links: [Link]) -> Text? {
 }
 
 fn unknowns_section(found: Findings, other_sections: [Text]) -> Text {
+  puzzle = found.history.puzzle
+  later_names = found.history.later_names
   var rows = List<List<Text>>()
-  for name, line in found.history.puzzle.first_lines {
+  for name, line in puzzle.first_lines {
+    if later_names.has(name) { continue }
     if meaning(found, name) is some(text) { rows.push(["line {line}", name, text]) }
   }
 
-  // A product from before a ruling is only explained if the report uses it. The row for one can
-  // only use earlier ones.
-  puzzle = found.history.puzzle
+  var used = Set<Text>()
+  if not later_names.is_empty() {
+    for section in other_sections { add_fraction_names(edit used, section) }
+    for row in rows { add_fraction_names(edit used, row[2]) }
+  }
+
+  // A later fraction, or a product that the day's shares don't have, is only explained if the
+  // report uses it. The row for one can only use earlier ones.
   present_count = rows.size
   for origin in reverse puzzle.origins {
-    if puzzle.first_lines.has(origin.name) { continue }
+    is_later = later_names.has(origin.name)
+    if puzzle.first_lines.has(origin.name) and not is_later { continue }
     text = meaning(found, origin.name) else continue
-    if rows.any(row => row[2].contains(origin.name))
-        or other_sections.any(section => section.contains(origin.name)) {
-      rows.insert(present_count, ["line {origin.line}", origin.name, text])
+    is_used = if is_later {
+      used.has(origin.name)
+    } else {
+      rows.any(row => row[2].contains(origin.name))
+        or other_sections.any(section => section.contains(origin.name))
+    }
+
+    if is_used {
+      line = puzzle.first_lines.get(origin.name) else origin.line
+      rows.insert(present_count, ["line {line}", origin.name, text])
+      add_fraction_names(edit used, text)
     }
   }
 
   if rows.is_empty() { return "" }
   "ILLEGIBLE FRACTIONS\n{indented("  ", unicode.format_table(rows, []))}"
+}
+
+// Adds the illegible fractions that some of the report prints. Only a citation can have a question
+// mark that isn't one's, and no fraction follows a citation on its line.
+fn add_fraction_names(edit names: Set<Text>, text: Str) {
+  for line in text.lines() {
+    for rest in line.cut('[').0.split('?').list()[1..] {
+      names.add("?{unicode.split_prefix_where(rest, deeds.is_label_char).0}")
+    }
+  }
 }
 
 // Returns none for a product that no longer appears in any share.
