@@ -1,9 +1,11 @@
-// shares [FILE]
+// shares [--on DAY] [FILE]
 //
-// Reads a property's deeds from the file or from standard input, and prints who owns it now.
+// Reads a property's deeds from the file or from standard input, and prints who owns it now,
+// or who did on a given day.
 import cli
 import io
 import system
+import time
 import ./findings
 import ./parse
 import ./report
@@ -17,9 +19,12 @@ import ./report
 //
 // README.md shows how to divide a share among heirs and family branches, and how to record a
 // ruling. Exits with 1 if anything is flagged, and with 2 if the deeds can't be read.
-data Options { file: cli.FileOrDash? }
+data Options {
+  file: cli.FileOrDash?,
+  on: Text?,  // give the owners at the end of this day
+}
 
-Options is cli.Cli { file as "FILE" }
+Options is cli.Cli { file as "FILE", on as "--on YYYY-MM-DD" }
 
 const flagged: u8 = 1
 const bad_input: u8 = 2
@@ -31,6 +36,12 @@ fn complain(exit_code: u8, message: Str) -> u8 {
 
 fn main() -> u8 {
   options = cli.read<Options>("shares") catch e { return cli.report(e) }
+  var day: time.Date? = none
+  if options.on is some(written) {
+    day = time.Date.parse(written)
+      else return complain(bad_input, "--on needs a date such as 1921-06-14, and not \"{written}\"")
+  }
+
   input = io.reader_or_stdin(options.file?.path()).read_all() catch e {
     return complain(bad_input, "{e}")
   }
@@ -40,7 +51,12 @@ fn main() -> u8 {
     return complain(bad_input, "line {mistake.line}: {mistake.message}")
   }
 
-  found = findings.examine(deeds)
+  opening = deeds.entries[0].date
+  if day is some(asked) and asked < opening {
+    return complain(bad_input, "\"{asked}\" is before the opening, on {opening}")
+  }
+
+  found = findings.examine(deeds, day)
   io.with_stdout(add => add(report.write(found))) catch e {
     return complain(output_lost, "the report is incomplete: {e.text()}")
   }
