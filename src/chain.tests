@@ -68,7 +68,13 @@ test "the printed chains are the plain model's, and their arithmetic holds" (
   seed: u64,
   length: Length,
 ) {
-  story = stories.story(seed, length, label_count: each(0..=1), has_rulings: each(false, true))
+  story = stories.story(
+    seed,
+    length,
+    label_count: each(0..=1),
+    has_rulings: each(false, true),
+    has_day: each(false, true),
+  )
   found = story.examined()
   played = story.play(stories.filled_in(found) else return)
   var expected = List<Text>()
@@ -87,7 +93,13 @@ test "each owner is printed with their share, and the flagged deeds that it rest
   seed: u64,
   length: Length,
 ) {
-  story = stories.story(seed, length, label_count: each(0..=1), has_rulings: each(false, true))
+  story = stories.story(
+    seed,
+    length,
+    label_count: each(0..=1),
+    has_rulings: each(false, true),
+    has_day: each(false, true),
+  )
   found = story.examined()
   played = story.play(stories.filled_in(found) else return)
   rows = section("OWNERS ON", found)
@@ -110,7 +122,13 @@ test "each owner is printed with their share, and the flagged deeds that it rest
 
 // While a share is unknown it may not have been zero, so a chain can have more than the model's.
 test "an unsolved fraction drops no link from a chain" (seed: u64, length: Length) {
-  story = stories.story(seed, length, label_count: 3, has_rulings: each(false, true))
+  story = stories.story(
+    seed,
+    length,
+    label_count: 3,
+    has_rulings: each(false, true),
+    has_day: each(false, true),
+  )
   found = story.examined()
   played = story.play(story.truth)
   if not played.false_lines.is_empty() { return }

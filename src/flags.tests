@@ -55,7 +55,13 @@ test "once every fraction is known, the flags are just the plain model's" (
   seed: u64,
   length: Length,
 ) {
-  story = stories.story(seed, length, label_count: each(0..=2), has_rulings: each(false, true))
+  story = stories.story(
+    seed,
+    length,
+    label_count: each(0..=2),
+    has_rulings: each(false, true),
+    has_day: each(false, true),
+  )
   found = story.examined()
   values = stories.filled_in(found) else return
   expect found.flags.map(flag => described(flag, found.deeds.names)).sorted()

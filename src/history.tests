@@ -1,7 +1,8 @@
 // Reports on a given day.
 import ./findings
 import ./parse
-import ./stories
+import ./report
+import ./stories { Length, labels }
 
 // Returns the lines under one of the day's headings, with each run of spaces made one.
 fn section(heading: Str, day: Str, text: Str) -> List<Text> {
@@ -198,4 +199,66 @@ test "a later amount that a flag uses is listed, and so are its factors" {
     "line 4 ?y is unknown, between 0 and 1",
     "line 4 amount(4) stands for ?y × (1/2 × ?x)",
   ]
+}
+
+test "a day after the last entry changes only the heading" (seed: u64, length: Length) {
+  var story = stories.story(seed, length, label_count: 3, has_rulings: each(false, true))
+  last_day = story.lines[story.papers[story.papers.size - 1].line - 1][..10]
+  expected = report.write(story.examined()).replace("OWNERS ON {last_day}", "OWNERS ON 1999-12-31")
+  story.day = "1999-12-31"
+  expect report.write(story.examined()) == expected
+}
+
+// This is what the notary used to do. Later lines that could fill in a fraction are left out.
+test "a day's report is that of the file without its later transfers and their rulings" (
+  seed: u64,
+  length: Length,
+) {
+  var story =
+    stories.story(seed, length, label_count: 3, has_rulings: each(false, true), has_day: true)
+  cut_short = story.so_far()
+  day = copy story.day else panic("a day")
+  story.lines = cut_short.lines
+  for paper in cut_short.papers[1..] {
+    if paper.heirs.is_empty() or cut_short.citation(paper.line).is_empty() { continue }
+    story.lines.push("1950-01-01 ruling cuts [{paper.line}] to 1/7 of the whole")
+  }
+
+  story.lines.push("1950-01-01 Hans sells ?x of the whole to Ida")
+  story.lines.push("1951-01-01 Ida sells ?w of her share to\n  ?v to Hans\n  Karl")
+  last_day = cut_short.lines[cut_short.papers[cut_short.papers.size - 1].line - 1][..10]
+  expect report.write(story.examined())
+    == report.write(cut_short.examined()).replace("OWNERS ON {last_day}", "OWNERS ON {day}")
+}
+
+test "a fraction is listed just if an entry so far has it, or the report uses it" (
+  seed: u64,
+  length: Length,
+) {
+  story = stories.story(seed, length, label_count: 3, has_rulings: each(false, true), has_day: true)
+  found = story.examined()
+  rows = stories.section("ILLEGIBLE", found)
+  text = report.write(found)
+  for label in labels {
+    listed = rows.count(row => row.words().list()[2] == label)
+    is_due = story.so_far().lines.any(line => line.contains(label)) or text.count(label) > listed
+    expect listed == if is_due { 1 } else { 0 }
+  }
+}
+
+// This keeps a change to the stories from leaving the other tests with nothing to check.
+test "the stories have later lines that force a fraction, are flagged, and rule on a statement" {
+  var forcing = 0, flagged = 0, rulings_listed = 0
+  for seed in 0..100 {
+    story = stories.story(u64(seed), 8, label_count: 2, has_rulings: true, has_day: true)
+    found = story.examined()
+    forcing += found.unknowns.count(
+      outcome => outcome.derived.lines.any(line => story.is_later(line))
+    )
+    flagged += found.flags.count(flag => story.is_later(flag.line))
+    day = story.day else panic("a day")
+    rulings_listed += stories.section("RULINGS", found).count(row => row[..10] > day)
+  }
+
+  expect [forcing, flagged, rulings_listed].all(count => count >= 5)
 }

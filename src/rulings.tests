@@ -214,12 +214,20 @@ test "the amount that a cut deed names is listed, if it's a product" {
 }
 
 test "the printed rulings are the plain model's" (seed: u64, length: Length) {
-  story = stories.story(seed, length, label_count: each(0..=1), has_rulings: true)
+  story = stories.story(
+    seed,
+    length,
+    label_count: each(0..=1),
+    has_rulings: true,
+    has_day: each(false, true),
+  )
   found = story.examined()
   played = story.play(stories.filled_in(found) else return)
   var expected = List<Text>()
   for at, paper in story.papers {
     order = paper.order else continue
+    papers = if story.bears_on_transfer(paper.line) { story.so_far().papers } else { story.papers }
+    if at >= papers.size { continue }
     var row = "{story.lines[paper.line - 1][..10]} line {paper.line} "
     row.add("{if order.cuts { "cuts" } else { "voids" }} line {order.on}")
     for deed in played.deeds {
@@ -229,7 +237,7 @@ test "the printed rulings are the plain model's" (seed: u64, length: Length) {
     }
 
     row.add(story.citation(paper.line))
-    if not stories.is_in_force(at, story.papers) { row.add(" NOT IN FORCE") }
+    if not stories.is_in_force(at, papers) { row.add(" NOT IN FORCE") }
     expected.push(row)
   }
 
@@ -284,6 +292,21 @@ test "a ruling on a transfer changes nothing that the earlier statements say" (
   after = story.examined()
   expect fractions_said(after) == fractions_said(before)
   expect statement_flags(after) == statement_flags(before)
+}
+
+test "the day asked for changes nothing that the statements say" (seed: u64, length: Length) {
+  set_time_limit(120s)
+  story = stories.story(
+    seed,
+    length,
+    label_count: each(1, 3),
+    has_rulings: each(false, true),
+    has_day: true,
+  )
+  on_day = story.examined()
+  now = stories.Story { ..story, day: none }.examined()
+  expect fractions_said(on_day).all(row => fractions_said(now).has(row))
+  expect statement_flags(on_day) == statement_flags(now)
 }
 
 // Anna's share may be negative, so the bounds on her product depend on what comes before it.

@@ -137,6 +137,13 @@ test "what's said is true of every reading, whatever is ruled" (seed: u64, lengt
   check_readings(stories.story(seed, length, label_count, has_rulings: true), label_count)
 }
 
+test "what's said of a day is true of every reading" (seed: u64, length: Length) {
+  set_time_limit(120s)
+  label_count = each(1..=2)
+  story = stories.story(seed, length, label_count, has_rulings: each(false, true), has_day: true)
+  check_readings(story, label_count)
+}
+
 fn check_readings(story: Story, label_count: Int) {
   found = story.examined()
   for reading in readings(label_count) {
@@ -233,6 +240,7 @@ test "some reading makes all the lines true that aren't flagged or set aside" (s
     length: each(4, 8),
     label_count: each(1..=3),
     has_rulings: each(false, true),
+    has_day: each(false, true),
   )
   found = story.examined()
   for thirds in 0..=3 {

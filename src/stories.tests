@@ -2,6 +2,7 @@
 // fractions. It's written from README.md and NOTES.md, and shares only fractions with the program,
 // which sees just the text.
 import random
+import time
 import ./findings { Findings }
 import ./fraction { Fraction }
 import ./parse
@@ -51,10 +52,33 @@ fn ruling_on(line: Int, papers: [Paper]) -> Paper? {
   none
 }
 
-// The papers are in order of date. `truth` has the values that the labels were drawn with.
-pub data Story { lines: List<Text>, papers: List<Paper>, truth: List<Fraction> }
+// The papers are in order of date. `truth` has the values that the labels were drawn with. `day`
+// is the one that the notary asks about.
+pub data Story { lines: List<Text>, papers: List<Paper>, truth: List<Fraction>, day: Text? = none }
 
-pub fn Story.examined(self) -> Findings { findings.examine(parse.parse(@lines.join("\n"))) }
+pub fn Story.examined(self) -> Findings {
+  day = @day.map(text => time.Date.parse(text) else panic("a date"))
+  findings.examine(parse.parse(@lines.join("\n")), day)
+}
+
+pub fn Story.is_later(self, line: Int) -> Bool {
+  @day is some(day) and @lines[dated_line(line) - 1][..10] > day
+}
+
+// The story as it was told on its day.
+pub fn Story.so_far(self) -> Story {
+  Story {
+    lines: List.filled_by(@lines.size, at => if @is_later(at + 1) { Text("") } else { @lines[at] }),
+    papers: @papers.filter(paper => not @is_later(paper.line)),
+    truth: @truth,
+  }
+}
+
+pub fn Story.bears_on_transfer(self, line: Int) -> Bool {
+  paper = @papers.first_where(each => each.line == line) else panic("a paper")
+  if paper.order is some(order) { @bears_on_transfer(order.on) } else { not paper.heirs.is_empty() }
+}
+
 pub fn dated_line(line: Int) -> Int { line - (line - 1) % lines_per_entry }
 pub fn ratio(top: Int, bottom: Int) -> Fraction { Fraction.whole(top).over(Fraction.whole(bottom)) }
 
@@ -105,7 +129,15 @@ pub fn Story.is_stranger(self, person: Int) -> Bool {
   )
 }
 
+// The shares and deeds are those of the day, but a line is true or false whatever day is asked for.
 pub fn Story.play(self, values: [Fraction]) -> Played {
+  whole = @play_all(values)
+  if @day is none { return whole }
+  so_far = @so_far().play_all(values)
+  Played { ..whole, shares: so_far.shares, deeds: so_far.deeds }
+}
+
+fn Story.play_all(self, values: [Fraction]) -> Played {
   var played = Played { shares: List.filled(names.size, Fraction.zero()) }
   played.shares[0] = Fraction.one()
   for at, paper in @papers {
@@ -203,8 +235,15 @@ fn total(fractions: [Fraction]) -> Fraction {
 
 // Draws an opening and `length` more entries, which are out of order in the file and often share a
 // date. A label may be used many times. Most lists add up and most statements are true, but not
-// all. With rulings there are four more entries, and about a third of all are rulings.
-pub fn story(seed: u64, length: Length, label_count: Int, has_rulings: Bool = false) -> Story {
+// all. With rulings there are four more entries, and about a third of all are rulings. A day is as
+// often one that entries have as one between them.
+pub fn story(
+  seed: u64,
+  length: Length,
+  label_count: Int,
+  has_rulings: Bool = false,
+  has_day: Bool = false,
+) -> Story {
   var rng = random.new(seed)
   truth = labels.map(_ => ratio(rng.below(5), 4))
   var years: List<Int> = [1900]
@@ -218,6 +257,11 @@ pub fn story(seed: u64, length: Length, label_count: Int, has_rulings: Bool = fa
     for position, each_year in years {
       if each_year == year { author.write_entry(position * lines_per_entry + 1, year) }
     }
+  }
+
+  if has_day {
+    author.story.day =
+      "{1900 + author.rng.below(6)}-{if author.one_in(2) { "01-01" } else { "12-31" }}"
   }
 
   author.story
