@@ -43,6 +43,8 @@ pub type Taker = person(Person) | branch(label: Text, parts: List<Part>)
 
 // Returns how many entries have taken effect by the end of the day. With no day, all of them have.
 pub fn Deeds.count_through(self, day: time.Date?) -> Size {
+  claim meaning.is_end_of(day, @entries, result)
+
   last = day else return @entries.size
   @entries.find_where(entry => entry.date > last) else @entries.size
 }

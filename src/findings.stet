@@ -99,7 +99,7 @@ spec fn have_chains(titles: [Title], present: Owners, past: History, flagged: Se
 // Finds the owners at the end of the day, or with no day after the last entry.
 pub fn examine(take deeds: Deeds, day: time.Date? = none) -> Findings {
   claim identical(result.deeds, deeds) and result.day == day
-  claim result.count <= deeds.entries.size and if day is none { result.count == deeds.entries.size }
+  claim meaning.is_end_of(day, deeds.entries, result.count)
   claim rulings.are_in_force(result.in_force, deeds.entries, 0, deeds.entries.size)
   claim rulings.are_in_force(result.in_force_on_day, deeds.entries, 0, result.count)
   claim result.owners.total_one() and result.owners.are_over_denominator()

@@ -306,8 +306,23 @@ fn History.carry(edit self, file: File, from: Int, end: Int) {
 // Takes in the entries from `from` on, and moves nothing. Their lists are still taken to add up,
 // and their statements have been checked already.
 fn History.look_ahead(edit self, file: File, from: Int) {
+  claim @only_puzzles(old self)
+  claim every guess: Guess {
+    if @puzzle.admits(guess) and is_faithful(old @puzzle, file.entries, guess) {
+      is_faithful(@puzzle, file.entries, guess)
+    }
+  }
+
   name_count = @puzzle.first_lines.size
   for at in from..file.entries.size {
+    invariant @only_puzzles(old self)
+    invariant every guess: Guess {
+      if @puzzle.admits(guess) and is_faithful(old @puzzle, file.entries, guess) {
+        is_faithful(@puzzle, file.entries, guess)
+      }
+    }
+
+    spec was = @puzzle
     entry = file.entries[at]
     match entry.act {
       :transfer(written) => {
@@ -316,6 +331,16 @@ fn History.look_ahead(edit self, file: File, from: Int) {
       }
       :statement(holder, portion) => @pass_over(file, entry, holder, portion)
       :ruling(_) => {}
+    }
+
+    prove every guess: Guess {
+      if @puzzle.admits(guess) and is_faithful(old @puzzle, file.entries, guess) {
+        is_faithful(@puzzle, file.entries, guess)
+      }
+    } by {
+      if entry.act is :transfer(written) {
+        lists_are_faithful(was, @puzzle, file.entries, at, written, guess)
+      }
     }
   }
 

@@ -3,6 +3,7 @@
 // compiled.
 part proofs/meaning
 
+import time
 import ./deeds { Entry, Part, Portion, Ruling, Transfer, Written, unassigned }
 import ./ledger { Person }
 import ./ratio { Ratio }
@@ -139,6 +140,21 @@ pub spec fn holding(person: Person, entries: [Entry], count: Int, reading: Readi
   had.plus(gained.minus(share_for(person, transfer.giver, given)))
 }
 
+// Says that none of the first `count` entries is after the day, and that all the others are if the
+// entries are in order. With no day, there are no others.
+pub spec fn is_end_of(day: time.Date?, entries: [Entry], count: Int) -> Bool {
+  last = day else return count == entries.size
+  0 <= count <= entries.size and every at, entry in entries {
+    if at < count { entry.date <= last } else if are_in_order(entries) { entry.date > last }
+  }
+}
+
+spec fn are_in_order(entries: [Entry]) -> Bool {
+  every at, entry in entries {
+    every earlier in entries[..at] { earlier.date <= entry.date }
+  }
+}
+
 // Says that this entry names or hands out more than its giver holds.
 pub spec fn is_too_large(entries: [Entry], at: Int, reading: Reading) -> Bool {
   entry = entries.get(at) else return false
@@ -242,24 +258,44 @@ pub proof fn gifts_add_up(amount: Ratio, parts: [Part], reading: Reading) {
   all_is_taken(parts, reading)
 }
 
-// No transfer is changed or dropped, except by a ruling of the file that cites it and is in force.
-// A cut changes only its portion.
-pub proof fn carried_as_written(entries: [Entry], at: Int, written: Transfer) {
-  require 0 <= at < entries.size
+// No transfer is changed or dropped, except by a ruling among the first `count` entries that cites
+// it and is in force. A cut changes only its portion.
+pub proof fn carried_as_written(entries: [Entry], count: Int, at: Int, written: Transfer) {
+  require 0 <= at < count <= entries.size
   require entries[at].act is :transfer(transfer) and identical(transfer, written)
 
-  spec carried = as_ruled(entries, entries.size)[at]
-  spec in_force = ruling_on(entries[at].source, entries, 0, entries.size)
+  spec carried = as_ruled(entries, count)[at]
+  spec in_force = ruling_on(entries[at].source, entries, 0, count)
   claim identical(carried, entries[at])
     or (in_force is some(ruling)
       and ruling.citation == entries[at].source
-      and any entry in entries { entry.act is :ruling(listed) and identical(listed, ruling) })
+      and any entry in entries[..count] {
+        entry.act is :ruling(listed) and identical(listed, ruling)
+      })
 
   claim if carried.act is :transfer(cut) {
     cut.giver == written.giver and identical(cut.parts, written.parts)
   }
 
-  is_listed(entries[at].source, entries, 0)
+  is_listed(entries[at].source, entries, 0, count)
+}
+
+// In any reading, a day's shares are those of a file with no later entries at all. So no later
+// transfer or ruling moves one.
+pub proof fn later_entries_move_nothing(entries: [Entry], count: Int, reading: Reading) {
+  require 0 <= count <= entries.size
+  claim every person: Person {
+    holding(person, as_ruled(entries, count), count, reading)
+      == holding(person, as_ruled(entries[..count], count), count, reading)
+  }
+
+  later_rulings_are_ignored(entries, entries[..count], 0, count)
+  later_entries_are_ignored(
+    as_ruled(entries, count),
+    as_ruled(entries[..count], count),
+    count,
+    reading,
+  )
 }
 
 // One more ruling on a transfer makes no line true or false that wasn't, however the illegible

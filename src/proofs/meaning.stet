@@ -112,15 +112,15 @@ pub proof fn stays_false(entries: [Entry], count: Int, reading: Reading) {
   if count < entries.size { stays_false(entries, count + 1, reading) }
 }
 
-proof fn is_listed(citation: Text, entries: [Entry], from: Int) {
-  require 0 <= from
-  decreases max(entries.size - from, 0)
-  claim if ruling_on(citation, entries, from, entries.size) is some(ruling) {
+proof fn is_listed(citation: Text, entries: [Entry], from: Int, end: Int) {
+  require 0 <= from, 0 <= end <= entries.size
+  decreases max(end - from, 0)
+  claim if ruling_on(citation, entries, from, end) is some(ruling) {
     ruling.citation == citation
-      and any entry in entries { entry.act is :ruling(listed) and identical(listed, ruling) }
+      and any entry in entries[..end] { entry.act is :ruling(listed) and identical(listed, ruling) }
   }
 
-  if from < entries.size { is_listed(citation, entries, from + 1) }
+  if from < end { is_listed(citation, entries, from + 1, end) }
 }
 
 // Says that the first `count` entries of both are the same.
