@@ -315,7 +315,6 @@ fn History.look_ahead(edit self, file: File, from: Int) {
 
   name_count = @puzzle.first_lines.size
   for at in from..file.entries.size {
-    invariant @only_puzzles(old self)
     invariant every guess: Guess {
       if @puzzle.admits(guess) and is_faithful(old @puzzle, file.entries, guess) {
         is_faithful(@puzzle, file.entries, guess)
