@@ -77,7 +77,8 @@ def check(unchecked=(), **sizes):
 
 
 def check_rulings(deed_count, owner_count, ruling_every):
-    """Each ruling is followed by a statement that's true of the register as it stood then."""
+    """Each ruling is followed by a statement that's true of the register as it stood then. Half of
+    the deeds are of the first day, and the report is checked for that day too."""
     rng = random.Random(deed_count)
     owners = [f"Owner{number}" for number in range(owner_count)]
     lines = ["1900-01-01 the whole belongs to"] + [f"  {owner}" for owner in owners]
@@ -92,24 +93,28 @@ def check_rulings(deed_count, owner_count, ruling_every):
         return held
 
     for number in range(deed_count):
+        if number == deed_count // 2:
+            first_shares = shares()
+        date = "1900-01-01" if number < deed_count // 2 else "1950-01-01"
         giver, buyer = rng.sample(owners, 2)
         sales.append((giver, buyer))
         parts.append(Fraction(1, rng.randint(2, 7)))
-        lines.append(f"1900-01-01 {giver} sells {parts[-1]} of her share to {buyer} [Deed {number}]")
+        lines.append(f"{date} {giver} sells {parts[-1]} of her share to {buyer} [Deed {number}]")
         if (number + 1) % ruling_every == 0:
             deed = rng.randrange(number)
             parts[deed] = rng.choice([0, Fraction(1, 8)])
             act = f"cuts [Deed {deed}] to 1/8 of her share" if parts[deed] else f"voids [Deed {deed}]"
             holder = sales[deed][1]
-            lines.append(f"1900-01-01 ruling {act}")
-            lines.append(f"1900-01-01 {holder} holds {shares()[holder]} of the whole")
+            lines.append(f"{date} ruling {act}")
+            lines.append(f"{date} {holder} holds {shares()[holder]} of the whole")
 
-    ran = subprocess.run([os.environ["PROGRAM"]], input="\n".join(lines).encode(), capture_output=True)
-    assert ran.returncode == 0, (ran.stderr, ran.stdout[:1000])
-    rulings, rows, _ = ran.stdout.decode().split("\n\n", 2)
-    assert len(rulings.splitlines()) == 1 + deed_count // ruling_every
-    printed = {row.split()[0]: Fraction(row.split()[1]) for row in rows.splitlines()[1:]}
-    assert printed == shares() | {"Total": 1}
+    for args, count, held in [([], deed_count, shares()), (["--on", "1900-01-01"], deed_count // 2, first_shares)]:
+        ran = subprocess.run([os.environ["PROGRAM"], *args], input="\n".join(lines).encode(), capture_output=True)
+        assert ran.returncode == 0, (ran.stderr, ran.stdout[:1000])
+        rulings, rows, _ = ran.stdout.decode().split("\n\n", 2)
+        assert len(rulings.splitlines()) == 1 + count // ruling_every
+        printed = {row.split()[0]: Fraction(row.split()[1]) for row in rows.splitlines()[1:]}
+        assert printed == held | {"Total": 1}
 
 
 check(deed_count=200, most_owners=40, blot_rate=0.1, survey_rate=0.3)
