@@ -3,13 +3,14 @@
 Follows the undivided shares in a property through its sales and inheritances. It prints the
 present owners over a common denominator, each with a chain of title, flags any deed that gives
 away more than its signer held, and fills in the illegible fractions that the documents force. A
-court's rulings can void a deed or cut it down, and the deed stays on record.
+court's rulings can void a deed or cut it down, and the deed stays on record. With `--on`, it
+gives the owners on a past day.
 
     stet build                       # writes tmp/main
     tmp/main examples/meadow.deeds   # with no file, it reads standard input
 
 It exits with 0 if nothing is flagged, 1 if something is, 2 if the deeds can't be read or
-understood, and 3 if the report can't be written.
+understood or a day is refused, and 3 if the report can't be written.
 
 ## An example
 
@@ -144,19 +145,58 @@ and all later transfers are worked out and judged afresh.
   only the rulings that take effect before it. Only its own voiding reaches back to it. An illegible
   fraction has one value throughout.
 
+## Who owned it on a given day
+
+    tmp/main --on 1950-01-20 examples/meadow.deeds
+
+This gives the owners and their chains at the end of that day, with the file's own line numbers. It
+exits with 0, since Fritz hasn't yet sold too much. The report begins like this, and
+examples/meadow-1950.report has all of it.
+
+```
+OWNERS ON 1950-01-20
+  Bert Roth    8/24  = 1/3
+  Carl Weiss   7/24
+  Dora Roth    3/24  = 1/8
+  Fritz Roth   3/24  = 1/8
+  Greta Roth   3/24  = 1/8
+  Total       24/24
+
+ILLEGIBLE FRACTIONS
+  line 8  ?x  is 1/3, forced by line 16
+```
+
+- **Transfers and rulings of that very day** count.
+- **A later transfer** moves nothing, is in no chain, and has no flag about its size or its lists. As
+  with a void one, its people still count as named, and its lists are still taken to add up.
+- **A later ruling that bears on a transfer,** directly or by appeal, doesn't count and isn't listed.
+  So a deed that's voided or cut only later is carried as written, and a ruling on a deed that's
+  overturned only later is still in force.
+- **A statement** counts whatever its date, and so do the rulings that bear on it. Above, the tax roll
+  of 1961 fills in a fraction of 1934. A later statement that's wrong is still flagged.
+- **An illegible fraction** that only later entries have, like `?18`, isn't listed unless the report
+  uses it.
+
+The day has to be a real date as YYYY-MM-DD, and not before the opening. It may be after the last
+entry. The whole file is still read, so a bad line of any date is refused.
+
 ## What's proved, and what's only tested
 
 Most proofs begin with the entries as they were parsed, and end with the findings that the report is
 printed from. They compare those with src/meaning.stet, which works out the shares plainly from a
 *reading*: a value from 0 to 1 for each illegible fraction. The documents *allow* a reading if it
 makes every line about an unknown true, apart from lines that a flagged conflict set aside, and
-statements that are void or name someone whom no deed does. Below, a deed is as the rulings in force
-leave it, and a statement is true or false by the rulings before it. The main claims are on
-`examine`, in src/findings.stet.
+statements that are void or name someone whom no deed does. Below, the deeds are those up to the
+report's day, as the rulings in force then leave them. But a reading has to fit the lines of every
+date, and a statement is true or false by the rulings before it. The main claims are on `examine`, in
+src/findings.stet.
 
-Proved, for all deeds:
+Proved, for all deeds and any day:
 - The listed owners' shares total exactly one, whatever the unknowns are and whatever is ruled, and
   so do the ledger's.
+- No entry dated after the day counts toward its shares, and if the entries are in order, none up to
+  then is left out. In every allowed reading, the day's shares are those of a file with no later
+  entries. So no later transfer or ruling moves one, though a later line may fill in a fraction.
 - A fraction that's filled in has that value in every allowed reading, and every range holds the
   value that each of them gives.
 - So a statement that's void, or names someone whom no deed does, rules out no value of a fraction or
@@ -168,7 +208,7 @@ Proved, for all deeds:
 - If, in any allowed reading, a deed names or hands out more than its giver holds, its line gets a
   flag about that giver and that holding. So it does whenever both amounts are known. An amount
   that's called too much is more than the holding, for every value that's left to the unknowns.
-- A transfer is carried as written, unless a ruling of the file that cites it is in force. A cut
+- A transfer is carried as written, unless a ruling up to that day that cites it is in force. A cut
   changes neither its giver nor its lists. That the report lists that ruling is only tested.
 - Adding a last ruling on a transfer makes no statement true or false that wasn't, in any reading.
   That the report then gives the same values and ranges for the fractions is only tested.
@@ -187,7 +227,7 @@ a name, that a product comes after its factors, and that the search for a range 
 
 Only tested:
 - Reading the deeds, putting them in order of date, and refusing a line that can't be understood or
-  a ruling that isn't allowed.
+  a ruling or a day that isn't allowed.
 - Printing the report, with "rests on flagged", and the exit codes.
 - That a fraction which linear equations force does get filled in, that the lines cited for it are
   enough, and that ranges are tight.
@@ -197,15 +237,19 @@ Only tested:
   to it, and no others.
 - The flags on lists, on statements and on a cut that gives more, and that a sound transfer gets no
   flag.
-- That a void transfer's lists are used to fill in fractions, and the amount that a cut deed is said
-  to name.
+- Which rulings and fractions a day's report lists, that a later transfer is in no chain and has no
+  flag about its size or its lists, and that the day changes no fraction's value or range, and no
+  statement's flag.
+- That a void or later transfer's lists are used to fill in fractions, and the amount that a cut deed
+  is said to name.
 - That a deed which is surely too large is called that, and not just undecided.
 - That fractions end in lowest terms, and that the common denominator is the least one.
 
 Besides examples, the tests make up histories with nested lists that may not total one, repeated
 illegible names, statements about others' shares, lies, rulings, and dates out of order. A plain
-model plays each one out, and is compared with the flags, rulings, owners and chains. It also tries
-every reading in quarters, and checks what's filled in, cited and blamed against each.
+model plays each one out, to the end or to some day, and is compared with the flags, rulings, owners
+and chains. It also tries every reading in quarters, and checks what's filled in, cited and blamed
+against each.
 
 ## Size
 
@@ -214,7 +258,8 @@ What takes time is many unsolved fractions of each other's shares: among forty o
 took 0.4 s, 63 took 17 s, and about 80 didn't finish in 100 s.
 
 The shares are worked out again for each ruling that follows a statement. Among 3,000 deeds, 100
-rulings added about 0.6 s. Each time may bring in more unsolved fractions of unknown shares.
+rulings added about 0.6 s. Each time may bring in more unsolved fractions of unknown shares. With
+`--on` they're worked out at most once more, and still as far as the last statement.
 
 Each owner's chain is printed in full, so the report grows faster than the deeds do. Among forty
 owners who keep dealing with each other, 200 deeds gave about 1 MB, and 1,000 gave 20 MB.

@@ -33,6 +33,7 @@ const sales_report = """
 
 const meadow: [u8] = embed "../examples/meadow.deeds"
 const meadow_report: [u8] = embed "../examples/meadow.report"
+const meadow_1950_report: [u8] = embed "../examples/meadow-1950.report"
 const settled: [u8] = embed "../examples/settled.deeds"
 const settled_report: [u8] = embed "../examples/settled.report"
 
@@ -91,6 +92,14 @@ test "the example in README.md that rulings settle" with scenarios {
   with_tool(() => {
     scenarios.write_file("settled", settled)
     expect run_command("settled") == CommandResult { stdout: settled_report.utf8_lossy() }
+  })
+}
+
+test "the example in README.md of a given day" with scenarios {
+  with_tool(() => {
+    scenarios.write_file("meadow", meadow)
+    expect run_command("--on 1950-01-20 meadow")
+      == CommandResult { stdout: meadow_1950_report.utf8_lossy() }
   })
 }
 
