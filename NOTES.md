@@ -80,8 +80,9 @@
   other rulings, is called by the next ruling, as in `amount(6 before line 9)`, or with none by the
   last, as in `amount(6 after line 9)`. It's listed last, and only if the report uses it.
 - With `--on`, a later ruling that bears on a statement, directly or by appeal, counts and is listed.
-- With `--on`, a fraction or amount that only later entries have is used by the report if it's printed
-  in a flag, a share, a chain or another fraction's row. It's then listed after the day's own.
+- With `--on`, the report uses a later fraction or amount if it prints it anywhere but in a citation.
+  It's then listed after the day's own. If a statement is used after the day, an amount that only
+  statements have is treated the same way, whatever their dates.
 - A day that isn't a real date is refused before the file is read. One that's before the opening is
   refused only if the file isn't.
 - Owners are listed by name. Someone whose share is zero isn't listed, and has no chain.

@@ -172,8 +172,8 @@ ILLEGIBLE FRACTIONS
 - **A later ruling that bears on a transfer,** directly or by appeal, doesn't count and isn't listed.
   So a deed that's voided or cut only later is carried as written, and a ruling on a deed that's
   overturned only later is still in force.
-- **A statement** counts whatever its date, and so do the rulings that bear on it. Above, the tax roll
-  of 1961 fills in a fraction of 1934. A later statement that's wrong is still flagged.
+- **A statement** counts whatever its date, and so do the rulings that bear on it. Above, the tax
+  roll of 1961 fills in a fraction of 1934. A later statement that's wrong is still flagged.
 - **An illegible fraction** that only later entries have, like `?18`, isn't listed unless the report
   uses it.
 
