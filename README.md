@@ -182,57 +182,60 @@ entry. The whole file is still read, so a bad line of any date is refused.
 
 ## What's proved, and what's only tested
 
-Most proofs begin with the entries as they were parsed, and end with the findings that the report is
-printed from. They compare those with src/meaning.stet, which works out the shares plainly from a
-*reading*: a value from 0 to 1 for each illegible fraction. The documents *allow* a reading if it
-makes every line about an unknown true, apart from lines that a flagged conflict set aside, and
-statements that are void or name someone whom no deed does. Below, the deeds are those up to the
-report's day, as the rulings in force then leave them. But a reading has to fit the lines of every
-date, and a statement is true or false by the rulings before it. The main claims are on `examine`, in
-src/findings.stet.
+The proofs begin after the file has been read and put in order, and end before the report is printed.
+The main claims are on `examine`, in src/findings.stet. They compare its answer with
+src/meaning.stet, which works out the shares plainly.
+
+A *reading* gives each illegible fraction a value from 0 to 1. It's *allowed* if it fits every
+statement and list that involves an unknown, whatever its date. It needn't fit a line that a flagged
+conflict set aside, or a statement that's void or names someone whom no deed does. Below, the deeds
+are those up to the report's day, as the rulings in force then leave them.
 
 Proved, for all deeds and any day:
-- The listed owners' shares total exactly one, whatever the unknowns are and whatever is ruled, and
-  so do the ledger's.
-- No entry dated after the day counts toward its shares, and if the entries are in order, none up to
-  then is left out. In every allowed reading, the day's shares are those of a file with no later
-  entries. So no later transfer or ruling moves one, though a later line may fill in a fraction.
-- A fraction that's filled in has that value in every allowed reading, and every range holds the
-  value that each of them gives.
-- So a statement that's void, or names someone whom no deed does, rules out no value of a fraction or
-  a share. That the shares and ranges are printed just as they would be without a stranger's line is
-  only tested.
+- The listed shares total exactly one, whatever the unknowns are and whatever is ruled.
 - In every allowed reading, each listed owner has the share that the deeds give them, and nobody
-  else has any. So each gift of each branch is moved in full, before and after filling in, even if
-  its giver held less. If a deed's lists each total one, its gifts add up to just what it names.
-- If, in any allowed reading, a deed names or hands out more than its giver holds, its line gets a
-  flag about that giver and that holding. So it does whenever both amounts are known. An amount
-  that's called too much is more than the holding, for every value that's left to the unknowns.
-- A transfer is carried as written, unless a ruling up to that day that cites it is in force. A cut
-  changes neither its giver nor its lists. That the report lists that ruling is only tested.
-- Adding a last ruling on a transfer makes no statement true or false that wasn't, in any reading.
-  That the report then gives the same values and ranges for the fractions is only tested.
+  else has any. So each gift is moved in full, even if its giver held less. If a deed's lists each
+  total one, its gifts add up to just what it names.
+- In every allowed reading, a day's shares are those of a file that ends with that day. **But later
+  lines help to decide which readings are allowed.** So if a share depends on an illegible fraction,
+  a later transfer can change what's printed for it, through its lists or a statement after it.
+  That holds even if the transfer is too large, which the day's report doesn't flag.
+- A fraction that's filled in has that value in every allowed reading, and no range leaves out the
+  value of an allowed reading. So a statement that's void, or names someone whom no deed does, rules
+  out no value.
+- A deed is flagged if it names or hands out more than its giver holds, either in known amounts or
+  in some allowed reading. An amount that's called too much really is, for every value that's left
+  to the unknowns.
+- A transfer is carried as written, unless a ruling that cites it is in force on the day. A cut
+  changes neither its giver nor its lists.
+- A ruling on a transfer, added after all the other entries, doesn't change whether any statement is
+  true, in any reading.
 - The lines of a conflict can't all be true, in any reading.
-- A chain of title has no gap: it has the owner's gifts and receipts, each earlier giver's receipts,
-  and their flagged transfers, back to where each is recorded as having held nothing. That this
-  record is right, and that a chain is in order and has nothing more, is only tested.
-- A transfer that's read is never of someone else's share, nor a statement of the holder's own.
+- A chain of title has no gap. It has what the owner received and gave, and each earlier giver's
+  receipts and flagged transfers, back to where the program finds that they held nothing. Finding
+  that point is only tested.
+- A transfer of someone else's share is never accepted, nor is a statement that compares its
+  holder's share with itself.
 - Adding, subtracting, multiplying, dividing and comparing fractions is exact.
 
 The proofs are about runs that finish, and don't rule out a crash or a very long run. Nor do they
-say that some reading is allowed.
+say that any reading is allowed. If none is, the rules about allowed readings promise nothing.
 
-Checked on every call: that reducing a fraction leaves no remainder, that everyone in the ledger has
-a name, that a product comes after its factors, and that the search for a range ends at a bound.
+Checked on every call: that reducing a fraction leaves no remainder, that everyone with a share has
+a name, that an `amount(LINE)` comes after its factors, and that the search for a range ends at a
+bound.
 
 Only tested:
-- Reading the deeds, putting them in order of date, and refusing a line that can't be understood or
-  a ruling or a day that isn't allowed.
-- Printing the report, with "rests on flagged", and the exit codes.
+- Reading the deeds, telling which names are the same person, putting the entries in order of date,
+  and refusing a line that can't be understood or a ruling or a day that isn't allowed.
+- Printing the report, with its list of rulings and "rests on flagged", and the exit codes.
+- That a chain of title is in order and has nothing extra, and the working that it shows.
+- That a statement which names someone whom no deed does changes no printed share or range, and that
+  a last ruling on a transfer changes no fraction's printed value or range.
 - That a fraction which linear equations force does get filled in, that the lines cited for it are
   enough, and that ranges are tight.
-- That some reading makes every statement true that isn't void, flagged or set aside, and so all but
-  the void ones if the run exits with 0.
+- That some reading fits all the statements that aren't void, flagged or set aside. So it's only
+  tested that a file whose statements can't all be true never exits with 0.
 - That a statement about an unknown is used at all, and that a conflict sets aside the lines related
   to it, and no others.
 - The flags on lists, on statements and on a cut that gives more, and that a sound transfer gets no
