@@ -1,11 +1,7 @@
 # Notes
 
 ## Open questions about the spec
-- With `--on`, later transfers haven't happened yet, but the ticket doesn't say that of later
-  statements. For now they count as they do without it: each is checked against the register as it
-  stood on its own date, fills in fractions, and is flagged if it's wrong. A later deed's lists are
-  taken to add up too, as a void one's are, and any conflict is flagged. So an early day's report can
-  exit with 1 for a later line. Leaving those flags out would break rule 7.
+None.
 
 ## Rules that must always hold
 1. All shares, including unresolved ones, always total exactly one, on any day, whatever is ruled.
@@ -79,6 +75,8 @@
 - `amount(6)` is on the shares as ruled on the report's day. One that only a statement saw, under
   other rulings, is called by the next ruling, as in `amount(6 before line 9)`, or with none by the
   last, as in `amount(6 after line 9)`. It's listed last, and only if the report uses it.
+- With `--on`, a later statement is checked against the register as it stood on its own date, and
+  any conflict is flagged. So an early day's report can exit with 1 for a later line, by rule 7.
 - With `--on`, a later ruling that bears on a statement, directly or by appeal, counts and is listed.
 - With `--on`, the report uses a later fraction or amount if it prints it anywhere but in a citation.
   It's then listed after the day's own. If a statement is used after the day, an amount that only
