@@ -925,3 +925,84 @@ test "an impossible statement doesn't pass, even if it's after the day" with sce
       and ran.stdout.starts_with("FLAGGED\n  line 7: This contradicts line 5.")
   })
 }
+
+test "one person stays one, whichever apostrophe is typed" with scenarios {
+  deeds = """
+    1900-01-01 the whole belongs to Anna
+    1910-01-01 Anna sells 1/4 of the whole to Sean O'Brien
+    1920-01-01 Anna sells 1/8 of the whole to Sean O´Brien
+    1921-01-01 Anna sells 1/8 of the whole to Sean O`Brien
+    1925-01-01 Sean OʼBrien holds 1/2 of the whole
+    1930-01-01 Sean O‘Brien leaves his share to Dora
+    """
+  stdout = """
+    OWNERS ON 1930-01-01
+      Anna   1/2
+      Dora   1/2
+      Total  2/2
+
+    CHAINS OF TITLE
+      Anna holds 1/2
+        1900-01-01  line 1  Anna starts with 1
+        1910-01-01  line 2  Anna sells 1/4 to Sean O'Brien
+        1920-01-01  line 3  Anna sells 1/8 to Sean O'Brien
+        1921-01-01  line 4  Anna sells 1/8 to Sean O'Brien
+
+      Dora holds 1/2
+        1900-01-01  line 1  Anna starts with 1
+        1910-01-01  line 2  Anna sells 1/4 to Sean O'Brien
+        1920-01-01  line 3  Anna sells 1/8 to Sean O'Brien
+        1921-01-01  line 4  Anna sells 1/8 to Sean O'Brien
+        1930-01-01  line 6  Sean O'Brien leaves 1/2 to Dora: Sean O'Brien's 1/2
+
+    """
+  with_tool(() => {
+    expect run_command("", input: deeds) == CommandResult { stdout }
+  })
+}
+
+test "a hyphen, a space beside a dot or a Turkish i doesn't make a second person" with scenarios {
+  deeds = """
+    1900-01-01 the whole belongs to
+      J. Roth
+      Ilhan Işık
+      Anne-Marie
+      Mary Ann
+    1910-01-01 J.Roth sells 1/2 of his share to İLHAN IŞIK
+    1920-01-01 Anne‑Marie sells 1/2 of her share to Maryann
+    """
+  stdout = """
+    OWNERS ON 1920-01-01
+      Anne-Marie  1/8
+      Ilhan Işık  3/8
+      J. Roth     1/8
+      Mary Ann    2/8  = 1/4
+      Maryann     1/8
+      Total       8/8
+
+    CHAINS OF TITLE
+      Anne-Marie holds 1/8
+        1900-01-01  line 1  Anne-Marie starts with 1/4
+        1920-01-01  line 7  Anne-Marie sells 1/8 to Maryann: Anne-Marie's 1/4 × 1/2
+
+      Ilhan Işık holds 3/8
+        1900-01-01  line 1  J. Roth starts with 1/4
+        1900-01-01  line 1  Ilhan Işık starts with 1/4
+        1910-01-01  line 6  J. Roth sells 1/8 to Ilhan Işık: J. Roth's 1/4 × 1/2
+
+      J. Roth holds 1/8
+        1900-01-01  line 1  J. Roth starts with 1/4
+        1910-01-01  line 6  J. Roth sells 1/8 to Ilhan Işık: J. Roth's 1/4 × 1/2
+
+      Mary Ann holds 1/4
+        1900-01-01  line 1  Mary Ann starts with 1/4
+
+      Maryann holds 1/8
+        1900-01-01  line 1  Anne-Marie starts with 1/4
+        1920-01-01  line 7  Anne-Marie sells 1/8 to Maryann: Anne-Marie's 1/4 × 1/2
+
+    """
+  with_tool(() => {
+    expect run_command("", input: deeds) == CommandResult { stdout }
+  })
+}
