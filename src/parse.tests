@@ -1,3 +1,4 @@
+import random
 import ./stories { Length }
 
 const opening = "1900-01-01 the whole belongs to Anna\n"
@@ -203,6 +204,67 @@ test "names that look the same are one person" {
   for text in lines_with(pasted) {
     expect parse("{text}\n1902-01-01 {name} holds nothing").names == parse(text).names
   }
+}
+
+// Each list has the ways to type one thing.
+const apostrophes: List<Text> = ["'", "’", "‘", "´", "`", "ʼ", "′"]
+const hyphens: List<Text> = ["-", "\u{2010}", "\u{2011}", "–"]
+const letter_i: List<Text> = ["i", "I", "ı", "İ", "I\u{307}"]
+const spaces: List<Text> = ["", " ", "\u{a0} "]
+
+fn any_of(ways: [Text], edit rng: random.Rng) -> Text { ways[rng.below(ways.size)] }
+
+fn retyped(name: Str, edit rng: random.Rng) -> Text {
+  var typed = ""
+  for char in name.chars {
+    is_punctuation = char is '\'' | '-' | '.' | '&' | '(' | ')'
+    if is_punctuation { typed.add(any_of(spaces, edit rng)) }
+    typed.add(match char {
+      '\'' => any_of(apostrophes, edit rng)
+      '-' => any_of(hyphens, edit rng)
+      'i' => any_of(letter_i, edit rng)
+      else => any_of(["{char}", "{unicode.upper_char(char)}"], edit rng)
+    })
+
+    if is_punctuation { typed.add(any_of(spaces, edit rng)) }
+  }
+
+  typed
+}
+
+// The five people of each family are nearly alike, but no two are one.
+const families: List<List<Text>> = [
+  ["Mary Ann", "Maryann", "Mary-Ann", "Mary'Ann", "Mary.Ann"],
+  ["J.Roth", "J Roth", "J.-P.Roth", "J.Roth&Sons", "J.Roth(1850)"],
+  ["ilhan işik", "ilhan isik", "ilhan i\u{301}şik", "ilhan i\u{323}şik", "ilhan d'işik"],
+  ["Żak", "Zak", "Zak'", "Zak.", "Zak's"],
+]
+
+test "however each mention of a name is typed, the deeds are the same" (seed: u64, length: Length) {
+  family = families[each(0..families.size)]
+  var lines = stories.story(seed, length, label_count: 2, has_rulings: true).lines
+  plain = parse(lines.join("\n"))
+  var rng = random.new(seed), first_written = Map<Text, Text>()
+  for edit line in lines {
+    if line.ends_with(":") { continue }
+    var words = List<Text>()
+    for word in line.split(' ') {
+      person = word.trim_suffix("'s")
+      if stories.names.find(person) is some(who) {
+        typed = retyped(family[who - 1], edit rng)
+        _ = first_written.get_or_insert(person, unicode.words(typed).join(" "))
+        words.push(if word == person { typed } else { "{typed}{any_of(apostrophes, edit rng)}s" })
+      } else {
+        words.push(word)
+      }
+    }
+
+    line = words.join(" ")
+  }
+
+  found = parse(lines.join("\n"))
+  expect found.entries == plain.entries
+  expect found.names[1..] == plain.names[1..].map(name => first_written[name])
 }
 
 // Returns the line that's refused in each place where a person's or a branch's name can stand.

@@ -614,3 +614,9 @@ test "a statement that's set aside or names a stranger isn't flagged as unchecke
     "line 8: No deed names Karl, so this statement isn't used.",
   ]
 }
+
+test "owners are in order of their names as first written, spaces and all" {
+  entries = "1900-01-01 the whole belongs to\n  Anna Roth\n  Anna (1850)\n  J.Abel\n  J. Roth"
+  expect section("OWNERS", entries)
+    == ["Anna (1850) 1/4", "Anna Roth 1/4", "J. Roth 1/4", "J.Abel 1/4", "Total 4/4"]
+}
