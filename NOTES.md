@@ -19,11 +19,14 @@ None.
    day, listed in the report, voids or cuts it.
 9. A ruling on a transfer never changes what an earlier statement says about an illegible fraction.
 10. No transfer dated after the day asked for moves any share in that day's report.
+11. Typing a name with another of README.md's apostrophes, hyphens or forms of i, or with other
+    spaces beside its punctuation, changes no share.
 
 ## Other rules that a user would notice
-- Names that differ only in case, spacing, invisible characters, or how an accent or an apostrophe
-  was typed are one person, shown as first written. So are `Weiß` and `Weiss`. Namesakes need
-  telling apart, as in `John Roth (1850)`.
+- Names are also one person if they differ only in invisible characters, the kind or number of
+  spaces, or how an accent was typed. So are `Weiß` and `Weiss`. A symbol such as `+` counts as
+  punctuation. Namesakes need telling apart, as in `John Roth (1850)`.
+- Any of README.md's apostrophes will do in `Anna's share`.
 - A name begins with a letter. One with a fraction, a number such as 0.25 or a keyword in it is
   refused. Keywords are in lower case, apart from README.md's rule on `to` and `for`. So `Mary Sells`
   is a name, and a branch's may have `all` or `rest`. A person's name with `and` in any case, a comma

@@ -87,6 +87,16 @@ in the order of the file. Date an inheritance by the death, and not by the will.
   directly before a word with a digit, in any case of letters. `Johnnie To` and
   `Society for the Blind` are names. No rule can tell every name from a slip: `Carl for ten marks`
   becomes an owner, so read the list of owners.
+- **One person's name** may be typed in several ways, and is shown as first written. Case makes no
+  difference, and nor do:
+  - the apostrophes ' ’ ‘ ´ \` ʼ ′
+  - a hyphen, a no-break hyphen or an en dash
+  - spaces beside punctuation, as in `J. Roth` and `J.Roth`
+  - i, I, ı or İ, as in `Işık` and `IŞIK`
+
+  Other spellings are other people, with no flag: `Mary Ann`, `Maryann` and `Mary-Ann` are three,
+  and `O'Brien` isn't `OBrien`, nor `J. Roth` `J Roth`, nor `Işık` `Isik`. An em dash isn't a hyphen.
+  Two people whose names differ only in the listed ways, such as `Sıla` and `Sila`, are taken for one.
 
 A statement is flagged and not used, even if it says `holds nothing`, when it names someone who is
 neither a giver nor a receiver in any deed, of any date. The opening counts as a deed, and a

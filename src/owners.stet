@@ -1,6 +1,5 @@
 // The present owners, with their shares over a common denominator.
 import big { Integer }
-import unicode
 import ./deeds
 import ./fraction { Fraction }
 import ./ledger { Ledger, Person }
@@ -59,7 +58,7 @@ pub fn list(ledger: Ledger, names: [Text]) -> Owners {
   }
 
   prove are_holdings(scaled, ledger, names.size)
-  rows.sort_by(owner => unicode.nfd(deeds.name_key(names[owner.person])))
+  rows.sort_by(owner => deeds.folded(names[owner.person]))
   prove every world: World {
     ratio.sum(shares_at(rows, world)) == ledger.total(names.size, world)
   } by {

@@ -244,13 +244,18 @@ fn Parser.base(edit self, line: Line, subject: Person, words: [Str]) -> Base {
   if words is ["the", "whole"] { return :whole }
   if words is ["his" | "her" | "their" | "its", "share"] { return :share_of(subject) }
   phrase = words.join(" ")
-  owner = phrase.strip_suffix("'s share")
-    else phrase.strip_suffix("’s share")
-    else fail line.mistake(
-      "say what it's a fraction of, as in \"1/4 of the whole\" or \"1/4 of her share\""
-    )
+  owner = owner_in(phrase) else fail line.mistake(
+    "say what it's a fraction of, as in \"1/4 of the whole\" or \"1/4 of her share\""
+  )
 
   :share_of(@person(line, unicode.words(owner)))
+}
+
+// Returns the name in a phrase such as "Anna's share".
+fn owner_in(phrase: Str) -> Str? {
+  start = try phrase.strip_suffix("s share")
+  last = try start.char_list().last()
+  if deeds.is_apostrophe(last) { start[..start.size - last.utf8_size()] } else { none }
 }
 
 fn fraction_of(line: Line, word: Str) -> Written {
@@ -291,8 +296,8 @@ fn name_of(line: Line, words: [Str]) -> Text {
     fail line.mistake("\"{name}\" isn't a name")
   }
 
-  key = deeds.name_key(name)
-  seen = unicode.words(key)
+  folded = deeds.folded(name)
+  seen = unicode.words(folded)
   for at, word in seen {
     next = seen.get(at + 1) else break
     if word == "to" and at > 0 { fail line.mistake("\"{name}\" isn't a name") }
