@@ -100,6 +100,65 @@ test "a spoiled line stops the run, wherever it is" (seed: u64, length: Length, 
   expect refusal(lines.join("\n")).starts_with("{at + 1}: ")
 }
 
+// Without its dated line, an entry has to be either refused or as good as erased.
+test "a list never joins the entry above a commented-out one" (seed: u64, length: Length) {
+  var lines = stories.story(seed, length, label_count: 2).lines
+  start = each(0..=length) * stories.lines_per_entry
+  lines[start] = "{each("#", "# ", "#\t", "#\u{a0}", "## ", "# # ")}{lines[start]}"
+  var erased = copy lines
+  for at in start..start + stories.lines_per_entry { erased[at] = "" }
+
+  // It makes no difference if the first lines of its list are commented out too.
+  var next = start + 1
+  for _ in 0..each(0, 1, 3) {
+    if lines[next].is_empty() { break }
+    lines[next] = "{if next % 2 == 0 { "#" } else { "  # " }}{lines[next]}"
+    next += 1
+  }
+
+  text = lines.join("\n")
+  if not lines[next].is_empty() {
+    expect refusal(text).starts_with("{next + 1}: this is indented below the commented-out entry")
+  } else if refusal(erased.join("\n")) == "accepted" {
+    expect parse(text) == parse(erased.join("\n"))
+  } else {
+    expect refusal(text) == refusal(erased.join("\n"))
+  }
+}
+
+test "a comment in a list ends its entry just if it's unindented and begins with a date" {
+  (comment, ends) = each(
+    ("# 1910-01-01", true),
+    ("#1910-01-01: the will", true),
+    ("  # 1910-01-01 Anna died", false),
+    ("\u{a0}# 1910-01-01 Anna died", false),
+    ("# died 1910-01-01", false),
+    ("# 1910 was wet", false),
+    ("# 1910-01-011", false),
+    ("# 1910-13-01", false),
+    ("# 1910-01-0é", false),
+    ("#", false),
+  )
+  for list in ["", "  Bert\n", "  Bert\n  the Roths:\n", "  the Roths:\n    Bert\n"] {
+    above = "{opening}1901-01-01 Anna leaves her share to # 1900-05-01\n{list}"
+    heir = if list.contains(":") { "    Carl" } else { "  Carl" }
+    at = above.lines().size + 1
+    expect refusal("{above}{comment}\n\n{heir}")
+      == if ends {
+        "{at + 2}: this is indented below the commented-out entry on line {at}"
+      } else {
+        "accepted"
+      }
+  }
+}
+
+test "a line below a commented-out entry is reported in its turn" {
+  stray = "# 1902-01-01 Anna leaves her share to\n  Bert\n"
+  bad = "1901-01-01 Anna lends her share to Carl\n"
+  expect refusal("{opening}{bad}{stray}").starts_with("2: expected a name")
+  expect refusal("{opening}{stray}{bad}{stray}").starts_with("3: this is indented below the comm")
+}
+
 test "a no-break space doesn't move an heir out of her branch" {
   lines = "  Bert\n  the Roths:\n    Carl\n  \u{a0}\u{a0}Dora"
   expect refusal("{opening}1901-01-01 Anna leaves her share to\n{lines}")
