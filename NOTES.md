@@ -21,6 +21,7 @@ None.
 10. No transfer dated after the day asked for moves any share in that day's report.
 11. Typing a name with another of README.md's apostrophes, hyphens or forms of i, or with other
     spaces beside its punctuation, changes no share.
+12. A list never joins the entry above a commented-out deed.
 
 ## Other rules that a user would notice
 - Names are also one person if they differ only in invisible characters, the kind or number of

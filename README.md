@@ -82,7 +82,12 @@ in the order of the file. Date an inheritance by the death, and not by the will.
 - **An illegible fraction** is `?`, which the report calls by its line, as in `?18`. Give it a name
   such as `?x` if the same fraction appears twice. It's taken to be from 0 to 1.
 - **A citation** in square brackets may end a dated line. A price goes there, as in
-  `[Deed 7, for 300 marks]`. `#` begins a comment.
+  `[Deed 7, for 300 marks]`.
+- **A comment** begins with `#`. An unindented one whose text begins with a date ends the entry
+  above, and an indented line after it is refused. So to comment out a deed, put `#` before its
+  dated line and each line of its list. `##` works the same way. Any other comment is ignored, even
+  within a list. So a deed's list still joins a list above it if its `#` is indented, if a word
+  comes before its date, if that isn't a real date as YYYY-MM-DD, or if its dated line is erased.
 - **A name**, of a person or a branch, is refused if it has `to` between two other words, or `for`
   directly before a word with a digit, in any case of letters. `Johnnie To` and
   `Society for the Blind` are names. No rule can tell every name from a slip: `Carl for ten marks`

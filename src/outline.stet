@@ -1,4 +1,5 @@
 // Splits a file into lines of words, sets comments and citations apart, and follows indentation.
+import time
 import unicode
 
 // Something in the file that can't be understood.
@@ -12,19 +13,41 @@ pub fn Line.mistake(self, message: Str) -> Mistake { Mistake { line: @number, me
 
 const remark_starts = ascii_set("#[")
 
+// `stray` is for the first indented line that has a commented-out entry above it, and no other
+// entry between.
+pub data Outline { lines: List<Line> = [], stray: Mistake? = none }
+
 // Leaves out the lines that are blank, or only a comment.
-pub fn lines(text: Str) -> List<Line> {
-  var found = List<Line>()
+pub fn read(text: Str) -> Outline {
+  var found = Outline {}, commented_out: Int? = none
   for index, written in text.trim_prefix("\u{feff}").lines() {
     line = read_line(index + 1, written)
-    if not line.words.is_empty() {
-      found.push(line)
-    } else if not line.source.is_empty() {
-      fail line.mistake("a citation goes at the end of a dated line")
+    if line.words.is_empty() {
+      if not line.source.is_empty() {
+        fail line.mistake("a citation goes at the end of a dated line")
+      }
+
+      if is_commented_out(written) { commented_out = line.number }
+      continue
     }
+
+    if line.indent.is_empty() { commented_out = none }
+    if commented_out is some(entry) and found.stray is none {
+      found.stray = line.mistake("this is indented below the commented-out entry on line {entry}")
+    }
+
+    found.lines.push(line)
   }
 
   found
+}
+
+// Says that it's an unindented comment whose text begins with a date.
+fn is_commented_out(written: Str) -> Bool {
+  comment = written.strip_prefix("#") else return false
+  (_, text) = unicode.split_prefix_where(comment, char => char == '#' or char.is_space())
+  date = text.first_bytes("YYYY-MM-DD".size)
+  time.Date.parse(date) is not none and text.get(date.size) is not some('0'..='9')
 }
 
 // A line, and all those that are indented below it.

@@ -6,12 +6,20 @@ import ./deeds {
 }
 import ./fraction { Fraction }
 import ./ledger { Person }
-import ./outline { Block, Line, Mistake }
+import ./outline { Block, Line, Mistake, Outline }
 
 pub fn parse(text: Str) -> Deeds {
   var parser = Parser {}, entries = List<Entry>()
-  lines = outline.lines(text)
-  for block in outline.blocks(lines) { entries.push(parser.entry(block)) }
+  Outline { lines, stray } = outline.read(text)
+
+  // Whichever comes first is reported, a stray line or another mistake.
+  {
+    for block in outline.blocks(lines) { entries.push(parser.entry(block)) }
+  } catch mistake {
+    fail if stray is some(first) and first.line <= mistake.line { first } else { mistake }
+  }
+
+  if stray is some(mistake) { fail mistake }
 
   // The sort is stable, so the entries of one day stay in the order of the file.
   entries.sort_by(entry => entry.date)
