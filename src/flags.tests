@@ -1,7 +1,8 @@
+import ./findings { Findings }
 import ./stories { Length, Played, Story, labels, names, section }
 
 // The flags that NOTES.md asks for, when every fraction is known.
-fn plain_flags(played: Played) -> List<Text> {
+fn plain_flags(played: Played, values: [Fraction]) -> List<Text> {
   var flags = played.false_lines.map(line => "{line} misstated")
   for (line, person) in played.strangers { flags.push("{line} names {names[person]}") }
   for deed in played.deeds {
@@ -14,6 +15,10 @@ fn plain_flags(played: Played) -> List<Text> {
 
     if deed.cut is some((line, written)) and deed.named.exceeds(written) {
       flags.push("{deed.line} enlarged by {line}")
+    }
+
+    for (line, label) in deed.blots {
+      if values[label].is_zero() { flags.push("{line} {labels[label]} gives nothing") }
     }
 
     for split in deed.splits {
@@ -65,7 +70,62 @@ test "once every fraction is known, the flags are just the plain model's" (
   found = story.examined()
   values = stories.filled_in(found) else return
   expect found.flags.map(flag => described(flag, found.deeds.names)).sorted()
-    == plain_flags(story.play(values))
+    == plain_flags(story.play(values), values)
+}
+
+// Returns the flags that the report's own list of fractions calls for, whatever is still unknown.
+fn zero_flags(story: Story, found: Findings) -> List<Text> {
+  fractions = section("ILLEGIBLE", found)
+  story.play(story.truth).deeds
+    .flat_map(deed => deed.blots)
+    .filter(((_, label)) => fractions.any(row => row.contains(" {labels[label]} is 0, ")))
+    .sorted()
+    .map(((line, label)) => "line {line}: {labels[label]} can only be 0, so this gives nothing.")
+}
+
+test "just the lines carried with a fraction filled in as 0 say so, after their other flags" (
+  seed: u64,
+  length: Length,
+) {
+  story = stories.story(
+    seed,
+    length,
+    label_count: each(1, 3),
+    has_rulings: each(false, true),
+    has_day: each(false, true),
+  )
+  found = story.examined()
+  rows = section("FLAGGED", found)
+  expect rows.filter(row => row.contains("can only be 0")) == zero_flags(story, found)
+  for at, row in rows {
+    if not row.contains("can only be 0") { continue }
+    line = found.flags[at].line
+    expect found.flagged_lines.has(stories.dated_line(line))
+    expect found.flags[at + 1..].all(later => later.line > line)
+  }
+}
+
+test "a 0 is flagged in a cut deed's list, but not in its portion, or a void or later deed" {
+  lines = """
+    1900-01-01 the whole belongs to
+      1 to Anna
+      ?x to Bert
+    1910-01-01 Anna sells ?x of her share to  [Deed]
+      Carl
+      ?x to the Roths:
+        ?x to Dora
+        Emil
+    """
+  (ruling, day, flagged) = each(
+    ("", "1930-01-01", "3 4 6 7"),
+    ("", "1905-01-01", "3"),
+    ("1920-01-01 ruling voids [Deed]", "1930-01-01", "3"),
+    ("1920-01-01 ruling voids [Deed]", "1915-01-01", "3 4 6 7"),
+    ("1920-01-01 ruling cuts [Deed] to 0 of her share", "1930-01-01", "3 6 7"),
+  )
+  found = Story { lines: [lines, ruling], papers: [], truth: [], day }.examined()
+  expect section("FLAGGED", found)
+    == flagged.words().map(line => "line {line}: ?x can only be 0, so this gives nothing.")
 }
 
 test "flags are in order of line, and each marks the entry that it's in" (

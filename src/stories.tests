@@ -86,7 +86,8 @@ pub data Handed { receiver: Int, amount: Fraction }
 pub data Split { line: Int, total: Fraction, legible: Fraction, shares_rest: Bool }
 
 // `before` has everyone's share just before it. `cut` has the line of the ruling that cut it, and
-// what it names as it's written.
+// what it names as it's written. `blots` has the line and label of each illegible fraction that it's
+// carried with.
 pub data Deed {
   line: Int,
   giver: Int,
@@ -95,6 +96,7 @@ pub data Deed {
   cut: (Int, Fraction)? = none,
   gifts: List<Handed> = [],
   splits: List<Split> = [],
+  blots: List<(Int, Int)> = [],
 }
 
 pub fn Deed.held(self) -> Fraction { @before[@giver] }
@@ -165,6 +167,8 @@ fn Story.play_all(self, values: [Fraction]) -> Played {
     if ruling is some(cut) and cut.order?.cuts == true {
       deed.cut = (cut.line, named)
       deed.named = cut.amount(played.shares, values)
+    } else if paper.fraction is :illegible(label) {
+      deed.blots.push((paper.line, label))
     }
 
     deed.divide(paper.line, paper.heirs, deed.named, values, edit played.false_lines)
@@ -206,6 +210,7 @@ fn Deed.divide(
 
   rest = if is_overdrawn { Fraction.zero() } else { Fraction.one().minus(sum) }
   for heir in heirs {
+    if heir.fraction is some(:illegible(label)) { @blots.push((heir.line, label)) }
     part = if heir.fraction is some(number) {
       value_of(number, values)
     } else {
