@@ -22,6 +22,7 @@ None.
 11. Typing a name with another of README.md's apostrophes, hyphens or forms of i, or with other
     spaces beside its punctuation, changes no share.
 12. A list never joins the entry above a commented-out deed.
+13. A deed that's carried with a fraction filled in as 0 is flagged.
 
 ## Other rules that a user would notice
 - Names are also one person if they differ only in invisible characters, the kind or number of

@@ -107,6 +107,11 @@ A statement is flagged and not used, even if it says `holds nothing`, when it na
 neither a giver nor a receiver in any deed, of any date. The opening counts as a deed, and a
 branch's name isn't a person.
 
+An illegible fraction that's forced to be 0 is filled in and carried. But each line of a transfer or
+the opening where it's written is flagged, after that line's other flags, and the whole deed counts
+as flagged. There's no such flag for a legible 0, a statement, a void transfer, one after the day
+asked for, or a portion that a cut has replaced.
+
 An illegible fraction of a share that's itself unknown isn't linear. The report calls that amount
 `amount(LINE)`, by the first line that has those two factors, and solves it further once either is
 known. Until then a range may be wider than it need be, and a fraction that only nonlinear equations
@@ -253,8 +258,8 @@ Only tested:
   tested that a file whose statements can't all be true never exits with 0.
 - That a statement about an unknown is used at all, and that a conflict sets aside the lines related
   to it, and no others.
-- The flags on lists, on statements and on a cut that gives more, and that a sound transfer gets no
-  flag.
+- The flags on lists, on statements, on a cut that gives more and on a fraction that's filled in as
+  0, and that a sound transfer gets no flag.
 - Which rulings and fractions a day's report lists, that a later transfer is in no chain and has no
   flag about its size or its lists, and that the day changes no fraction's value or range, and no
   statement's flag.

@@ -1,4 +1,5 @@
 // Finds the entries that need the notary's attention.
+import ./deeds { Part, Written }
 import ./equations { Equations }
 import ./fraction { Fraction }
 import ./history { Division, History, Statement, Step, received }
@@ -24,6 +25,7 @@ pub type Problem =
   | unchecked         // A statement depends on an illegible fraction of an unknown share.
   | conflict(Conflict)
   | enlarged(ruling_line: Int)  // A cut gives more than its deed names.
+  | gives_nothing(name: Text)   // A deed is carried with this illegible fraction filled in as 0.
 
 // From the mildest to the gravest.
 type Verdict = covered | doubtful | empty_handed | too_large
@@ -97,6 +99,7 @@ pub fn find(history: History, edit solution: Solution) -> List<Flag> {
   var flags = transfer_flags(history.steps, edit solution.region)
   flags.append(other_flags(history, solution.equations, solution.conflicts))
   flags.append(cut_flags(history.steps, edit solution.region))
+  flags.append(zero_flags(history, solution.equations))
   flags.sorted_by(flag => flag.line)
 }
 
@@ -188,6 +191,33 @@ fn cut_flags(steps: [Step], edit region: Region) -> List<Flag> {
   }
 
   flags
+}
+
+// A void or later transfer has no step, and a cut one's has its new portion.
+fn zero_flags(history: History, forced: Equations) -> List<Flag> {
+  claim every flag in result { flag.problem is :gives_nothing(_) }
+
+  var flags = List<Flag>()
+  for step in history.steps {
+    var written: List<(Int, Written)> = [(step.line, step.transfer.portion.fraction)]
+    add_fractions(edit written, step.transfer.parts)
+    for (line, fraction) in written {
+      :illegible(name) = fraction else continue
+      if forced.resolve(Linear.unknown(history.puzzle.by_name[name])).is_zero() {
+        flags.push(Flag { entry_line: step.line, line, problem: :gives_nothing(name) })
+      }
+    }
+  }
+
+  flags
+}
+
+// Adds the fractions of these parts and their branches, each with its line.
+fn add_fractions(edit written: List<(Int, Written)>, parts: [Part]) {
+  for part in parts {
+    if part.fraction is some(fraction) { written.push((part.line, fraction)) }
+    if part.taker is :branch(_, inner) { add_fractions(edit written, inner) }
+  }
 }
 
 fn statement_problem(statement: Statement, unsolved: Unsolved, conflicts: [Conflict]) -> Problem? {

@@ -50,6 +50,7 @@ fn described(flag: Flag, people: [Text]) -> Text {
     :unchecked => "unchecked"
     :conflict(_) => "conflict"
     :enlarged(line) => "enlarged by {line}"
+    :gives_nothing(name) => "{name} gives nothing"
   }
 
   "{flag.line} {problem}"
@@ -74,7 +75,7 @@ test "once every fraction is known, the flags are just the plain model's" (
 }
 
 // Returns the flags that the report's own list of fractions calls for, whatever is still unknown.
-fn zero_flags(story: Story, found: Findings) -> List<Text> {
+fn expected_zeros(story: Story, found: Findings) -> List<Text> {
   fractions = section("ILLEGIBLE", found)
   story.play(story.truth).deeds
     .flat_map(deed => deed.blots)
@@ -96,7 +97,7 @@ test "just the lines carried with a fraction filled in as 0 say so, after their 
   )
   found = story.examined()
   rows = section("FLAGGED", found)
-  expect rows.filter(row => row.contains("can only be 0")) == zero_flags(story, found)
+  expect rows.filter(row => row.contains("can only be 0")) == expected_zeros(story, found)
   for at, row in rows {
     if not row.contains("can only be 0") { continue }
     line = found.flags[at].line

@@ -58,7 +58,7 @@ pub type Puzzle {
   // The first line that has each name, in order of date. A name that only unused statements have
   // is here too, though it has no unknown. A product that only an earlier carrying saw isn't.
   pub readonly first_lines: Map<Text, Int> = Map(),
-  by_name: Map<Text, Unknown> = Map(),
+  pub readonly by_name: Map<Text, Unknown> = Map(),
 }
   claim every name, unknown in @by_name {
     @origins.get(unknown) is some(origin) and origin.name == name and origin.factors is none

@@ -57,6 +57,7 @@ fn problem_text(found: Findings, problem: Problem) -> Text {
       + "since it depends on an illegible fraction of an unknown share."
     :conflict(conflict) => conflict_text(found, conflict)
     :enlarged(line) => "The ruling on line {line} gives more than this deed names."
+    :gives_nothing(name) => "{name} can only be 0, so this gives nothing."
   }
 }
 

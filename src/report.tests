@@ -597,9 +597,12 @@ test "a statement is checked in full if the unsolved product drops out of it" {
     "1912-01-01 Dora gives ? of her share to\n  ? to Emil\n1913-01-01 Anna holds ? of the whole",
     "1912-01-01 Dora leaves her share to\n  ? to Emil\n1913-01-01 Dora holds nothing",
     "1912-01-01 Dora leaves her share to\n  ? to Emil\n  ? to Fritz\n1913-01-01 Dora holds nothing",
-    "1912-01-01 Dora leaves her share to\n  all to Emil\n  ? to Fritz\n1913-01-01 Fritz holds nothing",
   )
   expect section("FLAGGED", "{resold}{entries}") == []
+
+  will = "1912-01-01 Dora leaves her share to\n  all to Emil\n  ? to Fritz\n1913-01-01 Fritz holds nothing"
+  expect section("FLAGGED", "{resold}{will}")
+    == ["line 7: ?7 can only be 0, so this gives nothing."]
 }
 
 test "a statement that's set aside or names a stranger isn't flagged as unchecked too" {

@@ -86,8 +86,8 @@ pub data Handed { receiver: Int, amount: Fraction }
 pub data Split { line: Int, total: Fraction, legible: Fraction, shares_rest: Bool }
 
 // `before` has everyone's share just before it. `cut` has the line of the ruling that cut it, and
-// what it names as it's written. `blots` has the line and label of each illegible fraction that it's
-// carried with.
+// what it names as it's written. `blots` has the line and label of each illegible fraction that
+// it's carried with.
 pub data Deed {
   line: Int,
   giver: Int,
