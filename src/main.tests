@@ -1130,3 +1130,19 @@ test "a sale that a stale tax roll makes 0 is flagged, but not a statement's own
     expect run_command("", input: deeds) == CommandResult { exit_code: 1, stdout }
   })
 }
+
+test "a share, a price or a second heir doesn't pass as part of a name" with scenarios {
+  (deed, line) = each(
+    ("leaves her share to\n  Dora(0.25)\n  Emil(0.75)", 3),
+    ("leaves her share to\n  Dora=0.25\n  Emil=0.75", 3),
+    ("sells 1/2 of the whole to Dora (and Emil)", 2),
+    ("sells 1/2 of the whole to Carl(for 300 marks)", 2),
+    ("sells 1/2 of the whole to علي، حسن", 2),
+  )
+  with_tool(() => {
+    ran = run_command("", input: "1900-01-01 the whole belongs to Anna\n1910-01-01 Anna {deed}\n")
+    expect ran.exit_code == 2
+      and ran.stdout == ""
+      and ran.stderr.starts_with("shares: line {line}: ")
+  })
+}
