@@ -366,6 +366,35 @@ test "a name is refused just if it has an inner to, or a price, wherever it stan
   }
 }
 
+// Some of these are refused anywhere, some only beside others, and some never.
+const judged_words: List<Text> = [
+  "Emil", "01.03.1850", "300", "0.25", ".25", "0,25", "and", "AND", "to", "To", "for", "sells",
+  "holds", "rest", "all",
+]
+
+test "a parenthesis or = parts the words of a name as a space does" (seed: u64) {
+  var rng = random.new(seed)
+  for _ in 0..20 {
+    var name = "Dora", spaced = "Dora"
+    for _ in 0..=rng.below(3) {
+      word = any_of(judged_words, edit rng)
+      gap = any_of([" ", "(", " (", "( ", ")", ")(", "=", " = ", "（", "）", "＝"], edit rng)
+      name.add("{gap}{word}")
+      spaced.add(" {word}")
+    }
+
+    name.add(any_of(["", ")", " )"], edit rng))
+    expect refused_lines(name) == refused_lines(spaced)
+  }
+}
+
+test "a branch's name may have any script's comma, but not in a decimal" {
+  comma = each(",", "，", "،", "、")
+  heirs = "{opening}1901-01-01 Anna leaves her share to\n"
+  expect refusal("{heirs}  Bert{comma} Carl's children:\n    Dora") == "accepted"
+  expect refusal("{heirs}  the Roths(0{comma}25):\n    Dora").starts_with("3: ")
+}
+
 test "a name may begin with To, but not with a price" {
   expect refused_lines("To Kwa Wan").all(line => line is none)
   expect refused_lines("For 300 marks") == refused_everywhere
