@@ -33,7 +33,8 @@ None.
   refused. Keywords are in lower case, apart from README.md's rule on `to` and `for`. So `Mary Sells`
   is a name, and a branch's may have `all` or `rest`. A person's name with `and` in any case, a comma
   or a semicolon is refused, since that's likely to be several people. Write `&` for a firm.
-- The rule against a price in a name counts a digit of any script, and `(for 300 marks)` too.
+- The rule against a price in a name counts a digit of any script. A wide parenthesis or `=` parts
+  words as a plain one does.
 - Any kind of space indents a line, but the lines of one list have to be indented with the same ones.
 - Only the first line that can't be understood is reported. Whether a ruling is allowed is checked
   once all the lines have been read, and the first in the file that isn't is reported.

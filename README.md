@@ -90,8 +90,12 @@ in the order of the file. Date an inheritance by the death, and not by the will.
   comes before its date, if that isn't a real date as YYYY-MM-DD, or if its dated line is erased.
 - **A name**, of a person or a branch, is refused if it has `to` between two other words, or `for`
   directly before a word with a digit, in any case of letters. `Johnnie To` and
-  `Society for the Blind` are names. No rule can tell every name from a slip: `Carl for ten marks`
-  becomes an owner, so read the list of owners.
+  `Society for the Blind` are names. So is `John Roth (01.03.1850)`, but not one with a fraction or a
+  word such as `0.25`, nor a person's with `and`, or a comma or semicolon of any script. For these
+  rules a parenthesis or `=` parts words as a space does, so `Dora(0.25)`, `Dora=0.25`,
+  `Dora (and Emil)` and `Carl(for 300 marks)` are refused. No rule can tell every name from a slip:
+  `Carl for ten marks`, `Dora-0.25`, `Dora (1.0)`, `Dora (half)`, `Dora & Emil` and `Dora und Emil`
+  each become an owner, so read the list of owners.
 - **One person's name** may be typed in several ways, and is shown as first written. Case makes no
   difference, and nor do:
   - the apostrophes ' ’ ‘ ´ \` ʼ ′

@@ -283,11 +283,13 @@ fn is_label(chars: [Char]) -> Bool {
 
 fn Parser.person(edit self, line: Line, words: [Str]) -> Person {
   name = name_of(line, words)
-  if words.any(word => unicode.equals_no_case(word, "and")) or has_sign(name, ",;") {
+  judged = as_judged(name)
+  parts = unicode.words(judged)
+  if parts.any(word => unicode.equals_no_case(word, "and")) or has_sign(judged, ",;") {
     fail line.mistake("\"{name}\" looks like several people. List each on a line of its own")
   }
 
-  if words.has("rest") or words.has("all") { fail line.mistake("\"{name}\" isn't a name") }
+  if parts.has("rest") or parts.has("all") { fail line.mistake("\"{name}\" isn't a name") }
   person = @people.get_or_insert(deeds.name_key(name), @names.size)
   if person == @names.size { @names.push(name) }
   person
@@ -297,19 +299,21 @@ fn Parser.person(edit self, line: Line, words: [Str]) -> Person {
 fn name_of(line: Line, words: [Str]) -> Text {
   name = words.join(" ")
   first = name.char_list().first() else fail line.mistake("a name is missing")
+  judged = as_judged(name)
+  parts = unicode.words(judged)
   if not unicode.is_letter(first)
       or has_sign(name, "/\u{2044}\u{2215}?%:")
-      or words.any(is_decimal)
-      or words.any(word => word is "to" | "holds" or verb_of(word) is not none) {
+      or parts.any(is_decimal)
+      or parts.any(word => word is "to" | "holds" or verb_of(word) is not none) {
     fail line.mistake("\"{name}\" isn't a name")
   }
 
-  folded = deeds.folded(name)
+  folded = deeds.folded(judged)
   seen = unicode.words(folded)
   for at, word in seen {
     next = seen.get(at + 1) else break
     if word == "to" and at > 0 { fail line.mistake("\"{name}\" isn't a name") }
-    if word.trim_prefix("(") == "for" and next.char_list().any(char => unicode.is_digit(char)) {
+    if word == "for" and next.char_list().any(char => unicode.is_digit(char)) {
       fail line.mistake("\"{name}\" isn't a name. A price goes in the citation")
     }
   }
@@ -317,13 +321,38 @@ fn name_of(line: Line, words: [Str]) -> Text {
   name
 }
 
-// A wide comma counts as a comma, and ½ as having the fraction slash, U+2044.
+// Those that Unicode calls a comma or a semicolon, with Myanmar's and Greek's. Their wide, small
+// and vertical forms are left to NFKC.
+const commas = ",\u{55d}\u{60c}\u{7f8}\u{104a}\u{1363}\u{1802}\u{1808}\u{2e32}\u{2e34}\u{2e41}"
+  + "\u{2e49}\u{2e4c}\u{3001}\u{a4fe}\u{a60d}\u{a6f5}\u{1144d}\u{1145a}\u{16e97}\u{1da87}"
+
+const semicolons = ";\u{387}\u{61b}\u{1364}\u{204f}\u{2e35}\u{a6f6}\u{1da89}"
+
+// Returns the name with a space for each parenthesis or =, and with plain commas and semicolons.
+fn as_judged(name: Str) -> Text {
+  var judged = ""
+  for char in name.chars {
+    typed = "{char}"
+    plain = unicode.nfkc(typed)
+    if plain is "(" | ")" | "=" {
+      judged.push(' ')
+    } else if commas.contains(plain) {
+      judged.push(',')
+    } else if semicolons.contains(plain) or semicolons.contains(typed) {
+      judged.push(';')
+    } else {
+      judged.push_char(char)
+    }
+  }
+
+  judged
+}
+
+// A wide slash counts as a slash, and ½ as having the fraction slash, U+2044.
 fn has_sign(name: Str, signs: Str) -> Bool {
   plain = unicode.nfkc(name).char_list()
   signs.char_list().any(sign => plain.has(sign))
 }
 
-// Says that it's a share such as 0.25 or (0,25). A date such as 01.03.1850 isn't one.
-fn is_decimal(word: Str) -> Bool {
-  word.trim_prefix("(").trim_prefix("0").bytes is ['.' | ',', '0'..='9', ..]
-}
+// Says that it's a share such as 0.25 or 0,25. A date such as 01.03.1850 isn't one.
+fn is_decimal(word: Str) -> Bool { word.trim_prefix("0").bytes is ['.' | ',', '0'..='9', ..] }
