@@ -1,6 +1,7 @@
 // Tries every reading of a story's illegible fractions in quarters, and checks that what the
 // program says holds for all the readings that fit the documents. A value that's filled in when a
 // second one would fit fails here, as does a line that's blamed when it could be true.
+import random
 import ./findings { Findings }
 import ./flags { Flag }
 import ./history
@@ -248,5 +249,48 @@ test "some reading makes all the lines true that aren't flagged or set aside" (s
       expect is_excused(line, found.flags)
         or found.flags.any(flag => flag.line == line and flag.problem is :unchecked)
     }
+  }
+}
+
+// The slow way. From the last line back, it drops each one that the rest contradict without.
+fn plain_culprits(puzzle: Puzzle, lines: [Int]) -> List<Int> {
+  var kept = copy lines
+  for line in reverse lines {
+    others = kept.filter(other => other != line)
+    if attempt(puzzle, others) is none { kept = others }
+  }
+
+  kept
+}
+
+test "a conflict blames the earliest lines that can't all be true, and none is spare" (
+  seed: u64,
+  length: Length,
+) {
+  set_time_limit(120s)
+  var rng = random.new(seed)
+  var story = stories.story(seed, length, label_count: 3, has_rulings: each(false, true))
+  are_apart = each(false, true)
+  for edit line in story.lines {
+    for label in labels {
+      if are_apart { line = line.replace(label, "?") }
+    }
+  }
+
+  for name in names[1..] {
+    story.lines.push("1910-01-01 {name} holds {rng.below(4)}/6 of the whole")
+  }
+
+  deeds = parse.parse(story.lines.join("\n"))
+  puzzle = history.trace(deeds, deeds.entries.size).puzzle
+  var lines = puzzle.lines()
+  for conflict in solve(puzzle).conflicts {
+    expect attempt(puzzle, conflict.lines) is none
+    for spare in conflict.lines {
+      expect attempt(puzzle, conflict.lines.filter(line => line != spare)) is not none
+    }
+
+    expect conflict.lines == plain_culprits(puzzle, lines)
+    lines.retain(line => not conflict.set_aside.has(line))
   }
 }

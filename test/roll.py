@@ -1,6 +1,8 @@
 #!/usr/bin/env python3
 """Times the built program on tax rolls with one wrong line, against a correct roll."""
 import os
+import random
+import re
 import resource
 import subprocess
 from fractions import Fraction
@@ -24,13 +26,12 @@ def roll(shares):
 
 
 def check_wrong_roll(deeds, shares, wrong, factor, limit):
-    """Returns the conflict's flag. The rest of the report has to be as it is with no roll."""
+    """Returns the report. The other lines are true, so the wrong one is blamed."""
     stated = [share * factor if owner == wrong else share for owner, share in enumerate(shares)]
     report, _ = run(deeds + roll(stated), limit)
-    flags, rest = report.split("\n\nOWNERS ON 2000-01-01\n")
-    assert rest == run(deeds)[0].split("OWNERS ON 1950-01-01\n")[1]
-    [flag] = flags.splitlines()[1:]
-    return flag
+    [flag] = [line for line in report.splitlines() if "Nothing is filled in" in line]
+    assert str(len(deeds) + 1 + wrong) in re.findall(r"\d+", flag.split(".")[0]), flag
+    return report
 
 
 def regular_sales():
@@ -44,15 +45,49 @@ def regular_sales():
     return deeds, shares
 
 
+def drawn_deeds(rng):
+    """Sales of a share or of the whole, and gifts to a list. Any fraction may be illegible."""
+    deeds, shares = list(OPENING), [Fraction(1, 40)] * 40
+
+    def written(fraction):
+        return "?" if rng.random() < 0.15 else fraction
+
+    for _ in range(200):
+        giver, first, second = rng.sample(range(40), 3)
+        part, kind = Fraction(1, rng.randint(2, 4)), rng.random()
+        if kind < 0.2:
+            deeds.append(f"1950-01-01 P{giver} gives 1/2 of her share to")
+            deeds.append(f"  {written(part)} to P{first}")
+            deeds.append(f"  {rng.choice(['rest', written(1 - part)])} to P{second}")
+            gifts = {first: shares[giver] * part / 2, second: shares[giver] * (1 - part) / 2}
+        elif kind < 0.3 and shares[giver] > Fraction(1, 100):
+            deeds.append(f"1950-01-01 P{giver} sells {written('1/200')} of the whole to P{first}")
+            gifts = {first: Fraction(1, 200)}
+        else:
+            deeds.append(f"1950-01-01 P{giver} sells {written(part)} of her share to P{first}")
+            gifts = {first: shares[giver] * part}
+        for receiver, amount in gifts.items():
+            shares[giver] -= amount
+            shares[receiver] += amount
+    return deeds, shares
+
+
 def listed(lines):
     return ", ".join(map(str, lines))
 
 
 deeds, shares = regular_sales()
 _, correct_seconds = run(deeds + roll(shares))
-limit = 1.5 * correct_seconds
 
 # The forty lines don't total one, but two of them are spare.
-assert check_wrong_roll(deeds, shares, 0, Fraction(9, 10), limit) == (
-    f"  line 431: This contradicts lines {listed([*range(392, 428), 430])}. "
-    f"Nothing is filled in from lines {listed(range(392, 432))}.")
+report = check_wrong_roll(deeds, shares, 0, Fraction(9, 10), 1.5 * correct_seconds)
+assert report.split("\n\nOWNERS ON 2000-01-01\n") == [
+    f"FLAGGED\n  line 431: This contradicts lines {listed([*range(392, 428), 430])}. "
+    f"Nothing is filled in from lines {listed(range(392, 432))}.",
+    run(deeds)[0].split("OWNERS ON 1950-01-01\n")[1]]
+
+# No smaller file takes longer, whichever line is wrong.
+for seed in range(8):
+    rng = random.Random(seed)
+    deeds, shares = drawn_deeds(rng)
+    check_wrong_roll(deeds, shares, rng.randrange(40), Fraction(rng.choice([5, 9, 11]), 10), correct_seconds)
