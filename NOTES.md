@@ -72,6 +72,8 @@ None.
 - Where documents contradict each other about an unknown, none wins. The conflict is flagged, and
   every line that shares an unknown with them, directly or through other lines, goes unused.
   Unrelated fractions are still filled in.
+- A conflict blames lines that can't all be true, and none is spare: without any one of them, the
+  program finds no conflict among the rest.
 - A conflict is flagged on the last of its lines, even if that's a void deed's, or is after the day
   asked for. If it's a branch's, the whole deed counts as flagged.
 - The illegible fractions of a void or cut transfer are still listed, and can still be filled in.

@@ -246,8 +246,8 @@ The proofs are about runs that finish, and don't rule out a crash or a very long
 say that any reading is allowed. If none is, the rules about allowed readings promise nothing.
 
 Checked on every call: that reducing a fraction leaves no remainder, that everyone with a share has
-a name, that an `amount(LINE)` comes after its factors, and that the search for a range ends at a
-bound.
+a name, that an `amount(LINE)` comes after its factors, that the search for a range ends at a bound,
+and that the lines picked for a conflict fail the proved solver, which is why they can't all be true.
 
 Only tested:
 - Reading the deeds, telling which names are the same person, putting the entries in order of date,
@@ -260,8 +260,8 @@ Only tested:
   enough, and that ranges are tight.
 - That some reading fits all the statements that aren't void, flagged or set aside. So it's only
   tested that a file whose statements can't all be true never exits with 0.
-- That a statement about an unknown is used at all, and that a conflict sets aside the lines related
-  to it, and no others.
+- That a statement about an unknown is used at all, that a conflict blames no spare line, and that it
+  sets aside the lines related to it, and no others.
 - The flags on lists, on statements, on a cut that gives more and on a fraction that's filled in as
   0, and that a sound transfer gets no flag.
 - Which rulings and fractions a day's report lists, that a later transfer is in no chain and has no
@@ -283,6 +283,10 @@ against each.
 Numbers have no size limit. Two thousand legible deeds among a thousand owners take about 0.1 s.
 What takes time is many unsolved fractions of each other's shares: among forty owners, 40 of those
 took 0.4 s, 63 took 17 s, and about 80 didn't finish in 100 s.
+
+After 350 sales among forty owners, 50 of them illegible, a tax roll of all forty took 6 s, and with
+one line wrong 2 to 7 s. Finding the lines to blame is slower if one name such as `?x` is used for
+fractions of different unknown shares: with 260 sales, that took up to 16 s.
 
 The shares are worked out again for each ruling that follows a statement. Among 3,000 deeds, 100
 rulings added about 0.6 s. Each time may bring in more unsolved fractions of unknown shares. With

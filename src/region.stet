@@ -45,7 +45,7 @@ fn is_slack(unknown: Unknown) -> Bool { unknown < 0 }
 
 // Requires that the value isn't negative, and fails if no point of the region is left. The region
 // has to stay bounded, so bring in one unknown at a time, by a lower and then an upper bound that
-// are in order throughout the region.
+// are in order throughout the region. One that's only ever pushed down needs no upper bound.
 pub fn Region.restrict(edit self, value: Linear) {
   claim identical(@limits, old @limits + [value])
   claim every world: World {
@@ -72,6 +72,16 @@ pub fn Region.restrict(edit self, value: Linear) {
   }
 
   if row.known() is none { @rows[slack] = row }
+}
+
+// Returns the value at the corner that the region was last left at.
+pub fn Region.at_corner(self, value: Linear) -> Fraction {
+  var total = value.constant
+  for unknown, multiple in value.terms {
+    total = total.plus(multiple.times(@rows[unknown].constant))
+  }
+
+  total
 }
 
 // These don't change the region, but they leave it at another corner.

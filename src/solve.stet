@@ -7,6 +7,7 @@ import ./linear { Linear, Unknown, World }
 import ./puzzle { Factors, Puzzle }
 import ./ratio { Ratio }
 import ./region { Region }
+import ./scout { Scout }
 
 // `lines` can't all be true. `impossible` has any fractions that they'd put outside 0 to 1, and
 // `set_aside` all the lines that went unused because of it.
@@ -71,28 +72,44 @@ fn attempt(puzzle: Puzzle, lines: [Int]) -> Solution? {
 }
 
 // Narrows lines that contradict each other to a few that still do, and keeps them in order.
+//
+// That takes a question for each culprit at least, and an attempt can take seconds. So the scout is
+// asked first, and one attempt checks the result.
 fn find_culprits(puzzle: Puzzle, lines: [Int]) -> List<Int> {
   claim contradict(result, puzzle)
 
+  var scout = Scout(puzzle)
+  for trusts_scout in [true, false] {
+    culprits = narrow(lines, asked => match scout.search(puzzle, Set.of(asked)) {
+      :fits => false
+      :none_found if trusts_scout => true
+      else => attempt(puzzle, asked) is none
+    })
+
+    if culprits.is_empty() { panic("only a line can be wrong") }
+    if attempt(puzzle, culprits) is none { return culprits }
+  }
+
+  panic("an attempt has already failed on those lines")
+}
+
+// Returns the earliest of the lines that clash, with none to spare.
+fn narrow(lines: [Int], clash: fn([Int]) -> Bool) -> List<Int> {
   var culprits = List<Int>(), suspects = lines.size
-  while attempt(puzzle, culprits) is not none {
-    // The culprits so far contradict the first `suspects` lines, but not the first `cleared`.
-    var cleared = 0
+  loop {
+    // The culprits so far clash with the first `suspects` lines, but not with the first `cleared`.
+    // The next is often close to the last, so it steps back a little at first.
+    var cleared = -1, stride = 1
     while suspects - cleared > 1 {
-      middle = (cleared + suspects) / 2
-      if attempt(puzzle, copy lines[..middle] + copy culprits) is none {
-        suspects = middle
-      } else {
-        cleared = middle
-      }
+      middle = max((cleared + suspects) / 2, suspects - stride)
+      stride *= 2
+      if clash(copy lines[..middle] + copy culprits) { suspects = middle } else { cleared = middle }
     }
 
+    if suspects == 0 { return culprits }
     suspects = cleared
     culprits.insert(0, lines[cleared])
   }
-
-  if culprits.is_empty() { panic("only a line can be wrong") }
-  culprits
 }
 
 fn impossible_fractions(puzzle: Puzzle, lines: [Int]) -> List<(Unknown, Fraction)> {
