@@ -1,7 +1,9 @@
 # Notes
 
 ## Open questions about the spec
-None.
+- Rule 12 knows a commented-out deed only by an unindented `#` and then a real date, as the ticket
+  says. Should a mistyped date such as `# 1910-02-30` count too? For now it's an ordinary comment,
+  so that deed's list can still join the one above, as README.md warns.
 
 ## Rules that must always hold
 1. All shares, including unresolved ones, always total exactly one, on any day, whatever is ruled.
