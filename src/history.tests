@@ -160,6 +160,24 @@ test "a fraction that only later entries have isn't listed, whatever looks like 
   expect section("ILLEGIBLE", "1905-01-01", text) == []
 }
 
+test "a later amount is listed if a printed citation, name or branch spells it" {
+  (citation, heirs, is_listed) = each(
+    ("Deed 2", "Carl\n  Emil", false),
+    ("see amount(66)", "Carl\n  Emil", false),
+    ("see amount(6)", "Carl\n  Emil", true),
+    ("Deed 2", "Carl\n  Emil amount(6)", true),
+    ("Deed 2", "the heirs of amount(6):\n    Carl", true),
+  )
+  text = halves + """
+    1910-01-01 Anna sells ?x of her share to  [{citation}]
+      {heirs}
+    1920-01-01 Carl sells ?y of his share to Dora
+    1930-01-01 Bert holds 1/2 of the whole
+    """
+  rows = section("ILLEGIBLE", "1915-01-01", text)
+  expect rows.any(row => row.starts_with("line 6 amount(6) stands for")) == is_listed
+}
+
 test "a later fraction is listed if a flag uses it" {
   text = blotted + """
     1920-01-01 Bert sells ?y of his share to Dora

@@ -50,3 +50,16 @@ test "other comments don't end a list, and a whole deed can be commented out" wi
     """
   expect run(deeds) == CommandResult { stdout }
 }
+
+test "a bad line is reported before a later one below a commented-out deed" with scenarios {
+  deeds = """
+    1900-01-01 the whole belongs to
+      Anna
+      Bert
+    1905-01-01 Anna lends her share to Carl
+    # 1910-01-01 Bert leaves his share to
+      Dora
+    """
+  stderr = "shares: line 4: expected a name, and then sells, gives, leaves, conveys or holds\n"
+  expect run(deeds) == CommandResult { exit_code: 2, stderr }
+}

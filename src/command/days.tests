@@ -193,3 +193,44 @@ test "an impossible statement doesn't pass, even if it's after the day" with sce
   expect ran.exit_code == 1
     and ran.stdout.starts_with("FLAGGED\n  line 7: This contradicts line 5.")
 }
+
+test "a later fraction is listed if a flag prints it, but not if only a citation does"
+    with scenarios {
+  deeds = """
+    1900-01-01 the whole belongs to
+      Anna
+      Bert
+    1910-01-01 Anna sells ?x of her share to Carl  [Deed 1, see ?w]
+    1920-01-01 Bert sells ?y of his share to Dora
+    1921-01-01 Bert sells ?w of the whole to Emil
+    1930-01-01 Dora holds 3/4 of the whole
+    """
+  stdout = """
+    FLAGGED
+      line 7: This fits no values of the illegible fractions. ?y would have to be 3/2. Nothing is filled in from line 7.
+
+    OWNERS ON 1915-01-01
+      Anna   ?/2  = (1 - ?x)/2, between 0 and 1/2
+      Bert   1/2
+      Carl   ?/2  = ?x/2, between 0 and 1/2
+      Total  2/2
+
+    ILLEGIBLE FRACTIONS
+      line 4  ?x  is unknown, between 0 and 1
+      line 5  ?y  is unknown, between 0 and 1
+
+    CHAINS OF TITLE
+      Anna holds 1/2 - 1/2 × ?x
+        1900-01-01  line 1  Anna starts with 1/2
+        1910-01-01  line 4  Anna sells 1/2 × ?x to Carl: Anna's 1/2 × ?x  [Deed 1, see ?w]
+
+      Bert holds 1/2
+        1900-01-01  line 1  Bert starts with 1/2
+
+      Carl holds 1/2 × ?x
+        1900-01-01  line 1  Anna starts with 1/2
+        1910-01-01  line 4  Anna sells 1/2 × ?x to Carl: Anna's 1/2 × ?x  [Deed 1, see ?w]
+
+    """
+  expect run(deeds, "--on 1915-01-01") == CommandResult { exit_code: 1, stdout }
+}

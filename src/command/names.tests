@@ -123,3 +123,40 @@ test "a hyphen, a space beside a dot or a Turkish i doesn't make a second person
     """
   expect run(deeds) == CommandResult { stdout }
 }
+
+test "only the curly apostrophe sorts as a plain one does" with scenarios {
+  deeds = """
+    1900-01-01 the whole belongs to
+      O´Hara
+      O'Neil
+      O’Brien
+      Hans Weiß
+      de Vries
+    1910-01-01 HANS WEISS sells Hans Weiss´s share to o'hara
+    """
+  stdout = """
+    OWNERS ON 1910-01-01
+      de Vries  1/5
+      O’Brien   1/5
+      O'Neil    1/5
+      O´Hara    2/5
+      Total     5/5
+
+    CHAINS OF TITLE
+      de Vries holds 1/5
+        1900-01-01  line 1  de Vries starts with 1/5
+
+      O’Brien holds 1/5
+        1900-01-01  line 1  O’Brien starts with 1/5
+
+      O'Neil holds 1/5
+        1900-01-01  line 1  O'Neil starts with 1/5
+
+      O´Hara holds 2/5
+        1900-01-01  line 1  O´Hara starts with 1/5
+        1900-01-01  line 1  Hans Weiß starts with 1/5
+        1910-01-01  line 7  Hans Weiß sells 1/5 to O´Hara: Hans Weiß's 1/5
+
+    """
+  expect run(deeds) == CommandResult { stdout }
+}

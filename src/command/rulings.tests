@@ -286,3 +286,58 @@ test "a ruling that comes before its deed is refused" with scenarios {
   stderr = "shares: line 5: [Deed 2] doesn't take effect before this ruling\n"
   expect run(deeds) == CommandResult { exit_code: 2, stderr }
 }
+
+test "an amount that only a statement saw is named for the next ruling, and listed last"
+    with scenarios {
+  deeds = """
+    1900-01-01 the whole belongs to
+      Anna
+      Bert
+    1910-01-01 Anna sells ?x of her share to Carl
+    1915-01-01 Bert sells 1/4 of the whole to Carl  [Deed 2]
+    1920-01-01 Carl sells ?y of his share to Dora
+    1925-01-01 Dora holds ?z of the whole
+    1930-01-01 ruling voids [Deed 2]
+    """
+  stdout = """
+    FLAGGED
+      line 7: This couldn't be checked in full, since it depends on an illegible fraction of an unknown share.
+
+    RULINGS
+      1930-01-01  line 8  voids line 5
+
+    OWNERS ON 1930-01-01
+      Anna   ?/2  = (1 - ?x)/2, between 0 and 1/2
+      Bert   1/2
+      Carl   ?/2  = (?x - 2 × amount(6))/2, between 0 and 1/2
+      Dora   ?/2  = (2 × amount(6))/2, between 0 and 1/2
+      Total  2/2
+
+    ILLEGIBLE FRACTIONS
+      line 4  ?x                       is unknown, between 0 and 1
+      line 6  ?y                       is unknown, between 0 and 1
+      line 6  amount(6)                stands for ?y × (1/2 × ?x)
+      line 7  ?z                       is unknown, between 0 and 3/4, and equals amount(6 before line 8) by line 7
+      line 6  amount(6 before line 8)  stands for ?y × (1/4 + 1/2 × ?x)
+
+    CHAINS OF TITLE
+      Anna holds 1/2 - 1/2 × ?x
+        1900-01-01  line 1  Anna starts with 1/2
+        1910-01-01  line 4  Anna sells 1/2 × ?x to Carl: Anna's 1/2 × ?x
+
+      Bert holds 1/2
+        1900-01-01  line 1  Bert starts with 1/2
+
+      Carl holds 1/2 × ?x - amount(6)
+        1900-01-01  line 1  Anna starts with 1/2
+        1910-01-01  line 4  Anna sells 1/2 × ?x to Carl: Anna's 1/2 × ?x
+        1920-01-01  line 6  Carl sells amount(6) to Dora: Carl's (1/2 × ?x) × ?y
+
+      Dora holds amount(6)
+        1900-01-01  line 1  Anna starts with 1/2
+        1910-01-01  line 4  Anna sells 1/2 × ?x to Carl: Anna's 1/2 × ?x
+        1920-01-01  line 6  Carl sells amount(6) to Dora: Carl's (1/2 × ?x) × ?y
+
+    """
+  expect run(deeds) == CommandResult { exit_code: 1, stdout }
+}

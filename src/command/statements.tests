@@ -1,4 +1,4 @@
-// Statements that name a stranger, or can't be checked in full.
+// Statements that name a stranger, can't be checked in full, or conflict.
 import server/scenarios { CommandResult }
 import ./tool { run }
 
@@ -229,4 +229,52 @@ test "a statement is checked in full once a later one solves its product" with s
 
     """
   expect run(deeds) == CommandResult { stdout }
+}
+
+test "a conflict sets aside the related statements, and no others" with scenarios {
+  deeds = """
+    1900-01-01 the whole belongs to
+      Anna
+      Bert
+    1910-01-01 Anna sells ?x of her share to Carl
+    1911-01-01 Bert sells ?y of his share to Dora
+    1920-01-01 Carl holds 1/8 of the whole
+    1921-01-01 Anna holds 3/8 of the whole
+    1922-01-01 Dora holds 1/6 of the whole
+    1923-01-01 Carl holds 1/4 of the whole
+    """
+  stdout = """
+    FLAGGED
+      line 9: This contradicts line 6. Nothing is filled in from lines 6, 7, 9.
+
+    OWNERS ON 1923-01-01
+      Anna   ?/6  = (3 - 3 × ?x)/6, between 0 and 1/2
+      Bert   2/6  = 1/3
+      Carl   ?/6  = (3 × ?x)/6, between 0 and 1/2
+      Dora   1/6
+      Total  6/6
+
+    ILLEGIBLE FRACTIONS
+      line 4  ?x  is unknown, between 0 and 1
+      line 5  ?y  is 1/3, forced by line 8
+
+    CHAINS OF TITLE
+      Anna holds 1/2 - 1/2 × ?x
+        1900-01-01  line 1  Anna starts with 1/2
+        1910-01-01  line 4  Anna sells 1/2 × ?x to Carl: Anna's 1/2 × ?x
+
+      Bert holds 1/3
+        1900-01-01  line 1  Bert starts with 1/2
+        1911-01-01  line 5  Bert sells 1/6 to Dora: Bert's 1/2 × 1/3
+
+      Carl holds 1/2 × ?x
+        1900-01-01  line 1  Anna starts with 1/2
+        1910-01-01  line 4  Anna sells 1/2 × ?x to Carl: Anna's 1/2 × ?x
+
+      Dora holds 1/6
+        1900-01-01  line 1  Bert starts with 1/2
+        1911-01-01  line 5  Bert sells 1/6 to Dora: Bert's 1/2 × 1/3
+
+    """
+  expect run(deeds) == CommandResult { exit_code: 1, stdout }
 }
