@@ -1,7 +1,8 @@
 // The program finds a chain backward from its owner. This model hands titles forward from the
 // opening, as people do with the papers.
 import ./fraction { Fraction }
-import ./stories { Deed, Length, Played, Story, names, section }
+import ./helpers { rows_under }
+import ./stories { Deed, Length, Played, Story, names }
 
 // Returns the positions of the deeds and gifts in the owner's chain.
 fn plain_chain(owner: Int, deeds: [Deed], flagged: Set<Int>) -> List<(Int, Int)> {
@@ -86,7 +87,7 @@ test "the printed chains are the plain model's, and their arithmetic holds" (
     }
   }
 
-  expect section("CHAINS OF TITLE", found).map(row => without_working(row)) == expected
+  expect rows_under("CHAINS OF TITLE", found).map(row => without_working(row)) == expected
 }
 
 test "each owner is printed with their share, and the flagged deeds that it rests on" (
@@ -102,7 +103,7 @@ test "each owner is printed with their share, and the flagged deeds that it rest
   )
   found = story.examined()
   played = story.play(stories.filled_in(found) else return)
-  rows = section("OWNERS ON", found)
+  rows = rows_under("OWNERS ON", found)
   present = owners_by_name(played)
   expect rows.size == present.size + 1
   denominator = found.owners.denominator

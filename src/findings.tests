@@ -3,7 +3,7 @@
 import big { Integer }
 import random
 import ./fraction { Fraction }
-import ./parse
+import ./helpers { evaluate, is_within, rows_under, unknowns_in }
 import ./report
 import ./stories
 
@@ -90,36 +90,10 @@ fn model_of(events: [Event], blots: Bool) -> Model {
   model
 }
 
-fn Model.examined(self) -> Findings { examine(parse.parse(@lines.join("\n"))) }
+fn Model.examined(self) -> Findings { helpers.examined(@lines.join("\n")) }
 
 fn exact(top: i128, bottom: i128) -> Fraction {
   Fraction.of(Integer.from_i128(top), Integer.from_i128(bottom))
-}
-
-fn evaluate(sum: Linear, values: [Fraction]) -> Fraction {
-  var total = sum.constant
-  for unknown, multiple in sum.terms { total = total.plus(multiple.times(values[unknown])) }
-  total
-}
-
-// Returns what each unknown really is.
-fn Model.truth(self, found: Findings) -> List<Fraction> {
-  var values = List<Fraction>()
-  for origin in found.history.puzzle.origins {
-    values.push(
-      if origin.factors is some(factors) {
-        evaluate(factors.fraction, values).times(evaluate(factors.base, values))
-      } else {
-        exact(@blotted[origin.name], 12)
-      }
-    )
-  }
-
-  values
-}
-
-fn is_within(value: Fraction, range: Range) -> Bool {
-  not range.low.exceeds(value) and not value.exceeds(range.high)
 }
 
 test "the printed shares are the model's, over the least common denominator" (events: Events) {
@@ -146,7 +120,7 @@ test "the printed shares are the model's, over the least common denominator" (ev
 test "nothing that's said of a blotted history is false" (events: Events) {
   model = model_of(events, blots: true)
   found = model.examined()
-  truth = model.truth(found)
+  truth = unknowns_in(found, name => exact(model.blotted[name], 12))
   for unknown, outcome in found.unknowns {
     expect evaluate(outcome.derived.value, truth) == truth[unknown]
     expect is_within(truth[unknown], outcome.range)
@@ -296,7 +270,7 @@ test "just the statements that depend on an unsolved product are flagged as unch
     }
   }
 
-  rows = stories.section("FLAGGED", found).filter(row => row.contains("checked in full"))
+  rows = rows_under("FLAGGED", found).filter(row => row.contains("checked in full"))
   expect rows.filter_map(row => row.cut(':').0.trim_prefix("line ").to_int())
     == expected.keys().sorted()
 }

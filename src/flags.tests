@@ -1,5 +1,6 @@
 import ./findings { Findings }
-import ./stories { Length, Played, Story, labels, names, section }
+import ./helpers { rows_under }
+import ./stories { Length, Played, Story, labels, names }
 
 // The flags that NOTES.md asks for, when every fraction is known.
 fn plain_flags(played: Played, values: [Fraction]) -> List<Text> {
@@ -76,7 +77,7 @@ test "once every fraction is known, the flags are just the plain model's" (
 
 // Returns the flags that the report's own list of fractions calls for, whatever is still unknown.
 fn expected_zeros(story: Story, found: Findings) -> List<Text> {
-  fractions = section("ILLEGIBLE", found)
+  fractions = rows_under("ILLEGIBLE", found)
   story.play(story.truth).deeds
     .flat_map(deed => deed.blots)
     .filter(((_, label)) => fractions.any(row => row.contains(" {labels[label]} is 0, ")))
@@ -96,7 +97,7 @@ test "just the lines carried with a fraction filled in as 0 say so, after their 
     has_day: each(false, true),
   )
   found = story.examined()
-  rows = section("FLAGGED", found)
+  rows = rows_under("FLAGGED", found)
   expect rows.filter(row => row.contains("can only be 0")) == expected_zeros(story, found)
   for at, row in rows {
     if not row.contains("can only be 0") { continue }
@@ -125,7 +126,7 @@ test "a 0 is flagged in a cut deed's list, but not in its portion, or a void or 
     ("1920-01-01 ruling cuts [Deed] to 0 of her share", "1930-01-01", "3 6 7"),
   )
   found = Story { lines: [lines, ruling], papers: [], truth: [], day }.examined()
-  expect section("FLAGGED", found)
+  expect rows_under("FLAGGED", found)
     == flagged.words().map(line => "line {line}: ?x can only be 0, so this gives nothing.")
 }
 
@@ -141,7 +142,7 @@ test "flags are in order of line, and each marks the entry that it's in" (
 
 test "every flag is printed, with a transfer's own amounts" (seed: u64, length: Length) {
   found = stories.story(seed, length, label_count: each(0, 3)).examined()
-  rows = section("FLAGGED", found)
+  rows = rows_under("FLAGGED", found)
   expect rows.size == found.flags.size
   for at, flag in found.flags {
     expect rows[at].starts_with("line {flag.line}: ")
@@ -156,7 +157,7 @@ test "every flag is printed, with a transfer's own amounts" (seed: u64, length: 
 
 // Returns what's said of each illegible fraction, without the line that first has it.
 fn fractions_said(story: Story) -> List<Text> {
-  section("ILLEGIBLE", story.examined()).map(row => row.words().list()[2..].join(" ")).sorted()
+  rows_under("ILLEGIBLE", story.examined()).map(row => row.words().list()[2..].join(" ")).sorted()
 }
 
 // The statement comes at any date, so it may be the first to have a fraction that a deed has too.
@@ -184,10 +185,12 @@ test "a statement that names a stranger changes nothing but its own flag" (
   var added = copy story
   added.lines[line - 1] = "{year}-01-01 {statement}"
   (before, after) = (story.examined(), added.examined())
-  flags = section("FLAGGED", before)
+  flags = rows_under("FLAGGED", before)
     + ["line {line}: No deed names {stranger}, so this statement isn't used."]
-  expect section("FLAGGED", after).sorted() == flags.sorted()
-  for heading in ["OWNERS", "CHAINS"] { expect section(heading, after) == section(heading, before) }
+  expect rows_under("FLAGGED", after).sorted() == flags.sorted()
+  for heading in ["OWNERS", "CHAINS"] {
+    expect rows_under(heading, after) == rows_under(heading, before)
+  }
 
   var fractions = fractions_said(story)
   if statement.contains(label) and not story.lines.any(text => text.contains(label)) {

@@ -1,25 +1,11 @@
 // Reports on a given day.
-import ./findings
-import ./parse
+import ./helpers { halves, rows_under, section }
 import ./report
 import ./stories { Length, labels }
 
-// Returns the lines under one of the day's headings, with each run of spaces made one.
-fn section(heading: Str, day: Str, text: Str) -> List<Text> {
-  date = time.Date.parse(day) else panic("a date")
-  stories.section(heading, findings.examine(parse.parse(text), date))
-}
-
-// Lines 1 and 2. Anna and Bert each hold a half.
-const halves = """
-  1900-01-01 the whole belongs to Anna
-  1901-01-01 Anna sells 1/2 of the whole to Bert  [Deed 1]
-
-  """
-
 test "a day's own transfers count, and the heading has the day asked for" {
   for (day, rows) in [("1900-01-01", 2), ("1900-12-31", 2), ("1901-01-01", 3), ("9999-12-31", 3)] {
-    expect section("OWNERS ON {day}", day, halves).size == rows
+    expect section("OWNERS ON {day}", halves, day).size == rows
   }
 }
 
@@ -31,9 +17,9 @@ test "a later transfer moves nothing, and has no flag about its size or its list
       2/3 to Emil
       2/3 to Fritz
     """
-  expect section("FLAGGED", "1930-01-01", text).size == 4
+  expect section("FLAGGED", text, day: "1930-01-01").size == 4
   for heading in ["FLAGGED", "OWNERS", "CHAINS"] {
-    expect section(heading, "1919-12-31", text) == section(heading, "1919-12-31", halves)
+    expect section(heading, text, day: "1919-12-31") == section(heading, halves, day: "1919-12-31")
   }
 }
 
@@ -46,9 +32,9 @@ test "a later statement fills in a fraction, by the register as it stood on its 
     1930-01-01 ruling voids [Deed 1]
     1940-01-01 Dora holds 1/6 of the whole
     """
-  expect section("FLAGGED", "1915-01-01", text) == []
-  expect section("ILLEGIBLE", "1915-01-01", text) == ["line 3 ?x is 1/3, forced by line 6"]
-  expect section("OWNERS", "1915-01-01", text)
+  expect section("FLAGGED", text, day: "1915-01-01") == []
+  expect section("ILLEGIBLE", text, day: "1915-01-01") == ["line 3 ?x is 1/3, forced by line 6"]
+  expect section("OWNERS", text, day: "1915-01-01")
     == ["Anna 2/6 = 1/3", "Bert 3/6 = 1/2", "Carl 1/6", "Total 6/6"]
 }
 
@@ -59,8 +45,8 @@ test "a later deed's people count as named, and its lists still add up" {
       3/4 to Dora
       ?x to Emil
     """
-  expect section("FLAGGED", "1915-01-01", text) == []
-  expect section("ILLEGIBLE", "1915-01-01", text) == ["line 3 ?x is 1/4, forced by line 5"]
+  expect section("FLAGGED", text, day: "1915-01-01") == []
+  expect section("ILLEGIBLE", text, day: "1915-01-01") == ["line 3 ?x is 1/4, forced by line 5"]
 }
 
 test "a statement is flagged once, whatever the day" {
@@ -71,7 +57,7 @@ test "a statement is flagged once, whatever the day" {
     1940-01-01 Bert holds 1/2 of the whole
     """
   day = each("1905-01-01", "1920-01-01", "1925-01-01", "1935-01-01", "1940-01-01")
-  expect section("FLAGGED", day, text) == [
+  expect section("FLAGGED", text, day) == [
     "line 4: Bert is said to hold 1/3, but the transfers give 1/2.",
     "line 5: No deed names Karl, so this statement isn't used.",
     "line 7: Bert is said to hold 1/2, but the transfers give 0.",
@@ -85,9 +71,9 @@ test "a conflict with a later deed's list is flagged, and nothing is filled in f
       3/4 to Dora
       ?x to Emil
     """
-  expect section("FLAGGED", "1915-01-01", text)
+  expect section("FLAGGED", text, day: "1915-01-01")
     == ["line 5: This contradicts line 4. Nothing is filled in from lines 4, 5."]
-  expect section("ILLEGIBLE", "1915-01-01", text) == ["line 3 ?x is unknown, between 0 and 1"]
+  expect section("ILLEGIBLE", text, day: "1915-01-01") == ["line 3 ?x is unknown, between 0 and 1"]
 }
 
 test "a line's amount on the day is told apart from what a later ruling makes it" {
@@ -97,7 +83,7 @@ test "a line's amount on the day is told apart from what a later ruling makes it
     1930-01-01 ruling voids [Deed 1]
     1940-01-01 Dora holds 1/4 of the whole
     """
-  expect section("ILLEGIBLE", "1926-01-01", text)[2..] == [
+  expect section("ILLEGIBLE", text, day: "1926-01-01")[2..] == [
     "line 4 amount(4) stands for ?y × (1/2 × ?x)",
     "line 5 ?z is unknown, between 0 and 1/4, and equals 1/4 - amount(4 after line 6) by line 7",
     "line 4 amount(4 after line 6) stands for ?y × ?x",
@@ -112,20 +98,21 @@ test "a ruling on a deed is in force until the day that it's overturned" {
     """
   order = "1910-01-01 line 3 voids line 2 [Order]"
   appeal = "1920-01-01 line 4 voids line 3 [Appeal]"
-  expect section("RULINGS", "1909-12-31", text) == []
-  expect section("OWNERS", "1909-12-31", text) == ["Anna 1/2", "Bert 1/2", "Total 2/2"]
-  expect section("RULINGS", "1919-12-31", text) == [order]
-  expect section("OWNERS", "1919-12-31", text) == ["Anna 1/1 = 1", "Total 1/1"]
-  expect section("RULINGS", "1920-01-01", text) == ["{order} NOT IN FORCE", appeal]
-  expect section("OWNERS", "1920-01-01", text) == ["Anna 1/2", "Bert 1/2", "Total 2/2"]
+  expect section("RULINGS", text, day: "1909-12-31") == []
+  expect section("OWNERS", text, day: "1909-12-31") == ["Anna 1/2", "Bert 1/2", "Total 2/2"]
+  expect section("RULINGS", text, day: "1919-12-31") == [order]
+  expect section("OWNERS", text, day: "1919-12-31") == ["Anna 1/1 = 1", "Total 1/1"]
+  expect section("RULINGS", text, day: "1920-01-01") == ["{order} NOT IN FORCE", appeal]
+  expect section("OWNERS", text, day: "1920-01-01") == ["Anna 1/2", "Bert 1/2", "Total 2/2"]
 }
 
 test "a cut is carried, marked and flagged only from its own day" {
   text = "{halves}1910-01-01 ruling cuts [Deed 1] to 3/4 of the whole"
-  expect section("FLAGGED", "1909-12-31", text) == []
-  expect section("CHAINS", "1909-12-31", text) == section("CHAINS", "1909-12-31", halves)
-  expect section("RULINGS", "1910-01-01", text) == ["1910-01-01 line 3 cuts line 2 from 1/2 to 3/4"]
-  expect section("FLAGGED", "1910-01-01", text).size == 1
+  expect section("FLAGGED", text, day: "1909-12-31") == []
+  expect section("CHAINS", text, day: "1909-12-31") == section("CHAINS", halves, day: "1909-12-31")
+  expect section("RULINGS", text, day: "1910-01-01")
+    == ["1910-01-01 line 3 cuts line 2 from 1/2 to 3/4"]
+  expect section("FLAGGED", text, day: "1910-01-01").size == 1
 }
 
 test "a later ruling that bears on a statement counts, and is listed" {
@@ -138,9 +125,9 @@ test "a later ruling that bears on a statement counts, and is listed" {
     1933-01-01 ruling voids [Order]
     """
   day = each("1915-01-01", "1931-01-01")
-  expect section("FLAGGED", day, text) == []
-  expect section("ILLEGIBLE", day, text) == ["line 3 ?x is 1/4, forced by line 5"]
-  expect section("RULINGS", day, text) == [
+  expect section("FLAGGED", text, day) == []
+  expect section("ILLEGIBLE", text, day) == ["line 3 ?x is 1/4, forced by line 5"]
+  expect section("RULINGS", text, day) == [
     "1930-01-01 line 6 voids line 4",
     "1931-01-01 line 7 voids line 5 [Order] NOT IN FORCE",
     "1933-01-01 line 9 voids line 7",
@@ -156,8 +143,8 @@ test "a fraction that only later entries have isn't listed, whatever looks like 
       Fritz
     1922-01-01 Bert holds ?z of the whole
     """
-  expect section("ILLEGIBLE", "1915-01-01", text) == ["line 3 ?xy is unknown, between 0 and 1"]
-  expect section("ILLEGIBLE", "1905-01-01", text) == []
+  expect section("ILLEGIBLE", text, day: "1915-01-01") == ["line 3 ?xy is unknown, between 0 and 1"]
+  expect section("ILLEGIBLE", text, day: "1905-01-01") == []
 }
 
 test "a later amount is listed if a printed citation, name or branch spells it" {
@@ -174,7 +161,7 @@ test "a later amount is listed if a printed citation, name or branch spells it" 
     1920-01-01 Carl sells ?y of his share to Dora
     1930-01-01 Bert holds 1/2 of the whole
     """
-  rows = section("ILLEGIBLE", "1915-01-01", text)
+  rows = section("ILLEGIBLE", text, day: "1915-01-01")
   expect rows.any(row => row.starts_with("line 6 amount(6) stands for")) == is_listed
 }
 
@@ -184,8 +171,8 @@ test "a later fraction is listed if a flag uses it" {
     1921-01-01 Bert sells ?z of the whole to Emil
     1930-01-01 Dora holds 3/4 of the whole
     """
-  expect section("FLAGGED", "1915-01-01", text)[0].contains("?y would have to be 3/2.")
-  expect section("ILLEGIBLE", "1915-01-01", text)
+  expect section("FLAGGED", text, day: "1915-01-01")[0].contains("?y would have to be 3/2.")
+  expect section("ILLEGIBLE", text, day: "1915-01-01")
     == ["line 3 ?x is unknown, between 0 and 1", "line 4 ?y is unknown, between 0 and 1"]
 }
 
@@ -196,7 +183,7 @@ test "a later fraction is listed if the row of one of the day's uses it" {
       ?y to Dora
       ?x to Emil
     """
-  expect section("ILLEGIBLE", "1915-01-01", text) == [
+  expect section("ILLEGIBLE", text, day: "1915-01-01") == [
     "line 3 ?x is unknown, between 0 and 1, and equals 1 - ?y by line 4",
     "line 5 ?y is unknown, between 0 and 1",
   ]
@@ -211,8 +198,8 @@ test "a later amount that a flag uses is listed, and so are its factors" {
     1924-01-01 Fritz sells 1/2 of his share to Hans
     1930-01-01 Hans holds 1/1 of Fritz's share
     """
-  expect section("FLAGGED", "1915-01-01", text)[0].contains("amount(4)")
-  expect section("ILLEGIBLE", "1915-01-01", text) == [
+  expect section("FLAGGED", text, day: "1915-01-01")[0].contains("amount(4)")
+  expect section("ILLEGIBLE", text, day: "1915-01-01") == [
     "line 3 ?x is unknown, between 0 and 1",
     "line 4 ?y is unknown, between 0 and 1",
     "line 4 amount(4) stands for ?y × (1/2 × ?x)",
@@ -255,7 +242,7 @@ test "a fraction is listed just if an entry so far has it, or the report uses it
 ) {
   story = stories.story(seed, length, label_count: 3, has_rulings: each(false, true), has_day: true)
   found = story.examined()
-  rows = stories.section("ILLEGIBLE", found)
+  rows = rows_under("ILLEGIBLE", found)
   text = report.write(found)
   for label in labels {
     listed = rows.count(row => row.words().list()[2] == label)
@@ -275,7 +262,7 @@ test "the stories have later lines that force a fraction, are flagged, and rule 
     )
     flagged += found.flags.count(flag => story.is_later(flag.line))
     day = story.day else panic("a day")
-    rulings_listed += stories.section("RULINGS", found).count(row => row[..10] > day)
+    rulings_listed += rows_under("RULINGS", found).count(row => row[..10] > day)
   }
 
   expect [forcing, flagged, rulings_listed].all(count => count >= 5)

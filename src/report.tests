@@ -1,17 +1,4 @@
-import ./parse
-
-// Returns the lines under one of the report's headings, with each run of spaces made one.
-fn section(heading: Str, entries: Str) -> List<Text> {
-  lines = write(findings.examine(parse.parse(entries))).lines().map(line => "{line}")
-  start = lines.find_where(line => line.starts_with(heading)) else return []
-  var found = List<Text>()
-  for line in lines[start + 1..] {
-    if not line.is_empty() and not line.starts_with(" ") { break }
-    if not line.is_empty() { found.push(line.words().list().join(" ")) }
-  }
-
-  found
-}
+import ./helpers { halves, section }
 
 // Returns the links of one owner's chain, without their dates.
 fn chain_of(owner: Str, entries: Str) -> List<Text> {
@@ -21,10 +8,6 @@ fn chain_of(owner: Str, entries: Str) -> List<Text> {
   size = links.find_where(line => not line[0].is_digit()) else links.size
   links[..size].map(link => "{link[11..]}")
 }
-
-// Lines 1 and 2. Anna and Bert each hold a half.
-const halves =
-  "1900-01-01 the whole belongs to Anna\n1901-01-01 Anna sells 1/2 of the whole to Bert\n"
 
 test "a transfer of exactly the giver's holding isn't flagged" {
   entries = "{halves}1910-01-01 Anna sells 1/2 of the whole to Carl"
@@ -180,7 +163,7 @@ test "a chain of title goes back through every source, and shows its arithmetic"
     """
   expect chain_of("Emil", entries) == [
     "line 1 Anna starts with 1",
-    "line 2 Anna sells 1/2 to Bert",
+    "line 2 Anna sells 1/2 to Bert [Deed 1]",
     "line 3 Anna leaves 1/12 to Emil: Anna's 1/2 × 1/2 (Dora's children) × 1/3 [Will of Anna]",
     "line 8 Bert sells 1/8 to Emil",
   ]

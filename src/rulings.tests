@@ -1,18 +1,7 @@
 import ./findings { Findings }
+import ./helpers { halves, rows_under, section }
 import ./parse
 import ./stories { Length, labels }
-
-// Returns the lines under one of the report's headings, with each run of spaces made one.
-fn section(heading: Str, text: Str) -> List<Text> {
-  stories.section(heading, findings.examine(parse.parse(text)))
-}
-
-// Lines 1 and 2. Anna and Bert each hold a half.
-const halves = """
-  1900-01-01 the whole belongs to Anna
-  1901-01-01 Anna sells 1/2 of the whole to Bert  [Deed 1]
-
-  """
 
 test "a void statement is never flagged" {
   statement = each("Bert holds 1/3 of the whole", "Karl holds nothing")
@@ -241,7 +230,7 @@ test "the printed rulings are the plain model's" (seed: u64, length: Length) {
     expected.push(row)
   }
 
-  expect stories.section("RULINGS", found) == expected
+  expect rows_under("RULINGS", found) == expected
 }
 
 // This keeps a change to the stories from leaving the other tests with nothing to check.
@@ -252,7 +241,7 @@ test "the stories have cuts, appeals and products of the shares before a ruling"
     found = story.examined()
     cuts += found.history.steps.count(step => step.cut_by is not none)
     enlarged += found.flags.count(flag => flag.problem is :enlarged(_))
-    overruled += stories.section("RULINGS", found).count(row => row.ends_with("NOT IN FORCE"))
+    overruled += rows_under("RULINGS", found).count(row => row.ends_with("NOT IN FORCE"))
     past_products += found.history.puzzle.origins.count(origin => origin.name.contains("before"))
   }
 
@@ -261,7 +250,7 @@ test "the stories have cuts, appeals and products of the shares before a ruling"
 
 // Returns each illegible fraction's range, and the lines cited if it's forced.
 fn fractions_said(found: Findings) -> List<Text> {
-  rows = stories.section("ILLEGIBLE", found).filter(row => labels.has(row.words().list()[2]))
+  rows = rows_under("ILLEGIBLE", found).filter(row => labels.has(row.words().list()[2]))
   rows.map(row => "{row.cut_text(", and equals").0}")
 }
 

@@ -4,6 +4,7 @@
 import random
 import ./findings { Findings }
 import ./flags { Flag }
+import ./helpers { evaluate, is_within, rows_under, unknowns_in }
 import ./history
 import ./parse
 import ./region { Range }
@@ -16,32 +17,6 @@ fn readings(label_count: Int) -> List<List<Fraction>> {
   }
 
   all
-}
-
-fn evaluate(sum: Linear, values: [Fraction]) -> Fraction {
-  var total = sum.constant
-  for unknown, multiple in sum.terms { total = total.plus(multiple.times(values[unknown])) }
-  total
-}
-
-// Returns what each unknown is in a reading.
-fn unknowns_in(reading: [Fraction], found: Findings) -> List<Fraction> {
-  var values = List<Fraction>()
-  for origin in found.history.puzzle.origins {
-    values.push(
-      if origin.factors is some(factors) {
-        evaluate(factors.fraction, values).times(evaluate(factors.base, values))
-      } else {
-        reading[labels.find(origin.name) else panic("a label")]
-      }
-    )
-  }
-
-  values
-}
-
-fn is_within(value: Fraction, range: Range) -> Bool {
-  not range.low.exceeds(value) and not value.exceeds(range.high)
 }
 
 fn check_blame(found: Findings, played: Played) {
@@ -149,7 +124,7 @@ fn check_readings(story: Story, label_count: Int) {
   found = story.examined()
   for reading in readings(label_count) {
     played = story.play(reading)
-    values = unknowns_in(reading, found)
+    values = unknowns_in(found, name => reading[labels.find(name) else panic("a label")])
     check_blame(found, played)
     check_citations(found, played, values)
     if played.false_lines.all(line => is_excused(line, found.flags)) {
@@ -183,7 +158,7 @@ test "the report prints a value for just the fractions that are forced" (
   length: Length,
 ) {
   found = stories.story(seed, length, label_count: 3).examined()
-  rows = stories.section("ILLEGIBLE FRACTIONS", found)
+  rows = rows_under("ILLEGIBLE FRACTIONS", found)
   for unknown, origin in found.history.puzzle.origins {
     if origin.factors is not none { continue }
     outcome = found.unknowns[unknown]

@@ -2,11 +2,9 @@
 // fractions. It's written from README.md and NOTES.md, and shares only fractions with the program,
 // which sees just the text.
 import random
-import time
 import ./findings { Findings }
 import ./fraction { Fraction }
-import ./parse
-import ./report
+import ./helpers
 
 pub const names: List<Text> = ["(unassigned)", "Anna", "Bert", "Carl", "Dora", "Emil"]
 pub const labels: List<Text> = ["?x", "?y", "?z"]
@@ -56,10 +54,7 @@ fn ruling_on(line: Int, papers: [Paper]) -> Paper? {
 // is the one that the notary asks about.
 pub data Story { lines: List<Text>, papers: List<Paper>, truth: List<Fraction>, day: Text? = none }
 
-pub fn Story.examined(self) -> Findings {
-  day = @day.map(text => time.Date.parse(text) else panic("a date"))
-  findings.examine(parse.parse(@lines.join("\n")), day)
-}
+pub fn Story.examined(self) -> Findings { helpers.examined(@lines.join("\n"), @day) }
 
 pub fn Story.is_later(self, line: Int) -> Bool {
   @day is some(day) and @lines[dated_line(line) - 1][..10] > day
@@ -386,16 +381,6 @@ pub fn filled_in(found: Findings) -> List<Fraction>? {
   }
 
   values
-}
-
-// Returns the lines under one of the report's headings, with each run of spaces made one.
-pub fn section(heading: Str, found: Findings) -> List<Text> {
-  text = report.write(found)
-  all = text.lines().filter(line => not line.is_empty())
-  start = all.find_where(line => line.starts_with(heading)) else return []
-  lines = all[start + 1..]
-  size = lines.find_where(line => not line.starts_with(" ")) else lines.size
-  lines[..size].map(line => line.words().list().join(" "))
 }
 
 // Returns the citation of the paper on this line, as it ends a row of the report.
