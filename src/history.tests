@@ -225,7 +225,7 @@ test "a day's report is that of the file without its later transfers and their r
   day = copy story.day else panic("a day")
   story.lines = cut_short.lines
   for paper in cut_short.papers[1..] {
-    if paper.heirs.is_empty() or cut_short.citation(paper.line).is_empty() { continue }
+    if paper.act is not :transfer(_) or cut_short.citation(paper.line).is_empty() { continue }
     story.lines.push("1950-01-01 ruling cuts [{paper.line}] to 1/7 of the whole")
   }
 

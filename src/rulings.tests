@@ -214,11 +214,11 @@ test "the printed rulings are the plain model's" (seed: u64, length: Length) {
   played = story.play(stories.filled_in(found) else return)
   var expected = List<Text>()
   for at, paper in story.papers {
-    order = paper.order else continue
+    :ruling(order) = paper.act else continue
     papers = if story.bears_on_transfer(paper.line) { story.so_far().papers } else { story.papers }
     if at >= papers.size { continue }
     var row = "{story.lines[paper.line - 1][..10]} line {paper.line} "
-    row.add("{if order.cuts { "cuts" } else { "voids" }} line {order.on}")
+    row.add("{if order.cut is none { "voids" } else { "cuts" }} line {order.on}")
     for deed in played.deeds {
       if deed.cut is some((line, written)) and line == paper.line {
         row.add(" from {written} to {deed.named}")
@@ -271,7 +271,7 @@ test "a ruling on a transfer changes nothing that the earlier statements say" (
 ) {
   set_time_limit(120s)
   var story = stories.story(seed, length, label_count: each(1, 3), has_rulings: each(false, true))
-  transfers = story.papers[1..].filter(paper => not paper.heirs.is_empty())
+  transfers = story.papers[1..].filter(paper => paper.act is :transfer(_))
   if transfers.is_empty() { return }
   line = transfers[Int(choice) % transfers.size].line
   if story.citation(line).is_empty() { story.lines[line - 1].add(" [{line}]") }

@@ -19,24 +19,23 @@ pub type Length = Int where 0 <= it <= 8
 pub type Number = legible(Fraction) | illegible(Int)
 pub data Heir { line: Int, fraction: Number?, person: Int, branch: List<Heir> }
 
-// With no heirs, it's a statement of what `person` holds, unless it's a ruling.
-pub data Paper {
-  line: Int,
-  person: Int,
-  fraction: Number,
-  share_of: Int?,
-  heirs: List<Heir>,
-  order: Order? = none,
-}
+// `share_of` is none for a fraction of the whole.
+pub data Portion { fraction: Number, share_of: Int? }
 
-// A ruling on the paper at line `on`. A cut is to the ruling's own `fraction` and `share_of`.
-pub data Order { on: Int, cuts: Bool }
+pub data Paper { line: Int, act: Act }
+pub type Act = transfer(Transfer) | statement(holder: Int, portion: Portion) | ruling(Order)
+pub data Transfer { giver: Int, portion: Portion, heirs: List<Heir> }
+
+// A ruling on the paper at line `on`. With no `cut`, it voids that paper.
+pub data Order { on: Int, cut: Portion? }
+
+fn Paper.rules_on(self, line: Int) -> Bool { @act is :ruling(order) and order.on == line }
 
 pub fn is_in_force(at: Int, papers: [Paper]) -> Bool {
-  order = papers[at].order else return false
+  :ruling(order) = papers[at].act else return false
   for later in at + 1..papers.size {
-    on = papers[later].order?.on else continue
-    if (on == papers[at].line or on == order.on) and is_in_force(later, papers) { return false }
+    is_rival = papers[later].rules_on(papers[at].line) or papers[later].rules_on(order.on)
+    if is_rival and is_in_force(later, papers) { return false }
   }
 
   true
@@ -44,7 +43,7 @@ pub fn is_in_force(at: Int, papers: [Paper]) -> Bool {
 
 fn ruling_on(line: Int, papers: [Paper]) -> Paper? {
   for at, paper in papers {
-    if paper.order?.on == line and is_in_force(at, papers) { return paper }
+    if paper.rules_on(line) and is_in_force(at, papers) { return paper }
   }
 
   none
@@ -71,7 +70,11 @@ pub fn Story.so_far(self) -> Story {
 
 pub fn Story.bears_on_transfer(self, line: Int) -> Bool {
   paper = @papers.first_where(each => each.line == line) else panic("a paper")
-  if paper.order is some(order) { @bears_on_transfer(order.on) } else { not paper.heirs.is_empty() }
+  match paper.act {
+    :transfer(_) => true
+    :statement(_, _) => false
+    :ruling(order) => @bears_on_transfer(order.on)
+  }
 }
 
 pub fn dated_line(line: Int) -> Int { line - (line - 1) % lines_per_entry }
@@ -121,8 +124,8 @@ fn has_heir(heirs: [Heir], person: Int) -> Bool {
 
 pub fn Story.is_stranger(self, person: Int) -> Bool {
   not @papers.any(
-    paper => not paper.heirs.is_empty()
-      and (paper.person == person or has_heir(paper.heirs, person))
+    paper => paper.act is :transfer(transfer)
+      and (transfer.giver == person or has_heir(transfer.heirs, person))
   )
 }
 
@@ -139,47 +142,51 @@ fn Story.play_all(self, values: [Fraction]) -> Played {
   played.shares[0] = Fraction.one()
   for at, paper in @papers {
     ruling = ruling_on(paper.line, @papers)
-    if paper.heirs.is_empty() {
-      if paper.order is not none or ruling is not none { continue }
-      then = if @papers[at..].any(later => later.order is not none) {
-        Story { lines: [], papers: copy @papers[..at], truth: [] }.play(values).shares
-      } else {
-        played.shares
+    match paper.act {
+      :transfer(transfer) => played.carry(paper.line, transfer, ruling, values)
+      :statement(holder, portion) => if ruling is none {
+        then = if @papers[at..].any(later => later.act is :ruling(_)) {
+          Story { lines: [], papers: copy @papers[..at], truth: [] }.play(values).shares
+        } else {
+          played.shares
+        }
+
+        people = [holder, portion.share_of else holder]
+        if people.first_where(person => @is_stranger(person)) is some(stranger) {
+          played.strangers.push((paper.line, stranger))
+        } else if portion.amount(then, values) != then[holder] {
+          played.false_lines.push(paper.line)
+        }
       }
-
-      people = [paper.person, paper.share_of else paper.person]
-      if people.first_where(person => @is_stranger(person)) is some(stranger) {
-        played.strangers.push((paper.line, stranger))
-      } else if paper.amount(then, values) != then[paper.person] {
-        played.false_lines.push(paper.line)
-      }
-
-      continue
+      :ruling(_) => {}
     }
-
-    named = paper.amount(played.shares, values)
-    var deed = Deed { line: paper.line, giver: paper.person, before: played.shares, named }
-    if ruling is some(cut) and cut.order?.cuts == true {
-      deed.cut = (cut.line, named)
-      deed.named = cut.amount(played.shares, values)
-    } else if paper.fraction is :illegible(label) {
-      deed.blots.push((paper.line, label))
-    }
-
-    deed.divide(paper.line, paper.heirs, deed.named, values, edit played.false_lines)
-    if ruling is not none and deed.cut is none { continue }
-    for gift in deed.gifts {
-      played.shares[deed.giver] = played.shares[deed.giver].minus(gift.amount)
-      played.shares[gift.receiver] = played.shares[gift.receiver].plus(gift.amount)
-    }
-
-    played.deeds.push(deed)
   }
 
   played
 }
 
-fn Paper.amount(self, shares: [Fraction], values: [Fraction]) -> Fraction {
+// `ruling` is the one that's in force on the transfer.
+fn Played.carry(edit self, line: Int, transfer: Transfer, ruling: Paper?, values: [Fraction]) {
+  named = transfer.portion.amount(@shares, values)
+  var deed = Deed { line, giver: transfer.giver, before: @shares, named }
+  if ruling is some(paper) and paper.act is :ruling(order) and order.cut is some(portion) {
+    deed.cut = (paper.line, named)
+    deed.named = portion.amount(@shares, values)
+  } else if transfer.portion.fraction is :illegible(label) {
+    deed.blots.push((line, label))
+  }
+
+  deed.divide(line, transfer.heirs, deed.named, values, edit @false_lines)
+  if ruling is not none and deed.cut is none { return }
+  for gift in deed.gifts {
+    @shares[deed.giver] = @shares[deed.giver].minus(gift.amount)
+    @shares[gift.receiver] = @shares[gift.receiver].plus(gift.amount)
+  }
+
+  @deeds.push(deed)
+}
+
+fn Portion.amount(self, shares: [Fraction], values: [Fraction]) -> Fraction {
   base = if @share_of is some(owner) { shares[owner] } else { Fraction.one() }
   base.times(value_of(@fraction, values))
 }
@@ -297,55 +304,67 @@ fn Author.write_entry(edit self, line: Int, year: Int) {
     if not shares[person].is_positive() { person = @anyone() }
   }
 
-  var paper = Paper { line, person, fraction: :legible(Fraction.one()), share_of: none, heirs: [] }
-  if year == 1900 {
-    paper.person = 0
-    @write("1900-01-01 the whole belongs to")
-    paper.heirs = @write_heirs(depth: 1)
+  act = if year == 1900 {
+    @write_opening()
   } else if @has_rulings and @story.papers.size > 1 and @one_in(3) {
-    paper = @write_ruling(line, year)
+    @write_ruling(year)
   } else if @rng.below(5) < 3 {
-    if not @one_in(4) { paper.share_of = person }
-    if not @one_in(4) { paper.fraction = @number(most_sixths: 7) }
-    @write("{year}-01-01 {names[person]} conveys {portion(paper)} to")
-    paper.heirs = @write_heirs(depth: 1)
+    @write_transfer(year, person)
   } else {
-    other = @anyone()
-    if other != person and shares[other].is_positive() and @one_in(2) { paper.share_of = other }
-    part = if paper.share_of is none { shares[person] } else { shares[person].over(shares[other]) }
-    is_lie = part.is_negative() or @one_in(6)
-    paper.fraction = if is_lie { @number(most_sixths: 6) } else { :legible(part) }
-    @write("{year}-01-01 {names[person]} holds {portion(paper)}")
+    @write_statement(year, person, shares)
   }
 
-  @story.papers.push(paper)
+  @story.papers.push(Paper { line, act })
+}
+
+fn Author.write_opening(edit self) -> Act {
+  @write("1900-01-01 the whole belongs to")
+  portion = Portion { fraction: :legible(Fraction.one()), share_of: none }
+  :transfer(Transfer { giver: 0, portion, heirs: @write_heirs(depth: 1) })
+}
+
+fn Author.write_transfer(edit self, year: Int, giver: Int) -> Act {
+  var portion = Portion { fraction: :legible(Fraction.one()), share_of: none }
+  if not @one_in(4) { portion.share_of = giver }
+  if not @one_in(4) { portion.fraction = @number(most_sixths: 7) }
+  @write("{year}-01-01 {names[giver]} conveys {portion.spelled()} to")
+  :transfer(Transfer { giver, portion, heirs: @write_heirs(depth: 1) })
+}
+
+fn Author.write_statement(edit self, year: Int, holder: Int, shares: [Fraction]) -> Act {
+  other = @anyone()
+  compares = other != holder and shares[other].is_positive() and @one_in(2)
+  part = if compares { shares[holder].over(shares[other]) } else { shares[holder] }
+  is_lie = part.is_negative() or @one_in(6)
+  portion = Portion {
+    fraction: if is_lie { @number(most_sixths: 6) } else { :legible(part) },
+    share_of: if compares { other } else { none },
+  }
+
+  @write("{year}-01-01 {names[holder]} holds {portion.spelled()}")
+  :statement(holder, portion)
 }
 
 // The paper that's ruled on gets its line as its citation.
-fn Author.write_ruling(edit self, line: Int, year: Int) -> Paper {
+fn Author.write_ruling(edit self, year: Int) -> Act {
   target = copy @story.papers[1 + @rng.below(@story.papers.size - 1)]
-  order = Order { on: target.line, cuts: not target.heirs.is_empty() and @one_in(2) }
-  paper = Paper {
-    line,
-    person: target.person,
+  on = target.line
+  giver: Int? = if target.act is :transfer(transfer) { transfer.giver } else { none }
+  cuts = giver is not none and @one_in(2)
+  portion = Portion {
     fraction: :legible(ratio(@rng.below(7), 6)),
-    share_of: if @one_in(4) { none } else { target.person },
-    heirs: [],
-    order,
+    share_of: if @one_in(4) { none } else { giver },
   }
 
-  if not @story.lines[order.on - 1].ends_with(" [{order.on}]") {
-    @story.lines[order.on - 1].add(" [{order.on}]")
-  }
-
-  act = if order.cuts { "cuts [{order.on}] to {portion(paper)}" } else { "voids [{order.on}]" }
+  if not @story.lines[on - 1].ends_with(" [{on}]") { @story.lines[on - 1].add(" [{on}]") }
+  act = if cuts { "cuts [{on}] to {portion.spelled()}" } else { "voids [{on}]" }
   @write("{year}-01-01 ruling {act}")
-  paper
+  :ruling(Order { on, cut: if cuts { portion } else { none } })
 }
 
-fn portion(paper: Paper) -> Text {
-  base = if paper.share_of is some(owner) { "{names[owner]}'s share" } else { "the whole" }
-  "{spelled(paper.fraction)} of {base}"
+fn Portion.spelled(self) -> Text {
+  base = if @share_of is some(owner) { "{names[owner]}'s share" } else { "the whole" }
+  "{spelled(@fraction)} of {base}"
 }
 
 fn Author.write_heirs(edit self, depth: Int) -> List<Heir> {
@@ -385,5 +404,5 @@ pub fn filled_in(found: Findings) -> List<Fraction>? {
 
 // Returns the citation of the paper on this line, as it ends a row of the report.
 pub fn Story.citation(self, line: Int) -> Text {
-  if @papers.any(paper => paper.order?.on == line) { " [{line}]" } else { "" }
+  if @papers.any(paper => paper.rules_on(line)) { " [{line}]" } else { "" }
 }
