@@ -54,9 +54,9 @@ spec fn Findings.ruled(self) -> [Entry] { meaning.as_ruled(@deeds.entries, @coun
 spec fn Findings.fractions_match(self, guess: Guess) -> Bool {
   @unknowns.size == @history.puzzle.origins.size
     and every unknown, origin in @history.puzzle.origins {
-      if origin.factors is none {
+      if origin is :fraction(name) {
         outcome = @unknowns[unknown]
-        value = guess.reading.illegible(origin.name)
+        value = guess.reading.illegible(name)
         outcome.derived.value.at(guess.world) == value and outcome.range.has(value)
       }
     }
@@ -111,10 +111,10 @@ pub fn examine(take deeds: Deeds, day: time.Date? = none) -> Findings {
   claim every reading: Reading {
     every unknown, origin in result.history.puzzle.origins {
       if result.allow(reading)
-          and origin.factors is none
+          and origin is :fraction(name)
           and result.unknowns.get(unknown) is some(outcome)
           and outcome.derived.value.terms.is_empty() {
-        reading.illegible(origin.name) == outcome.derived.value.constant.value()
+        reading.illegible(name) == outcome.derived.value.constant.value()
       }
     }
   }

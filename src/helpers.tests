@@ -38,13 +38,10 @@ pub fn section(heading: Str, deeds: Str, day: Str? = none) -> List<Text> {
 pub fn unknowns_in(found: Findings, illegible: fn(Str) -> Fraction) -> List<Fraction> {
   var values = List<Fraction>()
   for origin in found.history.puzzle.origins {
-    values.push(
-      if origin.factors is some(factors) {
-        evaluate(factors.fraction, values).times(evaluate(factors.base, values))
-      } else {
-        illegible(origin.name)
-      }
-    )
+    values.push(match origin {
+      :fraction(name) => illegible(name)
+      :product(factors) => evaluate(factors.fraction, values).times(evaluate(factors.base, values))
+    })
   }
 
   values

@@ -5,6 +5,7 @@ import time
 import ./deeds { Base, Deeds, Entry, Part, Portion, Ruling, Transfer, Written, unassigned }
 import ./equations { Equations }
 import ./fraction { Fraction }
+import ./glossary { View }
 import ./ledger { Ledger, Person }
 import ./linear { Linear, Unknown, World }
 import ./meaning
@@ -98,8 +99,6 @@ pub type History {
   pub readonly steps: List<Step> = [],
   pub readonly statements: List<Statement> = [],
   pub readonly unused: List<Unused> = [],
-  // The illegible fractions that only the entries after the day have.
-  pub readonly later_names: Set<Text> = Set(),
 }
   claim @ledger.totals_one()
   // Every gift of every step has been moved, and nothing else has.
@@ -195,23 +194,22 @@ pub fn trace(deeds: Deeds, count: Int) -> History {
     if file.uses(entry) { end = at + 1 }
     if entry.act is not :ruling(_) { continue }
     if end > from {
-      history.carry(file, from, end)
-      history = history.restarted(" before line {entry.line}")
+      history.carry(file, from, end, :before_ruling(entry.line))
+      history = history.restarted()
     }
 
     from = at + 1
   }
 
   if end > max(from, count) {
-    history.carry(file, from, end)
-
     // Only a later ruling can give a line another amount than it had on the day.
-    history =
-      history.restarted(if from > count { " after line {entries[from - 1].line}" } else { "" })
+    view: View = if from > count { :after_ruling(entries[from - 1].line) } else { :past_day }
+    history.carry(file, from, end, view)
+    history = history.restarted()
     from = end
   }
 
-  history.carry(file, from, count)
+  history.carry(file, from, count, :day)
   history.look_ahead(file, count)
   history
 }
@@ -232,17 +230,12 @@ fn History.new(take puzzle: Puzzle, take statements: List<Statement>) -> History
   History { ledger: Ledger.new(unassigned), puzzle, statements }
 }
 
-// Goes back to before the opening, but keeps what's been stated. `suffix` marks the products so
-// far.
-fn History.restarted(take self, suffix: Str) -> History {
-  var puzzle = take @puzzle
-  puzzle.restart(suffix)
-  History.new(puzzle, take @statements)
-}
+// Goes back to before the opening, but keeps what's been stated.
+fn History.restarted(take self) -> History { History.new(take @puzzle, take @statements) }
 
 // Carries the first `end` entries, with just the rulings among them. The statements before `from`
 // have been checked already.
-fn History.carry(edit self, file: File, from: Int, end: Int) {
+fn History.carry(edit self, file: File, from: Int, end: Int, view: View) {
   spec ruled = meaning.as_ruled(file.entries, end)
 
   proved require @steps.is_empty(), meaning.has_no_ruling(file.entries, from, end)
@@ -256,6 +249,7 @@ fn History.carry(edit self, file: File, from: Int, end: Int) {
     }
   }
 
+  @puzzle.turn_to(view)
   in_force = rulings.in_force(file.entries, end)
   for at in 0..end {
     invariant every guess: Guess {
@@ -313,7 +307,7 @@ fn History.look_ahead(edit self, file: File, from: Int) {
     }
   }
 
-  name_count = @puzzle.first_lines.size
+  @puzzle.turn_to(:later)
   for at in from..file.entries.size {
     invariant every guess: Guess {
       if @puzzle.admits(guess) and is_faithful(old @puzzle, file.entries, guess) {
@@ -342,8 +336,6 @@ fn History.look_ahead(edit self, file: File, from: Int) {
       }
     }
   }
-
-  @later_names = Set.of(@puzzle.first_lines.keys()[name_count..])
 }
 
 // Returns the first person in a statement who isn't one of the parties.
@@ -371,7 +363,6 @@ pub fn History.filled_in(take self, equations: Equations) -> History {
     puzzle: @puzzle,
     statements: @statements,
     unused: @unused,
-    later_names: @later_names,
   }
 
   for step in take @steps { filled.record(step.filled_in(equations)) }

@@ -3,13 +3,14 @@ part proofs/puzzle
 
 import graph
 import ./deeds { Written }
+import ./glossary { Glossary, Term, View }
 import ./linear { Linear, Unknown, World }
 import ./meaning { Reading }
 import ./ratio { Ratio }
 
 // Where an unknown comes from. Most are illegible fractions. But an illegible fraction of an
-// unknown amount isn't linear, so that product is an unknown of its own, and has `factors`.
-pub data Origin { line: Int, name: Text, factors: Factors? }
+// unknown amount isn't linear, so that product is an unknown of its own.
+pub type Origin = fraction(name: Text) | product(Factors)
 pub data Factors { fraction: Linear, base: Linear }
 
 // A fact with a line is what that line of the documents says, and may be wrong. Each unknown first
@@ -45,23 +46,20 @@ spec fn stands_for(origins: [Origin], guess: Guess) -> Bool {
 }
 
 spec fn value_of(origin: Origin, guess: Guess) -> Ratio {
-  if origin.factors is some(factors) {
-    factors.at(guess.world)
-  } else {
-    guess.reading.illegible(origin.name)
+  match origin {
+    :fraction(name) => guess.reading.illegible(name)
+    :product(factors) => factors.at(guess.world)
   }
 }
 
 pub type Puzzle {
   pub readonly origins: List<Origin> = [],  // Indexed by Unknown.
   pub readonly facts: List<Fact> = [],
-  // The first line that has each name, in order of date. A name that only unused statements have
-  // is here too, though it has no unknown. A product that only an earlier carrying saw isn't.
-  pub readonly first_lines: Map<Text, Int> = Map(),
   pub readonly by_name: Map<Text, Unknown> = Map(),
+  pub readonly glossary: Glossary = Glossary.new(),
 }
   claim every name, unknown in @by_name {
-    @origins.get(unknown) is some(origin) and origin.name == name and origin.factors is none
+    @origins.get(unknown) is some(:fraction(found)) and found == name
   }
   claim are_in_order(@origins)
   // A fact with no line is true however the fractions are read.
@@ -136,7 +134,7 @@ pub fn Puzzle.fraction(edit self, line: Int, written: Written) -> Linear {
     :illegible(name) => {
       @mention(line, name)
       if @by_name.get(name) is some(unknown) { return Linear.unknown(unknown) }
-      fraction = @add_unknown(Origin { line, name, factors: none })
+      fraction = @add_unknown(:fraction(name))
       @by_name[name] = @origins.size - 1
       @add(:fraction(fraction))
       fraction
@@ -152,32 +150,25 @@ pub fn Puzzle.multiply(edit self, line: Int, factors: Factors) -> Linear {
   }
 
   if factors.product() is some(product) { return product }
-  name = "amount({line})"
   if @find_product(factors) is some(unknown) {
-    if not @first_lines.has(@origins[unknown].name) {
-      @mention(line, name)
-      @origins[unknown].line = line
-      @origins[unknown].name = name
-    }
-
+    @glossary.mention(line, :product(unknown))
     return Linear.unknown(unknown)
   }
 
-  @mention(line, name)
-  product = @add_unknown(Origin { line, name, factors })
+  product = @add_unknown(:product(factors))
+  @glossary.mention(line, :product(@origins.size - 1))
   @add(:product(factors, product))
   product
 }
 
 fn Puzzle.find_product(self, factors: Factors) -> Unknown? {
   claim if result is some(unknown) {
-    @origins.get(unknown) is some(origin)
-      and origin.factors is some(found)
+    @origins.get(unknown) is some(:product(found))
       and every world: World { found.at(world) == factors.at(world) }
   }
 
   for unknown, origin in @origins {
-    if origin.factors is some(earlier) and earlier == factors {
+    if origin is :product(earlier) and earlier == factors {
       proof linear.equal_everywhere(earlier.fraction, factors.fraction)
       proof linear.equal_everywhere(earlier.base, factors.base)
       return unknown
@@ -187,18 +178,11 @@ fn Puzzle.find_product(self, factors: Factors) -> Unknown? {
   none
 }
 
-// Gets ready for the entries to be carried again. The unknowns and facts stay, but each product
-// gets `suffix` in its name, and only loses it if it comes up again.
-pub fn Puzzle.restart(edit self, suffix: Str) {
+// Gets ready for the entries to be gone through again. The unknowns and facts stay.
+pub fn Puzzle.turn_to(edit self, view: View) {
   claim @extends(old self) and identical(@facts, old @facts)
 
-  for edit origin in @origins {
-    if origin.factors is not none and @first_lines.has(origin.name) {
-      origin.name = "amount({origin.line}{suffix})"
-    }
-  }
-
-  @first_lines = Map()
+  @glossary.turn_to(view)
 }
 
 pub fn Puzzle.add(edit self, take fact: Fact) {
@@ -217,8 +201,11 @@ pub fn Puzzle.add(edit self, take fact: Fact) {
   @facts.push(fact)
 }
 
-pub fn Puzzle.mention(edit self, line: Int, name: Str) {
-  if not @first_lines.has(name) { @first_lines[name] = line }
+// Notes that the line has this illegible fraction, without bringing in its unknown.
+pub fn Puzzle.mention(edit self, line: Int, name: Str) { @glossary.mention(line, :fraction(name)) }
+
+pub fn Puzzle.term(self, unknown: Unknown) -> Term {
+  if @origins[unknown] is :fraction(name) { :fraction(name) } else { :product(unknown) }
 }
 
 // Returns the lines that say something about an unknown, in order of date.
@@ -239,7 +226,7 @@ pub fn Puzzle.lines_related_to(self, lines: [Int]) -> Set<Int> {
 
   // A line that mentions a product is about its factors too, which are always earlier unknowns.
   for product, origin in reverse @origins {
-    factors = origin.factors else continue
+    :product(factors) = origin else continue
     if not mentioned.has(product) { continue }
     for unknown in factors.fraction.terms.keys() + factors.base.terms.keys() {
       _ = groups.union(product, unknown)
@@ -268,7 +255,7 @@ fn Puzzle.add_unknown(edit self, take origin: Origin) -> Linear {
 fn Origin.is_before(self, end: Int) -> Bool {
   claim result == is_before(self, end)
 
-  factors = @factors else return true
+  :product(factors) = self else return true
   factors.fraction.terms.all((unknown, _) => unknown < end)
     and factors.base.terms.all((unknown, _) => unknown < end)
 }

@@ -4,9 +4,10 @@ import ./chain { Link }
 import ./deeds
 import ./findings { Findings, Title }
 import ./flags { Problem }
+import ./glossary { Term }
 import ./history { Gift, Step }
 import ./ledger { Person }
-import ./linear { Linear }
+import ./linear { Linear, Unknown }
 import ./owners { Owner }
 import ./region { Range }
 import ./rulings
@@ -73,7 +74,7 @@ fn conflict_text(found: Findings, conflict: Conflict) -> Text {
   }
 
   for (unknown, value) in conflict.impossible {
-    text.add(" {found.history.puzzle.origins[unknown].name} would have to be {value}.")
+    text.add(" {name_of(found, unknown)} would have to be {value}.")
   }
 
   text + " Nothing is filled in from {line_list(conflict.set_aside)}."
@@ -146,36 +147,34 @@ fn cloud(found: Findings, links: [Link]) -> Text? {
 
 fn unknowns_section(found: Findings, other_sections: [Text]) -> Text {
   puzzle = found.history.puzzle
-  later_names = found.history.later_names
+  glossary = puzzle.glossary
   var rows = List<List<Text>>()
-  for name, line in puzzle.first_lines {
-    if later_names.has(name) { continue }
-    if meaning(found, name) is some(text) { rows.push(["line {line}", name, text]) }
+  for term in glossary.of_day {
+    text = explanation(found, term) else continue
+    rows.push(["line {glossary.line(term)}", glossary.name(term), text])
   }
 
   var used = Set<Text>()
-  if not later_names.is_empty() {
-    for section in other_sections { add_fraction_names(edit used, section) }
-    for row in rows { add_fraction_names(edit used, row[2]) }
-  }
+  for section in other_sections { add_fraction_names(edit used, section) }
+  for row in rows { add_fraction_names(edit used, row[2]) }
 
   // A later fraction, or a product that the day's shares don't have, is only explained if the
   // report uses it. The row for one can only use earlier ones.
   present_count = rows.size
-  for origin in reverse puzzle.origins {
-    is_later = later_names.has(origin.name)
-    if puzzle.first_lines.has(origin.name) and not is_later { continue }
-    text = meaning(found, origin.name) else continue
-    is_used = if is_later {
-      used.has(origin.name)
+  for unknown in reverse 0..puzzle.origins.size {
+    term = puzzle.term(unknown)
+    if glossary.is_of_day(term) { continue }
+    name = glossary.name(term)
+    text = explanation(found, term) else continue
+    is_used = if term is :fraction(_) {
+      used.has(name)
     } else {
-      rows.any(row => row[2].contains(origin.name))
-        or other_sections.any(section => section.contains(origin.name))
+      rows.any(row => row[2].contains(name))
+        or other_sections.any(section => section.contains(name))
     }
 
     if is_used {
-      line = puzzle.first_lines.get(origin.name) else origin.line
-      rows.insert(present_count, ["line {line}", origin.name, text])
+      rows.insert(present_count, ["line {glossary.line(term)}", name, text])
       add_fraction_names(edit used, text)
     }
   }
@@ -195,14 +194,18 @@ fn add_fraction_names(edit names: Set<Text>, text: Str) {
 }
 
 // Returns none for a product that no longer appears in any share.
-fn meaning(found: Findings, name: Str) -> Text? {
-  // A fraction has no unknown if only unused statements have it.
-  unknown = found.history.puzzle.origins.find_where(origin => origin.name == name)
-    else return "is unknown, between 0 and 1"
+fn explanation(found: Findings, term: Term) -> Text? {
+  unknown = match term {
+    :product(product) => product
+    // A fraction has no unknown if only unused statements have it.
+    :fraction(name) =>
+      found.history.puzzle.by_name.get(name) else return "is unknown, between 0 and 1"
+  }
+
   outcome = found.unknowns[unknown]
   derived = outcome.derived
   is_free = derived.value == Linear.unknown(unknown)
-  if found.history.puzzle.origins[unknown].factors is some(factors) {
+  if found.history.puzzle.origins[unknown] is :product(factors) {
     if not is_free { return none }
     fraction = factor(found, found.equations.resolve(factors.fraction))
     return "stands for {fraction} × {factor(found, found.equations.resolve(factors.base))}"
@@ -268,8 +271,12 @@ fn working(found: Findings, step: Step, gift: Gift) -> Text {
   }
 }
 
+fn name_of(found: Findings, unknown: Unknown) -> Text {
+  found.history.puzzle.glossary.name(found.history.puzzle.term(unknown))
+}
+
 fn show(found: Findings, value: Linear) -> Text {
-  value.describe(unknown => found.history.puzzle.origins[unknown].name)
+  value.describe(unknown => name_of(found, unknown))
 }
 
 // Shows a value that's to be multiplied or divided.

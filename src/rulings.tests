@@ -242,7 +242,10 @@ test "the stories have cuts, appeals and products of the shares before a ruling"
     cuts += found.history.steps.count(step => step.cut_by is not none)
     enlarged += found.flags.count(flag => flag.problem is :enlarged(_))
     overruled += rows_under("RULINGS", found).count(row => row.ends_with("NOT IN FORCE"))
-    past_products += found.history.puzzle.origins.count(origin => origin.name.contains("before"))
+    puzzle = found.history.puzzle
+    for unknown in 0..puzzle.origins.size {
+      if puzzle.glossary.name(puzzle.term(unknown)).contains("before") { past_products += 1 }
+    }
   }
 
   expect [cuts, enlarged, overruled, past_products].all(count => count >= 5)

@@ -23,7 +23,7 @@ pub fn Scout.new(puzzle: Puzzle) -> Scout {
   var scout = Scout { next_miss: puzzle.origins.size }
   for unknown, origin in puzzle.origins {
     value = Linear.unknown(unknown)
-    base = origin.factors?.base else Linear.one()
+    base = if origin is :product(factors) { factors.base } else { Linear.one() }
     sign = Fraction.whole(if scout.region.can_be_positive(base) { 1 } else { -1 })
     bring_in(edit scout.region, value.times(sign), base.minus(value).times(sign))
   }
@@ -56,7 +56,7 @@ pub fn Scout.search(edit self, puzzle: Puzzle, lines: Set<Int>) -> Answer {
   if not @meet_demands(lines) { return :none_found }
   var values = List.filled_by(puzzle.origins.size, at => @region.at_corner(Linear.unknown(at)))
   for product, origin in puzzle.origins {
-    factors = origin.factors else continue
+    :product(factors) = origin else continue
     base = value_at(factors.base, values)
     if base.is_zero() { continue }
     for fraction, _ in factors.fraction.terms { values[fraction] = values[product].over(base) }

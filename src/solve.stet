@@ -119,7 +119,7 @@ fn impossible_fractions(puzzle: Puzzle, lines: [Int]) -> List<(Unknown, Fraction
   for unknown, origin in puzzle.origins {
     value = equations.resolve(Linear.unknown(unknown)).known() else continue
     is_outside = value.is_negative() or value.exceeds(Fraction.one())
-    if is_outside and origin.factors is none { found.push((unknown, value)) }
+    if is_outside and origin is :fraction(_) { found.push((unknown, value)) }
   }
 
   found

@@ -145,7 +145,7 @@ test "the stories have fractions that are forced and open, and lines that confli
     found = stories.story(u64(seed), 6, label_count: 2).examined()
     forced += found.unknowns.count(outcome => outcome.derived.value.known() is not none)
     open += found.unknowns.count(outcome => outcome.derived.value.known() is none)
-    products += found.history.puzzle.origins.count(origin => origin.factors is not none)
+    products += found.history.puzzle.origins.count(origin => origin is :product(_))
     conflicts += found.flags.count(flag => flag.problem is :conflict(_))
     misstated += found.flags.count(flag => flag.problem is :misstated(_, _, _))
   }
@@ -160,7 +160,7 @@ test "the report prints a value for just the fractions that are forced" (
   found = stories.story(seed, length, label_count: 3).examined()
   rows = rows_under("ILLEGIBLE FRACTIONS", found)
   for unknown, origin in found.history.puzzle.origins {
-    if origin.factors is not none { continue }
+    :fraction(name) = origin else continue
     outcome = found.unknowns[unknown]
     said = if outcome.derived.value.known() is some(value) {
       "{value}, forced by line"
@@ -168,8 +168,8 @@ test "the report prints a value for just the fractions that are forced" (
       "unknown, between {outcome.range.low} and {outcome.range.high}"
     }
 
-    line = found.history.puzzle.first_lines[origin.name]
-    expect rows.count(row => row.starts_with("line {line} {origin.name} is {said}")) == 1
+    line = found.history.puzzle.glossary.line(:fraction(name))
+    expect rows.count(row => row.starts_with("line {line} {name} is {said}")) == 1
   }
 }
 
@@ -194,7 +194,8 @@ fn reading_at(position: Fraction, found: Findings) -> List<Fraction> {
   var solution = solve(found.history.puzzle)
   var reading = List.filled(labels.size, Fraction.zero())
   for unknown, origin in found.history.puzzle.origins {
-    label = labels.find(origin.name) else continue
+    :fraction(name) = origin else continue
+    label = labels.find(name) else continue
     fraction = solution.equations.resolve(Linear.unknown(unknown))
     range = solution.region.range(fraction)
     value = range.low.plus(range.high.minus(range.low).times(position))

@@ -396,7 +396,7 @@ pub fn filled_in(found: Findings) -> List<Fraction>? {
   var values = List.filled(labels.size, Fraction.zero())
   for unknown, origin in found.history.puzzle.origins {
     value = try found.unknowns[unknown].derived.value.known()
-    if labels.find(origin.name) is some(label) { values[label] = value }
+    if origin is :fraction(name) and labels.find(name) is some(label) { values[label] = value }
   }
 
   values

@@ -16,7 +16,7 @@ pub type Unsolved {
 pub fn Unsolved.new(puzzle: Puzzle, forced: Equations) -> Unsolved {
   var unsolved = Unsolved {}
   for unknown, origin in puzzle.origins {
-    factors = origin.factors else continue
+    :product(factors) = origin else continue
     if is_open(factors.fraction, forced) and is_open(factors.base, forced) {
       unsolved.amounts.add(unknown)
     }
@@ -34,7 +34,7 @@ pub fn Unsolved.new(puzzle: Puzzle, forced: Equations) -> Unsolved {
   }
 
   for unknown, origin in puzzle.origins {
-    factors = origin.factors else continue
+    :product(factors) = origin else continue
     if is_open(factors.fraction, forced) and unsolved.affects(factors.base) {
       unsolved.amounts.add(unknown)
     }

@@ -2,7 +2,7 @@
 part of puzzle
 
 spec fn is_before(origin: Origin, end: Int) -> Bool {
-  factors = origin.factors else return true
+  :product(factors) = origin else return true
   (every unknown, _ in factors.fraction.terms { unknown < end })
     and every unknown, _ in factors.base.terms { unknown < end }
 }
@@ -34,7 +34,7 @@ proof fn world_stands_for(origins: [Origin], reading: Reading) {
     last = origins.size - 1
     earlier = world_of(origins[..last], reading)
     world_stands_for(origins[..last], reading)
-    if origin.factors is some(factors) {
+    if origin is :product(factors) {
       linear.agrees(factors.fraction, world, earlier)
       linear.agrees(factors.base, world, earlier)
     }
