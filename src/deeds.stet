@@ -29,10 +29,6 @@ pub type Verb = grants | sells | gives | leaves | conveys
 // An illegible fraction's name begins with a question mark.
 pub type Written = legible(Fraction) | illegible(name: Text)
 
-pub fn is_label_char(char: Char) -> Bool {
-  unicode.is_letter(char) or char.is_digit() or char == '_'
-}
-
 pub data Portion { fraction: Written, base: Base }
 pub type Base = whole | share_of(Person)
 

@@ -278,7 +278,9 @@ fn fraction_of(line: Line, word: Str) -> Written {
 }
 
 fn is_label(chars: [Char]) -> Bool {
-  chars.first() is some(first) and unicode.is_letter(first) and chars.all(deeds.is_label_char)
+  chars.first() is some(first)
+    and unicode.is_letter(first)
+    and chars.all(char => unicode.is_letter(char) or char.is_digit() or char == '_')
 }
 
 fn Parser.person(edit self, line: Line, words: [Str]) -> Person {
