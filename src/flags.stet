@@ -2,9 +2,10 @@
 import ./deeds { Part, Written }
 import ./equations { Equations }
 import ./fraction { Fraction }
-import ./history { Division, History, Statement, Step, received }
+import ./history { History, Statement, Step }
 import ./ledger { Person }
 import ./linear { Linear, World }
+import ./lists { Division, received }
 import ./ratio
 import ./region { Region }
 import ./solve { Conflict, Solution }

@@ -8,6 +8,7 @@ import ./fraction { Fraction }
 import ./glossary { View }
 import ./ledger { Ledger, Person }
 import ./linear { Linear, Unknown, World }
+import ./lists { Division, Gift, Handout, received, says_lists }
 import ./meaning
 import ./puzzle { Fact, Factors, Guess, Puzzle }
 import ./ratio { Ratio }
@@ -24,36 +25,12 @@ pub data Step {
   fraction: Linear,
   named: Linear,
   cut_by: CutBy?,
-  gifts: List<Gift> = [],
-  divisions: List<Division> = [],
+  gifts: List<Gift>,
+  divisions: List<Division>,
 }
 
 // The ruling on `line` has given a step its portion. `written` is what the deed itself names.
 pub data CutBy { line: Int, written: Linear }
-
-// What one person receives and what they had before, as fractions of the whole. `route` leads from
-// the transfer's portion down to them.
-pub data Gift { receiver: Person, amount: Linear, had: Linear, route: List<Turn> }
-
-// The fraction that one part takes. `branch` is none if the part is a person.
-pub data Turn { fraction: Linear, branch: Text? }
-
-// The list of parts below `line`. `total` adds up their fractions, and `legible` just those that
-// can be read.
-pub data Division { line: Int, total: Linear, legible: Fraction, shares_rest: Bool }
-
-pub fn Division.is_overdrawn(self) -> Bool { @legible.exceeds(Fraction.one()) }
-
-// What these gifts give to `who`, which is none to count everyone.
-pub spec fn received(who: Person?, gifts: [Gift], world: World) -> Ratio {
-  opaque
-
-  claim if gifts.is_empty() { result == Ratio.zero() }
-
-  last = gifts.last() else return Ratio.zero()
-  received(who, gifts[..gifts.size - 1], world)
-    .plus(meaning.share_for(who, last.receiver, last.amount.at(world)))
-}
 
 // Says that the step has the giver's true share, the amount that the deed names, and the gifts that
 // its lists direct.
@@ -320,7 +297,7 @@ fn History.look_ahead(edit self, file: File, from: Int) {
     match entry.act {
       :transfer(written) => {
         _ = @puzzle.fraction(entry.line, written.portion.fraction)
-        @add_up_lists(entry.line, written.parts)
+        lists.add_up(edit @puzzle, entry.line, written.parts)
       }
       :statement(holder, portion) => @pass_over(file, entry, holder, portion)
       :ruling(_) => {}
@@ -417,7 +394,7 @@ fn Step.filled_in(take self, equations: Equations) -> Step {
   step.named = equations.resolve(step.named)
   if edit step.cut_by is some(cut_by) { cut_by.written = equations.resolve(cut_by.written) }
   for edit division in step.divisions { division.total = equations.resolve(division.total) }
-  for edit gift in step.gifts { gift.fill_in(equations) }
+  for edit gift in step.gifts { fill_in_gift(edit gift, equations) }
   prove every world: World {
     if equations.hold_in(world) { step.is_like(was, world) }
   } by {
@@ -427,15 +404,15 @@ fn Step.filled_in(take self, equations: Equations) -> Step {
   step
 }
 
-fn Gift.fill_in(edit self, equations: Equations) {
-  claim @receiver == old @receiver
+fn fill_in_gift(edit gift: Gift, equations: Equations) {
+  claim gift.receiver == old gift.receiver
   claim every world: World {
-    if equations.hold_in(world) { @amount.at(world) == (old @amount).at(world) }
+    if equations.hold_in(world) { gift.amount.at(world) == (old gift.amount).at(world) }
   }
 
-  @amount = equations.resolve(@amount)
-  @had = equations.resolve(@had)
-  for edit turn in @route { turn.fraction = equations.resolve(turn.fraction) }
+  gift.amount = equations.resolve(gift.amount)
+  gift.had = equations.resolve(gift.had)
+  for edit turn in gift.route { turn.fraction = equations.resolve(turn.fraction) }
 }
 
 fn History.state(edit self, line: Int, holder: Person, portion: Portion) {
@@ -484,7 +461,7 @@ fn History.transfer_as_ruled(edit self, entry: Entry, written: Transfer, ruling:
 
     @transfer(entry, Transfer { ..written, portion }, cut_by)
   } else {
-    @add_up_lists(entry.line, written.parts)
+    lists.add_up(edit @puzzle, entry.line, written.parts)
   }
 }
 
@@ -496,7 +473,9 @@ fn History.transfer(edit self, entry: Entry, transfer: Transfer, take cut_by: Cu
 
   fraction = @puzzle.fraction(entry.line, transfer.portion.fraction)
   named = @amount(entry.line, fraction, transfer.portion.base)
-  var step = Step {
+  Handout { gifts, divisions } =
+    lists.divide(edit @puzzle, @ledger, entry.line, transfer.parts, named)
+  @record(Step {
     line: entry.line,
     date: entry.date,
     source: entry.source,
@@ -505,10 +484,9 @@ fn History.transfer(edit self, entry: Entry, transfer: Transfer, take cut_by: Cu
     fraction,
     named,
     cut_by,
-  }
-
-  @divide(edit step, entry.line, transfer.parts, named, [])
-  @record(step)
+    gifts,
+    divisions,
+  })
 }
 
 fn History.record(edit self, take step: Step) {
@@ -540,201 +518,4 @@ fn History.amount(edit self, line: Int, fraction: Linear, base: Base) -> Linear 
     :whole => fraction
     :share_of(owner) => @puzzle.multiply(line, Factors { fraction, base: @ledger.share(owner) })
   }
-}
-
-// A void or later transfer divides nothing, but its lists are still taken to add up.
-fn History.add_up_lists(edit self, line: Int, parts: [Part]) {
-  claim @only_puzzles(old self)
-  claim every guess: Guess {
-    if @puzzle.admits(guess) {
-      says_lists(@puzzle, old @puzzle, line, parts, parts.size, guess)
-    }
-  }
-
-  _ = @cut(line, parts, Linear.zero())
-  for at, part in parts {
-    invariant every guess: Guess {
-      if @puzzle.admits(guess) { says_lists(@puzzle, old @puzzle, line, parts, at, guess) }
-    }
-
-    spec before = @puzzle
-    if part.taker is :branch(_, inner) { @add_up_lists(part.line, inner) }
-    prove every guess: Guess {
-      if @puzzle.admits(guess) { says_lists(@puzzle, old @puzzle, line, parts, at + 1, guess) }
-    } by {
-      one_more_list(old @puzzle, before, @puzzle, line, parts, at, guess)
-    }
-  }
-}
-
-fn History.divide(
-  edit self,
-  edit step: Step,
-  line: Int,
-  parts: [Part],
-  amount: Linear,
-  route: List<Turn>,
-) {
-  claim @only_puzzles(old self) and step.has_head_of(old step)
-  claim every guess: Guess {
-    if @puzzle.admits(guess) {
-      has_gifts(step.gifts, old step.gifts, amount.at(guess.world), parts, parts.size, guess)
-        and says_lists(@puzzle, old @puzzle, line, parts, parts.size, guess)
-    }
-  }
-
-  (division, cuts) = @cut(line, parts, amount)
-  spec after_cut = @puzzle
-  step.divisions.push(division)
-  for at, part in parts {
-    invariant @only_puzzles(old self) and @puzzle.extends(after_cut) and step.has_head_of(old step)
-    invariant every guess: Guess {
-      if @puzzle.admits(guess) {
-        has_gifts(step.gifts, old step.gifts, amount.at(guess.world), parts, at, guess)
-          and says_lists(@puzzle, old @puzzle, line, parts, at, guess)
-      }
-    }
-
-    spec gifts = step.gifts
-    spec before = @puzzle
-    cut = cuts[at]
-    branch: Text? = if part.taker is :branch(label, _) { label } else { none }
-    longer = copy route + [Turn { fraction: cut.fraction, branch }]
-    match part.taker {
-      :person(receiver) => step.gifts.push(Gift {
-        receiver,
-        amount: cut.amount,
-        had: @ledger.share(receiver),
-        route: longer,
-      })
-      :branch(_, inner) => @divide(edit step, part.line, inner, cut.amount, longer)
-    }
-
-    prove every guess: Guess {
-      if @puzzle.admits(guess) {
-        has_gifts(step.gifts, old step.gifts, amount.at(guess.world), parts, at + 1, guess)
-      }
-    } by {
-      prove before.admits(guess) and after_cut.admits(guess)
-      if part.taker is :person(_) { one_more_gift(gifts, step.gifts[gifts.size], step.gifts) }
-      one_more_part(old step.gifts, gifts, step.gifts, amount.at(guess.world), parts, at, guess)
-    }
-
-    prove every guess: Guess {
-      if @puzzle.admits(guess) { says_lists(@puzzle, old @puzzle, line, parts, at + 1, guess) }
-    } by {
-      one_more_list(old @puzzle, before, @puzzle, line, parts, at, guess)
-    }
-  }
-}
-
-// What one part takes, as a fraction of what's divided and as a fraction of the whole.
-type Cut { fraction: Linear, amount: Linear }
-
-fn Cut.minus(take self, other: Cut) -> Cut {
-  Cut { fraction: @fraction.minus(other.fraction), amount: @amount.minus(other.amount) }
-}
-
-fn Cut.times(self, factor: Fraction) -> Cut {
-  Cut { fraction: @fraction.times(factor), amount: @amount.times(factor) }
-}
-
-// Each part gets the fraction that's written, even if those don't total one.
-fn History.cut(edit self, line: Int, parts: [Part], amount: Linear) -> (Division, List<Cut>) {
-  claim @only_puzzles(old self) and result.1.size == parts.size
-  claim every guess: Guess {
-    if @puzzle.admits(guess) {
-      says_lists(@puzzle, old @puzzle, line, parts, 0, guess) and every at, part in parts {
-        result.1[at].is_part(meaning.fraction_of(part, parts, guess.reading), amount, guess.world)
-      }
-    }
-  }
-
-  (written, left) = @written_cuts(parts, amount)
-  var rest = left
-  total = Linear.one().minus(rest.fraction)
-  proof ratio.twice_subtracted(Ratio.one(), meaning.legible_total(parts))
-  rest_takers = parts.count(part => part.fraction is none)
-  division = Division { line, total, legible: total.constant, shares_rest: rest_takers > 0 }
-  if division.is_overdrawn() {
-    rest = rest.times(Fraction.zero())
-  } else if total.known() is none {
-    prove meaning.has_illegible(parts) and not meaning.is_overdrawn(parts) by {
-      if total.terms.keys().first() is some(unknown) { prove total.terms.has(unknown) }
-    }
-
-    // If nobody takes the rest, the document says that its parts are all that there is.
-    adds_up: Fact = if rest_takers == 0 {
-      :equation(line, rest.fraction)
-    } else {
-      :limit(line, rest.fraction)
-    }
-
-    product = Fact.product(Factors { fraction: rest.fraction, base: amount }, rest.amount)
-
-    // A list is divided again after a ruling, perhaps with another amount.
-    is_new = not @puzzle.facts.has(adds_up)
-    if is_new { @puzzle.add(adds_up) }
-    if is_new or not @puzzle.facts.has(product) { @puzzle.add(product) }
-  }
-
-  each = rest.times(
-    if rest_takers == 0 {
-      Fraction.zero()
-    } else {
-      Fraction.one().over(Fraction.whole(rest_takers))
-    }
-  )
-  prove every guess: Guess {
-    if @puzzle.admits(guess) {
-      each.is_part(meaning.rest_each(parts, guess.reading), amount, guess.world)
-    }
-  } by {
-    if rest_takers > 0 {
-      ratio.product_regroups(
-        amount.at(guess.world),
-        rest.fraction.at(guess.world),
-        Ratio.of(1, rest_takers),
-      )
-    }
-  }
-
-  (division, written.map(cut => cut else each))
-}
-
-// Returns the cuts of the parts that have a fraction, and what those leave.
-fn History.written_cuts(edit self, parts: [Part], amount: Linear) -> (List<Cut?>, Cut) {
-  claim @only_puzzles(old self) and @puzzle.says_no_more(old @puzzle)
-  claim leaves(result.0, result.1, parts)
-  claim every guess: Guess {
-    if @puzzle.admits(guess) { are_written(result.0, result.1, parts, amount, guess) }
-  }
-
-  var written = List<Cut?>(), rest = Cut { fraction: Linear.one(), amount }
-  for at, part in parts {
-    invariant @only_puzzles(old self) and @puzzle.says_no_more(old @puzzle)
-    invariant leaves(written, rest, parts[..at])
-    invariant every guess: Guess {
-      if @puzzle.admits(guess) { are_written(written, rest, parts[..at], amount, guess) }
-    }
-
-    cut = @written_cut(part, amount)
-    if cut is some(taken) { rest = rest.minus(taken) }
-    written.push(cut)
-    proof legible_rest_shrinks(parts, at)
-    prove every guess: Guess {
-      if @puzzle.admits(guess) {
-        rest.is_part(rest_of(parts[..at + 1], guess), amount, guess.world)
-      }
-    } by {
-      rest_shrinks(parts, at, amount.at(guess.world), guess)
-    }
-  }
-
-  (written, rest)
-}
-
-fn History.written_cut(edit self, part: Part, amount: Linear) -> Cut? {
-  fraction = @puzzle.fraction(part.line, try part.fraction)
-  Cut { fraction, amount: @puzzle.multiply(part.line, Factors { fraction, base: amount }) }
 }

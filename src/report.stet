@@ -4,9 +4,10 @@ import ./chain { Link }
 import ./findings { Findings, Title }
 import ./flags { Problem }
 import ./glossary { Term }
-import ./history { Gift, Step }
+import ./history { Step }
 import ./ledger { Person }
 import ./linear { Linear, Unknown }
+import ./lists { Gift }
 import ./owners { Owner }
 import ./region { Range }
 import ./rulings

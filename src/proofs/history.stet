@@ -5,13 +5,6 @@ spec fn History.only_puzzles(self, was: History) -> Bool {
   identical(@ledger, was.ledger) and identical(@steps, was.steps) and @puzzle.extends(was.puzzle)
 }
 
-spec fn Step.has_head_of(self, was: Step) -> Bool {
-  @line == was.line
-    and @transfer.giver == was.transfer.giver
-    and identical(@held, was.held)
-    and identical(@named, was.named)
-}
-
 spec fn base_at(base: Base, ledger: Ledger, world: World) -> Ratio {
   match base {
     :whole => Ratio.one()
@@ -21,171 +14,6 @@ spec fn base_at(base: Base, ledger: Ledger, world: World) -> Ratio {
 
 spec fn portion_at(portion: Portion, ledger: Ledger, guess: Guess) -> Ratio {
   base_at(portion.base, ledger, guess.world).times(guess.reading.value(portion.fraction))
-}
-
-// Cutting up a list.
-
-spec fn Cut.is_part(self, fraction: Ratio, amount: Linear, world: World) -> Bool {
-  @fraction.at(world) == fraction and @amount.at(world) == amount.at(world).times(fraction)
-}
-
-spec fn rest_of(parts: [Part], guess: Guess) -> Ratio {
-  Ratio.one().minus(meaning.written_total(parts, guess.reading))
-}
-
-spec fn leaves(written: [Cut?], rest: Cut, parts: [Part]) -> Bool {
-  written.size == parts.size
-    and (every at, part in parts { (written[at] is none) == (part.fraction is none) })
-    and rest.fraction.constant.value() == Ratio.one().minus(meaning.legible_total(parts))
-    and (meaning.has_illegible(parts)
-      or every unknown: Unknown { not rest.fraction.terms.has(unknown) })
-}
-
-spec fn are_written(
-  written: [Cut?],
-  rest: Cut,
-  parts: [Part],
-  amount: Linear,
-  guess: Guess,
-) -> Bool {
-  rest.is_part(rest_of(parts, guess), amount, guess.world) and every at, part in parts {
-    if written.get(at) is some(some(cut)) {
-      cut.is_part(meaning.written_fraction(part, guess.reading), amount, guess.world)
-    }
-  }
-}
-
-proof fn legible_rest_shrinks(parts: [Part], at: Int) {
-  require 0 <= at < parts.size
-  claim Ratio.one().minus(meaning.legible_total(parts[..at + 1]))
-    == Ratio.one()
-      .minus(meaning.legible_total(parts[..at]))
-      .minus(meaning.legible_fraction(parts[at]))
-
-  meaning.legible_total_grows(parts, at)
-  ratio.differences_commute(
-    Ratio.one(),
-    meaning.legible_total(parts[..at]),
-    meaning.legible_fraction(parts[at]),
-  )
-}
-
-proof fn rest_shrinks(parts: [Part], at: Int, amount: Ratio, guess: Guess) {
-  require 0 <= at < parts.size
-
-  spec fraction = meaning.written_fraction(parts[at], guess.reading)
-  claim rest_of(parts[..at + 1], guess) == rest_of(parts[..at], guess).minus(fraction)
-  claim amount.times(rest_of(parts[..at + 1], guess))
-    == amount.times(rest_of(parts[..at], guess)).minus(amount.times(fraction))
-
-  meaning.totals_grow(parts, at, guess.reading)
-  ratio.differences_commute(
-    Ratio.one(),
-    meaning.written_total(parts[..at], guess.reading),
-    fraction,
-  )
-  ratio.difference_distributes(rest_of(parts[..at], guess), fraction, amount)
-}
-
-// Dividing among branches.
-
-// Says that `gifts` gives what `earlier` does, and what the first `count` parts direct.
-spec fn has_gifts(
-  gifts: [Gift],
-  earlier: [Gift],
-  amount: Ratio,
-  parts: [Part],
-  count: Int,
-  guess: Guess,
-) -> Bool {
-  every who: Person? {
-    received(who, gifts, guess.world) == received(who, earlier, guess.world)
-      .plus(meaning.received(who, amount, parts, count, guess.reading))
-  }
-}
-
-// Says that any new fact is stated by the list on `head`, or by its first `count` parts' branches.
-spec fn says_lists(
-  puzzle: Puzzle,
-  earlier: Puzzle,
-  head: Int,
-  parts: [Part],
-  count: Int,
-  guess: Guess,
-) -> Bool {
-  every line: Int {
-    if puzzle.denies(line, guess.world) {
-      earlier.denies(line, guess.world)
-        or (line == head and meaning.is_misread(parts, guess.reading))
-        or meaning.has_misread_branch(line, parts, count, guess.reading)
-    }
-  }
-}
-
-proof fn one_more_gift(gifts: [Gift], gift: Gift, longer: [Gift]) {
-  require identical(longer, gifts + [gift])
-  claim every who: Person? {
-    every world: World {
-      received(who, longer, world) == received(who, gifts, world)
-        .plus(meaning.share_for(who, gift.receiver, gift.amount.at(world)))
-    }
-  }
-}
-
-proof fn one_more_part(
-  first: [Gift],
-  gifts: [Gift],
-  longer: [Gift],
-  amount: Ratio,
-  parts: [Part],
-  at: Int,
-  guess: Guess,
-) {
-  require 0 <= at < parts.size, has_gifts(gifts, first, amount, parts, at, guess)
-
-  spec cut = amount.times(meaning.fraction_of(parts[at], parts, guess.reading))
-
-  require match parts[at].taker {
-    :person(receiver) => every who: Person? {
-      received(who, longer, guess.world)
-        == received(who, gifts, guess.world).plus(meaning.share_for(who, receiver, cut))
-    }
-    :branch(_, inner) => has_gifts(longer, gifts, cut, inner, inner.size, guess)
-  }
-
-  claim every who: Person? {
-    received(who, longer, guess.world) == received(who, first, guess.world)
-      .plus(meaning.received(who, amount, parts, at + 1, guess.reading))
-  } by {
-    more = match parts[at].taker {
-      :person(receiver) => meaning.share_for(who, receiver, cut)
-      :branch(_, inner) => meaning.received(who, cut, inner, inner.size, guess.reading)
-    }
-
-    ratio.sum_regroups(
-      received(who, first, guess.world),
-      meaning.received(who, amount, parts, at, guess.reading),
-      more,
-    )
-  }
-}
-
-proof fn one_more_list(
-  first: Puzzle,
-  was: Puzzle,
-  now: Puzzle,
-  head: Int,
-  parts: [Part],
-  at: Int,
-  guess: Guess,
-) {
-  require 0 <= at < parts.size, says_lists(was, first, head, parts, at, guess)
-  require match parts[at].taker {
-    :person(_) => identical(now, was)
-    :branch(_, inner) => says_lists(now, was, parts[at].line, inner, inner.size, guess)
-  }
-
-  claim says_lists(now, first, head, parts, at + 1, guess)
 }
 
 // Moving the gifts.
@@ -220,7 +48,7 @@ proof fn gives_one_more(
   } by {
     gift = gifts[at]
     amount = gift.amount.at(world)
-    one_more_gift(gifts[..at], gift, gifts[..at + 1])
+    lists.one_more_gift(gifts[..at], gift, gifts[..at + 1])
     gained = meaning.share_for(person, gift.receiver, amount)
     lost = meaning.share_for(person, giver, amount)
     had_lost = meaning.share_for(person, giver, received(none, gifts[..at], world))
@@ -282,7 +110,7 @@ spec fn is_transfer(
     and step.transfer.giver == transfer.giver
     and step.held.at(guess.world) == was.ledger.holding(transfer.giver, guess.world)
     and step.named.at(guess.world) == amount
-    and has_gifts(step.gifts, [], amount, transfer.parts, transfer.parts.size, guess)
+    and lists.has_gifts(step.gifts, [], amount, transfer.parts, transfer.parts.size, guess)
     and says_lists(now.puzzle, was.puzzle, line, transfer.parts, transfer.parts.size, guess)
 }
 
