@@ -13,6 +13,7 @@ import ./owners { Owners }
 import ./puzzle { Guess }
 import ./ratio { Ratio }
 import ./region { Range, Region }
+import ./replay
 import ./rulings { InForce }
 import ./solve { Solution }
 
@@ -141,7 +142,7 @@ pub fn examine(take deeds: Deeds, day: time.Date? = none) -> Findings {
   }
 
   count = deeds.count_through(day)
-  unsolved = history.trace(deeds, count)
+  unsolved = replay.trace(deeds, count)
   var solution = solve.solve(unsolved.puzzle)
   spec traced = unsolved
   spec solved = solution

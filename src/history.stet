@@ -1,4 +1,5 @@
-// Carries the shares forward through the entries.
+// The shares so far, and how one transfer or statement adds to them. replay.stet says which entries
+// are taken, and in what order.
 part proofs/history
 
 import time
@@ -128,197 +129,26 @@ pub spec fn transfer_count(entries: [Entry], count: Int) -> Int {
   transfer_count(entries, count - 1) + if entries[count - 1].act is :transfer(_) { 1 } else { 0 }
 }
 
-// Says that the puzzle has no fact that the entries don't state.
-pub spec fn is_faithful(puzzle: Puzzle, entries: [Entry], guess: Guess) -> Bool {
-  every line: Int {
-    if puzzle.denies(line, guess.world) {
-      meaning.is_false(line, entries, entries.size, guess.reading)
-    }
-  }
+pub fn History.new() -> History {
+  claim result.puzzle.facts.is_empty()
+
+  History { ledger: Ledger.new(unassigned) }
 }
 
-// Returns the shares after the first `count` entries, and what the whole file says of the unknowns.
-//
-// A statement is checked against the shares as they stood then. So the entries are carried once for
-// each run of statements that a ruling follows or that goes past `count`, and then up to `count`,
-// all with the same unknowns. The oldest run goes first, because the order of the facts can change
-// a range.
-pub fn trace(deeds: Deeds, count: Int) -> History {
-  require 0 <= count <= deeds.entries.size
-  claim every guess: Guess {
-    if result.puzzle.admits(guess) {
-      result.follows(meaning.as_ruled(deeds.entries, count), count, guess)
-        and is_faithful(result.puzzle, deeds.entries, guess)
-    }
-  }
+// Goes back to before the opening, but keeps the unknowns and what's been stated.
+pub fn History.rewind(edit self) {
+  claim @steps.is_empty() and identical(@puzzle, old @puzzle)
 
-  entries = deeds.entries
-  file = File {
-    entries,
-    parties: deeds.parties(),
-    in_force: rulings.in_force(entries, entries.size),
-  }
-
-  // The run begins at `from`, and its last used statement so far is just before `end`.
-  var history = History.new(Puzzle.new(), []), from = 0, end = 0
-  for at, entry in entries {
-    invariant history.steps.is_empty(), 0 <= from <= at, end <= at
-    invariant meaning.has_no_ruling(entries, from, at)
-    invariant every guess: Guess {
-      if history.puzzle.admits(guess) { is_faithful(history.puzzle, entries, guess) }
-    }
-
-    if file.uses(entry) { end = at + 1 }
-    if entry.act is not :ruling(_) { continue }
-    if end > from {
-      history.carry(file, from, end, :before_ruling(entry.line))
-      history = history.restarted()
-    }
-
-    from = at + 1
-  }
-
-  if end > max(from, count) {
-    // Only a later ruling can give a line another amount than it had on the day.
-    view: View = if from > count { :after_ruling(entries[from - 1].line) } else { :past_day }
-    history.carry(file, from, end, view)
-    history = history.restarted()
-    from = end
-  }
-
-  history.carry(file, from, count, :day)
-  history.look_ahead(file, count)
-  history
+  @ledger = Ledger.new(unassigned)
+  @steps = []
+  @unused = []
 }
 
-// The entries, and what it takes all of them to tell.
-type File { entries: [Entry], parties: Set<Person>, in_force: InForce }
-  claim every person: Person { @parties.has(person) == meaning.is_party(person, @entries) }
-  claim rulings.are_in_force(@in_force, @entries, 0, @entries.size)
-
-// Says that it's a statement that isn't void, and names no stranger.
-fn File.uses(self, entry: Entry) -> Bool {
-  entry.act is :statement(holder, portion)
-    and not @in_force.has(entry.source)
-    and find_stranger(holder, portion, @parties) is none
-}
-
-fn History.new(take puzzle: Puzzle, take statements: List<Statement>) -> History {
-  History { ledger: Ledger.new(unassigned), puzzle, statements }
-}
-
-// Goes back to before the opening, but keeps what's been stated.
-fn History.restarted(take self) -> History { History.new(take @puzzle, take @statements) }
-
-// Carries the first `end` entries, with just the rulings among them. The statements before `from`
-// have been checked already.
-fn History.carry(edit self, file: File, from: Int, end: Int, view: View) {
-  spec ruled = meaning.as_ruled(file.entries, end)
-
-  proved require @steps.is_empty(), meaning.has_no_ruling(file.entries, from, end)
-  proved require every guess: Guess {
-    if @puzzle.admits(guess) { is_faithful(@puzzle, file.entries, guess) }
-  }
-
-  claim every guess: Guess {
-    if @puzzle.admits(guess) {
-      @follows(ruled, end, guess) and is_faithful(@puzzle, file.entries, guess)
-    }
-  }
+// The entries from now on are taken in this view.
+pub fn History.turn_to(edit self, view: View) {
+  claim @only_puzzles(old self) and identical(@puzzle.facts, old @puzzle.facts)
 
   @puzzle.turn_to(view)
-  in_force = rulings.in_force(file.entries, end)
-  for at in 0..end {
-    invariant every guess: Guess {
-      if @puzzle.admits(guess) {
-        @follows(ruled, at, guess) and is_faithful(@puzzle, file.entries, guess)
-      }
-    }
-
-    spec was = self
-    entry = file.entries[at]
-    match entry.act {
-      :transfer(written) => if in_force.get(entry.source) is some(ruling) {
-        @transfer_as_ruled(entry, written, ruling)
-      } else {
-        @transfer(entry, written, cut_by: none)
-      }
-      :statement(holder, portion) => if at >= from and file.uses(entry) {
-        @state(entry.line, holder, portion)
-      } else {
-        @pass_over(file, entry, holder, portion)
-      }
-      :ruling(_) => {}
-    }
-
-    prove every guess: Guess {
-      if @puzzle.admits(guess) { @follows(ruled, at + 1, guess) }
-    } by {
-      if ruled[at].act is :transfer(transfer) {
-        follows_transfer(was, self, ruled, at, transfer, guess)
-      } else {
-        follows_other(was, self, ruled, at, guess)
-      }
-    }
-
-    prove every guess: Guess {
-      if @puzzle.admits(guess) { is_faithful(@puzzle, file.entries, guess) }
-    } by {
-      if entry.act is :transfer(written) {
-        lists_are_faithful(was.puzzle, @puzzle, file.entries, at, written, guess)
-      } else if entry.act is :statement(holder, portion) and at >= from and file.uses(entry) {
-        meaning.ruled_alike(file.entries, at, end)
-        statement_is_faithful(was, self, file.entries, at, holder, portion, guess)
-      }
-    }
-  }
-}
-
-// Takes in the entries from `from` on, and moves nothing. Their lists are still taken to add up,
-// and their statements have been checked already.
-fn History.look_ahead(edit self, file: File, from: Int) {
-  claim @only_puzzles(old self)
-  claim every guess: Guess {
-    if @puzzle.admits(guess) and is_faithful(old @puzzle, file.entries, guess) {
-      is_faithful(@puzzle, file.entries, guess)
-    }
-  }
-
-  @puzzle.turn_to(:later)
-  for at in from..file.entries.size {
-    invariant every guess: Guess {
-      if @puzzle.admits(guess) and is_faithful(old @puzzle, file.entries, guess) {
-        is_faithful(@puzzle, file.entries, guess)
-      }
-    }
-
-    spec was = @puzzle
-    entry = file.entries[at]
-    match entry.act {
-      :transfer(written) => {
-        _ = @puzzle.fraction(entry.line, written.portion.fraction)
-        lists.add_up(edit @puzzle, entry.line, written.parts)
-      }
-      :statement(holder, portion) => @pass_over(file, entry, holder, portion)
-      :ruling(_) => {}
-    }
-
-    prove every guess: Guess {
-      if @puzzle.admits(guess) and is_faithful(old @puzzle, file.entries, guess) {
-        is_faithful(@puzzle, file.entries, guess)
-      }
-    } by {
-      if entry.act is :transfer(written) {
-        lists_are_faithful(was, @puzzle, file.entries, at, written, guess)
-      }
-    }
-  }
-}
-
-// Returns the first person in a statement who isn't one of the parties.
-fn find_stranger(holder: Person, portion: Portion, parties: Set<Person>) -> Person? {
-  if not parties.has(holder) { return holder }
-  if portion.base is :share_of(owner) and not parties.has(owner) { owner } else { none }
 }
 
 // Returns the dated line of the entry that has a statement or a list on this line. A void or later
@@ -415,7 +245,7 @@ fn fill_in_gift(edit gift: Gift, equations: Equations) {
   for edit turn in gift.route { turn.fraction = equations.resolve(turn.fraction) }
 }
 
-fn History.state(edit self, line: Int, holder: Person, portion: Portion) {
+pub fn History.state(edit self, line: Int, holder: Person, portion: Portion) {
   claim @puzzle.extends(old @puzzle)
   claim every guess: Guess {
     if @puzzle.admits(guess) { is_statement(old self, self, line, holder, portion, guess) }
@@ -430,16 +260,29 @@ fn History.state(edit self, line: Int, holder: Person, portion: Portion) {
 
 // For a statement that isn't used, or has been checked already. Its fraction is listed, but brings
 // in no unknown, since even their order can change a range.
-fn History.pass_over(edit self, file: File, entry: Entry, holder: Person, portion: Portion) {
-  if portion.fraction is :illegible(name) { @puzzle.mention(entry.line, name) }
-  if not file.in_force.has(entry.source)
-      and find_stranger(holder, portion, file.parties) is some(stranger) {
-    @unused.push(Unused { line: entry.line, stranger })
+pub fn History.skip_statement(edit self, line: Int, portion: Portion, stranger: Person?) {
+  claim @only_puzzles(old self) and identical(@puzzle.facts, old @puzzle.facts)
+
+  if portion.fraction is :illegible(name) { @puzzle.mention(line, name) }
+  if stranger is some(person) { @unused.push(Unused { line, stranger: person }) }
+}
+
+// A void or later transfer moves nothing. But its fractions are listed, and its lists are still
+// taken to add up.
+pub fn History.skip_transfer(edit self, line: Int, transfer: Transfer) {
+  claim @only_puzzles(old self)
+  claim every guess: Guess {
+    if @puzzle.admits(guess) {
+      says_lists(@puzzle, old @puzzle, line, transfer.parts, transfer.parts.size, guess)
+    }
   }
+
+  _ = @puzzle.fraction(line, transfer.portion.fraction)
+  lists.add_up(edit @puzzle, line, transfer.parts)
 }
 
 // `ruling` is the one that's in force on this transfer.
-fn History.transfer_as_ruled(edit self, entry: Entry, written: Transfer, ruling: Ruling) {
+pub fn History.transfer_as_ruled(edit self, entry: Entry, written: Transfer, ruling: Ruling) {
   claim @puzzle.extends(old @puzzle)
   claim every guess: Guess {
     if @puzzle.admits(guess) {
@@ -452,20 +295,17 @@ fn History.transfer_as_ruled(edit self, entry: Entry, written: Transfer, ruling:
     }
   }
 
-  fraction = @puzzle.fraction(entry.line, written.portion.fraction)
-  if ruling.cut is some(portion) {
-    cut_by = CutBy {
-      line: ruling.line,
-      written: @amount(entry.line, fraction, written.portion.base),
-    }
-
-    @transfer(entry, Transfer { ..written, portion }, cut_by)
-  } else {
-    lists.add_up(edit @puzzle, entry.line, written.parts)
+  portion = ruling.cut else {
+    @skip_transfer(entry.line, written)
+    return
   }
+
+  fraction = @puzzle.fraction(entry.line, written.portion.fraction)
+  cut_by = CutBy { line: ruling.line, written: @amount(entry.line, fraction, written.portion.base) }
+  @transfer(entry, Transfer { ..written, portion }, cut_by)
 }
 
-fn History.transfer(edit self, entry: Entry, transfer: Transfer, take cut_by: CutBy?) {
+pub fn History.transfer(edit self, entry: Entry, transfer: Transfer, take cut_by: CutBy?) {
   claim @puzzle.extends(old @puzzle)
   claim every guess: Guess {
     if @puzzle.admits(guess) { is_transfer(old self, self, entry.line, transfer, guess) }

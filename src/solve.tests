@@ -5,9 +5,9 @@ import random
 import ./findings { Findings }
 import ./flags { Flag }
 import ./helpers { evaluate, is_within, rows_under, unknowns_in }
-import ./history
 import ./parse
 import ./region { Range }
+import ./replay
 import ./stories { Deed, Length, Played, Story, labels, names, ratio }
 
 fn readings(label_count: Int) -> List<List<Fraction>> {
@@ -177,7 +177,7 @@ test "the report prints a value for just the fractions that are forced" (
 test "gifts that a deed words alike are carried as the same amount" (seed: u64, length: Length) {
   story = stories.story(seed, length, label_count: each(1..=3))
   deeds = parse.parse(story.lines.join("\n"))
-  for step in history.trace(deeds, deeds.entries.size).steps {
+  for step in replay.trace(deeds, deeds.entries.size).steps {
     for gift in step.gifts {
       for other in step.gifts {
         if gift.route.map(turn => turn.fraction) == other.route.map(turn => turn.fraction) {
@@ -258,7 +258,7 @@ test "a conflict blames the earliest lines that can't all be true, and none is s
   }
 
   deeds = parse.parse(story.lines.join("\n"))
-  puzzle = history.trace(deeds, deeds.entries.size).puzzle
+  puzzle = replay.trace(deeds, deeds.entries.size).puzzle
   var lines = puzzle.lines()
   for conflict in solve(puzzle).conflicts {
     expect attempt(puzzle, conflict.lines) is none

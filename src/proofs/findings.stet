@@ -25,7 +25,7 @@ spec fn are_outcomes(unknowns: [Outcome], solution: Solution) -> Bool {
 
 spec fn Findings.are_faithful(self) -> Bool {
   every guess: Guess {
-    if @history.puzzle.admits(guess) { history.is_faithful(@history.puzzle, @deeds.entries, guess) }
+    if @history.puzzle.admits(guess) { replay.is_faithful(@history.puzzle, @deeds.entries, guess) }
   }
 }
 

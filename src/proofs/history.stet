@@ -1,7 +1,7 @@
 // What each of the history's steps does, and how those add up to what the deeds mean.
 part of history
 
-spec fn History.only_puzzles(self, was: History) -> Bool {
+pub spec fn History.only_puzzles(self, was: History) -> Bool {
   identical(@ledger, was.ledger) and identical(@steps, was.steps) and @puzzle.extends(was.puzzle)
 }
 
@@ -77,9 +77,9 @@ proof fn one_more_step(steps: [Step], step: Step) {
   }
 }
 
-// Following the entries.
+// Taking in one entry.
 
-spec fn is_statement(
+pub spec fn is_statement(
   was: History,
   now: History,
   head: Int,
@@ -96,7 +96,7 @@ spec fn is_statement(
   }
 }
 
-spec fn is_transfer(
+pub spec fn is_transfer(
   was: History,
   now: History,
   line: Int,
@@ -112,73 +112,6 @@ spec fn is_transfer(
     and step.named.at(guess.world) == amount
     and lists.has_gifts(step.gifts, [], amount, transfer.parts, transfer.parts.size, guess)
     and says_lists(now.puzzle, was.puzzle, line, transfer.parts, transfer.parts.size, guess)
-}
-
-proof fn statement_is_faithful(
-  was: History,
-  now: History,
-  entries: [Entry],
-  at: Int,
-  holder: Person,
-  portion: Portion,
-  guess: Guess,
-) {
-  require 0 <= at < entries.size
-  require entries[at].act is :statement(who, what) and who == holder and identical(what, portion)
-  require meaning.stranger(holder, portion, entries) is none
-  require meaning.ruling_on(entries[at].source, entries, 0, entries.size) is none
-  require has_shares(was.ledger, meaning.as_ruled(entries, at), at, guess)
-  require is_faithful(was.puzzle, entries, guess)
-  require is_statement(was, now, entries[at].line, holder, portion, guess)
-  claim is_faithful(now.puzzle, entries, guess)
-
-  meaning.stays_false(entries, at + 1, guess.reading)
-}
-
-proof fn lists_are_faithful(
-  was: Puzzle,
-  now: Puzzle,
-  entries: [Entry],
-  at: Int,
-  transfer: Transfer,
-  guess: Guess,
-) {
-  require 0 <= at < entries.size
-  require entries[at].act is :transfer(written) and identical(written, transfer)
-  require is_faithful(was, entries, guess)
-  require says_lists(now, was, entries[at].line, transfer.parts, transfer.parts.size, guess)
-  claim is_faithful(now, entries, guess)
-
-  meaning.stays_false(entries, at + 1, guess.reading)
-}
-
-proof fn follows_other(was: History, now: History, entries: [Entry], at: Int, guess: Guess) {
-  require 0 <= at < entries.size, entries[at].act is not :transfer(_)
-  require was.follows(entries, at, guess)
-  require identical(now.ledger, was.ledger), identical(now.steps, was.steps)
-  claim now.follows(entries, at + 1, guess)
-}
-
-proof fn follows_transfer(
-  was: History,
-  now: History,
-  entries: [Entry],
-  at: Int,
-  transfer: Transfer,
-  guess: Guess,
-) {
-  require 0 <= at < entries.size
-  require entries[at].act is :transfer(written) and identical(written, transfer)
-  require was.follows(entries, at, guess)
-  require is_transfer(was, now, entries[at].line, transfer, guess)
-  claim now.follows(entries, at + 1, guess)
-
-  step = now.steps[now.steps.size - 1]
-  prove step.works_out(entries, at, guess)
-  prove every person: Person {
-    now.ledger.holding(person, guess.world)
-      == meaning.holding(person, entries, at + 1, guess.reading)
-  }
 }
 
 // Filling in.
