@@ -1,6 +1,5 @@
 // What the documents say, as the notary entered it.
 import time
-import unicode
 import ./fraction { Fraction }
 import ./ledger { Person }
 import ./meaning
@@ -25,6 +24,12 @@ pub data Transfer { giver: Person, verb: Verb, portion: Portion, parts: List<Par
 
 // The verbs all move shares in the same way. `grants` stands for the opening.
 pub type Verb = grants | sells | gives | leaves | conveys
+
+// No deed is written with `grants`.
+pub fn Verb.from_word(word: Str) -> Verb? {
+  verb = try Verb.from_name(word)
+  if verb is :grants { none } else { verb }
+}
 
 // An illegible fraction's name begins with a question mark.
 pub type Written = legible(Fraction) | illegible(name: Text)
@@ -74,47 +79,5 @@ fn add_receivers(edit people: Set<Person>, parts: [Part]) {
       :person(receiver) => people.add(receiver)
       :branch(_, inner) => add_receivers(edit people, inner)
     }
-  }
-}
-
-// The name without its case, or what a reader can't see, such as a soft hyphen. Names are sorted by
-// this.
-pub fn folded(name: Str) -> Text {
-  var seen = ""
-  for char in name.chars {
-    if not unicode.is_default_ignorable(char) { seen.push_char(char) }
-  }
-
-  unicode.nfd(unicode.name_key(unicode.words(seen).join(" ").replace("’", "'")))
-}
-
-pub fn is_apostrophe(char: Char) -> Bool { char is '\'' | '’' | '‘' | '´' | '`' | 'ʼ' | '′' }
-
-// Names with the same key are one person. It has one kind each of apostrophe, hyphen and i, and no
-// space beside punctuation.
-pub fn name_key(name: Str) -> Text {
-  // `last` is the latest character that isn't an accent.
-  var key = "", last = ' '
-  for typed in folded(name).chars {
-    char = plainest(typed)
-    if char == dot_above and last == 'i' { continue }
-    if char == ' ' and unicode.is_punctuation_or_symbol(last) { continue }
-    if last == ' ' and unicode.is_punctuation_or_symbol(char) { key.truncate(key.trim_end().size) }
-    key.push_char(char)
-    if unicode.category(char) is not :nonspacing_mark { last = char }
-  }
-
-  key
-}
-
-// A folded İ is an i with this accent.
-const dot_above: Char = '\u{307}'
-
-fn plainest(char: Char) -> Char {
-  if is_apostrophe(char) { return '\'' }
-  match char {
-    '\u{2010}' | '\u{2011}' | '–' => '-'  // A hyphen, a no-break hyphen or an en dash.
-    'ı' => 'i'
-    else => char
   }
 }

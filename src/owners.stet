@@ -1,9 +1,9 @@
 // The present owners, with their shares over a common denominator.
 import big { Integer }
-import ./deeds
 import ./fraction { Fraction }
 import ./ledger { Ledger, Person }
 import ./linear { Linear, World }
+import ./naming
 import ./ratio { Ratio }
 
 // `numerator` is the share times the common denominator.
@@ -58,7 +58,7 @@ pub fn list(ledger: Ledger, names: [Text]) -> Owners {
   }
 
   prove are_holdings(scaled, ledger, names.size)
-  rows.sort_by(owner => deeds.folded(names[owner.person]))
+  rows.sort_by(owner => naming.sort_key(names[owner.person]))
   prove every world: World {
     ratio.sum(shares_at(rows, world)) == ledger.total(names.size, world)
   } by {

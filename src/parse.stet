@@ -6,6 +6,7 @@ import ./deeds {
 }
 import ./fraction { Fraction }
 import ./ledger { Person }
+import ./naming { Role }
 import ./outline { Block, Line, Mistake, Outline }
 
 pub fn parse(text: Str) -> Deeds {
@@ -99,7 +100,7 @@ fn cut_portion(ruling: Ruling, portion: Portion, giver: Person, names: [Text]) -
 
 fn refused(ruling: Ruling, message: Str) -> Mistake { Mistake { line: ruling.line, message } }
 
-// `people` is keyed by `deeds.name_key`.
+// `people` is keyed by `naming.person_key`.
 type Parser { names: List<Text> = ["(unassigned)"], people: Map<Text, Person> = Map() }
 
 fn Parser.entry(edit self, block: Block) -> Entry {
@@ -136,7 +137,7 @@ fn Parser.act(edit self, block: Block, words: [Str]) -> Act {
       return @statement(block, @person(line, words[..at]), words[at + 1..])
     }
 
-    if verb_of(word) is some(verb) {
+    if Verb.from_word(word) is some(verb) {
       giver = @person(line, words[..at])
       return :transfer(@transfer(block, giver, verb, words[at + 1..]))
     }
@@ -178,11 +179,6 @@ fn Parser.statement(edit self, block: Block, holder: Person, words: [Str]) -> Ac
   }
 
   :statement(holder, portion)
-}
-
-fn verb_of(word: Str) -> Verb? {
-  verb = try Verb.from_name(word)
-  if verb is :grants { none } else { verb }
 }
 
 fn Parser.transfer(edit self, block: Block, giver: Person, verb: Verb, words: [Str]) -> Transfer {
@@ -228,7 +224,7 @@ fn Parser.part(edit self, block: Block) -> Part {
 fn Parser.taker(edit self, block: Block, words: [Str]) -> Taker {
   phrase = words.join(" ")
   if phrase.strip_suffix(":") is some(label) {
-    return :branch(name_of(block.head, unicode.words(label)), @division(block))
+    return :branch(name_of(block.head, unicode.words(label), :branch), @division(block))
   }
 
   person = @person(block.head, words)
@@ -252,18 +248,11 @@ fn Parser.base(edit self, line: Line, subject: Person, words: [Str]) -> Base {
   if words is ["the", "whole"] { return :whole }
   if words is ["his" | "her" | "their" | "its", "share"] { return :share_of(subject) }
   phrase = words.join(" ")
-  owner = owner_in(phrase) else fail line.mistake(
+  owner = naming.owner_in(phrase) else fail line.mistake(
     "say what it's a fraction of, as in \"1/4 of the whole\" or \"1/4 of her share\""
   )
 
   :share_of(@person(line, unicode.words(owner)))
-}
-
-// Returns the name in a phrase such as "Anna's share".
-fn owner_in(phrase: Str) -> Str? {
-  start = try phrase.strip_suffix("s share")
-  last = try start.char_list().last()
-  if deeds.is_apostrophe(last) { start[..start.size - last.utf8_size()] } else { none }
 }
 
 fn fraction_of(line: Line, word: Str) -> Written {
@@ -284,77 +273,14 @@ fn is_label(chars: [Char]) -> Bool {
 }
 
 fn Parser.person(edit self, line: Line, words: [Str]) -> Person {
-  name = name_of(line, words)
-  judged = as_judged(name)
-  parts = unicode.words(judged)
-  if parts.any(word => unicode.equals_no_case(word, "and")) or has_sign(judged, ",;") {
-    fail line.mistake("\"{name}\" looks like several people. List each on a line of its own")
-  }
-
-  if parts.has("rest") or parts.has("all") { fail line.mistake("\"{name}\" isn't a name") }
-  person = @people.get_or_insert(deeds.name_key(name), @names.size)
+  name = name_of(line, words, :person)
+  person = @people.get_or_insert(naming.person_key(name), @names.size)
   if person == @names.size { @names.push(name) }
   person
 }
 
-// A misplaced fraction, keyword or price would otherwise become part of a name, and go unnoticed.
-fn name_of(line: Line, words: [Str]) -> Text {
+fn name_of(line: Line, words: [Str], role: Role) -> Text {
   name = words.join(" ")
-  first = name.char_list().first() else fail line.mistake("a name is missing")
-  judged = as_judged(name)
-  parts = unicode.words(judged)
-  if not unicode.is_letter(first)
-      or has_sign(name, "/\u{2044}\u{2215}?%:")
-      or parts.any(is_decimal)
-      or parts.any(word => word is "to" | "holds" or verb_of(word) is not none) {
-    fail line.mistake("\"{name}\" isn't a name")
-  }
-
-  folded = deeds.folded(judged)
-  seen = unicode.words(folded)
-  for at, word in seen {
-    next = seen.get(at + 1) else break
-    if word == "to" and at > 0 { fail line.mistake("\"{name}\" isn't a name") }
-    if word == "for" and next.char_list().any(char => unicode.is_digit(char)) {
-      fail line.mistake("\"{name}\" isn't a name. A price goes in the citation")
-    }
-  }
-
+  if naming.objection(name, role) is some(message) { fail line.mistake(message) }
   name
 }
-
-// Those that Unicode calls a comma or a semicolon, with Myanmar's and Greek's. Their wide, small
-// and vertical forms are left to NFKC.
-const commas = ",\u{55d}\u{60c}\u{7f8}\u{104a}\u{1363}\u{1802}\u{1808}\u{2e32}\u{2e34}\u{2e41}"
-  + "\u{2e49}\u{2e4c}\u{3001}\u{a4fe}\u{a60d}\u{a6f5}\u{1144d}\u{1145a}\u{16e97}\u{1da87}"
-
-const semicolons = ";\u{387}\u{61b}\u{1364}\u{204f}\u{2e35}\u{a6f6}\u{1da89}"
-
-// Returns the name with a space for each parenthesis or =, and with plain commas and semicolons.
-fn as_judged(name: Str) -> Text {
-  var judged = ""
-  for char in name.chars {
-    typed = "{char}"
-    plain = unicode.nfkc(typed)
-    if plain is "(" | ")" | "=" {
-      judged.push(' ')
-    } else if commas.contains(plain) {
-      judged.push(',')
-    } else if semicolons.contains(plain) or semicolons.contains(typed) {
-      judged.push(';')
-    } else {
-      judged.push_char(char)
-    }
-  }
-
-  judged
-}
-
-// A wide slash counts as a slash, and ½ as having the fraction slash, U+2044.
-fn has_sign(name: Str, signs: Str) -> Bool {
-  plain = unicode.nfkc(name).char_list()
-  signs.char_list().any(sign => plain.has(sign))
-}
-
-// Says that it's a share such as 0.25 or 0,25. A date such as 01.03.1850 isn't one.
-fn is_decimal(word: Str) -> Bool { word.trim_prefix("0").bytes is ['.' | ',', '0'..='9', ..] }
