@@ -8,12 +8,20 @@ import ./parse
 import ./region { Range }
 import ./report
 
+pub const opening = "1900-01-01 the whole belongs to Anna\n"
+
 // Lines 1 and 2. Anna and Bert each hold a half.
 pub const halves = """
   1900-01-01 the whole belongs to Anna
   1901-01-01 Anna sells 1/2 of the whole to Bert  [Deed 1]
 
   """
+
+// Returns the line and the message that the deeds are refused with, or "accepted".
+pub fn refusal(text: Str) -> Text {
+  _ = parse.parse(text) catch mistake { return "{mistake.line}: {mistake.message}" }
+  "accepted"
+}
 
 pub fn examined(deeds: Str, day: Str? = none) -> Findings {
   findings.examine(parse.parse(deeds), day.map(text => time.Date.parse(text) else panic("a date")))
