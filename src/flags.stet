@@ -2,7 +2,7 @@
 import ./deeds { Part, Written }
 import ./equations { Equations }
 import ./fraction { Fraction }
-import ./history { History, Statement, Step }
+import ./history { History, Statement, Step, Unused }
 import ./ledger { Person }
 import ./linear { Linear, World }
 import ./lists { Division, received }
@@ -28,8 +28,17 @@ pub type Problem =
   | enlarged(ruling_line: Int)  // A cut gives more than its deed names.
   | gives_nothing(name: Text)   // A deed is carried with this illegible fraction filled in as 0.
 
-// From the mildest to the gravest.
-type Verdict = covered | doubtful | empty_handed | too_large
+// The flags on one line are listed in this order. No line has two problems of the same rank.
+fn Problem.rank(self) -> Int {
+  match self {
+    :too_large(_, _, _) | :doubtful(_, _, _) | :empty_handed(_, _) => 0
+    :overdivided(_) | :underdivided(_) | :no_rest => 1
+    :misstated(_, _, _) | :stranger(_) | :unchecked => 2
+    :conflict(_) => 3
+    :enlarged(_) => 4
+    :gives_nothing(_) => 5
+  }
+}
 
 // Says that both amounts are known, and that more is given than is held.
 spec fn is_plainly_larger(given: Linear, held: Linear) -> Bool {
@@ -43,6 +52,16 @@ spec fn is_plainly_larger(given: Linear, held: Linear) -> Bool {
 pub spec fn is_too_large(step: Step, world: World) -> Bool {
   held = step.held.at(world)
   step.named.at(world).exceeds(held) or received(none, step.gifts, world).exceeds(held)
+}
+
+// Says that the step is too large in known amounts, or for some values that the region has.
+//
+// The second would cover the first, but nothing proves that the region has any values at all. If a
+// slip in the solver left it empty, a claim about its values would hold with no deed flagged.
+pub spec fn needs_flag(step: Step, region: Region) -> Bool {
+  is_plainly_larger(step.given(), step.held)
+    or is_plainly_larger(step.named, step.held)
+    or any world: World { region.has(world) and is_too_large(step, world) }
 }
 
 spec fn is_size_of(amount: Linear, step: Step) -> Bool {
@@ -79,42 +98,35 @@ pub spec fn Problem.is_founded(self, region: Region, conflicts: [Conflict]) -> B
   }
 }
 
+// Returns the flags in order of line, and those on one line by rank.
 pub fn find(history: History, edit solution: Solution) -> List<Flag> {
   spec was = old solution
   claim every step in history.steps {
-    if is_plainly_larger(step.given(), step.held) or is_plainly_larger(step.named, step.held) {
-      is_flagged(step, result)
-    }
-  }
-
-  claim every step in history.steps {
-    every world: World {
-      if was.region.has(world) and is_too_large(step, world) { is_flagged(step, result) }
-    }
+    if needs_flag(step, was.region) { is_flagged(step, result) }
   }
 
   claim every flag in result { flag.problem.is_founded(was.region, was.conflicts) }
   claim identical(solution.region.limits, was.region.limits)
   claim identical(solution.equations, was.equations)
 
-  var flags = transfer_flags(history.steps, edit solution.region)
-  flags.append(other_flags(history, solution.equations, solution.conflicts))
+  var flags = size_flags(history.steps, edit solution.region)
+  flags.append(list_flags(history.steps))
+  flags.append(statement_flags(history, solution.equations, solution.conflicts))
+  flags.append(stranger_flags(history.unused))
+  flags.append(conflict_flags(history, solution.conflicts))
   flags.append(cut_flags(history.steps, edit solution.region))
   flags.append(zero_flags(history, solution.equations))
-  flags.sorted_by(flag => flag.line)
+  flags.sorted_by(flag => (flag.line, flag.problem.rank()))
 }
 
-fn transfer_flags(steps: [Step], edit region: Region) -> List<Flag> {
-  claim every step in steps {
-    if is_plainly_larger(step.given(), step.held) or is_plainly_larger(step.named, step.held) {
-      is_flagged(step, result)
-    }
-  }
+// For a problem on an entry's own dated line.
+fn Flag.on(line: Int, take problem: Problem) -> Flag { Flag { entry_line: line, line, problem } }
 
+// A transfer's size.
+
+fn size_flags(steps: [Step], edit region: Region) -> List<Flag> {
   claim every step in steps {
-    every world: World {
-      if (old region).has(world) and is_too_large(step, world) { is_flagged(step, result) }
-    }
+    if needs_flag(step, old region) { is_flagged(step, result) }
   }
 
   claim every flag in result { flag.problem.is_founded(old region, []) }
@@ -123,136 +135,22 @@ fn transfer_flags(steps: [Step], edit region: Region) -> List<Flag> {
   var flags = List<Flag>()
   for at, step in steps {
     invariant every done in steps[..at] {
-      if is_plainly_larger(done.given(), done.held) or is_plainly_larger(done.named, done.held) {
-        is_flagged(done, flags)
-      }
+      if needs_flag(done, old region) { is_flagged(done, flags) }
     }
 
-    invariant every done in steps[..at] {
-      every world: World {
-        if (old region).has(world) and is_too_large(done, world) { is_flagged(done, flags) }
-      }
-    }
-
-    if transfer_problem(step, edit region) is some(problem) {
-      flags.push(Flag { entry_line: step.line, line: step.line, problem })
-    }
+    if size_problem(step, edit region) is some(problem) { flags.push(Flag.on(step.line, problem)) }
   }
 
   flags
 }
 
-fn other_flags(history: History, forced: Equations, conflicts: [Conflict]) -> List<Flag> {
-  claim every flag in result {
-    flag.problem is not :too_large(_, _, _)
-      and if flag.problem is :conflict(conflict) {
-        any found in conflicts { identical(found, conflict) }
-      }
-  }
-
-  var flags = List<Flag>()
-  for step in history.steps {
-    for division in step.divisions {
-      if division_problem(division) is some(problem) {
-        flags.push(Flag { entry_line: step.line, line: division.line, problem })
-      }
-    }
-  }
-
-  unsolved = Unsolved(history.puzzle, forced)
-  for statement in history.statements {
-    if statement_problem(statement, unsolved, conflicts) is some(problem) {
-      flags.push(Flag { entry_line: statement.line, line: statement.line, problem })
-    }
-  }
-
-  for unused in history.unused {
-    problem = Problem.stranger(unused.stranger)
-    flags.push(Flag { entry_line: unused.line, line: unused.line, problem })
-  }
-
-  for conflict in conflicts {
-    line = conflict.lines.last() else panic("a conflict has a line")
-    flags.push(Flag { entry_line: history.entry_line(line), line, problem: :conflict(conflict) })
-  }
-
-  flags
-}
-
-fn cut_flags(steps: [Step], edit region: Region) -> List<Flag> {
-  claim every flag in result { flag.problem is :enlarged(_) }
-  claim identical(region.limits, old region.limits)
-
-  var flags = List<Flag>()
-  for step in steps {
-    cut_by = step.cut_by else continue
-    if region.lowest(step.named.minus(cut_by.written)).is_positive() {
-      flags.push(Flag { entry_line: step.line, line: step.line, problem: :enlarged(cut_by.line) })
-    }
-  }
-
-  flags
-}
-
-// A void or later transfer has no step, and a cut one's has its new portion.
-fn zero_flags(history: History, forced: Equations) -> List<Flag> {
-  claim every flag in result { flag.problem is :gives_nothing(_) }
-
-  var flags = List<Flag>()
-  for step in history.steps {
-    var written: List<(Int, Written)> = [(step.line, step.transfer.portion.fraction)]
-    add_fractions(edit written, step.transfer.parts)
-    for (line, fraction) in written {
-      :illegible(name) = fraction else continue
-      if forced.resolve(Linear.unknown(history.puzzle.by_name[name])).is_zero() {
-        flags.push(Flag { entry_line: step.line, line, problem: :gives_nothing(name) })
-      }
-    }
-  }
-
-  flags
-}
-
-// Adds the fractions of these parts and their branches, each with its line.
-fn add_fractions(edit written: List<(Int, Written)>, parts: [Part]) {
-  for part in parts {
-    if part.fraction is some(fraction) { written.push((part.line, fraction)) }
-    if part.taker is :branch(_, inner) { add_fractions(edit written, inner) }
-  }
-}
-
-fn statement_problem(statement: Statement, unsolved: Unsolved, conflicts: [Conflict]) -> Problem? {
-  gap = statement.stated.minus(statement.held)
-  if gap.known() is some(difference) and not difference.is_zero() {
-    return :misstated(statement.holder, statement.stated, statement.held)
-  }
-
-  is_set_aside = conflicts.any(conflict => conflict.set_aside.has(statement.line))
-  if not is_set_aside and unsolved.affects(gap) { :unchecked } else { none }
-}
-
-fn division_problem(division: Division) -> Problem? {
-  if division.is_overdrawn() { return :overdivided(division.total) }
-  total = try division.total.known()
-  if total == Fraction.one() {
-    return if division.shares_rest { :no_rest } else { none }
-  }
-
-  if division.shares_rest { none } else { :underdivided(total) }
-}
-
-fn transfer_problem(step: Step, edit region: Region) -> Problem? {
-  claim if is_plainly_larger(step.given(), step.held) { result is not none }
-  claim if is_plainly_larger(step.named, step.held) { result is not none }
-  claim every world: World {
-    if region.has(world) and is_too_large(step, world) { result is not none }
-  }
-
+fn size_problem(step: Step, edit region: Region) -> Problem? {
+  claim if needs_flag(step, region) { result is not none }
   claim if result is some(problem) { problem.is_about(step) and problem.is_founded(region, []) }
   claim identical(region.limits, old region.limits)
 
   giver = step.transfer.giver
-  (verdict, amount) = judge_both(step.held, step.named, step.given(), edit region)
+  (verdict, amount) = judge_both(step, edit region)
   match verdict {
     :covered => none
     :too_large => :too_large(giver, step.held, amount)
@@ -261,30 +159,23 @@ fn transfer_problem(step: Step, edit region: Region) -> Problem? {
   }
 }
 
+// From the mildest to the gravest.
+type Verdict = covered | doubtful | empty_handed | too_large
+
 // A list that doesn't total one hands out more or less than its deed names, and neither amount may
 // hide the other. Returns the graver verdict and its amount, or in a tie the larger amount.
-fn judge_both(
-  held: Linear,
-  named: Linear,
-  given: Linear,
-  edit region: Region,
-) -> (Verdict, Linear) {
-  claim if is_plainly_larger(given, held) or is_plainly_larger(named, held) {
-    result.0 is not :covered
-  }
-
-  claim identical(result.1, named) or identical(result.1, given)
+fn judge_both(step: Step, edit region: Region) -> (Verdict, Linear) {
+  claim if needs_flag(step, region) { result.0 is not :covered }
+  claim is_size_of(result.1, step)
   claim every world: World {
-    if region.has(world) {
-      result.0.is_right(held, result.1, world)
-        and if result.0 is :covered {
-          result.0.is_right(held, named, world) and result.0.is_right(held, given, world)
-        }
-    }
+    if region.has(world) { result.0.is_right(step.held, result.1, world) }
   }
 
   claim identical(region.limits, old region.limits)
 
+  held = step.held
+  named = step.named
+  given = step.given()
   on_given = judge(held, given, edit region)
   if given == named {
     proof linear.equal_everywhere(given, named)
@@ -348,4 +239,125 @@ fn judge_known(held: Fraction, given: Fraction) -> Verdict {
   if not held.is_positive() and not given.is_positive() { return :empty_handed }
 
   if given.exceeds(held) { :too_large } else { :covered }
+}
+
+// A list that doesn't total one.
+
+fn list_flags(steps: [Step]) -> List<Flag> {
+  claim every flag in result {
+    flag.problem is :overdivided(_) | :underdivided(_) | :no_rest
+  }
+
+  var flags = List<Flag>()
+  for step in steps {
+    for division in step.divisions {
+      if list_problem(division) is some(problem) {
+        flags.push(Flag { entry_line: step.line, line: division.line, problem })
+      }
+    }
+  }
+
+  flags
+}
+
+fn list_problem(division: Division) -> Problem? {
+  if division.is_overdrawn() { return :overdivided(division.total) }
+  total = try division.total.known()
+  if total == Fraction.one() {
+    return if division.shares_rest { :no_rest } else { none }
+  }
+
+  if division.shares_rest { none } else { :underdivided(total) }
+}
+
+// Statements and conflicts.
+
+fn statement_flags(history: History, forced: Equations, conflicts: [Conflict]) -> List<Flag> {
+  claim every flag in result { flag.problem is :misstated(_, _, _) | :unchecked }
+
+  unsolved = Unsolved(history.puzzle, forced)
+  var flags = List<Flag>()
+  for statement in history.statements {
+    if statement_problem(statement, unsolved, conflicts) is some(problem) {
+      flags.push(Flag.on(statement.line, problem))
+    }
+  }
+
+  flags
+}
+
+fn statement_problem(statement: Statement, unsolved: Unsolved, conflicts: [Conflict]) -> Problem? {
+  gap = statement.stated.minus(statement.held)
+  if gap.known() is some(difference) and not difference.is_zero() {
+    return :misstated(statement.holder, statement.stated, statement.held)
+  }
+
+  is_set_aside = conflicts.any(conflict => conflict.set_aside.has(statement.line))
+  if not is_set_aside and unsolved.affects(gap) { :unchecked } else { none }
+}
+
+fn stranger_flags(statements: [Unused]) -> List<Flag> {
+  claim every flag in result { flag.problem is :stranger(_) }
+
+  statements.map(unused => Flag.on(unused.line, :stranger(unused.stranger)))
+}
+
+fn conflict_flags(history: History, conflicts: [Conflict]) -> List<Flag> {
+  claim every flag in result {
+    flag.problem is :conflict(conflict) and any found in conflicts { identical(found, conflict) }
+  }
+
+  var flags = List<Flag>()
+  for conflict in conflicts {
+    line = conflict.lines.last() else panic("a conflict has a line")
+    flags.push(Flag { entry_line: history.entry_line(line), line, problem: :conflict(conflict) })
+  }
+
+  flags
+}
+
+// A cut that gives more than its deed.
+
+fn cut_flags(steps: [Step], edit region: Region) -> List<Flag> {
+  claim every flag in result { flag.problem is :enlarged(_) }
+  claim identical(region.limits, old region.limits)
+
+  var flags = List<Flag>()
+  for step in steps {
+    cut_by = step.cut_by else continue
+    if region.lowest(step.named.minus(cut_by.written)).is_positive() {
+      flags.push(Flag.on(step.line, :enlarged(cut_by.line)))
+    }
+  }
+
+  flags
+}
+
+// A fraction that's filled in as 0.
+
+// A void or later transfer has no step, and a cut one's has its new portion.
+fn zero_flags(history: History, forced: Equations) -> List<Flag> {
+  claim every flag in result { flag.problem is :gives_nothing(_) }
+
+  var flags = List<Flag>()
+  for step in history.steps {
+    var written: List<(Int, Written)> = [(step.line, step.transfer.portion.fraction)]
+    add_fractions(edit written, step.transfer.parts)
+    for (line, fraction) in written {
+      :illegible(name) = fraction else continue
+      if forced.resolve(Linear.unknown(history.puzzle.by_name[name])).is_zero() {
+        flags.push(Flag { entry_line: step.line, line, problem: :gives_nothing(name) })
+      }
+    }
+  }
+
+  flags
+}
+
+// Adds the fractions of these parts and their branches, each with its line.
+fn add_fractions(edit written: List<(Int, Written)>, parts: [Part]) {
+  for part in parts {
+    if part.fraction is some(fraction) { written.push((part.line, fraction)) }
+    if part.taker is :branch(_, inner) { add_fractions(edit written, inner) }
+  }
 }
