@@ -22,10 +22,8 @@ pub type Scout { region: Region = Region.new(), demands: List<Demand> = [], next
 pub fn Scout.new(puzzle: Puzzle) -> Scout {
   var scout = Scout { next_miss: puzzle.origins.size }
   for unknown, origin in puzzle.origins {
-    value = Linear.unknown(unknown)
     base = if origin is :product(factors) { factors.base } else { Linear.one() }
-    sign = Fraction.whole(if scout.region.can_be_positive(base) { 1 } else { -1 })
-    bring_in(edit scout.region, value.times(sign), base.minus(value).times(sign))
+    keep_within(edit scout.region, Linear.unknown(unknown), base)
   }
 
   for at, fact in puzzle.facts {
@@ -42,6 +40,17 @@ pub fn Scout.new(puzzle: Puzzle) -> Scout {
   }
 
   scout
+}
+
+// Brings in an unknown that's from nothing to all of `base`. A base that can't be positive is a
+// deficit, and a part of that lies between it and 0. Taking the bounds the usual way round would
+// then force the deficit to be 0, or leave the region with no point at all.
+fn keep_within(edit region: Region, unknown: Linear, base: Linear) {
+  if region.can_be_positive(base) {
+    bring_in(edit region, unknown, base.minus(unknown))
+  } else {
+    bring_in(edit region, Linear.zero().minus(unknown), unknown.minus(base))
+  }
 }
 
 // Adds a new unknown's two bounds.
@@ -66,36 +75,53 @@ pub fn Scout.search(edit self, puzzle: Puzzle, lines: Set<Int>) -> Answer {
 }
 
 // Moves to a corner that meets these lines' demands. Returns false if there's none.
+//
+// It first brings the misses that they already have down to zero. Any demand that's still off then
+// gets a miss too, and so on. Most never need one, which keeps the region small.
 fn Scout.meet_demands(edit self, lines: Set<Int>) -> Bool {
-  var misses = Linear.zero()
+  var misses = @total_miss(lines), at = 0
+  while reaches_zero(edit @region, misses) {
+    at = @find_unmet(lines, at) else return true
+    misses = misses.plus(@add_miss(at))
+  }
+
+  false
+}
+
+fn Scout.total_miss(self, lines: Set<Int>) -> Linear {
+  var total = Linear.zero()
   for demand in @demands {
-    if lines.has(demand.line) and demand.miss is some(miss) {
-      misses.add_term(miss, Fraction.one())
-    }
+    if lines.has(demand.line) and demand.miss is some(miss) { total.add_term(miss, Fraction.one()) }
   }
 
-  if not reaches_zero(edit @region, misses) { return false }
-  loop {
-    before = @next_miss
-    for edit demand in @demands {
-      if not lines.has(demand.line) or demand.miss is not none { continue }
-      now = @region.at_corner(demand.value)
-      if now.is_zero() or (now.is_positive() and not demand.is_exact) { continue }
-      miss = Linear.unknown(@next_miss)
-      demand.miss = @next_miss
-      @next_miss += 1
-      off_by = demand.value.times(Fraction.whole(if now.is_negative() { -1 } else { 1 }))
-      bring_in(
-        edit @region,
-        miss.minus(off_by),
-        if demand.is_exact { miss.plus(off_by) } else { miss },
-      )
-      misses = misses.plus(miss)
-      if not reaches_zero(edit @region, misses) { return false }
-    }
+  total
+}
 
-    if @next_miss == before { return true }
+// Returns the position of a demand of these lines that has no miss, and is off at this corner. It
+// goes once round from `start`, since those before that have just been looked at.
+fn Scout.find_unmet(self, lines: Set<Int>, start: Int) -> Int? {
+  for offset in 0..@demands.size {
+    at = (start + offset) % @demands.size
+    demand = @demands[at]
+    if not lines.has(demand.line) or demand.miss is not none { continue }
+    now = @region.at_corner(demand.value)
+    if now.is_negative() or (now.is_positive() and demand.is_exact) { return at }
   }
+
+  none
+}
+
+// Gives a demand its miss, and returns that. The miss starts on its first bound, so that one is
+// what the demand is off by now, and the corner stays where it is.
+fn Scout.add_miss(edit self, at: Int) -> Linear {
+  edit demand = @demands[at]
+  demand.miss = @next_miss
+  miss = Linear.unknown(@next_miss)
+  @next_miss += 1
+  is_short = @region.at_corner(demand.value).is_negative()
+  off_by = demand.value.times(Fraction.whole(if is_short { -1 } else { 1 }))
+  bring_in(edit @region, miss.minus(off_by), if demand.is_exact { miss.plus(off_by) } else { miss })
+  miss
 }
 
 fn reaches_zero(edit region: Region, misses: Linear) -> Bool {

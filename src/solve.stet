@@ -74,23 +74,34 @@ fn attempt(puzzle: Puzzle, lines: [Int]) -> Solution? {
 // Narrows lines that contradict each other to a few that still do, and keeps them in order.
 //
 // That takes a question for each culprit at least, and an attempt can take seconds. So the scout is
-// asked first, and one attempt checks the result.
+// asked first. When it finds values that fit, it's right, but when it finds none, it may be wrong.
 fn find_culprits(puzzle: Puzzle, lines: [Int]) -> List<Int> {
   claim contradict(result, puzzle)
 
+  // The quick way takes the scout's word that there are none, and one attempt checks the result.
   var scout = Scout(puzzle)
-  for trusts_scout in [true, false] {
-    culprits = narrow(lines, asked => match scout.search(puzzle, Set.of(asked)) {
-      :fits => false
-      :none_found if trusts_scout => true
-      else => attempt(puzzle, asked) is none
-    })
+  quick = narrow(lines, asked => match scout.search(puzzle, Set.of(asked)) {
+    :fits => false
+    :none_found => true
+    :unsure => attempt(puzzle, asked) is none
+  })
 
-    if culprits.is_empty() { panic("only a line can be wrong") }
-    if attempt(puzzle, culprits) is none { return culprits }
-  }
+  if are_culprits(puzzle, quick) { return quick }
 
-  panic("an attempt has already failed on those lines")
+  // The sure way makes an attempt whenever the scout has found no values that fit.
+  sure = narrow(
+    lines,
+    asked => scout.search(puzzle, Set.of(asked)) is not :fits and attempt(puzzle, asked) is none,
+  )
+  if not are_culprits(puzzle, sure) { panic("an attempt has already failed on those lines") }
+  sure
+}
+
+fn are_culprits(puzzle: Puzzle, lines: [Int]) -> Bool {
+  claim if result { contradict(lines, puzzle) }
+
+  if lines.is_empty() { panic("only a line can be wrong") }
+  attempt(puzzle, lines) is none
 }
 
 // Returns the earliest of the lines that clash, with none to spare.
