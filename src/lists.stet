@@ -40,6 +40,7 @@ fn total_up(edit puzzle: Puzzle, line: Int, parts: [Part]) -> Division {
   claim every guess: Guess {
     if puzzle.admits(guess) {
       result.total.at(guess.world) == meaning.written_total(parts, guess.reading)
+        and if result.is_false_in(guess.world) { meaning.is_misread(parts, guess.reading) }
     }
   }
 
@@ -66,6 +67,11 @@ fn Division.left(self) -> Linear { Linear.one().minus(@total) }
 // A list with an illegible part is taken to add up, unless its legible parts already don't. If
 // nobody takes the rest, that means that its parts are all that there is.
 fn Division.fact(self) -> Fact? {
+  claim if result is some(fact) {
+    fact.line() == @line and every world: World { fact.is_true(world) or @is_false_in(world) }
+  }
+
+  proof if @total.terms.keys().first() is some(unknown) { prove @total.terms.has(unknown) }
   if @is_overdrawn() or @total.known() is not none { return none }
   if @shares_rest { :limit(@line, @left()) } else { :equation(@line, @left()) }
 }
@@ -209,6 +215,20 @@ fn slice_up(
   rest = Slice { fraction: division.left(), amount: left }
   if division.fact() is some(fact) { record_with_rest(edit puzzle, fact, rest, amount) }
   each = rest.shared_in(parts, division)
+  prove every guess: Guess {
+    if puzzle.admits(guess) {
+      each.is_part(meaning.rest_each(parts, guess.reading), amount, guess.world)
+    }
+  } by {
+    if meaning.rest_takers(parts) > 0 {
+      ratio.product_regroups(
+        amount.at(guess.world),
+        rest.fraction.at(guess.world),
+        Ratio.of(1, meaning.rest_takers(parts)),
+      )
+    }
+  }
+
   (division, written.map(slice => slice else each))
 }
 
@@ -250,6 +270,23 @@ fn written_slice(edit puzzle: Puzzle, part: Part, amount: Linear) -> Slice? {
 // Records a list's fact, and after it that the rest is its fraction of the amount. A list is
 // divided again after a ruling, perhaps with another amount, and then only that product is new.
 fn record_with_rest(edit puzzle: Puzzle, fact: Fact, rest: Slice, amount: Linear) {
+  proved require fact.line() is not none
+  proved require every guess: Guess {
+    if puzzle.admits(guess) {
+      rest.is_part(rest.fraction.at(guess.world), amount, guess.world)
+    }
+  }
+
+  claim identical(puzzle.origins, old puzzle.origins)
+  claim every guess: Guess {
+    every line: Int {
+      if puzzle.denies(line, guess.world) {
+        (old puzzle).denies(line, guess.world)
+          or (fact.line() == line and not fact.is_true(guess.world))
+      }
+    }
+  }
+
   product = Fact.product(Factors { fraction: rest.fraction, base: amount }, rest.amount)
   is_new = not puzzle.facts.has(fact)
   if is_new { puzzle.add(fact) }

@@ -22,6 +22,14 @@ spec fn Division.is_of(self, line: Int, parts: [Part]) -> Bool {
     and @shares_rest == (meaning.rest_takers(parts) > 0)
 }
 
+// Says that the list has an unknown and isn't overdrawn, and that these values don't add up.
+spec fn Division.is_false_in(self, world: World) -> Bool {
+  left = Ratio.one().minus(@total.at(world))
+  (any unknown: Unknown { @total.terms.has(unknown) })
+    and not @legible.value().exceeds(Ratio.one())
+    and if @shares_rest { left.top < 0 } else { left.top != 0 }
+}
+
 // Slicing up one list.
 
 spec fn Slice.is_part(self, fraction: Ratio, amount: Linear, world: World) -> Bool {
