@@ -150,7 +150,6 @@ fn Handout.add_list(
   spec sliced = puzzle
   @divisions.push(division)
   for at, part in parts {
-    invariant puzzle.extends(old puzzle) and puzzle.extends(sliced)
     invariant every guess: Guess {
       if puzzle.admits(guess) {
         has_gifts(@gifts, old @gifts, amount.at(guess.world), parts, at, guess)

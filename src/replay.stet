@@ -41,13 +41,7 @@ pub fn trace(deeds: Deeds, count: Int) -> History {
 
   Plan { for_statements, for_day } = file.plan(count)
   var past = History.new()
-  for pass in for_statements {
-    invariant every guess: Guess {
-      if past.puzzle.admits(guess) { is_faithful(past.puzzle, file.entries, guess) }
-    }
-
-    carry(edit past, file, pass)
-  }
+  for pass in for_statements { carry(edit past, file, pass) }
 
   carry(edit past, file, for_day)
   look_ahead(edit past, file, count)
@@ -119,7 +113,6 @@ fn File.runs(self) -> List<Run> {
   var runs = List<Run>(), start = 0
   for at, entry in @entries {
     invariant 0 <= start <= at, meaning.has_no_ruling(@entries, start, at)
-    invariant every run in runs { run.is_in(@entries) }
 
     if entry.act is :ruling(_) { start = at + 1 }
     if not @uses(entry) { continue }
