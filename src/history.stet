@@ -3,17 +3,15 @@
 part filling, proofs/filling, proofs/history
 
 import time
-import ./deeds { Base, Deeds, Entry, Part, Portion, Ruling, Transfer, Written, unassigned }
+import ./deeds { Base, Entry, Portion, Ruling, Transfer, unassigned }
 import ./equations { Equations }
-import ./fraction { Fraction }
 import ./glossary { View }
 import ./ledger { Ledger, Person }
-import ./linear { Linear, Unknown, World }
+import ./linear { Linear, World }
 import ./lists { Division, Gift, Handout, received, says_lists }
 import ./meaning
-import ./puzzle { Fact, Factors, Guess, Puzzle }
+import ./puzzle { Factors, Guess, Puzzle }
 import ./ratio { Ratio }
-import ./rulings { InForce }
 
 // A transfer, worked out. `held` is what its giver had just before and `named` is what the deed
 // says it transfers, both as fractions of the whole. `fraction` is its portion's.

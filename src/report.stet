@@ -22,7 +22,9 @@ pub fn write(found: Findings) -> Text {
 
   // This is written last, since it explains what the others use.
   unknowns = writer.unknowns_section()
-  [flagged, ruled, owned, unknowns, chains].filter(section => not section.is_empty()).join("\n")
+  var sections: List<Text> = [flagged, ruled, owned, unknowns, chains]
+  sections.retain(section => not section.is_empty())
+  sections.join("\n")
 }
 
 // Keeps track of which unknowns the report uses. So each goes in by `name` or `show`, and the
@@ -56,11 +58,15 @@ fn Writer.factor(edit self, value: Linear) -> Text {
 fn Writer.quote(edit self, words: Str) -> Str {
   from words
 
-  if words.contains("amount(") { @quotes_with_amounts.add(words) }
+  if words.has('(') and words.contains("amount(") { @quotes_with_amounts.add(words) }
   words
 }
 
-fn Writer.person(edit self, person: Person) -> Text { @quote(@found.deeds.names[person]) }
+fn Writer.person(edit self, person: Person) -> Str {
+  from self
+
+  @quote(@found.deeds.names[person])
+}
 
 // A citation or a name that spells an amount uses it too, but one that spells a fraction doesn't.
 fn Writer.has_used(self, unknown: Unknown) -> Bool {
@@ -270,11 +276,12 @@ fn Writer.working(edit self, step: Step, gift: Gift) -> Text {
   var factors = List<Text>()
   if portion.base is :share_of(owner) { factors.push("{@person(owner)}'s {@factor(step.held)}") }
 
-  if step.fraction != Linear.one() { factors.push(@factor(step.fraction)) }
+  one = Linear.one()
+  if step.fraction != one { factors.push(@factor(step.fraction)) }
   for turn in gift.route {
     if turn.branch is some(label) {
       factors.push("{@factor(turn.fraction)} {@quote("({label})")}")
-    } else if turn.fraction != Linear.one() {
+    } else if turn.fraction != one {
       factors.push(@factor(turn.fraction))
     }
   }
