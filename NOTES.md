@@ -29,9 +29,10 @@
 ### Reading the file
 - Any kind of space indents a line, but the lines of one list have to be indented with the same ones.
 - Spaces just inside a citation's brackets aren't part of it, and a ruling on `[]` is refused.
-- Only the first mistake is reported. A day that isn't a real date comes first, then the first line
-  that can't be understood, then the first ruling in the file that isn't allowed, and last a day
-  that's before the opening.
+- Only one mistake is reported. A day that isn't a real date comes first, and then the first line
+  that can't be understood, though one with a control character or a broken citation can come before
+  an earlier one. Next is the first ruling in the file that isn't allowed, and last a day that's
+  before the opening.
 
 ### Names
 - Names are also one person if they differ only in invisible characters, the kind or number of
